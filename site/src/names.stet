@@ -1,0 +1,88 @@
+// Compares whole names. Their words may come in any order, since a register often has the
+// surname first.
+import text_search
+import unicode
+import ./words { WordFit, legible_count }
+
+// The words that identify someone. Those that are wholly worn away are left out.
+pub data Name { words: List<Text> }
+
+pub type NameFit =
+  | same
+  | worn       // They agree in every letter that can be read.
+  | shortened  // One has an initial or an abbreviation, or lacks a middle name.
+  | respelled
+  | one_word   // There's only one word to go by, and it agrees.
+  | partly     // One word agrees and another doesn't, as with two members of a family.
+  | illegible  // There's too little to go by.
+  | different
+
+const fewest_telling_letters = 4
+
+const relations: List<Text> = ["wife", "husband", "widow", "son", "daughter", "child", "relict"]
+
+const fillers: List<Text> = [
+  "above", "also", "and", "beloved", "dr", "her", "his", "illegible", "in", "loving", "memory",
+  "miss", "mr", "mrs", "of", "rev", "sacred", "the", "their", "to", "unknown", "unreadable",
+]
+
+pub fn Name.new(written: Str) -> Name {
+  plain = text_search.fold(written).replace("'", "").replace("’", "")
+  found: List<Text> =
+    unicode.split_where(plain, c => c != '?' and not unicode.is_letter(c)).map(word => Text(word))
+  Name { words: without_relative(found).filter(word => is_telling(word)) }
+}
+
+fn is_telling(word: Str) -> Bool {
+  legible_count(word) > 0 and not fillers.has(word) and not relations.has(word)
+}
+
+// "Mary, wife of John Hale" names Mary Hale, and mustn't be taken for John.
+fn without_relative(found: [Text]) -> List<Text> {
+  for at in 1..found.size - 1 {
+    if found[at] == "of" and relations.has(found[at - 1]) {
+      return found[..at] + found[found.size - 1..]
+    }
+  }
+
+  found
+}
+
+pub fn compare(a: Name, b: Name) -> NameFit {
+  links = link_words(a, b)
+  letters = links.sum(link => link.letters)
+  if links.size < min(a.words.size, b.words.size) {
+    return if letters >= fewest_telling_letters { :partly } else { :different }
+  }
+
+  is_whole = a.words.size == b.words.size
+  if letters < fewest_telling_letters { return :illegible }
+  if links.size == 1 { return :one_word }
+  if links.any(link => link.fit == :respelled) { return :respelled }
+  if links.any(link => link.fit == :worn) { return :worn }
+  if is_whole and links.all(link => link.fit == :same) { :same } else { :shortened }
+}
+
+// Two words that fit, and how many legible letters say so.
+data Link { fit: WordFit, letters: Int }
+
+// Each word is linked at most once, and the closest fits go first. Otherwise the M of "M. Marsh"
+// could be taken for Marsh.
+fn link_words(a: Name, b: Name) -> List<Link> {
+  var candidates = List<(Int, Int, Link)>()
+  for i, word in a.words {
+    for j, other in b.words {
+      fit = words.fit(word, other) else continue
+      candidates.push((i, j, Link { fit, letters: min(legible_count(word), legible_count(other)) }))
+    }
+  }
+
+  var links = List<Link>()
+  while candidates.min_by(((_, _, link)) => Int(link.fit)) is some(best) {
+    (i, j, link) = copy best
+    links.push(link)
+    candidates.retain(other => other.0 != i and other.1 != j)
+  }
+
+  links
+}

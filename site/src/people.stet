@@ -1,0 +1,78 @@
+// Judges whether a burial and an inscription are of the same person, by name and year.
+import ./names { Name, NameFit }
+import ./words { legible_count }
+
+// Four characters, each a digit or a question mark.
+pub type Year = Text where it.size == 4
+
+pub data Person { name: Name, year: Year? }
+
+pub type YearFit =
+  | same
+  | worn       // One digit is lost, and the other three agree.
+  | next_year  // Someone who dies in December may be buried in January.
+  | unknown
+  | different
+
+// These go from the weakest to the strongest. A doubtful pair has something in its favor, and a
+// possible one only has nothing against it.
+pub table Verdict | is_match: Bool {
+  different       | false
+  possible        | false
+  doubtful        | false
+  close           | true
+  exact           | true
+}
+
+pub data Likeness { name: NameFit, year: YearFit }
+
+pub fn compare(buried: Person, inscribed: Person) -> Likeness {
+  Likeness {
+    name: names.compare(buried.name, inscribed.name),
+    year: compare_years(buried.year, inscribed.year),
+  }
+}
+
+pub fn Likeness.verdict(self) -> Verdict {
+  // A match takes someone off the list to revisit, so it's never made against the evidence, or
+  // on a year alone.
+  claim if result.is_match {
+    @year != :different and @name is not (:different | :partly | :illegible)
+  }
+
+  weigh(@name, @year)
+}
+
+table weigh(name: NameFit, year: YearFit) -> Verdict {
+  :same                 | :same                           => :exact
+  :same                 | :worn or :next_year or :unknown => :close
+  :worn or :shortened   | :same or :worn or :next_year    => :close
+  :respelled            | :same or :worn                  => :close
+  :one_word             | :same                           => :close
+  :same or :worn or :shortened or :respelled | _          => :doubtful
+  _                     | :different                      => :different
+  :one_word             | _                               => :doubtful
+  :partly or :illegible | :same                           => :doubtful
+  :illegible            | _                               => :possible
+  _                     | _                               => :different
+}
+
+fn compare_years(burial: Year?, death: Year?) -> YearFit {
+  (some(buried), some(died)) = (burial, death) else return :unknown
+  for at in 0..4 {
+    if buried[at] != died[at] and buried[at] != '?' and died[at] != '?' {
+      return if is_year_after(buried, died) { :next_year } else { :different }
+    }
+  }
+
+  match min(legible_count(buried), legible_count(died)) {
+    4 => :same
+    3 => :worn
+    else => :unknown
+  }
+}
+
+fn is_year_after(later: Year, earlier: Year) -> Bool {
+  year = earlier.to_int() else return false
+  later.to_int() == year + 1
+}
