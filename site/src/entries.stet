@@ -1,0 +1,20 @@
+// What the two lists hold, once they've been read.
+import ./people { Person }
+
+// A plot in the register, or a stone's number on the walk. The row is "" if the lists have none.
+pub data Place { row: Text, number: Int }
+
+pub fn Place.label(self) -> Text {
+  is_lettered = @row.size <= 2 and not @row.bytes.any(c => c.is_digit())
+  if is_lettered { "{@row}{@number}" } else { "{@row}/{@number}" }
+}
+
+// Row 9 comes before row 10, and Z before AA.
+pub fn Place.order(self) -> (Int, Text, Int) { (@row.size, @row, @number) }
+
+// One line of either list. `text` is the whole line, exactly as it was entered, and `said` is the
+// part after its place. There's no person if the register says that the plot is vacant, or if
+// the notes say that it has no stone.
+pub data Entry { line_number: Int, text: Text, place: Place, said: Text, person: Person? }
+
+pub fn Entry.is_person(self) -> Bool { @person is not none }

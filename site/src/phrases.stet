@@ -1,0 +1,127 @@
+// Reads the parts of one line: where it is, whom it names and in what year.
+import unicode
+import ./entries { Place }
+import ./names { Name }
+import ./people { Person, Year }
+
+fn is_separator(c: Char) -> Bool { c.is_space() or c is ',' | ';' | '|' | '"' | '\u{a0}' }
+
+fn is_place_separator(c: Char) -> Bool {
+  is_separator(c) or c is '-' | '–' | '—' | '/' | '.' | ':' | ')' | '\u{feff}'
+}
+
+// Returns the first word, in upper case, and all that follows it.
+pub fn first_word(text: Str) -> (Text, Str) {
+  (_, start) = unicode.split_prefix_where(text, is_place_separator)
+  (word, rest) = unicode.split_prefix_where(start, c => not is_place_separator(c))
+  (unicode.upper(word), rest)
+}
+
+// Reads "A12", "A-12", "3/12" or "Row 3, plot 12", and returns the rest of the line too. A bare
+// "12" is in `current_row`.
+pub fn read_place(line: Str, current_row: Text?) -> (Place, Str)? {
+  (first, after_first) = first_word(line)
+  is_spelled_out = first == "ROW"
+  (word, rest) = first_word(if is_spelled_out { after_first } else { line })
+
+  (letters, digits) = unicode.split_prefix_where(word, unicode.is_letter)
+  is_lettered = 1 <= letters.char_count() <= 2
+  if is_lettered and to_number(digits) is some(number) {
+    return (Place { row: letters, number }, rest)
+  }
+
+  is_row = is_spelled_out
+    or to_number(word) is not none
+    or (is_lettered and digits.is_empty() and word != "NO")
+
+  // "Jo 1890" is a name and a year, and not a row and a plot.
+  if is_row and read_number(rest) is some((number, after)) and not is_plausible_year(number) {
+    return (Place { row: row_label(word), number }, after)
+  }
+
+  (number, after) = try read_number(line)
+  (Place { row: try current_row, number }, after)
+}
+
+// Row 03 is row 3.
+pub fn row_label(written: Str) -> Text {
+  if to_number(written) is some(number) { "{number}" } else { unicode.upper(written) }
+}
+
+fn read_number(text: Str) -> (Int, Str)? {
+  (first, after_first) = first_word(text)
+  is_labeled = first is "PLOT" | "GRAVE" | "STONE" | "NO"
+  (word, rest) = first_word(if is_labeled { after_first } else { text })
+  (try to_number(word), rest)
+}
+
+fn to_number(word: Str) -> Int? { Int(try u32.of(try word.parse_digits(10))) }
+
+fn is_plausible_year(number: Int) -> Bool { 1500 <= number <= 2199 }
+
+// Drops the commas and spaces between a place and a name.
+pub fn tidy(said: Str) -> Str {
+  (_, rest) = unicode.split_prefix_where(said, c => c != '"' and is_place_separator(c))
+  rest.trim()
+}
+
+pub fn words_of(text: Str) -> List<Text> {
+  unicode
+    .split_where(text, c => is_place_separator(c) or c is '(' | '[' | ']')
+    .filter(word => not word.is_empty())
+    .map(word => unicode.lower(word))
+}
+
+const months: List<Text> = [
+  "jan", "january", "feb", "february", "mar", "march", "apr", "april", "may", "jun", "june", "jul",
+  "july", "aug", "august", "sep", "sept", "september", "oct", "october", "nov", "november", "dec",
+  "december",
+]
+
+const date_words: List<Text> = ["age", "aged", "born", "bur", "buried", "died", "interred", "who"]
+const linking_words: List<Text> = ["and", "b", "c", "d", "in", "of", "on", "the", "to", "years"]
+
+// The name runs up to the dates. The last year among those is the death or the burial, and
+// whatever follows them is a remark.
+pub fn read_person(said: Str) -> Person {
+  found = words_of(said)
+  var name_size = 0
+  while name_size < found.size and not begins_dates(found[name_size..]) { name_size += 1 }
+
+  var year: Year? = none
+  for word in found[name_size..] {
+    if year is not none and not is_part_of_dates(word) { break }
+    if to_year(word) is some(later) { year = later }
+  }
+
+  // Some registers have the date first.
+  name: List<Text> = if name_size > 0 {
+    found[..name_size]
+  } else {
+    found.filter(word => not is_part_of_dates(word))
+  }
+
+  Person { name: Name(name.join(" ")), year }
+}
+
+fn begins_dates(rest: [Text]) -> Bool {
+  match rest {
+    ["b" | "c" | "d", next, ..] => has_digit(next)
+    [word, ..] => has_digit(word) or date_words.has(word)
+    [] => false
+  }
+}
+
+fn is_part_of_dates(word: Str) -> Bool {
+  has_digit(word)
+    or word == "????"
+    or months.has(word)
+    or date_words.has(word)
+    or linking_words.has(word)
+}
+
+fn has_digit(word: Str) -> Bool { word.bytes.any(c => c.is_digit()) }
+
+fn to_year(word: Str) -> Year? {
+  if word.bytes.all(c => c.is_digit() or c == '?') { Year.of(word) } else { none }
+}

@@ -1,0 +1,28 @@
+fn place_in(line: Str) -> Text? { read_place(line, "Z").map(found => found.0.label()) }
+
+test "a place can be written in the usual ways" {
+  expect place_in(each("A12 Ann", "a-12, Ann", "A\t12\tAnn", "Row A, plot 12: Ann", `"A","12"`))
+    == "A12"
+  expect place_in(each("3/12 Ann", "03,12,Ann", "Row 3 grave 12 Ann")) == "3/12"
+  expect place_in(each("12. Ann", "No. 12 Ann", "12) Ann", "12, , 1890")) == "Z12"
+  expect place_in(each("Ann 1890", "Jo 1890", "A12b Ann", "99999999999999999999 Ann")) is none
+}
+
+test "the year is that of the death, and a remark is no part of the name" {
+  said = each(
+    "Ann Hale 1890",
+    "1890, Ann Hale",
+    "Ann Hale (1820–1890)",
+    "Ann Hale b. 1820 d. 1890",
+    "Ann Hale, born 3 May 1820, died 4th June 1890 aged 70",
+    "Ann\tHale\t04/06/1890",
+    "Ann Hale, 1890, reopened 1902",
+  )
+  expect read_person(said) == Person { name: Name("Ann Hale"), year: "1890" }
+}
+
+test "a year may be worn or missing" {
+  expect read_person("???? Hale 18?0") == Person { name: Name("Hale"), year: "18?0" }
+  expect read_person("Ann Hale 1820-????").year == "????"
+  expect read_person("May D. Hale") == Person { name: Name("May D Hale"), year: none }
+}

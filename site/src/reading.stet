@@ -1,0 +1,127 @@
+// Reads a pasted list. Each line becomes an entry, or is kept to one side with the reason why.
+import ./entries { Entry, Place }
+import ./people { Person }
+import ./phrases
+
+pub table Source | title: Str {
+  register       | "Burial register"
+  walk           | "Headstone notes"
+}
+
+// What one line turned out to be. A stray is a line that doesn't say where it belongs.
+pub type Reading = entry(Entry) | stray(Stray) | heading
+pub data Stray { source: Source, line_number: Int, text: Text }
+
+pub fn Reading.as_entry(self) -> Entry? {
+  if self is :entry(entry) { entry } else { none }
+}
+
+pub fn Reading.as_stray(self) -> Stray? {
+  if self is :stray(stray) { stray } else { none }
+}
+
+// What the lines above say about the next one.
+type Context {
+  // This is none after a heading that couldn't be read, so that what's under it isn't filed in
+  // the row before.
+  row: Text? = "",
+  previous: Place? = none,
+  // How many stones there have been since the heading, for as long as none has had a number.
+  counted: Int? = none,
+}
+
+pub fn read_list(text: Str, source: Source) -> List<Reading> {
+  claim result.size == text.lines().size
+  claim every at in 0..result.size { is_faithful(result[at], text.lines()[at], at + 1) }
+
+  var readings = List<Reading>(), context = Context {}
+  for at, line in text.lines() { readings.push(context.read_line(line, at + 1, source)) }
+  readings
+}
+
+spec fn is_faithful(reading: Reading, line: Str, line_number: Int) -> Bool {
+  match reading {
+    :entry(entry) => entry.text == line and entry.line_number == line_number
+    :stray(stray) => stray.text == line and stray.line_number == line_number
+    :heading => is_aside(line) or heading_row(line) is not none
+  }
+}
+
+fn Context.read_line(edit self, line: Str, line_number: Int, source: Source) -> Reading {
+  claim is_faithful(result, line, line_number)
+
+  if is_aside(line) { return :heading }
+  if @locate(line, source) is some((place, said)) {
+    @previous = place
+    return :entry(Entry { line_number, text: line, place, said, person: person_in(said, source) })
+  }
+
+  @previous = none
+  if heading_row(line) is some(row) {
+    (@row, @counted) = (row, 0)
+    return :heading
+  }
+
+  if phrases.first_word(line).0 == "ROW" { @row = none }
+  :stray(Stray { source, line_number, text: line })
+}
+
+// Returns a line's place, and what's said about it.
+fn Context.locate(edit self, line: Str, source: Source) -> (Place, Text)? {
+  (first, rest) = phrases.first_word(line)
+  if first is "&" | "+" | "ALSO" | "AND" { return (try @previous, phrases.tidy(rest)) }
+
+  if phrases.read_place(line, @row) is some((place, after)) {
+    said: Text = phrases.tidy(after)
+
+    // "Row North 2" is a heading.
+    if first == "ROW" and said.is_empty() and heading_row(line) is not none { return none }
+    @counted = none
+    return (place, said)
+  }
+
+  is_stone =
+    source == :walk and first != "ROW" and (has_year(line) or person_in(line, source) is none)
+  if not is_stone { return none }
+  number = (try @counted) + 1
+  @counted = number
+  (Place { row: try @row, number }, phrases.tidy(line))
+}
+
+const column_titles: List<Text> = [
+  "age", "burial", "buried", "date", "death", "deceased", "died", "first", "forename", "forenames",
+  "grave", "inscription", "last", "name", "no", "notes", "number", "of", "plot", "position",
+  "remarks", "row", "stone", "surname", "year",
+]
+
+// A blank line, a comment and a spreadsheet's column titles say nothing about any grave.
+fn is_aside(line: Str) -> Bool {
+  found = phrases.words_of(line)
+  is_titles = found.all(word => column_titles.has(word)) and found != ["no", "stone"]
+  is_titles or line.trim().starts_with("# ")
+}
+
+// Reads "Row A" or "Row A (by the wall)". A line that has a year may be someone's entry, so it's
+// never passed over as a heading.
+fn heading_row(line: Str) -> Text? {
+  (first, rest) = phrases.first_word(line.cut('(').0)
+  label = phrases.words_of(rest)
+  if first != "ROW" or label.size is not (1 | 2) or has_year(rest) { return none }
+  phrases.row_label(label.join(" "))
+}
+
+fn has_year(text: Str) -> Bool { phrases.read_person(text).year is not none }
+
+// A plot is vacant only if the register says that and nothing more. Any other line, even one with
+// no name, is taken for a burial.
+fn person_in(said: Str, source: Source) -> Person? {
+  found = phrases.words_of(said)
+  is_nobody = match source {
+    :register => found is ["vacant" | "empty" | "unused" | "reserved"]
+    :walk => found is ["gap" | "empty" | "nothing" | "none" | "vacant"]
+      | ["unmarked", ..]
+      | ["no", "stone" | "headstone" | "marker", ..]
+  }
+
+  if is_nobody { none } else { phrases.read_person(said) }
+}

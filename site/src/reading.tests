@@ -1,0 +1,45 @@
+fn outline(text: Str, source: Source) -> List<Text> {
+  read_list(text, source).map(reading => match reading {
+    :entry(entry) if entry.is_person() => "{entry.place.label()}: {entry.said}"
+    :entry(entry) => "{entry.place.label()}: nobody"
+    :stray(_) => "stray"
+    :heading => "heading"
+  })
+}
+
+test "a register is pasted from a spreadsheet" {
+  text = "Row\tPlot\tName\tYear\r\nA\t1\tHale, Ann\t1890\r\n\r\nA\t2\tVacant\t\r\nHale, Tom\t1901"
+  expect outline(text, :register)
+    == ["heading", "A1: Hale, Ann\t1890", "heading", "A2: nobody", "stray"]
+}
+
+test "notes have a heading for each row, and several names to a stone" {
+  text =
+    "Row a (walked in 2026)\n1 Ann Hale 1890\n& Tom 1901\n2 no stone, a dip\nRow North 2\n1. ???"
+  expect outline(text, :walk)
+    == ["heading", "A1: Ann Hale 1890", "A1: Tom 1901", "A2: nobody", "heading", "NORTH 2/1: ???"]
+}
+
+test "stones that have no numbers are counted, but burials never are" {
+  text = "Row B\nAnn Hale 1890\nalso Tom 1901\nno stone\nraining now\nEve Dunn 18??"
+  expect outline(text, :walk)
+    == ["heading", "B1: Ann Hale 1890", "B1: Tom 1901", "B2: nobody", "stray", "B3: Eve Dunn 18??"]
+  expect outline("Row B\nAnn Hale 1890", :register) == ["heading", "stray"]
+  expect outline("Row B\n4 Ann 1890\nEve Dunn 1870", :walk) == ["heading", "B4: Ann 1890", "stray"]
+}
+
+test "a line is never filed by a guess at a line that couldn't be read" {
+  expect outline("A1 Ann\nA1b Eve\n& Tom", :walk) == ["A1: Ann", "stray", "stray"]
+  expect outline("Row A\nRow B Eve Dunn 1870\n2 Tom", :walk) == ["heading", "stray", "stray"]
+}
+
+test "a plot is vacant only if the register says just that" {
+  expect outline("A1\nA2 reserved, Ann Hale 1890\nA3 no stone", :register)
+    == ["A1: ", "A2: reserved, Ann Hale 1890", "A3: no stone"]
+}
+
+test "what's shown of any line is a piece of that line" (text: Text, source: Source) {
+  for entry in read_list("Row A\n{text}\n1 {text}", source).filter_map(r => r.as_entry()) {
+    expect entry.text.contains(entry.said)
+  }
+}
