@@ -96,7 +96,7 @@ pub fn read_person(said: Str) -> Person {
 
   // Some registers have the date first.
   name: List<Text> = if name_size > 0 {
-    found[..name_size]
+    copy found[..name_size]
   } else {
     found.filter(word => not is_part_of_dates(word))
   }

@@ -1,0 +1,179 @@
+// Lays the two lists side by side, plot by plot.
+import ./entries { Entry, Place }
+import ./people { Likeness, Verdict }
+import ./shifts { Shift, plot_under }
+
+// One line of the form, which has an entry from either list or from both.
+pub data Pair { registered: Entry?, noted: Entry? }
+
+// A plot has several pairs if several people share the grave.
+pub data Plot { place: Place, pairs: List<Pair> }
+
+pub fn likeness(registered: Entry, noted: Entry) -> Likeness? {
+  people.compare(try registered.person, try noted.person)
+}
+
+pub fn verdict(registered: Entry, noted: Entry) -> Verdict {
+  likeness(registered, noted)?.verdict() else :different
+}
+
+pub fn lay_out(register: [Entry], walk: [Entry], in_force: [Shift]) -> List<Plot> {
+  // Every entry appears once. Its plot is on the form, no plot is there twice, and a plot has
+  // just the entries that belong to it.
+  claim every entry in register { result.any(plot => plot.place == entry.place) }
+  claim every entry in walk {
+    result.any(plot => plot.place == plot_under(entry.place, in_force))
+  }
+
+  claim every place: Place { result.count(plot => plot.place == place) <= 1 }
+  claim every plot in result {
+    every entry: Entry {
+      times_registered(plot.pairs, entry)
+        == if entry.place == plot.place { times(register, entry) } else { 0 }
+    }
+  }
+
+  claim every plot in result {
+    every entry: Entry {
+      times_noted(plot.pairs, entry)
+        == if plot_under(entry.place, in_force) == plot.place { times(walk, entry) } else { 0 }
+    }
+  }
+
+  registered = by_plot(register, [])
+  noted = by_plot(walk, in_force)
+  places = places_in(registered, noted)
+  plots = places.map(place => Plot {
+    place,
+    pairs: pair_up(entries_at(registered, place), entries_at(noted, place)),
+  })
+
+  prove every place: Place {
+    plots.count(plot => plot.place == place) == places.count(other => other == place)
+  }
+
+  prove every place in places { plots.any(plot => plot.place == place) }
+  plots
+}
+
+fn places_in(registered: Groups, noted: Groups) -> List<Place> {
+  claim every place: Place {
+    result.has(place) == (registered.has(place) or noted.has(place))
+  }
+
+  claim every place: Place { result.count(other => other == place) <= 1 }
+
+  var places = List<Place>()
+  for place, _ in registered {
+    invariant every wanted: Place {
+      places.count(other => other == wanted)
+        == if registered.has(wanted) and not _rest.has(wanted) { 1 } else { 0 }
+    }
+
+    places.push(place)
+  }
+
+  for place, _ in noted {
+    invariant every wanted: Place {
+      is_done = registered.has(wanted) or (noted.has(wanted) and not _rest.has(wanted))
+      places.count(other => other == wanted) == if is_done { 1 } else { 0 }
+    }
+
+    if not registered.has(place) { places.push(place) }
+  }
+
+  places.sort_by(place => place.order())
+  places
+}
+
+pub spec fn times(list: [Entry], entry: Entry) -> Int { list.count(other => other == entry) }
+
+pub spec fn times_registered(pairs: [Pair], entry: Entry) -> Int {
+  pairs.count(pair => pair.registered == entry)
+}
+
+pub spec fn times_noted(pairs: [Pair], entry: Entry) -> Int {
+  pairs.count(pair => pair.noted == entry)
+}
+
+// The entries of one list, under the plots that they belong to.
+pub type Groups = Map<Place, List<Entry>>
+
+pub fn by_plot(list: [Entry], in_force: [Shift]) -> Groups {
+  claim every entry in list { result.has(plot_under(entry.place, in_force)) }
+  claim is_grouped(result, list, in_force)
+
+  var groups = Map<Place, List<Entry>>()
+  for done, entry in list {
+    invariant every other in list[..done] { groups.has(plot_under(other.place, in_force)) }
+    invariant is_grouped(groups, list[..done], in_force)
+
+    groups.get_or_insert(plot_under(entry.place, in_force), []).push(entry)
+  }
+
+  groups
+}
+
+spec fn is_grouped(groups: Groups, list: [Entry], in_force: [Shift]) -> Bool {
+  every place: Place {
+    every entry: Entry {
+      times(entries_at(groups, place), entry)
+        == if plot_under(entry.place, in_force) == place { times(list, entry) } else { 0 }
+    }
+  }
+}
+
+pub fn entries_at(groups: Groups, place: Place) -> [Entry] { groups.get(place) else [] }
+
+// The surest pairs are made first, so that a worn name can't take a burial that a clear one fits.
+// Whatever is left over is then set side by side, however much it differs.
+fn pair_up(registered: [Entry], noted: [Entry]) -> List<Pair> {
+  claim every entry: Entry { times_registered(result, entry) == times(registered, entry) }
+  claim every entry: Entry { times_noted(result, entry) == times(noted, entry) }
+
+  var pairs = registered.map(entry => Pair { registered: entry, noted: none })
+  var waiting: List<Entry> = noted
+  for wanted in reverse Verdict.all {
+    invariant every entry: Entry { times_registered(pairs, entry) == times(registered, entry) }
+    invariant every entry: Entry {
+      times_noted(pairs, entry) + times(waiting, entry) == times(noted, entry)
+    }
+
+    waiting = seat(edit pairs, waiting, wanted)
+  }
+
+  pairs + waiting.map(entry => Pair { registered: none, noted: entry })
+}
+
+// Sets each note beside a free burial that gets this verdict, and returns the rest.
+fn seat(edit pairs: List<Pair>, waiting: [Entry], wanted: Verdict) -> List<Entry> {
+  claim every entry: Entry {
+    times_registered(pairs, entry) == times_registered(old pairs, entry)
+  }
+
+  claim every entry: Entry {
+    times_noted(pairs, entry) + times(result, entry)
+      == times_noted(old pairs, entry) + times(waiting, entry)
+  }
+
+  var rest = List<Entry>()
+  for done, note in waiting {
+    invariant every entry: Entry {
+      times_registered(pairs, entry) == times_registered(old pairs, entry)
+    }
+
+    invariant every entry: Entry {
+      times_noted(pairs, entry) + times(rest, entry)
+        == times_noted(old pairs, entry) + times(waiting[..done], entry)
+    }
+
+    free = pairs.find_where(pair => pair.noted is none and pair.would_get(wanted, note))
+    if free is some(index) { pairs[index].noted = note } else { rest.push(note) }
+  }
+
+  rest
+}
+
+fn Pair.would_get(self, wanted: Verdict, noted: Entry) -> Bool {
+  @registered is some(registered) and verdict(registered, noted) == wanted
+}

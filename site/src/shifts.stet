@@ -1,0 +1,21 @@
+// A shift says which plots a run of stones stands on. It's laid over the notes, and never
+// written into them.
+import json { Json }
+import ./entries { Place }
+
+// In this row, each stone from `first` to `last` stands `by` plots further on than its number.
+pub data Shift { row: Text, first: Int, last: Int, by: Int }
+pub Shift is Json
+
+pub fn Shift.covers(self, stone: Place) -> Bool {
+  stone.row == @row and @first <= stone.number <= @last
+}
+
+// Each shift counts from the stones' own numbers, so none of them depends on another.
+pub fn plot_under(stone: Place, in_force: [Shift]) -> Place {
+  claim result.row == stone.row
+  claim if not in_force.any(shift => shift.covers(stone)) { result == stone }
+
+  covering = in_force.first_where(shift => shift.covers(stone)) else return stone
+  Place { row: stone.row, number: stone.number + covering.by }
+}
