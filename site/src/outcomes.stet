@@ -1,0 +1,89 @@
+// Says what each line of the form comes to, and whether it calls for another visit.
+import ./entries { Entry }
+import ./pairing { Pair, Plot }
+import ./shifts { Shift }
+
+// An outcome that has an errand puts its plot on the list to revisit.
+pub table Outcome | label: Str                 | errand: Str? {
+  agrees          | "Match"                    | none
+  close           | "Close match"              | none
+  uncertain       | "Uncertain"                | "Read the stone again."
+  different       | "Names differ"             | "Check whose stone this is."
+  unmarked        | "Burial, no stone found"   | "Look for a fallen or sunken stone."
+  seen_unmarked   | "Burial, unmarked"         | none
+  not_on_stone    | "Burial, not on the stone" | "Look for more names on the back and the base."
+  unregistered    | "Not in the register"      | "Check where it stands, and whether it's only a memorial."
+  conflict        | "Entries conflict"         | "Find out which entry is right."
+  vacant          | "Empty plot"               | none
+  no_record       | "No stone, no record"      | none
+}
+
+pub fn Outcome.is_match(self) -> Bool { self is :agrees | :close }
+
+// These are the outcomes that could lead someone to dig there.
+pub fn Outcome.looks_empty(self) -> Bool { self is :vacant | :no_record }
+
+pub fn has_burial(plot: Plot) -> Bool { plot.pairs.any(pair => side(pair.registered) == :person) }
+pub fn has_stone(plot: Plot) -> Bool { plot.pairs.any(pair => side(pair.noted) == :person) }
+
+// What one list has on a line: a person, word that nobody is there, or no entry at all.
+type Side = person | nobody | blank
+
+fn side(entry: Entry?) -> Side {
+  found = entry else return :blank
+  if found.is_person() { :person } else { :nobody }
+}
+
+pub fn outcome(plot: Plot, pair: Pair) -> Outcome {
+  if pair.registered is some(registered)
+      and pair.noted is some(noted)
+      and pairing.likeness(registered, noted) is some(likeness) {
+    return match likeness.verdict() {
+      :exact => :agrees
+      :close => :close
+      :doubtful | :possible => :uncertain
+      :different => :different
+    }
+  }
+
+  match (side(pair.registered), side(pair.noted)) {
+    (:person, _) if has_stone(plot) => :not_on_stone
+    (:person, _) if plot.pairs.any(other => other.noted is not none) => :seen_unmarked
+    (:person, _) => :unmarked
+    (:nobody, _) if has_burial(plot) => :conflict
+    (_, :person) => :unregistered
+    (_, _) if has_stone(plot) => :conflict
+    (_, _) if has_burial(plot) => :seen_unmarked
+    (:nobody, _) => :vacant
+    else => :no_record
+  }
+}
+
+pub fn outcomes_of(plot: Plot) -> List<Outcome> { plot.pairs.map(pair => outcome(plot, pair)) }
+
+// A whole plot is counted under just one of these.
+pub type Standing = matched | unmarked | empty | revisit
+
+pub fn standing(plot: Plot) -> Standing {
+  all = outcomes_of(plot)
+  if all.any(found => found.errand is not none) { return :revisit }
+  if all.all(found => found.looks_empty()) { return :empty }
+  if all.all(found => found.is_match()) { :matched } else { :unmarked }
+}
+
+// Whatever the notes say, and whichever shifts are in force, nothing on the form calls a plot
+// empty if the register has a burial in it.
+pub proof fn a_burial_is_never_shown_as_empty(
+  register: [Entry],
+  walk: [Entry],
+  in_force: [Shift],
+  plot: Plot,
+  burial: Entry,
+) {
+  require register.has(burial) and burial.person is not none
+  require pairing.lay_out(register, walk, in_force).has(plot) and plot.place == burial.place
+  claim has_burial(plot) and standing(plot) != :empty
+  claim every pair in plot.pairs { outcome(plot, pair) is not (:vacant | :no_record) }
+
+  prove pairing.times_registered(plot.pairs, burial) > 0
+}
