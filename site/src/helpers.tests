@@ -8,3 +8,20 @@ pub fn register_of(text: Str) -> List<Entry> {
 pub fn walk_of(text: Str) -> List<Entry> {
   read_list(text, :walk).filter_map(line => line.as_entry())
 }
+
+const surnames: List<Text> = ["Ashby", "Brock", "Crane", "Dunn", "Ewart", "Frost", "Gale"]
+const forenames: List<Text> = ["Ada", "Basil", "Clara", "Dennis", "Edith", "Frank"]
+
+// Nobody here matches anyone else, for numbers up to 400.
+pub fn someone(number: Int) -> Text {
+  "{forenames[number % forenames.size]} {surnames[number % surnames.size]} {1600 + number}"
+}
+
+// Writes out row A, with these people numbered from 1.
+pub fn row_of(people: [Int]) -> Text {
+  var text = ""
+  for at, person in people { text.add("A{at + 1} {someone(person)}\n") }
+  text
+}
+
+pub fn up_to(last: Size) -> List<Int> { List.filled_by(last, at => at + 1) }

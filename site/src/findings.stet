@@ -1,0 +1,113 @@
+// Finds the runs of stones that agree with the register once they're shifted. The findings come
+// from the two lists alone, so deciding one never changes another.
+import ./entries { Entry, Place }
+import ./pairing { Groups, entries_at }
+import ./people { Verdict }
+import ./runs { Run }
+import ./shifts { Shift }
+
+// The likeliest reason for a slip. The numbers are plots for `unmarked`, and otherwise stones.
+pub type Cause =
+  | unmarked(from: Int, to: Int)
+  | extra_stones(from: Int, to: Int)
+  | skipped_numbers(from: Int, to: Int)
+  | shared_plot
+  | unclear
+
+// One stone of a run, and how well it fits the register before and after the shift.
+pub data Witness { number: Int, before: Verdict, after: Verdict }
+
+// `unsure_stone` is the one just before an unmarked grave, if it matches nothing. It could as well
+// be on the other side of the gap.
+pub data Finding { key shift: Shift, cause: Cause, witnesses: List<Witness>, unsure_stone: Int? }
+
+pub fn Finding.matching(self) -> Int { @witnesses.count(stone => stone.after.is_match) }
+
+fn Finding.gained(self) -> Int {
+  @matching() - @witnesses.count(stone => stone.before.is_match)
+}
+
+pub fn find(register: [Entry], walk: [Entry]) -> List<Finding> {
+  registered = pairing.by_plot(register, [])
+  noted = pairing.by_plot(walk, [])
+  var rows = Map<Text, List<Int>>()
+  for place in noted.keys().sorted_by(place => place.order()) {
+    rows.get_or_insert(place.row, []).push(place.number)
+  }
+
+  var found = List<Finding>()
+  for label, numbers in rows {
+    found.append(Row { label, numbers, registered, noted }.findings())
+  }
+
+  found
+}
+
+// `numbers` are those that the notes have in this row, in order.
+type Row { label: Str, numbers: [Int], registered: read Groups, noted: read Groups }
+
+fn Row.findings(self) -> List<Finding> {
+  all = runs.split_row(@numbers.size, (stone, by) => @judge(@numbers[stone], by))
+  var found = List<Finding>(), by_before = 0
+  for at, run in all {
+    finding = @describe(run, by_before)
+    is_offered = finding.gained()
+      >= if is_step(by_before, run.by, all.get(at + 1)?.by) { 1 } else { 2 }
+    if is_offered { found.push(finding) }
+    by_before = if is_offered { run.by } else { 0 }
+  }
+
+  found
+}
+
+// It takes two stones to show a slip. But in a row that keeps slipping the same way, as when it
+// has several unmarked graves, one will do.
+fn is_step(by_before: Int, by: Int, by_after: Int?) -> Bool {
+  if by_after is some(next) and next > by { 0 <= by_before < by } else { 0 < by_before < by }
+}
+
+fn Row.place(self, number: Int) -> Place { Place { row: @label, number } }
+
+// The best verdict for anyone on this stone against anyone in the plot `by` places on.
+fn Row.judge(self, number: Int, by: Int) -> Verdict {
+  var best = Verdict.different
+  for burial in entries_at(@registered, @place(number + by)) {
+    for inscription in entries_at(@noted, @place(number)) {
+      verdict = pairing.verdict(burial, inscription)
+      if Int(verdict) > Int(best) { best = verdict }
+    }
+  }
+
+  best
+}
+
+fn Row.has_stone(self, number: Int) -> Bool {
+  entries_at(@noted, @place(number)).any(entry => entry.is_person())
+}
+
+fn Row.describe(self, run: Run, by_before: Int) -> Finding {
+  shift = Shift { row: @label, first: @numbers[run.from], last: @numbers[run.to - 1], by: run.by }
+  witnesses = @numbers[run.from..run.to]
+    .filter(number => @has_stone(number))
+    .map(number => Witness { number, before: @judge(number, 0), after: @judge(number, run.by) })
+  cause = @cause(shift, by_before)
+  previous = shift.first - 1
+  is_unsure =
+    cause is :unmarked(_, _) and @has_stone(previous) and not @judge(previous, by_before).is_match
+  Finding { shift, cause, witnesses, unsure_stone: if is_unsure { previous } else { none } }
+}
+
+fn Row.cause(self, shift: Shift, by_before: Int) -> Cause {
+  if shift.by > by_before {
+    return :unmarked(shift.first + by_before, shift.first + shift.by - 1)
+  }
+
+  (from, to) = (shift.first - (by_before - shift.by), shift.first - 1)
+  surplus = @numbers.filter(number => from <= number <= to)
+  if surplus.is_empty() { return :skipped_numbers(from, to) }
+  if surplus.all(number => not @judge(number, by_before).is_match) {
+    return :extra_stones(from, to)
+  }
+
+  if from == to { :shared_plot } else { :unclear }
+}
