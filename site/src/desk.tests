@@ -1,0 +1,21 @@
+const slip = Shift { row: "A", first: 5, last: 13, by: 1 }
+
+test "accepting twice takes just one withdrawal" {
+  var desk = Desk("", "")
+  desk.decide(slip, :accepted)
+  desk.decide(slip, :accepted)
+  expect desk.in_force([slip]) == [slip]
+  desk.decide(slip, :open)
+  expect desk == Desk("", "")
+}
+
+test "a shift that's no longer offered has lapsed" {
+  var desk = Desk("", "")
+  desk.decide(slip, :accepted)
+  expect desk.lapsed([slip]).is_empty()
+  expect desk.in_force([]).is_empty() and desk.lapsed([]) == [slip]
+}
+
+test "any two lists are saved exactly" (register: Text, walk: Text) {
+  expect json.decode<Desk>(json.encode(Desk(register, walk))) == Desk(register, walk)
+}
