@@ -18,3 +18,8 @@ pub fn Place.order(self) -> (Int, Text, Int) { (@row.size, @row, @number) }
 pub data Entry { line_number: Int, text: Text, place: Place, said: Text, person: Person? }
 
 pub fn Entry.is_person(self) -> Bool { @person is not none }
+
+// An entry that gives only its place still has to be seen on the form.
+pub fn Entry.words(self) -> Str {
+  if @said.is_empty() { "(no name given)" } else { @said }
+}

@@ -1,3 +1,4 @@
+import test_tabs { BrowserTab, css }
 import ./entries { Entry }
 import ./reading { read_list }
 
@@ -25,3 +26,8 @@ pub fn row_of(people: [Int]) -> Text {
 }
 
 pub fn up_to(last: Size) -> List<Int> { List.filled_by(last, at => at + 1) }
+
+// Reads down one row's form.
+pub fn column(tab: BrowserTab, row: Str, selector: Str) -> List<Text> {
+  tab.texts(css("[aria-label='Row {row}'] .ruled tbody {selector}"))
+}

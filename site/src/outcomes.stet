@@ -62,7 +62,12 @@ pub fn outcome(plot: Plot, pair: Pair) -> Outcome {
 pub fn outcomes_of(plot: Plot) -> List<Outcome> { plot.pairs.map(pair => outcome(plot, pair)) }
 
 // A whole plot is counted under just one of these.
-pub type Standing = matched | unmarked | empty | revisit
+pub table Standing | label: Str {
+  matched          | "Plots matched"
+  unmarked         | "Seen unmarked"
+  empty            | "No known burial"
+  revisit          | "To revisit"
+}
 
 pub fn standing(plot: Plot) -> Standing {
   all = outcomes_of(plot)

@@ -1,0 +1,57 @@
+// Explains a line of the form, so that the clerk can judge it for herself.
+import ./entries { Entry }
+import ./outcomes { outcome }
+import ./pairing { Pair, Plot }
+import ./names { NameFit }
+import ./people { YearFit }
+
+// The burials that no stone has been matched to, by year.
+pub type Unmatched { by_year: Map<Text, List<Entry>> }
+
+pub fn Unmatched.new(plots: [Plot]) -> Unmatched {
+  var by_year = Map<Text, List<Entry>>()
+  for plot in plots {
+    for pair in plot.pairs {
+      burial = pair.registered else continue
+      year = burial.person?.year else continue
+      if not outcome(plot, pair).is_match() { by_year.get_or_insert(year, []).push(burial) }
+    }
+  }
+
+  Unmatched { by_year }
+}
+
+fn Unmatched.resembling(self, inscription: Entry) -> Entry? {
+  same_year = try @by_year.get(try inscription.person?.year)
+  same_year.first_where(burial => pairing.verdict(burial, inscription).is_match)
+}
+
+pub fn remark(plot: Plot, pair: Pair, unmatched: Unmatched) -> Text {
+  noted = pair.noted else return ""
+  if not outcome(plot, pair).is_match() and unmatched.resembling(noted) is some(burial) {
+    return "The stone fits the burial at {burial.place.label()}."
+  }
+
+  registered = pair.registered else return ""
+  likeness = pairing.likeness(registered, noted) else return ""
+  if likeness.verdict() == :different { return "" }
+  "{about_name(likeness.name)} {about_year(likeness.year)}".trim()
+}
+
+table about_name(fit: NameFit) -> Str {
+  :same or :different => ""
+  :worn               => "The legible letters fit."
+  :shortened          => "One name is shortened."
+  :respelled          => "The spelling differs."
+  :one_word           => "There's only one name to go by."
+  :partly             => "Only part of the name agrees."
+  :illegible          => "Too little of the name is known."
+}
+
+table about_year(fit: YearFit) -> Str {
+  :same      => ""
+  :worn      => "The worn year fits."
+  :next_year => "Buried the next year."
+  :unknown   => "The year can't be checked."
+  :different => "The years differ."
+}

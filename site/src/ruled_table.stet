@@ -1,0 +1,58 @@
+import extra/data_table { Query }
+import ./form { Line }
+import ./outcomes { Outcome }
+
+// The lines stay in walking order, and are all on one page so that they all get printed.
+pub view RuledTable(label: Str, lines: List<Line>) {
+  live columns = [
+    data_table.column("plot", "Plot", sortable: false, cell_class: "plot"),
+    data_table.column(
+      "register",
+      "The register says",
+      sortable: false,
+      cell_class: "register wrap",
+    ),
+    data_table.column("stone", "Stone", sortable: false, cell_class: "stone"),
+    data_table.column(
+      "inscription",
+      "The notes say",
+      sortable: false,
+      cell_class: "inscription wrap",
+    ),
+    data_table.column("outcome", "Result", sortable: false, cell_class: "result wrap"),
+    data_table.column("margin", "Seen on the ground", cell_class: "margin", has_data: false),
+  ]
+  live table =
+    data_table.table(lines, line => line.id, @columns, Query { page_size: max(lines.size, 1) })
+
+  <data_table.Table table={@table} label={label} class="ruled" cards={false}>
+    view row(index, row) {
+      <data_table.TableRow
+        table={@table}
+        index={index}
+        row={row}
+        cell={Cell}
+        class.begins-plot={row.record.begins_plot}
+        class.unresolved={row.record.outcome.errand is not none}
+      />
+    }
+  </data_table.Table>
+}
+
+view Cell(line: Line, field: Text) {
+  match field {
+    "plot" => <span class.sr-only={not line.begins_plot}>{line.plot}</span>
+    "register" => "{line.register}"
+    "stone" => <span class.shifted={line.is_shifted}>{line.stone}</span>
+    "inscription" => "{line.inscription}"
+    "outcome" => {
+      <span class="status {tone(line.outcome)}">{line.outcome.label}</span>
+      if not line.remark.is_empty() { <small>{line.remark}</small> }
+    }
+    else => {}
+  }
+}
+
+fn tone(outcome: Outcome) -> Literal {
+  if outcome.is_match() { "success" } else if outcome.errand is none { "settled" } else { "danger" }
+}

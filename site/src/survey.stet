@@ -1,0 +1,25 @@
+// The page's state. Only the desk is kept, and the rest follows from it.
+import storage
+import ./desk { Desk }
+import ./findings
+import ./form
+import ./pairing
+import ./reading { read_list }
+import ./sample
+
+live saved = storage.slot("desk", Desk(sample.register, sample.walk))
+pub live current = @saved.value
+
+// With the texts set apart, a decision doesn't make the page read the lists again.
+live register_text = @current.register
+live walk_text = @current.walk
+live register_lines = read_list(@register_text, :register)
+live walk_lines = read_list(@walk_text, :walk)
+
+pub live register = @register_lines.filter_map(line => line.as_entry())
+pub live walk = @walk_lines.filter_map(line => line.as_entry())
+
+pub live found = findings.find(@register, @walk)
+pub live offered = @found.map(finding => finding.shift)
+pub live plots = pairing.lay_out(@register, @walk, @current.in_force(@offered))
+pub live sheets = form.sheets_of(@plots)
