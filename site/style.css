@@ -41,7 +41,7 @@ h1, h2, h3, p { margin: 0 }
 .sheet { margin-top: 1.25rem; padding: 1.25rem 1.5rem 1.5rem; background: var(--paper); border: 1px solid var(--edge); box-shadow: 0 1px 3px #0000000f }
 .sheet > * + * { margin-top: 1rem }
 .sheet > header { display: flex; flex-wrap: wrap; gap: .25rem .9rem; align-items: baseline }
-.sheet h2 { font-size: 1.5rem }
+.sheet h2 { font: 600 1.5rem/1.2 var(--serif) }
 
 .ruled { border: 0; border-radius: 0; background: none }
 .ruled table { width: 100%; table-layout: fixed; border-collapse: collapse; border-bottom: 1px solid var(--rule) }
@@ -57,7 +57,7 @@ h1, h2, h3, p { margin: 0 }
 .ruled tr > :is(:nth-child(3), :nth-child(n + 5)) { border-inline-start: 1px solid var(--rule) }
 .ruled .plot { font-weight: 600; white-space: normal; overflow-wrap: anywhere }
 .ruled :is(td.register, td.inscription) { font: 1.05rem/1.3 var(--serif); overflow-wrap: anywhere }
-.ruled .status { margin-inline-end: .6rem; white-space: normal }
+.ruled .status { align-items: baseline; margin-inline-end: .6rem; white-space: normal }
 .ruled small { display: inline-block; color: var(--muted-foreground) }
 .shifted { padding: .05rem .45rem; border: 1px solid currentColor; border-radius: 1rem; color: var(--amber-ink) }
 

@@ -51,8 +51,8 @@ fn Row.findings(self) -> List<Finding> {
   var found = List<Finding>(), by_before = 0
   for at, run in all {
     finding = @describe(run, by_before)
-    is_offered = finding.gained()
-      >= if is_step(by_before, run.by, all.get(at + 1)?.by) { 1 } else { 2 }
+    needed = if is_step(by_before, run.by, all.get(at + 1)?.by) { 1 } else { 2 }
+    is_offered = finding.gained() >= needed
     if is_offered { found.push(finding) }
     by_before = if is_offered { run.by } else { 0 }
   }
@@ -99,10 +99,24 @@ fn Row.describe(self, run: Run, by_before: Int) -> Finding {
 
 fn Row.cause(self, shift: Shift, by_before: Int) -> Cause {
   if shift.by > by_before {
-    return :unmarked(shift.first + by_before, shift.first + shift.by - 1)
+    @explain_gap(shift.first + by_before, shift.first + shift.by - 1)
+  } else {
+    @explain_surplus(shift.first - (by_before - shift.by), shift.first - 1, by_before)
+  }
+}
+
+// The shift passes over the plots `from..=to`. They aren't unmarked if their stones were only
+// noted out of order.
+fn Row.explain_gap(self, from: Int, to: Int) -> Cause {
+  for plot in from..=to {
+    if @numbers.any(number => @judge(number, plot - number).is_match) { return :unclear }
   }
 
-  (from, to) = (shift.first - (by_before - shift.by), shift.first - 1)
+  :unmarked(from, to)
+}
+
+// The shift leaves no plots for the stones numbered `from..=to`.
+fn Row.explain_surplus(self, from: Int, to: Int, by_before: Int) -> Cause {
   surplus = @numbers.filter(number => from <= number <= to)
   if surplus.is_empty() { return :skipped_numbers(from, to) }
   if surplus.all(number => not @judge(number, by_before).is_match) {

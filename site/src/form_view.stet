@@ -1,3 +1,4 @@
+import ./finding_view { FindingCard }
 import ./form { Sheet }
 import ./ruled_table { RuledTable }
 import ./survey
@@ -12,6 +13,9 @@ view RowSheet(sheet: Sheet) {
       <h2>{sheet.title()}</h2>
       <p class="muted">{sheet.plots.size.with_noun("plot", "plots")}</p>
     </header>
+    for finding in survey.found if finding.shift.row == sheet.row {
+      <FindingCard finding={finding}/>
+    }
     <RuledTable label="Form for {sheet.title()}" lines={sheet.lines}/>
   </section>
 }

@@ -12,7 +12,7 @@ pub table Outcome | label: Str                 | errand: Str? {
   unmarked        | "Burial, no stone found"   | "Look for a fallen or sunken stone."
   seen_unmarked   | "Burial, unmarked"         | none
   not_on_stone    | "Burial, not on the stone" | "Look for more names on the back and the base."
-  unregistered    | "Not in the register"      | "Check where it stands, and whether it's only a memorial."
+  unregistered    | "Not registered here"      | "Check where it stands, and whether it's only a memorial."
   conflict        | "Entries conflict"         | "Find out which entry is right."
   vacant          | "Empty plot"               | none
   no_record       | "No stone, no record"      | none

@@ -7,8 +7,15 @@ import ./entries { Place }
 pub data Shift { row: Text, first: Int, last: Int, by: Int }
 pub Shift is Json
 
+pub fn Shift.start(self) -> Place { Place { row: @row, number: @first } }
+
 pub fn Shift.covers(self, stone: Place) -> Bool {
   stone.row == @row and @first <= stone.number <= @last
+}
+
+// Whether a plot is among those that the stones leave, cross or land on.
+pub fn Shift.touches(self, plot: Place) -> Bool {
+  plot.row == @row and @first + min(@by, 0) <= plot.number <= @last + max(@by, 0)
 }
 
 // Each shift counts from the stones' own numbers, so none of them depends on another.

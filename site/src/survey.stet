@@ -1,11 +1,12 @@
 // The page's state. Only the desk is kept, and the rest follows from it.
 import storage
-import ./desk { Desk }
+import ./desk { Answer, Desk }
 import ./findings
 import ./form
 import ./pairing
 import ./reading { read_list }
 import ./sample
+import ./shifts { Shift }
 
 live saved = storage.slot("desk", Desk(sample.register, sample.walk))
 pub live current = @saved.value
@@ -21,5 +22,15 @@ pub live walk = @walk_lines.filter_map(line => line.as_entry())
 
 pub live found = findings.find(@register, @walk)
 pub live offered = @found.map(finding => finding.shift)
-pub live plots = pairing.lay_out(@register, @walk, @current.in_force(@offered))
+live in_force = @current.in_force(@offered)
+pub live plots = pairing.lay_out(@register, @walk, @in_force)
 pub live sheets = form.sheets_of(@plots)
+
+pub fn decide(shift: Shift, answer: Answer) { @saved.change(it => it.decide(shift, answer)) }
+
+// The part of the form that a shift would change, as it would then be.
+pub fn preview(shift: Shift) -> List<form.Line> {
+  changed =
+    pairing.lay_out(@register, @walk, @in_force + [shift]).filter(plot => shift.touches(plot.place))
+  form.sheets_of(changed).flat_map(sheet => sheet.lines)
+}

@@ -1,0 +1,22 @@
+import ./helpers { register_of, row_of, up_to, walk_of }
+
+fn headlines(met: List<Int>) -> List<Text> {
+  findings.find(register_of(row_of(up_to(14))), walk_of(row_of(met))).map(headline)
+}
+
+test "a headline gives the cause and how many stones bear it out" {
+  expect headlines([1, 4, 99, 6])
+    == ["Probably no stone at A2–A3, and two of the next three then match."]
+  expect headlines([1, 98, 99, 2, 3])
+    == ["Stones 2–3 probably have no plots of their own, and the next two then match."]
+  expect headlines([1, 1, 2])
+    == ["Stones 1 and 2 probably share a plot, and the next two then match."]
+  expect headlines([2, 3, 5])[1] == "Probably no stone at A4, and the next one then matches."
+}
+
+test "a plot isn't said to have no stone if its stone comes later in the notes" {
+  expect headlines([1, 2, 5, 6, 3, 4]) == [
+    "The numbering probably slips at stone 3, and the next two then match.",
+    "The numbering probably slips at stone 5, and the next two then match.",
+  ]
+}
