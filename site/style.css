@@ -41,6 +41,7 @@ h1, h2, h3, p { margin: 0 }
 .sheet { margin-top: 1.25rem; padding: 1.25rem 1.5rem 1.5rem; background: var(--paper); border: 1px solid var(--edge); box-shadow: 0 1px 3px #0000000f }
 .sheet > * + * { margin-top: 1rem }
 .sheet > header { display: flex; flex-wrap: wrap; gap: .25rem .9rem; align-items: baseline }
+.legend { margin-inline-start: auto }
 .sheet h2 { font: 600 1.5rem/1.2 var(--serif) }
 
 .ruled { border: 0; border-radius: 0; background: none }

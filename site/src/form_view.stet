@@ -1,3 +1,4 @@
+import ./drawing { RowDrawing }
 import ./finding_view { FindingCard }
 import ./form { Sheet }
 import ./ruled_table { RuledTable }
@@ -12,7 +13,12 @@ view RowSheet(sheet: Sheet) {
     <header>
       <h2>{sheet.title()}</h2>
       <p class="muted">{sheet.plots.size.with_noun("plot", "plots")}</p>
+      <small class="legend muted">
+        "Stones above, the register below."
+        if sheet.lines.any(line => line.is_shifted) { " A ringed number is a shifted stone." }
+      </small>
     </header>
+    <RowDrawing sheet={sheet} proposed={survey.undecided}/>
     for finding in survey.found if finding.shift.row == sheet.row {
       <FindingCard finding={finding}/>
     }

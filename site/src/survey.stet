@@ -22,6 +22,7 @@ pub live walk = @walk_lines.filter_map(line => line.as_entry())
 
 pub live found = findings.find(@register, @walk)
 pub live offered = @found.map(finding => finding.shift)
+pub live undecided = @offered.filter(shift => @current.answer(shift) == :open)
 live in_force = @current.in_force(@offered)
 pub live plots = pairing.lay_out(@register, @walk, @in_force)
 pub live sheets = form.sheets_of(@plots)

@@ -1,0 +1,42 @@
+import test_tabs { BrowserTab, css, open_tab, wait }
+
+with test_tabs
+
+fn part(row: Str, selector: Str, showing: Str = "") -> Text {
+  css("[aria-label='Row {row}'] .drawing {selector}", showing: showing)
+}
+
+fn stands_over(tab: BrowserTab, row: Str, inscribed: Str, buried: Str) -> Bool {
+  stone = tab.bounding_box(part(row, ".headstone .caption", inscribed))
+  grave = tab.bounding_box(part(row, ".grave", buried))
+  grave.x <= stone.x and stone.x + stone.width <= grave.x + grave.width
+}
+
+test "arrows show a shift until it's decided" {
+  tab = open_tab("/")
+  expect tab.count(part("A", ".arrow[d*='100 80 127']")) == 9
+  expect tab.count(part("B", ".arrow[d*='100 -80 127']")) == 6
+  tab.click("Reject the shift from stone A5")
+  expect tab.count(part("A", ".arrow")) == 0
+  expect tab.texts(part("A", ".matched .place")) == ["1", "2", "3", "4"]
+}
+
+test "a burial with no stone keeps its name and gets a mound, but a vacant plot gets none" {
+  tab = open_tab("/")
+  tab.click("Accept the shift from stone A5")
+  tab.click("Accept the shift from stone B4")
+  expect tab.texts(part("A", ".needs-visit text")) == ["no stone", "A5", "Lydia", "Sowerby", "1876"]
+  expect tab.count(part("B", ".mound")) == 0
+  expect tab.texts(part("B", ".needs-visit .caption"))
+    == ["Reuben", "Askew", "1897", "Martha", "Quill", "1899 +1"]
+}
+
+test "accepted stones stand over their own graves" {
+  tab = open_tab("/")
+  expect stands_over(tab, "A", "1878", "1876")
+  tab.click("Accept the shift from stone A5")
+  tab.click("Accept the shift from stone B4")
+  wait(1s)
+  expect stands_over(tab, "A", "1878", "1878")
+  expect stands_over(tab, "B", "1896", "1897") and stands_over(tab, "B", "1897", "1897")
+}
