@@ -17,7 +17,7 @@
   --amber-wash: light-dark(#fdf3d7, #352d19);
 }
 
-body { background: var(--desk) }
+html, body { background: var(--desk) }
 main { max-width: 76rem; margin-inline: auto; padding: 1.75rem 1.5rem 4rem }
 h1, h2, h3, p { margin: 0 }
 
@@ -65,3 +65,21 @@ h1, h2, h3, p { margin: 0 }
 @media screen {
   .ruled tr > :nth-child(6) { display: none }
 }
+
+/* The steps, and notices */
+
+.steps { display: flex; gap: .5rem 1rem; flex-wrap: wrap; align-items: center; margin-top: 1rem }
+.steps [role=tablist] { flex: 1 1 auto }
+.steps [role=tab] { font: 600 1.1rem var(--serif) }
+
+.notice { display: flex; flex-wrap: wrap; gap: .4rem 1rem; align-items: center; margin-top: 1rem; padding: .6rem 1rem; border-radius: var(--radius); background: var(--amber-wash) }
+.notice button { border: 1px solid var(--edge); background: var(--paper) }
+.notice.sample { padding: 0; background: none; color: var(--muted-foreground) }
+.strays { border-color: var(--red-ink); overflow-wrap: anywhere }
+
+/* The two lists */
+
+.lists { display: grid; grid-template-columns: repeat(auto-fit, minmax(min(26rem, 100%), 1fr)); column-gap: 1.25rem; --code-min-height: 22rem; --code-max-height: 22rem }
+.guidance { margin-bottom: 0; padding: 0; list-style: none; font-size: .85rem; line-height: 1.7; color: var(--muted-foreground) }
+.guidance code { color: var(--foreground); white-space: nowrap }
+.list-buttons { margin-top: 1.25rem }

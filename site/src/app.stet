@@ -1,31 +1,83 @@
+import widgets/dialog
+import widgets/tabs
+import widgets/toasts
 import ./form_view { RuledForm }
+import ./lists_view { Lists }
+import ./notices { Notices }
 import ./outcomes { Standing }
 import ./survey
 
+table Step | label: Str {
+  lists    | "The two lists"
+  form     | "The ruled form"
+}
+
+var step = if survey.plots.is_empty() { Step.lists } else { Step.form }
+
 view Page() {
   <main>
-    <header class="masthead">
-      <hgroup>
-        <h1>"Register " <i>"and"</i> " Headstone Check"</h1>
-        <p>
-          "Set your walk along the stones beside the burial register, and see where the numbering slipped."
-        </p>
-      </hgroup>
-      <Tally/>
-    </header>
-    <RuledForm/>
+    <Masthead/>
+    <div class="steps screen-only">
+      <tabs.Tabs
+        id="steps"
+        aria-label="Steps"
+        items={Step.all}
+        selected={@step}
+        on.select={@step = value}
+      >
+        view label(item) { {item.label} }
+      </tabs.Tabs>
+    </div>
+    <tabs.Panel id="steps">
+      if @step == :lists { <Lists on.done={show_form()}/> } else { <Results/> }
+    </tabs.Panel>
+    <dialog.ConfirmDialog/>
+    <toasts.ToastList/>
   </main>
 }
 
-view Tally() {
+fn show_form() {
+  @step = :form
+  Window.scroll_into_view("masthead")
+}
+
+view Masthead() {
   live standings = survey.plots.map(plot => outcomes.standing(plot))
 
-  <dl class="tally" aria-label="Plots">
-    for standing in Standing.all {
-      <div class="tally-{standing.name}">
-        <dt>{standing.label}</dt>
-        <dd>{@standings.count(other => other == standing)}</dd>
-      </div>
-    }
-  </dl>
+  <header class="masthead" id="masthead">
+    <hgroup>
+      <h1>"Register " <i>"and"</i> " Headstone Check"</h1>
+      <p class="screen-only">
+        "Set your walk along the stones beside the burial register, and see where the numbering slipped."
+      </p>
+    </hgroup>
+    <dl class="tally" aria-label="Plots">
+      for standing in Standing.all {
+        <div class="tally-{standing.name}">
+          <dt>{standing.label}</dt>
+          <dd>{@standings.count(other => other == standing)}</dd>
+        </div>
+      }
+    </dl>
+  </header>
+}
+
+view Results() {
+  if survey.is_sample {
+    <div class="notice sample">
+      <p>"These are sample rows, with invented names."</p>
+      <button class="small screen-only" on.click={if await survey.clear() { @step = :lists }}>
+        "Use my own lists"
+      </button>
+    </div>
+  }
+  <Notices/>
+  if survey.plots.is_empty() {
+    <div class="sheet empty">
+      <p>"There's nothing to compare yet."</p>
+      <button class="primary" on.click={@step = :lists}>"Enter the lists"</button>
+    </div>
+  } else {
+    <RuledForm/>
+  }
 }

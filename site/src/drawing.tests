@@ -32,6 +32,7 @@ test "a burial with no stone keeps its name and gets a mound, but a vacant plot 
 }
 
 test "accepted stones stand over their own graves" {
+  set_time_limit(120s)
   tab = open_tab("/")
   expect stands_over(tab, "A", "1878", "1876")
   tab.click("Accept the shift from stone A5")

@@ -1,4 +1,4 @@
-import test_tabs { BrowserTab, css }
+import test_tabs { BrowserTab, css, open_tab }
 import ./entries { Entry }
 import ./reading { read_list }
 
@@ -30,4 +30,14 @@ pub fn up_to(last: Size) -> List<Int> { List.filled_by(last, at => at + 1) }
 // Reads down one row's form.
 pub fn column(tab: BrowserTab, row: Str, selector: Str) -> List<Text> {
   tab.texts(css("[aria-label='Row {row}'] .ruled tbody {selector}"))
+}
+
+// Opens the page, enters these lists and goes to the form.
+pub fn open_with(register: Str, walk: Str) -> BrowserTab {
+  tab = open_tab("/")
+  tab.click("Use my own lists")
+  tab.type("Burial register", register)
+  tab.type("Headstone notes", walk)
+  tab.click("Compare the lists")
+  tab
 }

@@ -1,10 +1,11 @@
 // The page's state. Only the desk is kept, and the rest follows from it.
 import storage
+import widgets/dialog
 import ./desk { Answer, Desk }
 import ./findings
 import ./form
 import ./pairing
-import ./reading { read_list }
+import ./reading { Source, read_list }
 import ./sample
 import ./shifts { Shift }
 
@@ -19,10 +20,13 @@ live walk_lines = read_list(@walk_text, :walk)
 
 pub live register = @register_lines.filter_map(line => line.as_entry())
 pub live walk = @walk_lines.filter_map(line => line.as_entry())
+pub live strays = (@register_lines + @walk_lines).filter_map(line => line.as_stray())
+pub live is_sample = @register_text == sample.register and @walk_text == sample.walk
 
 pub live found = findings.find(@register, @walk)
 pub live offered = @found.map(finding => finding.shift)
 pub live undecided = @offered.filter(shift => @current.answer(shift) == :open)
+pub live lapsed = @current.lapsed(@offered)
 live in_force = @current.in_force(@offered)
 pub live plots = pairing.lay_out(@register, @walk, @in_force)
 pub live sheets = form.sheets_of(@plots)
@@ -34,4 +38,22 @@ pub fn preview(shift: Shift) -> List<form.Line> {
   changed =
     pairing.lay_out(@register, @walk, @in_force + [shift]).filter(plot => shift.touches(plot.place))
   form.sheets_of(changed).flat_map(sheet => sheet.lines)
+}
+
+pub fn enter(source: Source, text: Str) { @saved.change(it => it.enter(source, text)) }
+
+pub fn clear() -> Bool { await start_over(Desk("", "")) }
+
+pub fn load_sample() -> Bool { await start_over(Desk(sample.register, sample.walk)) }
+
+// Returns false if the clerk would rather keep her work.
+fn start_over(fresh: Desk) -> Bool {
+  has_work = not @is_sample and not (@register_text.is_blank() and @walk_text.is_blank())
+  question = "Discard both lists and all your decisions?"
+  if has_work and not await dialog.confirm(question, accept: "Discard", is_destructive: true) {
+    return false
+  }
+
+  @saved.set(fresh)
+  true
 }

@@ -1,0 +1,85 @@
+import test_tabs { css, open_tab, role }
+import ./helpers { column, open_with, row_of }
+
+with test_tabs
+
+test "both lists stay exactly as entered, through a decision and a reload" {
+  set_time_limit(120s)
+  register = "a1\tZoë Hale\t1890  \n\nA2,Tom Dunn,1891\nA3 <b>Eve</b> Crane 1892\n"
+  walk = "  row a\n1. Tom D?nn 1891\n2) Eve Crane 1892"
+  tab = open_with(register, walk)
+  tab.click("Accept the shift from stone A1")
+  tab.reload()
+  expect column(tab, "A", ".status") == ["Burial, no stone found", "Close match", "Close match"]
+  tab.click("The two lists")
+  expect tab.value("Burial register") == register and tab.value("Headstone notes") == walk
+  expect tab.texts(css(".lists header p")) == ["3 entries", "2 entries"]
+}
+
+test "a line with no place is pointed out, and is still on the form" {
+  set_time_limit(120s)
+  tab = open_with("A1 Ann Hale 1890\nTom Dunn 1891", "by the yew, Eve Crane")
+  expect tab.texts(css(".strays li"))
+    == ["Burial register, line 2: Tom Dunn 1891", "Headstone notes, line 1: by the yew, Eve Crane"]
+  tab.click("The two lists")
+  expect tab.texts(css(".list-register .alert"))
+    == ["1 line has no row and number that can be read, starting at line 2."]
+}
+
+test "stones aren't moved twice when the clerk corrects her own numbering" {
+  set_time_limit(120s)
+  tab = open_with(row_of([1, 2, 3]), row_of([2, 3]))
+  tab.click("Accept the shift from stone A1")
+  tab.click("The two lists")
+  tab.type("Headstone notes", row_of([1, 2, 3]))
+  tab.click("Compare the lists")
+  expect column(tab, "A", ".status") == ["Match", "Match", "Match"]
+  expect tab.has_text(css(".lapsed"), "Stones 1–2, one place on, to A2–A3.")
+  tab.click("Forget it")
+  expect tab.count(css(".lapsed")) == 0
+}
+
+test "the clerk's own lists are replaced only if she agrees" {
+  set_time_limit(120s)
+  tab = open_with("A1 Ann Hale 1890", "")
+  tab.click("The two lists")
+  tab.click(each("Load the sample", "Clear both lists"))
+  tab.click("Cancel")
+  expect tab.value("Burial register") == "A1 Ann Hale 1890"
+
+  tab.click("Clear both lists")
+  tab.click("Discard")
+  expect tab.value("Burial register") == ""
+  tab.click("Compare the lists")
+  expect tab.is_visible("There's nothing to compare yet.")
+}
+
+test "a list can come from a file, but not from one that isn't text" {
+  set_time_limit(120s)
+  tab = open_tab("/")
+  tab.click("The two lists")
+  tab.add_file(
+    "register.csv",
+    "text/csv",
+    "\u{feff}Plot,Name,Year\r\nA1,\"Pennick, Josiah\",1868\r\n".bytes,
+  )
+  tab.type(css(".list-register input[type=file]"), "register.csv")
+  tab.click("Replace")
+  expect tab.texts(css(".tally-matched dd")) == ["1"] and tab.count(css(".lists .alert")) == 0
+
+  tab.add_file("book.csv", "text/csv", [0xff, 0xc0, 0x80])
+  tab.type(css(".list-register input[type=file]"), "book.csv")
+  expect tab.has_text(css(".toast"), "couldn't be read")
+  expect tab.texts(css(".list-register header p")) == ["1 entry"]
+}
+
+test "what's typed in one tab shows in another, whichever key typed it" {
+  set_time_limit(120s)
+  (one, other) = (open_tab("/"), open_tab("/"))
+  one.click("Use my own lists")
+  other.click(role(:tab, "The two lists"))
+  one.type("Headstone notes", "  A1 Ann")
+  one.press_in("Headstone notes", each("enter", "tab"))
+  expect one.value("Headstone notes") != "  A1 Ann"
+  expect other.value("Headstone notes") == one.value("Headstone notes")
+}
