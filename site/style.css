@@ -74,7 +74,10 @@ h1, h2, h3, p { margin: 0 }
 
 .notice { display: flex; flex-wrap: wrap; gap: .4rem 1rem; align-items: center; margin-top: 1rem; padding: .6rem 1rem; border-radius: var(--radius); background: var(--amber-wash) }
 .notice button { border: 1px solid var(--edge); background: var(--paper) }
-.notice.sample { padding: 0; background: none; color: var(--muted-foreground) }
+.prompts { display: flex; flex-wrap: wrap; column-gap: 2rem; justify-content: space-between }
+.prompts .notice { padding: 0; background: none }
+.undecided strong { color: var(--amber-ink) }
+.sample p { color: var(--muted-foreground) }
 .strays { border-color: var(--red-ink); overflow-wrap: anywhere }
 
 /* The two lists */

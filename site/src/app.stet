@@ -6,10 +6,12 @@ import ./lists_view { Lists }
 import ./notices { Notices }
 import ./outcomes { Standing }
 import ./survey
+import ./visits_view { Revisits }
 
 table Step | label: Str {
   lists    | "The two lists"
   form     | "The ruled form"
+  revisit  | "The revisit list"
 }
 
 var step = if survey.plots.is_empty() { Step.lists } else { Step.form }
@@ -63,21 +65,45 @@ view Masthead() {
 }
 
 view Results() {
-  if survey.is_sample {
-    <div class="notice sample">
-      <p>"These are sample rows, with invented names."</p>
-      <button class="small screen-only" on.click={if await survey.clear() { @step = :lists }}>
-        "Use my own lists"
-      </button>
-    </div>
-  }
+  <Prompts/>
   <Notices/>
   if survey.plots.is_empty() {
     <div class="sheet empty">
       <p>"There's nothing to compare yet."</p>
       <button class="primary" on.click={@step = :lists}>"Enter the lists"</button>
     </div>
-  } else {
+  } else if @step == :form {
     <RuledForm/>
+  } else {
+    <Revisits/>
   }
+}
+
+view Prompts() {
+  <div class="prompts">
+    if not survey.undecided.is_empty() {
+      <div class="notice undecided">
+        <strong>
+          "{survey.undecided.size.with_noun("finding is", "findings are")} undecided."
+        </strong>
+        <button class="small screen-only" on.click={show_next_finding()}>"Go to the next"</button>
+      </div>
+    }
+    if survey.is_sample {
+      <div class="notice sample">
+        <p>"These are sample rows, with invented names."</p>
+        <button class="small screen-only" on.click={if await survey.clear() { @step = :lists }}>
+          "Use my own lists"
+        </button>
+      </div>
+    }
+  </div>
+}
+
+action show_next_finding() {
+  restart if running
+
+  @step = :form
+  await next_draw()
+  Window.focus_match(".finding-open", 0)
 }

@@ -12,6 +12,7 @@ pub type Desk {
   pub readonly walk: Text,
   accepted: List<Shift> = [],
   rejected: List<Shift> = [],
+  ticked: List<Text> = [],
 }
 
 pub Desk is Json
@@ -66,6 +67,15 @@ pub fn Desk.in_force(self, offered: [Shift]) -> List<Shift> {
 // These were accepted, but the lists have changed since.
 pub fn Desk.lapsed(self, offered: [Shift]) -> List<Shift> {
   @accepted.filter(shift => not offered.has(shift))
+}
+
+pub fn Desk.is_ticked(self, question: Str) -> Bool { @ticked.has(question) }
+
+pub fn Desk.tick(edit self, question: Str, is_done: Bool) {
+  claim identical(self, Desk { ..old self, ticked: @ticked })
+
+  @ticked.retain(other => other != question)
+  if is_done { @ticked.push(question) }
 }
 
 // The shifts in force depend only on the answers as they now stand, and not on the order they were

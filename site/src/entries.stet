@@ -1,8 +1,10 @@
 // What the two lists hold, once they've been read.
+import fields
 import ./people { Person }
 
 // A plot in the register, or a stone's number on the walk. The row is "" if the lists have none.
 pub data Place { row: Text, number: Int }
+pub Place is fields.Fields
 
 pub fn Place.label(self) -> Text {
   is_lettered = @row.size <= 2 and not @row.bytes.any(c => c.is_digit())

@@ -1,12 +1,13 @@
 // Writes out the ruled form, with a sheet for each row of the cemetery.
 import fields
+import ./entries { Place }
 import ./outcomes { Outcome, outcome }
 import ./pairing { Plot }
 import ./remarks { Unmatched, remark }
 
 pub data Line {
   id: Text,
-  plot: Text,
+  place: Place,
   begins_plot: Bool,
   register: Text,
   stone: Text,
@@ -41,7 +42,7 @@ fn lines_of(plot: Plot, unmatched: Unmatched) -> List<Line> {
     pair = plot.pairs[at]
     Line {
       id: "{plot.place.label()} {at}",
-      plot: plot.place.label(),
+      place: plot.place,
       begins_plot: at == 0,
       register: pair.registered?.words() else "",
       stone: pair.noted.map(entry => "{entry.place.number}") else "",

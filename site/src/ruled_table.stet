@@ -5,7 +5,7 @@ import ./outcomes { Outcome }
 // The lines stay in walking order, and are all on one page so that they all get printed.
 pub view RuledTable(label: Str, lines: List<Line>) {
   live columns = [
-    data_table.column("plot", "Plot", sortable: false, cell_class: "plot"),
+    data_table.column("plot", "Plot", cell_class: "plot", has_data: false),
     data_table.column(
       "register",
       "The register says",
@@ -41,7 +41,7 @@ pub view RuledTable(label: Str, lines: List<Line>) {
 
 view Cell(line: Line, field: Text) {
   match field {
-    "plot" => <span class.sr-only={not line.begins_plot}>{line.plot}</span>
+    "plot" => <span class.sr-only={not line.begins_plot}>{line.place.label()}</span>
     "register" => "{line.register}"
     "stone" => <span class.shifted={line.is_shifted}>{line.stone}</span>
     "inscription" => "{line.inscription}"

@@ -8,6 +8,7 @@ import ./pairing
 import ./reading { Source, read_list }
 import ./sample
 import ./shifts { Shift }
+import ./visits
 
 live saved = storage.slot("desk", Desk(sample.register, sample.walk))
 pub live current = @saved.value
@@ -30,6 +31,7 @@ pub live lapsed = @current.lapsed(@offered)
 live in_force = @current.in_force(@offered)
 pub live plots = pairing.lay_out(@register, @walk, @in_force)
 pub live sheets = form.sheets_of(@plots)
+pub live to_revisit = @sheets.flat_map(sheet => visits.visits_in(sheet))
 
 pub fn decide(shift: Shift, answer: Answer) { @saved.change(it => it.decide(shift, answer)) }
 
@@ -41,6 +43,8 @@ pub fn preview(shift: Shift) -> List<form.Line> {
 }
 
 pub fn enter(source: Source, text: Str) { @saved.change(it => it.enter(source, text)) }
+
+pub fn tick(question: Str, is_done: Bool) { @saved.change(it => it.tick(question, is_done)) }
 
 pub fn clear() -> Bool { await start_over(Desk("", "")) }
 

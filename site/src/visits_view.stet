@@ -1,0 +1,58 @@
+import ./form { Line }
+import ./survey
+import ./visits { Visit }
+
+pub view Revisits() {
+  live count = survey.to_revisit.size
+  live ticked = survey.to_revisit.count(visit => survey.current.is_ticked(visit.question()))
+
+  <section class="sheet revisits">
+    <header>
+      <h2>"Plots to revisit"</h2>
+      if @count > 0 { <p class="muted">"{@ticked} of {@count} ticked off"</p> }
+    </header>
+    if @count == 0 {
+      <p class="empty">"No plot on the form needs another look."</p>
+    } else {
+      <ol>
+        for visit in survey.to_revisit { <VisitItem visit={visit}/> }
+      </ol>
+    }
+  </section>
+}
+
+view VisitItem(visit: Visit) {
+  live is_ticked = survey.current.is_ticked(visit.question())
+
+  <li class.ticked={@is_ticked}>
+    <label>
+      <input
+        type="checkbox"
+        checked={@is_ticked}
+        on.change={survey.tick(visit.question(), checked)}
+      />
+      {visit.place.label()}
+    </label>
+    <div>
+      for line in visit.lines key line.id { <Question line={line}/> }
+      if visit.landmark is some(landmark) {
+        <small class="landmark muted">
+          "Nearest sure stone: {landmark.inscription}, at {landmark.place.label()}."
+        </small>
+      }
+    </div>
+    <div class="writing-room"></div>
+  </li>
+}
+
+view Question(line: Line) {
+  <div class="question">
+    <p><strong>"{line.outcome.label}."</strong>" {line.remark} {line.outcome.errand else ""}"</p>
+    if not line.register.is_empty() {
+      <p class="quote"><small>"Register"</small>" {line.register}"</p>
+    }
+    if not line.inscription.is_empty() {
+      <p class="quote"><small>"Stone {line.stone}"</small>" {line.inscription}"</p>
+    }
+  </div>
+}
