@@ -44,11 +44,11 @@ h1, h2, h3, p { margin: 0 }
 .legend { margin-inline-start: auto }
 .sheet h2 { font: 600 1.5rem/1.2 var(--serif) }
 
-.ruled { border: 0; border-radius: 0; background: none }
+.ruled { margin-inline: 0; padding-inline: 0; border: 0; border-radius: 0; background: none }
 .ruled table { width: 100%; table-layout: fixed; border-collapse: collapse; border-bottom: 1px solid var(--rule) }
 .ruled tr { --row-background: var(--paper) }
 .ruled tr.unresolved { --row-background: var(--red-wash) }
-.ruled :is(th, td) { height: auto; padding: .45rem .6rem; border: 0; vertical-align: baseline }
+.ruled :is(th, td) { min-width: 0; height: auto; padding: .45rem .6rem; border: 0; vertical-align: baseline }
 .ruled thead th { border-bottom: 3px double var(--muted-foreground); background: none; font-size: .72rem; letter-spacing: .06em; text-transform: uppercase; white-space: normal }
 .ruled thead th:nth-child(1) { width: 5.5rem }
 .ruled thead th:nth-child(3) { width: 4.5rem }
@@ -62,10 +62,6 @@ h1, h2, h3, p { margin: 0 }
 .ruled small { display: inline-block; color: var(--muted-foreground) }
 .shifted { padding: .05rem .45rem; border: 1px solid currentColor; border-radius: 1rem; color: var(--amber-ink) }
 
-@media screen {
-  .ruled tr > :nth-child(6) { display: none }
-}
-
 /* The steps, and notices */
 
 .steps { display: flex; gap: .5rem 1rem; flex-wrap: wrap; align-items: center; margin-top: 1rem }
@@ -73,7 +69,7 @@ h1, h2, h3, p { margin: 0 }
 .steps [role=tab] { font: 600 1.1rem var(--serif) }
 
 .notice { display: flex; flex-wrap: wrap; gap: .4rem 1rem; align-items: center; margin-top: 1rem; padding: .6rem 1rem; border-radius: var(--radius); background: var(--amber-wash) }
-.notice button { border: 1px solid var(--edge); background: var(--paper) }
+.notice button, .steps > button { border: 1px solid var(--edge); background: var(--paper) }
 .prompts { display: flex; flex-wrap: wrap; column-gap: 2rem; justify-content: space-between }
 .prompts .notice { padding: 0; background: none }
 .undecided strong { color: var(--amber-ink) }
@@ -86,3 +82,50 @@ h1, h2, h3, p { margin: 0 }
 .guidance { margin-bottom: 0; padding: 0; list-style: none; font-size: .85rem; line-height: 1.7; color: var(--muted-foreground) }
 .guidance code { color: var(--foreground); white-space: nowrap }
 .list-buttons { margin-top: 1.25rem }
+
+/* A phone puts each line's result under its two entries. */
+
+@media screen and (max-width: 44rem) {
+  main { padding: 1rem .6rem 3rem }
+  .sheet { padding: .9rem .7rem }
+  .tally div { padding-inline: .55rem }
+  .tally div:first-child { border: 0; padding-inline-start: 0 }
+  .steps [role=tab] { font-size: .95rem }
+
+  .ruled :is(table, thead, tbody) { display: block; min-width: 0 }
+  .ruled tr { display: grid; grid-template-columns: 2.9rem minmax(0, 1fr) 2.3rem minmax(0, 1fr) }
+  .ruled :is(th, td) { padding: .35rem }
+  .ruled thead th:nth-child(n) { width: auto; letter-spacing: 0 }
+  .ruled thead th:nth-child(3) { font-size: 0 }
+  .ruled thead th:nth-child(5) { display: none }
+  .ruled td.plot { grid-row: span 2 }
+  .ruled tr > td.result { grid-column: 2 / -1; padding-top: 0; border: 0 }
+  .shifted { padding-inline: .3rem }
+}
+
+/* Paper has no buttons, and has room to write. */
+
+@media screen {
+  .print-only, .sign-off, .ruled tr > :nth-child(6) { display: none }
+}
+
+@page { margin: 12mm }
+
+@media print {
+  :root { color-scheme: light; --desk: #fff; --paper: #fff; --rule: #999; font-size: 13px }
+  .screen-only, button { display: none }
+  main { max-width: none; padding: 0; font-size: .9rem }
+  .masthead h1 { font-size: 1.8rem }
+  .masthead hgroup { flex-basis: 20rem }
+  .sign-off { display: grid; grid-template-columns: 2fr 2fr 1fr; gap: 1.5rem; margin-top: 1.75rem }
+  .sign-off span { border-bottom: 1px solid var(--rule) }
+  .sheet { padding: 0; border: 0; box-shadow: none }
+  .sheet:has(.ruled) + .sheet { break-before: page }
+  .ruled table { font-size: .9rem }
+  .ruled tr { break-inside: avoid }
+  .ruled :is(th, td) { padding-block: .4rem }
+  .ruled thead th:is(:nth-child(1), :nth-child(3)) { width: 4.2rem }
+  .ruled thead th:nth-child(5) { width: 24% }
+  .ruled small { display: block }
+  .ruled .unresolved .status { font-weight: 700 }
+}

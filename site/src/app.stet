@@ -1,3 +1,4 @@
+import icons { Icon }
 import widgets/dialog
 import widgets/tabs
 import widgets/toasts
@@ -29,6 +30,12 @@ view Page() {
       >
         view label(item) { {item.label} }
       </tabs.Tabs>
+      if @step != :lists and not survey.plots.is_empty() {
+        <button on.click={Window.print()}>
+          <Icon name={icons.printer}/>
+          if @step == :form { "Print the form" } else { "Print the list" }
+        </button>
+      }
     </div>
     <tabs.Panel id="steps">
       if @step == :lists { <Lists on.done={show_form()}/> } else { <Results/> }
@@ -65,6 +72,7 @@ view Masthead() {
 }
 
 view Results() {
+  <p class="sign-off"><span>"Cemetery"</span><span>"Checked by"</span><span>"Date"</span></p>
   <Prompts/>
   <Notices/>
   if survey.plots.is_empty() {
@@ -91,7 +99,7 @@ view Prompts() {
     }
     if survey.is_sample {
       <div class="notice sample">
-        <p>"These are sample rows, with invented names."</p>
+        <p>"These sample rows are invented."</p>
         <button class="small screen-only" on.click={if await survey.clear() { @step = :lists }}>
           "Use my own lists"
         </button>

@@ -1,4 +1,4 @@
-import test_tabs { css, open_tab }
+import test_tabs { css, open_tab, role }
 import ./helpers { column }
 
 with test_tabs
@@ -22,4 +22,26 @@ test "each line says what it comes to, and why" {
     "The stone fits the burial at C6.",
     "The years differ.",
   ]
+}
+
+test "the printed form has every line, and a column to write in" {
+  set_time_limit(120s)
+  tab = open_tab("/")
+  on_screen = column(tab, "A", ".register")
+  expect not tab.is_visible("Seen on the ground") and tab.is_visible("Print the form")
+  tab.click("Print the form")
+  tab.set_printing(true)
+  expect tab.is_visible("Seen on the ground") and not tab.is_visible("Print the form")
+  expect column(tab, "A", ".register") == on_screen
+}
+
+test "every step fits a phone" {
+  set_time_limit(120s)
+  tab = open_tab("/")
+  tab.resize(360, 740)
+  expect not tab.overflows_horizontally(css("[aria-label='Row A'] .ruled"))
+  for item in Step.all {
+    tab.click(role(:tab, item.label))
+    expect not tab.overflows_horizontally(css("html"))
+  }
 }

@@ -29,7 +29,7 @@ pub view FindingCard(finding: Finding) {
     </div>
     <Choices shift={finding.shift} answer={@answer}/>
     if @is_previewing and @answer == :open {
-      <div class="preview">
+      <div class="preview screen-only">
         <RuledTable label="The pairings if this is accepted" lines={survey.preview(finding.shift)}/>
       </div>
     }
@@ -43,6 +43,7 @@ view Choices(shift: Shift, answer: Answer) {
   <div class="choices">
     match answer {
       :open => {
+        <span class="print-only">"☐ Accept  ☐ Reject"</span>
         <button
           class="primary"
           aria-label="Accept {@which}"
