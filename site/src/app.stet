@@ -61,7 +61,7 @@ view Masthead() {
       </p>
     </hgroup>
     <dl class="tally" aria-label="Plots">
-      for standing in Standing.all {
+      for standing in Standing.all if standing != :not_walked or @standings.has(standing) {
         <div class="tally-{standing.name}">
           <dt>{standing.label}</dt>
           <dd>{@standings.count(other => other == standing)}</dd>

@@ -41,7 +41,9 @@ view GraveShape(grave: Grave) {
   <g class="grave" class.needs-visit={grave.needs_visit} style.translate="{middle(grave.column)}px">
     if grave.is_unmarked_burial {
       <path class="mound" d="M-35 87Q0 62 35 87Z"/>
-      <text class="absent" y="64">"no stone"</text>
+      <text class="absent" y="64">
+        if grave.is_walked { "no stone" } else { "not seen" }
+      </text>
     }
     <rect x="-37" y="130" width="{grave.width * column_width - 6}" height="72" rx="3"/>
     <g style.translate="{(grave.width - 1) * column_width / 2}px">

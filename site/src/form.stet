@@ -25,6 +25,8 @@ pub fn Sheet.title(self) -> Text {
   if @row.is_empty() { "Unnamed row" } else { "Row {@row}" }
 }
 
+pub fn Sheet.is_walked(self) -> Bool { @plots.any(plot => plot.is_walked) }
+
 pub fn sheets_of(plots: [Plot]) -> List<Sheet> {
   unmatched = Unmatched(plots)
   var sheets = Map<Text, Sheet>()

@@ -11,6 +11,7 @@ pub table Outcome | label: Str                 | errand: Str? {
   different       | "Names differ"             | "Check whose stone this is."
   unmarked        | "Burial, no stone found"   | "Look for a fallen or sunken stone."
   seen_unmarked   | "Burial, unmarked"         | none
+  not_walked      | "Burial, row not walked"   | none
   not_on_stone    | "Burial, not on the stone" | "Look for more names on the back and the base."
   unregistered    | "Not registered here"      | "Check where it stands, and whether it's only a memorial."
   conflict        | "Entries conflict"         | "Find out which entry is right."
@@ -49,7 +50,7 @@ pub fn outcome(plot: Plot, pair: Pair) -> Outcome {
   match (side(pair.registered), side(pair.noted)) {
     (:person, _) if has_stone(plot) => :not_on_stone
     (:person, _) if plot.pairs.any(other => other.noted is not none) => :seen_unmarked
-    (:person, _) => :unmarked
+    (:person, _) => if plot.is_walked { :unmarked } else { :not_walked }
     (:nobody, _) if has_burial(plot) => :conflict
     (_, :person) => :unregistered
     (_, _) if has_stone(plot) => :conflict
@@ -66,12 +67,14 @@ pub table Standing | label: Str {
   matched          | "Plots matched"
   unmarked         | "Seen unmarked"
   empty            | "No known burial"
+  not_walked       | "Not walked"
   revisit          | "To revisit"
 }
 
 pub fn standing(plot: Plot) -> Standing {
   all = outcomes_of(plot)
   if all.any(found => found.errand is not none) { return :revisit }
+  if all.has(:not_walked) { return :not_walked }
   if all.all(found => found.looks_empty()) { return :empty }
   if all.all(found => found.is_match()) { :matched } else { :unmarked }
 }

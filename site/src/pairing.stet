@@ -6,8 +6,9 @@ import ./shifts { Shift, plot_under }
 // One line of the form, which has an entry from either list or from both.
 pub data Pair { registered: Entry?, noted: Entry? }
 
-// A plot has several pairs if several people share the grave.
-pub data Plot { place: Place, pairs: List<Pair> }
+// A plot has several pairs if several people share the grave. It has been walked if the notes have
+// anything for its row.
+pub data Plot { place: Place, pairs: List<Pair>, is_walked: Bool }
 
 pub fn likeness(registered: Entry, noted: Entry) -> Likeness? {
   people.compare(try registered.person, try noted.person)
@@ -42,10 +43,12 @@ pub fn lay_out(register: [Entry], walk: [Entry], in_force: [Shift]) -> List<Plot
 
   registered = by_plot(register, [])
   noted = by_plot(walk, in_force)
+  walked_rows = Set.of(walk.map(entry => entry.place.row))
   places = places_in(registered, noted)
   plots = places.map(place => Plot {
     place,
     pairs: pair_up(entries_at(registered, place), entries_at(noted, place)),
+    is_walked: walked_rows.has(place.row),
   })
 
   prove every place: Place {

@@ -14,6 +14,7 @@ pub data Grave {
   width: Int,
   caption: List<Text>,
   is_unmarked_burial: Bool,
+  is_walked: Bool,
   needs_visit: Bool,
 }
 
@@ -30,6 +31,7 @@ pub fn Scene.new(plots: [Plot]) -> Scene {
       width,
       caption: grave_caption(plot),
       is_unmarked_burial: has_burial(plot) and stones.is_empty(),
+      is_walked: plot.is_walked,
       needs_visit: outcomes.standing(plot) == :revisit,
     })
 

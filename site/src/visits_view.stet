@@ -4,6 +4,7 @@ import ./visits { Visit }
 
 pub view Revisits() {
   live count = survey.to_revisit.size
+  live unwalked = survey.sheets.filter(sheet => not sheet.is_walked()).map(sheet => sheet.title())
   live ticked = survey.to_revisit.count(visit => survey.current.is_ticked(visit.question()))
 
   <section class="sheet revisits">
@@ -11,8 +12,11 @@ pub view Revisits() {
       <h2>"Plots to revisit"</h2>
       if @count > 0 { <p class="muted">"{@ticked} of {@count} ticked off"</p> }
     </header>
+    if not @unwalked.is_empty() {
+      <p class="alert warning">"Still to walk: {@unwalked.join(", ")}."</p>
+    }
     if @count == 0 {
-      <p class="empty">"No plot on the form needs another look."</p>
+      <p class="empty">"No plot that you've walked needs another look."</p>
     } else {
       <ol>
         for visit in survey.to_revisit { <VisitItem visit={visit}/> }

@@ -1,4 +1,5 @@
 import test_tabs { BrowserTab, css, open_tab }
+import ./helpers { column, open_with }
 
 with test_tabs
 
@@ -45,4 +46,17 @@ test "a tick is kept, but only while the plot has the same problem" {
   tab.click("Accept the shift from stone A5")
   tab.click("The revisit list")
   expect tab.texts(css(".ticked label")) == ["C4"]
+}
+
+test "a row that wasn't walked is named once, and its burials aren't called unmarked or empty" {
+  set_time_limit(120s)
+  tab = open_with(
+    "A1 Ann Hale 1890\nA2 Tom Dunn 1891\nB1 Eve Crane 1892\nB2 Abe Gale 1893",
+    "A1 Ann Hale 1890",
+  )
+  expect column(tab, "B", ".status") == ["Burial, row not walked", "Burial, row not walked"]
+  expect tab.texts(css(".absent")) == ["no stone", "not seen", "not seen"]
+  expect tab.texts(css(".tally dd")) == ["1", "0", "0", "2", "1"]
+  tab.click("The revisit list")
+  expect listed(tab) == "A2" and tab.is_visible("Still to walk: Row B.")
 }
