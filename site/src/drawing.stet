@@ -15,11 +15,23 @@ const outlines: List<Literal> = [
   "M-34 88V20Q-22 20 -16 13Q0 -1 16 13Q22 20 34 20V88Z",
 ]
 
-pub view RowDrawing(sheet: Sheet, proposed: List<Shift>) {
+pub view RowDrawing(number: Int, sheet: Sheet, proposed: List<Shift>) {
   live row = Scene(sheet.plots)
   live width = @row.width * column_width
 
-  <div class="drawing" class.screen-only={@row.width > most_printed_columns} tabindex="0">
+  // A long row opens at its first slip, which could otherwise be out of sight.
+  task show_first_slip {
+    stone = @row.stones.first_where(it => @row.destination(it, proposed) is not none) else return
+    await next_draw()
+    Window.scroll("drawing-{number}", max(stone.column - 2, 0) * column_width, 0)
+  }
+
+  <div
+    id="drawing-{number}"
+    class="drawing"
+    class.screen-only={@row.width > most_printed_columns}
+    tabindex="0"
+  >
     <svg
       viewBox="0 0 {@width} {height}"
       width="{@width}"

@@ -1,4 +1,4 @@
-import test_tabs { BrowserTab, css, open_tab, wait }
+import test_tabs { BrowserTab, css, open_blank_tab, open_tab, wait }
 
 with test_tabs
 
@@ -40,4 +40,13 @@ test "accepted stones stand over their own graves" {
   wait(1s)
   expect stands_over(tab, "A", "1878", "1878")
   expect stands_over(tab, "B", "1896", "1897") and stands_over(tab, "B", "1897", "1897")
+}
+
+test "a row that's too long for the screen opens at its slip" {
+  set_time_limit(120s)
+  tab = open_blank_tab()
+  tab.resize(360, 740)
+  tab.visit("/")
+  wait(1s)
+  expect 100.0 < tab.bounding_box(part("A", ".grave", "1876")).x < 250.0
 }

@@ -5,10 +5,10 @@ import ./ruled_table { RuledTable }
 import ./survey
 
 pub view RuledForm() {
-  for sheet in survey.sheets { <RowSheet sheet={sheet}/> }
+  for number, sheet in survey.sheets { <RowSheet number={number} sheet={sheet}/> }
 }
 
-view RowSheet(sheet: Sheet) {
+view RowSheet(number: Int, sheet: Sheet) {
   <section class="sheet" aria-label={sheet.title()}>
     <header>
       <h2>{sheet.title()}</h2>
@@ -18,7 +18,7 @@ view RowSheet(sheet: Sheet) {
         if sheet.lines.any(line => line.is_shifted) { " A ringed number is a shifted stone." }
       </small>
     </header>
-    <RowDrawing sheet={sheet} proposed={survey.undecided}/>
+    <RowDrawing number={number} sheet={sheet} proposed={survey.undecided}/>
     for finding in survey.found if finding.shift.row == sheet.row {
       <FindingCard finding={finding}/>
     }

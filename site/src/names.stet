@@ -41,7 +41,9 @@ fn is_telling(word: Str) -> Bool {
 fn without_relative(found: [Text]) -> List<Text> {
   for at in 1..found.size - 1 {
     if found[at] == "of" and relations.has(found[at - 1]) {
-      return found[..at] + found[found.size - 1..]
+      last = found[found.size - 1]
+      lends_surname = at + 2 < found.size and not found[..at].has(last)
+      return if lends_surname { found[..at] + [last] } else { found[..at] }
     }
   }
 

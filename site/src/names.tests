@@ -16,6 +16,8 @@ test "relatives aren't taken for each other" {
   expect fit("Ann Marsh", "M. Marsh") == :partly
   expect fit("John Hale", "Mary, wife of John Hale") == :partly
   expect fit("Mary Hale", "Mary, wife of John Hale") == :same
+  expect fit("Hale, Mary, wife of John", "John Hale") == :partly
+  expect fit("Mary Hale", "Mary Hale, wife of John Hale") == :same
   expect fit("Mary Hale", "Enoch Thwaite") == :different
 }
 

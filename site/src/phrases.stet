@@ -30,8 +30,11 @@ pub fn read_place(line: Str, current_row: Text?) -> (Place, Str)? {
     return (Place { row: letters, number }, rest)
   }
 
+  // Under a heading, "5, 12 May 1890" is plot 5 and a date.
+  is_under_heading = current_row is some(row) and not row.is_empty() and row != row_label(word)
+  is_date = is_under_heading and begins_with_day(rest)
   is_row = is_spelled_out
-    or to_number(word) is not none
+    or (to_number(word) is not none and not is_date)
     or (is_lettered and digits.is_empty() and word != "NO")
 
   // "Jo 1890" is a name and a year, and not a row and a plot.
@@ -41,6 +44,10 @@ pub fn read_place(line: Str, current_row: Text?) -> (Place, Str)? {
 
   (number, after) = try read_number(line)
   (Place { row: try current_row, number }, after)
+}
+
+fn begins_with_day(text: Str) -> Bool {
+  words_of(text) is [_, month, ..] and (months.has(month) or has_digit(month))
 }
 
 // Row 03 is row 3.
@@ -59,9 +66,12 @@ fn to_number(word: Str) -> Int? { Int(try u32.of(try word.parse_digits(10))) }
 
 fn is_plausible_year(number: Int) -> Bool { 1500 <= number <= 2199 }
 
-// Drops the commas and spaces between a place and a name.
+// Drops the closing quote, commas and spaces between a place and a name.
 pub fn tidy(said: Str) -> Str {
-  (_, rest) = unicode.split_prefix_where(said, c => c != '"' and is_place_separator(c))
+  (_, rest) = unicode.split_prefix_where(
+    said.strip_prefix(`"`) else said,
+    c => c != '"' and is_place_separator(c),
+  )
   rest.trim()
 }
 

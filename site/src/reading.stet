@@ -69,7 +69,8 @@ fn Context.read_line(edit self, line: Str, line_number: Int, source: Source) -> 
 // Returns a line's place, and what's said about it.
 fn Context.locate(edit self, line: Str, source: Source) -> (Place, Text)? {
   (first, rest) = phrases.first_word(line)
-  if first is "&" | "+" | "ALSO" | "AND" { return (try @previous, phrases.tidy(rest)) }
+  another_name: Str? = if first is "ALSO" | "AND" { rest } else { line.trim().strip_prefix("&") }
+  if another_name is some(name) { return (try @previous, phrases.tidy(name)) }
 
   if phrases.read_place(line, @row) is some((place, after)) {
     said: Text = phrases.tidy(after)

@@ -43,3 +43,9 @@ test "what's shown of any line is a piece of that line" (text: Text, source: Sou
     expect entry.text.contains(entry.said)
   }
 }
+
+test "a date, a quote or a missing space doesn't lead a line astray" {
+  expect outline("Row A\n5, 12 May 1890, Ann", :register) == ["heading", "A5: 12 May 1890, Ann"]
+  expect outline(`"A1","Hale, Ann",1890`, :register) == [`A1: "Hale, Ann",1890`]
+  expect outline("Row A\nAnn 1890\n&Tom 1901", :walk) == ["heading", "A1: Ann 1890", "A1: Tom 1901"]
+}
