@@ -123,9 +123,11 @@ h1, h2, h3, p { margin: 0 }
   .sheet:has(.ruled) + .sheet { break-before: page }
   .ruled table { font-size: .9rem }
   .ruled tr { break-inside: avoid }
-  .ruled :is(th, td) { padding-block: .4rem }
-  .ruled thead th:is(:nth-child(1), :nth-child(3)) { width: 4.2rem }
-  .ruled thead th:nth-child(5) { width: 24% }
-  .ruled small { display: block }
+  .ruled :is(th, td) { padding: .4rem }
+  .ruled thead th:is(:nth-child(1), :nth-child(3)) { width: 3.7rem }
+  .ruled thead th:nth-child(5) { width: 28% }
+  .ruled thead th:nth-child(6) { width: 18% }
+  .ruled small { display: inline; font-size: .8rem }
+  .ruled :is(td.register, td.inscription) { font-size: .95rem }
   .ruled .unresolved .status { font-weight: 700 }
 }
