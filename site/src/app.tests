@@ -45,3 +45,8 @@ test "every step fits a phone" {
     expect not tab.overflows_horizontally(css("html"))
   }
 }
+
+test "no run of clicks and typing breaks the page" {
+  set_time_limit(120s)
+  open_tab("/").run_random_steps(60)
+}

@@ -1,4 +1,4 @@
-import test_tabs { css, open_tab }
+import test_tabs { browser_only, css, open_tab }
 import ./helpers { column }
 
 with test_tabs
@@ -54,4 +54,18 @@ test "two tabs keep each other's decisions" {
   one.click("Accept the shift from stone A5")
   other.click("Reject the shift from stone B4")
   expect each(one, other).texts(css(".stamp")) == ["Accepted", "Rejected"]
+}
+
+test "a double click on Accept or Reject doesn't undo itself" {
+  set_time_limit(120s)
+  browser_only()
+  tab = open_tab("/")
+  answer = each("Accept", "Reject")
+  tab.point_at("{answer} the shift from stone A5", 5.0, 5.0)
+  for _ in 0..2 {
+    tab.pointer_down()
+    tab.pointer_up()
+  }
+
+  expect tab.texts(css(".stamp")) == ["{answer}ed"]
 }
