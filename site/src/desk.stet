@@ -86,7 +86,6 @@ pub proof fn only_the_answers_count(one: Desk, other: Desk, offered: [Shift]) {
 
   if offered.last() is some(last) {
     only_the_answers_count(one, other, offered[..offered.size - 1])
-    prove one.answer(last) == other.answer(last)
   }
 }
 

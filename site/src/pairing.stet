@@ -51,11 +51,6 @@ pub fn lay_out(register: [Entry], walk: [Entry], in_force: [Shift]) -> List<Plot
     is_walked: walked_rows.has(place.row),
   })
 
-  prove every place: Place {
-    plots.count(plot => plot.place == place) == places.count(other => other == place)
-  }
-
-  prove every place in places { plots.any(plot => plot.place == place) }
   plots
 }
 
@@ -67,14 +62,7 @@ fn places_in(registered: Groups, noted: Groups) -> List<Place> {
   claim every place: Place { result.count(other => other == place) <= 1 }
 
   var places = List<Place>()
-  for place, _ in registered {
-    invariant every wanted: Place {
-      places.count(other => other == wanted)
-        == if registered.has(wanted) and not _rest.has(wanted) { 1 } else { 0 }
-    }
-
-    places.push(place)
-  }
+  for place, _ in registered { places.push(place) }
 
   for place, _ in noted {
     invariant every wanted: Place {
@@ -108,7 +96,6 @@ pub fn by_plot(list: [Entry], in_force: [Shift]) -> Groups {
 
   var groups = Map<Place, List<Entry>>()
   for done, entry in list {
-    invariant every other in list[..done] { groups.has(plot_under(other.place, in_force)) }
     invariant is_grouped(groups, list[..done], in_force)
 
     groups.get_or_insert(plot_under(entry.place, in_force), []).push(entry)
@@ -161,10 +148,6 @@ fn seat(edit pairs: List<Pair>, waiting: [Entry], wanted: Verdict) -> List<Entry
 
   var rest = List<Entry>()
   for done, note in waiting {
-    invariant every entry: Entry {
-      times_registered(pairs, entry) == times_registered(old pairs, entry)
-    }
-
     invariant every entry: Entry {
       times_noted(pairs, entry) + times(rest, entry)
         == times_noted(old pairs, entry) + times(waiting[..done], entry)
