@@ -1,7 +1,8 @@
 // Finds the runs of stones that agree with the register once they're shifted. The findings come
 // from the two lists alone, so deciding one never changes another.
 import ./entries { Entry, Place }
-import ./pairing { Groups, entries_at }
+import ./grouping { Groups, by_plot, entries_at }
+import ./pairing
 import ./people { Verdict }
 import ./runs { Run }
 import ./shifts { Shift }
@@ -28,8 +29,8 @@ fn Finding.gained(self) -> Int {
 }
 
 pub fn find(register: [Entry], walk: [Entry]) -> List<Finding> {
-  registered = pairing.by_plot(register, [])
-  noted = pairing.by_plot(walk, [])
+  registered = by_plot(register, [])
+  noted = by_plot(walk, [])
   var rows = Map<Text, List<Int>>()
   for place in noted.keys().sorted_by(place => place.order()) {
     rows.get_or_insert(place.row, []).push(place.number)

@@ -1,5 +1,6 @@
 // Lays the two lists side by side, plot by plot.
 import ./entries { Entry, Place }
+import ./grouping { by_plot, entries_at, places_in, times }
 import ./people { Likeness, Verdict }
 import ./shifts { Shift, plot_under }
 
@@ -45,39 +46,12 @@ pub fn lay_out(register: [Entry], walk: [Entry], in_force: [Shift]) -> List<Plot
   noted = by_plot(walk, in_force)
   walked_rows = Set.of(walk.map(entry => entry.place.row))
   places = places_in(registered, noted)
-  plots = places.map(place => Plot {
+  places.map(place => Plot {
     place,
     pairs: pair_up(entries_at(registered, place), entries_at(noted, place)),
     is_walked: walked_rows.has(place.row),
   })
-
-  plots
 }
-
-fn places_in(registered: Groups, noted: Groups) -> List<Place> {
-  claim every place: Place {
-    result.has(place) == (registered.has(place) or noted.has(place))
-  }
-
-  claim every place: Place { result.count(other => other == place) <= 1 }
-
-  var places = List<Place>()
-  for place, _ in registered { places.push(place) }
-
-  for place, _ in noted {
-    invariant every wanted: Place {
-      is_done = registered.has(wanted) or (noted.has(wanted) and not _rest.has(wanted))
-      places.count(other => other == wanted) == if is_done { 1 } else { 0 }
-    }
-
-    if not registered.has(place) { places.push(place) }
-  }
-
-  places.sort_by(place => place.order())
-  places
-}
-
-pub spec fn times(list: [Entry], entry: Entry) -> Int { list.count(other => other == entry) }
 
 pub spec fn times_registered(pairs: [Pair], entry: Entry) -> Int {
   pairs.count(pair => pair.registered == entry)
@@ -86,34 +60,6 @@ pub spec fn times_registered(pairs: [Pair], entry: Entry) -> Int {
 pub spec fn times_noted(pairs: [Pair], entry: Entry) -> Int {
   pairs.count(pair => pair.noted == entry)
 }
-
-// The entries of one list, under the plots that they belong to.
-pub type Groups = Map<Place, List<Entry>>
-
-pub fn by_plot(list: [Entry], in_force: [Shift]) -> Groups {
-  claim every entry in list { result.has(plot_under(entry.place, in_force)) }
-  claim is_grouped(result, list, in_force)
-
-  var groups = Map<Place, List<Entry>>()
-  for done, entry in list {
-    invariant is_grouped(groups, list[..done], in_force)
-
-    groups.get_or_insert(plot_under(entry.place, in_force), []).push(entry)
-  }
-
-  groups
-}
-
-spec fn is_grouped(groups: Groups, list: [Entry], in_force: [Shift]) -> Bool {
-  every place: Place {
-    every entry: Entry {
-      times(entries_at(groups, place), entry)
-        == if plot_under(entry.place, in_force) == place { times(list, entry) } else { 0 }
-    }
-  }
-}
-
-pub fn entries_at(groups: Groups, place: Place) -> [Entry] { groups.get(place) else [] }
 
 // The surest pairs are made first, so that a worn name can't take a burial that a clear one fits.
 // Whatever is left over is then set side by side, however much it differs.

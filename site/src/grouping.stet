@@ -1,0 +1,56 @@
+// Files the entries of a list under the plots that they belong to.
+import ./entries { Entry, Place }
+import ./shifts { Shift, plot_under }
+
+pub type Groups = Map<Place, List<Entry>>
+
+pub fn by_plot(list: [Entry], in_force: [Shift]) -> Groups {
+  claim every entry in list { result.has(plot_under(entry.place, in_force)) }
+  claim is_grouped(result, list, in_force)
+
+  var groups = Map<Place, List<Entry>>()
+  for done, entry in list {
+    invariant is_grouped(groups, list[..done], in_force)
+
+    groups.get_or_insert(plot_under(entry.place, in_force), []).push(entry)
+  }
+
+  groups
+}
+
+spec fn is_grouped(groups: Groups, list: [Entry], in_force: [Shift]) -> Bool {
+  every place: Place {
+    every entry: Entry {
+      times(entries_at(groups, place), entry)
+        == if plot_under(entry.place, in_force) == place { times(list, entry) } else { 0 }
+    }
+  }
+}
+
+pub fn entries_at(groups: Groups, place: Place) -> [Entry] { groups.get(place) else [] }
+
+// Each plot that either list has, in walking order.
+pub fn places_in(registered: Groups, noted: Groups) -> List<Place> {
+  claim every place: Place {
+    result.has(place) == (registered.has(place) or noted.has(place))
+  }
+
+  claim every place: Place { result.count(other => other == place) <= 1 }
+
+  var places = List<Place>()
+  for place, _ in registered { places.push(place) }
+
+  for place, _ in noted {
+    invariant every wanted: Place {
+      is_done = registered.has(wanted) or (noted.has(wanted) and not _rest.has(wanted))
+      places.count(other => other == wanted) == if is_done { 1 } else { 0 }
+    }
+
+    if not registered.has(place) { places.push(place) }
+  }
+
+  places.sort_by(place => place.order())
+  places
+}
+
+pub spec fn times(list: [Entry], entry: Entry) -> Int { list.count(other => other == entry) }
