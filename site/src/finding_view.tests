@@ -1,4 +1,4 @@
-import test_tabs { browser_only, css, open_tab }
+import test_tabs { css, open_tab }
 import ./helpers { column }
 
 with test_tabs
@@ -58,10 +58,12 @@ test "two tabs keep each other's decisions" {
 
 test "a double click on Accept or Reject doesn't undo itself" {
   set_time_limit(120s)
-  browser_only()
   tab = open_tab("/")
   answer = each("Accept", "Reject")
-  tab.point_at("{answer} the shift from stone A5", 5.0, 5.0)
+  button = tab.bounding_box("{answer} the shift from stone A5")
+  card = css("[aria-label='Row A'] .finding")
+  corner = tab.bounding_box(card)
+  tab.point_at(card, button.x - corner.x + 5.0, button.y - corner.y + 5.0)
   for _ in 0..2 {
     tab.pointer_down()
     tab.pointer_up()
