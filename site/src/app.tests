@@ -50,3 +50,20 @@ test "no run of clicks and typing breaks the page" {
   set_time_limit(120s)
   open_tab("/").run_random_steps(60)
 }
+
+test "each close match gives its reason" {
+  tab = open_tab("/")
+  tab.click("Accept the shift from stone A5")
+  expect column(tab, "A", "small") == [
+    "The legible letters fit.",
+    "One name is shortened.",
+    "The spelling differs.",
+    "One name is shortened.",
+    "The legible letters fit. The worn year fits.",
+    "The spelling differs.",
+    "There's only one name to go by.",
+    "The legible letters fit.",
+    "The spelling differs.",
+    "Buried the next year.",
+  ]
+}

@@ -27,6 +27,7 @@ test "a burial with no stone keeps its name and gets a mound, but a vacant plot 
   tab.click("Accept the shift from stone B4")
   expect tab.texts(part("A", ".needs-visit text")) == ["no stone", "A5", "Lydia", "Sowerby", "1876"]
   expect tab.count(part("B", ".mound")) == 0
+  expect tab.texts(part("B", ".matched .place")).join(" ") == "1 2 4 5 6 7 9 10"
   expect tab.texts(part("B", ".needs-visit .caption"))
     == ["Reuben", "Askew", "1897", "Martha", "Quill", "1899 +1"]
 }

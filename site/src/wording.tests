@@ -1,4 +1,4 @@
-import ./helpers { register_of, row_of, up_to, walk_of }
+import ./helpers { register_of, row_of, someone, up_to, walk_of }
 
 fn headlines(met: List<Int>) -> List<Text> {
   findings.find(register_of(row_of(up_to(14))), walk_of(row_of(met))).map(headline)
@@ -19,4 +19,12 @@ test "a plot isn't said to have no stone if its stone comes later in the notes" 
     "The numbering probably slips at stone 3, and the next two then match.",
     "The numbering probably slips at stone 5, and the next two then match.",
   ]
+}
+
+test "a skipped number and an unsure gap name the right stones" {
+  register = register_of(row_of(up_to(5)))
+  skipping = findings.find(register, walk_of("A1 {someone(1)}\nA3 {someone(2)}\nA4 {someone(3)}"))
+  expect skipping.map(headline) == ["The count probably skipped 2, and the next two then match."]
+  expect caveat(findings.find(register, walk_of(row_of([1, 99, 4, 5])))[0])
+    == "Stone 2 has no sure match, so the gap may come before it."
 }
