@@ -1,3 +1,6 @@
+import ./helpers { walk_of }
+import ./names { Name }
+
 fn outline(text: Str, source: Source) -> List<Text> {
   read_list(text, source).map(reading => match reading {
     :entry(entry) if entry.is_person() => "{entry.place.label()}: {entry.said}"
@@ -48,4 +51,32 @@ test "a date, a quote or a missing space doesn't lead a line astray" {
   expect outline("Row A\n5, 12 May 1890, Ann", :register) == ["heading", "A5: 12 May 1890, Ann"]
   expect outline(`"A1","Hale, Ann",1890`, :register) == [`A1: "Hale, Ann",1890`]
   expect outline("Row A\nAnn 1890\n&Tom 1901", :walk) == ["heading", "A1: Ann 1890", "A1: Tom 1901"]
+}
+
+const worn_names: List<Text> = [
+  "Ann Clark", "A?n Cl??k", "???? Clark", "Ann ????", "Ann ???? Clark", "D. ???? Clark",
+  "????, Ann", "???? ????", "???", "Mary, wife of John Hale", "Mary ????, wife of John Hale", "May",
+  "Wm", "",
+]
+
+const worn_dates: List<Text> = [
+  "1873", "187?", "??73", "1820-1873", "d. 1873", "9 March 1873", "d. 9 March 1873", "????",
+  "(????)", "d. ????", "c.????", "died ????", "????-????", "1820-????", "b. ???? d. ????",
+  "???? aged 70", "d. ????, aged 70", "9 March ????",
+]
+
+data Worn { name: u8, dates: u8, has_remark: Bool }
+
+test "each stone takes the next number and keeps its name, however worn" (stones: List<Worn>) {
+  var text = "Row A\nEve Dunn 1870", wanted: List<(Int, Name?)> = [(1, Name("Eve Dunn"))]
+  for stone in stones {
+    name = worn_names[stone.name % worn_names.size]
+
+    // With no name before the dates, what follows them would be the name.
+    remark = if stone.has_remark and name.has(' ') { ", leaning badly" } else { "" }
+    text.add("\n{name} {worn_dates[stone.dates % worn_dates.size]}{remark}")
+    wanted.push((wanted.size + 1, Name(name)))
+  }
+
+  expect walk_of(text).map(entry => (entry.place.number, entry.person?.name)) == wanted
 }
