@@ -4,7 +4,10 @@ import ./entries { Place }
 import ./names { Name }
 import ./people { Person, Year }
 
-fn is_separator(c: Char) -> Bool { c.is_space() or c is ',' | ';' | '|' | '"' | '\u{a0}' }
+// A comma, or the end of a column.
+fn is_break(c: Char) -> Bool { c is ',' | '\t' | ';' | '|' | '"' }
+
+fn is_separator(c: Char) -> Bool { c.is_space() or is_break(c) or c == '\u{a0}' }
 
 fn is_place_separator(c: Char) -> Bool {
   is_separator(c) or c is '-' | '–' | '—' | '/' | '.' | ':' | ')' | '\u{feff}'
@@ -82,6 +85,17 @@ pub fn words_of(text: Str) -> List<Text> {
     .map(word => unicode.lower(word))
 }
 
+// Returns the positions in `words_of(text)` that come right after a break, or at the end.
+fn breaks_in(text: Str) -> Set<Int> {
+  var breaks = Set<Int>(), count = 0
+  for part in unicode.split_where(text, is_break) {
+    count += words_of(part).size
+    breaks.add(count)
+  }
+
+  breaks
+}
+
 const months: List<Text> = [
   "jan", "january", "feb", "february", "mar", "march", "apr", "april", "may", "jun", "june", "jul",
   "july", "aug", "august", "sep", "sept", "september", "oct", "october", "nov", "november", "dec",
@@ -105,13 +119,31 @@ pub fn read_person(said: Str) -> Person {
   }
 
   // Some registers have the date first.
-  name: List<Text> = if name_size > 0 {
-    copy found[..name_size]
-  } else {
+  name: List<Text> = if name_size == 0 {
     found.filter(word => not is_part_of_dates(word))
+  } else if year is none {
+    without_lost_year(found[..name_size], breaks_in(said))
+  } else {
+    copy found[..name_size]
   }
 
   Person { name: Name(name.join(" ")), year }
+}
+
+// A year that's worn away looks just like a worn name of four letters. Where a line has no other,
+// "????" is its year if that comes last, or stands between a whole name and a remark.
+fn without_lost_year(found: [Text], breaks: Set<Int>) -> List<Text> {
+  at = found.find_last_where(word => word == "????") else return found
+  var end = at + 1
+  is_year = end == found.size or (at >= 2 and breaks.has(end))
+  if not is_year { return found }
+  loop {
+    match found[..end] {
+      [.., "b" | "c" | "d", "????"] => end -= 2
+      [.., "????"] => end -= 1
+      else => return found[..end]
+    }
+  }
 }
 
 fn begins_dates(rest: [Text]) -> Bool {

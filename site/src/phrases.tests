@@ -26,3 +26,9 @@ test "a year may be worn or missing" {
   expect read_person("Ann Hale 1820-????").year == "????"
   expect read_person("May D. Hale") == Person { name: Name("May D Hale"), year: none }
 }
+
+test "four question marks within a name, or before a year, are part of the name" {
+  expect read_person("John D. ???? 1890") == Person { name: Name("John D"), year: "1890" }
+  said = each("Mary Ann ???? Clark", "D. ???? Clark", "????, May", "Mary ????, wife of John Hale")
+  expect read_person(said) == Person { name: Name(said), year: none }
+}

@@ -81,8 +81,9 @@ fn Context.locate(edit self, line: Str, source: Source) -> (Place, Text)? {
     return (place, said)
   }
 
-  is_stone =
-    source == :walk and first != "ROW" and (has_year(line) or person_in(line, source) is none)
+  is_stone = source == :walk
+    and first != "ROW"
+    and (has_year(line) or phrases.words_of(line).has("????") or person_in(line, source) is none)
   if not is_stone { return none }
   number = (try @counted) + 1
   @counted = number
