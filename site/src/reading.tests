@@ -80,3 +80,15 @@ test "each stone takes the next number and keeps its name, however worn" (stones
 
   expect walk_of(text).map(entry => (entry.place.number, entry.person?.name)) == wanted
 }
+
+test "a date isn't taken for a place in a row that's being counted" {
+  line = each("1873", "1820-1873", "9 March 1873", "d. 9 March 1873", "Wm 9 March 1873")
+  expect outline("Row A\nAnn 1890\n{line}\nTom 1901", :walk)
+    == ["heading", "A1: Ann 1890", "A2: {line}", "A3: Tom 1901"]
+}
+
+test "a stone's own number is kept, even if it's like a day or a year" {
+  expect outline("Row A\n3 May 1890", :walk)[1] == "A3: May 1890"
+  expect outline("Row A\nAnn 1890\n{each("3.", "3,", "A3")} May 1890", :walk)[2] == "A3: May 1890"
+  expect outline("Row A\nAnn 1890\n1873 Tom 1901", :walk)[2] == "A1873: Tom 1901"
+}
