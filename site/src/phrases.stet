@@ -53,6 +53,21 @@ fn begins_with_day(text: Str) -> Bool {
   words_of(text) is [_, month, ..] and (months.has(month) or has_digit(month))
 }
 
+// Whether the number that `read_place` would find may be the start of a date instead, as in
+// "d. 9 March 1873" or a bare "1873".
+pub fn may_have_date_for_place(line: Str) -> Bool {
+  found = words_of(line)
+  at = found.find_where(word => has_digit(word)) else return false
+  if found[at..] is [day, month, year, ..] and is_full_date(day, month, year) {
+    // "3. May 1890" is May's stone.
+    return line.lower_ascii().contains("{day} {month}")
+  }
+
+  to_number(found[at]) is some(number)
+    and is_plausible_year(number)
+    and found.all(word => is_part_of_dates(word))
+}
+
 // Row 03 is row 3.
 pub fn row_label(written: Str) -> Text {
   if to_number(written) is some(number) { "{number}" } else { unicode.upper(written) }
@@ -160,6 +175,17 @@ fn is_part_of_dates(word: Str) -> Bool {
     or months.has(word)
     or date_words.has(word)
     or linking_words.has(word)
+}
+
+fn is_full_date(day: Str, month: Str, year: Str) -> Bool {
+  months.has(month) and is_day(day) and to_year(year) is not none
+}
+
+// "2", "2nd" or the worn "2?". A 1 in place of a worn digit makes a day, if any digit does.
+fn is_day(word: Str) -> Bool {
+  (digits, ending) = unicode.split_prefix_where(word, c => c.is_digit() or c == '?')
+  day = digits.replace("?", "1").to_int() else return false
+  has_digit(digits) and 1 <= day <= 31 and ending is "" | "st" | "nd" | "rd" | "th"
 }
 
 fn has_digit(word: Str) -> Bool { word.bytes.any(c => c.is_digit()) }

@@ -72,7 +72,10 @@ fn Context.locate(edit self, line: Str, source: Source) -> (Place, Text)? {
   another_name: Str? = if first is "ALSO" | "AND" { rest } else { line.trim().strip_prefix("&") }
   if another_name is some(name) { return (try @previous, phrases.tidy(name)) }
 
-  if phrases.read_place(line, @row) is some((place, after)) {
+  may_count = source == :walk and first != "ROW"
+  is_counting = may_count and @counted is some(count) and count > 0
+  is_unnumbered = is_counting and phrases.may_have_date_for_place(line)
+  if not is_unnumbered and phrases.read_place(line, @row) is some((place, after)) {
     said: Text = phrases.tidy(after)
 
     // "Row North 2" is a heading.
@@ -81,8 +84,7 @@ fn Context.locate(edit self, line: Str, source: Source) -> (Place, Text)? {
     return (place, said)
   }
 
-  is_stone = source == :walk
-    and first != "ROW"
+  is_stone = may_count
     and (has_year(line) or phrases.words_of(line).has("????") or person_in(line, source) is none)
   if not is_stone { return none }
   number = (try @counted) + 1
