@@ -66,3 +66,42 @@ test "the page numbers a stone whose year is worn away, and offers no finding" w
   tab.click("The revisit list")
   expect tab.is_visible("No plot that you've walked needs another look.")
 }
+
+fn report_on_one(buried: Str, inscribed: Str) -> Report { report("A1, {buried}", "A1 {inscribed}") }
+
+const matched = Report { stones: ["1"], results: ["Match."], findings: [], revisits: [] }
+
+fn revisited(result: Str) -> Report { Report { ..matched, results: [result], revisits: ["A1"] } }
+
+test "a date with the month first doesn't spoil a match" {
+  date = each("March 30, 1890", "Mar. 30th 1890", "March 3?, 1890", "Jan 5, 1820 - March 30, 1890")
+  expect report_on_one("John Hale, April 2, 1890", "John Hale {date}") == matched
+}
+
+test "a month doesn't match a stone that has no name" with test_tabs {
+  set_time_limit(120s)
+  tab = open_with("A1, John Hale, March 12, 1890", "A1 ???? ???? March 9, 1890")
+  expect column(tab, "A", ".status") == ["Uncertain"]
+  expect column(tab, "A", "small") == ["Too little of the name is known."]
+  expect tab.texts(css(".grave .caption")) == ["John", "Hale", "1890"]
+  tab.click("The revisit list")
+  expect tab.texts(css(".revisits label")) == ["A1"]
+}
+
+test "people are called March and May too" {
+  buried = each(
+    "Ann March, 1890",
+    "Ann March, 70, 1890",
+    "Ann March 3 May 1890",
+    "Ann March May 3, 1890",
+    "Ann March 70 1890",
+    "Ann March 7? 1890",
+    "Ann March, 12, 1890",
+    "Ann\tMarch\t12\t1890",
+    "Ann March;12;1890",
+    "Ann March | 12 | 1890",
+    `"Ann March" 12 1890`,
+  )
+  expect report_on_one(buried, "Ann March 1890") == matched
+  expect report_on_one(buried, "Ann May 1890") == revisited("Names differ.")
+}
