@@ -105,3 +105,56 @@ test "people are called March and May too" {
   expect report_on_one(buried, "Ann March 1890") == matched
   expect report_on_one(buried, "Ann May 1890") == revisited("Names differ.")
 }
+
+const people: List<Text> = [
+  "John Hale",
+  "Ann March",
+  "May Dunn",
+  "Crane, June",
+  "Mary, wife of John Hale",
+  "???? ????",
+]
+
+const lead_ins: List<Text> = [" ", ", ", "\t", " d. ", " died ", " ("]
+const days: List<Text> = ["1", "02", "31", "1st", "2nd", "23rd", "30TH", "2?", "3?", "?9", "1?th"]
+const years: List<Text> = [" 1890", ", 1890", ",1891", "\t1850", ", 189?", ", ????"]
+
+const months: List<Text> = [
+  "Jan", "January", "Feb.", "February", "Mar.", "MARCH", "Apr", "April", "May", "Jun", "June",
+  "Jul", "July", "Aug.", "August", "Sep", "Sept.", "September", "Oct", "October", "nov", "November",
+  "Dec.", "December",
+]
+
+// Each field picks from one of the lists above.
+data Date { lead_in: u8, day: u8, month: u8, year: u8 }
+data Grave { person: u8, buried: Date, inscribed: Date? }
+
+fn pick(choices: [Text], number: u8) -> Str { choices[number % choices.size] }
+
+fn written(person: u8, date: Date, is_month_first: Bool) -> Text {
+  (day, month) = (pick(days, date.day), pick(months, date.month))
+  both = if is_month_first { "{month} {day}" } else { "{day} {month}" }
+  "{pick(people, person)}{pick(lead_ins, date.lead_in)}{both}{pick(years, date.year)}"
+}
+
+// The stones have no numbers, so a grave without one makes the row slip.
+fn report_on_row(graves: [Grave], is_month_first: (Bool, Bool)) -> Report {
+  var register = "", walk = "Row A\n"
+  for at, grave in graves {
+    register.add("A{at + 1}, {written(grave.person, grave.buried, is_month_first.0)}\n")
+    date = grave.inscribed else continue
+    walk.add("{written(grave.person, date, is_month_first.1)}\n")
+  }
+
+  report(register, walk)
+}
+
+type ShortRow = List<Grave> where it.size <= 8
+
+test "the order of day and month changes no result, finding or revisit" (graves: ShortRow) {
+  set_time_limit(120s)
+  day_first = report_on_row(graves, (false, false))
+  for is_month_first in [(true, false), (false, true), (true, true)] {
+    expect report_on_row(graves, is_month_first) == day_first
+  }
+}
