@@ -123,7 +123,7 @@ const linking_words: List<Text> = ["and", "b", "c", "d", "in", "of", "on", "the"
 // The name runs up to the dates. The last year among those is the death or the burial, and
 // whatever follows them is a remark.
 pub fn read_person(said: Str) -> Person {
-  found = words_of(said)
+  found = words_with_days_first(said)
   var name_size = 0
   while name_size < found.size and not begins_dates(found[name_size..]) { name_size += 1 }
 
@@ -143,6 +143,20 @@ pub fn read_person(said: Str) -> Person {
   }
 
   Person { name: Name(name.join(" ")), year }
+}
+
+// Reads "March 30, 1890" as "30 March 1890". But "Ann March, 30, 1890" is a name and an age.
+fn words_with_days_first(said: Str) -> List<Text> {
+  var found = words_of(said)
+  if not found.any(word => months.has(word)) { return found }
+  breaks = breaks_in(said)
+  for at in 1..found.size - 1 {
+    if is_full_date(found[at], found[at - 1], found[at + 1]) and not breaks.has(at) {
+      found.swap(at - 1, at)
+    }
+  }
+
+  found
 }
 
 // A year that's worn away looks just like a worn name of four letters. Where a line has no other,
