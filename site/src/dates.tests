@@ -158,3 +158,24 @@ test "the order of day and month changes no result, finding or revisit" (graves:
     expect report_on_row(graves, is_month_first) == day_first
   }
 }
+
+test "the burial is compared with the death, and not with the birth" {
+  stone =
+    each("John Hale born 1820, departed this life 1890", "John Hale born 1820 at Leeds died 1890")
+  expect report_on_one("John Hale, 1890", stone) == matched
+  expect report_on_one("John Hale, 1820", stone) == revisited("Uncertain. The years differ.")
+}
+
+test "a later year is still a remark where no year of birth is given" {
+  buried = each(
+    "John Hale, 1890, reopened 1902",
+    "John Hale, born at Leeds, died 1890, reopened 1902",
+    "John Hale, born at Leeds, departed this life 1890, reopened 1902",
+    "John Hale, born and died 1890, reopened 1902",
+  )
+  expect report_on_one(buried, "John Hale 1890") == matched
+}
+
+test "a year of birth is still used where there's no later one" {
+  expect report_on_one("John Hale, 1820", "John Hale born 1820, lived two days") == matched
+}
