@@ -32,3 +32,25 @@ test "four question marks within a name, or before a year, are part of the name"
   said = each("Mary Ann ???? Clark", "D. ???? Clark", "????, May", "Mary ????, wife of John Hale")
   expect read_person(said) == Person { name: Name(said), year: none }
 }
+
+const births: List<Text> = [
+  "1820", "18?0", "????", "in 1820", "c. 1820", "5 Jan 1820", "Jan 5, 1820", "5 ???? 1820",
+  "???? 5, 1820", "at Leeds 1820",
+]
+
+const epitaph_words: List<Text> = [
+  "departed", "this", "life", "fell asleep", "at", "Leeds,", "died", "d.", "and", "-", "aged 70",
+  "son of Tom Hale", "d?p?rted", "30 March", "March 30,", "\t",
+]
+
+test "the year after the birth is the death, whatever words come between" (
+  birth: u8,
+  between: List<u8>,
+  has_remark: Bool,
+) {
+  death: Year = each("1890", "189?", "????")
+  epitaph = between.map(word => epitaph_words[word % epitaph_words.size]).join(" ")
+  remark = if has_remark { ", reopened 1902" } else { "" }
+  expect read_person("John Hale born {births[birth % births.size]} {epitaph} {death}{remark}")
+    == Person { name: Name("John Hale"), year: death }
+}
