@@ -118,20 +118,20 @@ const months: List<Text> = [
 ]
 
 const date_words: List<Text> = ["age", "aged", "born", "bur", "buried", "died", "interred", "who"]
+
+const death_words: List<Text> = [
+  "age", "aged", "bur", "buried", "d", "departed", "died", "interred",
+]
+
 const linking_words: List<Text> = ["and", "b", "c", "d", "in", "of", "on", "the", "to", "years"]
 
-// The name runs up to the dates. The last year among those is the death or the burial, and
-// whatever follows them is a remark.
+// The name runs up to the dates, and the year is that of the death or the burial.
 pub fn read_person(said: Str) -> Person {
   found = words_with_days_first(said)
   var name_size = 0
   while name_size < found.size and not begins_dates(found[name_size..]) { name_size += 1 }
 
-  var year: Year? = none
-  for word in found[name_size..] {
-    if year is not none and not is_part_of_dates(word) { break }
-    if to_year(word) is some(later) { year = later }
-  }
+  year = year_after_birth(found[name_size..]) else last_year(found[name_size..])
 
   // Some registers have the date first.
   name: List<Text> = if name_size == 0 {
@@ -157,6 +157,45 @@ fn words_with_days_first(said: Str) -> List<Text> {
   }
 
   found
+}
+
+// The dates end at the first other word after a year, and whatever follows them is a remark.
+fn last_year(found: [Text]) -> Year? {
+  var year: Year? = none
+  for word in found {
+    if year is not none and not is_part_of_dates(word) { break }
+    if to_year(word) is some(later) { year = later }
+  }
+
+  year
+}
+
+// Returns the next year after "born" and its own, whatever words come between.
+fn year_after_birth(found: [Text]) -> Year? {
+  var birth = try found.find("born")
+  while to_year(try found.get(birth)) is none or is_worn_month(found[birth - 1], found[birth..]) {
+    // "born at Leeds, died 1890" has no year of birth.
+    if death_words.has(found[birth]) { return none }
+    birth += 1
+  }
+
+  later = found[birth + 1..]
+  next = try later.filter_map(word => to_year(word)).first()
+
+  // Either "????" may be a worn word, as in "born at ???? 1820 died 1890" and
+  // "born 1820 at ???? died 1890", so the dates are read on past it.
+  if found[birth] == "????" and has_digit(later[0]) { return last_year(later) }
+  if next != "????" { return next }
+  last_year(later[(later.find_where(word => death_words.has(word)) else 0)..])
+}
+
+// Whether `rest` begins at the month of "5 ???? 1820" or "???? 5, 1820".
+fn is_worn_month(previous: Str, rest: [Text]) -> Bool {
+  match rest {
+    ["????", day, year, ..] if is_day(day) => to_year(year) is not none
+    ["????", year, ..] => is_day(previous) and to_year(year) is not none
+    else => false
+  }
 }
 
 // A year that's worn away looks just like a worn name of four letters. Where a line has no other,

@@ -54,3 +54,16 @@ test "the year after the birth is the death, whatever words come between" (
   expect read_person("John Hale born {births[birth % births.size]} {epitaph} {death}{remark}")
     == Person { name: Name("John Hale"), year: death }
 }
+
+test "neither a worn word nor a third year is taken for the death" {
+  dates = each(
+    "born at ???? 1820 died 1890",
+    "born 1820 at ???? died 1890",
+    "born 1820, son of ???? Hale, departed this life 1890",
+    "born 1820 ???? 1890",
+    "born 1820 died 3 ???? 1890",
+    "born 1820 died ???? 3, 1890",
+    "born 1820 died 1890 buried 1891",
+  )
+  expect read_person("John Hale {dates}").year == "1890"
+}
