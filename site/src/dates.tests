@@ -179,3 +179,11 @@ test "a later year is still a remark where no year of birth is given" {
 test "a year of birth is still used where there's no later one" {
   expect report_on_one("John Hale, 1820", "John Hale born 1820, lived two days") == matched
 }
+
+test "a queried year is that year, and a worn one is still worn" {
+  buried = "John Hale, 1890"
+  expect report_on_one(buried, "John Hale 1850?") == revisited("Uncertain. The years differ.")
+  expect report_on_one(buried, "John Hale 1890?") == matched
+  expect report_on_one(buried, "John Hale 189?")
+    == Report { ..matched, results: ["Close match. The worn year fits."] }
+}
