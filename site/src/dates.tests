@@ -138,7 +138,7 @@ fn written(person: u8, date: Date, is_month_first: Bool) -> Text {
 }
 
 // The stones have no numbers, so a grave without one makes the row slip.
-fn report_on_row(graves: [Grave], is_month_first: (Bool, Bool)) -> Report {
+fn lists_of(graves: [Grave], is_month_first: (Bool, Bool)) -> (Text, Text) {
   var register = "", walk = "Row A\n"
   for at, grave in graves {
     register.add("A{at + 1}, {written(grave.person, grave.buried, is_month_first.0)}\n")
@@ -146,16 +146,18 @@ fn report_on_row(graves: [Grave], is_month_first: (Bool, Bool)) -> Report {
     walk.add("{written(grave.person, date, is_month_first.1)}\n")
   }
 
-  report(register, walk)
+  (register, walk)
 }
 
 type ShortRow = List<Grave> where it.size <= 8
 
 test "the order of day and month changes no result, finding or revisit" (graves: ShortRow) {
   set_time_limit(120s)
-  day_first = report_on_row(graves, (false, false))
+  (register, walk) = lists_of(graves, (false, false))
+  day_first = report(register, walk)
   for is_month_first in [(true, false), (false, true), (true, true)] {
-    expect report_on_row(graves, is_month_first) == day_first
+    (other_register, other_walk) = lists_of(graves, is_month_first)
+    expect report(other_register, other_walk) == day_first
   }
 }
 
@@ -186,4 +188,19 @@ test "a queried year is that year, and a worn one is still worn" {
   expect report_on_one(buried, "John Hale 1890?") == matched
   expect report_on_one(buried, "John Hale 189?")
     == Report { ..matched, results: ["Close match. The worn year fits."] }
+}
+
+fn queried(list: Str) -> Text {
+  list.replace("1850", "1850?").replace("1890", "1890?").replace("1891", "1891?")
+}
+
+test "querying the years in either list changes no result, finding or revisit" (
+  graves: ShortRow,
+  is_month_first: (Bool, Bool),
+) {
+  set_time_limit(120s)
+  (register, walk) = lists_of(graves, is_month_first)
+  plain = report(register, walk)
+  expect report(register, queried(walk)) == plain
+  expect report(queried(register), walk) == plain
 }
