@@ -243,6 +243,9 @@ fn is_day(word: Str) -> Bool {
 
 fn has_digit(word: Str) -> Bool { word.bytes.any(c => c.is_digit()) }
 
-fn to_year(word: Str) -> Year? {
+// "189?" is worn, and "1890?" is only queried.
+fn to_year(written: Str) -> Year? {
+  is_queried = written.size == 5 and written.find('?') == 4
+  word = if is_queried { written[..4] } else { written }
   if word.bytes.all(c => c.is_digit() or c == '?') { Year.of(word) } else { none }
 }
