@@ -92,3 +92,18 @@ test "a stone's own number is kept, even if it's like a day or a year" {
   expect outline("Row A\nAnn 1890\n{each("3.", "3,", "A3")} May 1890", :walk)[2] == "A3: May 1890"
   expect outline("Row A\nAnn 1890\n1873 Tom 1901", :walk)[2] == "A1873: Tom 1901"
 }
+
+test "a day isn't taken for the number of a row's first stone, unless the others have numbers" {
+  line = "{each("March 9, 1890", "9 March 1890")}, Ann Clark"
+  expect outline("Row A\n{line}\n& Eve 1895\nTom 1901", :walk)[1..]
+    == ["A1: {line}", "A1: Eve 1895", "A2: Tom 1901"]
+  next = each("4 Tom 1901", "& Eve 1895\n# seen in 2026\n4 Tom 1901", "Row B\nTom 1901")
+  expect outline("Row A\n3 May 1890\n{next}", :walk)[1] == "A3: May 1890"
+}
+
+test "a day isn't taken for a plot where the date has a column of its own" {
+  said = "{each("May 12, 1890", "12 May 1890")}, Ann Clark"
+  expect outline("5, {said}", :register) == ["5: {said}"]
+  expect outline("Row 5\n5\t{said}", :register)[1] == "5/5: {said}"
+  expect outline("{each("5/12", "5 12", "5, 12,")} May 1890", :register) == ["5/12: May 1890"]
+}
