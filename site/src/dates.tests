@@ -204,3 +204,12 @@ test "querying the years in either list changes no result, finding or revisit" (
   expect report(register, queried(walk)) == plain
   expect report(queried(register), walk) == plain
 }
+
+test "a date that comes before the name is placed the same in either order" (date: Date) {
+  (day, month) = (pick(days, date.day), pick(months, date.month))
+  (heading, plot) = each(("", "1"), ("Row 1", "1/1"), ("Row A", "A1"))
+  line = "{each("{day} {month}", "{month} {day}")}{pick(years, date.year)}, John Hale"
+  expect register_of("{heading}\n1, {line}").map(entry => entry.place.label()) == [plot]
+  expect walk_of("Row A\n{line}\nEve Dunn 1870\n{line}").map(entry => entry.place.label())
+    == ["A1", "A2", "A3"]
+}

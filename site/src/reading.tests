@@ -68,8 +68,10 @@ const worn_dates: List<Text> = [
 data Worn { name: u8, dates: u8, has_remark: Bool }
 
 test "each stone takes the next number and keeps its name, however worn" (stones: List<Worn>) {
-  var text = "Row A\nEve Dunn 1870", wanted: List<(Int, Name?)> = [(1, Name("Eve Dunn"))]
-  for stone in stones {
+  // Either end of the row has a stone that plainly has no number.
+  plain = Worn { name: 0, dates: 0, has_remark: false }
+  var text = "Row A", wanted = List<(Int, Name?)>()
+  for stone in each([plain] + stones, stones + [plain]) {
     name = worn_names[stone.name % worn_names.size]
 
     // With no name before the dates, what follows them would be the name.
