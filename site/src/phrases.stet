@@ -37,7 +37,7 @@ pub fn read_place(line: Str, current_row: Text?) -> (Place, Str)? {
   is_under_heading = current_row is some(row) and not row.is_empty() and row != row_label(word)
   is_date = is_under_heading and begins_with_day(rest)
   is_row = is_spelled_out
-    or (to_number(word) is not none and not is_date)
+    or (to_number(word) is not none and not is_date and not begins_date_column(rest))
     or (is_lettered and digits.is_empty() and word != "NO")
 
   // "Jo 1890" is a name and a year, and not a row and a plot.
@@ -53,16 +53,26 @@ fn begins_with_day(text: Str) -> Bool {
   words_of(text) is [_, month, ..] and (months.has(month) or has_digit(month))
 }
 
+// With or without a heading, a break and then "12 May 1890" can't be a plot and a name.
+fn begins_date_column(text: Str) -> Bool {
+  (before, rest) = unicode.split_prefix_where(text, c => not is_break(c))
+  before.is_blank() and begins_with_spaced_date(words_of(rest), rest)
+}
+
+// Whether these words of `text` begin like "3 May 1890", and not like "3. May 1890", which is May's
+// stone.
+fn begins_with_spaced_date(found: [Text], text: Str) -> Bool {
+  found is [day, month, year, ..]
+    and is_full_date(day, month, year)
+    and text.lower_ascii().contains("{day} {month}")
+}
+
 // Whether the number that `read_place` would find may be the start of a date instead, as in
 // "d. 9 March 1873" or a bare "1873".
 pub fn may_have_date_for_place(line: Str) -> Bool {
   found = words_of(line)
   at = found.find_where(word => has_digit(word)) else return false
-  if found[at..] is [day, month, year, ..] and is_full_date(day, month, year) {
-    // "3. May 1890" is May's stone.
-    return line.lower_ascii().contains("{day} {month}")
-  }
-
+  if begins_with_spaced_date(found[at..], line) { return true }
   to_number(found[at]) is some(number)
     and is_plausible_year(number)
     and found.all(word => is_part_of_dates(word))

@@ -35,7 +35,8 @@ pub fn read_list(text: Str, source: Source) -> List<Reading> {
   claim every at in 0..result.size { is_faithful(result[at], text.lines()[at], at + 1) }
 
   var readings = List<Reading>(), context = Context {}
-  for at, line in text.lines() { readings.push(context.read_line(line, at + 1, source)) }
+  lines = text.lines()
+  for at, line in lines { readings.push(context.read_line(line, at + 1, source, lines[at + 1..])) }
   readings
 }
 
@@ -47,11 +48,11 @@ spec fn is_faithful(reading: Reading, line: Str, line_number: Int) -> Bool {
   }
 }
 
-fn Context.read_line(edit self, line: Str, line_number: Int, source: Source) -> Reading {
+fn Context.read_line(edit self, line: Str, line_number: Int, source: Source, below: [Str]) -> Reading {
   claim is_faithful(result, line, line_number)
 
   if is_aside(line) { return :heading }
-  if @locate(line, source) is some((place, said)) {
+  if @locate(line, source, below) is some((place, said)) {
     @previous = place
     return :entry(Entry { line_number, text: line, place, said, person: person_in(said, source) })
   }
@@ -67,14 +68,15 @@ fn Context.read_line(edit self, line: Str, line_number: Int, source: Source) -> 
 }
 
 // Returns a line's place, and what's said about it.
-fn Context.locate(edit self, line: Str, source: Source) -> (Place, Text)? {
-  (first, rest) = phrases.first_word(line)
-  another_name: Str? = if first is "ALSO" | "AND" { rest } else { line.trim().strip_prefix("&") }
-  if another_name is some(name) { return (try @previous, phrases.tidy(name)) }
+fn Context.locate(edit self, line: Str, source: Source, below: [Str]) -> (Place, Text)? {
+  if another_name(line) is some(name) { return (try @previous, phrases.tidy(name)) }
 
+  first = phrases.first_word(line).0
   may_count = source == :walk and first != "ROW"
-  is_counting = may_count and @counted is some(count) and count > 0
-  is_unnumbered = is_counting and phrases.may_have_date_for_place(line)
+  is_unnumbered = may_count
+    and @counted is some(count)
+    and phrases.may_have_date_for_place(line)
+    and (count > 0 or @goes_on_unnumbered(below))
   if not is_unnumbered and phrases.read_place(line, @row) is some((place, after)) {
     said: Text = phrases.tidy(after)
 
@@ -84,12 +86,33 @@ fn Context.locate(edit self, line: Str, source: Source) -> (Place, Text)? {
     return (place, said)
   }
 
-  is_stone = may_count
-    and (has_year(line) or phrases.words_of(line).has("????") or person_in(line, source) is none)
-  if not is_stone { return none }
+  if not (may_count and is_countable(line)) { return none }
   number = (try @counted) + 1
   @counted = number
   (Place { row: try @row, number }, phrases.tidy(line))
+}
+
+fn another_name(line: Str) -> Str? {
+  (first, rest) = phrases.first_word(line)
+  if first is "ALSO" | "AND" { rest } else { line.trim().strip_prefix("&") }
+}
+
+// A stone or a gap, and not a passing remark.
+fn is_countable(line: Str) -> Bool {
+  has_year(line) or phrases.words_of(line).has("????") or person_in(line, :walk) is none
+}
+
+// At the head of a row, "3 May 1890" could be stone 3 or a date. Only the stones below can tell.
+fn Context.goes_on_unnumbered(self, below: [Str]) -> Bool {
+  for line in below {
+    if is_aside(line) or another_name(line) is not none { continue }
+    if phrases.first_word(line).0 == "ROW" { return false }
+    has_place = phrases.read_place(line, @row) is not none
+    if has_place and not phrases.may_have_date_for_place(line) { return false }
+    if not has_place and is_countable(line) { return true }
+  }
+
+  false
 }
 
 const column_titles: List<Text> = [
