@@ -36,7 +36,10 @@ pub fn read_list(text: Str, source: Source) -> List<Reading> {
 
   var readings = List<Reading>(), context = Context {}
   lines = text.lines()
-  for at, line in lines { readings.push(context.read_line(line, at + 1, source, lines[at + 1..])) }
+  for at, line in lines {
+    readings.push(context.read_line(line, at + 1, source, lines[at + 1..]))
+  }
+
   readings
 }
 
@@ -48,7 +51,13 @@ spec fn is_faithful(reading: Reading, line: Str, line_number: Int) -> Bool {
   }
 }
 
-fn Context.read_line(edit self, line: Str, line_number: Int, source: Source, below: [Str]) -> Reading {
+fn Context.read_line(
+  edit self,
+  line: Str,
+  line_number: Int,
+  source: Source,
+  below: [Str],
+) -> Reading {
   claim is_faithful(result, line, line_number)
 
   if is_aside(line) { return :heading }
