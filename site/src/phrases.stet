@@ -41,12 +41,24 @@ pub fn read_place(line: Str, current_row: Text?) -> (Place, Str)? {
     or (is_lettered and digits.is_empty() and word != "NO")
 
   // "Jo 1890" is a name and a year, and not a row and a plot.
-  if is_row and read_number(rest) is some((number, after)) and not is_plausible_year(number) {
-    return (Place { row: row_label(word), number }, after)
+  if is_row and read_number(rest) is some((number, after)) {
+    is_plot = not is_plausible_year(number)
+      or (not is_under_heading and is_written_as_plot(rest, is_spelled_out or letters.size == 1))
+    if is_plot { return (Place { row: row_label(word), number }, after) }
   }
 
   (number, after) = try read_number(line)
   (Place { row: try current_row, number }, after)
+}
+
+// Whether the number after a row is a plot, though it looks like a year: "A-1500", "3/1500" or
+// "3, plot 1500". A column of its own is enough only after what's plainly a row, as in
+// "A,1500,Ann", since "5, 1890, Ann" is a plot and a date.
+fn is_written_as_plot(after_row: Str, is_plainly_row: Bool) -> Bool {
+  (between, rest) = unicode.split_prefix_where(after_row, c => not c.is_digit())
+  if between == "/" or not words_of(between).is_empty() { return true }
+  is_column = between.chars.any(c => is_break(c)) and words_of(rest).size > 1
+  is_plainly_row and (between == "-" or is_column)
 }
 
 fn begins_with_day(text: Str) -> Bool {
