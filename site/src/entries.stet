@@ -14,6 +14,11 @@ pub fn Place.label(self) -> Text {
 // Row 9 comes before row 10, and Z before AA.
 pub fn Place.order(self) -> (Int, Text, Int) { (@row.size, @row, @number) }
 
+// The plots of one row from `first` to `last`.
+pub data Span { row: Text, first: Int, last: Int }
+
+pub fn Span.has(self, plot: Place) -> Bool { plot.row == @row and @first <= plot.number <= @last }
+
 // One line of either list. `text` is the whole line, exactly as it was entered, and `said` is the
 // part after its place. There's no person if the register says that the plot is vacant, or if
 // the notes say that it has no stone.

@@ -102,9 +102,9 @@ fn read_number(text: Str) -> (Int, Str)? {
   (try to_number(word), rest)
 }
 
-fn to_number(word: Str) -> Int? { Int(try u32.of(try word.parse_digits(10))) }
+pub fn to_number(word: Str) -> Int? { Int(try u32.of(try word.parse_digits(10))) }
 
-fn is_plausible_year(number: Int) -> Bool { 1500 <= number <= 2199 }
+pub fn is_plausible_year(number: Int) -> Bool { 1500 <= number <= 2199 }
 
 // Drops the closing quote, commas and spaces between a place and a name.
 pub fn tidy(said: Str) -> Str {
@@ -252,7 +252,7 @@ fn is_part_of_dates(word: Str) -> Bool {
     or linking_words.has(word)
 }
 
-fn is_full_date(day: Str, month: Str, year: Str) -> Bool {
+pub fn is_full_date(day: Str, month: Str, year: Str) -> Bool {
   months.has(month) and is_day(day) and to_year(year) is not none
 }
 
