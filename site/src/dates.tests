@@ -2,8 +2,7 @@
 import test_tabs { css }
 import ./findings
 import ./form
-import ./helpers { column, open_with, register_of, walk_of }
-import ./pairing
+import ./helpers { column, open_with, plots_of, register_of, walk_of }
 import ./visits
 import ./wording
 
@@ -11,7 +10,7 @@ data Report { stones: List<Text>, results: List<Text>, findings: List<Text>, rev
 
 fn report(register_text: Str, walk_text: Str) -> Report {
   (register, walk) = (register_of(register_text), walk_of(walk_text))
-  sheets = form.sheets_of(pairing.lay_out(register, walk, []))
+  sheets = form.sheets_of(plots_of(register_text, walk_text))
   lines = sheets.flat_map(sheet => sheet.lines)
   Report {
     stones: lines.map(line => line.stone),

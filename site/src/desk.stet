@@ -2,7 +2,7 @@
 import json { Json }
 import ./entries { Entry }
 import ./pairing { lay_out }
-import ./reading { Source }
+import ./reading { Source, Stray }
 import ./shifts { Shift }
 
 pub type Answer = open | accepted | rejected
@@ -94,13 +94,14 @@ pub proof fn withdrawing_restores_the_pairings(
   shift: Shift,
   offered: [Shift],
   register: [Entry],
+  strays: [Stray],
   walk: [Entry],
 ) {
   require desk.answer(shift) == :open
 
   spec withdrawn = after(after(desk, shift, :accepted), shift, :open)
-  claim lay_out(register, walk, withdrawn.in_force(offered))
-    == lay_out(register, walk, desk.in_force(offered))
+  claim lay_out(register, strays, walk, withdrawn.in_force(offered))
+    == lay_out(register, strays, walk, desk.in_force(offered))
 
   only_the_answers_count(withdrawn, desk, offered)
 }

@@ -21,8 +21,16 @@ pub fn Span.has(self, plot: Place) -> Bool { plot.row == @row and @first <= plot
 
 // One line of either list. `text` is the whole line, exactly as it was entered, and `said` is the
 // part after its place. There's no person if the register says that the plot is vacant, or if
-// the notes say that it has no stone.
-pub data Entry { line_number: Int, text: Text, place: Place, said: Text, person: Person? }
+// the notes say that it has no stone. `mentions` has all the plots that a line of the register may
+// speak of, since "A3 & A4" is filed only under A3.
+pub data Entry {
+  line_number: Int,
+  text: Text,
+  place: Place,
+  said: Text,
+  person: Person?,
+  mentions: List<Span>,
+}
 
 pub fn Entry.is_person(self) -> Bool { @person is not none }
 

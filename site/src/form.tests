@@ -26,7 +26,7 @@ test "from pasted text to the form, each entry appears once and each doubt is re
   in_force = findings.find(register, walk).map(finding => finding.shift)
   expect walk.all(entry => in_force.count(shift => shift.covers(entry.place)) <= 1)
 
-  plots = pairing.lay_out(register, walk, in_force)
+  plots = pairing.lay_out(register, [], walk, in_force)
   sheets = sheets_of(plots)
   lines = sheets.flat_map(sheet => sheet.lines)
   expect lines.map(line => line.register).filter(text => text != "").sorted()

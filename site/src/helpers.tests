@@ -1,6 +1,8 @@
 import test_tabs { BrowserTab, css, open_tab }
 import ./entries { Entry }
+import ./pairing { Plot, lay_out }
 import ./reading { read_list }
+import ./shifts { Shift }
 
 pub fn register_of(text: Str) -> List<Entry> {
   read_list(text, :register).filter_map(line => line.as_entry())
@@ -8,6 +10,11 @@ pub fn register_of(text: Str) -> List<Entry> {
 
 pub fn walk_of(text: Str) -> List<Entry> {
   read_list(text, :walk).filter_map(line => line.as_entry())
+}
+
+pub fn plots_of(register: Str, walk: Str, in_force: List<Shift> = []) -> List<Plot> {
+  strays = read_list(register, :register).filter_map(line => line.as_stray())
+  lay_out(register_of(register), strays, walk_of(walk), in_force)
 }
 
 const surnames: List<Text> = ["Ashby", "Brock", "Crane", "Dunn", "Ewart", "Frost", "Gale"]

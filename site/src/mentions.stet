@@ -13,12 +13,17 @@ const most_rows = 4
 // `heading` is the row that the line is under, and `own_row` is the one that it was filed in.
 pub fn spans_in(line: Str, heading: Str, own_row: Str) -> List<Span> {
   found = without_days(tokens_of(line))
+
+  // The row may come after its plot, as in "plot 2, row A".
+  spelled_out = found.find_where(token => token.word == "row") else found.size
+  main_row = phrases.row_label(found.get(spelled_out + 1)?.word else own_row)
+
   var scan = Scan { rows: [heading] }
   for at, token in found {
     follows_row = at > 0 and found[at - 1].word == "row"
     follows_number = at > 0 and found[at - 1].number is not none
     if token.word == "to" or (follows_number and token.follows_dash()) { scan.is_range = true }
-    scan.take_letters(token.letters, own_row, at == 0 or follows_row)
+    scan.take_letters(token.letters, main_row, at == 0 or follows_row)
 
     number = token.number else continue
     label = "{number}"
@@ -45,15 +50,15 @@ fn Scan.allow_row(edit self, row: Str) {
   if not @rows.has(row) { @rows.push(row) }
 }
 
-fn Scan.take_letters(edit self, letters: Str, own_row: Str, is_row_expected: Bool) {
+fn Scan.take_letters(edit self, letters: Str, main_row: Str, is_row_expected: Bool) {
   if letters.is_empty() or linking_words.has(letters) { return }
   if plot_labels.has(letters) {
-    @allow_row(own_row)
+    @allow_row(main_row)
     return
   }
 
   if not @rows.has(letters) { @previous = none }
-  may_be_row = is_row_expected or letters.char_count() <= 2 or letters == own_row
+  may_be_row = is_row_expected or letters.char_count() <= 2 or letters == main_row
   @rows = if may_be_row and letters != "ROW" { [letters] } else { [] }
 }
 

@@ -14,6 +14,7 @@ test "a plot is found wherever it is on the line" {
     "417, A2, Ann Clark, 1873",
     "North, A, 2, Ann Clark, 1873",
     "Ann Clark, 1873, row a, plot 2",
+    "417, plot 2, row A, Ann Clark, 1873",
     "B7, Ann Clark, 1873, moved to A-2",
   )
   expect mentioned(line, "A") == [2]

@@ -1,6 +1,7 @@
 // Says what each line of the form comes to, and whether it calls for another visit.
 import ./entries { Entry }
 import ./pairing { Pair, Plot }
+import ./reading { Stray }
 import ./shifts { Shift }
 
 // An outcome that has an errand puts its plot on the list to revisit.
@@ -15,6 +16,7 @@ pub table Outcome | label: Str                 | errand: Str? {
   not_on_stone    | "Burial, not on the stone" | "Look for more names on the back and the base."
   unregistered    | "Not registered here"      | "Check where it stands, and whether it's only a memorial."
   conflict        | "Entries conflict"         | "Find out which entry is right."
+  possible_burial | "Possible burial"          | "Settle where that line belongs before this plot is used."
   vacant          | "Empty plot"               | none
   no_record       | "No stone, no record"      | none
 }
@@ -55,6 +57,7 @@ pub fn outcome(plot: Plot, pair: Pair) -> Outcome {
     (_, :person) => :unregistered
     (_, _) if has_stone(plot) => :conflict
     (_, _) if has_burial(plot) => :seen_unmarked
+    (_, _) if plot.doubt is not none => :possible_burial
     (:nobody, _) => :vacant
     else => :no_record
   }
@@ -83,13 +86,14 @@ pub fn standing(plot: Plot) -> Standing {
 // empty if the register has a burial in it.
 pub proof fn a_burial_is_never_shown_as_empty(
   register: [Entry],
+  strays: [Stray],
   walk: [Entry],
   in_force: [Shift],
   plot: Plot,
   burial: Entry,
 ) {
   require register.has(burial) and burial.person is not none
-  require pairing.lay_out(register, walk, in_force).has(plot) and plot.place == burial.place
+  require pairing.lay_out(register, strays, walk, in_force).has(plot) and plot.place == burial.place
   claim has_burial(plot) and standing(plot) != :empty
   claim every pair in plot.pairs { outcome(plot, pair) is not (:vacant | :no_record) }
 

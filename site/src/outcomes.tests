@@ -1,7 +1,7 @@
-import ./helpers { register_of, walk_of }
+import ./helpers { plots_of }
 
 fn judge(register: Str, walk: Str) -> (List<Outcome>, Standing) {
-  plot = pairing.lay_out(register_of(register), walk_of("{walk}\nA9 a stone further on"), [])[0]
+  plot = plots_of(register, "{walk}\nA9 a stone further on")[0]
   (outcomes_of(plot), standing(plot))
 }
 

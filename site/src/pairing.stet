@@ -1,15 +1,17 @@
 // Lays the two lists side by side, plot by plot.
+import ./doubts { Doubt, doubt_about, doubts_in }
 import ./entries { Entry, Place }
 import ./grouping { by_plot, entries_at, places_in, times }
 import ./people { Likeness, Verdict }
+import ./reading { Stray }
 import ./shifts { Shift, plot_under }
 
 // One line of the form, which has an entry from either list or from both.
 pub data Pair { registered: Entry?, noted: Entry? }
 
 // A plot has several pairs if several people share the grave. It has been walked if the notes have
-// anything for its row.
-pub data Plot { place: Place, pairs: List<Pair>, is_walked: Bool }
+// anything for its row. If no burial is filed here, `doubt` is a line that may put one here.
+pub data Plot { place: Place, pairs: List<Pair>, is_walked: Bool, doubt: Doubt? }
 
 pub fn likeness(registered: Entry, noted: Entry) -> Likeness? {
   people.compare(try registered.person, try noted.person)
@@ -19,7 +21,7 @@ pub fn verdict(registered: Entry, noted: Entry) -> Verdict {
   likeness(registered, noted)?.verdict() else :different
 }
 
-pub fn lay_out(register: [Entry], walk: [Entry], in_force: [Shift]) -> List<Plot> {
+pub fn lay_out(register: [Entry], strays: [Stray], walk: [Entry], in_force: [Shift]) -> List<Plot> {
   // Every entry appears once. Its plot is on the form, no plot is there twice, and a plot has
   // just the entries that belong to it.
   claim every entry in register { result.any(plot => plot.place == entry.place) }
@@ -46,10 +48,12 @@ pub fn lay_out(register: [Entry], walk: [Entry], in_force: [Shift]) -> List<Plot
   noted = by_plot(walk, in_force)
   walked_rows = Set.of(walk.map(entry => entry.place.row))
   places = places_in(registered, noted)
+  doubts = doubts_in(register, strays)
   places.map(place => Plot {
     place,
     pairs: pair_up(entries_at(registered, place), entries_at(noted, place)),
     is_walked: walked_rows.has(place.row),
+    doubt: doubt_about(place, entries_at(registered, place), doubts),
   })
 }
 

@@ -1,7 +1,7 @@
 import ./helpers { register_of, walk_of }
 
 fn form(register: Str, walk: Str, in_force: List<Shift> = []) -> List<Text> {
-  lay_out(register_of(register), walk_of(walk), in_force).flat_map(
+  lay_out(register_of(register), [], walk_of(walk), in_force).flat_map(
     plot => plot.pairs.map(
       pair => "{plot.place.label()}: {pair.registered?.said else "-"} | {pair.noted?.said else "-"}"
     )

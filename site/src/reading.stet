@@ -1,5 +1,6 @@
 // Reads a pasted list. Each line becomes an entry, or is kept to one side with the reason why.
-import ./entries { Entry, Place }
+import ./entries { Entry, Place, Span }
+import ./mentions { spans_in }
 import ./people { Person }
 import ./phrases
 
@@ -10,7 +11,7 @@ pub table Source | title: Str {
 
 // What one line turned out to be. A stray is a line that doesn't say where it belongs.
 pub type Reading = entry(Entry) | stray(Stray) | heading
-pub data Stray { source: Source, line_number: Int, text: Text }
+pub data Stray { source: Source, line_number: Int, text: Text, mentions: List<Span> }
 
 pub fn Reading.as_entry(self) -> Entry? {
   if self is :entry(entry) { entry } else { none }
@@ -63,7 +64,8 @@ fn Context.read_line(
   if is_aside(line) { return :heading }
   if @locate(line, source, below) is some((place, said)) {
     @previous = place
-    return :entry(Entry { line_number, text: line, place, said, person: person_in(said, source) })
+    (person, mentions) = (person_in(said, source), @mentions(line, source, place.row))
+    return :entry(Entry { line_number, text: line, place, said, person, mentions })
   }
 
   @previous = none
@@ -73,7 +75,11 @@ fn Context.read_line(
   }
 
   if phrases.first_word(line).0 == "ROW" { @row = none }
-  :stray(Stray { source, line_number, text: line })
+  :stray(Stray { source, line_number, text: line, mentions: @mentions(line, source, @row else "") })
+}
+
+fn Context.mentions(self, line: Str, source: Source, own_row: Str) -> List<Span> {
+  if source == :register { spans_in(line, @row else "", own_row) } else { [] }
 }
 
 // Returns a line's place, and what's said about it.

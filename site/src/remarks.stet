@@ -27,6 +27,16 @@ fn Unmatched.resembling(self, inscription: Entry) -> Entry? {
 }
 
 pub fn remark(plot: Plot, pair: Pair, unmatched: Unmatched) -> Text {
+  "{about_stone(plot, pair, unmatched)} {about_doubt(plot)}".trim()
+}
+
+fn about_doubt(plot: Plot) -> Text {
+  doubt = plot.doubt else return ""
+  reach = if doubt.names(plot.place) { "may mean this plot" } else { "could belong to any plot" }
+  "Line {doubt.line_number} of the register {reach}: “{doubt.text.trim()}”."
+}
+
+fn about_stone(plot: Plot, pair: Pair, unmatched: Unmatched) -> Text {
   noted = pair.noted else return ""
   if not outcome(plot, pair).is_match() and unmatched.resembling(noted) is some(burial) {
     return "The stone fits the burial at {burial.place.label()}."

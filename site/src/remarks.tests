@@ -1,7 +1,7 @@
-import ./helpers { register_of, row_of, walk_of }
+import ./helpers { plots_of, row_of }
 
 fn remarks_on(met: List<Int>) -> List<Text> {
-  plots = pairing.lay_out(register_of(row_of([1, 2])), walk_of(row_of(met)), [])
+  plots = plots_of(row_of([1, 2]), row_of(met))
   plots.map(plot => remark(plot, plot.pairs[0], Unmatched(plots)))
 }
 

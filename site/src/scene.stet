@@ -70,6 +70,7 @@ fn stones_on(plot: Plot, first_column: Int) -> List<Stone> {
 fn grave_caption(plot: Plot) -> List<Text> {
   registered = plot.pairs.filter_map(pair => pair.registered)
   if has_burial(plot) { return caption(registered) }
+  if plot.doubt is not none { return ["possible", "burial"] }
   if registered.is_empty() { ["no record"] } else { ["vacant"] }
 }
 

@@ -29,7 +29,7 @@ pub live offered = @found.map(finding => finding.shift)
 pub live undecided = @offered.filter(shift => @current.answer(shift) == :open)
 pub live lapsed = @current.lapsed(@offered)
 live in_force = @current.in_force(@offered)
-pub live plots = pairing.lay_out(@register, @walk, @in_force)
+pub live plots = pairing.lay_out(@register, @strays, @walk, @in_force)
 pub live sheets = form.sheets_of(@plots)
 pub live to_revisit = @sheets.flat_map(sheet => visits.visits_in(sheet))
 
@@ -37,8 +37,8 @@ pub fn decide(shift: Shift, answer: Answer) { @saved.change(it => it.decide(shif
 
 // The part of the form that a shift would change, as it would then be.
 pub fn preview(shift: Shift) -> List<form.Line> {
-  changed =
-    pairing.lay_out(@register, @walk, @in_force + [shift]).filter(plot => shift.touches(plot.place))
+  changed = pairing.lay_out(@register, @strays, @walk, @in_force + [shift])
+    .filter(plot => shift.touches(plot.place))
   form.sheets_of(changed).flat_map(sheet => sheet.lines)
 }
 

@@ -9,8 +9,13 @@ pub data Visit { key place: Place, lines: List<Line>, landmark: Line? }
 // A tick is kept under this, so that it goes if the plot comes to have a different problem.
 pub fn Visit.question(self) -> Text {
   @lines
-    .map(line => "{@place.label()}|{line.register}|{line.inscription}|{line.outcome.name}")
+    .map(line => "{@place.label()}|{line.register}|{line.inscription}|{problem(line)}")
     .join("\n")
+}
+
+// Only its remark says which line of the register a possible burial comes from.
+fn problem(line: Line) -> Str {
+  if line.outcome == :possible_burial { line.remark } else { line.outcome.name }
 }
 
 pub fn visits_in(sheet: Sheet) -> List<Visit> {

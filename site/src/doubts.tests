@@ -1,0 +1,77 @@
+import test_tabs { css }
+import ./helpers { column, open_with, plots_of }
+import ./outcomes { Outcome, outcomes_of }
+
+fn shown_at(label: Str, register: Str, walk: Str) -> List<Outcome> {
+  plots_of(register, walk).filter(plot => plot.place.label() == label).flat_map(outcomes_of)
+}
+
+test "a plot isn't called empty when its burial was filed elsewhere, or nowhere" {
+  start = each("A2a,", "A1-2,", "417, A2,", "North, A, 2,", "A1 & A2,", "A1-A3,")
+  register = "{each("", "Row A\n", "A2 vacant\n")}{start} Ann Clark, 1873"
+  expect shown_at("A2", register, "A2 no stone") == [:possible_burial]
+}
+
+test "the second plot of a double grave isn't empty, and nor is one with a long number" {
+  expect shown_at("A4", "A3 & A4, Ann Clark, 1873", "A4 no stone") == [:possible_burial]
+  expect shown_at("A1500", "A,1500,Ann Clark,1873", "A1500 no stone") == [:seen_unmarked]
+  expect shown_at("3/1500", "3/1500 vacant\n3,1500,Ann Clark,1873", "") == [:possible_burial]
+}
+
+test "a burial with no row could be in any plot that the register doesn't list" {
+  register =
+    "A3 vacant\n{each("Ann Clark, 1873", "A?, Ann Clark", "2, A, Ann", "Plot 2, Row A, Ann")}"
+  expect shown_at("A2", register, "A2 no stone") == [:possible_burial]
+  expect shown_at("A3", register, "A3 no stone") == [:vacant]
+}
+
+test "a register that's plainly written leaves its empty plots empty" {
+  (heading, row, label) =
+    each(("", "A", "A"), ("", "2/", "2/"), ("Row A", "", "A"), ("Row 2", "2/", "2/"), ("", "", ""))
+  said = each("Ann Clark, 2, 1873", "2 March 1873, Ann Clark", "Ann Clark, 2/3/1873")
+  register = "Plot, Name\n# {label}2 is free\n{heading}\n{row}1, {said}\n{row}3, vacant"
+  expect shown_at("{label}2", register, "{label}2 no stone") == [:no_record]
+  expect shown_at("{label}3", register, "") == [:vacant]
+}
+
+// R stands for the row, and F and L for the first and the last plot.
+const ways_to_write: List<Text> = [
+  "R/L", "R-L", "R, L", "R L", "R/La", "R/L (north half)", "R/F-L", "R/F to L", "R/F & R/L",
+  "R/F and L", "R/F, L", "R/F-R/L", "R, F-L", "row R, plots F-L", "plot L, row R",
+]
+
+test "however its place is written, a burial's plot is never empty" (way: u8, number: u16) {
+  first = Int(number) % 2500 + 1
+  row = each("A", "3")
+  place = ways_to_write[way % ways_to_write.size]
+    .replace("R", row)
+    .replace("F", "{first}")
+    .replace("L", "{first + 1}")
+  label = Place { row, number: first + 1 }.label()
+  for before in ["", "417, ", "North, ", "Row {row}\n", "Row {row}\n417\t"] {
+    shown = shown_at(label, "{before}{place}, Ann Clark, 1873", "{label} no stone")
+    expect shown is [:seen_unmarked | :possible_burial]
+  }
+}
+
+test "the form, the drawing, the tally and the revisit list all show the doubt" with test_tabs {
+  set_time_limit(120s)
+  tab = open_with("A1 vacant\nA2a, Ann Clark, 1873", "A2 no stone\nA3 no stone")
+  expect column(tab, "A", ".status") == ["Empty plot", "Possible burial", "Possible burial"]
+  expect column(tab, "A", "small") == [
+    "Line 2 of the register may mean this plot: “A2a, Ann Clark, 1873”.",
+    "Line 2 of the register could belong to any plot: “A2a, Ann Clark, 1873”.",
+  ]
+  expect tab.texts(css(".grave .caption")) == ["vacant", "possible", "burial", "possible", "burial"]
+  expect tab.texts(css(".tally dd")) == ["0", "0", "1", "2"]
+  tab.click("The revisit list")
+  expect tab.texts(css(".revisits label")) == ["A2", "A3"]
+
+  // A tick was for one line of the register, and not for whichever comes to take its place.
+  tab.click("A2")
+  tab.click("The two lists")
+  tab.type("Burial register", "A1-2, Tom Dunn, 1880")
+  tab.type("Headstone notes", "A2 no stone\nA3 no stone\nraining at A3")
+  tab.click("The revisit list")
+  expect tab.texts(css(".revisits label")) == ["A1", "A2"] and tab.count(css(".ticked")) == 0
+}
