@@ -3,10 +3,43 @@
 import ./entries { Entry, Place, Span }
 import ./reading { Stray }
 
+// Whether the register leaves any room for a burial in this plot.
+pub spec fn may_hold_burial(register: [Entry], strays: [Stray], plot: Place) -> Bool {
+  is_listed = any entry in register { entry.place == plot }
+  is_filed_under(register, plot)
+    or is_named(register, strays, plot)
+    or (not is_listed and has_unplaced_line(register, strays, plot))
+}
+
+pub spec fn is_filed_under(register: [Entry], plot: Place) -> Bool {
+  any entry in register { entry.person is not none and entry.place == plot }
+}
+
+spec fn is_named(register: [Entry], strays: [Stray], plot: Place) -> Bool {
+  register.any(entry => entry.person is not none and is_among(plot, entry.mentions))
+    or strays.any(stray => stray.source == :register and is_among(plot, stray.mentions))
+}
+
+spec fn has_unplaced_line(register: [Entry], strays: [Stray], plot: Place) -> Bool {
+  strays.any(stray => stray.source == :register)
+    or (plot.row != ""
+      and register.any(entry => entry.person is not none and entry.place.row == ""))
+}
+
+spec fn is_among(plot: Place, spans: [Span]) -> Bool {
+  any span in spans {
+    span.row == plot.row and span.first <= plot.number <= span.last
+  }
+}
+
 // A line of the register, and the row that it was filed in. A stray has none.
 pub data Doubt { line_number: Int, text: Text, row: Text?, mentions: List<Span> }
 
-pub fn Doubt.names(self, plot: Place) -> Bool { @mentions.any(span => span.has(plot)) }
+pub fn Doubt.names(self, plot: Place) -> Bool {
+  claim result == is_among(plot, @mentions)
+
+  @mentions.any(span => span.has(plot))
+}
 
 // "417, Ann Clark" has a number, but if the cemetery has rows, it doesn't say which she's in.
 fn Doubt.could_be_anywhere(self, plot: Place) -> Bool {
@@ -14,6 +47,14 @@ fn Doubt.could_be_anywhere(self, plot: Place) -> Bool {
 }
 
 pub fn doubts_in(register: [Entry], strays: [Stray]) -> List<Doubt> {
+  claim every plot: Place {
+    result.any(doubt => doubt.names(plot)) == is_named(register, strays, plot)
+  }
+
+  claim every plot: Place {
+    result.any(doubt => doubt.could_be_anywhere(plot)) == has_unplaced_line(register, strays, plot)
+  }
+
   burials = register.filter(entry => entry.is_person()).map(it => Doubt {
     line_number: it.line_number,
     text: it.text,

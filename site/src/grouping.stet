@@ -7,15 +7,25 @@ pub type Groups = Map<Place, List<Entry>>
 pub fn by_plot(list: [Entry], in_force: [Shift]) -> Groups {
   claim every entry in list { result.has(plot_under(entry.place, in_force)) }
   claim is_grouped(result, list, in_force)
+  claim every place: Place { entries_at(result, place) == filed_at(list, in_force, place) }
+  claim every _, group in result { not group.is_empty() }
 
   var groups = Map<Place, List<Entry>>()
   for done, entry in list {
     invariant is_grouped(groups, list[..done], in_force)
+    invariant every place: Place {
+      entries_at(groups, place) == filed_at(list[..done], in_force, place)
+    }
 
     groups.get_or_insert(plot_under(entry.place, in_force), []).push(entry)
   }
 
   groups
+}
+
+// The entries that belong to a plot, in the order that they were entered.
+pub spec fn filed_at(list: [Entry], in_force: [Shift], place: Place) -> [Entry] {
+  list.filter(entry => plot_under(entry.place, in_force) == place)
 }
 
 spec fn is_grouped(groups: Groups, list: [Entry], in_force: [Shift]) -> Bool {

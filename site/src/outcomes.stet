@@ -1,4 +1,5 @@
 // Says what each line of the form comes to, and whether it calls for another visit.
+import ./doubts { may_hold_burial }
 import ./entries { Entry }
 import ./pairing { Pair, Plot }
 import ./reading { Stray }
@@ -98,4 +99,32 @@ pub proof fn a_burial_is_never_shown_as_empty(
   claim every pair in plot.pairs { outcome(plot, pair) is not (:vacant | :no_record) }
 
   prove pairing.times_registered(plot.pairs, burial) > 0
+}
+
+// Nor is a plot called empty if a burial could be in it, though it wasn't filed there. Any other
+// plot that has no stone is, so this isn't met by doubting everything.
+pub proof fn a_plot_is_empty_just_when_nobody_can_be_in_it(
+  register: [Entry],
+  strays: [Stray],
+  walk: [Entry],
+  in_force: [Shift],
+  plot: Plot,
+) {
+  require pairing.lay_out(register, strays, walk, in_force).has(plot)
+
+  spec may_be_used = may_hold_burial(register, strays, plot.place)
+  spec is_empty = not may_be_used and not has_stone(plot)
+  claim (has_burial(plot) or plot.doubt is not none) == may_be_used
+  claim every pair in plot.pairs { (outcome(plot, pair) is :vacant | :no_record) == is_empty }
+  claim (standing(plot) == :empty) == is_empty
+
+  prove every entry in register {
+    entry.place != plot.place or pairing.times_registered(plot.pairs, entry) > 0
+  }
+
+  prove every pair in plot.pairs {
+    if pair.registered is some(entry) { pairing.times_registered(plot.pairs, entry) > 0 }
+  }
+
+  prove has_burial(plot) == doubts.is_filed_under(register, plot.place)
 }

@@ -1,5 +1,5 @@
 // Lays the two lists side by side, plot by plot.
-import ./doubts { Doubt, doubt_about, doubts_in }
+import ./doubts { Doubt, doubt_about, doubts_in, is_filed_under, may_hold_burial }
 import ./entries { Entry, Place }
 import ./grouping { by_plot, entries_at, places_in, times }
 import ./people { Likeness, Verdict }
@@ -44,11 +44,30 @@ pub fn lay_out(register: [Entry], strays: [Stray], walk: [Entry], in_force: [Shi
     }
   }
 
+  claim every plot in result { not plot.pairs.is_empty() }
+  claim every plot in result {
+    is_filed = is_filed_under(register, plot.place)
+    (plot.doubt is not none) == (not is_filed and may_hold_burial(register, strays, plot.place))
+  }
+
   registered = by_plot(register, [])
   noted = by_plot(walk, in_force)
   walked_rows = Set.of(walk.map(entry => entry.place.row))
   places = places_in(registered, noted)
   doubts = doubts_in(register, strays)
+  prove every place: Place {
+    entries_at(registered, place).is_empty() == not any entry in register { entry.place == place }
+  }
+
+  prove every place: Place {
+    entries_at(registered, place).any(entry => entry.is_person()) == is_filed_under(register, place)
+  }
+
+  prove every place: Place {
+    (doubt_about(place, entries_at(registered, place), doubts) is not none)
+      == (not is_filed_under(register, place) and may_hold_burial(register, strays, place))
+  }
+
   places.map(place => Plot {
     place,
     pairs: pair_up(entries_at(registered, place), entries_at(noted, place)),
@@ -70,6 +89,7 @@ pub spec fn times_noted(pairs: [Pair], entry: Entry) -> Int {
 fn pair_up(registered: [Entry], noted: [Entry]) -> List<Pair> {
   claim every entry: Entry { times_registered(result, entry) == times(registered, entry) }
   claim every entry: Entry { times_noted(result, entry) == times(noted, entry) }
+  claim result.is_empty() == (registered.is_empty() and noted.is_empty())
 
   var pairs = registered.map(entry => Pair { registered: entry, noted: none })
   var waiting: List<Entry> = noted
