@@ -36,5 +36,7 @@ pub fn Entry.is_person(self) -> Bool { @person is not none }
 
 // An entry that gives only its place still has to be seen on the form.
 pub fn Entry.words(self) -> Str {
+  claim result != "" and (result == @said or @said == "")
+
   if @said.is_empty() { "(no name given)" } else { @said }
 }

@@ -3,11 +3,15 @@ import ./doubts { Doubt, doubt_about, doubts_in, is_filed_under, may_hold_burial
 import ./entries { Entry, Place }
 import ./grouping { by_plot, entries_at, places_in, times }
 import ./people { Likeness, Verdict }
-import ./reading { Stray }
+import ./reading { Source, Stray }
 import ./shifts { Shift, plot_under }
 
 // One line of the form, which has an entry from either list or from both.
 pub data Pair { registered: Entry?, noted: Entry? }
+
+pub spec fn Pair.entry_from(self, source: Source) -> Entry? {
+  if source == :register { @registered } else { @noted }
+}
 
 // A plot has several pairs if several people share the grave. It has been walked if the notes have
 // anything for its row. If no burial is filed here, `doubt` is a line that may put one here.

@@ -1,0 +1,126 @@
+// Carries the rules from the two lists through to what the clerk reads. Nothing here runs.
+import ./doubts { may_hold_burial }
+import ./entries { Entry }
+import ./form { Line, Quote, Sheet, sheets_of, times_paired, times_quoted }
+import ./grouping { filed_at, times }
+import ./outcomes { a_plot_is_empty_just_when_nobody_can_be_in_it, outcome }
+import ./pairing { Pair, Plot, lay_out }
+import ./reading { Source, Stray }
+import ./shifts { Shift, plot_under }
+
+// Over the whole form, any words are beside a plot just as often as its entries have them. So no
+// entry is lost, repeated or moved, and nothing is made up.
+pub proof fn every_entry_is_on_the_form_once(
+  register: [Entry],
+  strays: [Stray],
+  walk: [Entry],
+  in_force: [Shift],
+  quote: Quote,
+) {
+  spec plots = lay_out(register, strays, walk, in_force)
+  spec belonging = match quote.source {
+    :register => register.filter(entry => entry.place == quote.place)
+    :walk => walk.filter(entry => plot_under(entry.place, in_force) == quote.place)
+  }
+
+  spec wanted = belonging.count(entry => quote.is_of(entry))
+  claim times_quoted(sheets_of(plots), quote) == wanted
+
+  prove every entry: Entry {
+    times(belonging, entry) == match quote.source {
+      :register => if entry.place == quote.place { times(register, entry) } else { 0 }
+      :walk => if plot_under(entry.place, in_force) == quote.place { times(walk, entry) } else { 0 }
+    }
+  }
+
+  prove every plot in plots {
+    if plot.place == quote.place { has_just(plot.pairs, quote.source, belonging) }
+  } by {
+    cases quote.source
+  }
+
+  prove every plot in plots {
+    if plot.place == quote.place { times_paired(plot, quote) == wanted }
+  } by {
+    same_entries_are_quoted_alike(plot, belonging, quote)
+  }
+
+  only_its_own_plot_has_a_quote(plots, quote, wanted)
+  if belonging.first() is some(entry) {
+    prove quote.source == :register
+      or (walk.has(entry) and plot_under(entry.place, in_force) == quote.place)
+    prove plots.any(plot => plot.place == quote.place)
+  }
+}
+
+spec fn has_just(pairs: [Pair], source: Source, list: [Entry]) -> Bool {
+  every entry: Entry {
+    pairs.count(pair => pair.entry_from(source) == entry) == times(list, entry)
+  }
+}
+
+proof fn only_its_own_plot_has_a_quote(plots: [Plot], quote: Quote, wanted: Int) {
+  spec own_plots = plots.count(plot => plot.place == quote.place)
+
+  require own_plots <= 1
+  require every plot in plots {
+    plot.place != quote.place or times_paired(plot, quote) == wanted
+  }
+
+  claim plots.sum(plot => times_paired(plot, quote)) == if own_plots == 0 { 0 } else { wanted }
+
+  if plots.size > 0 {
+    only_its_own_plot_has_a_quote(plots[..plots.size - 1], quote, wanted)
+  }
+}
+
+proof fn same_entries_are_quoted_alike(plot: Plot, list: [Entry], quote: Quote) {
+  require plot.place == quote.place and has_just(plot.pairs, quote.source, list)
+  claim times_paired(plot, quote) == list.count(entry => quote.is_of(entry))
+
+  one_side_keeps_its_counts(plot.pairs, quote)
+  prove is_permutation(plot.pairs.filter_map(pair => pair.entry_from(quote.source)), list)
+}
+
+proof fn one_side_keeps_its_counts(pairs: [Pair], quote: Quote) {
+  spec side = pairs.filter_map(pair => pair.entry_from(quote.source))
+  claim has_just(pairs, quote.source, side)
+  claim side.count(entry => quote.is_of(entry))
+    == pairs.count(pair => pair.entry_from(quote.source) is some(entry) and quote.is_of(entry))
+
+  if pairs.size > 0 { one_side_keeps_its_counts(pairs[..pairs.size - 1], quote) }
+}
+
+pub proof fn no_line_calls_a_burial_empty(
+  register: [Entry],
+  strays: [Stray],
+  walk: [Entry],
+  in_force: [Shift],
+  sheet: Sheet,
+  line: Line,
+) {
+  spec plots = lay_out(register, strays, walk, in_force)
+
+  require sheets_of(plots).has(sheet) and sheet.lines.has(line)
+  require may_hold_burial(register, strays, line.place)
+
+  claim line.outcome is not (:vacant | :no_record)
+
+  prove every plot in plots {
+    if plot.place == line.place {
+      every pair in plot.pairs { outcome(plot, pair) is not (:vacant | :no_record) }
+    }
+  } by {
+    a_plot_is_empty_just_when_nobody_can_be_in_it(register, strays, walk, in_force, plot)
+  }
+
+  prove every plot in sheet.plots { plots.has(plot) }
+  a_line_has_its_pairs_outcome(sheet, line)
+}
+
+proof fn a_line_has_its_pairs_outcome(sheet: Sheet, line: Line) {
+  require form.are_lines_for(sheet.lines, sheet.plots) and sheet.lines.has(line)
+  claim any plot in sheet.plots {
+    plot.place == line.place and any pair in plot.pairs { outcome(plot, pair) == line.outcome }
+  }
+}
