@@ -38,7 +38,23 @@ fn side(entry: Entry?) -> Side {
   if found.is_person() { :person } else { :nobody }
 }
 
+// The only outcomes that may stay off the list to revisit.
+pub spec fn is_settled(found: Outcome) -> Bool {
+  found is :agrees | :close | :seen_unmarked | :not_walked | :vacant | :no_record
+}
+
 pub fn outcome(plot: Plot, pair: Pair) -> Outcome {
+  claim (result is :agrees | :close) == pair.is_match()
+
+  // Only a match settles a stone. A burial may also be where the notes say that there's no stone,
+  // or in a row that's still to walk.
+  claim if pair.noted?.person is not none { is_settled(result) == pair.is_match() }
+  spec has_note = plot.pairs.any(other => other.noted is not none)
+  spec is_bare = plot.pairs.all(other => other.noted?.person is none)
+  claim if plot.pairs.has(pair) and pair.registered?.person is not none {
+    is_settled(result) == (pair.is_match() or (is_bare and (has_note or not plot.is_walked)))
+  }
+
   if pair.registered is some(registered)
       and pair.noted is some(noted)
       and pairing.likeness(registered, noted) is some(likeness) {

@@ -25,6 +25,10 @@ pub fn verdict(registered: Entry, noted: Entry) -> Verdict {
   likeness(registered, noted)?.verdict() else :different
 }
 
+pub fn Pair.is_match(self) -> Bool {
+  @registered is some(registered) and @noted is some(noted) and verdict(registered, noted).is_match
+}
+
 pub fn lay_out(register: [Entry], strays: [Stray], walk: [Entry], in_force: [Shift]) -> List<Plot> {
   // Every entry appears once. Its plot is on the form, no plot is there twice, and a plot has
   // just the entries that belong to it.
@@ -49,6 +53,10 @@ pub fn lay_out(register: [Entry], strays: [Stray], walk: [Entry], in_force: [Shi
   }
 
   claim every plot in result { not plot.pairs.is_empty() }
+  claim every plot in result {
+    plot.is_walked == walk.any(entry => entry.place.row == plot.place.row)
+  }
+
   claim every plot in result {
     is_filed = is_filed_under(register, plot.place)
     (plot.doubt is not none) == (not is_filed and may_hold_burial(register, strays, plot.place))
