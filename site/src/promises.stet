@@ -6,6 +6,7 @@ import ./grouping { filed_at, times }
 import ./outcomes { a_plot_is_empty_just_when_nobody_can_be_in_it, outcome }
 import ./pairing { Pair, Plot, lay_out }
 import ./reading { Source, Stray }
+import ./scene { Grave, Scene }
 import ./shifts { Shift, plot_under }
 
 // Over the whole form, any words are beside a plot just as often as its entries have them. So no
@@ -123,4 +124,29 @@ proof fn a_line_has_its_pairs_outcome(sheet: Sheet, line: Line) {
   claim any plot in sheet.plots {
     plot.place == line.place and any pair in plot.pairs { outcome(plot, pair) == line.outcome }
   }
+}
+
+pub proof fn no_drawing_calls_a_burial_empty(
+  register: [Entry],
+  strays: [Stray],
+  walk: [Entry],
+  in_force: [Shift],
+  sheet: Sheet,
+  grave: Grave,
+) {
+  spec plots = lay_out(register, strays, walk, in_force)
+
+  require sheets_of(plots).has(sheet) and Scene(sheet.plots).graves.has(grave)
+
+  claim grave.looks_empty() == not may_hold_burial(register, strays, grave.place)
+
+  prove every plot in plots {
+    (outcomes.has_burial(plot) or plot.doubt is not none)
+      == may_hold_burial(register, strays, plot.place)
+  } by {
+    a_plot_is_empty_just_when_nobody_can_be_in_it(register, strays, walk, in_force, plot)
+  }
+
+  prove every plot in sheet.plots { plots.has(plot) }
+  prove any plot in sheet.plots { grave.shows(plot) }
 }
