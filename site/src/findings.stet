@@ -5,7 +5,7 @@ import ./grouping { Groups, by_plot, entries_at }
 import ./pairing
 import ./people { Verdict }
 import ./runs { Run }
-import ./shifts { Shift }
+import ./shifts { Shift, are_apart }
 
 // The likeliest reason for a slip. The numbers are plots for `unmarked`, and otherwise stones.
 pub type Cause =
@@ -28,29 +28,81 @@ fn Finding.gained(self) -> Int {
   @matching() - @witnesses.count(stone => stone.before.is_match)
 }
 
+spec fn are_all_apart(found: [Finding]) -> Bool {
+  every at in 0..found.size {
+    every earlier in 0..at { are_apart(found[earlier].shift, found[at].shift) }
+  }
+}
+
 pub fn find(register: [Entry], walk: [Entry]) -> List<Finding> {
+  claim are_all_apart(result)
+
   registered = by_plot(register, [])
   noted = by_plot(walk, [])
-  var rows = Map<Text, List<Int>>()
-  for place in noted.keys().sorted_by(place => place.order()) {
-    rows.get_or_insert(place.row, []).push(place.number)
-  }
-
+  rows = numbers_by_row(noted)
   var found = List<Finding>()
   for label, numbers in rows {
+    invariant are_all_apart(found)
+    invariant every finding in found { not _rest.has(finding.shift.row) }
+
     found.append(Row { label, numbers, registered, noted }.findings())
   }
 
   found
 }
 
+fn numbers_by_row(noted: Groups) -> Map<Text, List<Int>> {
+  claim every _, numbers in result { is_rising(numbers) }
+  claim every row, numbers in result {
+    every number: Int { numbers.has(number) == noted.has(Place { row, number }) }
+  }
+
+  var rows = Map<Text, List<Int>>()
+  places = noted.keys().sorted_by(place => place.order())
+  prove every at in 0..places.size {
+    every earlier in 0..at {
+      places[earlier].row != places[at].row or places[earlier].number < places[at].number
+    }
+  }
+
+  for done, place in places {
+    invariant every earlier in places[..done] { rows.has(earlier.row) }
+    invariant every row, numbers in rows {
+      every number: Int {
+        numbers.has(number) == places[..done].has(Place { row, number })
+      }
+    }
+
+    invariant every _, numbers in rows { is_rising(numbers) }
+
+    rows.get_or_insert(place.row, []).push(place.number)
+  }
+
+  rows
+}
+
+spec fn is_rising(numbers: [Int]) -> Bool {
+  every at in 0..numbers.size {
+    every earlier in 0..at { numbers[earlier] < numbers[at] }
+  }
+}
+
 // `numbers` are those that the notes have in this row, in order.
 type Row { label: Str, numbers: [Int], registered: read Groups, noted: read Groups }
 
 fn Row.findings(self) -> List<Finding> {
+  proved require is_rising(@numbers)
+  claim are_all_apart(result)
+  claim every finding in result { finding.shift.row == @label }
+
   all = runs.split_row(@numbers.size, (stone, by) => @judge(@numbers[stone], by))
   var found = List<Finding>(), by_before = 0
   for at, run in all {
+    invariant are_all_apart(found)
+    invariant every it in found {
+      at > 0 and it.shift.row == @label and it.shift.last <= @numbers[all[at - 1].to - 1]
+    }
+
     finding = @describe(run, by_before)
     needed = if is_step(by_before, run.by, all.get(at + 1)?.by) { 1 } else { 2 }
     is_offered = finding.gained() >= needed
@@ -87,6 +139,9 @@ fn Row.has_stone(self, number: Int) -> Bool {
 }
 
 fn Row.describe(self, run: Run, by_before: Int) -> Finding {
+  claim result.shift.row == @label
+  claim result.shift.first == @numbers[run.from] and result.shift.last == @numbers[run.to - 1]
+
   shift = Shift { row: @label, first: @numbers[run.from], last: @numbers[run.to - 1], by: run.by }
   witnesses = @numbers[run.from..run.to]
     .filter(number => @has_stone(number))

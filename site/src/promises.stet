@@ -1,6 +1,8 @@
 // Carries the rules from the two lists through to what the clerk reads. Nothing here runs.
+import ./desk { Desk }
 import ./doubts { may_hold_burial }
-import ./entries { Entry }
+import ./entries { Entry, Place }
+import ./findings { Finding, find }
 import ./form { Line, Quote, Sheet, sheets_of, times_paired, times_quoted }
 import ./grouping { filed_at, times }
 import ./outcomes { a_plot_is_empty_just_when_nobody_can_be_in_it, outcome }
@@ -149,4 +151,38 @@ pub proof fn no_drawing_calls_a_burial_empty(
 
   prove every plot in sheet.plots { plots.has(plot) }
   prove any plot in sheet.plots { grave.shows(plot) }
+}
+
+pub proof fn no_two_findings_cover_a_stone(
+  register: [Entry],
+  walk: [Entry],
+  stone: Place,
+  one: Int,
+  other: Int,
+) {
+  spec found = find(register, walk)
+
+  require 0 <= one < other < found.size
+
+  claim not (found[one].shift.covers(stone) and found[other].shift.covers(stone))
+}
+
+// A finding's stones move just when it's accepted, and just as far as it says, whatever else the
+// clerk has decided.
+pub proof fn only_its_own_finding_moves_a_stone(
+  register: [Entry],
+  walk: [Entry],
+  desk: Desk,
+  finding: Finding,
+  stone: Place,
+) {
+  spec found = find(register, walk)
+
+  require found.has(finding) and finding.shift.covers(stone)
+
+  spec in_force = desk.in_force(found.map(it => it.shift))
+  spec distance = if desk.answer(finding.shift) == :accepted { finding.shift.by } else { 0 }
+  claim if plot_under(stone, in_force) returns plot { plot.number == stone.number + distance }
+
+  prove every it in found { it.shift == finding.shift or not it.shift.covers(stone) }
 }

@@ -18,6 +18,10 @@ pub fn Shift.touches(self, plot: Place) -> Bool {
   plot.row == @row and @first + min(@by, 0) <= plot.number <= @last + max(@by, 0)
 }
 
+pub spec fn are_apart(one: Shift, other: Shift) -> Bool {
+  one.row != other.row or one.last < other.first or other.last < one.first
+}
+
 // Each shift counts from the stones' own numbers, so none of them depends on another.
 pub fn plot_under(stone: Place, in_force: [Shift]) -> Place {
   claim result.row == stone.row
