@@ -15,7 +15,8 @@ fn report(register_text: Str, walk_text: Str) -> Report {
   Report {
     stones: lines.map(line => line.stone),
     results: lines.map(line => Text("{line.outcome.label}. {line.remark}".trim())),
-    findings: findings.find(register, walk).map(wording.headline),
+    findings: findings.find(register, walk)
+      .map(found => wording.headline(found, register, walk, [])),
     revisits: sheets.flat_map(visits.visits_in).map(visit => visit.place.label()),
   }
 }

@@ -10,9 +10,13 @@ pub view FindingCard(finding: Finding) {
   var is_previewing = false
   live answer = survey.current.answer(finding.shift)
 
+  // With its row's shifts set apart, a decision in another row doesn't make it count again.
+  live in_force = survey.in_force.filter(shift => shift.row == finding.shift.row)
+  live headline = wording.headline(finding, survey.register, survey.walk, @in_force)
+
   <article class="finding finding-{@answer.name}" tabindex="-1">
     <div>
-      <h3>{wording.headline(finding)}</h3>
+      <h3>{@headline}</h3>
       <p>
         <span>{wording.movement(finding.shift)}</span>
         if wording.caveat(finding) is some(caveat) { <span>{caveat}</span> }

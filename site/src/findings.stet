@@ -22,10 +22,8 @@ pub data Witness { number: Int, before: Verdict, after: Verdict }
 // be on the other side of the gap.
 pub data Finding { key shift: Shift, cause: Cause, witnesses: List<Witness>, unsure_stone: Int? }
 
-pub fn Finding.matching(self) -> Int { @witnesses.count(stone => stone.after.is_match) }
-
 fn Finding.gained(self) -> Int {
-  @matching() - @witnesses.count(stone => stone.before.is_match)
+  @witnesses.count(stone => stone.after.is_match) - @witnesses.count(stone => stone.before.is_match)
 }
 
 spec fn are_all_apart(found: [Finding]) -> Bool {

@@ -1,3 +1,4 @@
+import ./forecast { matched_stones }
 import ./helpers { register_of, row_of, someone, up_to, walk_of }
 
 fn found_in(walk: Str) -> List<Finding> { find(register_of(row_of(up_to(14))), walk_of(walk)) }
@@ -36,7 +37,8 @@ test "nothing is offered for a good row, a lone stone, a swap or a row of strang
 test "a stone that can't be read isn't counted as a match, and makes the gap unsure" {
   walk = "A1 {someone(1)}\nA2 ???\nA3 {someone(4)}\nA4 ???\nA5 no stone\nA6 {someone(7)}"
   [finding] = found_in(walk) else panic("there's one finding")
-  expect (finding.matching(), finding.witnesses.size, finding.unsure_stone) == (2, 3, some(2))
+  matched = matched_stones(finding, register_of(row_of(up_to(14))), walk_of(walk), [])
+  expect (matched.size, finding.witnesses.size, finding.unsure_stone) == (2, 3, some(2))
 }
 
 test "accepting every finding puts each stone back on its own grave" (is_marked: [Bool; 12]) {

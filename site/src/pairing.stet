@@ -29,6 +29,10 @@ pub fn Pair.is_match(self) -> Bool {
   @registered is some(registered) and @noted is some(noted) and verdict(registered, noted).is_match
 }
 
+pub fn is_matched_in(pairs: [Pair], stone: Place) -> Bool {
+  pairs.any(pair => pair.noted?.place == stone and pair.is_match())
+}
+
 pub fn lay_out(register: [Entry], strays: [Stray], walk: [Entry], in_force: [Shift]) -> List<Plot> {
   // Every entry appears once. Its plot is on the form, no plot is there twice, and a plot has
   // just the entries that belong to it.
@@ -98,7 +102,7 @@ pub spec fn times_noted(pairs: [Pair], entry: Entry) -> Int {
 
 // The surest pairs are made first, so that a worn name can't take a burial that a clear one fits.
 // Whatever is left over is then set side by side, however much it differs.
-fn pair_up(registered: [Entry], noted: [Entry]) -> List<Pair> {
+pub fn pair_up(registered: [Entry], noted: [Entry]) -> List<Pair> {
   claim every entry: Entry { times_registered(result, entry) == times(registered, entry) }
   claim every entry: Entry { times_noted(result, entry) == times(noted, entry) }
   claim result.is_empty() == (registered.is_empty() and noted.is_empty())

@@ -28,7 +28,7 @@ pub live found = findings.find(@register, @walk)
 pub live offered = @found.map(finding => finding.shift)
 pub live undecided = @offered.filter(shift => @current.answer(shift) == :open)
 pub live lapsed = @current.lapsed(@offered)
-live in_force = @current.in_force(@offered)
+pub live in_force = @current.in_force(@offered)
 pub live plots = pairing.lay_out(@register, @strays, @walk, @in_force)
 pub live sheets = form.sheets_of(@plots)
 pub live to_revisit = @sheets.flat_map(sheet => visits.visits_in(sheet))

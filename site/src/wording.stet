@@ -1,9 +1,13 @@
 // Puts a finding into words.
-import ./entries { Place }
+import ./entries { Entry, Place }
 import ./findings { Finding }
+import ./forecast { matched_stones }
 import ./shifts { Shift }
 
-pub fn headline(finding: Finding) -> Text { "{cause(finding)}, and {effect(finding)}." }
+pub fn headline(finding: Finding, register: [Entry], walk: [Entry], in_force: [Shift]) -> Text {
+  matched = matched_stones(finding, register, walk, in_force)
+  "{cause(finding)}, and {effect(matched.size, finding.witnesses.size)}."
+}
 
 fn cause(finding: Finding) -> Text {
   shift = finding.shift
@@ -17,8 +21,7 @@ fn cause(finding: Finding) -> Text {
   }
 }
 
-fn effect(finding: Finding) -> Text {
-  (matching, all) = (finding.matching(), finding.witnesses.size)
+fn effect(matching: Int, all: Int) -> Text {
   verb = if matching == 1 { "matches" } else { "match" }
   share = if matching == all { "" } else { "{in_words(matching)} of " }
   "{share}the next {in_words(all)} then {verb}"
