@@ -46,16 +46,20 @@ fn Doubt.could_be_anywhere(self, plot: Place) -> Bool {
   @row is none or (@row == "" and plot.row != "")
 }
 
-pub fn doubts_in(register: [Entry], strays: [Stray]) -> List<Doubt> {
+// `rows` are those on the form. Most burials name no other plot in them, and are left out, so that
+// there's little to search.
+pub fn doubts_in(register: [Entry], strays: [Stray], rows: Set<Text>) -> List<Doubt> {
   claim every plot: Place {
-    result.any(doubt => doubt.names(plot)) == is_named(register, strays, plot)
+    if rows.has(plot.row) and not is_filed_under(register, plot) {
+      result.any(doubt => doubt.names(plot)) == is_named(register, strays, plot)
+    }
   }
 
   claim every plot: Place {
     result.any(doubt => doubt.could_be_anywhere(plot)) == has_unplaced_line(register, strays, plot)
   }
 
-  burials = register.filter(entry => entry.is_person()).map(it => Doubt {
+  burials = register.filter(entry => may_lie_elsewhere(entry, rows)).map(it => Doubt {
     line_number: it.line_number,
     text: it.text,
     row: it.place.row,
@@ -70,6 +74,12 @@ pub fn doubts_in(register: [Entry], strays: [Stray]) -> List<Doubt> {
   })
 
   unplaced + burials
+}
+
+fn may_lie_elsewhere(entry: Entry, rows: Set<Text>) -> Bool {
+  own = Span { row: entry.place.row, first: entry.place.number, last: entry.place.number }
+  entry.is_person()
+    and (own.row == "" or entry.mentions.any(span => span != own and rows.has(span.row)))
 }
 
 // Where the register lists a plot as vacant, only a line that names it can put that in doubt. But

@@ -70,7 +70,7 @@ pub fn lay_out(register: [Entry], strays: [Stray], walk: [Entry], in_force: [Shi
   noted = by_plot(walk, in_force)
   walked_rows = Set.of(walk.map(entry => entry.place.row))
   places = places_in(registered, noted)
-  doubts = doubts_in(register, strays)
+  doubts = doubts_in(register, strays, Set.of(places.map(place => place.row)))
   prove every place: Place {
     entries_at(registered, place).is_empty() == not any entry in register { entry.place == place }
   }
@@ -79,7 +79,7 @@ pub fn lay_out(register: [Entry], strays: [Stray], walk: [Entry], in_force: [Shi
     entries_at(registered, place).any(entry => entry.is_person()) == is_filed_under(register, place)
   }
 
-  prove every place: Place {
+  prove every place in places {
     (doubt_about(place, entries_at(registered, place), doubts) is not none)
       == (not is_filed_under(register, place) and may_hold_burial(register, strays, place))
   }
