@@ -106,7 +106,7 @@ pub proof fn withdrawing_restores_the_pairings(
   only_the_answers_count(withdrawn, desk, offered)
 }
 
-fn after(take desk: Desk, shift: Shift, answer: Answer) -> Desk {
+pub fn after(take desk: Desk, shift: Shift, answer: Answer) -> Desk {
   desk.decide(shift, answer)
   desk
 }

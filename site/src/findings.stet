@@ -26,6 +26,19 @@ fn Finding.gained(self) -> Int {
   @witnesses.count(stone => stone.after.is_match) - @witnesses.count(stone => stone.before.is_match)
 }
 
+pub spec fn Finding.is_well_formed(self) -> Bool { -10 <= @shift.by <= 10 and is_rising(@stones()) }
+
+pub spec fn Finding.stones(self) -> [Int] { @witnesses.map(witness => witness.number) }
+
+pub spec fn Finding.has_all_its_stones(self, walk: [Entry]) -> Bool {
+  every number: Int {
+    stone = Place { row: @shift.row, number }
+    @stones().has(number)
+      == (@shift.covers(stone)
+        and walk.any(entry => entry.place == stone and entry.person is not none))
+  }
+}
+
 spec fn are_all_apart(found: [Finding]) -> Bool {
   every at in 0..found.size {
     every earlier in 0..at { are_apart(found[earlier].shift, found[at].shift) }
@@ -34,14 +47,24 @@ spec fn are_all_apart(found: [Finding]) -> Bool {
 
 pub fn find(register: [Entry], walk: [Entry]) -> List<Finding> {
   claim are_all_apart(result)
+  claim every finding in result { finding.is_well_formed() }
+  claim every finding in result { finding.has_all_its_stones(walk) }
 
   registered = by_plot(register, [])
   noted = by_plot(walk, [])
+  prove every stone: Place {
+    (noted.has(stone) and entries_at(noted, stone).any(entry => entry.is_person()))
+      == walk.any(entry => entry.place == stone and entry.person is not none)
+  }
+
   rows = numbers_by_row(noted)
   var found = List<Finding>()
   for label, numbers in rows {
     invariant are_all_apart(found)
     invariant every finding in found { not _rest.has(finding.shift.row) }
+    invariant every finding in found {
+      finding.is_well_formed() and finding.has_all_its_stones(walk)
+    }
 
     found.append(Row { label, numbers, registered, noted }.findings())
   }
@@ -79,7 +102,7 @@ fn numbers_by_row(noted: Groups) -> Map<Text, List<Int>> {
   rows
 }
 
-spec fn is_rising(numbers: [Int]) -> Bool {
+pub spec fn is_rising(numbers: [Int]) -> Bool {
   every at in 0..numbers.size {
     every earlier in 0..at { numbers[earlier] < numbers[at] }
   }
@@ -92,6 +115,7 @@ fn Row.findings(self) -> List<Finding> {
   proved require is_rising(@numbers)
   claim are_all_apart(result)
   claim every finding in result { finding.shift.row == @label }
+  claim every finding in result { finding.is_well_formed() and @are_its_stones(finding) }
 
   all = runs.split_row(@numbers.size, (stone, by) => @judge(@numbers[stone], by))
   var found = List<Finding>(), by_before = 0
@@ -136,8 +160,19 @@ fn Row.has_stone(self, number: Int) -> Bool {
   entries_at(@noted, @place(number)).any(entry => entry.is_person())
 }
 
+spec fn Row.are_its_stones(self, finding: Finding) -> Bool {
+  every number: Int {
+    finding.stones().has(number)
+      == (finding.shift.first <= number <= finding.shift.last
+        and @numbers.has(number)
+        and @has_stone(number))
+  }
+}
+
 fn Row.describe(self, run: Run, by_before: Int) -> Finding {
-  claim result.shift.row == @label
+  proved require is_rising(@numbers) and 0 <= run.from < run.to <= @numbers.size
+  claim is_rising(result.stones()) and @are_its_stones(result)
+  claim result.shift.row == @label and result.shift.by == run.by
   claim result.shift.first == @numbers[run.from] and result.shift.last == @numbers[run.to - 1]
 
   shift = Shift { row: @label, first: @numbers[run.from], last: @numbers[run.to - 1], by: run.by }

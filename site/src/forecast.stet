@@ -1,11 +1,11 @@
 // Counts the matches that accepting a finding would give. It isn't enough that a stone fits a
 // burial, since another stone on that plot may take it first. So this pairs them as the form does.
 import ./entries { Entry, Place, Span }
-import ./findings { Finding }
-import ./grouping { by_plot, entries_at }
-import ./pairing { is_matched_in, pair_up }
+import ./findings { Finding, is_rising }
+import ./grouping { by_plot, entries_at, filed_at }
+import ./pairing { Plot, are_pairs_at, is_matched_in, pair_up }
 import ./runs { reach }
-import ./shifts { Shift }
+import ./shifts { Shift, stands_on }
 
 // Returns the numbers of the finding's stones that match once it joins the shifts in force.
 pub fn matched_stones(
@@ -14,6 +14,18 @@ pub fn matched_stones(
   walk: [Entry],
   in_force: [Shift],
 ) -> List<Int> {
+  spec accepted = in_force + [finding.shift]
+  spec is_offered = finding.is_well_formed()
+    and finding.has_all_its_stones(walk)
+    and in_force.all(it => -reach <= it.by <= reach)
+  claim every number in result { finding.stones().has(number) }
+  claim if is_offered { is_rising(result) }
+  claim if is_offered {
+    every it in finding.witnesses {
+      is_foretold(it.number, result.has(it.number), finding.shift, register, walk, accepted)
+    }
+  }
+
   shift = finding.shift
 
   // No shift can bring a stone to these plots from further off.
@@ -27,13 +39,71 @@ pub fn matched_stones(
   noted = by_plot(walk.filter(entry => nearby.has(entry.place)), in_force + [shift])
 
   var matched = List<Int>()
-  for witness in finding.witnesses {
+  for done, witness in finding.witnesses {
+    invariant every number in matched {
+      any at in 0..done { finding.witnesses[at].number == number }
+    }
+
+    invariant if is_offered { is_rising(matched) }
+    invariant if is_offered {
+      every it in finding.witnesses[..done] {
+        is_foretold(it.number, matched.has(it.number), shift, register, walk, accepted)
+      }
+    }
+
+    prove finding.stones()[done] == witness.number
+    prove if is_offered { shift.first <= witness.number <= shift.last }
+    prove if is_offered {
+      every at in 0..done { finding.stones()[at] < witness.number }
+    }
+
+    prove if is_offered {
+      every at in 0..done { finding.witnesses[at].number < witness.number }
+    }
+
+    stone = Place { row: shift.row, number: witness.number }
     plot = Place { row: shift.row, number: witness.number + shift.by }
     pairs = pair_up(entries_at(registered, plot), entries_at(noted, plot))
-    if is_matched_in(pairs, Place { row: shift.row, number: witness.number }) {
-      matched.push(witness.number)
+    prove if is_offered { are_pairs_at(pairs, plot, register, walk, accepted) } by {
+      only_nearby_entries_count(register, [], nearby, plot)
+      only_nearby_entries_count(walk, accepted, nearby, plot)
     }
+
+    if is_matched_in(pairs, stone) { matched.push(stone.number) }
   }
 
   matched
+}
+
+// Whether the form bears out `is_matched` for this stone of the shift.
+pub spec fn is_foretold(
+  number: Int,
+  is_matched: Bool,
+  shift: Shift,
+  register: [Entry],
+  walk: [Entry],
+  in_force: [Shift],
+) -> Bool {
+  every stone: Place {
+    every plot: Plot {
+      is_this_stone = stone.row == shift.row and stone.number == number
+      is_its_plot = plot.place.row == shift.row and plot.place.number == number + shift.by
+      if is_this_stone
+          and is_its_plot
+          and are_pairs_at(plot.pairs, plot.place, register, walk, in_force) {
+        is_matched_in(plot.pairs, stone) == is_matched
+      }
+    }
+  }
+}
+
+proof fn only_nearby_entries_count(list: [Entry], in_force: [Shift], nearby: Span, plot: Place) {
+  require in_force.all(shift => -reach <= shift.by <= reach)
+  require nearby.row == plot.row and nearby.first + reach <= plot.number <= nearby.last - reach
+  claim filed_at(list.filter(entry => nearby.has(entry.place)), in_force, plot)
+    == filed_at(list, in_force, plot)
+
+  prove every entry in list {
+    nearby.has(entry.place) or not stands_on(entry.place, in_force, plot)
+  }
 }

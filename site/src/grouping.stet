@@ -1,6 +1,6 @@
 // Files the entries of a list under the plots that they belong to.
 import ./entries { Entry, Place }
-import ./shifts { Shift, plot_under }
+import ./shifts { Shift, plot_under, stands_on }
 
 pub type Groups = Map<Place, List<Entry>>
 
@@ -25,7 +25,7 @@ pub fn by_plot(list: [Entry], in_force: [Shift]) -> Groups {
 
 // The entries that belong to a plot, in the order that they were entered.
 pub spec fn filed_at(list: [Entry], in_force: [Shift], place: Place) -> [Entry] {
-  list.filter(entry => plot_under(entry.place, in_force) == place)
+  list.filter(entry => stands_on(entry.place, in_force, place))
 }
 
 spec fn is_grouped(groups: Groups, list: [Entry], in_force: [Shift]) -> Bool {

@@ -1,7 +1,7 @@
 // Lays the two lists side by side, plot by plot.
 import ./doubts { Doubt, doubt_about, doubts_in, is_filed_under, may_hold_burial }
 import ./entries { Entry, Place }
-import ./grouping { by_plot, entries_at, places_in, times }
+import ./grouping { by_plot, entries_at, filed_at, places_in, times }
 import ./people { Likeness, Verdict }
 import ./reading { Source, Stray }
 import ./shifts { Shift, plot_under }
@@ -56,6 +56,10 @@ pub fn lay_out(register: [Entry], strays: [Stray], walk: [Entry], in_force: [Shi
     }
   }
 
+  claim every plot in result {
+    are_pairs_at(plot.pairs, plot.place, register, walk, in_force)
+  }
+
   claim every plot in result { not plot.pairs.is_empty() }
   claim every plot in result {
     plot.is_walked == walk.any(entry => entry.place.row == plot.place.row)
@@ -92,6 +96,27 @@ pub fn lay_out(register: [Entry], strays: [Stray], walk: [Entry], in_force: [Shi
   })
 }
 
+// A plot's pairs depend only on the entries that belong to it.
+pub spec fn are_pairs_at(
+  pairs: [Pair],
+  place: Place,
+  register: [Entry],
+  walk: [Entry],
+  in_force: [Shift],
+) -> Bool {
+  opaque
+  (registered, noted) = (filed_at(register, [], place), filed_at(walk, in_force, place))
+  pair_up(registered, noted) returns _ and pairs == pair_up(registered, noted)
+}
+
+// Whether one side of the pairs has each of these entries, and no others.
+pub spec fn has_just(pairs: [Pair], source: Source, list: [Entry]) -> Bool {
+  opaque
+  every entry: Entry {
+    pairs.count(pair => pair.entry_from(source) == entry) == times(list, entry)
+  }
+}
+
 pub spec fn times_registered(pairs: [Pair], entry: Entry) -> Int {
   pairs.count(pair => pair.registered == entry)
 }
@@ -105,6 +130,7 @@ pub spec fn times_noted(pairs: [Pair], entry: Entry) -> Int {
 pub fn pair_up(registered: [Entry], noted: [Entry]) -> List<Pair> {
   claim every entry: Entry { times_registered(result, entry) == times(registered, entry) }
   claim every entry: Entry { times_noted(result, entry) == times(noted, entry) }
+  claim has_just(result, :register, registered) and has_just(result, :walk, noted)
   claim result.is_empty() == (registered.is_empty() and noted.is_empty())
 
   var pairs = registered.map(entry => Pair { registered: entry, noted: none })

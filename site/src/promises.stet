@@ -1,15 +1,16 @@
 // Carries the rules from the two lists through to what the clerk reads. Nothing here runs.
-import ./desk { Desk }
+import ./desk { Desk, after }
 import ./doubts { may_hold_burial }
 import ./entries { Entry, Place }
 import ./findings { Finding, find }
+import ./forecast { matched_stones }
 import ./form { Line, Quote, Sheet, sheets_of, times_paired, times_quoted }
-import ./grouping { filed_at, times }
+import ./grouping { filed_at }
 import ./outcomes { a_plot_is_empty_just_when_nobody_can_be_in_it, outcome }
-import ./pairing { Pair, Plot, lay_out }
+import ./pairing { Pair, Plot, are_pairs_at, has_just, is_matched_in, lay_out }
 import ./reading { Source, Stray }
 import ./scene { Grave, Scene }
-import ./shifts { Shift, plot_under }
+import ./shifts { Shift, are_apart, plot_under, stands_on }
 
 // Over the whole form, any words are beside a plot just as often as its entries have them. So no
 // entry is lost, repeated or moved, and nothing is made up.
@@ -22,24 +23,17 @@ pub proof fn every_entry_is_on_the_form_once(
 ) {
   spec plots = lay_out(register, strays, walk, in_force)
   spec belonging = match quote.source {
-    :register => register.filter(entry => entry.place == quote.place)
-    :walk => walk.filter(entry => plot_under(entry.place, in_force) == quote.place)
+    :register => filed_at(register, [], quote.place)
+    :walk => filed_at(walk, in_force, quote.place)
   }
 
   spec wanted = belonging.count(entry => quote.is_of(entry))
   claim times_quoted(sheets_of(plots), quote) == wanted
 
-  prove every entry: Entry {
-    times(belonging, entry) == match quote.source {
-      :register => if entry.place == quote.place { times(register, entry) } else { 0 }
-      :walk => if plot_under(entry.place, in_force) == quote.place { times(walk, entry) } else { 0 }
-    }
-  }
-
   prove every plot in plots {
     if plot.place == quote.place { has_just(plot.pairs, quote.source, belonging) }
   } by {
-    cases quote.source
+    a_plot_has_just_its_entries(plot, register, walk, in_force)
   }
 
   prove every plot in plots {
@@ -56,10 +50,15 @@ pub proof fn every_entry_is_on_the_form_once(
   }
 }
 
-spec fn has_just(pairs: [Pair], source: Source, list: [Entry]) -> Bool {
-  every entry: Entry {
-    pairs.count(pair => pair.entry_from(source) == entry) == times(list, entry)
-  }
+proof fn a_plot_has_just_its_entries(
+  plot: Plot,
+  register: [Entry],
+  walk: [Entry],
+  in_force: [Shift],
+) {
+  require are_pairs_at(plot.pairs, plot.place, register, walk, in_force)
+  claim has_just(plot.pairs, :register, filed_at(register, [], plot.place))
+  claim has_just(plot.pairs, :walk, filed_at(walk, in_force, plot.place))
 }
 
 proof fn only_its_own_plot_has_a_quote(plots: [Plot], quote: Quote, wanted: Int) {
@@ -185,4 +184,63 @@ pub proof fn only_its_own_finding_moves_a_stone(
   claim if plot_under(stone, in_force) returns plot { plot.number == stone.number + distance }
 
   prove every it in found { it.shift == finding.shift or not it.shift.covers(stone) }
+}
+
+// A finding counts a stone just when accepting it gives that stone a match, whatever else the clerk
+// has decided.
+pub proof fn a_findings_count_is_true(
+  register: [Entry],
+  strays: [Stray],
+  walk: [Entry],
+  desk: Desk,
+  finding: Finding,
+  stone: Place,
+  plot: Plot,
+) {
+  spec found = find(register, walk)
+  spec offered = found.map(it => it.shift)
+  spec shift = finding.shift
+  spec before = desk.in_force(offered)
+  spec accepted = after(desk, shift, :accepted).in_force(offered)
+
+  require found.has(finding) and stone.row == shift.row and finding.stones().has(stone.number)
+  require lay_out(register, strays, walk, accepted).has(plot)
+  require plot.place.row == stone.row and plot.place.number == stone.number + shift.by
+
+  claim if matched_stones(finding, register, walk, before) returns counted {
+    counted.has(stone.number) == is_matched_in(plot.pairs, stone)
+  }
+
+  prove offered.has(shift)
+  prove every it: Shift { accepted.has(it) == (before + [shift]).has(it) }
+  prove every one in offered {
+    every other in offered { one == other or are_apart(one, other) }
+  }
+
+  prove before.all(it => -10 <= it.by <= 10)
+  the_order_of_shifts_is_ignored(plot, register, walk, accepted, before, shift)
+  prove any it in finding.witnesses { it.number == stone.number }
+}
+
+proof fn the_order_of_shifts_is_ignored(
+  plot: Plot,
+  register: [Entry],
+  walk: [Entry],
+  accepted: [Shift],
+  before: [Shift],
+  shift: Shift,
+) {
+  require every it: Shift { accepted.has(it) == (before + [shift]).has(it) }
+  require every one in accepted {
+    every other in accepted { one == other or are_apart(one, other) }
+  }
+
+  require are_pairs_at(plot.pairs, plot.place, register, walk, accepted)
+  claim are_pairs_at(plot.pairs, plot.place, register, walk, before + [shift])
+
+  prove every stone: Place {
+    stands_on(stone, accepted, plot.place) == stands_on(stone, before + [shift], plot.place)
+  }
+
+  prove filed_at(walk, accepted, plot.place) == filed_at(walk, before + [shift], plot.place)
 }

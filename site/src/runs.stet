@@ -17,16 +17,18 @@ table score(verdict: Verdict) -> Int {
 // The stones at the indexes `from..to` are all `by` places out.
 pub data Run { from: Int, to: Int, by: Int }
 
-pub spec fn are_in_order(runs: [Run], count: Int) -> Bool {
+pub spec fn are_well_formed(runs: [Run], count: Int) -> Bool {
   every at, run in runs {
-    0 <= run.from < run.to <= count and every earlier in 0..at { runs[earlier].to <= run.from }
+    0 <= run.from < run.to <= count
+      and -reach <= run.by <= reach
+      and every earlier in 0..at { runs[earlier].to <= run.from }
   }
 }
 
 // Splits a row of `count` stones into the runs that score best. `judge` says how well the stone at
 // an index fits when it's moved by so many places.
 pub fn split_row(count: Size, judge: fn(Int, Int) -> Verdict) -> List<Run> {
-  claim are_in_order(result, count)
+  claim are_well_formed(result, count)
 
   // This is the most that a stone and all those after it can score, for each place it could have.
   var best = List.filled(count + 1, List.filled(2 * reach + 1, 0))
@@ -40,7 +42,7 @@ pub fn split_row(count: Size, judge: fn(Int, Int) -> Verdict) -> List<Run> {
 
   var runs = List<Run>()
   for stone in 0..count {
-    invariant are_in_order(runs, stone)
+    invariant are_well_formed(runs, stone)
 
     by = next_offset(best[stone], runs.last()?.by else 0)
     if runs.last()?.by == by {

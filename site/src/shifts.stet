@@ -22,8 +22,14 @@ pub spec fn are_apart(one: Shift, other: Shift) -> Bool {
   one.row != other.row or one.last < other.first or other.last < one.first
 }
 
+pub spec fn stands_on(stone: Place, in_force: [Shift], plot: Place) -> Bool {
+  distance = in_force.first_where(shift => shift.covers(stone))?.by else 0
+  plot.row == stone.row and plot.number == stone.number + distance
+}
+
 // Each shift counts from the stones' own numbers, so none of them depends on another.
 pub fn plot_under(stone: Place, in_force: [Shift]) -> Place {
+  claim every plot: Place { stands_on(stone, in_force, plot) == (plot == result) }
   claim result.row == stone.row
   claim if not in_force.any(shift => shift.covers(stone)) { result == stone }
 
