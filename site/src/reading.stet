@@ -34,6 +34,9 @@ type Context {
 pub fn read_list(text: Str, source: Source) -> List<Reading> {
   claim result.size == text.lines().size
   claim every at in 0..result.size { is_faithful(result[at], text.lines()[at], at + 1) }
+  claim if source == :register {
+    every reading in result { is_burial_unless_vacant(reading) }
+  }
 
   var readings = List<Reading>(), context = Context {}
   lines = text.lines()
@@ -52,6 +55,12 @@ spec fn is_faithful(reading: Reading, line: Str, line_number: Int) -> Bool {
   }
 }
 
+spec fn is_burial_unless_vacant(reading: Reading) -> Bool {
+  :entry(entry) = reading else return true
+  entry.person is not none
+    or phrases.words_of(entry.said) is ["vacant" | "empty" | "unused" | "reserved"]
+}
+
 fn Context.read_line(
   edit self,
   line: Str,
@@ -60,6 +69,7 @@ fn Context.read_line(
   below: [Str],
 ) -> Reading {
   claim is_faithful(result, line, line_number)
+  claim if source == :register { is_burial_unless_vacant(result) }
 
   if is_aside(line) { return :heading }
   if @locate(line, source, below) is some((place, said)) {
@@ -149,6 +159,9 @@ fn heading_row(line: Str) -> Text? {
   (first, rest) = phrases.first_word(line.cut('(').0)
   label = phrases.words_of(rest)
   if first != "ROW" or label.size is not (1 | 2) or has_year(rest) { return none }
+
+  // "Row A 2a (Ann Clark, 1873)" has a row and a plot.
+  if label is [_, plot] and plot[0].is_digit() and has_year(line) { return none }
   phrases.row_label(label.join(" "))
 }
 

@@ -109,3 +109,18 @@ test "a day isn't taken for a plot where the date has a column of its own" {
   expect outline("Row 5\n5\t{said}", :register)[1] == "5/5: {said}"
   expect outline("{each("5/12", "5 12", "5, 12,")} May 1890", :register) == ["5/12: May 1890"]
 }
+
+test "a burial is never passed over as a heading, a comment or column titles" {
+  start = each("Row", "Row A", "Row A,", "#417", "Plot", "Name,", "No.", "&", "-", "")
+  for said in ["Ann Clark, 1873", "Ann 1873", "1873"] {
+    expect outline("{start} {said}", :register) != ["heading"]
+  }
+
+  expect outline("Row A 2a (Ann Clark, 1873)", :register) == ["stray"]
+}
+
+test "a plot that was once vacant has a burial if the line goes on" {
+  word = each("vacant", "Empty", "UNUSED", "reserved")
+  expect outline("A1, {word}.\nA2, {word} until 1873", :register)
+    == ["A1: nobody", "A2: {word} until 1873"]
+}
