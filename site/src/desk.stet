@@ -31,6 +31,8 @@ pub fn Desk.enter(edit self, source: Source, text: Str) {
     @list(list) == if list == source { text } else { (old self).list(list) }
   }
 
+  claim identical(self, Desk { ..old self, register: @register, walk: @walk })
+
   match source {
     :register => @register = text
     :walk => @walk = text
@@ -43,7 +45,7 @@ pub fn Desk.answer(self, shift: Shift) -> Answer {
 
 // To withdraw a shift is to make it open again.
 pub fn Desk.decide(edit self, shift: Shift, answer: Answer) {
-  claim @register == old @register and @walk == old @walk
+  claim @register == old @register and @walk == old @walk and @ticked == old @ticked
   claim every other: Shift {
     @answer(other) == if other == shift { answer } else { (old self).answer(other) }
   }

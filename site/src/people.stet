@@ -27,9 +27,23 @@ pub table Verdict | is_match: Bool {
 pub data Likeness { name: NameFit, year: YearFit }
 
 pub fn compare(buried: Person, inscribed: Person) -> Likeness {
+  // Years differ just when a digit that's legible in both does, unless the burial is a year later.
+  claim (result.year == :different)
+    == (buried.year is some(burial)
+      and inscribed.year is some(death)
+      and are_at_odds(burial, death))
+
   Likeness {
     name: names.compare(buried.name, inscribed.name),
     year: compare_years(buried.year, inscribed.year),
+  }
+}
+
+spec fn are_at_odds(burial: Year, death: Year) -> Bool {
+  is_next_year =
+    burial.to_int() is some(later) and death.to_int() is some(year) and later == year + 1
+  not is_next_year and any at in 0..4 {
+    burial[at] != '?' and death[at] != '?' and burial[at] != death[at]
   }
 }
 
