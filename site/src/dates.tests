@@ -213,3 +213,11 @@ test "a date that comes before the name is placed the same in either order" (dat
   expect walk_of("Row A\n{line}\nEve Dunn 1870\n{line}").map(entry => entry.place.label())
     == ["A1", "A2", "A3"]
 }
+
+test "a day puts no empty plot in doubt, in either order" (date: Date, is_month_first: Bool) {
+  (day, month) = (pick(days, date.day), pick(months, date.month))
+  both = if is_month_first { "{month} {day}" } else { "{day} {month}" }
+  burials = "A40, {both}{pick(years, date.year)}, Ann\nA41 {written(0, date, is_month_first)}"
+  gaps = ["A", "D"].flat_map(row => [1, 2, 3, 9, 23, 30, 31].map(number => "{row}{number} gap"))
+  expect report(burials, gaps.join("\n")).revisits == ["A40", "A41"]
+}

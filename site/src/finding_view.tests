@@ -1,5 +1,5 @@
 import test_tabs { css, open_tab }
-import ./helpers { column }
+import ./helpers { column, open_with, row_of, someone }
 
 with test_tabs
 
@@ -47,6 +47,18 @@ test "a preview shows what accepting would give, and decides nothing" {
   expect tab.texts(css(".preview tbody .plot")).join(" ") == "B3 B3 B4 B4 B5 B6 B7 B8 B9"
   expect tab.texts(css(".preview tbody .stone")).join(",") == "4,3,5,,6,7,8,9,10"
   expect tab.texts(css(".tally-revisit dd")) == ["21"]
+}
+
+test "a preview is just what the form then shows, beside another shift and a possible burial" {
+  set_time_limit(120s)
+  register = [1, 2, 3, 5, 6].map(plot => "A{plot} {someone(plot)}\n").join("")
+  tab = open_with("{register}A4 vacant\nA4a {someone(4)}", row_of([2, 3, 5, 6]))
+  tab.click("Accept the shift from stone A1")
+  tab.click("Preview the pairings")
+  previewed = tab.texts(css(".preview tbody tr"))
+  expect tab.texts(css(".preview .status")) == ["Match", "Possible burial", "Match", "Match"]
+  tab.click("Accept the shift from stone A3")
+  expect column(tab, "A", "tr")[2..] == previewed
 }
 
 test "two tabs keep each other's decisions" {

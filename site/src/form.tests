@@ -33,6 +33,7 @@ test "from pasted text to the form, each entry appears once and each doubt is re
     == buried.map(said).sorted()
   expect lines.map(line => line.inscription).filter(text => text != "").sorted()
     == seen.map(said).sorted()
+  expect sheets.all(sheet => Set.of(sheet.lines.map(line => line.id)).size == sheet.lines.size)
   expect sheets.flat_map(visits.visits_in).map(visit => visit.place)
     == plots.filter(plot => outcomes.standing(plot) == :revisit).map(plot => plot.place)
 }

@@ -30,3 +30,9 @@ test "a skipped number and an unsure gap name the right stones" {
   expect caveat(findings.find(register, walk_of(row_of([1, 99, 4, 5])))[0])
     == "Stone 2 has no sure match, so the gap may come before it."
 }
+
+test "a count is written in words up to ten, and then in figures" {
+  expect List.filled_by(12, count => in_words(count)).join(" ")
+    == "none one two three four five six seven eight nine ten 11"
+  expect headlines(up_to(14)[1..]) == ["Probably no stone at A1, and the next 13 then match."]
+}
