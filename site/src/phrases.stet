@@ -85,9 +85,10 @@ pub fn may_have_date_for_place(line: Str) -> Bool {
   found = words_of(line)
   at = found.find_where(word => has_digit(word)) else return false
   if begins_with_spaced_date(found[at..], line) { return true }
+  follows_initial = at == 1 and found[0].size == 1
   to_number(found[at]) is some(number)
     and is_plausible_year(number)
-    and found.all(word => is_part_of_dates(word))
+    and (follows_initial or found.all(word => is_part_of_dates(word)))
 }
 
 // Row 03 is row 3.

@@ -124,3 +124,9 @@ test "a plot that was once vacant has a burial if the line goes on" {
   expect outline("A1, {word}.\nA2, {word} until 1873", :register)
     == ["A1: nobody", "A2: {word} until 1873"]
 }
+
+test "an initial and a year are a row and a plot only where the stones have numbers" {
+  expect outline("Row A\nA, 1820-1873\nTom 1901\nA, 1890, leaning", :walk)[1..]
+    == ["A1: A, 1820-1873", "A2: Tom 1901", "A3: A, 1890, leaning"]
+  expect outline("Row A\nA,1820,Ann\nA,1821,Tom", :walk)[1..] == ["A1820: Ann", "A1821: Tom"]
+}
