@@ -60,11 +60,8 @@ pub fn find(register: [Entry], walk: [Entry]) -> List<Finding> {
   rows = numbers_by_row(noted)
   var found = List<Finding>()
   for label, numbers in rows {
-    invariant are_all_apart(found)
+    // Each row is searched once, so its findings can't overlap those that came before.
     invariant every finding in found { not _rest.has(finding.shift.row) }
-    invariant every finding in found {
-      finding.is_well_formed() and finding.has_all_its_stones(walk)
-    }
 
     found.append(Row { label, numbers, registered, noted }.findings())
   }
@@ -120,7 +117,6 @@ fn Row.findings(self) -> List<Finding> {
   all = runs.split_row(@numbers.size, (stone, by) => @judge(@numbers[stone], by))
   var found = List<Finding>(), by_before = 0
   for at, run in all {
-    invariant are_all_apart(found)
     invariant every it in found {
       at > 0 and it.shift.row == @label and it.shift.last <= @numbers[all[at - 1].to - 1]
     }

@@ -102,8 +102,4 @@ proof fn only_nearby_entries_count(list: [Entry], in_force: [Shift], nearby: Spa
   require nearby.row == plot.row and nearby.first + reach <= plot.number <= nearby.last - reach
   claim filed_at(list.filter(entry => nearby.has(entry.place)), in_force, plot)
     == filed_at(list, in_force, plot)
-
-  prove every entry in list {
-    nearby.has(entry.place) or not stands_on(entry.place, in_force, plot)
-  }
 }

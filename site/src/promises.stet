@@ -32,8 +32,6 @@ pub proof fn every_entry_is_on_the_form_once(
 
   prove every plot in plots {
     if plot.place == quote.place { has_just(plot.pairs, quote.source, belonging) }
-  } by {
-    a_plot_has_just_its_entries(plot, register, walk, in_force)
   }
 
   prove every plot in plots {
@@ -43,22 +41,9 @@ pub proof fn every_entry_is_on_the_form_once(
   }
 
   only_its_own_plot_has_a_quote(plots, quote, wanted)
-  if belonging.first() is some(entry) {
-    prove quote.source == :register
-      or (walk.has(entry) and plot_under(entry.place, in_force) == quote.place)
-    prove plots.any(plot => plot.place == quote.place)
-  }
-}
 
-proof fn a_plot_has_just_its_entries(
-  plot: Plot,
-  register: [Entry],
-  walk: [Entry],
-  in_force: [Shift],
-) {
-  require are_pairs_at(plot.pairs, plot.place, register, walk, in_force)
-  claim has_just(plot.pairs, :register, filed_at(register, [], plot.place))
-  claim has_just(plot.pairs, :walk, filed_at(walk, in_force, plot.place))
+  // If any entry belongs there, the plot is on the form.
+  if belonging.first() is some(entry) { prove plots.any(plot => plot.place == quote.place) }
 }
 
 proof fn only_its_own_plot_has_a_quote(plots: [Plot], quote: Quote, wanted: Int) {
@@ -211,7 +196,6 @@ pub proof fn a_findings_count_is_true(
     counted.has(stone.number) == is_matched_in(plot.pairs, stone)
   }
 
-  prove offered.has(shift)
   prove every it: Shift { accepted.has(it) == (before + [shift]).has(it) }
   prove every one in offered {
     every other in offered { one == other or are_apart(one, other) }

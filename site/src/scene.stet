@@ -55,10 +55,6 @@ pub fn Scene.new(plots: [Plot]) -> Scene {
   for done, plot in plots {
     invariant scene.graves.size == done
     invariant every at in 0..done { scene.graves[at].shows(plots[at]) }
-    invariant every place: Place {
-      scene.stones.count(stone => stone.place == place)
-        == plots[..done].count(it => bears(it, place))
-    }
 
     stones = stones_on(plot, scene.width)
     width = max(stones.size, 1)

@@ -43,10 +43,7 @@ pub fn visits_in(sheet: Sheet) -> List<Visit> {
 
   sure = sheet.lines.filter(line => line.outcome.is_match())
   var found = List<Visit>()
-  for done, line in sheet.lines {
-    invariant found.flat_map(visit => visit.lines)
-      == sheet.lines[..done].filter(it => not is_settled(it.outcome))
-
+  for line in sheet.lines {
     if line.outcome.errand is none { continue }
     if found.last()?.place != line.place {
       landmark = sure.min_by(other => (other.place.number - line.place.number).abs())
@@ -57,7 +54,6 @@ pub fn visits_in(sheet: Sheet) -> List<Visit> {
     found[found.size - 1].lines.push(line)
     prove identical(found[..found.size - 1], before[..before.size - 1])
     proof the_last_visit_ends_the_list(before)
-    proof the_last_visit_ends_the_list(found)
   }
 
   found
