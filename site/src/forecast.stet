@@ -14,6 +14,7 @@ pub fn matched_stones(
   walk: [Entry],
   in_force: [Shift],
 ) -> List<Int> {
+  // These claims are for findings and shifts that `findings.find` could have offered.
   spec accepted = in_force + [finding.shift]
   spec is_offered = finding.is_well_formed()
     and finding.has_all_its_stones(walk)

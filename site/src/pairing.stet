@@ -65,6 +65,7 @@ pub fn lay_out(register: [Entry], strays: [Stray], walk: [Entry], in_force: [Shi
     plot.is_walked == walk.any(entry => entry.place.row == plot.place.row)
   }
 
+  // A plot is in doubt just when it may hold a burial, and none is filed under it.
   claim every plot in result {
     is_filed = is_filed_under(register, plot.place)
     (plot.doubt is not none) == (not is_filed and may_hold_burial(register, strays, plot.place))
