@@ -130,3 +130,8 @@ test "an initial and a year are a row and a plot only where the stones have numb
     == ["A1: A, 1820-1873", "A2: Tom 1901", "A3: A, 1890, leaning"]
   expect outline("Row A\nA,1820,Ann\nA,1821,Tom", :walk)[1..] == ["A1820: Ann", "A1821: Tom"]
 }
+
+test "a stone with no name isn't passed over as column titles" {
+  line = each("no name", "stone, no inscription", "grave, no stone")
+  expect outline("Row A\nAnn Hale 1890\n{line}", :walk) == ["heading", "A1: Ann Hale 1890", "stray"]
+}
