@@ -135,3 +135,22 @@ test "a stone with no name isn't passed over as column titles" {
   line = each("no name", "stone, no inscription", "grave, no stone")
   expect outline("Row A\nAnn Hale 1890\n{line}", :walk) == ["heading", "A1: Ann Hale 1890", "stray"]
 }
+
+const missing_things: List<Text> = ["name", "date", "year", "inscription", "surname", "stone"]
+
+test "a note of what a grave lacks is always kept" (lacks: List<u8>, source: Source) {
+  subject = each("stone", "Grave")
+  joint = each(" ", ", ", " - ", "\t")
+  said = lacks.map(it => "no {missing_things[it % missing_things.size]}")
+  expect outline(([Text(subject)] + said).join(joint), source) != ["heading"]
+  if not said.is_empty() { expect outline(said.join(joint), source) != ["heading"] }
+}
+
+test "column titles are skipped, however they're set apart" (source: Source) {
+  number = each("No.", "Plot", "Plot no", "Grave No.", "Stone")
+  for joint in [" ", ", ", "\t", ";"] {
+    expect outline("{number}{joint}Name{joint}Date of death", source) == ["heading"]
+  }
+
+  expect outline("No\tName\tYear\nNo, Name\nName", source) == ["heading", "heading", "heading"]
+}
