@@ -148,9 +148,15 @@ const column_titles: List<Text> = [
 
 // A blank line, a comment and a spreadsheet's column titles say nothing about any grave.
 fn is_aside(line: Str) -> Bool {
-  found = phrases.words_of(line)
-  is_titles = found.all(word => column_titles.has(word)) and found != ["no", "stone"]
-  is_titles or line.trim().starts_with("# ")
+  is_titles = phrases.words_of(line).all(word => column_titles.has(word))
+  (is_titles and not describes_a_grave(line)) or line.trim().starts_with("# ")
+}
+
+// "Stone, no name" has only the words of column titles, but its "no" doesn't mean a number.
+fn describes_a_grave(line: Str) -> Bool {
+  plain = line.lower_ascii()
+  phrases.words_of(line) is ["stone" | "grave"] | [.., "no", "stone"]
+    or column_titles.any(title => plain.replace("plot no", "").contains("no {title}"))
 }
 
 // Reads "Row A" or "Row A (by the wall)". A line that has a year may be someone's entry, so it's
