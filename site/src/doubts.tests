@@ -75,3 +75,13 @@ test "the form, the drawing, the tally and the revisit list all show the doubt" 
   tab.click("The revisit list")
   expect tab.texts(css(".revisits label")) == ["A1", "A2"] and tab.count(css(".ticked")) == 0
 }
+
+test "a misread heading doesn't leave a burial's plot empty" {
+  heading = each("Row B continued", "Row B, 12 plots", "Row B, plot 1, Eve Crane, 1880")
+  register = "B9 vacant\nRow A\n1, Ann Hale, 1890\n{heading}\n2, Tom Dunn, 1891"
+  expect shown_at("B2", register, "B2 no stone") == [:possible_burial]
+}
+
+test "a burial with no name isn't taken for a heading" {
+  expect shown_at("A4", "Row A,3,Ann Hale,1890\nRow A,4,,", "A4 no stone") == [:seen_unmarked]
+}
