@@ -85,3 +85,20 @@ test "a misread heading doesn't leave a burial's plot empty" {
 test "a burial with no name isn't taken for a heading" {
   expect shown_at("A4", "Row A,3,Ann Hale,1890\nRow A,4,,", "A4 no stone") == [:seen_unmarked]
 }
+
+// @ stands for the row.
+const ways_to_begin_a_row: List<Text> = [
+  "Row @", "ROW @:", "Row @ continued", "Row @, cont.", "Row @ (continued)", "Row @ east",
+  "Row north @", "Row No. @", "Row @, 12 plots", "Row @: 1-20", "Row @ - 12 May 1920", "Row @,7,,",
+  "Row @, plot 7, Eve Crane, 1880", "Row @, by the wall", "Section @", "@",
+]
+
+test "however its row is begun, a burial's plot is never empty" (way: u8, number: u8) {
+  row = each("b", "4")
+  heading = ways_to_begin_a_row[way % ways_to_begin_a_row.size].replace("@", row)
+  plot = Place { row: row.upper_ascii(), number: Int(number) + 21 }.label()
+  for above in ["", "Row A\n1, Ann Hale, 1890\n", "Row 3\n1, Ann Hale, 1890\n"] {
+    register = "{row}/999 vacant\n{above}{heading}\n{Int(number) + 21}, Tom Dunn, 1891"
+    expect shown_at(plot, register, "{plot} no stone") is [:seen_unmarked | :possible_burial]
+  }
+}
