@@ -90,7 +90,7 @@ test "a burial with no name isn't taken for a heading" {
 const ways_to_begin_a_row: List<Text> = [
   "Row @", "ROW @:", "Row @ continued", "Row @, cont.", "Row @ (continued)", "Row @ east",
   "Row north @", "Row No. @", "Row @, 12 plots", "Row @: 1-20", "Row @ - 12 May 1920", "Row @,7,,",
-  "Row @, plot 7, Eve Crane, 1880", "Row @, by the wall", "Section @", "@",
+  "Row @, plot 7, Eve Crane, 1880", "Row @, by the wall", "Section @", "The @ row",
 ]
 
 test "however its row is begun, a burial's plot is never empty" (way: u8, number: u8) {

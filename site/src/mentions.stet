@@ -2,7 +2,7 @@
 // stops a plot from being called empty, so it's better to find too many than too few.
 import unicode
 import ./entries { Span }
-import ./phrases { is_full_date, is_plausible_year, to_number }
+import ./phrases { is_full_date, is_plausible_year, row_label, to_number }
 
 const plot_labels: List<Text> = ["GRAVE", "GRAVES", "NO", "NOS", "PLOT", "PLOTS"]
 const linking_words: List<Text> = ["ALSO", "AND", "OR", "TO"]
@@ -16,7 +16,7 @@ pub fn spans_in(line: Str, heading: Str, own_row: Str) -> List<Span> {
 
   // The row may come after its plot, as in "plot 2, row A".
   spelled_out = found.find_where(token => token.word == "row") else found.size
-  main_row = phrases.row_label(found.get(spelled_out + 1)?.word else own_row)
+  main_row = row_label(found.get(spelled_out + 1)?.word else own_row)
 
   var scan = Scan { rows: [heading] }
   for at, token in found {
@@ -35,7 +35,14 @@ pub fn spans_in(line: Str, heading: Str, own_row: Str) -> List<Span> {
     if may_be_row and scan.rows.size < most_rows { scan.allow_row(label) }
   }
 
-  scan.spans
+  scan.spans.flat_map(span => under_each_label(span))
+}
+
+// The heading "Row B continued" may be of row B, and "Row No. 3" of row 3.
+fn under_each_label(span: Span) -> List<Span> {
+  (first, rest) = span.row.cut(' ')
+  second = rest else return [span]
+  [span, Span { ..span, row: row_label(first) }, Span { ..span, row: row_label(second) }]
 }
 
 // The next number may be a plot in any of `rows`, and may end a range that began at `previous`.

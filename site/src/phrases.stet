@@ -134,6 +134,11 @@ fn breaks_in(text: Str) -> Set<Int> {
   breaks
 }
 
+// Whether a break comes between any two of the words.
+pub fn has_columns(text: Str) -> Bool {
+  unicode.split_where(text, is_break).count(part => not words_of(part).is_empty()) > 1
+}
+
 const months: List<Text> = [
   "jan", "january", "feb", "february", "mar", "march", "apr", "april", "may", "jun", "june", "jul",
   "july", "aug", "august", "sep", "sept", "september", "oct", "october", "nov", "november", "dec",

@@ -23,8 +23,8 @@ pub fn Reading.as_stray(self) -> Stray? {
 
 // What the lines above say about the next one.
 type Context {
-  // This is none after a heading that couldn't be read, so that what's under it isn't filed in
-  // the row before.
+  // This is none after what may be a heading that couldn't be read, so that what's under it isn't
+  // filed in the row before.
   row: Text? = "",
   previous: Place? = none,
   // How many stones there have been since the heading, for as long as none has had a number.
@@ -107,6 +107,9 @@ fn Context.locate(edit self, line: Str, source: Source, below: [Str]) -> (Place,
 
     // "Row North 2" is a heading.
     if first == "ROW" and said.is_empty() and heading_row(line) is not none { return none }
+
+    // "Row B, 12 plots" reads as a plot, but may be the heading of a new row.
+    if first == "ROW" and @row != "" and @row != place.row { @row = none }
     @counted = none
     return (place, said)
   }
@@ -166,8 +169,11 @@ fn heading_row(line: Str) -> Text? {
   label = phrases.words_of(rest)
   if first != "ROW" or label.size is not (1 | 2) or has_year(rest) { return none }
 
-  // "Row A 2a (Ann Clark, 1873)" has a row and a plot.
-  if label is [_, plot] and plot[0].is_digit() and has_year(line) { return none }
+  // "Row A 2a (Ann Clark, 1873)" has a row and a plot, and so do the columns of "Row A,4,,".
+  if label is [_, plot] and plot[0].is_digit() and (has_year(line) or phrases.has_columns(rest)) {
+    return none
+  }
+
   phrases.row_label(label.join(" "))
 }
 
