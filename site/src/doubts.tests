@@ -102,3 +102,8 @@ test "however its row is begun, a burial's plot is never empty" (way: u8, number
     expect shown_at(plot, register, "{plot} no stone") is [:seen_unmarked | :possible_burial]
   }
 }
+
+test "a gap isn't called empty when the notes have left out their heading" {
+  register = "A1, Ann Hale, 1890\nA2, Tom Dunn, 1891"
+  expect shown_at("2", register, "1 Ann Hale 1890\n2 no stone") == [:possible_burial]
+}
