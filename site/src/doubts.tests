@@ -1,5 +1,5 @@
 import test_tabs { css }
-import ./helpers { column, open_with, plots_of }
+import ./helpers { column, open_with, plots_of, someone }
 import ./outcomes { Outcome, outcomes_of }
 
 fn shown_at(label: Str, register: Str, walk: Str) -> List<Outcome> {
@@ -106,4 +106,20 @@ test "however its row is begun, a burial's plot is never empty" (way: u8, number
 test "a gap isn't called empty when the notes have left out their heading" {
   register = "A1, Ann Hale, 1890\nA2, Tom Dunn, 1891"
   expect shown_at("2", register, "1 Ann Hale 1890\n2 no stone") == [:possible_burial]
+}
+
+test "whatever the two lists call a row, none of its graves is empty" (has_stone: [Bool; 4]) {
+  headings: List<Text> = ["", "Row A", "Row 1", "Row I", "Row One", "Row A continued"]
+  var burials = "", stones = ""
+  for at, is_marked in has_stone {
+    burials.add("\n{at + 1}, {someone(at)}")
+    stones.add("\n{at + 1} {if is_marked { someone(at) } else { "no stone" }}")
+  }
+
+  for in_register in headings {
+    for in_notes in headings {
+      plots = plots_of(in_register + burials, in_notes + stones)
+      expect not plots.flat_map(outcomes_of).any(shown => shown.looks_empty())
+    }
+  }
 }
