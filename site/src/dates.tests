@@ -219,5 +219,5 @@ test "a day puts no empty plot in doubt, in either order" (date: Date, is_month_
   both = if is_month_first { "{month} {day}" } else { "{day} {month}" }
   burials = "A40, {both}{pick(years, date.year)}, Ann\nA41 {written(0, date, is_month_first)}"
   gaps = ["A", "D"].flat_map(row => [1, 2, 3, 9, 23, 30, 31].map(number => "{row}{number} gap"))
-  expect report(burials, gaps.join("\n")).revisits == ["A40", "A41"]
+  expect report("{burials}\nD40 vacant", gaps.join("\n")).revisits == ["A40", "A41"]
 }

@@ -1,4 +1,5 @@
 import test_tabs { css }
+import ./form
 import ./helpers { column, open_with, plots_of, someone }
 import ./outcomes { Outcome, outcomes_of }
 
@@ -106,6 +107,8 @@ test "however its row is begun, a burial's plot is never empty" (way: u8, number
 test "a gap isn't called empty when the notes have left out their heading" {
   register = "A1, Ann Hale, 1890\nA2, Tom Dunn, 1891"
   expect shown_at("2", register, "1 Ann Hale 1890\n2 no stone") == [:possible_burial]
+  expect form.sheets_of(plots_of(register, "2 no stone"))[0].lines[0].remark
+    == "The register doesn't have this row, unless by another name."
 }
 
 test "whatever the two lists call a row, none of its graves is empty" (has_stone: [Bool; 4]) {

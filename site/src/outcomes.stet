@@ -17,7 +17,7 @@ pub table Outcome | label: Str                 | errand: Str? {
   not_on_stone    | "Burial, not on the stone" | "Look for more names on the back and the base."
   unregistered    | "Not registered here"      | "Check where it stands, and whether it's only a memorial."
   conflict        | "Entries conflict"         | "Find out which entry is right."
-  possible_burial | "Possible burial"          | "Settle where that line belongs before this plot is used."
+  possible_burial | "Possible burial"          | "Settle that before this plot is used."
   vacant          | "Empty plot"               | none
   no_record       | "No stone, no record"      | none
 }

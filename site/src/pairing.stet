@@ -1,5 +1,5 @@
 // Lays the two lists side by side, plot by plot.
-import ./doubts { Doubt, doubt_about, doubts_in, is_filed_under, may_hold_burial }
+import ./doubts { Doubt, doubt_about, is_filed_under, is_in_unknown_row, loose_lines_in, may_hold_burial }
 import ./entries { Entry, Place }
 import ./grouping { by_plot, entries_at, filed_at, places_in, times }
 import ./people { Likeness, Verdict }
@@ -14,7 +14,7 @@ pub spec fn Pair.entry_from(self, source: Source) -> Entry? {
 }
 
 // A plot has several pairs if several people share the grave. It has been walked if the notes have
-// anything for its row. If no burial is filed here, `doubt` is a line that may put one here.
+// anything for its row. If no burial is filed here, `doubt` says why there may still be one.
 pub data Plot { place: Place, pairs: List<Pair>, is_walked: Bool, doubt: Doubt? }
 
 pub fn likeness(registered: Entry, noted: Entry) -> Likeness? {
@@ -75,7 +75,9 @@ pub fn lay_out(register: [Entry], strays: [Stray], walk: [Entry], in_force: [Shi
   noted = by_plot(walk, in_force)
   walked_rows = Set.of(walk.map(entry => entry.place.row))
   places = places_in(registered, noted)
-  doubts = doubts_in(register, strays, Set.of(places.map(place => place.row)))
+  loose = loose_lines_in(register, strays, Set.of(places.map(place => place.row)))
+  registered_rows = Set.of(register.map(entry => entry.place.row))
+  has_burials = register.any(entry => entry.is_person())
   prove every place: Place {
     entries_at(registered, place).is_empty() == not any entry in register { entry.place == place }
   }
@@ -84,8 +86,13 @@ pub fn lay_out(register: [Entry], strays: [Stray], walk: [Entry], in_force: [Shi
     entries_at(registered, place).any(entry => entry.is_person()) == is_filed_under(register, place)
   }
 
+  prove every place: Place {
+    (has_burials and not registered_rows.has(place.row)) == is_in_unknown_row(register, place)
+  }
+
   prove every place in places {
-    (doubt_about(place, entries_at(registered, place), doubts) is not none)
+    is_row_unknown = has_burials and not registered_rows.has(place.row)
+    (doubt_about(place, entries_at(registered, place), loose, is_row_unknown) is not none)
       == (not is_filed_under(register, place) and may_hold_burial(register, strays, place))
   }
 
@@ -93,7 +100,7 @@ pub fn lay_out(register: [Entry], strays: [Stray], walk: [Entry], in_force: [Shi
     place,
     pairs: pair_up(entries_at(registered, place), entries_at(noted, place)),
     is_walked: walked_rows.has(place.row),
-    doubt: doubt_about(place, entries_at(registered, place), doubts),
+    doubt: doubt_about(place, entries_at(registered, place), loose, has_burials and not registered_rows.has(place.row)),
   })
 }
 

@@ -32,8 +32,9 @@ pub fn remark(plot: Plot, pair: Pair, unmatched: Unmatched) -> Text {
 
 fn about_doubt(plot: Plot) -> Text {
   doubt = plot.doubt else return ""
-  reach = if doubt.names(plot.place) { "may mean this plot" } else { "could belong to any plot" }
-  "Line {doubt.line_number} of the register {reach}: “{doubt.text.trim()}”."
+  :line(line) = doubt else return "The register doesn't have this row, unless by another name."
+  reach = if line.names(plot.place) { "may mean this plot" } else { "could belong to any plot" }
+  "Line {line.line_number} of the register {reach}: “{line.text.trim()}”."
 }
 
 fn about_stone(plot: Plot, pair: Pair, unmatched: Unmatched) -> Text {
