@@ -126,3 +126,8 @@ test "whatever the two lists call a row, none of its graves is empty" (has_stone
     }
   }
 }
+
+test "a plot inside a range, or just before a month, isn't empty" {
+  start = each("A1 through A3", "A1...A3", "Row A plot 1 to Row A plot 3", "A1 & 2, March 1873")
+  expect shown_at("A2", "{start}, Ann Clark", "A2 no stone") == [:possible_burial]
+}
