@@ -60,3 +60,28 @@ test "a date or an age isn't a plot" {
   expect mentioned(line, "A") == [7]
   expect ["B", "D", "4", "12"].all(row => mentioned(line, row).is_empty())
 }
+
+const range_joints: List<Text> = [
+  "-", "--", " – ", "—", "\u{2010}", " \u{2011} ", "\u{2212}", "~", "..", "...", " … ", " to ",
+  " through ", " thru ", " up to ",
+]
+
+test "a range has all its plots, however its ends and its joint are written" (
+  joint: u8,
+  start: u8,
+  length: u8,
+) {
+  first = Int(start) % 100 + 1
+  last = first + Int(length) % 19 + 1
+  row = each("A", "7")
+  ends: List<Text> = ["{row}/", "Row {row}, plot "]
+  for from in ends {
+    for to in ends + ["", "plot "] {
+      range = "{from}{first}{range_joints[joint % range_joints.size]}{to}{last}"
+      for after in ["Ann Clark, 1873", "March 1873, Ann Clark"] {
+        found = mentioned("{range}, {after}", row)
+        expect List.filled_by(last - first + 1, at => first + at).all(plot => found.has(plot))
+      }
+    }
+  }
+}
