@@ -5,7 +5,8 @@ import ./entries { Span }
 import ./phrases { is_full_date, is_plausible_year, row_label, to_number }
 
 const plot_labels: List<Text> = ["GRAVE", "GRAVES", "NO", "NOS", "PLOT", "PLOTS"]
-const linking_words: List<Text> = ["ALSO", "AND", "OR", "TO"]
+const linking_words: List<Text> = ["ALSO", "AND", "OR"]
+const range_words: List<Text> = ["THROUGH", "THRU", "TO", "UP"]
 
 // That's enough for a heading, an entry's number, a section and a row.
 const most_rows = 4
@@ -22,7 +23,14 @@ pub fn spans_in(line: Str, heading: Str, own_row: Str) -> List<Span> {
   for at, token in found {
     follows_row = at > 0 and found[at - 1].word == "row"
     follows_number = at > 0 and found[at - 1].number is not none
-    if token.word == "to" or (follows_number and token.follows_dash()) { scan.is_range = true }
+    if range_words.has(token.letters) or (follows_number and token.follows_dash()) {
+      scan.is_range = true
+    }
+
+    // A range goes on past its own row's name, as in "Row 3, plot 5 to Row 3, plot 7".
+    label_at = if follows_row { at } else { at + 1 }
+    is_own_row = found.get(label_at) is some(label) and scan.rows.has(row_label(label.word))
+    if scan.is_range and (token.word == "row" or follows_row) and is_own_row { continue }
     scan.take_letters(token.letters, main_row, at == 0 or follows_row)
 
     number = token.number else continue
@@ -58,7 +66,7 @@ fn Scan.allow_row(edit self, row: Str) {
 }
 
 fn Scan.take_letters(edit self, letters: Str, main_row: Str, is_row_expected: Bool) {
-  if letters.is_empty() or linking_words.has(letters) { return }
+  if letters.is_empty() or linking_words.has(letters) or range_words.has(letters) { return }
   if plot_labels.has(letters) {
     @allow_row(main_row)
     return
@@ -94,7 +102,13 @@ fn range(from: Int, to: Int) -> (Int, Int) {
 // A word in lower case, and the `gap` before it. "a2b" has the letters "A" and the number 2.
 data Token { gap: Text, word: Text, letters: Text, number: Int? }
 
-fn Token.follows_dash(self) -> Bool { @gap.trim() is "-" | "--" | "–" | "—" | ".." }
+fn Token.follows_dash(self) -> Bool {
+  // The escapes are Unicode's hyphens and dashes, and its minus sign.
+  @gap.contains("..")
+    or @gap.chars.any(c => c is '-' | '~' | '…' | '\u{2010}'..='\u{2015}' | '\u{2212}')
+}
+
+fn Token.follows_break(self) -> Bool { @gap.chars.any(c => phrases.is_break(c)) }
 
 // This is false of the 2 in "A2", "1-2" and "1/2".
 fn Token.stands_apart(self) -> Bool { @letters.is_empty() and @gap is not ("-" | "–" | "/") }
@@ -124,8 +138,11 @@ fn tokens_of(line: Str) -> List<Token> {
 fn without_days(take found: List<Token>) -> List<Token> {
   for at in 1..found.size - 2 {
     (one, two, year) = (found[at], found[at + 1], found[at + 2])
+
+    // In "A1 & 2, March 1890", the date has a column of its own, and no day.
+    begins_column = two.follows_break() and not year.follows_break()
     is_date = is_full_date(two.word, one.word, year.word)
-      or (one.stands_apart() and is_full_date(one.word, two.word, year.word))
+      or (one.stands_apart() and not begins_column and is_full_date(one.word, two.word, year.word))
       or (one.stands_apart() and is_date_in_figures(one, two, year))
     if is_date { (found[at].number, found[at + 1].number) = (none, none) }
   }

@@ -5,7 +5,7 @@ import ./names { Name }
 import ./people { Person, Year }
 
 // A comma, or the end of a column.
-fn is_break(c: Char) -> Bool { c is ',' | '\t' | ';' | '|' | '"' }
+pub fn is_break(c: Char) -> Bool { c is ',' | '\t' | ';' | '|' | '"' }
 
 fn is_separator(c: Char) -> Bool { c.is_space() or is_break(c) or c == '\u{a0}' }
 
