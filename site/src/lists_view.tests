@@ -83,3 +83,12 @@ test "what's typed in one tab shows in another, whichever key typed it" {
   expect one.value("Headstone notes") != "  A1 Ann"
   expect other.value("Headstone notes") == one.value("Headstone notes")
 }
+
+test "a file whose lines end the old Macintosh way has an entry for each" {
+  set_time_limit(120s)
+  tab = open_tab("/")
+  tab.click("Use my own lists")
+  tab.add_file("old.csv", "text/csv", "A1,Ann Hale,1890\rA2,Tom Dunn,1891\r".bytes)
+  tab.type(css(".list-register input[type=file]"), "old.csv")
+  expect tab.texts(css(".list-register header p")) == ["2 entries"]
+}
