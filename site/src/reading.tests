@@ -154,3 +154,16 @@ test "column titles are skipped, however they're set apart" (source: Source) {
 
   expect outline("No\tName\tYear\nNo, Name\nName", source) == ["heading", "heading", "heading"]
 }
+
+test "a list reads the same whatever its lines end with" (picks: List<u8>, source: Source) {
+  choices: List<Text> = ["Row A", "1 Ann Hale 1890", "& Tom 1901", "Eve 1870", "# raining", " "]
+  ends: List<Text> = ["\n", "\r\n", "\r"]
+  var plain = "", mixed = ""
+  for pick in picks {
+    line = choices[pick % choices.size]
+    plain.add("{line}\n")
+    mixed.add("{line}{ends[pick / choices.size % ends.size]}")
+  }
+
+  expect read_list(mixed, source) == read_list(plain, source)
+}
