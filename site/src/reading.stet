@@ -32,20 +32,25 @@ type Context {
 }
 
 pub fn read_list(text: Str, source: Source) -> List<Reading> {
-  claim result.size == text.lines().size
-  claim every at in 0..result.size { is_faithful(result[at], text.lines()[at], at + 1) }
+  spec written = with_line_feeds(text)
+  claim result.size == written.lines().size
+  claim every at in 0..result.size { is_faithful(result[at], written.lines()[at], at + 1) }
   claim if source == :register {
     every reading in result { is_burial_unless_vacant(reading) }
   }
 
   var readings = List<Reading>(), context = Context {}
-  lines = text.lines()
+  plain = with_line_feeds(text)
+  lines = plain.lines()
   for at, line in lines {
     readings.push(context.read_line(line, at + 1, source, lines[at + 1..]))
   }
 
   readings
 }
+
+// The field shows a lone carriage return as the end of a line, and some spreadsheets write one.
+fn with_line_feeds(text: Str) -> Text { text.replace("\r\n", "\n").replace("\r", "\n") }
 
 spec fn is_faithful(reading: Reading, line: Str, line_number: Int) -> Bool {
   match reading {
