@@ -221,3 +221,8 @@ test "a day puts no empty plot in doubt, in either order" (date: Date, is_month_
   gaps = ["A", "D"].flat_map(row => [1, 2, 3, 9, 23, 30, 31].map(number => "{row}{number} gap"))
   expect report("{burials}\nD40 vacant", gaps.join("\n")).revisits == ["A40", "A41"]
 }
+
+test "a year that's written against a mark or a letter is still compared" {
+  stone = each("John Hale c1850", "John Hale †1850", "“John Hale 1850”", "John Hale ?1850")
+  expect report_on_one("John Hale, 1890", stone) == revisited("Uncertain. The years differ.")
+}
