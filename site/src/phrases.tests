@@ -83,3 +83,21 @@ test "neither a worn word nor a third year is taken for the death" {
   )
   expect read_person("John Hale {dates}").year == "1890"
 }
+
+const before_years: List<Text> = [
+  "", "c", "ca", "d", "died", "†", "+", "*", "~", "?", "“", "'", "<", "1820~", "*1820 †", "3Mar",
+  "b1820 d",
+]
+
+const after_years: List<Text> = ["", "”", "'", "*", "†", "!", "…", ">", "?", "??", "?”"]
+
+test "a year is read whatever is written up against it" (before: u8, after: u8, year: u16) {
+  death: Year = "{1500 + Int(year) % 700}"
+  dates = "{before_years[before % before_years.size]}{death}{after_years[after % after_years.size]}"
+  expect read_person("John Hale {dates}") == Person { name: Name("John Hale"), year: death }
+}
+
+test "a plot, a receipt or a fee isn't taken for the year" {
+  other = each("A1900", "#1900", "£1900", "no1900", "B1234", "*12345")
+  expect read_person("John Hale, 1890, {other}").year == "1890"
+}
