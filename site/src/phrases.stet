@@ -264,16 +264,29 @@ pub fn is_full_date(day: Str, month: Str, year: Str) -> Bool {
 
 // "2", "2nd" or the worn "2?". A 1 in place of a worn digit makes a day, if any digit does.
 fn is_day(word: Str) -> Bool {
-  (digits, ending) = unicode.split_prefix_where(word, c => c.is_digit() or c == '?')
+  (digits, ending) = unicode.split_prefix_where(word, is_figure)
   day = digits.replace("?", "1").to_int() else return false
   has_digit(digits) and 1 <= day <= 31 and ending is "" | "st" | "nd" | "rd" | "th"
 }
 
 fn has_digit(word: Str) -> Bool { word.bytes.any(c => c.is_digit()) }
 
+fn is_figure(c: Char) -> Bool { c.is_digit() or c == '?' }
+
 // "189?" is worn, and "1890?" is only queried.
-fn to_year(written: Str) -> Year? {
-  is_queried = written.size == 5 and written.find('?') == 4
-  word = if is_queried { written[..4] } else { written }
-  if word.bytes.all(c => c.is_digit() or c == '?') { Year.of(word) } else { none }
+fn to_year(word: Str) -> Year? {
+  figures = if word.chars.all(c => is_figure(c)) { word } else { try year_within(word) }
+  legible = unicode.trim_where(figures, c => c == '?')
+  Year.of(if legible.size == 4 and not legible.has('?') { legible } else { figures })
+}
+
+// Finds the last year in "c1890", "†1890" or "1820~1890". There's none in "A1890" or "£1890".
+fn year_within(word: Str) -> Str? {
+  letters = unicode.split_where(word, c => not unicode.is_letter(c))
+  is_date = letters.all(part => part is "" | "ca" or is_part_of_dates(part))
+  if not is_date or word.chars.any(c => c is '#' | '£' | '$') { return none }
+
+  figures = try unicode.split_where(word, c => not is_figure(c)).last_where(run => run.size >= 4)
+  century = unicode.trim_where(figures, c => c == '?').first_bytes(2).to_int()
+  if is_plausible_year((try century) * 100) { figures } else { none }
 }
