@@ -11,3 +11,37 @@ test "a stone isn't matched to the relative whom it mentions" {
   who = each("Mary, w?fe of", "Mary, mother of", "Mary dau. of", "????, wife of")
   expect not is_match("John Hale, 1890", "{who} John Hale 1890")
 }
+
+const kinships: List<Text> = [
+  "wife of", "beloved wife of", "wife to", "widow of", "relict of", "consort of", "husband of",
+  "mother of", "father of", "sister of", "brother of", "son of", "daughter of", "dau. of",
+  "infant daughter of", "granddaughter of", "grandson of", "niece of", "nephew of", "child of",
+]
+
+// Wears away each letter whose bit is set.
+fn worn(text: Str, wear: u32) -> Text {
+  var left = ""
+  for at, letter in text.bytes {
+    is_lost = letter is 'a'..='z' and (wear >> (at % 32)) & 1 == 1
+    left.push_char(if is_lost { '?' } else { Char(letter) })
+  }
+
+  left
+}
+
+test "a stone is its own person's and never the relative's, however worn the words between" (
+  kinship: u8,
+  wear: u32,
+) {
+  between = each(worn(kinships[kinship % kinships.size], wear), "w/o", "D/O")
+  for own in ["Mary", "Mary Hale", "????", ""] {
+    said = "{own}, {between} John Hale, 1890"
+    expect not is_match("John Hale, 1890", said) and not is_match(said, "John Hale 1890")
+    if own.starts_with("Mary") { expect is_match("Mary Hale, 1890", said) }
+  }
+}
+
+test "the words before a name don't make it a relative's" {
+  before = each("In loving memory of", "Here lies the body of", "Also his wife", "Our dear mother")
+  expect is_match("Mary Hale, 1890", "{before} Mary Hale 1890")
+}
