@@ -21,6 +21,14 @@ const fewest_telling_letters = 4
 
 const relations: List<Text> = ["wife", "husband", "widow", "son", "daughter", "child", "relict"]
 
+// These come before a relative's name. Anywhere else the added ones stay in, since "Mother Hale"
+// isn't just any Hale.
+const kinships: List<Text> = relations + [
+  "aunt", "brother", "children", "consort", "dau", "daughters", "daur", "father", "grandchild",
+  "granddaughter", "grandfather", "grandmother", "grandson", "infant", "mother", "nephew", "niece",
+  "parents", "sister", "sons", "spouse", "uncle", "widower",
+]
+
 const fillers: List<Text> = [
   "above", "also", "and", "beloved", "dr", "her", "his", "illegible", "in", "loving", "memory",
   "miss", "mr", "mrs", "of", "rev", "sacred", "the", "their", "to", "unknown", "unreadable",
@@ -37,17 +45,25 @@ fn is_telling(word: Str) -> Bool {
   legible_count(word) > 0 and not fillers.has(word) and not relations.has(word)
 }
 
-// "Mary, wife of John Hale" names Mary Hale, and mustn't be taken for John.
+// "Mary, wife of John Hale" names Mary Hale, and mustn't be taken for John. With no name of her
+// own, she isn't lent his, since "Hale" alone would fit him too.
 fn without_relative(found: [Text]) -> List<Text> {
   for at in 1..found.size - 1 {
-    if found[at] == "of" and relations.has(found[at - 1]) {
+    if could_be(found[at], ["of", "to"]) and could_be(found[at - 1], kinships) {
+      // A worn word that could be "son" could be her surname too.
+      own = if kinships.has(found[at - 1]) { found[..at - 1] } else { found[..at] }
       last = found[found.size - 1]
-      lends_surname = at + 2 < found.size and not found[..at].has(last)
-      return if lends_surname { found[..at] + [last] } else { found[..at] }
+      is_named = found[..at - 1].any(word => is_telling(word))
+      lends_surname = is_named and at + 2 < found.size and not own.has(last)
+      return if lends_surname { own + [last] } else { own }
     }
   }
 
   found
+}
+
+fn could_be(word: Str, choices: [Text]) -> Bool {
+  choices.has(word) or (word.has('?') and choices.any(choice => words.fit(word, choice) == :worn))
 }
 
 pub fn compare(a: Name, b: Name) -> NameFit {

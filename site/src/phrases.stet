@@ -155,7 +155,7 @@ const linking_words: List<Text> = ["and", "b", "c", "d", "in", "of", "on", "the"
 
 // The name runs up to the dates, and the year is that of the death or the burial.
 pub fn read_person(said: Str) -> Person {
-  found = words_with_days_first(said)
+  found = with_kinship_in_full(words_with_days_first(said), said)
   var name_size = 0
   while name_size < found.size and not begins_dates(found[name_size..]) { name_size += 1 }
 
@@ -181,6 +181,18 @@ fn words_with_days_first(said: Str) -> List<Text> {
   for at in 1..found.size - 1 {
     if is_full_date(found[at], found[at - 1], found[at + 1]) and not breaks.has(at) {
       found.swap(at - 1, at)
+    }
+  }
+
+  found
+}
+
+// Reads "w/o" as "wife of", and likewise "h/o", "s/o" and "d/o". Which of them it is doesn't matter.
+fn with_kinship_in_full(take found: List<Text>, said: Str) -> List<Text> {
+  for at in 1..found.size {
+    is_short = found[at] == "o" and found[at - 1] is "w" | "h" | "s" | "d"
+    if is_short and said.lower_ascii().contains("{found[at - 1]}/o") {
+      (found[at - 1], found[at]) = ("wife", "of")
     }
   }
 
