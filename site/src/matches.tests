@@ -45,3 +45,19 @@ test "the words before a name don't make it a relative's" {
   before = each("In loving memory of", "Here lies the body of", "Also his wife", "Our dear mother")
   expect is_match("Mary Hale, 1890", "{before} Mary Hale 1890")
 }
+
+test "a name isn't cut down to another person's by the date beside it" {
+  buried = each(
+    "1890, John March",
+    "12 May 1890, May Hale",
+    "1890, D. Hale",
+    "Hale, C., 1890",
+    "1890, Mary, wife of John Hale",
+  )
+  expect not is_match(buried, "John Hale 1890")
+}
+
+test "a double grave's name is read" {
+  plots = plots_of("A3 {each("&", "and", "to")} A4, Ann Clark, 1873", "A3 Ann Clark 1873")
+  expect outcomes_of(plots[0]) == [:agrees]
+}
