@@ -101,3 +101,29 @@ test "a plot, a receipt or a fee isn't taken for the year" {
   other = each("A1900", "#1900", "£1900", "no1900", "B1234", "*12345")
   expect read_person("John Hale, 1890, {other}").year == "1890"
 }
+
+const names_like_dates: List<Text> = [
+  "Ann Hale", "May Hale", "John March", "April May", "D. Hale", "Hale, C.", "Hale, John B.",
+  "Mary, wife of John Hale", "Mary ???? of John Hale", "June, daughter of Tom May",
+]
+
+const dates_in_a_column: List<Text> = [
+  "1890", "12 May 1890", "May 12, 1890", "12/5/1890", "d. 1890", "died on 12th May, 1890",
+  "1820-1890", "1890, 70 years of age",
+]
+
+test "a name is the same wherever the other columns are" (name: u8, date: u8) {
+  who = names_like_dates[name % names_like_dates.size]
+  when = dates_in_a_column[date % dates_in_a_column.size]
+  joint = each(", ", "\t")
+  orders: List<List<Text>> = [
+    [who, when],
+    [when, who],
+    ["417", who, when],
+    [when, who, "12"],
+    ["& A4", who, when],
+  ]
+  for columns in orders {
+    expect read_person(columns.join(joint)) == Person { name: Name(who), year: "1890" }
+  }
+}
