@@ -1,5 +1,7 @@
 // Lays the two lists side by side, plot by plot.
-import ./doubts { Doubt, doubt_about, is_filed_under, is_in_unknown_row, loose_lines_in, may_hold_burial }
+import ./doubts {
+  Doubt, doubt_about, is_filed_under, is_in_unknown_row, loose_lines_in, may_hold_burial,
+}
 import ./entries { Entry, Place }
 import ./grouping { by_plot, entries_at, filed_at, places_in, times }
 import ./people { Likeness, Verdict }
@@ -100,7 +102,12 @@ pub fn lay_out(register: [Entry], strays: [Stray], walk: [Entry], in_force: [Shi
     place,
     pairs: pair_up(entries_at(registered, place), entries_at(noted, place)),
     is_walked: walked_rows.has(place.row),
-    doubt: doubt_about(place, entries_at(registered, place), loose, has_burials and not registered_rows.has(place.row)),
+    doubt: doubt_about(
+      place,
+      entries_at(registered, place),
+      loose,
+      has_burials and not registered_rows.has(place.row),
+    ),
   })
 }
 

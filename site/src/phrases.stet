@@ -156,16 +156,18 @@ const linking_words: List<Text> = ["and", "b", "c", "d", "in", "of", "on", "the"
 // The name runs up to the dates, and the year is that of the death or the burial.
 pub fn read_person(said: Str) -> Person {
   found = with_kinship_in_full(words_with_days_first(said), said)
+  breaks = breaks_in(said)
   var name_size = 0
-  while name_size < found.size and not begins_dates(found[name_size..]) { name_size += 1 }
+  while name_size < found.size and not begins_dates(found, name_size, breaks) { name_size += 1 }
 
-  year = year_after_birth(found[name_size..]) else last_year(found[name_size..])
-
-  // Some registers have the date first.
-  name: List<Text> = if name_size == 0 {
-    found.filter(word => not is_part_of_dates(word))
+  // Some registers have the date first, and a double grave has its second plot there.
+  is_date_first = found[..name_size] is [] | ["&" | "+" | "and" | "to"]
+  dates = if is_date_first { without_worn_names(found, breaks) } else { copy found[name_size..] }
+  year = year_after_birth(dates) else last_year(dates)
+  name: List<Text> = if is_date_first {
+    without_dates(found, breaks)
   } else if year is none {
-    without_lost_year(found[..name_size], breaks_in(said))
+    without_lost_year(found[..name_size], breaks)
   } else {
     copy found[..name_size]
   }
@@ -187,7 +189,8 @@ fn words_with_days_first(said: Str) -> List<Text> {
   found
 }
 
-// Reads "w/o" as "wife of", and likewise "h/o", "s/o" and "d/o". Which of them it is doesn't matter.
+// Reads "w/o" as "wife of", and likewise "h/o", "s/o" and "d/o". Which of them it is doesn't
+// matter.
 fn with_kinship_in_full(take found: List<Text>, said: Str) -> List<Text> {
   for at in 1..found.size {
     is_short = found[at] == "o" and found[at - 1] is "w" | "h" | "s" | "d"
@@ -254,12 +257,49 @@ fn without_lost_year(found: [Text], breaks: Set<Int>) -> List<Text> {
   }
 }
 
-fn begins_dates(rest: [Text]) -> Bool {
-  match rest {
-    ["b" | "c" | "d", next, ..] => has_digit(next)
-    [word, ..] => has_digit(word) or date_words.has(word)
-    [] => false
+fn begins_dates(found: [Text], at: Int, breaks: Set<Int>) -> Bool {
+  word = found[at]
+  if word is "b" | "c" | "d" { return leads_to_figures(found, at, breaks) }
+  has_digit(word) or date_words.has(word)
+}
+
+// This tells "Hale, c. 1890" from "Hale, C., 1890".
+fn leads_to_figures(found: [Text], at: Int, breaks: Set<Int>) -> Bool {
+  found.get(at + 1) is some(next) and has_digit(next) and not breaks.has(at + 1)
+}
+
+// "????" is no year where it shares a column with a name, as in "1890, ???? Hale".
+fn without_worn_names(found: [Text], breaks: Set<Int>) -> List<Text> {
+  var rest = List<Text>()
+  for at, word in found {
+    follows_name = at > 0 and not breaks.has(at) and not is_part_of_dates(found[at - 1])
+    leads_to_name =
+      found.get(at + 1) is some(next) and not breaks.has(at + 1) and not is_part_of_dates(next)
+    if word != "????" or not (follows_name or leads_to_name) { rest.push(word) }
   }
+
+  rest
+}
+
+// A month or an initial stays unless it's in a date, and so does the "of" in "wife of".
+fn without_dates(found: [Text], breaks: Set<Int>) -> List<Text> {
+  var name = List<Text>()
+  for at, word in found {
+    (previous, next) = (found.get(at - 1) else "", found.get(at + 1) else "")
+    is_date = match word {
+      "b" | "c" | "d" => leads_to_figures(found, at, breaks) or next == "????"
+      "of" | "to" => previous == "years"
+      "????" => false
+      _ if months.has(word) => leads_to_figures(found, at, breaks)
+        or (is_day(previous) and not breaks.has(at))
+        or is_full_date(previous, word, next)
+      else => is_part_of_dates(word)
+    }
+
+    if not is_date { name.push(word) }
+  }
+
+  name
 }
 
 fn is_part_of_dates(word: Str) -> Bool {

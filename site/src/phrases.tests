@@ -103,8 +103,17 @@ test "a plot, a receipt or a fee isn't taken for the year" {
 }
 
 const names_like_dates: List<Text> = [
-  "Ann Hale", "May Hale", "John March", "April May", "D. Hale", "Hale, C.", "Hale, John B.",
-  "Mary, wife of John Hale", "Mary ???? of John Hale", "June, daughter of Tom May",
+  "Ann Hale",
+  "May Hale",
+  "John March",
+  "April May",
+  "D. Hale",
+  "Hale, C.",
+  "Hale, John B.",
+  "???? Hale",
+  "Mary, wife of John Hale",
+  "Mary ???? of John Hale",
+  "June, daughter of Tom May",
 ]
 
 const dates_in_a_column: List<Text> = [
