@@ -61,3 +61,8 @@ test "a double grave's name is read" {
   plots = plots_of("A3 {each("&", "and", "to")} A4, Ann Clark, 1873", "A3 Ann Clark 1873")
   expect outcomes_of(plots[0]) == [:agrees]
 }
+
+test "a middle initial isn't taken for someone else's first name" {
+  expect not is_match("John Hale, 1890", "Mary J. Hale 1890")
+  expect not is_match("John Hale, M, 70, 1890", "Mary Hale 1890")
+}
