@@ -66,3 +66,23 @@ test "a middle initial isn't taken for someone else's first name" {
   expect not is_match("John Hale, 1890", "Mary J. Hale 1890")
   expect not is_match("John Hale, M, 70, 1890", "Mary Hale 1890")
 }
+
+const first_names: List<Text> = ["John", "Mary", "Harriet", "William", "Ada", "Martha"]
+
+test "people of one family match just when their first names do, whatever their initials" (
+  one: u8,
+  other: u8,
+  middle: u8,
+) {
+  (buried, inscribed) = (first_names[one % 6], first_names[other % 6])
+  initial = first_names[middle % 6][..1]
+  for name in [
+    "{buried} {initial}. Hale",
+    "Hale, {buried} {initial}.",
+    "{buried} Hale, {initial}",
+  ] {
+    expect is_match("{name}, 1890", "{inscribed} Hale 1890") == (buried == inscribed)
+    expect is_match("{inscribed} Hale, 1890", "{name}, 1890") == (buried == inscribed)
+    expect is_match("{name}, 1890", "{buried} {first_names[middle % 6]} Hale 1890")
+  }
+}
