@@ -90,6 +90,7 @@ fn link_words(a: Name, b: Name) -> List<Link> {
   var candidates = List<(Int, Int, Link)>()
   for i, word in a.words {
     for j, other in b.words {
+      if is_spare_initial(word, a, b) or is_spare_initial(other, b, a) { continue }
       fit = words.fit(word, other) else continue
       candidates.push((i, j, Link { fit, letters: min(legible_count(word), legible_count(other)) }))
     }
@@ -103,4 +104,11 @@ fn link_words(a: Name, b: Name) -> List<Link> {
   }
 
   links
+}
+
+// Against "John Hale", the first name of "Mary J. Hale" is Mary, and her J mustn't stand in for it.
+fn is_spare_initial(word: Str, own: Name, other: Name) -> Bool {
+  word.char_count() == 1
+    and other.words.size == 2
+    and own.words.count(it => it.char_count() > 1) >= 2
 }
