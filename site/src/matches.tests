@@ -86,3 +86,8 @@ test "people of one family match just when their first names do, whatever their 
     expect is_match("{name}, 1890", "{buried} {first_names[middle % 6]} Hale 1890")
   }
 }
+
+test "a register that has the surname first matches the same stones" {
+  expect is_match("Clark, Charles, 1890", "C. Clarke 1890")
+  expect is_match("Hale, Hugh, 1890", "H??? H?le 1890")
+}

@@ -28,3 +28,8 @@ test "a shift moves its own stones, and may put two on one plot" {
   expect form("A1 Ann\nA2 Bob Hale 1900\nB1 Eve", "A1 Bob Hale 1900\nA2 Dot\nB1 Eve", [shift])
     == ["A1: Ann | -", "A2: Bob Hale 1900 | Bob Hale 1900", "A2: - | Dot", "B1: Eve | Eve"]
 }
+
+test "in a shared grave, a name that fits two burials leaves the one that another needs" {
+  expect form("A1 John Hale 1891\nA1 Jane Hale 1895", "A1 J??? Hale 189?\nA1 J?hn Hale 1891")
+    == ["A1: John Hale 1891 | J?hn Hale 1891", "A1: Jane Hale 1895 | J??? Hale 189?"]
+}
