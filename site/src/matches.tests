@@ -91,3 +91,27 @@ test "a register that has the surname first matches the same stones" {
   expect is_match("Clark, Charles, 1890", "C. Clarke 1890")
   expect is_match("Hale, Hugh, 1890", "H??? H?le 1890")
 }
+
+// Each word has the others' initial, so a worn or shortened one fits several.
+const alike_names: List<Text> = ["Hugh", "Hale", "Hope", "Hart", "Harriet"]
+
+test "a name matches its own stone in any order, however it's worn" (wear: u32, start: u8) {
+  (first, last) = (alike_names[start % 5], alike_names[(start % 5 + 1) % 5])
+  surname = each(worn(last, wear & 2), "{last}e".replace("ee", "e"))
+  for forename in [worn(first, wear), "H."] {
+    for buried in ["{first} {last}", "{last}, {first}"] {
+      for inscribed in ["{forename} {surname}", "{surname}, {forename}"] {
+        expect is_match("{buried}, 1890", "{inscribed}, 1890")
+      }
+    }
+  }
+}
+
+test "everyone in a shared grave is matched, however worn and in any order" (wear: [u32; 5]) {
+  register = alike_names.map(name => "A1 {name} Dunn 1890")
+  notes = List.filled_by(5, at => "A1 {worn(alike_names[at], wear[at])} Dunn 1890")
+  for ordered in [notes, notes.reversed()] {
+    plot = plots_of(register.join("\n"), ordered.join("\n"))[0]
+    expect outcomes_of(plot).all(shown => shown.is_match())
+  }
+}
