@@ -2,6 +2,7 @@
 // surname first.
 import text_search
 import unicode
+import ./partners
 import ./words { WordFit, legible_count }
 
 // The words that identify someone. Those that are wholly worn away are left out.
@@ -84,8 +85,8 @@ pub fn compare(a: Name, b: Name) -> NameFit {
 // Two words that fit, and how many legible letters say so.
 data Link { fit: WordFit, letters: Int }
 
-// Each word is linked at most once, and the closest fits go first. Otherwise the M of "M. Marsh"
-// could be taken for Marsh.
+// Each word is linked at most once. Words that are the same go together first, or the H of
+// "John H. Hale" could be taken for the Hunt of "John H. Hunt". Then as many others as can be do.
 fn link_words(a: Name, b: Name) -> List<Link> {
   var candidates = List<(Int, Int, Link)>()
   for i, word in a.words {
@@ -97,13 +98,20 @@ fn link_words(a: Name, b: Name) -> List<Link> {
   }
 
   var links = List<Link>()
-  while candidates.min_by(((_, _, link)) => Int(link.fit)) is some(best) {
-    (i, j, link) = copy best
+  while candidates.first_where(((_, _, link)) => link.fit == :same) is some(same) {
+    (i, j, link) = copy same
     links.push(link)
     candidates.retain(other => other.0 != i and other.1 != j)
   }
 
-  links
+  if candidates.is_empty() { return links }
+
+  // An initial is the last resort. The words break ties, so that their order never does.
+  candidates.sort_by(
+    ((i, j, link)) => (link.letters == 1, Int(link.fit), -link.letters, a.words[i], b.words[j])
+  )
+  chosen = partners.choose(candidates.map(((i, j, _)) => (i, j)))
+  links + candidates.filter(((i, j, _)) => chosen.get(i) == j).map(((_, _, link)) => link)
 }
 
 // Against "John Hale", the first name of "Mary J. Hale" is Mary, and her J mustn't stand in for it.

@@ -14,6 +14,7 @@ test "worn, shortened and respelled names are told apart" {
 
 test "relatives aren't taken for each other" {
   expect fit("Ann Marsh", "M. Marsh") == :partly
+  expect fit("John H. Hale", "John H. Hunt") == :partly
   expect fit("John Hale", "Mary, wife of John Hale") == :partly
   expect fit("Mary Hale", "Mary, wife of John Hale") == :same
   expect fit("Hale, Mary, wife of John", "John Hale") == :partly

@@ -92,6 +92,9 @@ pub table Standing | label: Str {
 }
 
 pub fn standing(plot: Plot) -> Standing {
+  claim (result == :empty)
+    == every pair in plot.pairs { outcome(plot, pair) is :vacant | :no_record }
+
   all = outcomes_of(plot)
   if all.any(found => found.errand is not none) { return :revisit }
   if all.has(:not_walked) { return :not_walked }

@@ -4,6 +4,7 @@ import ./doubts {
 }
 import ./entries { Entry, Place }
 import ./grouping { by_plot, entries_at, filed_at, places_in, times }
+import ./partners
 import ./people { Likeness, Verdict }
 import ./reading { Source, Stray }
 import ./shifts { Shift, plot_under }
@@ -162,7 +163,7 @@ pub fn pair_up(registered: [Entry], noted: [Entry]) -> List<Pair> {
   pairs + waiting.map(entry => Pair { registered: none, noted: entry })
 }
 
-// Sets each note beside a free burial that gets this verdict, and returns the rest.
+// Sets as many notes as it can beside free burials that get this verdict, and returns the rest.
 fn seat(edit pairs: List<Pair>, waiting: [Entry], wanted: Verdict) -> List<Entry> {
   claim every entry: Entry {
     times_registered(pairs, entry) == times_registered(old pairs, entry)
@@ -173,6 +174,7 @@ fn seat(edit pairs: List<Pair>, waiting: [Entry], wanted: Verdict) -> List<Entry
       == times_noted(old pairs, entry) + times(waiting, entry)
   }
 
+  chosen = partners.choose(fits_among(pairs, waiting, wanted))
   var rest = List<Entry>()
   for done, note in waiting {
     invariant every entry: Entry {
@@ -180,11 +182,27 @@ fn seat(edit pairs: List<Pair>, waiting: [Entry], wanted: Verdict) -> List<Entry
         == times_noted(old pairs, entry) + times(waiting[..done], entry)
     }
 
-    free = pairs.find_where(pair => pair.noted is none and pair.would_get(wanted, note))
-    if free is some(index) { pairs[index].noted = note } else { rest.push(note) }
+    // The choice is only tested, so the proof that no note is lost doesn't trust it.
+    if chosen.get(done) is some(index) and pairs.get(index) is some(pair) and pair.noted is none {
+      pairs[index].noted = note
+    } else {
+      rest.push(note)
+    }
   }
 
   rest
+}
+
+// The positions of each note and each free burial that would get this verdict.
+fn fits_among(pairs: [Pair], waiting: [Entry], wanted: Verdict) -> List<(Int, Int)> {
+  var fits = List<(Int, Int)>()
+  for at, note in waiting {
+    for index, pair in pairs {
+      if pair.noted is none and pair.would_get(wanted, note) { fits.push((at, index)) }
+    }
+  }
+
+  fits
 }
 
 fn Pair.would_get(self, wanted: Verdict, noted: Entry) -> Bool {
