@@ -60,3 +60,14 @@ test "a row that wasn't walked is named once, and its burials aren't called unma
   tab.click("The revisit list")
   expect listed(tab) == "A2" and tab.is_visible("Still to walk: Row B.")
 }
+
+test "a possible burial stays ticked when a line is added above its cause" {
+  set_time_limit(120s)
+  tab = open_with("A1-2, Ann Clark, 1873", "A2 no stone")
+  tab.click("The revisit list")
+  tab.click("A2")
+  tab.click("The two lists")
+  tab.type("Burial register", "# Book 1\nA1-2, Ann Clark, 1873")
+  tab.click("The revisit list")
+  expect tab.texts(css(".ticked label")) == ["A2"]
+}
