@@ -1,0 +1,27 @@
+import ./form
+import ./helpers { plots_of }
+
+const register_lines: List<Text> = [
+  "A1, Ann Hale, 1890",
+  "A1-2, Tom Dunn, 1891",
+  "A3a, Eve Crane, 1892",
+  "A3, vacant",
+  "Abe Gale",
+  "B1, Ivy Frost, 1893",
+]
+
+const note_lines: List<Text> = [
+  "A1 Ann Hale 1850", "A2 no stone", "A3 no stone", "A4 gap", "A5 Eve Crane 1892", "C1 no stone",
+]
+
+fn questions(register: [Text], walk: [Text], above_each: Str) -> List<Text> {
+  joint = "\n{above_each}"
+  plots = plots_of(above_each + register.join(joint), above_each + walk.join(joint))
+  form.sheets_of(plots).flat_map(visits_in).map(visit => visit.question())
+}
+
+test "lines that say nothing change no tick" (buried: List<u8>, noted: List<u8>) {
+  register = buried.map(pick => register_lines[pick % register_lines.size])
+  walk = noted.map(pick => note_lines[pick % note_lines.size])
+  expect questions(register, walk, each("\n", "# checked\n")) == questions(register, walk, "")
+}
