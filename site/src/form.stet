@@ -16,6 +16,8 @@ pub data Line {
   inscription: Text,
   outcome: Outcome,
   remark: Text,
+  // The line of the register that puts this plot in doubt, if there is one.
+  loose_line: Text,
 }
 
 pub Line is fields.Fields
@@ -143,6 +145,7 @@ fn lines_of(plot: Plot, unmatched: Unmatched) -> List<Line> {
       inscription: pair.noted?.words() else "",
       outcome: outcome(plot, pair),
       remark: remark(plot, pair, unmatched),
+      loose_line: if plot.doubt is some(:line(loose)) { loose.text.trim() } else { "" },
     }
   })
 }
