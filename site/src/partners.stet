@@ -7,9 +7,13 @@ pub fn choose(fits: [(Int, Int)]) -> Map<Int, Int> {
   var choices = Map<Int, List<Int>>()
   for (seeker, partner) in fits { choices.get_or_insert(seeker, []).push(partner) }
 
-  var holders = Map<Int, Int>()
+  // Partners that led nowhere still won't until someone moves, so they aren't tried again till
+  // then.
+  var holders = Map<Int, Int>(), tried = Set<Int>()
   for newcomer, _ in choices {
-    for (seeker, partner) in moves_to_seat(newcomer, choices, holders) { holders[partner] = seeker }
+    moves = moves_to_seat(newcomer, choices, holders, edit tried)
+    for (seeker, partner) in moves { holders[partner] = seeker }
+    if not moves.is_empty() { tried = Set() }
   }
 
   var chosen = Map<Int, Int>()
@@ -23,8 +27,9 @@ fn moves_to_seat(
   newcomer: Int,
   choices: Map<Int, List<Int>>,
   holders: Map<Int, Int>,
+  edit tried: Set<Int>,
 ) -> List<(Int, Int)> {
-  var tried = Set<Int>(), chains = Deque<(Int, List<(Int, Int)>)>()
+  var chains = Deque<(Int, List<(Int, Int)>)>()
   chains.push_back((newcomer, []))
   while chains.pop_front() is some((seeker, moves)) {
     for partner in choices.get(seeker) else [] {

@@ -29,3 +29,8 @@ test "nobody gives up a first choice without need" {
   chosen = choose([(0, 5), (0, 6), (1, 5), (1, 7)])
   expect (chosen.get(0), chosen.get(1)) == (some(5), some(7))
 }
+
+test "a common grave with far more names than burials doesn't take long" {
+  fits = List.filled_by(900 * 300, at => (Int(at) / 300, Int(at) % 300))
+  expect choose(fits).size == 300
+}

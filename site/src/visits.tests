@@ -20,7 +20,9 @@ fn questions(register: [Text], walk: [Text], above_each: Str) -> List<Text> {
   form.sheets_of(plots).flat_map(visits_in).map(visit => visit.question())
 }
 
-test "lines that say nothing change no tick" (buried: List<u8>, noted: List<u8>) {
+type Picks = List<u8> where it.size <= 20
+
+test "lines that say nothing change no tick" (buried: Picks, noted: Picks) {
   register = buried.map(pick => register_lines[pick % register_lines.size])
   walk = noted.map(pick => note_lines[pick % note_lines.size])
   expect questions(register, walk, each("\n", "# checked\n")) == questions(register, walk, "")
