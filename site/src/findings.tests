@@ -51,3 +51,10 @@ test "accepting every finding puts each stone back on its own grave" (is_marked:
     expect in_force.count(shift => shift.covers(stone)) <= 1
   }
 }
+
+test "a row's eleventh unmarked grave is found like the first" {
+  met = up_to(50).filter(plot => plot % 4 != 0)
+  found = find(register_of(row_of(up_to(50))), walk_of(row_of(met)))
+  expect found.map(finding => finding.cause)
+    == List.filled_by(12, at => Cause.unmarked(4 * at + 4, 4 * at + 4))
+}
