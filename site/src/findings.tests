@@ -58,3 +58,22 @@ test "a row's eleventh unmarked grave is found like the first" {
   expect found.map(finding => finding.cause)
     == List.filled_by(12, at => Cause.unmarked(4 * at + 4, 4 * at + 4))
 }
+
+type Slip = Int where 0 <= it <= 10
+
+test "slips are undone however far they add up, in either direction" (slips: [Slip; 6]) {
+  // Each slip is followed by two stones that fit. The count either runs ahead or falls behind.
+  is_ahead = each(false, true)
+  var walk = "", plots = List<(Int, Int)>(), total = 0
+  for at in 0..12 {
+    if at % 2 == 0 { total += slips[at / 2] }
+    (stone, plot) = if is_ahead { (at + 1 + total, at + 1) } else { (at + 1, at + 1 + total) }
+    walk.add("A{stone} {someone(plot)}\n")
+    plots.push((stone, plot))
+  }
+
+  in_force = find(register_of(row_of(up_to(72))), walk_of(walk)).map(found => found.shift)
+  for (number, plot) in plots {
+    expect shifts.plot_under(Place { row: "A", number }, in_force).number == plot
+  }
+}
