@@ -26,7 +26,7 @@ fn Finding.gained(self) -> Int {
   @witnesses.count(stone => stone.after.is_match) - @witnesses.count(stone => stone.before.is_match)
 }
 
-pub spec fn Finding.is_well_formed(self) -> Bool { -10 <= @shift.by <= 10 and is_rising(@stones()) }
+pub spec fn Finding.is_well_formed(self) -> Bool { is_rising(@stones()) }
 
 pub spec fn Finding.stones(self) -> [Int] { @witnesses.map(witness => witness.number) }
 

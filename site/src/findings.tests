@@ -42,7 +42,7 @@ test "a stone that can't be read isn't counted as a match, and makes the gap uns
 }
 
 test "accepting every finding puts each stone back on its own grave" (is_marked: [Bool; 12]) {
-  // The last two are marked, since one stone shows no slip. So are two more, to keep it in reach.
+  // The last two are marked, since one stone shows no slip. So are two more, to keep each in reach.
   met = up_to(14).filter(plot => plot > 12 or plot % 6 == 0 or is_marked[plot - 1])
   in_force = found_in(row_of(met)).map(found => found.shift)
   for at, plot in met {

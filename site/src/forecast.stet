@@ -4,7 +4,6 @@ import ./entries { Entry, Place, Span }
 import ./findings { Finding, is_rising }
 import ./grouping { by_plot, entries_at, filed_at }
 import ./pairing { Plot, are_pairs_at, is_matched_in, pair_up }
-import ./runs { reach }
 import ./shifts { Shift, stands_on }
 
 // Returns the numbers of the finding's stones that match once it joins the shifts in force.
@@ -14,11 +13,9 @@ pub fn matched_stones(
   walk: [Entry],
   in_force: [Shift],
 ) -> List<Int> {
-  // These claims are for findings and shifts that `findings.find` could have offered.
+  // These claims are for findings that `findings.find` could have offered.
   spec accepted = in_force + [finding.shift]
-  spec is_offered = finding.is_well_formed()
-    and finding.has_all_its_stones(walk)
-    and in_force.all(it => -reach <= it.by <= reach)
+  spec is_offered = finding.is_well_formed() and finding.has_all_its_stones(walk)
   claim every number in result { finding.stones().has(number) }
   claim if is_offered { is_rising(result) }
   claim if is_offered {
@@ -30,6 +27,7 @@ pub fn matched_stones(
   shift = finding.shift
 
   // No shift can bring a stone to these plots from further off.
+  reach = furthest(in_force + [shift])
   nearby = Span {
     row: shift.row,
     first: shift.first + shift.by - reach,
@@ -66,14 +64,22 @@ pub fn matched_stones(
     plot = Place { row: shift.row, number: witness.number + shift.by }
     pairs = pair_up(entries_at(registered, plot), entries_at(noted, plot))
     prove if is_offered { are_pairs_at(pairs, plot, register, walk, accepted) } by {
-      only_nearby_entries_count(register, [], nearby, plot)
-      only_nearby_entries_count(walk, accepted, nearby, plot)
+      only_nearby_entries_count(register, [], reach, nearby, plot)
+      only_nearby_entries_count(walk, accepted, reach, nearby, plot)
     }
 
     if is_matched_in(pairs, stone) { matched.push(stone.number) }
   }
 
   matched
+}
+
+fn furthest(in_force: [Shift]) -> Int {
+  claim result >= 0 and in_force.all(shift => -result <= shift.by <= result)
+
+  var most = 0
+  for shift in in_force { most = max(most, shift.by.abs()) }
+  most
 }
 
 // Whether the form bears out `is_matched` for this stone of the shift.
@@ -98,8 +104,14 @@ pub spec fn is_foretold(
   }
 }
 
-proof fn only_nearby_entries_count(list: [Entry], in_force: [Shift], nearby: Span, plot: Place) {
-  require in_force.all(shift => -reach <= shift.by <= reach)
+proof fn only_nearby_entries_count(
+  list: [Entry],
+  in_force: [Shift],
+  reach: Int,
+  nearby: Span,
+  plot: Place,
+) {
+  require reach >= 0 and in_force.all(shift => -reach <= shift.by <= reach)
   require nearby.row == plot.row and nearby.first + reach <= plot.number <= nearby.last - reach
   claim filed_at(list.filter(entry => nearby.has(entry.place)), in_force, plot)
     == filed_at(list, in_force, plot)

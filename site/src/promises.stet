@@ -201,7 +201,6 @@ pub proof fn a_findings_count_is_true(
     every other in offered { one == other or are_apart(one, other) }
   }
 
-  prove before.all(it => -10 <= it.by <= 10)
   the_order_of_shifts_is_ignored(plot, register, walk, accepted, before, shift)
   prove any it in finding.witnesses { it.number == stone.number }
 }

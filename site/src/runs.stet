@@ -1,8 +1,8 @@
 // Works out how far each stone of a row seems to stand from the plot with its number.
 import ./people { Verdict }
 
-// A slip of more places than this isn't looked for.
-pub const reach = 10
+// No one slip of more places than this is looked for, though several may add up to more.
+const reach = 10
 
 // Each slip costs less than one match earns, so a lone stone between two unmarked graves is still
 // placed. To slip and then slip back costs more, so one chance likeness can't do it.
@@ -19,9 +19,7 @@ pub data Run { from: Int, to: Int, by: Int }
 
 pub spec fn are_well_formed(runs: [Run], count: Int) -> Bool {
   every at, run in runs {
-    0 <= run.from < run.to <= count
-      and -reach <= run.by <= reach
-      and every earlier in 0..at { runs[earlier].to <= run.from }
+    0 <= run.from < run.to <= count and every earlier in 0..at { runs[earlier].to <= run.from }
   }
 }
 
@@ -30,13 +28,17 @@ pub spec fn are_well_formed(runs: [Run], count: Int) -> Bool {
 pub fn split_row(count: Size, judge: fn(Int, Int) -> Verdict) -> List<Run> {
   claim are_well_formed(result, count)
 
+  drifts = follow_drift(count, judge)
+  widest = reach + (drifts.map(drift => drift.abs()).max() else 0)
+
   // This is the most that a stone and all those after it can score, for each place it could have.
-  var best = List.filled(count + 1, List.filled(2 * reach + 1, 0))
+  var best = List.filled(count + 1, List.filled(2 * widest + 1, 0))
   for stone in reverse 0..count {
     after_slip = highest(best[stone + 1]) - slip_cost
-    for by in -reach..=reach {
-      best[stone][by + reach] =
-        score(judge(stone, by)) + max(best[stone + 1][by + reach], after_slip)
+    for by in -widest..=widest {
+      is_in_reach = by.abs() <= reach or (by - drifts[stone]).abs() <= reach
+      earned = if is_in_reach { score(judge(stone, by)) } else { 0 }
+      best[stone][by + widest] = earned + max(best[stone + 1][by + widest], after_slip)
     }
   }
 
@@ -44,7 +46,7 @@ pub fn split_row(count: Size, judge: fn(Int, Int) -> Verdict) -> List<Run> {
   for stone in 0..count {
     invariant are_well_formed(runs, stone)
 
-    by = next_offset(best[stone], runs.last()?.by else 0)
+    by = next_offset(best[stone], widest, runs.last()?.by else 0)
     if runs.last()?.by == by {
       runs[runs.size - 1].to += 1
     } else {
@@ -55,14 +57,28 @@ pub fn split_row(count: Size, judge: fn(Int, Int) -> Verdict) -> List<Run> {
   runs
 }
 
+// Returns how far out the last stone to match was, at each stone. This only says where to look, and
+// saves judging every stone against every plot.
+fn follow_drift(count: Size, judge: fn(Int, Int) -> Verdict) -> List<Int> {
+  var drifts = List<Int>(), drift = 0
+  nearest_first = List.filled_by(2 * reach + 1, at => at - reach).sorted_by(slip => slip.abs())
+  for stone in 0..count {
+    drifts.push(drift)
+    slip = nearest_first.first_where(it => judge(stone, drift + it).is_match) else 0
+    drift += slip
+  }
+
+  drifts
+}
+
 // A stone goes with the one before it unless it's better off slipping, so one that can't be read
 // is carried along by its run.
-fn next_offset(scores: [Int], current: Int) -> Int {
+fn next_offset(scores: [Int], widest: Int, current: Int) -> Int {
   top = highest(scores)
-  if scores[current + reach] >= top - slip_cost { return current }
+  if scores[current + widest] >= top - slip_cost { return current }
   List
-      .filled_by(scores.size, at => at - reach)
-      .filter(by => scores[by + reach] == top)
+      .filled_by(scores.size, at => at - widest)
+      .filter(by => scores[by + widest] == top)
       .min_by(by => (by - current).abs())
     else panic("some offset has the top score")
 }
