@@ -22,8 +22,8 @@ const fewest_telling_letters = 4
 
 const relations: List<Text> = ["wife", "husband", "widow", "son", "daughter", "child", "relict"]
 
-// These come before a relative's name. Anywhere else the added ones stay in, since "Mother Hale"
-// isn't just any Hale.
+// These come before a relative's name. Anywhere else only `relations` are dropped from a name,
+// since "Mother Hale" isn't just any Hale.
 const kinships: List<Text> = relations + [
   "aunt", "brother", "children", "consort", "dau", "daughters", "daur", "father", "grandchild",
   "granddaughter", "grandfather", "grandmother", "grandson", "infant", "mother", "nephew", "niece",
@@ -51,11 +51,12 @@ fn is_telling(word: Str) -> Bool {
 fn without_relative(found: [Text]) -> List<Text> {
   for at in 1..found.size - 1 {
     if could_be(found[at], ["of", "to"]) and could_be(found[at - 1], kinships) {
+      if not found[..at - 1].any(word => is_telling(word)) { return [] }
+
       // A worn word that could be "son" could be her surname too.
       own = if kinships.has(found[at - 1]) { found[..at - 1] } else { found[..at] }
       last = found[found.size - 1]
-      is_named = found[..at - 1].any(word => is_telling(word))
-      lends_surname = is_named and at + 2 < found.size and not own.has(last)
+      lends_surname = at + 2 < found.size and not own.has(last)
       return if lends_surname { own + [last] } else { own }
     }
   }

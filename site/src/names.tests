@@ -25,6 +25,7 @@ test "relatives aren't taken for each other" {
 test "a few letters aren't enough to name anyone" {
   expect fit("Mary Hale", "???? ????") == :illegible
   expect fit("Mary Hale", "M??? H?l?") == :illegible
+  expect fit("Mary Hale", "????, {each("wife", "w?fe")} of John Hale") == :illegible
   expect fit("Mary Hale", "M. H.") == :illegible
   expect fit("Unknown", "unknown") == :illegible
   expect fit("Mary Hale", "?? Hale") == :one_word
