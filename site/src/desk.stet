@@ -75,6 +75,9 @@ pub fn Desk.is_ticked(self, question: Str) -> Bool { @ticked.has(question) }
 
 pub fn Desk.tick(edit self, question: Str, is_done: Bool) {
   claim identical(self, Desk { ..old self, ticked: @ticked })
+  claim every other: Text {
+    @is_ticked(other) == if other == question { is_done } else { (old self).is_ticked(other) }
+  }
 
   @ticked.retain(other => other != question)
   if is_done { @ticked.push(question) }
