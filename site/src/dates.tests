@@ -1,24 +1,7 @@
 // Follows the ways of writing a date from the pasted lists through to what the clerk is told.
 import test_tabs { css }
-import ./findings
-import ./form
-import ./helpers { column, open_with, plots_of, register_of, walk_of }
-import ./visits
-import ./wording
-
-data Report { stones: List<Text>, results: List<Text>, findings: List<Text>, revisits: List<Text> }
-
-fn report(register_text: Str, walk_text: Str) -> Report {
-  (register, walk) = (register_of(register_text), walk_of(walk_text))
-  sheets = form.sheets_of(plots_of(register_text, walk_text))
-  lines = sheets.flat_map(sheet => sheet.lines)
-  Report {
-    stones: lines.map(line => line.stone),
-    results: lines.map(line => Text("{line.outcome.label}. {line.remark}".trim())),
-    findings: findings.find(register, walk)
-      .map(found => wording.headline(found, register, walk, [])),
-    revisits: sheets.flat_map(visits.visits_in).map(visit => visit.place.label()),
-  }
+import ./helpers {
+  Report, column, matched, open_with, register_of, report, report_on_one, revisited, walk_of,
 }
 
 const four_burials = """
@@ -66,12 +49,6 @@ test "the page numbers a stone whose year is worn away, and offers no finding" w
   tab.click("The revisit list")
   expect tab.is_visible("No plot that you've walked needs another look.")
 }
-
-fn report_on_one(buried: Str, inscribed: Str) -> Report { report("A1, {buried}", "A1 {inscribed}") }
-
-const matched = Report { stones: ["1"], results: ["Match."], findings: [], revisits: [] }
-
-fn revisited(result: Str) -> Report { Report { ..matched, results: [result], revisits: ["A1"] } }
 
 test "a date with the month first doesn't spoil a match" {
   date = each("March 30, 1890", "Mar. 30th 1890", "March 3?, 1890", "Jan 5, 1820 - March 30, 1890")

@@ -1,8 +1,12 @@
 import test_tabs { BrowserTab, css, open_tab }
 import ./entries { Entry }
+import ./findings
+import ./form
 import ./pairing { Plot, lay_out }
 import ./reading { read_list }
 import ./shifts { Shift }
+import ./visits
+import ./wording
 
 pub fn register_of(text: Str) -> List<Entry> {
   read_list(text, :register).filter_map(line => line.as_entry())
@@ -16,6 +20,28 @@ pub fn plots_of(register: Str, walk: Str, in_force: List<Shift> = []) -> List<Pl
   strays = read_list(register, :register).filter_map(line => line.as_stray())
   lay_out(register_of(register), strays, walk_of(walk), in_force)
 }
+
+// What the clerk is told about two lists, before she decides any finding.
+pub data Report { stones: List<Text>, results: List<Text>, findings: List<Text>, revisits: List<Text> }
+
+pub fn report(register_text: Str, walk_text: Str) -> Report {
+  (register, walk) = (register_of(register_text), walk_of(walk_text))
+  sheets = form.sheets_of(plots_of(register_text, walk_text))
+  lines = sheets.flat_map(sheet => sheet.lines)
+  Report {
+    stones: lines.map(line => line.stone),
+    results: lines.map(line => Text("{line.outcome.label}. {line.remark}".trim())),
+    findings: findings.find(register, walk)
+      .map(found => wording.headline(found, register, walk, [])),
+    revisits: sheets.flat_map(visits.visits_in).map(visit => visit.place.label()),
+  }
+}
+
+pub fn report_on_one(buried: Str, inscribed: Str) -> Report { report("A1, {buried}", "A1 {inscribed}") }
+
+pub const matched = Report { stones: ["1"], results: ["Match."], findings: [], revisits: [] }
+
+pub fn revisited(result: Str) -> Report { Report { ..matched, results: [result], revisits: ["A1"] } }
 
 const surnames: List<Text> = ["Ashby", "Brock", "Crane", "Dunn", "Ewart", "Frost", "Gale"]
 const forenames: List<Text> = ["Ada", "Basil", "Clara", "Dennis", "Edith", "Frank"]
