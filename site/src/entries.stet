@@ -19,6 +19,9 @@ pub data Span { row: Text, first: Int, last: Int }
 
 pub fn Span.has(self, plot: Place) -> Bool { plot.row == @row and @first <= plot.number <= @last }
 
+// What the notes add to a gap, as in "no stone, a low mound". A dated remark has a year.
+pub type Remark = undated | dated
+
 // One line of either list. `text` is the whole line, exactly as it was entered, and `said` is the
 // part after its place. There's no person if the register says that the plot is vacant, or if
 // the notes say that it has no stone. `mentions` has all the plots that a line of the register may
@@ -29,6 +32,7 @@ pub data Entry {
   place: Place,
   said: Text,
   person: Person?,
+  remark: Remark?,
   mentions: List<Span>,
 }
 

@@ -1,6 +1,8 @@
 // Follows a gap's remark from the pasted notes through to what the clerk is told.
 import test_tabs { css }
-import ./helpers { column, open_with, report_on_one }
+import ./findings
+import ./helpers { column, open_with, plots_of, register_of, report_on_one, someone, walk_of }
+import ./outcomes { Standing, standing }
 
 test "a vacant plot whose gap has a remark is a possible burial" {
   gap = each("no stone, a low mound", "unmarked grave", "unmarked kerb, vase says Ann Hale 1890")
@@ -74,4 +76,60 @@ test "a mound moves with its shift, and back again" with test_tabs {
   tab.click("The ruled form")
   tab.click("Withdraw the shift from stone A2")
   expect column(tab, "A", "tr") == before
+}
+
+const gaps: List<Text> = ["no stone", "No headstone", "no marker", "UNMARKED"]
+const joints: List<Text> = [" ", ", ", "\t", " - ", " (", "; "]
+
+table Seen  | words: Str {
+  nothing   | ""
+  mound     | "a low mound"
+  grave     | "grave"
+  pegs      | "2 pegs"
+  kerb      | "kerb reads Tom Dunn 1870"
+  worn_kerb | "18?0 on a vase, broken"
+  lost_year | "kerb reads Tom d. ????"
+}
+
+type Listed = buried | vacant | left_out
+
+// A plot that has no stone, between two pairs that have.
+data Gap { listed: Listed, gap: u8, joint: u8, seen: Seen, is_after_slip: Bool }
+type Gaps = List<Gap> where it.size <= 6
+
+table wanted(listed: Listed, seen: Seen) -> Standing {
+  :buried | :kerb or :worn_kerb or :lost_year => :revisit
+  :buried | _                                 => :unmarked
+  _       | :nothing                          => :empty
+  _       | _                                 => :revisit
+}
+
+test "a gap's remark decides its plot, changes no finding, and follows any shift" (row: Gaps) {
+  set_time_limit(120s)
+  var register = "", walk = "Row A", bare_walk = "Row A", places = List<Int>(), number = 0
+  for it in row {
+    if it.is_after_slip { number += 1 }
+    gap = gaps[it.gap % gaps.size]
+    for step in 0..5 {
+      number += 1
+      if step != 2 or it.listed == :buried { register.add("A{number}, {someone(number)}\n") }
+      if step == 2 and it.listed == :vacant { register.add("A{number}, vacant\n") }
+      (note, remark) = if step == 2 {
+        (gap, "{joints[it.joint % joints.size]}{it.seen.words}")
+      } else {
+        (someone(number), "")
+      }
+
+      walk.add("\n{note}{remark}")
+      bare_walk.add("\n{note}")
+    }
+
+    places.push(number - 2)
+  }
+
+  found = findings.find(register_of(register), walk_of(walk))
+  expect found == findings.find(register_of(register), walk_of(bare_walk))
+  plots = plots_of(register, walk, in_force: found.map(finding => finding.shift))
+  expect plots.filter(plot => places.has(plot.place.number)).map(standing)
+    == row.map(it => wanted(it.listed, it.seen))
 }

@@ -1,9 +1,9 @@
 // Says what each line of the form comes to, and whether it calls for another visit.
 import ./doubts { may_hold_burial }
-import ./entries { Entry }
+import ./entries { Entry, Place, Remark }
 import ./pairing { Pair, Plot }
 import ./reading { Stray }
-import ./shifts { Shift }
+import ./shifts { Shift, stands_on }
 
 // An outcome that has an errand puts its plot on the list to revisit.
 pub table Outcome | label: Str                 | errand: Str? {
@@ -30,6 +30,20 @@ pub fn Outcome.looks_empty(self) -> Bool { self is :vacant | :no_record }
 pub fn has_burial(plot: Plot) -> Bool { plot.pairs.any(pair => side(pair.registered) == :person) }
 pub fn has_stone(plot: Plot) -> Bool { plot.pairs.any(pair => side(pair.noted) == :person) }
 
+pub fn has_remark(plot: Plot) -> Bool { plot.pairs.any(pair => pair.noted?.remark is not none) }
+
+// Whether either list leaves any room for a burial in this plot, with these shifts in force.
+pub spec fn may_be_used(
+  register: [Entry],
+  strays: [Stray],
+  walk: [Entry],
+  in_force: [Shift],
+  plot: Place,
+) -> Bool {
+  may_hold_burial(register, strays, plot)
+    or any gap in walk { gap.remark is not none and stands_on(gap.place, in_force, plot) }
+}
+
 // What one list has on a line: a person, word that nobody is there, or no entry at all.
 type Side = person | nobody | blank
 
@@ -46,11 +60,11 @@ pub spec fn is_settled(found: Outcome) -> Bool {
 pub fn outcome(plot: Plot, pair: Pair) -> Outcome {
   claim (result is :agrees | :close) == pair.is_match()
 
-  // Only a match settles a stone. A burial may also be where the notes say that there's no stone,
-  // or in a row that's still to walk.
+  // Only a match settles a stone. A burial may also be where the notes say that there's no stone
+  // and give no year, or in a row that's still to walk.
   claim if pair.noted?.person is not none { is_settled(result) == pair.is_match() }
   spec has_note = plot.pairs.any(other => other.noted is not none)
-  spec is_bare = plot.pairs.all(other => other.noted?.person is none)
+  spec is_bare = plot.pairs.all(other => other.noted?.person is none and other.noted?.remark != Remark.dated)
   claim if plot.pairs.has(pair) and pair.registered?.person is not none {
     is_settled(result) == (pair.is_match() or (is_bare and (has_note or not plot.is_walked)))
   }
@@ -120,8 +134,8 @@ pub proof fn a_burial_is_never_shown_as_empty(
   prove pairing.times_registered(plot.pairs, burial) > 0
 }
 
-// Nor is a plot called empty if a burial could be in it, though it wasn't filed there. Any other
-// plot that has no stone is, so this isn't met by doubting everything.
+// Nor is a plot called empty if a burial could be in it, though it wasn't filed there, or if its
+// gap has a remark. Any other plot that has no stone is, so this isn't met by doubting everything.
 pub proof fn a_plot_is_empty_just_when_nobody_can_be_in_it(
   register: [Entry],
   strays: [Stray],
@@ -131,9 +145,9 @@ pub proof fn a_plot_is_empty_just_when_nobody_can_be_in_it(
 ) {
   require pairing.lay_out(register, strays, walk, in_force).has(plot)
 
-  spec may_be_used = may_hold_burial(register, strays, plot.place)
-  spec is_empty = not may_be_used and not has_stone(plot)
-  claim (has_burial(plot) or plot.doubt is not none) == may_be_used
+  spec has_room = may_be_used(register, strays, walk, in_force, plot.place)
+  spec is_empty = not has_room and not has_stone(plot)
+  claim (has_burial(plot) or plot.doubt is not none or has_remark(plot)) == has_room
   claim every pair in plot.pairs { (outcome(plot, pair) is :vacant | :no_record) == is_empty }
   claim (standing(plot) == :empty) == is_empty
 
@@ -143,6 +157,14 @@ pub proof fn a_plot_is_empty_just_when_nobody_can_be_in_it(
 
   prove every pair in plot.pairs {
     if pair.registered is some(entry) { pairing.times_registered(plot.pairs, entry) > 0 }
+  }
+
+  prove every entry in walk {
+    not stands_on(entry.place, in_force, plot.place) or pairing.times_noted(plot.pairs, entry) > 0
+  }
+
+  prove every pair in plot.pairs {
+    if pair.noted is some(entry) { pairing.times_noted(plot.pairs, entry) > 0 }
   }
 
   prove has_burial(plot) == doubts.is_filed_under(register, plot.place)

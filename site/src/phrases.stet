@@ -326,7 +326,7 @@ fn has_digit(word: Str) -> Bool { word.bytes.any(c => c.is_digit()) }
 fn is_figure(c: Char) -> Bool { c.is_digit() or c == '?' }
 
 // "189?" is worn, and "1890?" is only queried.
-fn to_year(word: Str) -> Year? {
+pub fn to_year(word: Str) -> Year? {
   figures = if word.chars.all(c => is_figure(c)) { word } else { try year_within(word) }
   legible = unicode.trim_where(figures, c => c == '?')
   Year.of(if legible.size == 4 and not legible.has('?') { legible } else { figures })

@@ -1,12 +1,11 @@
 // Carries the rules from the two lists through to what the clerk reads. Nothing here runs.
 import ./desk { Desk, after }
-import ./doubts { may_hold_burial }
 import ./entries { Entry, Place }
 import ./findings { Finding, find }
 import ./forecast { matched_stones }
 import ./form { Line, Quote, Sheet, sheets_of, times_paired, times_quoted }
 import ./grouping { filed_at }
-import ./outcomes { a_plot_is_empty_just_when_nobody_can_be_in_it, outcome }
+import ./outcomes { a_plot_is_empty_just_when_nobody_can_be_in_it, may_be_used, outcome }
 import ./pairing { Pair, Plot, are_pairs_at, has_just, is_matched_in, lay_out }
 import ./reading { Source, Stray }
 import ./scene { Grave, Scene }
@@ -89,7 +88,7 @@ pub proof fn no_line_calls_a_burial_empty(
   spec plots = lay_out(register, strays, walk, in_force)
 
   require sheets_of(plots).has(sheet) and sheet.lines.has(line)
-  require may_hold_burial(register, strays, line.place)
+  require may_be_used(register, strays, walk, in_force, line.place)
 
   claim line.outcome is not (:vacant | :no_record)
 
@@ -124,11 +123,11 @@ pub proof fn no_drawing_calls_a_burial_empty(
 
   require sheets_of(plots).has(sheet) and Scene(sheet.plots).graves.has(grave)
 
-  claim grave.looks_empty() == not may_hold_burial(register, strays, grave.place)
+  claim grave.looks_empty() == not may_be_used(register, strays, walk, in_force, grave.place)
 
   prove every plot in plots {
-    (outcomes.has_burial(plot) or plot.doubt is not none)
-      == may_hold_burial(register, strays, plot.place)
+    (outcomes.has_burial(plot) or plot.doubt is not none or outcomes.has_remark(plot))
+      == may_be_used(register, strays, walk, in_force, plot.place)
   } by {
     a_plot_is_empty_just_when_nobody_can_be_in_it(register, strays, walk, in_force, plot)
   }

@@ -1,5 +1,5 @@
 // Reads a pasted list. Each line becomes an entry, or is kept to one side with the reason why.
-import ./entries { Entry, Place, Span }
+import ./entries { Entry, Place, Remark, Span }
 import ./mentions { spans_in }
 import ./people { Person }
 import ./phrases
@@ -39,6 +39,10 @@ pub fn read_list(text: Str, source: Source) -> List<Reading> {
     every reading in result { is_burial_unless_vacant(reading) }
   }
 
+  claim if source == :walk {
+    every reading in result { has_remark_unless_bare(reading) }
+  }
+
   var readings = List<Reading>(), context = Context {}
   plain = with_line_feeds(text)
   lines = plain.lines()
@@ -66,6 +70,13 @@ spec fn is_burial_unless_vacant(reading: Reading) -> Bool {
     or phrases.words_of(entry.said) is ["vacant" | "empty" | "unused" | "reserved"]
 }
 
+// A gap has a remark just when it says more than that there's no stone, and a stone never has one.
+spec fn has_remark_unless_bare(reading: Reading) -> Bool {
+  :entry(entry) = reading else return true
+  is_bare = phrases.words_of(entry.said) is [_] | ["no", _]
+  (entry.remark is not none) == (entry.person is none and not is_bare)
+}
+
 fn Context.read_line(
   edit self,
   line: Str,
@@ -75,12 +86,14 @@ fn Context.read_line(
 ) -> Reading {
   claim is_faithful(result, line, line_number)
   claim if source == :register { is_burial_unless_vacant(result) }
+  claim if source == :walk { has_remark_unless_bare(result) }
 
   if is_aside(line) { return :heading }
   if @locate(line, source, below) is some((place, said)) {
     @previous = place
     (person, mentions) = (person_in(said, source), @mentions(line, source, place.row))
-    return :entry(Entry { line_number, text: line, place, said, person, mentions })
+    remark = if person is none { remark_in(said) } else { none }
+    return :entry(Entry { line_number, text: line, place, said, person, remark, mentions })
   }
 
   @previous = none
@@ -196,4 +209,10 @@ fn person_in(said: Str, source: Source) -> Person? {
   }
 
   if is_nobody { none } else { phrases.read_person(said) }
+}
+
+fn remark_in(gap: Str) -> Remark? {
+  found = phrases.words_of(gap)
+  if found is not (["unmarked", _, ..] | ["no", _, _, ..]) { return none }
+  if found.any(word => phrases.to_year(word) is not none) { Remark.dated } else { Remark.undated }
 }

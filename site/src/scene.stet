@@ -2,7 +2,7 @@
 // are counted in columns, and a plot is widened if more than one stone stands on it.
 import unicode
 import ./entries { Entry, Place }
-import ./outcomes { has_burial, has_stone, outcome }
+import ./outcomes { has_burial, has_remark, has_stone, outcome }
 import ./pairing { Plot }
 import ./shifts { Shift, plot_under }
 
@@ -24,7 +24,7 @@ pub spec fn Grave.looks_empty(self) -> Bool { @caption is [] | ["vacant"] | ["no
 
 pub spec fn Grave.shows(self, plot: Plot) -> Bool {
   @place == plot.place
-    and @looks_empty() == (not has_burial(plot) and plot.doubt is none)
+    and @looks_empty() == (not has_burial(plot) and plot.doubt is none and not has_remark(plot))
     and (not has_burial(plot)
       or is_caption_for(@caption, plot.pairs.filter_map(pair => pair.registered)))
     and @is_unmarked_burial == (has_burial(plot) and not has_stone(plot))
