@@ -133,3 +133,19 @@ test "a gap's remark decides its plot, changes no finding, and follows any shift
   expect plots.filter(plot => places.has(plot.place.number)).map(standing)
     == row.map(it => wanted(it.listed, it.seen))
 }
+
+test "a dated remark unsettles everyone in a shared grave, whichever gap has it" {
+  found = report_on_one(
+    "John Hale, 1890\n& Ann Hale, 1895",
+    "no stone, a dip\n& no stone\n& unmarked, 1870",
+  )
+  wanted = "Burial, remark to check. The notes have a remark on this gap: “unmarked, 1870”."
+  expect found.results == [wanted, wanted, wanted] and found.revisits == ["A1"]
+}
+
+test "where both lists put a plot in doubt, the form gives both causes" {
+  expect report_on_one("vacant\nA1a, Ann Hale, 1890", "unmarked grave").results == [
+    "Possible burial. The notes have a remark on this gap: “unmarked grave”. "
+      + "Line 2 of the register may mean this plot: “A1a, Ann Hale, 1890”.",
+  ]
+}

@@ -22,7 +22,12 @@ pub fn plots_of(register: Str, walk: Str, in_force: List<Shift> = []) -> List<Pl
 }
 
 // What the clerk is told about two lists, before she decides any finding.
-pub data Report { stones: List<Text>, results: List<Text>, findings: List<Text>, revisits: List<Text> }
+pub data Report {
+  stones: List<Text>,
+  results: List<Text>,
+  findings: List<Text>,
+  revisits: List<Text>,
+}
 
 pub fn report(register_text: Str, walk_text: Str) -> Report {
   (register, walk) = (register_of(register_text), walk_of(walk_text))
@@ -37,11 +42,15 @@ pub fn report(register_text: Str, walk_text: Str) -> Report {
   }
 }
 
-pub fn report_on_one(buried: Str, inscribed: Str) -> Report { report("A1, {buried}", "A1 {inscribed}") }
+pub fn report_on_one(buried: Str, inscribed: Str) -> Report {
+  report("A1, {buried}", "A1 {inscribed}")
+}
 
 pub const matched = Report { stones: ["1"], results: ["Match."], findings: [], revisits: [] }
 
-pub fn revisited(result: Str) -> Report { Report { ..matched, results: [result], revisits: ["A1"] } }
+pub fn revisited(result: Str) -> Report {
+  Report { ..matched, results: [result], revisits: ["A1"] }
+}
 
 const surnames: List<Text> = ["Ashby", "Brock", "Crane", "Dunn", "Ewart", "Frost", "Gale"]
 const forenames: List<Text> = ["Ada", "Basil", "Clara", "Dennis", "Edith", "Frank"]

@@ -13,6 +13,7 @@ pub table Outcome | label: Str                 | errand: Str? {
   different       | "Names differ"             | "Check whose stone this is."
   unmarked        | "Burial, no stone found"   | "Look for a fallen or sunken stone."
   seen_unmarked   | "Burial, unmarked"         | none
+  remark_to_check | "Burial, remark to check"  | "Check whose year that is, and who is buried here."
   not_walked      | "Burial, row not walked"   | none
   not_on_stone    | "Burial, not on the stone" | "Look for more names on the back and the base."
   unregistered    | "Not registered here"      | "Check where it stands, and whether it's only a memorial."
@@ -40,8 +41,9 @@ pub spec fn may_be_used(
   in_force: [Shift],
   plot: Place,
 ) -> Bool {
-  may_hold_burial(register, strays, plot)
-    or any gap in walk { gap.remark is not none and stands_on(gap.place, in_force, plot) }
+  may_hold_burial(register, strays, plot) or any gap in walk {
+    gap.remark is not none and stands_on(gap.place, in_force, plot)
+  }
 }
 
 // What one list has on a line: a person, word that nobody is there, or no entry at all.
@@ -64,7 +66,8 @@ pub fn outcome(plot: Plot, pair: Pair) -> Outcome {
   // and give no year, or in a row that's still to walk.
   claim if pair.noted?.person is not none { is_settled(result) == pair.is_match() }
   spec has_note = plot.pairs.any(other => other.noted is not none)
-  spec is_bare = plot.pairs.all(other => other.noted?.person is none and other.noted?.remark != Remark.dated)
+  spec is_bare =
+    plot.pairs.all(other => other.noted?.person is none and other.noted?.remark != Remark.dated)
   claim if plot.pairs.has(pair) and pair.registered?.person is not none {
     is_settled(result) == (pair.is_match() or (is_bare and (has_note or not plot.is_walked)))
   }
@@ -82,16 +85,22 @@ pub fn outcome(plot: Plot, pair: Pair) -> Outcome {
 
   match (side(pair.registered), side(pair.noted)) {
     (:person, _) if has_stone(plot) => :not_on_stone
-    (:person, _) if plot.pairs.any(other => other.noted is not none) => :seen_unmarked
+    (:person, _) if plot.pairs.any(other => other.noted is not none) => unmarked_outcome(plot)
     (:person, _) => if plot.is_walked { :unmarked } else { :not_walked }
     (:nobody, _) if has_burial(plot) => :conflict
     (_, :person) => :unregistered
     (_, _) if has_stone(plot) => :conflict
-    (_, _) if has_burial(plot) => :seen_unmarked
-    (_, _) if plot.doubt is not none => :possible_burial
+    (_, _) if has_burial(plot) => unmarked_outcome(plot)
+    (_, _) if plot.doubt is not none or has_remark(plot) => :possible_burial
     (:nobody, _) => :vacant
     else => :no_record
   }
+}
+
+// A year where there's no stone was read from something, and may be someone else's.
+fn unmarked_outcome(plot: Plot) -> Outcome {
+  is_dated = plot.pairs.any(pair => pair.noted?.remark == Remark.dated)
+  if is_dated { :remark_to_check } else { :seen_unmarked }
 }
 
 pub fn outcomes_of(plot: Plot) -> List<Outcome> { plot.pairs.map(pair => outcome(plot, pair)) }

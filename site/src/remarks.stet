@@ -1,6 +1,6 @@
 // Explains a line of the form, so that the clerk can judge it for herself.
 import ./entries { Entry }
-import ./outcomes { outcome }
+import ./outcomes { has_burial, outcome }
 import ./pairing { Pair, Plot }
 import ./names { NameFit }
 import ./people { YearFit }
@@ -27,7 +27,22 @@ fn Unmatched.resembling(self, inscription: Entry) -> Entry? {
 }
 
 pub fn remark(plot: Plot, pair: Pair, unmatched: Unmatched) -> Text {
-  "{about_stone(plot, pair, unmatched)} {about_doubt(plot)}".trim()
+  [about_stone(plot, pair, unmatched), about_gap(plot), about_doubt(plot)]
+    .filter(part => not part.is_empty())
+    .join(" ")
+}
+
+// Over a burial, only a remark that has a year is cause for doubt.
+fn about_gap(plot: Plot) -> Text {
+  for pair in plot.pairs {
+    gap = pair.noted else continue
+    kind = gap.remark else continue
+    if kind == :dated or not has_burial(plot) {
+      return "The notes have a remark on this gap: “{gap.said}”."
+    }
+  }
+
+  ""
 }
 
 fn about_doubt(plot: Plot) -> Text {

@@ -115,7 +115,7 @@ fn stones_on(plot: Plot, first_column: Int) -> List<Stone> {
 fn grave_caption(plot: Plot) -> List<Text> {
   registered = plot.pairs.filter_map(pair => pair.registered)
   if has_burial(plot) { return caption(registered) }
-  if plot.doubt is not none { return ["possible", "burial"] }
+  if plot.doubt is not none or has_remark(plot) { return ["possible", "burial"] }
   if registered.is_empty() { ["no record"] } else { ["vacant"] }
 }
 
