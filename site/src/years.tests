@@ -1,5 +1,8 @@
 // A line may have several years. These follow the one that's compared through to the result.
 import ./helpers { Report, matched, report_on_one, revisited }
+import ./names { Name }
+import ./people { Person, Year }
+import ./phrases { read_person }
 
 test "a stone is its own burial's, and not that of a namesake buried in its year of birth" {
   said = each(
@@ -34,4 +37,62 @@ test "a lost year of death is still lost" {
   dates = each("1820-????", "1820-???? 70", "1820, ????, 70", "1820, ???? aged 70")
   expect report_on_one("John Hale, 1890", "John Hale {dates}")
     == Report { ..matched, results: ["Close match. The year can't be checked."] }
+}
+
+// @B and @D stand for the years of birth and of death.
+const lives: List<Text> = [
+  "@B-@D", "born @B died @D", "b. @B d. @D", "b. @B, departed this life @D", "b.@B fell asleep @D",
+  "b@B at Leeds, died @D", "B. @B, DEPARTED THIS LIFE @D", "b. 5 Jan @B at Leeds, died @D",
+  "b. Jan 5, @B at Leeds, died @D", "b. March @B at Leeds, died @D", "b. 4/6/@B at Leeds, died @D",
+  "b. c. @B, departed this life @D", "b. ????, departed this life @D", "died @D, born @B",
+  "d. @D b. @B", "@D (born 5 Jan @B)", "died 30 March @D at Leeds, b. @B",
+  "born 5 Jan @B-30 March @D", "born 5/1/@B-30/3/@D",
+]
+
+const afterwords: List<Text> = [
+  "", " aged 70", ", ???? 70", ", ???? 7? years", "; ???? 3 months", ", reopened 2150",
+  ", son of Tom born 1490 died 1550", ", son of Tom b. 1490", ", ???? 70, son of Tom born 1490",
+]
+
+fn john_hale(death: Year) -> Person { Person { name: Name("John Hale"), year: death } }
+
+test "however a life is written, and whatever follows, its year is the death" (
+  start: u8,
+  age: u8,
+  afterword: u8,
+) {
+  birth = 1700 + Int(start)
+  death = birth + Int(age) % 100
+  for life in lives {
+    dates = life.replace("@B", "{birth}").replace("@D", "{death}")
+    expect read_person("John Hale {dates}{afterwords[afterword % afterwords.size]}")
+      == john_hale("{death}")
+  }
+}
+
+test "a year of death that's cut to two digits is the same year" (start: u8, age: u8, way: u8) {
+  birth = 1700 + Int(start)
+  death = birth + Int(age) % 100
+  short = (death % 100).zero_pad(2)
+  ways: List<Text> = ["@", "(@)", "c@", "b. @", "@, aged 70", "@, reopened 2150"]
+  dates = ways[way % ways.size].replace("@", "{birth}{each("-", "–", "—", "\u{2011}")}{short}")
+
+  // Up to 12, they may be a month.
+  year = if death % 100 > 12 { death } else { birth }
+  expect read_person("John Hale {dates}") == john_hale("{year}")
+  expect read_person("John Hale {birth}{each(" - ", "- ", ", ", " ")}{short}")
+    == john_hale("{birth}")
+}
+
+test "a worn year of birth never gives a wrong digit to the death" (start: u8, age: u8, wear: u8) {
+  birth = 1700 + Int(start)
+  death = birth + Int(age) % 100
+  digits = "{birth}"
+  worn = List.filled_by(4, at => if (wear >> at) & 1 == 1 { "?" } else { digits[at..at + 1] })
+  if death % 100 > 12 {
+    year = read_person("John Hale {worn.join("")}-{death % 100}").year else panic("it has a year")
+    wanted = "{death}"
+    expect year[2..] == wanted[2..]
+    expect [0, 1].all(at => year[at] == '?' or year[at] == wanted[at])
+  }
 }
