@@ -103,9 +103,7 @@ fn range(from: Int, to: Int) -> (Int, Int) {
 data Token { gap: Text, word: Text, letters: Text, number: Int? }
 
 fn Token.follows_dash(self) -> Bool {
-  // The escapes are Unicode's hyphens and dashes, and its minus sign.
-  @gap.contains("..")
-    or @gap.chars.any(c => c is '-' | '~' | '…' | '\u{2010}'..='\u{2015}' | '\u{2212}')
+  @gap.contains("..") or @gap.chars.any(c => phrases.is_dash(c) or c is '~' | '…')
 }
 
 fn Token.follows_break(self) -> Bool { @gap.chars.any(c => phrases.is_break(c)) }

@@ -3,6 +3,7 @@ import unicode
 import ./entries { Place }
 import ./names { Name }
 import ./people { Person, Year }
+import ./shorthand
 
 // A comma, or the end of a column.
 pub fn is_break(c: Char) -> Bool { c is ',' | '\t' | ';' | '|' | '"' }
@@ -12,6 +13,11 @@ fn is_separator(c: Char) -> Bool { c.is_space() or is_break(c) or c == '\u{a0}' 
 fn is_place_separator(c: Char) -> Bool {
   is_separator(c) or c is '-' | '–' | '—' | '/' | '.' | ':' | ')' | '\u{feff}'
 }
+
+pub fn is_word_separator(c: Char) -> Bool { is_place_separator(c) or c is '(' | '[' | ']' }
+
+// The escapes are Unicode's hyphens and dashes, and its minus sign.
+pub fn is_dash(c: Char) -> Bool { c is '-' | '\u{2010}'..='\u{2015}' | '\u{2212}' }
 
 // Returns the first word, in upper case, and all that follows it.
 pub fn first_word(text: Str) -> (Text, Str) {
@@ -117,14 +123,13 @@ pub fn tidy(said: Str) -> Str {
 }
 
 pub fn words_of(text: Str) -> List<Text> {
-  unicode
-    .split_where(text, c => is_place_separator(c) or c is '(' | '[' | ']')
+  unicode.split_where(text, is_word_separator)
     .filter(word => not word.is_empty())
     .map(word => unicode.lower(word))
 }
 
 // Returns the positions in `words_of(text)` that come right after a break, or at the end.
-fn breaks_in(text: Str) -> Set<Int> {
+pub fn breaks_in(text: Str) -> Set<Int> {
   var breaks = Set<Int>(), count = 0
   for part in unicode.split_where(text, is_break) {
     count += words_of(part).size
@@ -139,7 +144,7 @@ pub fn has_columns(text: Str) -> Bool {
   unicode.split_where(text, is_break).count(part => not words_of(part).is_empty()) > 1
 }
 
-const months: List<Text> = [
+pub const months: List<Text> = [
   "jan", "january", "feb", "february", "mar", "march", "apr", "april", "may", "jun", "june", "jul",
   "july", "aug", "august", "sep", "sept", "september", "oct", "october", "nov", "november", "dec",
   "december",
@@ -154,7 +159,8 @@ const death_words: List<Text> = [
 const linking_words: List<Text> = ["and", "b", "c", "d", "in", "of", "on", "the", "to", "years"]
 
 // The name runs up to the dates, and the year is that of the death or the burial.
-pub fn read_person(said: Str) -> Person {
+pub fn read_person(written: Str) -> Person {
+  said = shorthand.written_out(written)
   found = with_kinship_in_full(words_with_days_first(said), said)
   breaks = breaks_in(said)
   var name_size = 0
@@ -162,8 +168,15 @@ pub fn read_person(said: Str) -> Person {
 
   // Some registers have the date first, and a double grave has its second plot there.
   is_date_first = found[..name_size] is [] | ["&" | "+" | "and" | "to"]
-  dates = if is_date_first { without_worn_names(found, breaks) } else { copy found[name_size..] }
-  year = year_after_birth(dates) else last_year(dates)
+  var dates = List<Text>()
+  for at in name_size..found.size {
+    is_worn_word = found[at] == "????"
+      and (is_between_break_and_age(found, at, breaks)
+        or (is_date_first and is_beside_name(found, at, breaks)))
+    if not is_worn_word { dates.push(found[at]) }
+  }
+
+  year = year_of_death(dates)
   name: List<Text> = if is_date_first {
     without_dates(found, breaks)
   } else if year is none {
@@ -176,7 +189,7 @@ pub fn read_person(said: Str) -> Person {
 }
 
 // Reads "March 30, 1890" as "30 March 1890". But "Ann March, 30, 1890" is a name and an age.
-fn words_with_days_first(said: Str) -> List<Text> {
+pub fn words_with_days_first(said: Str) -> List<Text> {
   var found = words_of(said)
   if not found.any(word => months.has(word)) { return found }
   breaks = breaks_in(said)
@@ -200,6 +213,13 @@ fn with_kinship_in_full(take found: List<Text>, said: Str) -> List<Text> {
   }
 
   found
+}
+
+// A birth that comes after a legible year is an afterthought, or a relative's.
+fn year_of_death(dates: [Text]) -> Year? {
+  first = dates.find_where(word => word != "????" and to_year(word) is not none) else dates.size
+  own = if dates[first..].find("born") is some(at) { dates[..first + at] } else { dates }
+  year_after_birth(own) else last_year(own)
 }
 
 // The dates end at the first other word after a year, and whatever follows them is a remark.
@@ -269,16 +289,18 @@ fn leads_to_figures(found: [Text], at: Int, breaks: Set<Int>) -> Bool {
 }
 
 // "????" is no year where it shares a column with a name, as in "1890, ???? Hale".
-fn without_worn_names(found: [Text], breaks: Set<Int>) -> List<Text> {
-  var rest = List<Text>()
-  for at, word in found {
-    follows_name = at > 0 and not breaks.has(at) and not is_part_of_dates(found[at - 1])
-    leads_to_name =
-      found.get(at + 1) is some(next) and not breaks.has(at + 1) and not is_part_of_dates(next)
-    if word != "????" or not (follows_name or leads_to_name) { rest.push(word) }
-  }
+fn is_beside_name(found: [Text], at: Int, breaks: Set<Int>) -> Bool {
+  follows_name = at > 0 and not breaks.has(at) and not is_part_of_dates(found[at - 1])
+  leads_to_name =
+    found.get(at + 1) is some(next) and not breaks.has(at + 1) and not is_part_of_dates(next)
+  follows_name or leads_to_name
+}
 
-  rest
+// Nor is it in "1850, ???? 70". But "March 3, ???? 70" has to read as "3 March ???? 70" does.
+fn is_between_break_and_age(found: [Text], at: Int, breaks: Set<Int>) -> Bool {
+  (age, _) = unicode.split_prefix_where(found.get(at + 1) else "", is_figure)
+  ends_date = at >= 2 and is_full_date(found[at - 2], found[at - 1], found[at])
+  breaks.has(at) and not breaks.has(at + 1) and has_digit(age) and age.size <= 3 and not ends_date
 }
 
 // A month or an initial stays unless it's in a date, and so does the "of" in "wife of".
@@ -315,15 +337,15 @@ pub fn is_full_date(day: Str, month: Str, year: Str) -> Bool {
 }
 
 // "2", "2nd" or the worn "2?". A 1 in place of a worn digit makes a day, if any digit does.
-fn is_day(word: Str) -> Bool {
+pub fn is_day(word: Str) -> Bool {
   (digits, ending) = unicode.split_prefix_where(word, is_figure)
   day = digits.replace("?", "1").to_int() else return false
   has_digit(digits) and 1 <= day <= 31 and ending is "" | "st" | "nd" | "rd" | "th"
 }
 
-fn has_digit(word: Str) -> Bool { word.bytes.any(c => c.is_digit()) }
+pub fn has_digit(word: Str) -> Bool { word.bytes.any(c => c.is_digit()) }
 
-fn is_figure(c: Char) -> Bool { c.is_digit() or c == '?' }
+pub fn is_figure(c: Char) -> Bool { c.is_digit() or c == '?' }
 
 // "189?" is worn, and "1890?" is only queried.
 pub fn to_year(word: Str) -> Year? {

@@ -96,3 +96,12 @@ test "a worn year of birth never gives a wrong digit to the death" (start: u8, a
     expect [0, 1].all(at => year[at] == '?' or year[at] == wanted[at])
   }
 }
+
+test "a B is still an initial where no date plainly follows it" {
+  name = each("Hale, John B.,", "Ann B. March", "John B. ????", "B. Hale", "ann b. hale")
+  expect read_person("{name} 1890, reopened 1902") == Person { name: Name(name), year: "1890" }
+}
+
+test "a lost year ends a whole date, whichever of day and month comes first" {
+  expect read_person("John Hale 1820 - {each("March 3,", "3 March")} ???? 70") == john_hale("????")
+}
