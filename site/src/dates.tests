@@ -203,3 +203,19 @@ test "a year that's written against a mark or a letter is still compared" {
   stone = each("John Hale c1850", "John Hale †1850", "“John Hale 1850”", "John Hale ?1850")
   expect report_on_one("John Hale, 1890", stone) == revisited("Uncertain. The years differ.")
 }
+
+test "a month and a year that come first are the date, and the name follows" {
+  buried = "March 1890, Ann Hale"
+  expect report_on_one(buried, "March 1890, Tom Dunn") == revisited("Names differ.")
+  expect report_on_one(buried, "Ann Hale 1890") == matched
+}
+
+test "a month with no day doesn't match a stone that has no name" {
+  (buried, inscribed) = each(
+    ("Ann Hale, March 1890", "???? ???? March 1890"),
+    ("Ann Hale, d. March 1890", "???? ???? d. March 1890"),
+    ("d. March 1890, Ann Hale", "d. March 1890, Tom Dunn"),
+  )
+  expect report_on_one(buried, inscribed)
+    == revisited("Uncertain. Too little of the name is known.")
+}
