@@ -115,3 +115,48 @@ test "everyone in a shared grave is matched, however worn and in any order" (wea
     expect outcomes_of(plot).all(shown => shown.is_match())
   }
 }
+
+// @ stands for the month.
+const dates_with_no_day: List<Text> = [
+  "@ 1890", "@, 1890", "d. @ 1890", "D. @ 1890", "c. @ 1890", "died @ 1890", "in @ 1890",
+  "?? @ 1890", "on ?? @ 1890", "about @ 1890", "departed this life @ 1890", "circa 1890",
+  "Monday 3 @ 1890", "on the 3rd @ 1890", "@ 1820 - June 1890",
+]
+
+const some_months: List<Text> = ["January", "MARCH", "April", "May", "June", "Sept.", "December"]
+
+// No two of these are the same person, though an initial or a surname may be like a date's word.
+const strangers: List<Text> = ["Ann Hale", "David Dunn", "Clara Marsh", "???? ????", ""]
+
+test "no match rests on a date alone, however it's written and wherever it comes" (
+  ways: (u8, u8),
+  month: u8,
+  wear: u32,
+  is_date_first: (Bool, Bool),
+) {
+  written = some_months[month % some_months.size]
+  same_way = each(true, false)
+  one = dates_with_no_day[ways.0 % dates_with_no_day.size].replace("@", written)
+  other = dates_with_no_day[
+    (if same_way { ways.0 } else { ways.1 }) % dates_with_no_day.size
+  ].replace("@", each(written, worn(written, wear)))
+  for buried in strangers {
+    for inscribed in strangers.filter(it => it != buried) {
+      expect not is_match(
+        if is_date_first.0 { "{one}, {buried}" } else { "{buried}, {one}" },
+        if is_date_first.1 { "{other}, {inscribed}" } else { "{inscribed} {other}" },
+      )
+    }
+  }
+}
+
+test "people who are named like dates still match, with or without a month before them" (
+  month: u8,
+) {
+  name = each("Ann Hale", "Ann March", "May Hale", "April May", "J. March", "D. Hale")
+  reversed = name.split(' ').list().reversed().join(", ")
+  date = "{some_months[month % some_months.size]}{each(" ", ", ")}1890"
+  for buried in ["{name}, 1890", "{reversed}, 1890", "{date}, {name}"] {
+    expect is_match(buried, "{name} 1890")
+  }
+}
