@@ -210,12 +210,19 @@ test "a month and a year that come first are the date, and the name follows" {
   expect report_on_one(buried, "Ann Hale 1890") == matched
 }
 
+test "a month that comes first may have a lost year, but May may have a lost surname" {
+  expect report_on_one("Ann Hale, 1890", "March ????, Ann Hale").results
+    == ["Close match. The year can't be checked."]
+  expect report_on_one("May Hale, 1890", "May ????, wife of John Hale 1890") == matched
+}
+
 test "a month with no day doesn't match a stone that has no name" {
   (buried, inscribed) = each(
     ("Ann Hale, March 1890", "???? ???? March 1890"),
-    ("Ann Hale, d. March 1890", "???? ???? d. March 1890"),
     ("d. March 1890, Ann Hale", "d. March 1890, Tom Dunn"),
   )
   expect report_on_one(buried, inscribed)
     == revisited("Uncertain. Too little of the name is known.")
+  expect report_on_one("Ann Hale, d. March 1890", "???? ???? d. March 1890")
+    == revisited("Uncertain. Only part of the name agrees.")
 }

@@ -3,6 +3,7 @@
 import text_search
 import unicode
 import ./partners
+import ./phrases { months }
 import ./words { WordFit, legible_count }
 
 // The words that identify someone. Those that are wholly worn away are left out.
@@ -33,6 +34,12 @@ const kinships: List<Text> = relations + [
 const fillers: List<Text> = [
   "above", "also", "and", "beloved", "dr", "her", "his", "illegible", "in", "loving", "memory",
   "miss", "mr", "mrs", "of", "rev", "sacred", "the", "their", "to", "unknown", "unreadable",
+]
+
+// These may lead up to a date, as in "d. March 1890" or "on Monday 3 May 1890".
+const date_lead_ins: List<Text> = [
+  "about", "abt", "b", "c", "ca", "circa", "d", "departed", "life", "on", "this", "monday",
+  "tuesday", "wednesday", "thursday", "friday", "saturday", "sunday",
 ]
 
 pub fn Name.new(written: Str) -> Name {
@@ -77,42 +84,59 @@ pub fn compare(a: Name, b: Name) -> NameFit {
 
   is_whole = a.words.size == b.words.size
   if letters < fewest_telling_letters { return :illegible }
+  if links_apart_from_date(links, a, b) == 0 { return :illegible }
   if links.size == 1 { return :one_word }
   if links.any(link => link.fit == :respelled) { return :respelled }
   if links.any(link => link.fit == :worn) { return :worn }
   if is_whole and links.all(link => link.fit == :same) { :same } else { :shortened }
 }
 
-// Two words that fit, and how many legible letters say so.
-data Link { fit: WordFit, letters: Int }
+// A name runs up to the figures of its date, so its last words may be that date's first. This
+// counts the words before those: two in "Ann Hale d. March", and one in "Ann March".
+fn Name.size_before_date(self) -> Int {
+  var size = @words.size
+  if size > 0 and could_be(@words[size - 1], months) { size -= 1 }
+  while size > 0 and date_lead_ins.has(@words[size - 1]) { size -= 1 }
+  size
+}
+
+// Each name is counted by itself, so that "April May" still agrees with "May, April".
+fn links_apart_from_date(links: [Link], a: Name, b: Name) -> Int {
+  (a_size, b_size) = (a.size_before_date(), b.size_before_date())
+  min(links.count(link => link.in_a < a_size), links.count(link => link.in_b < b_size))
+}
+
+// The positions of two words that fit, and how many legible letters say so.
+data Link { in_a: Int, in_b: Int, fit: WordFit, letters: Int }
 
 // Each word is linked at most once. Words that are the same go together first, or the H of
 // "John H. Hale" could be taken for the Hunt of "John H. Hunt". Then as many others as can be do.
 fn link_words(a: Name, b: Name) -> List<Link> {
-  var candidates = List<(Int, Int, Link)>()
+  var candidates = List<Link>()
   for i, word in a.words {
     for j, other in b.words {
       if is_spare_initial(word, a, b) or is_spare_initial(other, b, a) { continue }
       fit = words.fit(word, other) else continue
-      candidates.push((i, j, Link { fit, letters: min(legible_count(word), legible_count(other)) }))
+      letters = min(legible_count(word), legible_count(other))
+      candidates.push(Link { in_a: i, in_b: j, fit, letters })
     }
   }
 
   var links = List<Link>()
-  while candidates.first_where(((_, _, link)) => link.fit == :same) is some(same) {
-    (i, j, link) = copy same
+  while candidates.first_where(link => link.fit == :same) is some(same) {
+    link = copy same
     links.push(link)
-    candidates.retain(other => other.0 != i and other.1 != j)
+    candidates.retain(other => other.in_a != link.in_a and other.in_b != link.in_b)
   }
 
   if candidates.is_empty() { return links }
 
   // An initial is the last resort. The words break ties, so that their order never does.
   candidates.sort_by(
-    ((i, j, link)) => (link.letters == 1, Int(link.fit), -link.letters, a.words[i], b.words[j])
+    it => (it.letters == 1, Int(it.fit), -it.letters, a.words[it.in_a], b.words[it.in_b])
   )
-  chosen = partners.choose(candidates.map(((i, j, _)) => (i, j)))
-  links + candidates.filter(((i, j, _)) => chosen.get(i) == j).map(((_, _, link)) => link)
+  chosen = partners.choose(candidates.map(link => (link.in_a, link.in_b)))
+  links + candidates.filter(link => chosen.get(link.in_a) == link.in_b)
 }
 
 // Against "John Hale", the first name of "Mary J. Hale" is Mary, and her J mustn't stand in for it.

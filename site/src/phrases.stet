@@ -280,7 +280,15 @@ fn without_lost_year(found: [Text], breaks: Set<Int>) -> List<Text> {
 fn begins_dates(found: [Text], at: Int, breaks: Set<Int>) -> Bool {
   word = found[at]
   if word is "b" | "c" | "d" { return leads_to_figures(found, at, breaks) }
-  has_digit(word) or date_words.has(word)
+  has_digit(word) or date_words.has(word) or (at == 0 and begins_with_month(found, breaks))
+}
+
+// "March 1890, Ann Hale" does, and so does "March ????, Ann Hale". But in "May ????, 1890" and
+// "May ???? Hale", what's worn is a name.
+fn begins_with_month(found: [Text], breaks: Set<Int>) -> Bool {
+  [month, year, ..] = found else return false
+  if not months.has(month) or to_year(year) is none { return false }
+  year != "????" or (breaks.has(2) and found.size > 2 and last_year(found[2..]) is none)
 }
 
 // This tells "Hale, c. 1890" from "Hale, C., 1890".
@@ -315,6 +323,7 @@ fn without_dates(found: [Text], breaks: Set<Int>) -> List<Text> {
       _ if months.has(word) => leads_to_figures(found, at, breaks)
         or (is_day(previous) and not breaks.has(at))
         or is_full_date(previous, word, next)
+        or (at == 0 and begins_with_month(found, breaks))
       else => is_part_of_dates(word)
     }
 

@@ -76,8 +76,12 @@ test "each stone takes the next number and keeps its name, however worn" (stones
 
     // With no name before the dates, what follows them would be the name.
     remark = if stone.has_remark and name.has(' ') { ", leaning badly" } else { "" }
-    text.add("\n{name} {worn_dates[stone.dates % worn_dates.size]}{remark}")
-    wanted.push((wanted.size + 1, Name(name)))
+    dates = worn_dates[stone.dates % worn_dates.size]
+    text.add("\n{name} {dates}{remark}")
+
+    // A month and a year that come first are the date.
+    is_month = name == "May" and dates is "1873" | "187?" | "??73" | "1820-1873" | "1820-????"
+    wanted.push((wanted.size + 1, Name(if is_month { "" } else { name })))
   }
 
   expect walk_of(text).map(entry => (entry.place.number, entry.person?.name)) == wanted
