@@ -1,5 +1,6 @@
 // Some words aren't compared as part of a name. Leaving one out mustn't make a match.
-import ./helpers { Report, matched, report_on_one, revisited }
+import ./helpers { Report, matched, plots_of, report_on_one, revisited }
+import ./outcomes { Outcome, outcomes_of }
 
 fn close(reason: Str) -> Report { Report { ..matched, results: ["Close match. {reason}"] } }
 
@@ -29,4 +30,70 @@ test "Child is a surname" {
   expect report_on_one("John Hale, 1890", "John Child 1890")
     == revisited("Uncertain. Only part of the name agrees.")
   expect report_on_one("Ann Child, 1890", "Ann Child 1890") == matched
+}
+
+// What the form says of these two names, which is the same whichever list has which.
+fn judged(one: Str, other: Str, date: Str = "1890") -> Outcome {
+  [found, swapped] = [(one, other), (other, one)].map(
+    ((buried, inscribed)) => outcomes_of(
+      plots_of("A1, {buried}, {date}", "A1, {inscribed}, {date}")[0]
+    )[0]
+  ) else panic("there are two orders")
+  expect found == swapped
+  found
+}
+
+const titles: List<Text> = ["Mrs", "Mrs.", "MISS", "Widow", "the widow", "In memory of Mrs"]
+
+const ways_to_name_mary: List<Text> = [
+  "Mary Hale",
+  "Hale, Mary",
+  "M. Hale",
+  "Mary Ann Hale",
+  "M?ry H?le",
+  "Mary, wife of John Hale",
+]
+
+test "a title on one side rules out a match on one word, and an exact one on more" (
+  title: u8,
+  way: u8,
+) {
+  (before, name) = (titles[title % titles.size], ways_to_name_mary[way % ways_to_name_mary.size])
+  expect judged("{before} {name}", "Mary Hale") == :close
+  expect judged("Hale, {before} Mary", name) == :close
+  for one_word in ["Hale", "???? Hale", "Mary ????"] {
+    for date in ["1890", "March 1890"] {
+      expect judged("{before} {one_word}", name, date: date) == :uncertain
+      expect judged(one_word, "{before} {name}", date: date) == :uncertain
+    }
+  }
+}
+
+test "a title on both sides, after the name or on a relative changes nothing" (title: u8, way: u8) {
+  (before, name) = (titles[title % titles.size], ways_to_name_mary[way % ways_to_name_mary.size])
+  for other in ["Mary Hale", "Hale", "Tom Dunn"] {
+    expect judged("{before} {name}", "Mrs {other}") == judged(name, other)
+    expect judged("Mary Hale, {each("widow", "Mrs", "daughter of Mrs Ann Hale")}", other)
+      == judged("Mary Hale", other)
+  }
+}
+
+// @ stands for the surname.
+const ways_to_name_ann: List<Text> = [
+  "Ann @", "@, Ann", "A. @", "Ann A. @", "???? @", "Ann, wife of John @", "Ann, child of John @",
+  "Ann @, their child", "Ann @, child of Tom", "Also his child Ann @", "Ann @, ?? ????",
+]
+
+test "someone called Child is judged just as someone called Chard is" (one: u8, other: u8) {
+  ways = [one, other].map(way => ways_to_name_ann[way % ways_to_name_ann.size])
+  as_chard = ways[0].replace("@", "Chard")
+  for (surname, like) in [("Child", "Chard"), ("Hale", "Hale")] {
+    expect judged(ways[0].replace("@", "Child"), ways[1].replace("@", surname))
+      == judged(as_chard, ways[1].replace("@", like))
+  }
+}
+
+test "a child who's only described as one has no such name" {
+  said = each("a child", "his child", "Her Child", "their child", "child of 3 years")
+  expect judged("Mary Hale, {said}", "Mary Child") == :uncertain
 }
