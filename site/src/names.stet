@@ -7,7 +7,14 @@ import ./phrases { months }
 import ./words { WordFit, legible_count }
 
 // The words that identify someone. Those that are wholly worn away are left out.
-pub data Name { words: List<Text> }
+pub data Name { words: List<Text>, title: Title? }
+
+// These can put a woman under her husband's or her father's name.
+pub table Title | label: Str {
+  mrs           | "Mrs"
+  miss          | "Miss"
+  widow         | "Widow"
+}
 
 pub type NameFit =
   | same
@@ -21,14 +28,14 @@ pub type NameFit =
 
 const fewest_telling_letters = 4
 
-const relations: List<Text> = ["wife", "husband", "widow", "son", "daughter", "child", "relict"]
+const relations: List<Text> = ["wife", "husband", "widow", "son", "daughter", "relict"]
 
 // These come before a relative's name. Anywhere else only `relations` are dropped from a name,
 // since "Mother Hale" isn't just any Hale.
 const kinships: List<Text> = relations + [
-  "aunt", "brother", "children", "consort", "dau", "daughters", "daur", "father", "grandchild",
-  "granddaughter", "grandfather", "grandmother", "grandson", "infant", "mother", "nephew", "niece",
-  "parents", "sister", "sons", "spouse", "uncle", "widower",
+  "aunt", "brother", "child", "children", "consort", "dau", "daughters", "daur", "father",
+  "grandchild", "granddaughter", "grandfather", "grandmother", "grandson", "infant", "mother",
+  "nephew", "niece", "parents", "sister", "sons", "spouse", "uncle", "widower",
 ]
 
 const fillers: List<Text> = [
@@ -46,7 +53,22 @@ pub fn Name.new(written: Str) -> Name {
   plain = text_search.fold(written).replace("'", "").replace("’", "")
   found: List<Text> =
     unicode.split_where(plain, c => c != '?' and not unicode.is_letter(c)).map(word => Text(word))
-  Name { words: without_relative(found).filter(word => is_telling(word)) }
+  own = without_relative(found)
+  Name { words: own.filter(word => is_telling(word)), title: title_in(own) }
+}
+
+// A title comes before the name, though a surname may lead, as in "Hale, Mrs John". There's none
+// in "Dorcas, his widow" or "Mary Hale, widow, Leeds".
+fn title_in(found: [Text]) -> Title? {
+  at = try found.find_where(word => Title.from_name(word) is not none)
+  is_before_name = found[..at].count(word => is_telling(word)) <= 1
+    and found[at + 1..].any(word => is_telling(word) or word.has('?'))
+  if is_before_name { Title.from_name(found[at]) } else { none }
+}
+
+// Returns the title, if just one of the two names has one.
+pub fn lone_title(a: Name, b: Name) -> Title? {
+  if a.title is none { b.title } else if b.title is none { a.title } else { none }
 }
 
 fn is_telling(word: Str) -> Bool {
@@ -60,8 +82,9 @@ fn without_relative(found: [Text]) -> List<Text> {
     if could_be(found[at], ["of", "to"]) and could_be(found[at - 1], kinships) {
       if not found[..at - 1].any(word => is_telling(word)) { return [] }
 
-      // A worn word that could be "son" could be her surname too.
-      own = if kinships.has(found[at - 1]) { found[..at - 1] } else { found[..at] }
+      // "Child", or a worn word that could be "son", could be her surname too.
+      may_be_name = found[at - 1] == "child" or not kinships.has(found[at - 1])
+      own = if may_be_name { found[..at] } else { found[..at - 1] }
       last = found[found.size - 1]
       lends_surname = at + 2 < found.size and not own.has(last)
       return if lends_surname { own + [last] } else { own }
@@ -84,8 +107,12 @@ pub fn compare(a: Name, b: Name) -> NameFit {
 
   is_whole = a.words.size == b.words.size
   if letters < fewest_telling_letters { return :illegible }
-  if links_apart_from_date(links, a, b) == 0 { return :illegible }
-  if links.size == 1 { return :one_word }
+  sure_links = links_apart_from_date(links, a, b)
+  if sure_links == 0 { return :illegible }
+
+  // A month doesn't make "Widow Hale, March 1890" a fuller name, though "Mrs Ann March" is one.
+  rests_on_month = sure_links == 1 and not is_whole and lone_title(a, b) is not none
+  if links.size == 1 or rests_on_month { return :one_word }
   if links.any(link => link.fit == :respelled) { return :respelled }
   if links.any(link => link.fit == :worn) { return :worn }
   if is_whole and links.all(link => link.fit == :same) { :same } else { :shortened }

@@ -1,5 +1,5 @@
 // Judges whether a burial and an inscription are of the same person, by name and year.
-import ./names { Name, NameFit }
+import ./names { Name, NameFit, Title }
 import ./words { legible_count }
 
 // Four characters, each a digit or a question mark.
@@ -24,7 +24,8 @@ pub table Verdict | is_match: Bool {
   exact           | true
 }
 
-pub data Likeness { name: NameFit, year: YearFit }
+// `lone_title` is one that only one of the two has.
+pub data Likeness { name: NameFit, year: YearFit, lone_title: Title? }
 
 pub fn compare(buried: Person, inscribed: Person) -> Likeness {
   // Years differ just when a digit that's legible in both does, unless the burial is a year later.
@@ -32,10 +33,13 @@ pub fn compare(buried: Person, inscribed: Person) -> Likeness {
     == (buried.year is some(burial)
       and inscribed.year is some(death)
       and are_at_odds(burial, death))
+  claim (result.lone_title is none)
+    == ((buried.name.title is none) == (inscribed.name.title is none))
 
   Likeness {
     name: names.compare(buried.name, inscribed.name),
     year: compare_years(buried.year, inscribed.year),
+    lone_title: names.lone_title(buried.name, inscribed.name),
   }
 }
 
@@ -54,7 +58,16 @@ pub fn Likeness.verdict(self) -> Verdict {
     @year != :different and @name is not (:different | :partly | :illegible)
   }
 
-  weigh(@name, @year)
+  // "Widow Hale" isn't John Hale, and "Mrs John Hale" may not be.
+  claim if @lone_title is not none {
+    result != :exact and not (result.is_match and @name == :one_word)
+  }
+
+  match weigh(@name, @year) {
+    :exact if @lone_title is not none => :close
+    :close if @lone_title is not none and @name == :one_word => :doubtful
+    verdict => verdict
+  }
 }
 
 table weigh(name: NameFit, year: YearFit) -> Verdict {

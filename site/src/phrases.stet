@@ -161,8 +161,9 @@ const linking_words: List<Text> = ["and", "b", "c", "d", "in", "of", "on", "the"
 // The name runs up to the dates, and the year is that of the death or the burial.
 pub fn read_person(written: Str) -> Person {
   said = shorthand.written_out(written)
-  found = with_kinship_in_full(words_with_days_first(said), said)
   breaks = breaks_in(said)
+  found =
+    with_children_as_kin(with_kinship_in_full(words_with_days_first(said), said), said, breaks)
   var name_size = 0
   while name_size < found.size and not begins_dates(found, name_size, breaks) { name_size += 1 }
 
@@ -210,6 +211,24 @@ fn with_kinship_in_full(take found: List<Text>, said: Str) -> List<Text> {
     if is_short and said.lower_ascii().contains("{found[at - 1]}/o") {
       (found[at - 1], found[at]) = ("wife", "of")
     }
+  }
+
+  found
+}
+
+// "Child" is a surname too. In "child of" and "their child" it's read as "son", which never is.
+// The A of "Ann A. Child" is an initial.
+fn with_children_as_kin(take found: List<Text>, said: Str, breaks: Set<Int>) -> List<Text> {
+  for at in 0..found.size {
+    if found[at] != "child" { continue }
+    leads_to_of = found.get(at + 1) == "of" and not breaks.has(at + 1)
+    is_described = not breaks.has(at) and match found[..at] {
+      [.., "a"] => not said.lower_ascii().replace(" ", "").contains("a.child")
+      [.., "his" | "her" | "their"] => true
+      else => false
+    }
+
+    if leads_to_of or is_described { found[at] = "son" }
   }
 
   found

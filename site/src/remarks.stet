@@ -27,10 +27,10 @@ fn Unmatched.resembling(self, inscription: Entry) -> Entry? {
 }
 
 pub fn remark(plot: Plot, pair: Pair, unmatched: Unmatched) -> Text {
-  [about_stone(plot, pair, unmatched), about_gap(plot), about_doubt(plot)]
-    .filter(part => not part.is_empty())
-    .join(" ")
+  joined([about_stone(plot, pair, unmatched), about_gap(plot), about_doubt(plot)])
 }
+
+fn joined(sentences: [Text]) -> Text { sentences.filter(it => not it.is_empty()).join(" ") }
 
 // Over a burial, only a remark that has a year is cause for doubt.
 fn about_gap(plot: Plot) -> Text {
@@ -61,7 +61,8 @@ fn about_stone(plot: Plot, pair: Pair, unmatched: Unmatched) -> Text {
   registered = pair.registered else return ""
   likeness = pairing.likeness(registered, noted) else return ""
   if likeness.verdict() == :different { return "" }
-  "{about_name(likeness.name)} {about_year(likeness.year)}".trim()
+  about_title = likeness.lone_title.map(title => "Only one has the title “{title.label}”.") else ""
+  joined([about_name(likeness.name), about_title, about_year(likeness.year)])
 }
 
 table about_name(fit: NameFit) -> Str {

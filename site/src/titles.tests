@@ -63,8 +63,11 @@ test "a title on one side rules out a match on one word, and an exact one on mor
   expect judged("Hale, {before} Mary", name) == :close
   for one_word in ["Hale", "???? Hale", "Mary ????"] {
     for date in ["1890", "March 1890"] {
-      expect judged("{before} {one_word}", name, date: date) == :uncertain
-      expect judged(one_word, "{before} {name}", date: date) == :uncertain
+      // Here both lines read as Mary March, since a wife takes the last word as her surname.
+      is_mary_march = one_word == "Mary ????" and name.contains("wife of") and date != "1890"
+      wanted: Outcome = if is_mary_march { :close } else { :uncertain }
+      expect judged("{before} {one_word}", name, date: date) == wanted
+      expect judged(one_word, "{before} {name}", date: date) == wanted
     }
   }
 }
@@ -96,4 +99,14 @@ test "someone called Child is judged just as someone called Chard is" (one: u8, 
 test "a child who's only described as one has no such name" {
   said = each("a child", "his child", "Her Child", "their child", "child of 3 years")
   expect judged("Mary Hale, {said}", "Mary Child") == :uncertain
+}
+
+test "a surname that's a month still makes a fuller name" {
+  expect judged("Mrs Ann March", "Ann March") == :close
+}
+
+test "Child is still a name after an initial, or before a comma and a parish" {
+  said = each("John A. Child", "John Child, of Leeds")
+  expect judged(said, "John Child") is :agrees | :close
+  expect judged(said, "John A. Hale") == :uncertain
 }
