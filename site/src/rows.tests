@@ -1,5 +1,6 @@
 // A row may be written down in several goes, each under its own heading.
-import ./helpers { Report, report }
+import ./helpers { Report, register_of, report, someone, walk_of }
+import ./entries { Place }
 
 const five_burials = """
   A1, Josiah Pennick, 1868
@@ -27,4 +28,51 @@ test "stones under a later heading go on from where their row stopped" {
     findings: [],
     revisits: [],
   }
+}
+
+const rows: List<Text> = ["A", "3", "North 2"]
+
+const heading_ends: List<Text> = [
+  "",
+  " (continued)",
+  " continued",
+  " cont.",
+  ", cont.",
+  " - CONTINUED",
+  " (cont.)",
+]
+
+// A go has a heading and some graves. If they have numbers, they start at `first_number`.
+type Few = Int where 0 <= it <= 4
+data Go { row: u8, heading_end: u8, graves: Few, first_number: u8? }
+
+fn Go.heading(self) -> Text {
+  "Row {rows[@row % rows.size]}{heading_ends[@heading_end % heading_ends.size]}"
+}
+
+fn Go.place(self, number: Int) -> Place {
+  Place { row: rows[@row % rows.size].upper_ascii(), number }
+}
+
+test "however the goes alternate, a counted stone comes after all its row has so far" (
+  goes: List<Go>,
+) {
+  var walk = "", wanted = List<Place>()
+  for go in goes {
+    walk.add("{go.heading()}\n")
+    for at in 0..go.graves {
+      so_far = wanted.filter(place => place.row == go.place(0).row).map(place => place.number)
+      number = go.first_number.map(first => Int(first) + at) else ((so_far.max() else 0) + 1)
+      label = if go.first_number is none { "" } else { "{number} " }
+      walk.add("{label}{if at == 1 { "no stone" } else { someone(at) }}\n")
+      wanted.push(go.place(number))
+    }
+  }
+
+  expect walk_of(walk).map(entry => entry.place) == wanted
+}
+
+test "however the register continues a row, its burials are filed there" (goes: List<Go>) {
+  register = goes.map(go => "{go.heading()}\n{go.graves}, Ann Hale, 1890").join("\n")
+  expect register_of(register).map(entry => entry.place) == goes.map(go => go.place(go.graves))
 }
