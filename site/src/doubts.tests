@@ -78,9 +78,14 @@ test "the form, the drawing, the tally and the revisit list all show the doubt" 
 }
 
 test "a misread heading doesn't leave a burial's plot empty" {
-  heading = each("Row B continued", "Row B, 12 plots", "Row B, plot 1, Eve Crane, 1880")
+  heading = each("Row B east", "Row B, 12 plots", "Row B, plot 1, Eve Crane, 1880")
   register = "B9 vacant\nRow A\n1, Ann Hale, 1890\n{heading}\n2, Tom Dunn, 1891"
   expect shown_at("B2", register, "B2 no stone") == [:possible_burial]
+}
+
+test "a burial under a continued heading is filed in its own plot" {
+  register = "B9 vacant\nRow A\n1, Ann Hale, 1890\nRow B continued\n2, Tom Dunn, 1891"
+  expect shown_at("B2", register, "B2 no stone") == [:seen_unmarked]
 }
 
 test "a burial with no name isn't taken for a heading" {

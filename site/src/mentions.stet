@@ -46,7 +46,7 @@ pub fn spans_in(line: Str, heading: Str, own_row: Str) -> List<Span> {
   scan.spans.flat_map(span => under_each_label(span))
 }
 
-// The heading "Row B continued" may be of row B, and "Row No. 3" of row 3.
+// The heading "Row B east" may be of row B, and "Row No. 3" of row 3.
 fn under_each_label(span: Span) -> List<Span> {
   (first, rest) = span.row.cut(' ')
   second = rest else return [span]

@@ -1,4 +1,5 @@
 // Reads a pasted list. Each line becomes an entry, or is kept to one side with the reason why.
+import unicode
 import ./entries { Entry, Place, Remark, Span }
 import ./mentions { spans_in }
 import ./people { Person }
@@ -29,7 +30,11 @@ type Context {
   previous: Place? = none,
   // How many stones there have been since the heading, for as long as none has had a number.
   counted: Int? = none,
+  // The entry with the highest number in each row so far, under any heading.
+  furthest: Map<Text, Furthest> = Map(),
 }
+
+data Furthest { number: Int, was_counted: Bool }
 
 pub fn read_list(text: Str, source: Source) -> List<Reading> {
   spec written = with_line_feeds(text)
@@ -123,19 +128,28 @@ fn Context.locate(edit self, line: Str, source: Source, below: [Str]) -> (Place,
   if not is_unnumbered and phrases.read_place(line, @row) is some((place, after)) {
     said: Text = phrases.tidy(after)
 
-    // "Row North 2" is a heading.
-    if first == "ROW" and said.is_empty() and heading_row(line) is not none { return none }
+    // "Row North 2" is a heading, and so is "Row North 2 continued".
+    may_be_heading = first == "ROW" and (said.is_empty() or is_continued(said))
+    if may_be_heading and heading_row(line) is not none { return none }
 
     // "Row B, 12 plots" reads as a plot, but may be the heading of a new row.
     if first == "ROW" and @row != "" and @row != place.row { @row = none }
     @counted = none
+    @reach(place, false)
     return (place, said)
   }
 
   if not (may_count and is_countable(line)) { return none }
-  number = (try @counted) + 1
-  @counted = number
-  (Place { row: try @row, number }, phrases.tidy(line))
+  @counted = (try @counted) + 1
+  row: Text = try @row
+  next = Place { row, number: (@furthest.get(row)?.number else 0) + 1 }
+  @reach(next, true)
+  (next, phrases.tidy(line))
+}
+
+fn Context.reach(edit self, place: Place, was_counted: Bool) {
+  if @furthest.get(place.row) is some(so_far) and so_far.number >= place.number { return }
+  @furthest[place.row] = Furthest { number: place.number, was_counted }
 }
 
 fn another_name(line: Str) -> Str? {
@@ -148,17 +162,18 @@ fn is_countable(line: Str) -> Bool {
   has_year(line) or phrases.words_of(line).has("????") or person_in(line, :walk) is none
 }
 
-// At the head of a row, "3 May 1890" could be stone 3 or a date. Only the stones below can tell.
+// Just under a heading, "3 May 1890" could be stone 3 or a date. The stones below can tell, or
+// failing that, the one that the row had got to.
 fn Context.goes_on_unnumbered(self, below: [Str]) -> Bool {
   for line in below {
     if is_aside(line) or another_name(line) is not none { continue }
-    if phrases.first_word(line).0 == "ROW" { return false }
+    if phrases.first_word(line).0 == "ROW" { break }
     has_place = phrases.read_place(line, @row) is not none
     if has_place and not phrases.may_have_date_for_place(line) { return false }
     if not has_place and is_countable(line) { return true }
   }
 
-  false
+  @row is some(row) and @furthest.get(row)?.was_counted == true
 }
 
 const column_titles: List<Text> = [
@@ -180,12 +195,14 @@ fn describes_a_grave(line: Str) -> Bool {
     or column_titles.any(title => plain.replace("plot no", "").contains("no {title}"))
 }
 
-// Reads "Row A" or "Row A (by the wall)". A line that has a year may be someone's entry, so it's
-// never passed over as a heading.
+// Reads "Row A", "Row A continued" or "Row A (by the wall)". A line that has a year may be
+// someone's entry, so it's never passed over as a heading.
 fn heading_row(line: Str) -> Text? {
-  (first, rest) = phrases.first_word(line.cut('(').0)
+  (first, after_first) = phrases.first_word(line.cut('(').0)
+  if first != "ROW" { return none }
+  rest = without_continued(after_first)
   label = phrases.words_of(rest)
-  if first != "ROW" or label.size is not (1 | 2) or has_year(rest) { return none }
+  if label.size is not (1 | 2) or has_year(rest) { return none }
 
   // "Row A 2a (Ann Clark, 1873)" has a row and a plot, and so do the columns of "Row A,4,,".
   if label is [_, plot] and plot[0].is_digit() and (has_year(line) or phrases.has_columns(rest)) {
@@ -193,6 +210,14 @@ fn heading_row(line: Str) -> Text? {
   }
 
   phrases.row_label(label.join(" "))
+}
+
+fn is_continued(text: Str) -> Bool { phrases.words_of(text) is ["continued" | "cont"] }
+
+fn without_continued(label: Str) -> Str {
+  (trimmed, _) = unicode.split_suffix_where(label, phrases.is_word_separator)
+  (before, last) = unicode.split_suffix_where(trimmed, c => not phrases.is_word_separator(c))
+  if is_continued(last) { before } else { label }
 }
 
 fn has_year(text: Str) -> Bool { phrases.read_person(text).year is not none }

@@ -76,3 +76,16 @@ test "however the register continues a row, its burials are filed there" (goes: 
   register = goes.map(go => "{go.heading()}\n{go.graves}, Ann Hale, 1890").join("\n")
   expect register_of(register).map(entry => entry.place) == goes.map(go => go.place(go.graves))
 }
+
+fn labels(walk: Str) -> Text { walk_of(walk).map(entry => entry.place.label()).join(" ") }
+
+test "a row goes on from its highest number, wherever that was written" {
+  expect labels("A7 Ann 1890\nA2 Tom 1891\nRow B\nA9 gap\nRow A\nEve 1892") == "A7 A2 A9 A10"
+}
+
+test "a date under a later heading is a stone's number only if its neighbors have numbers" {
+  expect labels("Row A\nAnn 1890\nRow A cont.\n9 May 1890") == "A1 A2"
+  expect labels("Row A\nAnn 1890\nRow A cont.\n9 May 1890\n10 Tom 1901") == "A1 A9 A10"
+  expect labels("Row A\n1 Ann 1890\nRow A cont.\n9 May 1890") == "A1 A9"
+  expect labels("Row A\n1 Ann 1890\nRow A cont.\n9 May 1890\nTom 1901") == "A1 A2 A3"
+}
