@@ -26,6 +26,16 @@ test "a line with no place is pointed out, and is still on the form" {
     == ["1 line has no row and number that can be read, starting at line 2."]
 }
 
+test "the box of lines with no place says how to set a title aside, and that works" {
+  set_time_limit(120s)
+  tab = open_with("St Anne's, book 1\nA1 Ann Hale 1890", "")
+  expect tab.has_text(css(".strays header"), "To set aside a title or a comment, begin it with # ")
+  tab.click("The two lists")
+  tab.type("Burial register", "# St Anne's, book 1\nA1 Ann Hale 1890")
+  tab.click("Compare the lists")
+  expect tab.count(css(".strays")) == 0
+}
+
 test "stones aren't moved twice when the clerk corrects her own numbering" {
   set_time_limit(120s)
   tab = open_with(row_of([1, 2, 3]), row_of([2, 3]))

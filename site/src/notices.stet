@@ -19,7 +19,8 @@ pub view Notices() {
       <header>
         <h2>"Lines with no place"</h2>
         <p class="muted">
-          "Give each a row and a number. Until then, it could belong to any plot."
+          "Give each a row and a number. Until then, it could belong to any plot. "
+          "To set aside a title or a comment, begin it with " <code>"# "</code> ", a hash and a space."
         </p>
       </header>
       <ul>
