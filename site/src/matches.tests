@@ -118,9 +118,25 @@ test "everyone in a shared grave is matched, however worn and in any order" (wea
 
 // @ stands for the month.
 const dates_with_no_day: List<Text> = [
-  "@ 1890", "@, 1890", "d. @ 1890", "D. @ 1890", "c. @ 1890", "died @ 1890", "in @ 1890",
-  "?? @ 1890", "on ?? @ 1890", "about @ 1890", "departed this life @ 1890", "circa 1890",
-  "Monday 3 @ 1890", "on the 3rd @ 1890", "@ 1820 - June 1890",
+  "@ 1890",
+  "@, 1890",
+  "d. @ 1890",
+  "D. @ 1890",
+  "c. @ 1890",
+  "died @ 1890",
+  "in @ 1890",
+  "?? @ 1890",
+  "on ?? @ 1890",
+  "about @ 1890",
+  "departed this life @ 1890",
+  "circa 1890",
+  "Monday 3 @ 1890",
+  "on the 3rd @ 1890",
+  "@ 1820 - June 1890",
+  "early @ 1890",
+  "end of @ 1890",
+  "March-April 1890",
+  "Jan/Feb 1890",
 ]
 
 const some_months: List<Text> = ["January", "MARCH", "April", "May", "June", "Sept.", "December"]

@@ -45,7 +45,7 @@ const fillers: List<Text> = [
 
 // These may lead up to a date, as in "d. March 1890" or "on Monday 3 May 1890".
 const date_lead_ins: List<Text> = [
-  "about", "abt", "b", "c", "ca", "circa", "d", "departed", "life", "on", "this", "monday",
+  "about", "abt", "b", "c", "ca", "circa", "d", "departed", "early", "end", "late", "life", "mid", "on", "this", "monday",
   "tuesday", "wednesday", "thursday", "friday", "saturday", "sunday",
 ]
 

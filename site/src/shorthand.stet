@@ -4,7 +4,7 @@ import unicode
 import ./people { Year }
 import ./phrases { has_digit, is_dash, is_day, is_figure, months, to_year }
 
-// "b. 1820" becomes "born 1820", and "1820-90" becomes "1820-1890".
+// "b. 1820" becomes "born 1820", "1820-90" becomes "1820-1890" and "Jan-Mar 1890" becomes "Jan 1890".
 pub fn written_out(said: Str) -> Text {
   var text = "", previous = "", rest = said
   while not rest.is_empty() {
@@ -12,7 +12,7 @@ pub fn written_out(said: Str) -> Text {
     (word, after) = unicode.split_prefix_where(start, c => not is_between_words(c))
     if second_year(previous, gap, word, after) is some(year) {
       text.add("-{year}")
-    } else {
+    } else if not is_second_month(previous, gap, word, after) {
       text.add("{gap}{birth_in_full(word, after) else word}")
     }
 
@@ -23,6 +23,17 @@ pub fn written_out(said: Str) -> Text {
 }
 
 fn is_between_words(c: Char) -> Bool { phrases.is_word_separator(c) or is_dash(c) }
+
+fn is_lone_dash(gap: Str) -> Bool { gap.char_count() == 1 and gap.chars.all(c => is_dash(c)) }
+
+// If both were kept, "April-May 1890" would be taken for someone called April May.
+fn is_second_month(previous: Str, gap: Str, word: Str, after: Str) -> Bool {
+  (gap == "/" or is_lone_dash(gap))
+    and months.has(previous.lower_ascii())
+    and months.has(word.lower_ascii())
+    and phrases.words_of(after) is [year, ..]
+    and to_year(year) is not none
+}
 
 const date_openings: List<Text> = ["about", "abt", "c", "ca", "circa", "in", "on"]
 
@@ -44,7 +55,7 @@ fn birth_in_full(word: Str, after: Str) -> Text? {
 
 // Reads the "90" of "1820-90". Up to 12, it may be the month of "1901-05-12".
 fn second_year(previous: Str, gap: Str, word: Str, after: Str) -> Year? {
-  if gap.char_count() != 1 or not gap.chars.all(c => is_dash(c)) { return none }
+  if not is_lone_dash(gap) { return none }
   (digits, ending) = unicode.split_prefix_where(word, c => c.is_digit())
   last_two = try digits.to_int()
   goes_on = ending.chars.any(c => c.is_digit() or unicode.is_letter(c))
