@@ -219,10 +219,11 @@ test "a month that comes first may have a lost year, but May may have a lost sur
 test "a month with no day doesn't match a stone that has no name" {
   (buried, inscribed) = each(
     ("Ann Hale, March 1890", "???? ???? March 1890"),
-    ("d. March 1890, Ann Hale", "d. March 1890, Tom Dunn"),
+    ("Ann Hale, d. March 1890", "???? ???? d. March 1890"),
+    ("D. March 1890, Ann Hale", "D. March 1890, Tom Dunn"),
   )
   expect report_on_one(buried, inscribed)
     == revisited("Uncertain. Too little of the name is known.")
-  expect report_on_one("Ann Hale, d. March 1890", "???? ???? d. March 1890")
-    == revisited("Uncertain. Only part of the name agrees.")
+  expect report_on_one("d. March 1890, Ann Hale", "d. March 1890, Tom Dunn")
+    == revisited("Names differ.")
 }

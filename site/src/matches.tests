@@ -176,3 +176,11 @@ test "people who are named like dates still match, with or without a month befor
     expect is_match(buried, "{name} 1890")
   }
 }
+
+test "a capital C before a surname that's a month is an initial, but a small one is the date's" {
+  for (first_name, initial) in [("Caleb", "C"), ("David", "D"), ("Basil", "B")] {
+    expect is_match("{first_name} March, 1890", "{initial}. March 1890")
+    expect not is_match("{first_name} March, 1890", "???? {initial.lower_ascii()}. March 1890")
+    expect not is_match("{first_name} Hale, March 1890", "???? {initial}. March 1890")
+  }
+}

@@ -108,7 +108,7 @@ pub fn compare(a: Name, b: Name) -> NameFit {
   is_whole = a.words.size == b.words.size
   if letters < fewest_telling_letters { return :illegible }
   sure_links = links_apart_from_date(links, a, b)
-  if sure_links == 0 { return :illegible }
+  if sure_links == 0 and not is_initial_and_month(links, a, b) { return :illegible }
 
   // A month doesn't make "Widow Hale, March 1890" a fuller name, though "Mrs Ann March" is one.
   rests_on_month = sure_links == 1 and not is_whole and lone_title(a, b) is not none
@@ -131,6 +131,13 @@ fn Name.size_before_date(self) -> Int {
 fn links_apart_from_date(links: [Link], a: Name, b: Name) -> Int {
   (a_size, b_size) = (a.size_before_date(), b.size_before_date())
   min(links.count(link => link.in_a < a_size), links.count(link => link.in_b < b_size))
+}
+
+// "D. March" could be a date, but beside "David March" it's an initial and a surname.
+fn is_initial_and_month(links: [Link], a: Name, b: Name) -> Bool {
+  [a.words.size, b.words.size] == [2, 2]
+    and links.any(link => link.fit == :same and months.has(a.words[link.in_a]))
+    and a.size_before_date() + b.size_before_date() > 0
 }
 
 // The positions of two words that fit, and how many legible letters say so.

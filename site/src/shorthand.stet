@@ -12,6 +12,9 @@ pub fn written_out(said: Str) -> Text {
     (word, after) = unicode.split_prefix_where(start, c => not is_between_words(c))
     if second_year(previous, gap, word, after) is some(year) {
       text.add("-{year}")
+    } else if word is "c" | "d" and is_month_and_year(after) {
+      // Left in the name with its month, this would pass for an initial.
+      text.add(gap)
     } else if not is_second_month(previous, gap, word, after) {
       text.add("{gap}{birth_in_full(word, after) else word}")
     }
@@ -26,13 +29,15 @@ fn is_between_words(c: Char) -> Bool { phrases.is_word_separator(c) or is_dash(c
 
 fn is_lone_dash(gap: Str) -> Bool { gap.char_count() == 1 and gap.chars.all(c => is_dash(c)) }
 
+fn is_month_and_year(text: Str) -> Bool {
+  phrases.words_of(text) is [month, year, ..] and months.has(month) and to_year(year) is not none
+}
+
 // If both were kept, "April-May 1890" would be taken for someone called April May.
 fn is_second_month(previous: Str, gap: Str, word: Str, after: Str) -> Bool {
   (gap == "/" or is_lone_dash(gap))
     and months.has(previous.lower_ascii())
-    and months.has(word.lower_ascii())
-    and phrases.words_of(after) is [year, ..]
-    and to_year(year) is not none
+    and is_month_and_year("{word}{after}")
 }
 
 const date_openings: List<Text> = ["about", "abt", "c", "ca", "circa", "in", "on"]
