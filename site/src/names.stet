@@ -45,8 +45,8 @@ const fillers: List<Text> = [
 
 // These may lead up to a date, as in "d. March 1890" or "on Monday 3 May 1890".
 const date_lead_ins: List<Text> = [
-  "about", "abt", "b", "c", "ca", "circa", "d", "departed", "early", "end", "late", "life", "mid", "on", "this", "monday",
-  "tuesday", "wednesday", "thursday", "friday", "saturday", "sunday",
+  "about", "abt", "b", "c", "ca", "circa", "d", "departed", "early", "end", "late", "life", "mid",
+  "on", "this", "monday", "tuesday", "wednesday", "thursday", "friday", "saturday", "sunday",
 ]
 
 pub fn Name.new(written: Str) -> Name {
@@ -108,7 +108,7 @@ pub fn compare(a: Name, b: Name) -> NameFit {
   is_whole = a.words.size == b.words.size
   if letters < fewest_telling_letters { return :illegible }
   sure_links = links_apart_from_date(links, a, b)
-  if sure_links == 0 and not is_initial_and_month(links, a, b) { return :illegible }
+  if sure_links == 0 and not is_initial_and_month(a, b) { return :illegible }
 
   // A month doesn't make "Widow Hale, March 1890" a fuller name, though "Mrs Ann March" is one.
   rests_on_month = sure_links == 1 and not is_whole and lone_title(a, b) is not none
@@ -134,9 +134,9 @@ fn links_apart_from_date(links: [Link], a: Name, b: Name) -> Int {
 }
 
 // "D. March" could be a date, but beside "David March" it's an initial and a surname.
-fn is_initial_and_month(links: [Link], a: Name, b: Name) -> Bool {
+fn is_initial_and_month(a: Name, b: Name) -> Bool {
   [a.words.size, b.words.size] == [2, 2]
-    and links.any(link => link.fit == :same and months.has(a.words[link.in_a]))
+    and a.words.any(word => months.has(word) and b.words.has(word))
     and a.size_before_date() + b.size_before_date() > 0
 }
 

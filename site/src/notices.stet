@@ -20,7 +20,9 @@ pub view Notices() {
         <h2>"Lines with no place"</h2>
         <p class="muted">
           "Give each a row and a number. Until then, it could belong to any plot. "
-          "To set aside a title or a comment, begin it with " <code>"# "</code> ", a hash and a space."
+          "To set aside a title or a comment, begin it with "
+          <code>"# "</code>
+          ", a hash and a space."
         </p>
       </header>
       <ul>

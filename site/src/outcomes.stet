@@ -177,4 +177,15 @@ pub proof fn a_plot_is_empty_just_when_nobody_can_be_in_it(
   }
 
   prove has_burial(plot) == doubts.is_filed_under(register, plot.place)
+  prove (has_burial(plot) or plot.doubt is not none or has_remark(plot)) == has_room
+  proof only_a_plot_with_no_sign_of_use_is_empty(plot)
+}
+
+proof fn only_a_plot_with_no_sign_of_use_is_empty(plot: Plot) {
+  require not plot.pairs.is_empty()
+
+  spec is_empty =
+    not (has_burial(plot) or plot.doubt is not none or has_remark(plot) or has_stone(plot))
+  claim every pair in plot.pairs { (outcome(plot, pair) is :vacant | :no_record) == is_empty }
+  claim (standing(plot) == :empty) == is_empty
 }

@@ -4,7 +4,8 @@ import unicode
 import ./people { Year }
 import ./phrases { has_digit, is_dash, is_day, is_figure, months, to_year }
 
-// "b. 1820" becomes "born 1820", "1820-90" becomes "1820-1890" and "Jan-Mar 1890" becomes "Jan 1890".
+// "b. 1820" becomes "born 1820", "1820-90" becomes "1820-1890" and "Jan-Mar 1890" becomes "Jan
+// 1890".
 pub fn written_out(said: Str) -> Text {
   var text = "", previous = "", rest = said
   while not rest.is_empty() {
