@@ -67,16 +67,24 @@ pub fn titles_in(line: Str) -> Titles? {
   none
 }
 
-// The first two columns that give the same thing, where there can only be one.
-pub fn Titles.repeated(self) -> (Column, Column)? {
+// Says so if two columns give the same thing, where there can only be one.
+pub fn Titles.clash(self) -> Text? {
   for at, later in @columns {
     if later.kind.is_single
         and @columns[..at].first_where(it => it.kind == later.kind) is some(first) {
-      return (first, later)
+      return "The titles give the {later.kind.name} twice, as “{first.title}” and “{later.title}”."
     }
   }
 
   none
+}
+
+// Whether there's just a plot, a name and a date, in that order, as in a list that's typed by hand.
+pub fn Titles.are_plain(self) -> Bool {
+  @columns is [plot, name, date]
+    and plot.kind == :plot
+    and name.kind.is_name()
+    and date.kind is :death | :burial
 }
 
 // Returns the line's cells, each with its title. Any after the last title have none.
@@ -86,6 +94,13 @@ pub fn Titles.cells(self, line: Str) -> List<Cell> {
     column = @columns.get(at) else Column { title: "", kind: :other }
     Cell { title: column.title, kind: column.kind, text: texts[at] }
   })
+}
+
+// Says why these cells can't be trusted to be under the right titles, if they can't.
+pub fn Titles.misfit(self, cells: [Cell]) -> Text? {
+  if @clash() is some(clash) { return clash }
+  if cells.size <= @columns.size { return none }
+  "It has {cells.size} cells, but there are only {@columns.size} titles."
 }
 
 const leniency = csv.Leniency { quotes: :allow_stray, trim_around_quotes: true }

@@ -55,16 +55,14 @@ test "whatever a spreadsheet writes in a cell is read back" (cells: List<List<u8
 }
 
 test "a place or a date can't have two columns, but a name or a remark can" {
-  repeated = each(
-    ("Plot", "Grave"),
-    ("Row", "Row no"),
-    ("Section", "Section"),
-    ("Died", "Death"),
-    ("Date", "Year"),
+  (kind, first, later) = each(
+    ("plot", "Plot", "Grave"),
+    ("row", "Row", "Row no"),
+    ("section", "Section", "Section"),
+    ("death", "Died", "Death"),
+    ("burial", "Date", "Year"),
   )
-  expect titles_in("Name,{repeated.0},Age,{repeated.1},Plot")
-      ?.repeated()
-      .map(((first, later)) => (first.title, later.title))
-    == repeated
-  expect titles_in("Plot,Name,Deceased,Notes,Remarks,Age,Age,,,Died,Buried")?.repeated() is none
+  expect titles_in("Name,{first},Age,{later},Plot")?.clash()
+    == "The titles give the {kind} twice, as “{first}” and “{later}”."
+  expect titles_in("Plot,Name,Deceased,Notes,Remarks,Age,Age,,,Died,Buried")?.clash() is none
 }

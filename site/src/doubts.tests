@@ -30,7 +30,8 @@ test "a register that's plainly written leaves its empty plots empty" {
   (heading, row, label) =
     each(("", "A", "A"), ("", "2/", "2/"), ("Row A", "", "A"), ("Row 2", "2/", "2/"), ("", "", ""))
   said = each("Ann Clark, 2, 1873", "2 March 1873, Ann Clark", "Ann Clark, 2/3/1873")
-  register = "Plot, Name\n# {label}2 is free\n{heading}\n{row}1, {said}\n{row}3, vacant"
+  titles = each("Plot Name", "Plot, Name, Year")
+  register = "{titles}\n# {label}2 is free\n{heading}\n{row}1, {said}\n{row}3, vacant"
   expect shown_at("{label}2", register, "{label}2 no stone") == [:no_record]
   expect shown_at("{label}3", register, "") == [:vacant]
 }

@@ -3,7 +3,7 @@ import ./entries { Entry }
 import ./findings
 import ./form
 import ./pairing { Plot, lay_out }
-import ./reading { read_list }
+import ./reading { Stray, read_list }
 import ./shifts { Shift }
 import ./visits
 import ./wording
@@ -16,9 +16,12 @@ pub fn walk_of(text: Str) -> List<Entry> {
   read_list(text, :walk).filter_map(line => line.as_entry())
 }
 
+pub fn strays_of(register: Str) -> List<Stray> {
+  read_list(register, :register).filter_map(line => line.as_stray())
+}
+
 pub fn plots_of(register: Str, walk: Str, in_force: List<Shift> = []) -> List<Plot> {
-  strays = read_list(register, :register).filter_map(line => line.as_stray())
-  lay_out(register_of(register), strays, walk_of(walk), in_force)
+  lay_out(register_of(register), strays_of(register), walk_of(walk), in_force)
 }
 
 // What the clerk is told about two lists, before she decides any finding.

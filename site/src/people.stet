@@ -5,7 +5,8 @@ import ./words { legible_count }
 // Four characters, each a digit or a question mark.
 pub type Year = Text where it.size == 4
 
-pub data Person { name: Name, year: Year? }
+// The register's year is taken for the burial's, unless its column says that it's the death's.
+pub data Person { name: Name, year: Year?, is_year_of_death: Bool = false }
 
 pub type YearFit =
   | same
@@ -29,24 +30,26 @@ pub data Likeness { name: NameFit, year: YearFit, lone_title: Title? }
 
 pub fn compare(buried: Person, inscribed: Person) -> Likeness {
   // Years differ just when a digit that's legible in both does, unless the burial is a year later.
+  // A year of death has no such allowance.
   claim (result.year == :different)
     == (buried.year is some(burial)
       and inscribed.year is some(death)
-      and are_at_odds(burial, death))
+      and are_at_odds(burial, death, buried.is_year_of_death))
   claim (result.lone_title is none)
     == ((buried.name.title is none) == (inscribed.name.title is none))
 
+  year = compare_years(buried.year, inscribed.year)
   Likeness {
     name: names.compare(buried.name, inscribed.name),
-    year: compare_years(buried.year, inscribed.year),
+    year: if year == :next_year and buried.is_year_of_death { :different } else { year },
     lone_title: names.lone_title(buried.name, inscribed.name),
   }
 }
 
-spec fn are_at_odds(burial: Year, death: Year) -> Bool {
+spec fn are_at_odds(burial: Year, death: Year, are_both_deaths: Bool) -> Bool {
   is_next_year =
     burial.to_int() is some(later) and death.to_int() is some(year) and later == year + 1
-  not is_next_year and any at in 0..4 {
+  (are_both_deaths or not is_next_year) and any at in 0..4 {
     burial[at] != '?' and death[at] != '?' and burial[at] != death[at]
   }
 }

@@ -27,8 +27,10 @@ pub fn first_word(text: Str) -> (Text, Str) {
 }
 
 // Reads "A12", "A-12", "3/12" or "Row 3, plot 12", and returns the rest of the line too. A bare
-// "12" is in `current_row`.
-pub fn read_place(line: Str, current_row: Text?) -> (Place, Str)? {
+// "12" is in `current_row`. A plot's own cell has no year, so there "A 1850" is a place too.
+pub fn read_place(line: Str, current_row: Text?, may_have_year: Bool = true) -> (Place, Str)? {
+  from line
+
   (first, after_first) = first_word(line)
   is_spelled_out = first == "ROW"
   (word, rest) = first_word(if is_spelled_out { after_first } else { line })
@@ -48,7 +50,7 @@ pub fn read_place(line: Str, current_row: Text?) -> (Place, Str)? {
 
   // "Jo 1890" is a name and a year, and not a row and a plot.
   if is_row and read_number(rest) is some((number, after)) {
-    is_plot = not is_plausible_year(number)
+    is_plot = not (may_have_year and is_plausible_year(number))
       or (not is_under_heading and is_written_as_plot(rest, is_spelled_out or letters.size == 1))
     if is_plot { return (Place { row: row_label(word), number }, after) }
   }
@@ -102,7 +104,7 @@ pub fn row_label(written: Str) -> Text {
   if to_number(written) is some(number) { "{number}" } else { unicode.upper(written) }
 }
 
-fn read_number(text: Str) -> (Int, Str)? {
+pub fn read_number(text: Str) -> (Int, Str)? {
   (first, after_first) = first_word(text)
   is_labeled = first is "PLOT" | "GRAVE" | "STONE" | "NO"
   (word, rest) = first_word(if is_labeled { after_first } else { text })
@@ -158,8 +160,17 @@ const death_words: List<Text> = [
 
 const linking_words: List<Text> = ["and", "b", "c", "d", "in", "of", "on", "the", "to", "years"]
 
-// The name runs up to the dates, and the year is that of the death or the burial.
+pub fn says_vacant(said: Str) -> Bool {
+  words_of(said) is ["vacant" | "empty" | "unused" | "reserved"]
+}
+
 pub fn read_person(written: Str) -> Person {
+  (name, year) = read_name_and_year(written)
+  Person { name: Name(name), year }
+}
+
+// The name runs up to the dates, and the year is that of the death or the burial.
+pub fn read_name_and_year(written: Str) -> (Text, Year?) {
   said = shorthand.written_out(written)
   breaks = breaks_in(said)
   found =
@@ -186,7 +197,7 @@ pub fn read_person(written: Str) -> Person {
     copy found[..name_size]
   }
 
-  Person { name: Name(name.join(" ")), year }
+  (name.join(" "), year)
 }
 
 // Reads "March 30, 1890" as "30 March 1890". But "Ann March, 30, 1890" is a name and an age.

@@ -1,5 +1,7 @@
 // Reads a pasted list. Each line becomes an entry, or is kept to one side with the reason why.
 import unicode
+import ./cells { is_filled, text_of }
+import ./columns { Cell, Titles }
 import ./entries { Entry, Place, Remark, Span }
 import ./mentions { spans_in }
 import ./people { Person }
@@ -11,8 +13,16 @@ pub table Source | title: Str {
 }
 
 // What one line turned out to be. A stray is a line that doesn't say where it belongs.
-pub type Reading = entry(Entry) | stray(Stray) | heading
-pub data Stray { source: Source, line_number: Int, text: Text, mentions: List<Span> }
+// Under column titles, it has a `reason`.
+pub type Reading = entry(Entry) | stray(Stray) | titles(Titles) | heading
+
+pub data Stray {
+  source: Source,
+  line_number: Int,
+  text: Text,
+  mentions: List<Span>,
+  reason: Text = "",
+}
 
 pub fn Reading.as_entry(self) -> Entry? {
   if self is :entry(entry) { entry } else { none }
@@ -24,6 +34,7 @@ pub fn Reading.as_stray(self) -> Stray? {
 
 // What the lines above say about the next one.
 type Context {
+  titles: Titles? = none,
   // This is none after what may be a heading that couldn't be read, so that what's under it isn't
   // filed in the row before.
   row: Text? = "",
@@ -65,7 +76,8 @@ spec fn is_faithful(reading: Reading, line: Str, line_number: Int) -> Bool {
   match reading {
     :entry(entry) => entry.text == line and entry.line_number == line_number
     :stray(stray) => stray.text == line and stray.line_number == line_number
-    :heading => is_aside(line) or heading_row(line) is not none
+    :titles(titles) => columns.titles_in(line) == titles
+    :heading => is_aside(line) or line.starts_with(`"# `) or heading_row(line) is not none
   }
 }
 
@@ -93,7 +105,19 @@ fn Context.read_line(
   claim if source == :register { is_burial_unless_vacant(result) }
   claim if source == :walk { has_remark_unless_bare(result) }
 
+  if source == :register and @new_titles(line) is some(titles) {
+    @titles = titles
+    return :titles(titles)
+  }
+
   if is_aside(line) { return :heading }
+  if source == :register and @cells_of(line) is some(found) {
+    // A spreadsheet puts quotes around a comment that has a comma.
+    if line.starts_with(`"# `) and found.count(cell => cell.text != "") == 1 { return :heading }
+    if stands_alone(line) and @follow_heading(line) { return :heading }
+    return @read_cells(line, line_number, found)
+  }
+
   if @locate(line, source, below) is some((place, said)) {
     @previous = place
     (person, mentions) = (person_in(said, source), @mentions(line, source, place.row))
@@ -101,14 +125,81 @@ fn Context.read_line(
     return :entry(Entry { line_number, text: line, place, said, person, remark, mentions })
   }
 
+  if @follow_heading(line) { return :heading }
   @previous = none
-  if heading_row(line) is some(row) {
-    (@row, @counted) = (row, 0)
-    return :heading
-  }
-
   if phrases.first_word(line).0 == "ROW" { @row = none }
   :stray(Stray { source, line_number, text: line, mentions: @mentions(line, source, @row else "") })
+}
+
+// Returns false if the line isn't a heading.
+fn Context.follow_heading(edit self, line: Str) -> Bool {
+  row = heading_row(line) else return false
+  (@row, @counted, @previous) = (row, 0, none)
+  true
+}
+
+// "A2, Ann Hale, Grave, Deceased" has two cells that could be titles, but it has a plot as well.
+fn Context.new_titles(self, line: Str) -> Titles? {
+  if is_comment(line) { return none }
+  titles = try columns.titles_in(line)
+  plot: Text = match @cells_of(line) {
+    some(found) => text_of(found, :plot)
+    none => titles.columns[0].title
+  }
+
+  found = phrases.words_of(plot)
+  is_plot = phrases.has_digit(plot) and found.all(word => phrases.has_digit(word) or word.size <= 2)
+  if is_plot { none } else { titles }
+}
+
+// Returns none if the line is to be read without regard to any titles.
+fn Context.cells_of(self, line: Str) -> List<Cell>? {
+  titles = try @titles
+  found = titles.cells(line)
+  if titles.are_plain() and found.size != 3 { none } else { found }
+}
+
+fn Context.read_cells(edit self, line: Str, line_number: Int, found: [Cell]) -> Reading {
+  claim is_faithful(result, line, line_number) and is_burial_unless_vacant(result)
+
+  titles = @titles else panic("only titles split a line into cells")
+  misfit = titles.misfit(found)
+  located = if misfit is none { @place_in(found) } else { none }
+  @previous = located?.0
+
+  // "Row B, 12 plots" may be a heading, but not so a cell that only happens to come first.
+  is_whole = found.size == titles.columns.size and found.count(cell => cell.text != "") > 1
+  first = phrases.first_word(if is_whole { text_of(found, :plot) } else { line }).0
+  if first == "ROW" and (located is none or (@row != "" and @row != located?.0.row)) { @row = none }
+
+  if located is some((place, _)) {
+    return :entry(Entry {
+      line_number,
+      text: line,
+      place,
+      said: cells.said_in(found),
+      person: cells.person_in(found),
+      remark: none,
+      mentions: @mentions(line, :register, place.row),
+    })
+  }
+
+  :stray(Stray {
+    source: :register,
+    line_number,
+    text: line,
+    mentions: @mentions(line, :register, @row else ""),
+    reason: misfit else cells.why_unplaced(found),
+  })
+}
+
+// A plot's cell that has only "&" or "also" is the plot of the line above.
+fn Context.place_in(self, found: [Cell]) -> (Place, Str)? {
+  from found
+
+  is_shared = another_name(text_of(found, :plot)) == ""
+    and not found.any(cell => cell.kind is :section | :row and is_filled(cell.text))
+  if is_shared { (try @previous, "") } else { cells.place_in(found, @row) }
 }
 
 fn Context.mentions(self, line: Str, source: Source, own_row: Str) -> List<Span> {
@@ -185,7 +276,16 @@ const column_titles: List<Text> = [
 // A blank line, a comment and a spreadsheet's column titles say nothing about any grave.
 fn is_aside(line: Str) -> Bool {
   is_titles = phrases.words_of(line).all(word => column_titles.has(word))
-  (is_titles and not describes_a_grave(line)) or line.trim().starts_with("# ")
+  (is_titles and not describes_a_grave(line)) or is_comment(line)
+}
+
+fn is_comment(line: Str) -> Bool { line.trim().starts_with("# ") }
+
+// Whether a heading has the line to itself, but for "continued" or something in brackets.
+fn stands_alone(line: Str) -> Bool {
+  (before, bracketed) = line.cut('(')
+  (inside, after) = (bracketed else "").cut(')')
+  not phrases.has_columns(without_continued("{before}{after else inside}"))
 }
 
 // "Stone, no name" has only the words of column titles, but its "no" doesn't mean a number.
@@ -227,7 +327,7 @@ fn has_year(text: Str) -> Bool { phrases.read_person(text).year is not none }
 fn person_in(said: Str, source: Source) -> Person? {
   found = phrases.words_of(said)
   is_nobody = match source {
-    :register => found is ["vacant" | "empty" | "unused" | "reserved"]
+    :register => phrases.says_vacant(said)
     :walk => found is ["gap" | "empty" | "nothing" | "none" | "vacant"]
       | ["unmarked", ..]
       | ["no", "stone" | "headstone" | "marker", ..]

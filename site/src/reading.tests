@@ -6,14 +6,14 @@ fn outline(text: Str, source: Source) -> List<Text> {
     :entry(entry) if entry.is_person() => "{entry.place.label()}: {entry.said}"
     :entry(entry) => "{entry.place.label()}: nobody"
     :stray(_) => "stray"
-    :heading => "heading"
+    :titles(_) | :heading => "heading"
   })
 }
 
 test "a register is pasted from a spreadsheet" {
   text = "Row\tPlot\tName\tYear\r\nA\t1\tHale, Ann\t1890\r\n\r\nA\t2\tVacant\t\r\nHale, Tom\t1901"
   expect outline(text, :register)
-    == ["heading", "A1: Hale, Ann\t1890", "heading", "A2: nobody", "stray"]
+    == ["heading", "A1: Hale, Ann, 1890", "heading", "A2: nobody", "stray"]
 }
 
 test "notes have a heading for each row, and several names to a stone" {

@@ -1,0 +1,94 @@
+// Reads one line of the register from its cells. Each is found by its title and never by its
+// position, so the order of the columns doesn't matter.
+import ./columns { Cell, Kind }
+import ./entries { Place }
+import ./names { Name }
+import ./people { Person }
+import ./phrases { first_word, row_label, words_of }
+
+// A cell that's missing is blank.
+pub fn text_of(cells: [Cell], kind: Kind) -> Str {
+  cells.first_where(cell => cell.kind == kind)?.text else ""
+}
+
+// Some clerks rule a dash through a cell that has nothing to say.
+pub fn is_filled(text: Str) -> Bool { not text.chars.all(c => phrases.is_dash(c)) }
+
+// Returns the place, and whatever else the plot's cell says. `heading` is the row that the line is
+// under.
+pub fn place_in(cells: [Cell], heading: Text?) -> (Place, Str)? {
+  from cells
+
+  (row_cell, plot) = (text_of(cells, :row), text_of(cells, :plot))
+  if not is_filled(row_cell) {
+    return phrases.read_place(plot, heading, may_have_year: false)
+  }
+
+  row = try row_in(row_cell)
+  if phrases.read_number(plot) is some((number, rest)) {
+    // In row 3, "3/4" is plot 4, but "3-4" is a double grave.
+    if not ("{number}" == row and rest.starts_with("/")) { return (Place { row, number }, rest) }
+  }
+
+  (place, rest) = try phrases.read_place(plot, row, may_have_year: false)
+  if place.row == row { (place, rest) } else { none }
+}
+
+pub fn why_unplaced(cells: [Cell]) -> Text {
+  (row, plot) = (text_of(cells, :row), text_of(cells, :plot))
+  if not is_filled(plot) { return "Its plot is blank." }
+  in_row = if is_filled(row) { " in row “{row}”" } else { "" }
+  "“{plot}”{in_row} can't be read as a plot."
+}
+
+// A row has one or two words, as it does in a heading. "?" and "A, B" don't say which it is.
+fn row_in(cell: Str) -> Text? {
+  if cell.has('?') or phrases.has_columns(cell) { return none }
+  (first, rest) = first_word(cell)
+  label = words_of(if first == "ROW" { rest } else { cell })
+  if label.size is 1 | 2 { row_label(label.join(" ")) } else { none }
+}
+
+fn name_cells(cells: [Cell]) -> List<Text> {
+  cells
+    .filter(cell => cell.kind.is_name() and is_filled(cell.text))
+    .sorted_by(cell => (Int(cell.kind), cell.title, cell.text))
+    .map(cell => cell.text)
+}
+
+pub fn name_in(cells: [Cell]) -> Text { name_cells(cells).join(" ") }
+
+// The column whose date is compared. That's the death, if it has a year or is all that there is.
+fn compared_date(cells: [Cell]) -> Kind {
+  has_year = phrases.read_person(text_of(cells, :death)).year is not none
+  if has_year or not is_filled(text_of(cells, :burial)) { :death } else { :burial }
+}
+
+// The name and the date that are compared.
+pub fn said_in(cells: [Cell]) -> Text {
+  [name_in(cells), Text(text_of(cells, compared_date(cells)))]
+    .filter(it => is_filled(it))
+    .join(", ")
+}
+
+pub fn person_in(cells: [Cell]) -> Person? {
+  says_vacant = phrases.says_vacant(name_in(cells))
+  is_used = cells.any(cell => cell.kind is :death | :burial | :remark and is_filled(cell.text))
+  if says_vacant and not is_used { return none }
+
+  // Each cell is read by itself, so that the age in "Ann, aged 3" doesn't cut off her surname.
+  // Nobody is called Vacant, and the drawing mustn't say that of a burial.
+  parts = if says_vacant {
+    []
+  } else {
+    name_cells(cells).map(cell => phrases.read_name_and_year(cell))
+  }
+
+  date = compared_date(cells)
+  year = phrases.read_person(text_of(cells, date)).year
+  Person {
+    name: Name(parts.map(part => part.0).join(" ")),
+    year: if year is none { parts.filter_map(part => part.1).first() } else { year },
+    is_year_of_death: date == :death and year is not none,
+  }
+}
