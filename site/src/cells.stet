@@ -1,7 +1,8 @@
 // Reads one line of the register from its cells. Each is found by its title and never by its
 // position, so the order of the columns doesn't matter.
 import ./columns { Cell, Kind }
-import ./entries { Place }
+import ./entries { Place, Span }
+import ./mentions { no_row, spans_in, spans_in_cell }
 import ./names { Name }
 import ./people { Person }
 import ./phrases { first_word, row_label, words_of }
@@ -91,4 +92,43 @@ pub fn person_in(cells: [Cell]) -> Person? {
     year: if year is none { parts.filter_map(part => part.1).first() } else { year },
     is_year_of_death: date == :death and year is not none,
   }
+}
+
+// The plots that a line may speak of, where it has a place. A bare number is one only in the plot's
+// own cell.
+pub fn mentions_in(cells: [Cell], heading: Str, place: Place) -> List<Span> {
+  row: Str = if is_filled(text_of(cells, :row)) { place.row } else { heading }
+  cells.flat_map(cell => match cell.kind {
+    :section | :row => []
+    :plot => spans_in(cell.text, row, place.row)
+    else => spans_in_cell(cell.text, place.row).filter(span => span.row != no_row)
+  })
+}
+
+// Where it has none, any cell may have the number, and any other the row.
+pub fn mentions_in_stray(cells: [Cell], heading: Str) -> List<Span> {
+  named = cells.map(cell => spans_in_cell(cell.text, no_row))
+  offered = List.filled_by(cells.size, at => rows_offered(cells[at], named[at]))
+  var found = List<Span>()
+  for at, spans in named {
+    found.append(spans.filter(span => span.row != no_row))
+    bare = spans.filter(span => span.row == no_row)
+    if bare.is_empty() { continue }
+    others = offered[..at].flat_map(rows => rows) + offered[at + 1..].flat_map(rows => rows)
+    for row in Set.of([Text(heading)] + others) {
+      found.append(bare.flat_map(span => mentions.under_each_label(Span { ..span, row })))
+    }
+  }
+
+  found
+}
+
+fn rows_offered(cell: Cell, named: [Span]) -> List<Text> {
+  var rows = named.map(span => span.row).filter(row => row != no_row)
+  if row_in(cell.text) is some(row) { rows.push(row) }
+  if cell.kind == :row {
+    rows.append(words_of(cell.text).map(word => row_label(word)))
+  }
+
+  rows
 }

@@ -108,6 +108,10 @@ test "a burial isn't taken for a heading, a comment or titles" {
   expect read("Abode,Name,Plot", `"# 3, Mill Lane","Ann","A2"`) == ["A2: Ann"]
   expect read("Row,Name,Plot", "Row A,Ann,") == ["Its plot is blank."]
   expect read("Name,Kind,Status,Plot", "Ann,Grave,Deceased,A2") == ["A2: Ann"]
+  expect read("Forename,Surname,Kind,Status,Plot", "Ann,{each("Hale", "Row")},Grave,Deceased,")
+    == ["Its plot is blank."]
+  expect read("Plot,Name,Kind,Status", each("No,Sex,Grave,Deceased", ",Name,Grave,Age"))
+    == ["titles"]
   expect read("", "A2, Ann, grave, deceased") == ["A2: Ann, grave, deceased"]
 }
 

@@ -45,6 +45,8 @@ fn key_of(title: Str) -> Text {
   }
 }
 
+pub fn kind_titled(title: Str) -> Kind { kind_of(key_of(title)) }
+
 pub data Column { title: Text, kind: Kind }
 pub data Titles { separator: csv.Separator, columns: List<Column> }
 pub data Cell { title: Text, kind: Kind, text: Text }
@@ -58,7 +60,7 @@ pub fn titles_in(line: Str) -> Titles? {
   if not (key.contains("plot") or key.contains("grave")) { return none }
 
   for separator in separators {
-    columns = split(line, separator).map(title => Column { title, kind: kind_of(key_of(title)) })
+    columns = split(line, separator).map(title => Column { title, kind: kind_titled(title) })
     if columns.any(it => it.kind == :plot) and columns.any(it => it.kind.is_name()) {
       return Titles { separator, columns }
     }

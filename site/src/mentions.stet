@@ -13,8 +13,19 @@ const most_rows = 4
 
 // `heading` is the row that the line is under, and `own_row` is the one that it was filed in.
 pub fn spans_in(line: Str, heading: Str, own_row: Str) -> List<Span> {
-  found = without_days(tokens_of(line))
+  spans_among(without_days(tokens_of(line), 1), heading, own_row)
+}
 
+// Stands for the row of a number that doesn't give one.
+pub const no_row = "*"
+
+// Unlike a line, a cell may begin with a date. A number that it has by itself is in `no_row`.
+pub fn spans_in_cell(cell: Str, own_row: Str) -> List<Span> {
+  if not phrases.has_digit(cell) { return [] }
+  spans_among(without_days(tokens_of(cell), 0), no_row, own_row)
+}
+
+fn spans_among(found: [Token], heading: Str, own_row: Str) -> List<Span> {
   // The row may come after its plot, as in "plot 2, row A".
   spelled_out = found.find_where(token => token.word == "row") else found.size
   main_row = row_label(found.get(spelled_out + 1)?.word else own_row)
@@ -47,7 +58,7 @@ pub fn spans_in(line: Str, heading: Str, own_row: Str) -> List<Span> {
 }
 
 // The heading "Row B east" may be of row B, and "Row No. 3" of row 3.
-fn under_each_label(span: Span) -> List<Span> {
+pub fn under_each_label(span: Span) -> List<Span> {
   (first, rest) = span.row.cut(' ')
   second = rest else return [span]
   [span, Span { ..span, row: row_label(first) }, Span { ..span, row: row_label(second) }]
@@ -133,8 +144,8 @@ fn tokens_of(line: Str) -> List<Token> {
 }
 
 // Otherwise "A7, 12 May 1890" would speak of A12, and "4/6/1890" of plot 6 in row 4.
-fn without_days(take found: List<Token>) -> List<Token> {
-  for at in 1..found.size - 2 {
+fn without_days(take found: List<Token>, start: Size) -> List<Token> {
+  for at in start..found.size - 2 {
     (one, two, year) = (found[at], found[at + 1], found[at + 2])
 
     // In "A1 & 2, March 1890", the date has a column of its own, and no day.

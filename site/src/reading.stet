@@ -138,18 +138,30 @@ fn Context.follow_heading(edit self, line: Str) -> Bool {
   true
 }
 
-// "A2, Ann Hale, Grave, Deceased" has two cells that could be titles, but it has a plot as well.
+// "A2, Ann Hale, Grave, Deceased" has two cells that could be titles, but it's a burial.
 fn Context.new_titles(self, line: Str) -> Titles? {
   if is_comment(line) { return none }
   titles = try columns.titles_in(line)
-  plot: Text = match @cells_of(line) {
-    some(found) => text_of(found, :plot)
-    none => titles.columns[0].title
+  is_burial = match @cells_of(line) {
+    some(found) => is_plot_alone(text_of(found, :plot))
+      or (@titles?.columns.size == found.size and has_titles_only_as_remarks(found))
+    none => is_plot_alone(titles.columns[0].title)
   }
 
-  found = phrases.words_of(plot)
-  is_plot = phrases.has_digit(plot) and found.all(word => phrases.has_digit(word) or word.size <= 2)
-  if is_plot { none } else { titles }
+  if is_burial { none } else { titles }
+}
+
+fn is_plot_alone(cell: Str) -> Bool {
+  phrases.has_digit(cell) and phrases.words_of(cell).all(it => phrases.has_digit(it) or it.size <= 2)
+}
+
+// New titles would leave a word in the plot's column, or the plot's or a name's title in one that's
+// compared.
+fn has_titles_only_as_remarks(found: [Cell]) -> Bool {
+  not text_of(found, :plot).chars.any(unicode.is_letter) and found.all(cell => {
+    titled = columns.kind_titled(cell.text)
+    cell.kind is :remark | :other or not (titled == :plot or titled.is_name())
+  })
 }
 
 // Returns none if the line is to be read without regard to any titles.
@@ -163,6 +175,7 @@ fn Context.read_cells(edit self, line: Str, line_number: Int, found: [Cell]) -> 
   claim is_faithful(result, line, line_number) and is_burial_unless_vacant(result)
 
   titles = @titles else panic("only titles split a line into cells")
+  heading: Text = @row else ""
   misfit = titles.misfit(found)
   located = if misfit is none { @place_in(found) } else { none }
   @previous = located?.0
@@ -180,7 +193,7 @@ fn Context.read_cells(edit self, line: Str, line_number: Int, found: [Cell]) -> 
       said: cells.said_in(found),
       person: cells.person_in(found),
       remark: none,
-      mentions: @mentions(line, :register, place.row),
+      mentions: cells.mentions_in(found, heading, place),
     })
   }
 
@@ -188,7 +201,7 @@ fn Context.read_cells(edit self, line: Str, line_number: Int, found: [Cell]) -> 
     source: :register,
     line_number,
     text: line,
-    mentions: @mentions(line, :register, @row else ""),
+    mentions: cells.mentions_in_stray(found, heading),
     reason: misfit else cells.why_unplaced(found),
   })
 }
