@@ -60,6 +60,7 @@ h1, h2, h3, p { margin: 0 }
 .ruled :is(td.register, td.inscription) { font: 1.05rem/1.3 var(--serif); overflow-wrap: anywhere }
 .ruled .status { align-items: baseline; margin-inline-end: .6rem; white-space: normal }
 .ruled small { display: inline-block; color: var(--muted-foreground) }
+.ruled .details small { margin-inline-end: .4rem; font: .78rem/1.35 var(--font-sans) }
 .shifted { padding: .05rem .45rem; border: 1px solid currentColor; border-radius: 1rem; color: var(--amber-ink) }
 
 /* The steps, and notices */

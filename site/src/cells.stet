@@ -1,7 +1,7 @@
 // Reads one line of the register from its cells. Each is found by its title and never by its
 // position, so the order of the columns doesn't matter.
 import ./columns { Cell, Kind }
-import ./entries { Place, Span }
+import ./entries { Detail, Place, Span }
 import ./mentions { no_row, spans_in, spans_in_cell }
 import ./names { Name }
 import ./people { Person }
@@ -70,6 +70,18 @@ pub fn said_in(cells: [Cell]) -> Text {
   [name_in(cells), Text(text_of(cells, compared_date(cells)))]
     .filter(it => is_filled(it))
     .join(", ")
+}
+
+// The other filled cells. The plot's is among them only if it says more than the place.
+pub fn details_in(cells: [Cell], after_place: Str) -> List<Detail> {
+  date = compared_date(cells)
+  cells
+    .filter(cell => is_filled(cell.text) and match cell.kind {
+      :section | :row | :forenames | :name | :surname => false
+      :plot => not words_of(after_place).is_empty()
+      else => cell.kind != date
+    })
+    .map(cell => Detail { title: cell.title, text: cell.text })
 }
 
 pub fn person_in(cells: [Cell]) -> Person? {

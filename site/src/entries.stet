@@ -22,10 +22,18 @@ pub fn Span.has(self, plot: Place) -> Bool { plot.row == @row and @first <= plot
 // What the notes add to a gap, as in "no stone, a low mound". A dated remark has a year.
 pub type Remark = undated | dated
 
+// A cell of the register that's shown, but isn't compared.
+pub data Detail { title: Text, text: Text }
+pub Detail is fields.Fields
+
 // One line of either list. `text` is the whole line, exactly as it was entered, and `said` is the
 // part after its place. There's no person if the register says that the plot is vacant, or if
 // the notes say that it has no stone. `mentions` has all the plots that a line of the register may
 // speak of, since "A3 & A4" is filed only under A3.
+//
+// Under column titles, `said` has just the name and the date that are compared, and the other cells
+// are its `details`. `ticked_as` is what it would have said with no titles, if it would have had
+// the same place. Ticks were saved under that before titles were read.
 pub data Entry {
   line_number: Int,
   text: Text,
@@ -34,6 +42,8 @@ pub data Entry {
   person: Person?,
   remark: Remark?,
   mentions: List<Span>,
+  details: List<Detail> = [],
+  ticked_as: Text? = none,
 }
 
 pub fn Entry.is_person(self) -> Bool { @person is not none }
@@ -42,5 +52,9 @@ pub fn Entry.is_person(self) -> Bool { @person is not none }
 pub fn Entry.words(self) -> Str {
   claim result != "" and (result == @said or @said == "")
 
-  if @said.is_empty() { "(no name given)" } else { @said }
+  or_no_name(@said)
 }
+
+pub fn Entry.tick_words(self) -> Str { or_no_name(@ticked_as else @said) }
+
+fn or_no_name(said: Str) -> Str { if said.is_empty() { "(no name given)" } else { said } }

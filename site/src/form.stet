@@ -1,6 +1,6 @@
 // Writes out the ruled form, with a sheet for each row of the cemetery.
 import fields
-import ./entries { Entry, Place }
+import ./entries { Detail, Entry, Place }
 import ./outcomes { Outcome, outcome }
 import ./pairing { Pair, Plot }
 import ./reading { Source }
@@ -11,6 +11,9 @@ pub data Line {
   place: Place,
   begins_plot: Bool,
   register: Text,
+  details: List<Detail>,
+  // The register's words, as a tick knows them.
+  ticked_as: Text,
   stone: Text,
   is_shifted: Bool,
   inscription: Text,
@@ -33,8 +36,8 @@ pub fn Sheet.is_walked(self) -> Bool { @plots.any(plot => plot.is_walked) }
 // Whether a line says what this pair has, and what it comes to.
 pub spec fn Line.shows(self, plot: Plot, pair: Pair) -> Bool {
   has_register = match pair.registered {
-    some(entry) => @register == entry.words()
-    none => @register == ""
+    some(entry) => @register == entry.words() and @details == entry.details
+    none => @register == "" and @details.is_empty()
   }
 
   has_notes = match pair.noted {
@@ -140,6 +143,8 @@ fn lines_of(plot: Plot, unmatched: Unmatched) -> List<Line> {
       place: plot.place,
       begins_plot: at == 0,
       register: pair.registered?.words() else "",
+      details: pair.registered?.details else [],
+      ticked_as: pair.registered?.tick_words() else "",
       stone: pair.noted.map(entry => "{entry.place.number}") else "",
       is_shifted: pair.noted is some(entry) and entry.place != plot.place,
       inscription: pair.noted?.words() else "",

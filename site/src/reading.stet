@@ -185,7 +185,7 @@ fn Context.read_cells(edit self, line: Str, line_number: Int, found: [Cell]) -> 
   first = phrases.first_word(if is_whole { text_of(found, :plot) } else { line }).0
   if first == "ROW" and (located is none or (@row != "" and @row != located?.0.row)) { @row = none }
 
-  if located is some((place, _)) {
+  if located is some((place, after)) {
     return :entry(Entry {
       line_number,
       text: line,
@@ -194,6 +194,8 @@ fn Context.read_cells(edit self, line: Str, line_number: Int, found: [Cell]) -> 
       person: cells.person_in(found),
       remark: none,
       mentions: cells.mentions_in(found, heading, place),
+      details: cells.details_in(found, after),
+      ticked_as: said_untitled(line, heading, place),
     })
   }
 
@@ -204,6 +206,11 @@ fn Context.read_cells(edit self, line: Str, line_number: Int, found: [Cell]) -> 
     mentions: cells.mentions_in_stray(found, heading),
     reason: misfit else cells.why_unplaced(found),
   })
+}
+
+fn said_untitled(line: Str, heading: Str, place: Place) -> Text? {
+  (found, after) = if another_name(line) is some(name) { (place, name) } else { try phrases.read_place(line, heading) }
+  if found == place { phrases.tidy(after) } else { none }
 }
 
 // A plot's cell that has only "&" or "also" is the plot of the line above.

@@ -1,4 +1,5 @@
 import extra/data_table { Query }
+import ./entries { Detail }
 import ./form { Line }
 import ./outcomes { Outcome }
 
@@ -42,7 +43,10 @@ pub view RuledTable(label: Str, lines: List<Line>) {
 view Cell(line: Line, field: Text) {
   match field {
     "plot" => <span class.sr-only={not line.begins_plot}>{line.place.label()}</span>
-    "register" => "{line.register}"
+    "register" => {
+      "{line.register}"
+      if not line.details.is_empty() { <Details details={line.details}/> }
+    }
     "stone" => <span class.shifted={line.is_shifted}>{line.stone}</span>
     "inscription" => "{line.inscription}"
     "outcome" => {
@@ -51,6 +55,18 @@ view Cell(line: Line, field: Text) {
     }
     else => {}
   }
+}
+
+view Details(details: List<Detail>) {
+  <div class="details">
+    for at, detail in details key at {
+      <small>
+        if not detail.title.is_empty() { <i>"{detail.title}: "</i> }
+        {detail.text}
+      </small>
+      " "
+    }
+  </div>
 }
 
 fn tone(outcome: Outcome) -> Literal {

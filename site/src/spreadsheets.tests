@@ -1,5 +1,8 @@
 // What the clerk is told about a register that has column titles.
-import ./helpers { Report, plots_of, register_of, report, strays_of, walk_of }
+import test_tabs { css }
+import ./form
+import ./visits
+import ./helpers { Report, column, open_with, plots_of, register_of, report, strays_of, walk_of }
 import ./findings
 import ./outcomes { outcomes_of }
 
@@ -45,6 +48,53 @@ test "the office's register is read by its columns, in any order and with any se
     == ["Probably no stone at A2, and the next three then match."]
   expect results(register, office_walk)
     == ["A1 Match", "A2 Burial, no stone found", "A3 Match", "A4 Match", "A5 Match"]
+}
+
+test "the form shows the other cells, and the drawing and the revisit list don't" with test_tabs {
+  set_time_limit(120s)
+  tab = open_with(office_register, office_walk)
+  tab.click("Accept the shift from stone A2")
+  expect column(tab, "A", ".register")[0].starts_with("Josiah Pennick, 12/03/1868")
+  expect column(tab, "A", "tr:first-child .details small")
+    == ["No.: 101", "Abode: 3, Mill Lane", "Age: 71", "Deed: 1901"]
+  expect tab.texts(css(".grave .caption"))[..3] == ["Josiah", "Pennick", "1868"]
+  tab.set_printing(true)
+  expect tab.is_visible("Abode: Workhouse")
+  tab.set_printing(false)
+  tab.click("The revisit list")
+  expect tab.texts(css(".revisits label")) == ["A2"]
+  expect tab.texts(css(".quote")) == ["Register Ann Clark, 02/11/1873"]
+}
+
+fn shown_for(line: Str) -> Text {
+  entry = register_of("Buried,Died,Plot,Name,Notes,\n{line}")[0]
+  ([Text(entry.words())] + entry.details.map(it => "{it.title}={it.text}")).join("|")
+}
+
+test shown_for {
+  "1975,1890,A1,John Hale"             => "John Hale, 1890|Buried=1975"
+  "1891,not known,A1,John Hale,,stray" => "John Hale, 1891|Died=not known|=stray"
+  ",????,A1 & 2,John Hale"             => "John Hale, ????|Plot=A1 & 2"
+  ",,A1,vacant,infant here"            => "vacant|Notes=infant here"
+  ",,A1"                               => "(no name given)"
+}
+
+test "a burial whose name says vacant isn't drawn as vacant" with test_tabs {
+  set_time_limit(120s)
+  tab = open_with("Plot,Name,Remarks\nA1,vacant,infant here", "")
+  expect tab.texts(css(".grave .caption")).join("") == "?????"
+}
+
+fn questions(register: Str) -> List<Text> {
+  form.sheets_of(plots_of(register, "A9 gap")).flat_map(visits.visits_in).map(it => it.question())
+}
+
+test "a tick that was saved before titles were read still applies" {
+  (titles, lines) = each(
+    ("Plot,Name,Year", "A1,Ann Hale,1890\nA2,\"Dunn, Tom\",\n&,Eve,1901\nA3,,"),
+    ("Row\tPlot\tSurname\tForename\tYear\tNotes", "A\t1\tHale\tAnn\t1890\tan infant"),
+  )
+  expect questions("{titles}\n{lines}") == questions(lines) and not questions(lines).is_empty()
 }
 
 test "a cell can put a plot in doubt, but a sex and an age can't" {
