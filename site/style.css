@@ -76,13 +76,16 @@ h1, h2, h3, p { margin: 0 }
 .undecided strong { color: var(--amber-ink) }
 .sample p { color: var(--muted-foreground) }
 .strays { border-color: var(--red-ink); overflow-wrap: anywhere }
+.strays .reason { display: block; color: var(--red-ink) }
 
 /* The two lists */
 
 .lists { display: grid; grid-template-columns: repeat(auto-fit, minmax(min(26rem, 100%), 1fr)); column-gap: 1.25rem; --code-min-height: 22rem; --code-max-height: 22rem }
 .guidance { margin-bottom: 0; padding: 0; list-style: none; font-size: .85rem; line-height: 1.7; color: var(--muted-foreground) }
 .guidance code { color: var(--foreground); white-space: nowrap }
+.titles { font-size: .85rem; overflow-wrap: anywhere }
 .list-buttons { margin-top: 1.25rem }
+.help { margin-top: 1.25rem; max-width: 50rem }
 
 /* A phone puts each line's result under its two entries. */
 

@@ -81,6 +81,24 @@ pub fn Titles.clash(self) -> Text? {
   none
 }
 
+// Says which columns are compared, and as what.
+pub fn Titles.summary(self) -> Text {
+  if @clash() is some(clash) { return "{clash} Rename one, or the lines below have no place." }
+  compared = [
+    @listed(kind => kind is :section | :row | :plot, " for the place"),
+    @listed(kind => kind.is_name(), " for the name"),
+    @listed(kind => kind == :death, " for the death"),
+    @listed(kind => kind == :burial, " for the burial"),
+  ].filter_map(part => part)
+  shown = @listed(kind => kind is :remark | :other, "").map(list => " Only shown: {list}.")
+  "Compared: {compared.join("; ")}.{shown else ""}"
+}
+
+fn Titles.listed(self, is_wanted: fn(Kind) -> Bool, ending: Str) -> Text? {
+  titles = @columns.filter(it => is_wanted(it.kind) and it.title != "").map(it => "“{it.title}”")
+  if titles.is_empty() { none } else { "{titles.join(", ")}{ending}" }
+}
+
 // Whether there's just a plot, a name and a date, in that order, as in a list that's typed by hand.
 pub fn Titles.are_plain(self) -> Bool {
   @columns is [plot, name, date]

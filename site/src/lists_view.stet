@@ -3,6 +3,7 @@ import uploads
 import extra/code_view { CodeField, Mark }
 import widgets/dialog
 import widgets/toasts
+import ./help { Help }
 import ./reading { Source }
 import ./survey
 
@@ -20,6 +21,7 @@ pub view Lists(on.done) {
     <button class="ghost end" on.click={_ = await survey.load_sample()}>"Load the sample"</button>
     <button class="ghost" on.click={_ = await survey.clear()}>"Clear both lists"</button>
   </div>
+  <Help/>
 }
 
 view ListEditor(source: Source) {
@@ -57,10 +59,14 @@ view ListEditor(source: Source) {
       marks={@strays.map(stray => Mark { line: stray.line_number, start: 0, end: stray.text.size })}
       on.input={survey.enter(source, value)}
     />
+    if source == :register {
+      for described in survey.titles { <p class="titles">{described}</p> }
+    }
     if @strays.first() is some(first) {
       <p class="alert warning" role="status">
         "{@strays.size.with_noun("line has", "lines have")} no row and number that can be read, "
         "starting at line {first.line_number}."
+        if not first.reason.is_empty() { " {first.reason}" }
       </p>
     }
   </section>
@@ -73,7 +79,11 @@ view Guidance(source: Source) {
         <li>
           "One burial to a line, as in "
           <code>"A4, Ann Hale, 1890"</code>
-          ", or columns from a spreadsheet."
+          "."
+        </li>
+        <li>
+          "Or paste a spreadsheet, with titles such as "
+          <code>"Plot"</code> ", " <code>"Surname"</code> " and " <code>"Buried"</code> "."
         </li>
         <li>"For numbered rows, write " <code>"3/4"</code> " for row 3, plot 4."</li>
         <li>

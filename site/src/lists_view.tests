@@ -102,3 +102,38 @@ test "a file whose lines end the old Macintosh way has an entry for each" {
   tab.type(css(".list-register input[type=file]"), "old.csv")
   expect tab.texts(css(".list-register header p")) == ["2 entries"]
 }
+
+test "the page says which columns are compared, once for each set of titles" {
+  set_time_limit(120s)
+  titles = "No.,Surname,Forenames,Died,Date of burial,Row,Plot,Notes,"
+  tab = open_with("# Book 1\n{titles}\n1,Hale,Ann,,,A,1\n{titles}\nGrave;Name", "")
+  tab.click("The two lists")
+  expect tab.texts(css(".list-register .titles")) == [
+    "Line 2 has column titles. Compared: “Row”, “Plot” for the place; “Surname”, “Forenames” for the name; “Died” for the death; “Date of burial” for the burial. Only shown: “No.”, “Notes”.",
+    "Line 5 has column titles. Compared: “Grave” for the place; “Name” for the name.",
+  ]
+  tab.type("Burial register", "A1 Ann Hale 1890")
+  expect tab.count(css(".titles")) == 0
+  tab.click(css("summary", text: "How a spreadsheet's columns are read"))
+  expect tab.screen().contains("are shown, but never compared")
+}
+
+test "the page says why a line under titles has no place" {
+  set_time_limit(120s)
+  register = """
+    Name,Abode,Buried,Plot
+    Ann Clark,3, Mill Lane,1873,A2
+    Tom Dunn,,1890,
+    Name,Plot,Grave
+    Ann Clark,A2,7
+    """
+  tab = open_with(register, "")
+  expect tab.texts(css(".strays .reason")) == [
+    "It has 5 cells, but there are only 4 titles.",
+    "Its plot is blank.",
+    "The titles give the plot twice, as “Plot” and “Grave”.",
+  ]
+  tab.click("The two lists")
+  expect tab.has_text(css(".list-register .alert"), "at line 2. It has 5 cells")
+  expect tab.texts(css(".titles"))[1].contains("the plot twice, as “Plot” and “Grave”. Rename one")
+}

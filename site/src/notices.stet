@@ -30,6 +30,7 @@ pub view Notices() {
           <li>
             <span class="muted">"{stray.source.title}, line {stray.line_number}: "</span>
             {stray.text}
+            if not stray.reason.is_empty() { <small class="reason">" {stray.reason}"</small> }
           </li>
         }
       </ul>

@@ -32,6 +32,16 @@ pub fn Reading.as_stray(self) -> Stray? {
   if self is :stray(stray) { stray } else { none }
 }
 
+// A register may repeat its titles on every page, so each set is described once, by its first line.
+pub fn titles_described(readings: [Reading]) -> List<Text> {
+  var first_lines = Map<Text, Int>()
+  for at, reading in readings {
+    if reading is :titles(titles) { _ = first_lines.get_or_insert(titles.summary(), at + 1) }
+  }
+
+  first_lines.map((summary, line_number) => "Line {line_number} has column titles. {summary}")
+}
+
 // What the lines above say about the next one.
 type Context {
   titles: Titles? = none,

@@ -22,6 +22,7 @@ live walk_lines = read_list(@walk_text, :walk)
 pub live register = @register_lines.filter_map(line => line.as_entry())
 pub live walk = @walk_lines.filter_map(line => line.as_entry())
 pub live strays = (@register_lines + @walk_lines).filter_map(line => line.as_stray())
+pub live titles = reading.titles_described(@register_lines)
 pub live is_sample = @register_text == sample.register and @walk_text == sample.walk
 
 pub live found = findings.find(@register, @walk)

@@ -1,0 +1,43 @@
+// What's too long to stand above a list.
+
+pub view Help() {
+  <div class="help">
+    <details><summary>"How a spreadsheet's columns are read"</summary><ColumnsHelp/></details>
+  </div>
+}
+
+view ColumnsHelp() {
+  <ul>
+    <li>
+      "A line of the register with titles for both a plot and a name says how to read the lines "
+      "below, until the next such line. Case, punctuation and the order of the columns don't matter."
+    </li>
+    <li>
+      "The place is under Section, Row, and Plot or Grave. The name is under Name, Deceased, "
+      "Surname, Last name, Forenames or First name. A death is under Died or Date of death, and a "
+      "burial under Buried, Date of burial, Burial date, Date or Year."
+    </li>
+    <li>
+      "The year of death is compared, and has to be the stone's. Without one, the burial's is "
+      "compared, and may be a year later. A year needs all four figures."
+    </li>
+    <li>
+      "Remarks, Notes, Comments and any column with another title are shown, but never compared. "
+      "A cell can still put another plot in doubt: write " <code>"also A2"</code> ", and not "
+      <code>"also 2"</code> "."
+    </li>
+    <li>
+      "A plot is vacant only if its name says so, and it has no death, burial or remark. A blank "
+      "name is still a burial."
+    </li>
+    <li>
+      "Cells are split as the titles are: at tabs, or else semicolons, or else commas. Put quotes "
+      "around a cell that has one of those. A blank cell isn't filled in from the line above."
+    </li>
+    <li>
+      "A line has no place if it has too many cells or no readable plot, or if the titles give the "
+      "section, row, plot, death or burial twice. But under just a plot, a name and a date, in that "
+      "order, a line without three cells is read as if there were no titles."
+    </li>
+  </ul>
+}
