@@ -1,7 +1,7 @@
 // Reads one line of the register from its cells. Each is found by its title and never by its
 // position, so the order of the columns doesn't matter.
 import ./columns { Cell, Kind }
-import ./entries { Detail, Place, Span }
+import ./entries { Detail, Place, Row, Span }
 import ./mentions { no_row, spans_in, spans_in_cell }
 import ./names { Name }
 import ./people { Person }
@@ -28,11 +28,13 @@ pub fn place_in(cells: [Cell], heading: Text?) -> (Place, Str)? {
   row = try row_in(row_cell)
   if phrases.read_number(plot) is some((number, rest)) {
     // In row 3, "3/4" is plot 4, but "3-4" is a double grave.
-    if not ("{number}" == row and rest.starts_with("/")) { return (Place { row, number }, rest) }
+    if not ("{number}" == row and rest.starts_with("/")) {
+      return (Place { row: Row { label: row }, number }, rest)
+    }
   }
 
   (place, rest) = try phrases.read_place(plot, row, may_have_year: false)
-  if place.row == row { (place, rest) } else { none }
+  if place.row.label == row { (place, rest) } else { none }
 }
 
 pub fn why_unplaced(cells: [Cell]) -> Text {
@@ -76,11 +78,13 @@ pub fn said_in(cells: [Cell]) -> Text {
 pub fn details_in(cells: [Cell], after_place: Str) -> List<Detail> {
   date = compared_date(cells)
   cells
-    .filter(cell => is_filled(cell.text) and match cell.kind {
-      :section | :row | :forenames | :name | :surname => false
-      :plot => not words_of(after_place).is_empty()
-      else => cell.kind != date
-    })
+    .filter(
+      cell => is_filled(cell.text) and match cell.kind {
+        :section | :row | :forenames | :name | :surname => false
+        :plot => not words_of(after_place).is_empty()
+        else => cell.kind != date
+      }
+    )
     .map(cell => Detail { title: cell.title, text: cell.text })
 }
 
@@ -109,11 +113,11 @@ pub fn person_in(cells: [Cell]) -> Person? {
 // The plots that a line may speak of, where it has a place. A bare number is one only in the plot's
 // own cell.
 pub fn mentions_in(cells: [Cell], heading: Str, place: Place) -> List<Span> {
-  row: Str = if is_filled(text_of(cells, :row)) { place.row } else { heading }
+  row: Str = if is_filled(text_of(cells, :row)) { place.row.label } else { heading }
   cells.flat_map(cell => match cell.kind {
     :section | :row => []
-    :plot => spans_in(cell.text, row, place.row)
-    else => spans_in_cell(cell.text, place.row).filter(span => span.row != no_row)
+    :plot => spans_in(cell.text, row, place.row.label)
+    else => spans_in_cell(cell.text, place.row.label).filter(span => span.row != no_row)
   })
 }
 

@@ -83,7 +83,10 @@ pub fn Titles.clash(self) -> Text? {
 
 // Says which columns are compared, and as what.
 pub fn Titles.summary(self) -> Text {
-  if @clash() is some(clash) { return "{clash} Rename one, or the lines below have no place." }
+  if @clash() is some(clash) {
+    return "{clash} Rename one, or the lines below have no place."
+  }
+
   compared = [
     @listed(kind => kind is :section | :row | :plot, " for the place"),
     @listed(kind => kind.is_name(), " for the name"),

@@ -23,8 +23,8 @@ spec fn is_named(register: [Entry], strays: [Stray], plot: Place) -> Bool {
 
 spec fn has_unplaced_line(register: [Entry], strays: [Stray], plot: Place) -> Bool {
   strays.any(stray => stray.source == :register)
-    or (plot.row != ""
-      and register.any(entry => entry.person is not none and entry.place.row == ""))
+    or (plot.row.label != ""
+      and register.any(entry => entry.person is not none and entry.place.row.label == ""))
 }
 
 // The register may have this row under another name.
@@ -35,7 +35,7 @@ pub spec fn is_in_unknown_row(register: [Entry], plot: Place) -> Bool {
 
 spec fn is_among(plot: Place, spans: [Span]) -> Bool {
   any span in spans {
-    span.row == plot.row and span.first <= plot.number <= span.last
+    span.row == plot.row.label and span.first <= plot.number <= span.last
   }
 }
 
@@ -53,14 +53,14 @@ pub fn LooseLine.names(self, plot: Place) -> Bool {
 
 // "417, Ann Clark" has a number, but if the cemetery has rows, it doesn't say which she's in.
 fn LooseLine.could_be_anywhere(self, plot: Place) -> Bool {
-  @row is none or (@row == "" and plot.row != "")
+  @row is none or (@row == "" and plot.row.label != "")
 }
 
 // `rows` are those on the form. Most burials name no other plot in them, and are left out, so that
 // there's little to search.
 pub fn loose_lines_in(register: [Entry], strays: [Stray], rows: Set<Text>) -> List<LooseLine> {
   claim every plot: Place {
-    if rows.has(plot.row) and not is_filed_under(register, plot) {
+    if rows.has(plot.row.label) and not is_filed_under(register, plot) {
       result.any(line => line.names(plot)) == is_named(register, strays, plot)
     }
   }
@@ -72,7 +72,7 @@ pub fn loose_lines_in(register: [Entry], strays: [Stray], rows: Set<Text>) -> Li
   burials = register.filter(entry => may_lie_elsewhere(entry, rows)).map(it => LooseLine {
     line_number: it.line_number,
     text: it.text,
-    row: it.place.row,
+    row: it.place.row.label,
     mentions: it.mentions,
   })
 
@@ -87,7 +87,7 @@ pub fn loose_lines_in(register: [Entry], strays: [Stray], rows: Set<Text>) -> Li
 }
 
 fn may_lie_elsewhere(entry: Entry, rows: Set<Text>) -> Bool {
-  own = Span { row: entry.place.row, first: entry.place.number, last: entry.place.number }
+  own = Span { row: entry.place.row.label, first: entry.place.number, last: entry.place.number }
   entry.is_person()
     and (own.row == "" or entry.mentions.any(span => span != own and rows.has(span.row)))
 }

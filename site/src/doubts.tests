@@ -1,4 +1,5 @@
 import test_tabs { css }
+import ./entries { Row }
 import ./form
 import ./helpers { column, open_with, plots_of, someone }
 import ./outcomes { Outcome, outcomes_of }
@@ -49,7 +50,7 @@ test "however its place is written, a burial's plot is never empty" (way: u8, nu
     .replace("R", row)
     .replace("F", "{first}")
     .replace("L", "{first + 1}")
-  label = Place { row, number: first + 1 }.label()
+  label = Place { row: Row { label: row }, number: first + 1 }.label()
   for before in ["", "417, ", "North, ", "Row {row}\n", "Row {row}\n417\t"] {
     shown = shown_at(label, "{before}{place}, Ann Clark, 1873", "{label} no stone")
     expect shown is [:seen_unmarked | :possible_burial]
@@ -103,7 +104,7 @@ const ways_to_begin_a_row: List<Text> = [
 test "however its row is begun, a burial's plot is never empty" (way: u8, number: u8) {
   row = each("b", "4")
   heading = ways_to_begin_a_row[way % ways_to_begin_a_row.size].replace("@", row)
-  plot = Place { row: row.upper_ascii(), number: Int(number) + 21 }.label()
+  plot = Place { row: Row { label: row.upper_ascii() }, number: Int(number) + 21 }.label()
   for above in ["", "Row A\n1, Ann Hale, 1890\n", "Row 3\n1, Ann Hale, 1890\n"] {
     register = "{row}/999 vacant\n{above}{heading}\n{Int(number) + 21}, Tom Dunn, 1891"
     expect shown_at(plot, register, "{plot} no stone") is [:seen_unmarked | :possible_burial]

@@ -2,22 +2,32 @@
 import fields
 import ./people { Person }
 
-// A plot in the register, or a stone's number on the walk. The row is "" if the lists have none.
-pub data Place { row: Text, number: Int }
+// One row of one section. Either is "" where the list gives none.
+pub data Row { section: Text = "", label: Text }
+pub Row is fields.Fields
+
+// A plot in the register, or a stone's number on the walk.
+pub data Place { row: Row, number: Int }
 pub Place is fields.Fields
 
+// What a place is called within its section.
 pub fn Place.label(self) -> Text {
-  is_lettered = @row.size <= 2 and not @row.bytes.any(c => c.is_digit())
-  if is_lettered { "{@row}{@number}" } else { "{@row}/{@number}" }
+  row = @row.label
+  is_lettered = row.size <= 2 and not row.bytes.any(c => c.is_digit())
+  if is_lettered { "{row}{@number}" } else { "{row}/{@number}" }
 }
 
-// Row 9 comes before row 10, and Z before AA.
-pub fn Place.order(self) -> (Int, Text, Int) { (@row.size, @row, @number) }
+// Section 9 comes before section 10, row 9 before row 10, and row Z before AA.
+pub fn Place.order(self) -> (Int, Text, Int, Text, Int) {
+  (@row.section.to_int() else 0, @row.section, @row.label.size, @row.label, @number)
+}
 
-// The plots of one row from `first` to `last`.
+// The plots from `first` to `last` of the row with this label, in whichever section.
 pub data Span { row: Text, first: Int, last: Int }
 
-pub fn Span.has(self, plot: Place) -> Bool { plot.row == @row and @first <= plot.number <= @last }
+pub fn Span.has(self, plot: Place) -> Bool {
+  plot.row.label == @row and @first <= plot.number <= @last
+}
 
 // What the notes add to a gap, as in "no stone, a low mound". A dated remark has a year.
 pub type Remark = undated | dated
@@ -57,4 +67,6 @@ pub fn Entry.words(self) -> Str {
 
 pub fn Entry.tick_words(self) -> Str { or_no_name(@ticked_as else @said) }
 
-fn or_no_name(said: Str) -> Str { if said.is_empty() { "(no name given)" } else { said } }
+fn or_no_name(said: Str) -> Str {
+  if said.is_empty() { "(no name given)" } else { said }
+}

@@ -11,7 +11,7 @@ pub view FindingCard(finding: Finding) {
   live answer = survey.current.answer(finding.shift)
 
   // With its row's shifts set apart, a decision in another row doesn't make it count again.
-  live in_force = survey.in_force.filter(shift => shift.row == finding.shift.row)
+  live in_force = survey.in_force.filter(shift => shift.full_row() == finding.shift.full_row())
   live headline = wording.headline(finding, survey.register, survey.walk, @in_force)
 
   <article class="finding finding-{@answer.name}" tabindex="-1">

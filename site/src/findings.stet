@@ -1,6 +1,6 @@
 // Finds the runs of stones that agree with the register once they're shifted. The findings come
 // from the two lists alone, so deciding one never changes another.
-import ./entries { Entry, Place }
+import ./entries { Entry, Place, Row }
 import ./grouping { Groups, by_plot, entries_at }
 import ./pairing
 import ./people { Verdict }
@@ -32,7 +32,7 @@ pub spec fn Finding.stones(self) -> [Int] { @witnesses.map(witness => witness.nu
 
 pub spec fn Finding.has_all_its_stones(self, walk: [Entry]) -> Bool {
   every number: Int {
-    stone = Place { row: @shift.row, number }
+    stone = Place { row: @shift.full_row(), number }
     @stones().has(number)
       == (@shift.covers(stone)
         and walk.any(entry => entry.place == stone and entry.person is not none))
@@ -59,23 +59,23 @@ pub fn find(register: [Entry], walk: [Entry]) -> List<Finding> {
 
   rows = numbers_by_row(noted)
   var found = List<Finding>()
-  for label, numbers in rows {
+  for row, numbers in rows {
     // Each row is searched once, so its findings can't overlap those that came before.
-    invariant every finding in found { not _rest.has(finding.shift.row) }
+    invariant every finding in found { not _rest.has(finding.shift.full_row()) }
 
-    found.append(Row { label, numbers, registered, noted }.findings())
+    found.append(Search { row, numbers, registered, noted }.findings())
   }
 
   found
 }
 
-fn numbers_by_row(noted: Groups) -> Map<Text, List<Int>> {
+fn numbers_by_row(noted: Groups) -> Map<Row, List<Int>> {
   claim every _, numbers in result { is_rising(numbers) }
   claim every row, numbers in result {
     every number: Int { numbers.has(number) == noted.has(Place { row, number }) }
   }
 
-  var rows = Map<Text, List<Int>>()
+  var rows = Map<Row, List<Int>>()
   places = noted.keys().sorted_by(place => place.order())
   prove every at in 0..places.size {
     every earlier in 0..at {
@@ -106,19 +106,19 @@ pub spec fn is_rising(numbers: [Int]) -> Bool {
 }
 
 // `numbers` are those that the notes have in this row, in order.
-type Row { label: Str, numbers: [Int], registered: read Groups, noted: read Groups }
+type Search { row: read Row, numbers: [Int], registered: read Groups, noted: read Groups }
 
-fn Row.findings(self) -> List<Finding> {
+fn Search.findings(self) -> List<Finding> {
   proved require is_rising(@numbers)
   claim are_all_apart(result)
-  claim every finding in result { finding.shift.row == @label }
+  claim every finding in result { finding.shift.full_row() == @row }
   claim every finding in result { finding.is_well_formed() and @are_its_stones(finding) }
 
   all = runs.split_row(@numbers.size, (stone, by) => @judge(@numbers[stone], by))
   var found = List<Finding>(), by_before = 0
   for at, run in all {
     invariant every it in found {
-      at > 0 and it.shift.row == @label and it.shift.last <= @numbers[all[at - 1].to - 1]
+      at > 0 and it.shift.full_row() == @row and it.shift.last <= @numbers[all[at - 1].to - 1]
     }
 
     finding = @describe(run, by_before)
@@ -137,10 +137,10 @@ fn is_step(by_before: Int, by: Int, by_after: Int?) -> Bool {
   if by_after is some(next) and next > by { 0 <= by_before < by } else { 0 < by_before < by }
 }
 
-fn Row.place(self, number: Int) -> Place { Place { row: @label, number } }
+fn Search.place(self, number: Int) -> Place { Place { row: @row, number } }
 
 // The best verdict for anyone on this stone against anyone in the plot `by` places on.
-fn Row.judge(self, number: Int, by: Int) -> Verdict {
+fn Search.judge(self, number: Int, by: Int) -> Verdict {
   var best = Verdict.different
   for burial in entries_at(@registered, @place(number + by)) {
     for inscription in entries_at(@noted, @place(number)) {
@@ -152,11 +152,11 @@ fn Row.judge(self, number: Int, by: Int) -> Verdict {
   best
 }
 
-fn Row.has_stone(self, number: Int) -> Bool {
+fn Search.has_stone(self, number: Int) -> Bool {
   entries_at(@noted, @place(number)).any(entry => entry.is_person())
 }
 
-spec fn Row.are_its_stones(self, finding: Finding) -> Bool {
+spec fn Search.are_its_stones(self, finding: Finding) -> Bool {
   every number: Int {
     finding.stones().has(number)
       == (finding.shift.first <= number <= finding.shift.last
@@ -165,13 +165,20 @@ spec fn Row.are_its_stones(self, finding: Finding) -> Bool {
   }
 }
 
-fn Row.describe(self, run: Run, by_before: Int) -> Finding {
+fn Search.describe(self, run: Run, by_before: Int) -> Finding {
   proved require is_rising(@numbers) and 0 <= run.from < run.to <= @numbers.size
   claim is_rising(result.stones()) and @are_its_stones(result)
-  claim result.shift.row == @label and result.shift.by == run.by
+  claim result.shift.full_row() == @row and result.shift.by == run.by
   claim result.shift.first == @numbers[run.from] and result.shift.last == @numbers[run.to - 1]
 
-  shift = Shift { row: @label, first: @numbers[run.from], last: @numbers[run.to - 1], by: run.by }
+  shift = Shift {
+    section: @row.section,
+    row: @row.label,
+    first: @numbers[run.from],
+    last: @numbers[run.to - 1],
+    by: run.by,
+  }
+
   witnesses = @numbers[run.from..run.to]
     .filter(number => @has_stone(number))
     .map(number => Witness { number, before: @judge(number, 0), after: @judge(number, run.by) })
@@ -182,7 +189,7 @@ fn Row.describe(self, run: Run, by_before: Int) -> Finding {
   Finding { shift, cause, witnesses, unsure_stone: if is_unsure { previous } else { none } }
 }
 
-fn Row.cause(self, shift: Shift, by_before: Int) -> Cause {
+fn Search.cause(self, shift: Shift, by_before: Int) -> Cause {
   if shift.by > by_before {
     @explain_gap(shift.first + by_before, shift.first + shift.by - 1)
   } else {
@@ -192,7 +199,7 @@ fn Row.cause(self, shift: Shift, by_before: Int) -> Cause {
 
 // The shift passes over the plots `from..=to`. They aren't unmarked if their stones were only
 // noted out of order.
-fn Row.explain_gap(self, from: Int, to: Int) -> Cause {
+fn Search.explain_gap(self, from: Int, to: Int) -> Cause {
   for plot in from..=to {
     if @numbers.any(number => @judge(number, plot - number).is_match) { return :unclear }
   }
@@ -201,7 +208,7 @@ fn Row.explain_gap(self, from: Int, to: Int) -> Cause {
 }
 
 // The shift leaves no plots for the stones numbered `from..=to`.
-fn Row.explain_surplus(self, from: Int, to: Int, by_before: Int) -> Cause {
+fn Search.explain_surplus(self, from: Int, to: Int, by_before: Int) -> Cause {
   surplus = @numbers.filter(number => from <= number <= to)
   if surplus.is_empty() { return :skipped_numbers(from, to) }
   if surplus.all(number => not @judge(number, by_before).is_match) {

@@ -46,7 +46,7 @@ test "accepting every finding puts each stone back on its own grave" (is_marked:
   met = up_to(14).filter(plot => plot > 12 or plot % 6 == 0 or is_marked[plot - 1])
   in_force = found_in(row_of(met)).map(found => found.shift)
   for at, plot in met {
-    stone = Place { row: "A", number: at + 1 }
+    stone = Place { row: Row { label: "A" }, number: at + 1 }
     expect shifts.plot_under(stone, in_force).number == plot
     expect in_force.count(shift => shift.covers(stone)) <= 1
   }
@@ -74,6 +74,6 @@ test "slips are undone however far they add up, in either direction" (slips: [Sl
 
   in_force = find(register_of(row_of(up_to(72))), walk_of(walk)).map(found => found.shift)
   for (number, plot) in plots {
-    expect shifts.plot_under(Place { row: "A", number }, in_force).number == plot
+    expect shifts.plot_under(Place { row: Row { label: "A" }, number }, in_force).number == plot
   }
 }

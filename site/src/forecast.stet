@@ -60,8 +60,8 @@ pub fn matched_stones(
       every at in 0..done { finding.witnesses[at].number < witness.number }
     }
 
-    stone = Place { row: shift.row, number: witness.number }
-    plot = Place { row: shift.row, number: witness.number + shift.by }
+    stone = Place { row: shift.full_row(), number: witness.number }
+    plot = Place { row: shift.full_row(), number: witness.number + shift.by }
     pairs = pair_up(entries_at(registered, plot), entries_at(noted, plot))
     prove if is_offered { are_pairs_at(pairs, plot, register, walk, accepted) } by {
       only_nearby_entries_count(register, [], reach, nearby, plot)
@@ -93,8 +93,8 @@ pub spec fn is_foretold(
 ) -> Bool {
   every stone: Place {
     every plot: Plot {
-      is_this_stone = stone.row == shift.row and stone.number == number
-      is_its_plot = plot.place.row == shift.row and plot.place.number == number + shift.by
+      is_this_stone = stone.row == shift.full_row() and stone.number == number
+      is_its_plot = plot.place.row == shift.full_row() and plot.place.number == number + shift.by
       if is_this_stone
           and is_its_plot
           and are_pairs_at(plot.pairs, plot.place, register, walk, in_force) {
@@ -112,7 +112,8 @@ proof fn only_nearby_entries_count(
   plot: Place,
 ) {
   require reach >= 0 and in_force.all(shift => -reach <= shift.by <= reach)
-  require nearby.row == plot.row and nearby.first + reach <= plot.number <= nearby.last - reach
+  require nearby.row == plot.row.label
+    and nearby.first + reach <= plot.number <= nearby.last - reach
   claim filed_at(list.filter(entry => nearby.has(entry.place)), in_force, plot)
     == filed_at(list, in_force, plot)
 }

@@ -1,6 +1,6 @@
 // Writes out the ruled form, with a sheet for each row of the cemetery.
 import fields
-import ./entries { Detail, Entry, Place }
+import ./entries { Detail, Entry, Place, Row }
 import ./outcomes { Outcome, outcome }
 import ./pairing { Pair, Plot }
 import ./reading { Source }
@@ -25,10 +25,10 @@ pub data Line {
 
 pub Line is fields.Fields
 
-pub data Sheet { key row: Text, plots: List<Plot> = [], lines: List<Line> = [] }
+pub data Sheet { key row: Row, plots: List<Plot> = [], lines: List<Line> = [] }
 
 pub fn Sheet.title(self) -> Text {
-  if @row.is_empty() { "Unnamed row" } else { "Row {@row}" }
+  if @row.label.is_empty() { "Unnamed row" } else { "Row {@row.label}" }
 }
 
 pub fn Sheet.is_walked(self) -> Bool { @plots.any(plot => plot.is_walked) }
@@ -108,7 +108,7 @@ pub fn sheets_of(plots: [Plot]) -> List<Sheet> {
   }
 
   unmatched = Unmatched(plots)
-  var sheets = Map<Text, Sheet>()
+  var sheets = Map<Row, Sheet>()
   for done, plot in plots {
     invariant every earlier in plots[..done] { sheets.has(earlier.place.row) }
     invariant every row, sheet in sheets { sheet.row == row }

@@ -19,7 +19,7 @@ view RowSheet(number: Int, sheet: Sheet) {
       </small>
     </header>
     <RowDrawing number={number} sheet={sheet} proposed={survey.undecided}/>
-    for finding in survey.found if finding.shift.row == sheet.row {
+    for finding in survey.found if finding.shift.full_row() == sheet.row {
       <FindingCard finding={finding}/>
     }
     <RuledTable label="Form for {sheet.title()}" lines={sheet.lines}/>

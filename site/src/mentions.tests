@@ -1,11 +1,11 @@
-import ./entries { Place }
+import ./entries { Place, Row }
 
 // Which of the plots from 1 to 120 in this row the line may speak of.
 fn mentioned(line: Str, row: Str, heading: Str = "") -> List<Int> {
-  spans = spans_in(line, heading, phrases.read_place(line, heading)?.0.row else heading)
+  spans = spans_in(line, heading, phrases.read_place(line, heading)?.0.row.label else heading)
   List
     .filled_by(120, at => Int(at) + 1)
-    .filter(number => spans.any(span => span.has(Place { row, number })))
+    .filter(number => spans.any(span => span.has(Place { row: Row { label: row }, number })))
 }
 
 test "a plot is found wherever it is on the line" {

@@ -1,6 +1,6 @@
 // Reads the parts of one line: where it is, whom it names and in what year.
 import unicode
-import ./entries { Place }
+import ./entries { Place, Row }
 import ./names { Name }
 import ./people { Person, Year }
 import ./shorthand
@@ -38,7 +38,7 @@ pub fn read_place(line: Str, current_row: Text?, may_have_year: Bool = true) -> 
   (letters, digits) = unicode.split_prefix_where(word, unicode.is_letter)
   is_lettered = 1 <= letters.char_count() <= 2
   if is_lettered and to_number(digits) is some(number) {
-    return (Place { row: letters, number }, rest)
+    return (Place { row: Row { label: letters }, number }, rest)
   }
 
   // Under a heading, "5, 12 May 1890" is plot 5 and a date.
@@ -52,11 +52,13 @@ pub fn read_place(line: Str, current_row: Text?, may_have_year: Bool = true) -> 
   if is_row and read_number(rest) is some((number, after)) {
     is_plot = not (may_have_year and is_plausible_year(number))
       or (not is_under_heading and is_written_as_plot(rest, is_spelled_out or letters.size == 1))
-    if is_plot { return (Place { row: row_label(word), number }, after) }
+    if is_plot {
+      return (Place { row: Row { label: row_label(word) }, number }, after)
+    }
   }
 
   (number, after) = try read_number(line)
-  (Place { row: try current_row, number }, after)
+  (Place { row: Row { label: try current_row }, number }, after)
 }
 
 // Whether the number after a row is a plot, though it looks like a year: "A-1500", "3/1500" or

@@ -12,16 +12,17 @@ test "a plot's number is read whatever it is, even if it looks like a year" {
   number = each(0, 12, 1499, 1500, 1873, 2199, 2200)
   lettered = each("A", "A-", "A,", "a, ", "A\t", `"A","`, "Row A, ", "Row A, plot ")
   expect read_place("{lettered}{number},Ann Clark,1873", each("", "A"))?.0
-    == Place { row: "A", number }
+    == Place { row: Row { label: "A" }, number }
   for numbered in ["3/", "3, plot ", "Row 3, "] {
-    expect read_place("{numbered}{number}, vacant", "")?.0 == Place { row: "3", number }
+    expect read_place("{numbered}{number}, vacant", "")?.0
+      == Place { row: Row { label: "3" }, number }
   }
 }
 
 test "a year after a short name or a plot isn't taken for a plot" {
   expect read_place(each("Jo 1890", "Jo, 1890, an infant", "J, 1890", "d. 1890 Ann"), "") is none
   expect place_in("J, 1890, leaning badly") is none
-  expect read_place("5, 1890, Ann Hale", "")?.0 == Place { row: "", number: 5 }
+  expect read_place("5, 1890, Ann Hale", "")?.0 == Place { row: Row { label: "" }, number: 5 }
 }
 
 test "the year is that of the death, and a remark is no part of the name" {

@@ -187,7 +187,9 @@ pub proof fn a_findings_count_is_true(
   spec before = desk.in_force(offered)
   spec accepted = after(desk, shift, :accepted).in_force(offered)
 
-  require found.has(finding) and stone.row == shift.row and finding.stones().has(stone.number)
+  require found.has(finding)
+    and stone.row == shift.full_row()
+    and finding.stones().has(stone.number)
   require lay_out(register, strays, walk, accepted).has(plot)
   require plot.place.row == stone.row and plot.place.number == stone.number + shift.by
 

@@ -2,7 +2,7 @@
 import unicode
 import ./cells { is_filled, text_of }
 import ./columns { Cell, Titles }
-import ./entries { Entry, Place, Remark, Span }
+import ./entries { Entry, Place, Remark, Row, Span }
 import ./mentions { spans_in }
 import ./people { Person }
 import ./phrases
@@ -52,7 +52,7 @@ type Context {
   // How many stones there have been since the heading, for as long as none has had a number.
   counted: Int? = none,
   // The entry with the highest number in each row so far, under any heading.
-  furthest: Map<Text, Furthest> = Map(),
+  furthest: Map<Row, Furthest> = Map(),
 }
 
 data Furthest { number: Int, was_counted: Bool }
@@ -130,7 +130,7 @@ fn Context.read_line(
 
   if @locate(line, source, below) is some((place, said)) {
     @previous = place
-    (person, mentions) = (person_in(said, source), @mentions(line, source, place.row))
+    (person, mentions) = (person_in(said, source), @mentions(line, source, place.row.label))
     remark = if person is none { remark_in(said) } else { none }
     return :entry(Entry { line_number, text: line, place, said, person, remark, mentions })
   }
@@ -162,7 +162,8 @@ fn Context.new_titles(self, line: Str) -> Titles? {
 }
 
 fn is_plot_alone(cell: Str) -> Bool {
-  phrases.has_digit(cell) and phrases.words_of(cell).all(it => phrases.has_digit(it) or it.size <= 2)
+  phrases.has_digit(cell)
+    and phrases.words_of(cell).all(it => phrases.has_digit(it) or it.size <= 2)
 }
 
 // New titles would leave a word in the plot's column, or the plot's or a name's title in one that's
@@ -193,7 +194,9 @@ fn Context.read_cells(edit self, line: Str, line_number: Int, found: [Cell]) -> 
   // "Row B, 12 plots" may be a heading, but not so a cell that only happens to come first.
   is_whole = found.size == titles.columns.size and found.count(cell => cell.text != "") > 1
   first = phrases.first_word(if is_whole { text_of(found, :plot) } else { line }).0
-  if first == "ROW" and (located is none or (@row != "" and @row != located?.0.row)) { @row = none }
+  if first == "ROW" and (located is none or (@row != "" and @row != located?.0.row.label)) {
+    @row = none
+  }
 
   if located is some((place, after)) {
     return :entry(Entry {
@@ -219,7 +222,12 @@ fn Context.read_cells(edit self, line: Str, line_number: Int, found: [Cell]) -> 
 }
 
 fn said_untitled(line: Str, heading: Str, place: Place) -> Text? {
-  (found, after) = if another_name(line) is some(name) { (place, name) } else { try phrases.read_place(line, heading) }
+  (found, after) = if another_name(line) is some(name) {
+    (place, name)
+  } else {
+    try phrases.read_place(line, heading)
+  }
+
   if found == place { phrases.tidy(after) } else { none }
 }
 
@@ -254,7 +262,7 @@ fn Context.locate(edit self, line: Str, source: Source, below: [Str]) -> (Place,
     if may_be_heading and heading_row(line) is not none { return none }
 
     // "Row B, 12 plots" reads as a plot, but may be the heading of a new row.
-    if first == "ROW" and @row != "" and @row != place.row { @row = none }
+    if first == "ROW" and @row != "" and @row != place.row.label { @row = none }
     @counted = none
     @reach(place, false)
     return (place, said)
@@ -262,7 +270,7 @@ fn Context.locate(edit self, line: Str, source: Source, below: [Str]) -> (Place,
 
   if not (may_count and is_countable(line)) { return none }
   @counted = (try @counted) + 1
-  row: Text = try @row
+  row = Row { label: try @row }
   next = Place { row, number: (@furthest.get(row)?.number else 0) + 1 }
   @reach(next, true)
   (next, phrases.tidy(line))
@@ -294,7 +302,7 @@ fn Context.goes_on_unnumbered(self, below: [Str]) -> Bool {
     if not has_place and is_countable(line) { return true }
   }
 
-  @row is some(row) and @furthest.get(row)?.was_counted == true
+  @row is some(label) and @furthest.get(Row { label })?.was_counted == true
 }
 
 const column_titles: List<Text> = [

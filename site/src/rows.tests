@@ -1,6 +1,6 @@
 // A row may be written down in several goes, each under its own heading.
 import ./helpers { Report, register_of, report, someone, walk_of }
-import ./entries { Place }
+import ./entries { Place, Row }
 
 const five_burials = """
   A1, Josiah Pennick, 1868
@@ -51,7 +51,7 @@ fn Go.heading(self) -> Text {
 }
 
 fn Go.place(self, number: Int) -> Place {
-  Place { row: rows[@row % rows.size].upper_ascii(), number }
+  Place { row: Row { label: rows[@row % rows.size].upper_ascii() }, number }
 }
 
 test "however the goes alternate, a counted stone comes after all its row has so far" (

@@ -1,25 +1,28 @@
 // A shift says which plots a run of stones stands on. It's laid over the notes, and never
 // written into them.
 import json { Json }
-import ./entries { Place }
+import ./entries { Place, Row }
 
-// In this row, each stone from `first` to `last` stands `by` plots further on than its number.
-pub data Shift { row: Text, first: Int, last: Int, by: Int }
+// In this row, each stone from `first` to `last` stands `by` plots further on than its number. The
+// row is saved in two parts, since older work has no sections.
+pub data Shift { section: Text = "", row: Text, first: Int, last: Int, by: Int }
 pub Shift is Json
 
-pub fn Shift.start(self) -> Place { Place { row: @row, number: @first } }
+pub fn Shift.full_row(self) -> Row { Row { section: @section, label: @row } }
+
+pub fn Shift.start(self) -> Place { Place { row: @full_row(), number: @first } }
 
 pub fn Shift.covers(self, stone: Place) -> Bool {
-  stone.row == @row and @first <= stone.number <= @last
+  stone.row == @full_row() and @first <= stone.number <= @last
 }
 
 // Whether a plot is among those that the stones leave, cross or land on.
 pub fn Shift.touches(self, plot: Place) -> Bool {
-  plot.row == @row and @first + min(@by, 0) <= plot.number <= @last + max(@by, 0)
+  plot.row == @full_row() and @first + min(@by, 0) <= plot.number <= @last + max(@by, 0)
 }
 
 pub spec fn are_apart(one: Shift, other: Shift) -> Bool {
-  one.row != other.row or one.last < other.first or other.last < one.first
+  one.full_row() != other.full_row() or one.last < other.first or other.last < one.first
 }
 
 pub spec fn stands_on(stone: Place, in_force: [Shift], plot: Place) -> Bool {

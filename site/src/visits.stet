@@ -46,8 +46,11 @@ pub fn visits_in(sheet: Sheet) -> List<Visit> {
   for line in sheet.lines {
     if line.outcome.errand is none { continue }
     if found.last()?.place != line.place {
-      landmark = sure.min_by(other => (other.place.number - line.place.number).abs())
-      found.push(Visit { place: line.place, lines: [], landmark })
+      found.push(Visit {
+        place: line.place,
+        lines: [],
+        landmark: sure.min_by(other => (other.place.number - line.place.number).abs()),
+      })
     }
 
     spec before = found

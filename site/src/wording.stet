@@ -1,5 +1,5 @@
 // Puts a finding into words.
-import ./entries { Entry, Place }
+import ./entries { Entry, Place, Row }
 import ./findings { Finding }
 import ./forecast { matched_stones }
 import ./shifts { Shift }
@@ -12,7 +12,7 @@ pub fn headline(finding: Finding, register: [Entry], walk: [Entry], in_force: [S
 fn cause(finding: Finding) -> Text {
   shift = finding.shift
   match finding.cause {
-    :unmarked(from, to) => "Probably no stone at {plots(shift.row, from, to)}"
+    :unmarked(from, to) => "Probably no stone at {plots(shift.full_row(), from, to)}"
     :extra_stones(from, to) if from == to => "Stone {from} probably has no plot of its own"
     :extra_stones(from, to) => "Stones {from}–{to} probably have no plots of their own"
     :skipped_numbers(from, to) => "The count probably skipped {span(from, to)}"
@@ -31,7 +31,7 @@ pub fn movement(shift: Shift) -> Text {
   stones = if shift.first == shift.last { "Stone" } else { "Stones" }
   distance = if shift.by.abs() == 1 { "one place" } else { "{in_words(shift.by.abs())} places" }
   direction = if shift.by > 0 { "on" } else { "back" }
-  target = plots(shift.row, shift.first + shift.by, shift.last + shift.by)
+  target = plots(shift.full_row(), shift.first + shift.by, shift.last + shift.by)
   "{stones} {span(shift.first, shift.last)}, {distance} {direction}, to {target}."
 }
 
@@ -43,7 +43,7 @@ fn span(from: Int, to: Int) -> Text {
   if from == to { "{from}" } else { "{from}–{to}" }
 }
 
-fn plots(row: Str, from: Int, to: Int) -> Text {
+fn plots(row: Row, from: Int, to: Int) -> Text {
   (first, last) = (Place { row, number: from }.label(), Place { row, number: to }.label())
   if from == to { first } else { "{first}–{last}" }
 }
