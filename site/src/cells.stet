@@ -5,6 +5,7 @@ import ./entries { Detail, Place, Row, Span }
 import ./mentions { no_row, spans_in, spans_in_cell }
 import ./names { Name }
 import ./people { Person }
+import ./sections
 import ./phrases { first_word, row_label, words_of }
 
 // A cell that's missing is blank.
@@ -15,8 +16,13 @@ pub fn text_of(cells: [Cell], kind: Kind) -> Str {
 // Some clerks rule a dash through a cell that has nothing to say.
 pub fn is_filled(text: Str) -> Bool { not text.chars.all(c => phrases.is_dash(c)) }
 
-// Returns the place, and whatever else the plot's cell says. `heading` is the row that the line is
-// under.
+pub fn section_in(cells: [Cell], heading: Str) -> Text {
+  cell = text_of(cells, :section)
+  if is_filled(cell) { sections.name_of(cell) } else { heading }
+}
+
+// Returns the place within its section, and whatever else the plot's cell says. `heading` is the
+// row that the line is under.
 pub fn place_in(cells: [Cell], heading: Text?) -> (Place, Str)? {
   from cells
 

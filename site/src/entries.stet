@@ -10,6 +10,10 @@ pub Row is fields.Fields
 pub data Place { row: Row, number: Int }
 pub Place is fields.Fields
 
+pub fn Place.in_section(self, section: Str) -> Place {
+  Place { row: Row { section, label: @row.label }, number: @number }
+}
+
 // What a place is called within its section.
 pub fn Place.label(self) -> Text {
   row = @row.label

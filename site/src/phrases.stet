@@ -132,6 +132,11 @@ pub fn words_of(text: Str) -> List<Text> {
     .map(word => unicode.lower(word))
 }
 
+pub fn capitalized(word: Str) -> Text {
+  initial = unicode.first_graphemes(word, 1)
+  unicode.upper(initial) + word[initial.size..]
+}
+
 // Returns the positions in `words_of(text)` that come right after a break, or at the end.
 pub fn breaks_in(text: Str) -> Set<Int> {
   var breaks = Set<Int>(), count = 0

@@ -6,6 +6,7 @@ import ./entries { Entry, Place, Remark, Row, Span }
 import ./mentions { spans_in }
 import ./people { Person }
 import ./phrases
+import ./sections
 
 pub table Source | title: Str {
   register       | "Burial register"
@@ -45,6 +46,7 @@ pub fn titles_described(readings: [Reading]) -> List<Text> {
 // What the lines above say about the next one.
 type Context {
   titles: Titles? = none,
+  section: Text = "",
   // This is none after what may be a heading that couldn't be read, so that what's under it isn't
   // filed in the row before.
   row: Text? = "",
@@ -87,7 +89,10 @@ spec fn is_faithful(reading: Reading, line: Str, line_number: Int) -> Bool {
     :entry(entry) => entry.text == line and entry.line_number == line_number
     :stray(stray) => stray.text == line and stray.line_number == line_number
     :titles(titles) => columns.titles_in(line) == titles
-    :heading => is_aside(line) or line.starts_with(`"# `) or heading_row(line) is not none
+    :heading => is_aside(line)
+      or line.starts_with(`"# `)
+      or heading_row(line) is not none
+      or heading_section(line) is not none
   }
 }
 
@@ -121,6 +126,11 @@ fn Context.read_line(
   }
 
   if is_aside(line) { return :heading }
+  if heading_section(line) is some(section) {
+    @begin_section(section)
+    return :heading
+  }
+
   if source == :register and @cells_of(line) is some(found) {
     // A spreadsheet puts quotes around a comment that has a comma.
     if line.starts_with(`"# `) and found.count(cell => cell.text != "") == 1 { return :heading }
@@ -137,11 +147,23 @@ fn Context.read_line(
 
   if @follow_heading(line) { return :heading }
   @previous = none
-  if phrases.first_word(line).0 == "ROW" { @row = none }
+  @leave_unread_heading(line)
   :stray(Stray { source, line_number, text: line, mentions: @mentions(line, source, @row else "") })
 }
 
-// Returns false if the line isn't a heading.
+fn Context.begin_section(edit self, section: Str) {
+  (@section, @row, @counted, @previous) = (section, "", none, none)
+}
+
+// A stray may be a heading that couldn't be read, and what's under it mustn't be filed under the
+// one before.
+fn Context.leave_unread_heading(edit self, stray: Str) {
+  first = phrases.first_word(stray).0
+  if first == "ROW" { @row = none }
+  if first == "SECTION" and @section != "" and not has_plot_and_year(stray) { @begin_section("") }
+}
+
+// Returns false if the line isn't a row's heading.
 fn Context.follow_heading(edit self, line: Str) -> Bool {
   row = heading_row(line) else return false
   (@row, @counted, @previous) = (row, 0, none)
@@ -191,14 +213,11 @@ fn Context.read_cells(edit self, line: Str, line_number: Int, found: [Cell]) -> 
   located = if misfit is none { @place_in(found) } else { none }
   @previous = located?.0
 
-  // "Row B, 12 plots" may be a heading, but not so a cell that only happens to come first.
+  // A cell that only happens to come first doesn't begin a heading.
   is_whole = found.size == titles.columns.size and found.count(cell => cell.text != "") > 1
-  first = phrases.first_word(if is_whole { text_of(found, :plot) } else { line }).0
-  if first == "ROW" and (located is none or (@row != "" and @row != located?.0.row.label)) {
-    @row = none
-  }
-
+  lead = if is_whole { text_of(found, :plot) } else { line }
   if located is some((place, after)) {
+    if phrases.first_word(lead).0 == "ROW" { @leave_row_for(place) }
     return :entry(Entry {
       line_number,
       text: line,
@@ -212,6 +231,7 @@ fn Context.read_cells(edit self, line: Str, line_number: Int, found: [Cell]) -> 
     })
   }
 
+  @leave_unread_heading(lead)
   :stray(Stray {
     source: :register,
     line_number,
@@ -228,7 +248,7 @@ fn said_untitled(line: Str, heading: Str, place: Place) -> Text? {
     try phrases.read_place(line, heading)
   }
 
-  if found == place { phrases.tidy(after) } else { none }
+  if found == place.in_section("") { phrases.tidy(after) } else { none }
 }
 
 // A plot's cell that has only "&" or "also" is the plot of the line above.
@@ -237,7 +257,9 @@ fn Context.place_in(self, found: [Cell]) -> (Place, Str)? {
 
   is_shared = another_name(text_of(found, :plot)) == ""
     and not found.any(cell => cell.kind is :section | :row and is_filled(cell.text))
-  if is_shared { (try @previous, "") } else { cells.place_in(found, @row) }
+  if is_shared { return (try @previous, "") }
+  (place, after) = try cells.place_in(found, @row)
+  (place.in_section(cells.section_in(found, @section)), after)
 }
 
 fn Context.mentions(self, line: Str, source: Source, own_row: Str) -> List<Span> {
@@ -254,15 +276,15 @@ fn Context.locate(edit self, line: Str, source: Source, below: [Str]) -> (Place,
     and @counted is some(count)
     and phrases.may_have_date_for_place(line)
     and (count > 0 or @goes_on_unnumbered(below))
-  if not is_unnumbered and phrases.read_place(line, @row) is some((place, after)) {
+  if not is_unnumbered and phrases.read_place(line, @row) is some((written, after)) {
     said: Text = phrases.tidy(after)
 
     // "Row North 2" is a heading, and so is "Row North 2 continued".
     may_be_heading = first == "ROW" and (said.is_empty() or is_continued(said))
     if may_be_heading and heading_row(line) is not none { return none }
 
-    // "Row B, 12 plots" reads as a plot, but may be the heading of a new row.
-    if first == "ROW" and @row != "" and @row != place.row.label { @row = none }
+    place = written.in_section(@section)
+    if first == "ROW" { @leave_row_for(place) }
     @counted = none
     @reach(place, false)
     return (place, said)
@@ -270,10 +292,15 @@ fn Context.locate(edit self, line: Str, source: Source, below: [Str]) -> (Place,
 
   if not (may_count and is_countable(line)) { return none }
   @counted = (try @counted) + 1
-  row = Row { label: try @row }
+  row = Row { section: @section, label: try @row }
   next = Place { row, number: (@furthest.get(row)?.number else 0) + 1 }
   @reach(next, true)
   (next, phrases.tidy(line))
+}
+
+// "Row B, 12 plots" reads as a plot, but may be the heading of a new row.
+fn Context.leave_row_for(edit self, place: Place) {
+  if @row != "" and @row != place.row.label { @row = none }
 }
 
 fn Context.reach(edit self, place: Place, was_counted: Bool) {
@@ -296,13 +323,13 @@ fn is_countable(line: Str) -> Bool {
 fn Context.goes_on_unnumbered(self, below: [Str]) -> Bool {
   for line in below {
     if is_aside(line) or another_name(line) is not none { continue }
-    if phrases.first_word(line).0 == "ROW" { break }
+    if phrases.first_word(line).0 == "ROW" or heading_section(line) is not none { break }
     has_place = phrases.read_place(line, @row) is not none
     if has_place and not phrases.may_have_date_for_place(line) { return false }
     if not has_place and is_countable(line) { return true }
   }
 
-  @row is some(label) and @furthest.get(Row { label })?.was_counted == true
+  @row is some(label) and @furthest.get(Row { section: @section, label })?.was_counted == true
 }
 
 const column_titles: List<Text> = [
@@ -348,6 +375,25 @@ fn heading_row(line: Str) -> Text? {
   }
 
   phrases.row_label(label.join(" "))
+}
+
+// Reads "Section Old", "Section 2 continued" or "Section North East (by the wall)".
+fn heading_section(line: Str) -> Text? {
+  (first, after_first) = phrases.first_word(line.cut('(').0)
+  if first != "SECTION" or not stands_alone(line) or has_plot_and_year(line) { return none }
+  rest = without_continued(after_first)
+  name = sections.name_of(rest)
+  found = phrases.words_of(rest)
+  is_dated = found.any(word => phrases.to_year(word) is not none)
+  if name != "" and found.size <= 3 and not is_dated { name } else { none }
+}
+
+// "Section Old, A2, Ann Clark, 1873" is someone's entry.
+fn has_plot_and_year(section_line: Str) -> Bool {
+  found = phrases.words_of(section_line)
+  has_year(section_line)
+    and found.size > 2
+    and found[2..].any(word => phrases.read_place(word, none) is not none)
 }
 
 fn is_continued(text: Str) -> Bool { phrases.words_of(text) is ["continued" | "cont"] }

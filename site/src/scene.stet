@@ -1,9 +1,9 @@
 // Arranges one row for its drawing, with the stones above and the register's plots below. Places
 // are counted in columns, and a plot is widened if more than one stone stands on it.
-import unicode
 import ./entries { Entry, Place }
 import ./outcomes { has_burial, has_remark, has_stone, outcome }
 import ./pairing { Plot }
+import ./phrases { capitalized }
 import ./shifts { Shift, plot_under }
 
 pub data Stone { key place: Place, column: Int, caption: List<Text>, is_matched: Bool }
@@ -132,9 +132,4 @@ fn caption(found: [Entry]) -> List<Text> {
     [only] => [only, "", footer]
     [first, .., last] => [first, last, footer]
   }
-}
-
-fn capitalized(word: Str) -> Text {
-  initial = unicode.first_graphemes(word, 1)
-  unicode.upper(initial) + word[initial.size..]
 }

@@ -1,0 +1,154 @@
+import ./findings
+import ./helpers { plots_of, register_of, someone, walk_of }
+import ./outcomes { outcomes_of }
+import ./reading { Source, read_list }
+import ./shifts { Shift }
+
+test name_of {
+  "old"                => "Old"
+  "Section NORTH-east" => "North East"
+  "02"                 => "2"
+  "iii"                => "III"
+  "2a"                 => "2A"
+  "?"                  => ""
+}
+
+fn places(text: Str, source: Source) -> Text {
+  read_list(text, source)
+    .filter_map(reading => match reading {
+      :entry(entry) => some("{entry.place.row.section}:{entry.place.label()}")
+      :stray(_) => some("stray")
+      else => none
+    })
+    .join(" ")
+}
+
+test "a section's heading ends the row, and holds until the next" (source: Source) {
+  text = "A1 Ann\nRow A\nSECTION OLD\n2 Tom\nRow B\n3 Eve\nC4 Abe\nSection 2\n& Ivy\n5 Ivy"
+  expect places(text, source) == ":A1 Old:2 Old:B3 Old:C4 stray 2:5"
+  expect places("Row A\nAnn 1890\nSection Old\nTom 1891", :walk) == ":A1 stray"
+}
+
+const heading_ends: List<Text> = [
+  "",
+  ",,,",
+  " continued",
+  " cont.",
+  ", cont.",
+  " (continued)",
+  " (walked 3 May 2026)",
+]
+
+test "a section can be continued, and its rows are counted apart from the others'" {
+  again = "section st mary old{heading_ends[each(0..heading_ends.size)]}"
+  walk =
+    "Section St Mary Old\nRow A\nAnn 1890\nSection 2\nRow A\nTom 1891\n{again}\nRow A\nEve 1892"
+  expect places(walk, :walk) == "St Mary Old:A1 2:A1 St Mary Old:A2"
+}
+
+test "the stones of the next section don't say whether this one's have numbers" {
+  expect places("Row A\n3 May 1890\nSection New\nTom 1901", :walk) == ":A3 stray"
+}
+
+test "a stone or a burial isn't taken for a section's heading" {
+  expect places("Section Old\nRow A\nSection Officer Hale 1943\nAnn 1890", :walk) == "Old:A1 Old:A2"
+  line = each("Section 2, A2, Ann, 1873", "Section 2 (A2, Ann, 1873)", "Section 2 A2 1873")
+  expect places("Section Old\n{line}\nA3 Tom", :register) == "stray Old:A3"
+}
+
+test "what's under a heading that can't be read isn't filed in the section before" (
+  source: Source,
+) {
+  heading =
+    each("Section by the north wall", "Section 1920 extension", "Section 2, Row A", "Section")
+  expect places("Section Old\nA1 Ann\n{heading}\nA2 Tom", source) == "Old:A1 stray :A2"
+  expect places("Row A\n1 Ann\n{heading}\n2 Tom", source) == ":A1 stray :A2"
+}
+
+test "a filled cell outranks the heading" {
+  register = "Plot,Section no,Name\nSection Old,,\nA1,,Ann\nA1,new,Tom\n&,,Eve\nA2,-,Abe\nA3,?,Ivy"
+  expect places(register, :register) == "Old:A1 New:A1 New:A1 Old:A2 :A3"
+}
+
+const two_grounds = """
+  Section,Row,Plot,Name,Buried
+  Old,A,1,Josiah Pennick,1868
+  New,A,1,Tom Dunn,1950
+  Old,A,2,Ann Clark,1873
+  New,A,2,vacant,
+  Old,A,3,Lydia Sowerby,1876
+  New,A,3,George Maltby,1952
+  Old,A,4,Enoch Thwaite,1878
+  Old,A,5,Harriet Lomas,1879
+  """
+
+const two_grounds_untitled = """
+  Section Old
+  A1, Josiah Pennick, 1868
+  A2, Ann Clark, 1873
+  A3, Lydia Sowerby, 1876
+  A4, Enoch Thwaite, 1878
+  A5, Harriet Lomas, 1879
+  Section New
+  A1, Tom Dunn, 1950
+  A2, vacant
+  A3, George Maltby, 1952
+  """
+
+const two_walks = """
+  Section old
+  Row A
+  Josiah Pennick 1868
+  Lydia Sowerby 1876
+  Enoch Thwaite 1878
+  Harriet Lomas 1879
+  Section New
+  Row A
+  Tom Dunn 1950
+  no stone
+  George Maltby 1952
+  """
+
+// What one section's form comes to, once every finding is accepted.
+fn results(register: Str, walk: Str, section: Str) -> List<Text> {
+  in_force = findings.find(register_of(register), walk_of(walk)).map(finding => finding.shift)
+  plots_of(register, walk, in_force: in_force)
+    .filter(plot => plot.place.row.section == section)
+    .flat_map(plot => outcomes_of(plot).map(found => "{plot.place.label()} {found.label}"))
+}
+
+test "the old ground's row A is kept apart from the new's" {
+  register = each(two_grounds, two_grounds_untitled)
+  expect findings.find(register_of(register), walk_of(two_walks)).map(finding => finding.shift)
+    == [Shift { section: "Old", row: "A", first: 2, last: 4, by: 1 }]
+  expect results(register, two_walks, "New") == ["A1 Match", "A2 Empty plot", "A3 Match"]
+  expect results(register, two_walks, "Old")
+    == ["A1 Match", "A2 Burial, no stone found", "A3 Match", "A4 Match", "A5 Match"]
+}
+
+// The same few people lie in both sections, so that they'd match across them if they could.
+type Few = Int where 0 <= it <= 5
+data Ground { buried: List<Few>, noted: List<Few> }
+
+fn numbered(people: [Few], nobody: Str) -> Text {
+  List
+    .filled_by(
+      people.size,
+      at => "A{at + 1}, {if people[at] == 0 { Text(nobody) } else { someone(people[at]) }}\n",
+    )
+    .join("")
+}
+
+test "each section comes to what it would by itself" (old_ground: Ground, new_ground: Ground) {
+  var register = "", walk = ""
+  grounds = [("Old", old_ground), ("2", new_ground)]
+  for (section, ground) in grounds {
+    register.add("Section {section}\nA99, Ivy Gale\n{numbered(ground.buried, "vacant")}")
+    walk = "Section {section}\n{numbered(ground.noted, "gap")}{walk}"
+  }
+
+  for (section, ground) in grounds {
+    alone = "A99, Ivy Gale\n{numbered(ground.buried, "vacant")}"
+    expect results(register, walk, section) == results(alone, numbered(ground.noted, "gap"), "")
+  }
+}
