@@ -1,8 +1,8 @@
 // Reads one line of the register from its cells. Each is found by its title and never by its
 // position, so the order of the columns doesn't matter.
 import ./columns { Cell, Kind }
-import ./entries { Detail, Place, Row, Span }
-import ./mentions { no_row, spans_in, spans_in_cell }
+import ./entries { Detail, Mention, Place, Row, Span }
+import ./mentions { mentions_of, no_row, spans_in, spans_in_cell }
 import ./names { Name }
 import ./people { Person }
 import ./sections
@@ -19,6 +19,17 @@ pub fn is_filled(text: Str) -> Bool { not text.chars.all(c => phrases.is_dash(c)
 pub fn section_in(cells: [Cell], heading: Str) -> Text {
   cell = text_of(cells, :section)
   if is_filled(cell) { sections.name_of(cell) } else { heading }
+}
+
+// A line has no section if it isn't clear which of its cells would give it.
+pub fn section_of_stray(cells: [Cell], heading: Str, has_too_many: Bool) -> Text {
+  is_clear = match cells.count(cell => cell.kind == :section) {
+    0 => true
+    1 => not has_too_many or cells[0].kind == :section
+    else => false
+  }
+
+  if is_clear { section_in(cells, heading) } else { "" }
 }
 
 // Returns the place within its section, and whatever else the plot's cell says. `heading` is the
@@ -118,17 +129,21 @@ pub fn person_in(cells: [Cell]) -> Person? {
 
 // The plots that a line may speak of, where it has a place. A bare number is one only in the plot's
 // own cell.
-pub fn mentions_in(cells: [Cell], heading: Str, place: Place) -> List<Span> {
-  row: Str = if is_filled(text_of(cells, :row)) { place.row.label } else { heading }
+pub fn mentions_in(cells: [Cell], heading: Str, place: Place) -> List<Mention> {
+  own_row = place.row.label
+  row = if is_filled(text_of(cells, :row)) { own_row[..] } else { heading }
   cells.flat_map(cell => match cell.kind {
+    :section if sections.each_of(cell.text) != "" =>
+      mentions_of([place.span()], sections.each_of(cell.text))
     :section | :row => []
-    :plot => spans_in(cell.text, row, place.row.label)
-    else => spans_in_cell(cell.text, place.row.label).filter(span => span.row != no_row)
+    :plot => mentions_of(spans_in(cell.text, row, own_row), cell.text, own: place)
+    else =>
+      mentions_of(spans_in_cell(cell.text, own_row).filter(span => span.row != no_row), cell.text)
   })
 }
 
 // Where it has none, any cell may have the number, and any other the row.
-pub fn mentions_in_stray(cells: [Cell], heading: Str) -> List<Span> {
+pub fn spans_in_stray(cells: [Cell], heading: Str) -> List<Span> {
   named = cells.map(cell => spans_in_cell(cell.text, no_row))
   offered = List.filled_by(cells.size, at => rows_offered(cells[at], named[at]))
   var found = List<Span>()

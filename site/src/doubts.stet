@@ -1,7 +1,8 @@
 // A burial is filed under one plot at most, and that reading may be wrong. This says which other
 // plots it could be in, so that they aren't called empty.
-import ./entries { Entry, Place, Span }
+import ./entries { Entry, Mention, Place, Row }
 import ./reading { Stray }
+import ./sections
 
 // Whether the register leaves any room for a burial in this plot.
 pub spec fn may_hold_burial(register: [Entry], strays: [Stray], plot: Place) -> Bool {
@@ -17,14 +18,28 @@ pub spec fn is_filed_under(register: [Entry], plot: Place) -> Bool {
 }
 
 spec fn is_named(register: [Entry], strays: [Stray], plot: Place) -> Bool {
-  register.any(entry => entry.person is not none and is_among(plot, entry.mentions))
-    or strays.any(stray => stray.source == :register and is_among(plot, stray.mentions))
+  register.any(entry => entry.person is not none and burial_names(entry, plot))
+    or strays.any(
+      stray => stray.source == :register and is_among(plot, stray.section, stray.mentions)
+    )
+}
+
+// Where one of them has no section, a burial's own plot may be this one.
+spec fn burial_names(burial: Entry, plot: Place) -> Bool {
+  own = burial.place
+  is_namesake = own.row.label == plot.row.label and own.number == plot.number
+  (is_namesake and (own.row.section == "" or plot.row.section == ""))
+    or is_among(plot, own.row.section, burial.mentions)
 }
 
 spec fn has_unplaced_line(register: [Entry], strays: [Stray], plot: Place) -> Bool {
-  strays.any(stray => stray.source == :register)
+  strays.any(stray => stray.source == :register and bears_on(plot, stray.section, stray.text))
     or (plot.row.label != ""
-      and register.any(entry => entry.person is not none and entry.place.row.label == ""))
+      and register.any(
+        entry => entry.person is not none
+          and entry.place.row.label == ""
+          and bears_on(plot, entry.place.row.section, entry.text)
+      ))
 }
 
 // The register may have this row under another name.
@@ -33,34 +48,58 @@ pub spec fn is_in_unknown_row(register: [Entry], plot: Place) -> Bool {
     and not register.any(entry => entry.place.row == plot.row)
 }
 
-spec fn is_among(plot: Place, spans: [Span]) -> Bool {
-  any span in spans {
-    span.row == plot.row.label and span.first <= plot.number <= span.last
+spec fn is_among(plot: Place, own_section: Str, mentions: [Mention]) -> Bool {
+  any mention in mentions {
+    mention.span.row == plot.row.label
+      and mention.span.first <= plot.number <= mention.span.last
+      and bears_on(plot, own_section, mention.context)
   }
+}
+
+// A line bears on its own section, and on any that it names. Where the line or the plot has none,
+// it could be in any.
+spec fn bears_on(plot: Place, own_section: Str, text: Str) -> Bool {
+  own_section == ""
+    or plot.row.section == ""
+    or own_section == plot.row.section
+    or sections.is_named_in(text, plot.row.section)
 }
 
 // Why a plot that has no burial filed under it may still hold one.
 pub type Doubt = line(LooseLine) | unknown_row
 
-// A line of the register, and the row that it was filed in. A stray has none.
-pub data LooseLine { line_number: Int, text: Text, row: Text?, mentions: List<Span> }
+// A line of the register, and the place that it was filed in. A stray has none.
+pub data LooseLine {
+  line_number: Int,
+  text: Text,
+  section: Text,
+  place: Place?,
+  mentions: List<Mention>,
+}
 
 pub fn LooseLine.names(self, plot: Place) -> Bool {
-  claim result == is_among(plot, @mentions)
+  claim if @place is none { result == is_among(plot, @section, @mentions) }
+  claim if is_among(plot, @section, @mentions) { result }
 
-  @mentions.any(span => span.has(plot))
+  (@place is some(own) and own.span().has(plot) and (@section == "" or plot.row.section == ""))
+    or @mentions.any(mention => mention.span.has(plot) and @reaches(plot, mention.context))
 }
 
 // "417, Ann Clark" has a number, but if the cemetery has rows, it doesn't say which she's in.
 fn LooseLine.could_be_anywhere(self, plot: Place) -> Bool {
-  @row is none or (@row == "" and plot.row.label != "")
+  (@place is none or (@place?.row.label == "" and plot.row.label != "")) and @reaches(plot, @text)
+}
+
+fn LooseLine.reaches(self, plot: Place, text: Str) -> Bool {
+  section = plot.row.section
+  @section == section or @section == "" or section == "" or sections.is_named_in(text, section)
 }
 
 // `rows` are those on the form. Most burials name no other plot in them, and are left out, so that
 // there's little to search.
-pub fn loose_lines_in(register: [Entry], strays: [Stray], rows: Set<Text>) -> List<LooseLine> {
+pub fn loose_lines_in(register: [Entry], strays: [Stray], rows: Set<Row>) -> List<LooseLine> {
   claim every plot: Place {
-    if rows.has(plot.row.label) and not is_filed_under(register, plot) {
+    if rows.has(plot.row) and not is_filed_under(register, plot) {
       result.any(line => line.names(plot)) == is_named(register, strays, plot)
     }
   }
@@ -69,27 +108,45 @@ pub fn loose_lines_in(register: [Entry], strays: [Stray], rows: Set<Text>) -> Li
     result.any(line => line.could_be_anywhere(plot)) == has_unplaced_line(register, strays, plot)
   }
 
-  burials = register.filter(entry => may_lie_elsewhere(entry, rows)).map(it => LooseLine {
-    line_number: it.line_number,
-    text: it.text,
-    row: it.place.row.label,
-    mentions: it.mentions,
-  })
+  labels = Set.of(rows.map(row => row.label))
+  in_sections = Set.of(rows.filter(row => row.section != "").map(row => row.label))
+  burials = register
+    .filter(entry => may_lie_elsewhere(entry, rows, labels, in_sections))
+    .map(it => LooseLine {
+      line_number: it.line_number,
+      text: it.text,
+      section: it.place.row.section,
+      place: it.place,
+      mentions: it.mentions,
+    })
 
   unplaced = strays.filter(stray => stray.source == :register).map(it => LooseLine {
     line_number: it.line_number,
     text: it.text,
-    row: none,
+    section: it.section,
+    place: none,
     mentions: it.mentions,
   })
 
   unplaced + burials
 }
 
-fn may_lie_elsewhere(entry: Entry, rows: Set<Text>) -> Bool {
-  own = Span { row: entry.place.row.label, first: entry.place.number, last: entry.place.number }
+// `labels` are those of all the rows, and `in_sections` of those that have a section.
+fn may_lie_elsewhere(
+  entry: Entry,
+  rows: Set<Row>,
+  labels: Set<Text>,
+  in_sections: Set<Text>,
+) -> Bool {
+  own = entry.place.row
+  has_namesake = if own.section == "" {
+    in_sections.has(own.label)
+  } else {
+    rows.has(Row { label: own.label })
+  }
+
   entry.is_person()
-    and (own.row == "" or entry.mentions.any(span => span != own and rows.has(span.row)))
+    and (own.label == "" or has_namesake or entry.mentions.any(it => labels.has(it.span.row)))
 }
 
 // Where the register lists a plot as vacant, only a line that names it can put that in doubt. But

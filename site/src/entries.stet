@@ -33,6 +33,11 @@ pub fn Span.has(self, plot: Place) -> Bool {
   plot.row.label == @row and @first <= plot.number <= @last
 }
 
+pub fn Place.span(self) -> Span { Span { row: @row.label, first: @number, last: @number } }
+
+// `context` is the text that speaks of these plots, which may name a section too.
+pub data Mention { span: Span, context: Text }
+
 // What the notes add to a gap, as in "no stone, a low mound". A dated remark has a year.
 pub type Remark = undated | dated
 
@@ -42,8 +47,8 @@ pub Detail is fields.Fields
 
 // One line of either list. `text` is the whole line, exactly as it was entered, and `said` is the
 // part after its place. There's no person if the register says that the plot is vacant, or if
-// the notes say that it has no stone. `mentions` has all the plots that a line of the register may
-// speak of, since "A3 & A4" is filed only under A3.
+// the notes say that it has no stone. `mentions` has the other plots that a line of the register
+// may speak of, since "A3 & A4" is filed only under A3.
 //
 // Under column titles, `said` has just the name and the date that are compared, and the other cells
 // are its `details`. `ticked_as` is what it would have said with no titles, if it would have had
@@ -55,7 +60,7 @@ pub data Entry {
   said: Text,
   person: Person?,
   remark: Remark?,
-  mentions: List<Span>,
+  mentions: List<Mention>,
   details: List<Detail> = [],
   ticked_as: Text? = none,
 }

@@ -1,7 +1,7 @@
 // Finds every plot that a line of the register may be speaking of. Nobody is filed by this. It only
 // stops a plot from being called empty, so it's better to find too many than too few.
 import unicode
-import ./entries { Span }
+import ./entries { Mention, Place, Span }
 import ./phrases { is_full_date, is_plausible_year, row_label, to_number }
 
 const plot_labels: List<Text> = ["GRAVE", "GRAVES", "NO", "NOS", "PLOT", "PLOTS"]
@@ -14,6 +14,13 @@ const most_rows = 4
 // `heading` is the row that the line is under, and `own_row` is the one that it was filed in.
 pub fn spans_in(line: Str, heading: Str, own_row: Str) -> List<Span> {
   spans_among(without_days(tokens_of(line), 1), heading, own_row)
+}
+
+// `own` is the place that the text gives for itself. That isn't a mention, or "A2, Ann, New Street"
+// would speak of A2 in section New. If it comes up again, it is.
+pub fn mentions_of(take spans: List<Span>, context: Str, own: Place? = none) -> List<Mention> {
+  if own is some(place) and spans.find(place.span()) is some(at) { _ = spans.remove(at) }
+  spans.map(span => Mention { span, context })
 }
 
 // Stands for the row of a number that doesn't give one.

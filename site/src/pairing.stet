@@ -78,7 +78,7 @@ pub fn lay_out(register: [Entry], strays: [Stray], walk: [Entry], in_force: [Shi
   noted = by_plot(walk, in_force)
   walked_rows = Set.of(walk.map(entry => entry.place.row))
   places = places_in(registered, noted)
-  loose = loose_lines_in(register, strays, Set.of(places.map(place => place.row.label)))
+  loose = loose_lines_in(register, strays, Set.of(places.map(place => place.row)))
   registered_rows = Set.of(register.map(entry => entry.place.row))
   has_burials = register.any(entry => entry.is_person())
   prove every place: Place {

@@ -2,8 +2,8 @@
 import unicode
 import ./cells { is_filled, text_of }
 import ./columns { Cell, Titles }
-import ./entries { Entry, Place, Remark, Row, Span }
-import ./mentions { spans_in }
+import ./entries { Entry, Mention, Place, Remark, Row }
+import ./mentions { mentions_of, spans_in }
 import ./people { Person }
 import ./phrases
 import ./sections
@@ -21,7 +21,8 @@ pub data Stray {
   source: Source,
   line_number: Int,
   text: Text,
-  mentions: List<Span>,
+  section: Text,
+  mentions: List<Mention>,
   reason: Text = "",
 }
 
@@ -140,7 +141,7 @@ fn Context.read_line(
 
   if @locate(line, source, below) is some((place, said)) {
     @previous = place
-    (person, mentions) = (person_in(said, source), @mentions(line, source, place.row.label))
+    (person, mentions) = (person_in(said, source), @mentions(line, source, place))
     remark = if person is none { remark_in(said) } else { none }
     return :entry(Entry { line_number, text: line, place, said, person, remark, mentions })
   }
@@ -148,7 +149,13 @@ fn Context.read_line(
   if @follow_heading(line) { return :heading }
   @previous = none
   @leave_unread_heading(line)
-  :stray(Stray { source, line_number, text: line, mentions: @mentions(line, source, @row else "") })
+  :stray(Stray {
+    source,
+    line_number,
+    text: line,
+    section: @section,
+    mentions: @mentions(line, source, none),
+  })
 }
 
 fn Context.begin_section(edit self, section: Str) {
@@ -236,7 +243,8 @@ fn Context.read_cells(edit self, line: Str, line_number: Int, found: [Cell]) -> 
     source: :register,
     line_number,
     text: line,
-    mentions: cells.mentions_in_stray(found, heading),
+    section: cells.section_of_stray(found, @section, found.size > titles.columns.size),
+    mentions: mentions_of(cells.spans_in_stray(found, heading), line),
     reason: misfit else cells.why_unplaced(found),
   })
 }
@@ -262,8 +270,11 @@ fn Context.place_in(self, found: [Cell]) -> (Place, Str)? {
   (place.in_section(cells.section_in(found, @section)), after)
 }
 
-fn Context.mentions(self, line: Str, source: Source, own_row: Str) -> List<Span> {
-  if source == :register { spans_in(line, @row else "", own_row) } else { [] }
+fn Context.mentions(self, line: Str, source: Source, place: Place?) -> List<Mention> {
+  if source == :walk { return [] }
+  heading = @row else ""
+  own = if another_name(line) is none { place } else { none }
+  mentions_of(spans_in(line, heading, place?.row.label else heading), line, own: own)
 }
 
 // Returns a line's place, and what's said about it.

@@ -126,6 +126,72 @@ test "the old ground's row A is kept apart from the new's" {
     == ["A1 Match", "A2 Burial, no stone found", "A3 Match", "A4 Match", "A5 Match"]
 }
 
+test "a burial with no section puts its plot in doubt in each, and any other keeps to its own" {
+  (line, filed, in_new) = each(
+    (",A,2,Eve Crane,1960", ":A2", "A2 Possible burial"),
+    ("Old,A,6 & 2,Eve Crane,1960", "Old:A6", "A2 Empty plot"),
+    ("New,A,3 & 2,Eve Crane,1960", "New:A3", "A2 Possible burial"),
+  )
+  register = "{two_grounds}\n{line}"
+  expect places(register, :register) == "{places(two_grounds, :register)} {filed}"
+  expect results(register, two_walks, "New")[1] == in_new
+  expect results(register, two_walks, "")
+    == if filed == ":A2" { ["A2 Burial, row not walked"] } else { [] }
+}
+
+const vacant_sections: List<Text> = ["Old", "New", "North", "North East", "2", "B"]
+
+// Where this line puts A2 in doubt, which is vacant, or else A3, which isn't listed.
+fn doubted_by(lines: Str) -> Text {
+  register = vacant_sections.map(name => "Section {name}\nA2 vacant\n").join("") + lines
+  walk = vacant_sections.map(name => "Section {name}\nA3 gap\n").join("")
+  plots_of(register, walk)
+    .filter(plot => plot.doubt is not none)
+    .map(plot => "{plot.place.row.section}:{plot.place.label()}")
+    .join(" ")
+}
+
+test doubted_by {
+  "Section Old\nA1, Ann, also A2"                      => "Old:A2"
+  "Section Old\nA1, Ann, moved to new A2"              => "New:A2 Old:A2"
+  "Section Old\nA2, Ann, New Street, 2, B"             => ""
+  "Section Old\nA2, Ann, moved to Section 2, A2"       => "2:A2"
+  "Section Old\nA2, Ann\n& Tom, moved to A2 in sec. B" => "B:A2"
+  "Section Old\nA2a, Ann"                              => "Old:A2 Old:A3"
+  "Section Old\nAnn, in the new ground"                => "New:A3 Old:A3"
+  "Section Old\n417, Ann"                              => "Old:A3"
+}
+
+fn doubted_by_cells(line: Str) -> Text { doubted_by("Section,Plot,Name,Abode,Notes\n{line}") }
+
+test doubted_by_cells {
+  "Old,A1,Ann,New Street,also A2" => "Old:A2"
+  "Old,A2,Ann,New Street"         => ""
+  "Old,A2,Ann,,moved to New A2"   => "New:A2"
+  "North East,A2,Ann"             => ""
+  "Old & New,A2,Ann"              => "New:A2 Old:A2"
+  "2/B,A2,Ann"                    => "B:A2 2:A2"
+  "Old,A2a,Ann"                   => "Old:A2 Old:A3"
+  "Old,A2a,Ann,New"               => "New:A2 New:A3 Old:A2 Old:A3"
+  "Old,A2,Clark, Ann,,"           => "Old:A2 Old:A3"
+}
+
+test "a line whose section isn't known puts plots in doubt in all of them" {
+  lines = each(
+    "Section,Plot,Name\n?,A2a,Ann",
+    "Name,Section,Plot\nClark, Ann,,A2",
+    "Section,Section,Name,Plot\nOld,Old,Ann,A2",
+    "Section by the north wall\nA2, Ann",
+  )
+  expect doubted_by(lines).split(' ').list().size == 2 * (vacant_sections.size + 1)
+}
+
+test "a plot with no section isn't empty if any section has a burial there" {
+  register = "{two_grounds}\n,A,3,vacant,\n,A,7,vacant,"
+  expect results(register, "A4 gap\nA6 gap", "")
+    == ["A3 Possible burial", "A4 Possible burial", "A6 No stone, no record", "A7 Empty plot"]
+}
+
 // The same few people lie in both sections, so that they'd match across them if they could.
 type Few = Int where 0 <= it <= 5
 data Ground { buried: List<Few>, noted: List<Few> }
