@@ -15,7 +15,7 @@ const outlines: List<Literal> = [
   "M-34 88V20Q-22 20 -16 13Q0 -1 16 13Q22 20 34 20V88Z",
 ]
 
-pub view RowDrawing(number: Int, sheet: Sheet, proposed: List<Shift>) {
+pub view RowDrawing(number: Int, title: Str, sheet: Sheet, proposed: List<Shift>) {
   live row = Scene(sheet.plots)
   live width = @row.width * column_width
 
@@ -36,7 +36,7 @@ pub view RowDrawing(number: Int, sheet: Sheet, proposed: List<Shift>) {
       viewBox="0 0 {@width} {height}"
       width="{@width}"
       role="img"
-      aria-label="The stones of {sheet.title()} above its plots. The form below says the same."
+      aria-label="The stones of {title} above its plots. The form below says the same."
     >
       <rect class="turf" y="86" width="{@width}" height="5" rx="2"/>
       for grave in @row.graves { <GraveShape grave={grave}/> }

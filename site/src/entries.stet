@@ -6,6 +6,16 @@ import ./people { Person }
 pub data Row { section: Text = "", label: Text }
 pub Row is fields.Fields
 
+// Where some rows have a section, one that has none has to say so.
+pub fn Row.section_title(self, has_sections: Bool) -> Text? {
+  if @section != "" { "Section {@section}" } else if has_sections { "No section" } else { none }
+}
+
+// What to put after a plot's label, where it isn't on its own sheet.
+pub fn Row.suffix(self) -> Text {
+  if @section == "" { "" } else { " in section {@section}" }
+}
+
 // A plot in the register, or a stone's number on the walk.
 pub data Place { row: Row, number: Int }
 pub Place is fields.Fields

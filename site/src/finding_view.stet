@@ -42,7 +42,7 @@ pub view FindingCard(finding: Finding) {
 
 // The stamp takes the place of Accept and Reject, so that a double click can't undo itself.
 view Choices(shift: Shift, answer: Answer) {
-  live which = "the shift from stone {shift.start().label()}"
+  live which = "the shift from stone {shift.start().label()}{shift.full_row().suffix()}"
 
   <div class="choices">
     match answer {

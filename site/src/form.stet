@@ -27,8 +27,9 @@ pub Line is fields.Fields
 
 pub data Sheet { key row: Row, plots: List<Plot> = [], lines: List<Line> = [] }
 
-pub fn Sheet.title(self) -> Text {
-  if @row.label.is_empty() { "Unnamed row" } else { "Row {@row.label}" }
+pub fn Sheet.title(self, has_sections: Bool) -> Text {
+  row = if @row.label.is_empty() { "Unnamed row" } else { "Row {@row.label}" }
+  @row.section_title(has_sections).map(section => "{section} · {row}") else row
 }
 
 pub fn Sheet.is_walked(self) -> Bool { @plots.any(plot => plot.is_walked) }

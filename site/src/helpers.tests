@@ -86,3 +86,30 @@ pub fn open_with(register: Str, walk: Str) -> BrowserTab {
   tab.click("Compare the lists")
   tab
 }
+
+// Two sections that each have a row A.
+pub const two_grounds = """
+  Section,Row,Plot,Name,Buried
+  Old,A,1,Josiah Pennick,1868
+  New,A,1,Tom Dunn,1950
+  Old,A,2,Ann Clark,1873
+  New,A,2,vacant,
+  Old,A,3,Lydia Sowerby,1876
+  New,A,3,George Maltby,1952
+  Old,A,4,Enoch Thwaite,1878
+  Old,A,5,Harriet Lomas,1879
+  """
+
+pub const two_walks = """
+  Section old
+  Row A
+  Josiah Pennick 1868
+  Lydia Sowerby 1876
+  Enoch Thwaite 1878
+  Harriet Lomas 1879
+  Section New
+  Row A
+  Tom Dunn 1950
+  no stone
+  George Maltby 1952
+  """

@@ -1,5 +1,5 @@
 // Explains a line of the form, so that the clerk can judge it for herself.
-import ./entries { Entry }
+import ./entries { Entry, Place }
 import ./outcomes { has_burial, outcome }
 import ./pairing { Pair, Plot }
 import ./names { NameFit }
@@ -49,13 +49,20 @@ fn about_doubt(plot: Plot) -> Text {
   doubt = plot.doubt else return ""
   :line(line) = doubt else return "The register doesn't have this row, unless by another name."
   reach = if line.names(plot.place) { "may mean this plot" } else { "could belong to any plot" }
-  "Line {line.line_number} of the register {reach}: “{line.text.trim()}”."
+  section = section_of(line.section, plot.place)
+  "Line {line.line_number} of the register{section} {reach}: “{line.text.trim()}”."
+}
+
+// Names a section, unless it's this plot's own.
+fn section_of(section: Str, here: Place) -> Text {
+  if section == here.row.section { return "" }
+  if section == "" { " (no section)" } else { " (section {section})" }
 }
 
 fn about_stone(plot: Plot, pair: Pair, unmatched: Unmatched) -> Text {
   noted = pair.noted else return ""
   if not outcome(plot, pair).is_match() and unmatched.resembling(noted) is some(burial) {
-    return "The stone fits the burial at {burial.place.label()}."
+    return "The stone fits the burial at {burial.place.label()}{section_of(burial.place.row.section, plot.place)}."
   }
 
   registered = pair.registered else return ""

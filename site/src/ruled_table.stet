@@ -5,6 +5,8 @@ import ./outcomes { Outcome }
 
 // The lines stay in walking order, and are all on one page so that they all get printed.
 pub view RuledTable(label: Str, lines: List<Line>) {
+  // A long table's titles are printed on each of its pages, so one of them gives the section.
+  live margin = "Seen on the ground{lines.first()?.place.row.suffix() else ""}"
   live columns = [
     data_table.column("plot", "Plot", cell_class: "plot", has_data: false),
     data_table.column(
@@ -21,7 +23,7 @@ pub view RuledTable(label: Str, lines: List<Line>) {
       cell_class: "inscription wrap",
     ),
     data_table.column("outcome", "Result", sortable: false, cell_class: "result wrap"),
-    data_table.column("margin", "Seen on the ground", cell_class: "margin", has_data: false),
+    data_table.column("margin", @margin, cell_class: "margin", has_data: false),
   ]
   live table =
     data_table.table(lines, line => line.id, @columns, Query { page_size: max(lines.size, 1) })

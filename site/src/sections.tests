@@ -1,5 +1,5 @@
 import ./findings
-import ./helpers { plots_of, register_of, someone, walk_of }
+import ./helpers { plots_of, register_of, report, someone, two_grounds, two_walks, walk_of }
 import ./outcomes { outcomes_of }
 import ./reading { Source, read_list }
 import ./shifts { Shift }
@@ -70,18 +70,6 @@ test "a filled cell outranks the heading" {
   expect places(register, :register) == "Old:A1 New:A1 New:A1 Old:A2 :A3"
 }
 
-const two_grounds = """
-  Section,Row,Plot,Name,Buried
-  Old,A,1,Josiah Pennick,1868
-  New,A,1,Tom Dunn,1950
-  Old,A,2,Ann Clark,1873
-  New,A,2,vacant,
-  Old,A,3,Lydia Sowerby,1876
-  New,A,3,George Maltby,1952
-  Old,A,4,Enoch Thwaite,1878
-  Old,A,5,Harriet Lomas,1879
-  """
-
 const two_grounds_untitled = """
   Section Old
   A1, Josiah Pennick, 1868
@@ -93,20 +81,6 @@ const two_grounds_untitled = """
   A1, Tom Dunn, 1950
   A2, vacant
   A3, George Maltby, 1952
-  """
-
-const two_walks = """
-  Section old
-  Row A
-  Josiah Pennick 1868
-  Lydia Sowerby 1876
-  Enoch Thwaite 1878
-  Harriet Lomas 1879
-  Section New
-  Row A
-  Tom Dunn 1950
-  no stone
-  George Maltby 1952
   """
 
 // What one section's form comes to, once every finding is accepted.
@@ -190,6 +164,11 @@ test "a plot with no section isn't empty if any section has a burial there" {
   register = "{two_grounds}\n,A,3,vacant,\n,A,7,vacant,"
   expect results(register, "A4 gap\nA6 gap", "")
     == ["A3 Possible burial", "A4 Possible burial", "A6 No stone, no record", "A7 Empty plot"]
+}
+
+test "a stone that fits a burial in another section isn't matched, and the section is named" {
+  expect report("Section Old\nA1 Ann Hale 1890", "Section New\nA1 Ann Hale 1890").results[0]
+    .starts_with("Not registered here. The stone fits the burial at A1 (section Old).")
 }
 
 // The same few people lie in both sections, so that they'd match across them if they could.

@@ -32,6 +32,7 @@ pub live lapsed = @current.lapsed(@offered)
 pub live in_force = @current.in_force(@offered)
 pub live plots = pairing.lay_out(@register, @strays, @walk, @in_force)
 pub live sheets = form.sheets_of(@plots)
+pub live has_sections = @sheets.any(sheet => sheet.row.section != "")
 pub live to_revisit = @sheets.flat_map(sheet => visits.visits_in(sheet))
 
 pub fn decide(shift: Shift, answer: Answer) { @saved.change(it => it.decide(shift, answer)) }

@@ -2,6 +2,7 @@ ol { margin-bottom: 0; padding: 0; list-style: none; border-top: 3px double var(
 li { display: grid; grid-template-columns: 6rem 1fr; margin: 0; border-bottom: 1px solid var(--rule); break-inside: avoid; overflow-wrap: anywhere }
 li > * { padding: .7rem .8rem }
 label { align-items: start; align-content: start; border-inline-end: 1px solid var(--red-ink); font-weight: 600 }
+.section { display: block; font-weight: 400 }
 strong { color: var(--red-ink) }
 .question { margin-bottom: .3rem }
 .quote { font: 1.05rem/1.4 var(--serif) }

@@ -4,7 +4,9 @@ import ./visits { Visit }
 
 pub view Revisits() {
   live count = survey.to_revisit.size
-  live unwalked = survey.sheets.filter(sheet => not sheet.is_walked()).map(sheet => sheet.title())
+  live unwalked = survey.sheets
+    .filter(sheet => not sheet.is_walked())
+    .map(sheet => sheet.title(survey.has_sections))
   live ticked = survey.to_revisit.count(visit => survey.current.is_ticked(visit.question()))
 
   <section class="sheet revisits">
@@ -35,7 +37,12 @@ view VisitItem(visit: Visit) {
         checked={@is_ticked}
         on.change={survey.tick(visit.question(), checked)}
       />
-      {visit.place.label()}
+      <span>
+        {visit.place.label()}
+        if visit.place.row.section_title(survey.has_sections) is some(section) {
+          <small class="section">" {section}"</small>
+        }
+      </span>
     </label>
     <div>
       for line in visit.lines key line.id { <Question line={line}/> }

@@ -32,7 +32,7 @@ pub fn movement(shift: Shift) -> Text {
   distance = if shift.by.abs() == 1 { "one place" } else { "{in_words(shift.by.abs())} places" }
   direction = if shift.by > 0 { "on" } else { "back" }
   target = plots(shift.full_row(), shift.first + shift.by, shift.last + shift.by)
-  "{stones} {span(shift.first, shift.last)}, {distance} {direction}, to {target}."
+  "{stones} {span(shift.first, shift.last)}, {distance} {direction}, to {target}{shift.full_row().suffix()}."
 }
 
 pub fn caveat(finding: Finding) -> Text? {
