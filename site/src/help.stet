@@ -3,6 +3,7 @@
 pub view Help() {
   <div class="help">
     <details><summary>"How a spreadsheet's columns are read"</summary><ColumnsHelp/></details>
+    <details><summary>"How sections are kept apart"</summary><SectionsHelp/></details>
   </div>
 }
 
@@ -38,6 +39,29 @@ view ColumnsHelp() {
       "A line has no place if it has too many cells or no readable plot, or if the titles give the "
       "section, row, plot, death or burial twice. But under just a plot, a name and a date, in that "
       "order, a line without three cells is read as if there were no titles."
+    </li>
+  </ul>
+}
+
+view SectionsHelp() {
+  <ul>
+    <li>
+      "In either list, a heading such as " <code>"Section Old"</code> " or " <code>"Section 2"</code>
+      " ends the row, and holds until the next. A filled Section cell outranks it."
+    </li>
+    <li>
+      "Its name has up to three words and no year. Case doesn't matter, but spell it alike in both "
+      "lists, and give the row a heading of its own. To go on later, write "
+      <code>"Section Old continued"</code> " and then the row."
+    </li>
+    <li>
+      "A plot is its section, row and number. No stone is matched or moved to another section, so "
+      "notes with no section match nothing that has one."
+    </li>
+    <li>
+      "A line of the register puts plots in doubt in its own section, and in any that it names, as "
+      "in " <code>"also Section 2 A4"</code> ". If it has no section, it does so in all, and its own "
+      "plot is in doubt in each."
     </li>
   </ul>
 }

@@ -86,6 +86,7 @@ view Guidance(source: Source) {
           <code>"Plot"</code> ", " <code>"Surname"</code> " and " <code>"Buried"</code> "."
         </li>
         <li>"For numbered rows, write " <code>"3/4"</code> " for row 3, plot 4."</li>
+        <li>"For sections, use a column or a heading, " <code>"Section Old"</code> "."</li>
         <li>
           "Repeat the plot for a shared grave. An unused plot is " <code>"A5, vacant"</code> "."
         </li>
@@ -105,6 +106,7 @@ view Guidance(source: Source) {
           " for a gap that you counted."
         </li>
         <li>"Start a line with " <code>"&"</code> " for another name on the same stone."</li>
+        <li>"If the register has sections, put " <code>"Section Old"</code> " above its rows."</li>
       }
     }
   </ul>

@@ -14,6 +14,7 @@ pub view Notices() {
       <button class="small" on.click={survey.decide(shift, :open)}>"Forget it"</button>
     </div>
   }
+  for warning in survey.section_warnings { <p class="notice sections">{warning}</p> }
   if not survey.strays.is_empty() {
     <section class="sheet strays">
       <header>

@@ -70,3 +70,32 @@ test "a shift that has lapsed names its section" {
   tab.click("Compare the lists")
   expect tab.has_text(css(".lapsed"), "to A3–A5 in section Old.")
 }
+
+test "the page says when the notes give no section, and then nothing matches" {
+  set_time_limit(120s)
+  tab = open_with(two_grounds, two_walks.replace("Section old\n", "").replace("Section New\n", ""))
+  expect tab.texts(css(".notice.sections")) == [
+    "The notes give no section for 7 lines, starting at line 2, though the register has sections. Put a heading such as “Section Old” above each section's rows.",
+  ]
+  expect tab.texts(css(".tally-matched dd")) == ["0"] and tab.count(css(".finding")) == 0
+  expect cells(tab, "No section", ".status")[5] == "Possible burial"
+}
+
+test "the page says when the register lacks a section of the notes" {
+  set_time_limit(120s)
+  tab = open_with(two_grounds, two_walks)
+  in_old = cells(tab, "Section Old", "tr")
+  expect tab.count(css(".notice.sections")) == 0
+  tab.click("The two lists")
+  tab.click(css("summary", text: "How sections are kept apart"))
+  expect tab.screen().contains("No stone is matched or moved to another section")
+  tab.type("Headstone notes", two_walks.replace("Section New", "Section Nwe"))
+  tab.click("Compare the lists")
+  expect tab.texts(css(".notice.sections"))
+    == ["The register has no section Nwe, so nothing that's noted there can match."]
+  expect cells(tab, "Section Old", "tr") == in_old and tab.count(css(".finding")) == 1
+  expect cells(tab, "Section New", ".status")
+    == ["Burial, row not walked", "Empty plot", "Burial, row not walked"]
+  expect cells(tab, "Section Nwe", ".status")
+    == ["Not registered here", "Possible burial", "Not registered here"]
+}
