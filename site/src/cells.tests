@@ -134,3 +134,25 @@ test "a plot is vacant only if its name says so, and it has no death, burial or 
   )
   expect register_of("{titles}\n{line}").map(entry => entry.is_person()) == [true]
 }
+
+test "a quoted cell or title may run on over several lines" {
+  expect read("Name,Plot,Abode,Age,Buried", "Ann,A1,\"3 Mill Lane,\nLeeds\",71,1890\nTom,A2")
+    == ["A1: Ann, 1890", "heading", "A2: Tom"]
+  expect read("Name\tPlot", "\"Ann\n\"\"Nan\"\"\nHale\"\tA1")
+    == [`A1: Ann "Nan" Hale`, "heading", "heading"]
+  expect read("Plot,Name,\"Date of", "burial\"\nA1,Ann,1890") == ["heading", "A1: Ann, 1890"]
+  expect strays_of("Name,Plot\n\"Ann\nHale\",A1\nTom,").map(stray => stray.line_number) == [4]
+}
+
+const odd_cells: List<Text> = ["Hale", `"`, `"Hale`, `Hale"`, `"Hale, Ann"`, `6' 2"`]
+
+test "a stray quote never swallows a burial" (picks: List<u8>) {
+  titles = each("", "Plot,Name,Year", "Plot,Name,Year,Notes")
+  ending = if titles.ends_with("Notes") { "1890," } else { "1890" }
+  lines = List.filled_by(picks.size, at => "A{at},{odd_cells[picks[at] % odd_cells.size]},{ending}")
+  expect register_of("{titles}\n{lines.join("\n")}").size == picks.size
+}
+
+test "nor does a ditto mark, where the lines are short" {
+  expect register_of("Plot,Name,Year,Notes\nA1,Ann,\"\nA2,Tom,\"").size == 2
+}

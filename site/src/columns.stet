@@ -126,6 +126,10 @@ pub fn Titles.misfit(self, cells: [Cell]) -> Text? {
   "It has {cells.size} cells, but there are only {@columns.size} titles."
 }
 
+pub fn Titles.is_one_row(self, lines: [Text]) -> Bool {
+  quoted_cells(lines.join("\n"), @separator) is some(cells) and cells.size <= @columns.size
+}
+
 const leniency = csv.Leniency { quotes: :allow_stray, trim_around_quotes: true }
 
 // Where the quotes don't pair up, as with a ditto mark, they're only text.

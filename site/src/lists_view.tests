@@ -123,7 +123,8 @@ test "the page says why a line under titles has no place" {
   register = """
     Name,Abode,Buried,Plot
     Ann Clark,3, Mill Lane,1873,A2
-    Tom Dunn,,1890,
+    Tom Dunn,"High Farm,
+    Leeds",1890,
     Name,Plot,Grave
     Ann Clark,A2,7
     """

@@ -61,9 +61,9 @@ type Context {
 data Furthest { number: Int, was_counted: Bool }
 
 pub fn read_list(text: Str, source: Source) -> List<Reading> {
-  spec written = with_line_feeds(text)
-  claim result.size == written.lines().size
-  claim every at in 0..result.size { is_faithful(result[at], written.lines()[at], at + 1) }
+  spec written = lines_of(text, source)
+  claim result.size == written.size
+  claim every at in 0..result.size { is_faithful(result[at], written[at], at + 1) }
   claim if source == :register {
     every reading in result { is_burial_unless_vacant(reading) }
   }
@@ -73,13 +73,55 @@ pub fn read_list(text: Str, source: Source) -> List<Reading> {
   }
 
   var readings = List<Reading>(), context = Context {}
-  plain = with_line_feeds(text)
-  lines = plain.lines()
+  lines = lines_of(text, source)
   for at, line in lines {
     readings.push(context.read_line(line, at + 1, source, lines[at + 1..]))
   }
 
   readings
+}
+
+// A quoted cell may run on over several lines. They're read as the first, and the rest as blanks.
+fn lines_of(text: Str, source: Source) -> List<Text> {
+  spec plain = with_line_feeds(text)
+  claim result.size == plain.lines().size
+  claim if source == :walk or not plain.lines().any(line => has_odd_quotes(line)) {
+    every at in 0..result.size { result[at] == plain.lines()[at] }
+  }
+
+  var lines = with_line_feeds(text).lines().map(line => Text(line)), context = Context {}
+  if source == :walk or not lines.any(line => has_odd_quotes(line)) { return lines }
+  for at in 0..lines.size {
+    if context.run_on_size(lines[at..]) is some(size) {
+      lines[at] = lines[at..at + size].join(" ")
+      lines[at + 1..at + size].fill("")
+    }
+
+    if context.new_titles(lines[at]) is some(titles) { context.titles = titles }
+  }
+
+  lines
+}
+
+fn has_odd_quotes(line: Str) -> Bool { line.bytes.count(c => c == '"') % 2 == 1 }
+
+// How many of these lines make one row of the spreadsheet, if it's more than one.
+fn Context.run_on_size(self, lines: [Text]) -> Int? {
+  if not has_odd_quotes(lines[0]) or is_comment(lines[0]) { return none }
+  run = lines[..(try lines[1..].find_where(line => has_odd_quotes(line))) + 2]
+  titles: Titles = columns.titles_in(run.join(" ")) else try @titles
+  if not titles.is_one_row(run) { return none }
+
+  // A ditto mark or a slip of the pen mustn't swallow the burials below it.
+  are_whole = run.map(line => {
+    found = titles.cells(line)
+    found.size >= titles.columns.size and is_plot_alone(text_of(found, :plot))
+  })
+
+  last = run.size - 1
+  has_ditto = titles.cells(run[0]).any(cell => cell.text == `"`)
+  if has_ditto or are_whole[1..last].has(true) or (are_whole[0] and are_whole[last]) { return none }
+  run.size
 }
 
 // The field shows a lone carriage return as the end of a line, and some spreadsheets write one.
@@ -115,7 +157,7 @@ fn Context.read_line(
   line: Str,
   line_number: Int,
   source: Source,
-  below: [Str],
+  below: [Text],
 ) -> Reading {
   claim is_faithful(result, line, line_number)
   claim if source == :register { is_burial_unless_vacant(result) }
@@ -278,7 +320,7 @@ fn Context.mentions(self, line: Str, source: Source, place: Place?) -> List<Ment
 }
 
 // Returns a line's place, and what's said about it.
-fn Context.locate(edit self, line: Str, source: Source, below: [Str]) -> (Place, Text)? {
+fn Context.locate(edit self, line: Str, source: Source, below: [Text]) -> (Place, Text)? {
   if another_name(line) is some(name) { return (try @previous, phrases.tidy(name)) }
 
   first = phrases.first_word(line).0
@@ -331,7 +373,7 @@ fn is_countable(line: Str) -> Bool {
 
 // Just under a heading, "3 May 1890" could be stone 3 or a date. The stones below can tell, or
 // failing that, the one that the row had got to.
-fn Context.goes_on_unnumbered(self, below: [Str]) -> Bool {
+fn Context.goes_on_unnumbered(self, below: [Text]) -> Bool {
   for line in below {
     if is_aside(line) or another_name(line) is not none { continue }
     if phrases.first_word(line).0 == "ROW" or heading_section(line) is not none { break }
