@@ -83,10 +83,9 @@ view Guidance(source: Source) {
         </li>
         <li>
           "Or paste a spreadsheet, with titles such as "
-          <code>"Plot"</code> ", " <code>"Surname"</code> " and " <code>"Buried"</code> "."
+          <code>"Section"</code> ", " <code>"Plot"</code> " and " <code>"Surname"</code> "."
         </li>
         <li>"For numbered rows, write " <code>"3/4"</code> " for row 3, plot 4."</li>
-        <li>"For sections, use a column or a heading, " <code>"Section Old"</code> "."</li>
         <li>
           "Repeat the plot for a shared grave. An unused plot is " <code>"A5, vacant"</code> "."
         </li>

@@ -1,5 +1,6 @@
 ol { margin-bottom: 0; padding: 0; list-style: none; border-top: 3px double var(--muted-foreground) }
-li { display: grid; grid-template-columns: 6rem 1fr; margin: 0; border-bottom: 1px solid var(--rule); break-inside: avoid; overflow-wrap: anywhere }
+li { display: grid; grid-template-columns: var(--label-width, 6rem) 1fr; margin: 0; border-bottom: 1px solid var(--rule); break-inside: avoid; overflow-wrap: anywhere }
+li:has(.section) { --label-width: 8.25rem }
 li > * { padding: .7rem .8rem }
 label { align-items: start; align-content: start; border-inline-end: 1px solid var(--red-ink); font-weight: 600 }
 .section { display: block; font-weight: 400 }
@@ -11,6 +12,6 @@ strong { color: var(--red-ink) }
 .writing-room { display: none }
 
 @media print {
-  li { grid-template-columns: 5.5rem 1fr 30% }
+  li { grid-template-columns: var(--label-width, 5.5rem) 1fr 30% }
   .writing-room { display: block; border-inline-start: 1px solid var(--rule) }
 }
