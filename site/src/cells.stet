@@ -2,7 +2,7 @@
 // position, so the order of the columns doesn't matter.
 import ./columns { Cell, Kind }
 import ./entries { Detail, Mention, Place, Row, Span }
-import ./mentions { mentions_of, no_row, spans_in, spans_in_cell }
+import ./mentions { mentions_of, no_row, spans_in, spans_in_cell, without_own }
 import ./names { Name }
 import ./people { Person }
 import ./sections
@@ -86,9 +86,8 @@ fn compared_date(cells: [Cell]) -> Kind {
 
 // The name and the date that are compared.
 pub fn said_in(cells: [Cell]) -> Text {
-  [name_in(cells), Text(text_of(cells, compared_date(cells)))]
-    .filter(it => is_filled(it))
-    .join(", ")
+  (name, date) = (name_in(cells), text_of(cells, compared_date(cells)))
+  if not is_filled(date) { name } else if name == "" { date } else { "{name}, {date}" }
 }
 
 // The other filled cells. The plot's is among them only if it says more than the place.
@@ -106,6 +105,14 @@ pub fn details_in(cells: [Cell], after_place: Str) -> List<Detail> {
 }
 
 pub fn person_in(cells: [Cell]) -> Person? {
+  // A plot is vacant just when its name says so, and it has no death, burial or remark.
+  spec has_only_name = every cell in cells {
+    if cell.kind is :death | :burial | :remark { not is_filled(cell.text) }
+  }
+
+  claim (result is none)
+    == (words_of(name_in(cells)) is ["vacant" | "empty" | "unused" | "reserved"] and has_only_name)
+
   says_vacant = phrases.says_vacant(name_in(cells))
   is_used = cells.any(cell => cell.kind is :death | :burial | :remark and is_filled(cell.text))
   if says_vacant and not is_used { return none }
@@ -133,12 +140,16 @@ pub fn mentions_in(cells: [Cell], heading: Str, place: Place) -> List<Mention> {
   own_row = place.row.label
   row = if is_filled(text_of(cells, :row)) { own_row[..] } else { heading }
   cells.flat_map(cell => match cell.kind {
-    :section if sections.each_of(cell.text) != "" =>
-      mentions_of([place.span()], sections.each_of(cell.text))
+    :section if not sections.listed_in(cell.text).is_empty() => [
+      Mention { spans: [place.span()], sections: sections.listed_in(cell.text) },
+    ]
     :section | :row => []
-    :plot => mentions_of(spans_in(cell.text, row, own_row), cell.text, own: place)
-    else =>
-      mentions_of(spans_in_cell(cell.text, own_row).filter(span => span.row != no_row), cell.text)
+    :plot => mentions_of(without_own(spans_in(cell.text, row, own_row), place), cell.text, place)
+    else => mentions_of(
+      spans_in_cell(cell.text, own_row).filter(span => span.row != no_row),
+      cell.text,
+      place,
+    )
   })
 }
 

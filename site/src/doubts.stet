@@ -2,7 +2,6 @@
 // plots it could be in, so that they aren't called empty.
 import ./entries { Entry, Mention, Place, Row }
 import ./reading { Stray }
-import ./sections
 
 // Whether the register leaves any room for a burial in this plot.
 pub spec fn may_hold_burial(register: [Entry], strays: [Stray], plot: Place) -> Bool {
@@ -24,21 +23,27 @@ spec fn is_named(register: [Entry], strays: [Stray], plot: Place) -> Bool {
     )
 }
 
-// Where one of them has no section, a burial's own plot may be this one.
 spec fn burial_names(burial: Entry, plot: Place) -> Bool {
-  own = burial.place
-  is_namesake = own.row.label == plot.row.label and own.number == plot.number
-  (is_namesake and (own.row.section == "" or plot.row.section == ""))
-    or is_among(plot, own.row.section, burial.mentions)
+  section = burial.place.row.section
+  may_be_same(burial.place, section, plot) or is_among(plot, section, burial.mentions)
+}
+
+// Where one of them has no section, a burial's own plot may be this one.
+spec fn may_be_same(own: Place, own_section: Str, plot: Place) -> Bool {
+  own.row.label == plot.row.label
+    and own.number == plot.number
+    and (own_section == "" or plot.row.section == "")
 }
 
 spec fn has_unplaced_line(register: [Entry], strays: [Stray], plot: Place) -> Bool {
-  strays.any(stray => stray.source == :register and bears_on(plot, stray.section, stray.text))
+  strays.any(
+    stray => stray.source == :register and may_be_in_section(plot, stray.section, stray.mentions)
+  )
     or (plot.row.label != ""
       and register.any(
         entry => entry.person is not none
           and entry.place.row.label == ""
-          and bears_on(plot, entry.place.row.section, entry.text)
+          and may_be_in_section(plot, entry.place.row.section, entry.mentions)
       ))
 }
 
@@ -48,21 +53,25 @@ pub spec fn is_in_unknown_row(register: [Entry], plot: Place) -> Bool {
     and not register.any(entry => entry.place.row == plot.row)
 }
 
-spec fn is_among(plot: Place, own_section: Str, mentions: [Mention]) -> Bool {
-  any mention in mentions {
-    mention.span.row == plot.row.label
-      and mention.span.first <= plot.number <= mention.span.last
-      and bears_on(plot, own_section, mention.context)
-  }
+// A line bears on its own section. Where the line or the plot has none, it could be in any.
+spec fn bears_on(plot: Place, own_section: Str) -> Bool {
+  own_section == "" or plot.row.section == "" or own_section == plot.row.section
 }
 
-// A line bears on its own section, and on any that it names. Where the line or the plot has none,
-// it could be in any.
-spec fn bears_on(plot: Place, own_section: Str, text: Str) -> Bool {
-  own_section == ""
-    or plot.row.section == ""
-    or own_section == plot.row.section
-    or sections.is_named_in(text, plot.row.section)
+// It bears on any section that it names, too.
+spec fn may_be_in_section(plot: Place, own_section: Str, mentions: [Mention]) -> Bool {
+  opaque
+  bears_on(plot, own_section) or any mention in mentions { mention.sections.has(plot.row.section) }
+}
+
+spec fn is_among(plot: Place, own_section: Str, mentions: [Mention]) -> Bool {
+  opaque
+  any mention in mentions {
+    (bears_on(plot, own_section) or mention.sections.has(plot.row.section))
+      and any span in mention.spans {
+        span.row == plot.row.label and span.first <= plot.number <= span.last
+      }
+  }
 }
 
 // Why a plot that has no burial filed under it may still hold one.
@@ -78,21 +87,29 @@ pub data LooseLine {
 }
 
 pub fn LooseLine.names(self, plot: Place) -> Bool {
-  claim if @place is none { result == is_among(plot, @section, @mentions) }
-  claim if is_among(plot, @section, @mentions) { result }
+  claim result
+    == ((@place is some(own) and may_be_same(own, @section, plot))
+      or is_among(plot, @section, @mentions))
 
-  (@place is some(own) and own.span().has(plot) and (@section == "" or plot.row.section == ""))
-    or @mentions.any(mention => mention.span.has(plot) and @reaches(plot, mention.context))
+  section = plot.row.section
+  (@place is some(own) and own.span().has(plot) and (@section == "" or section == ""))
+    or @mentions.any(
+      it => it.spans.any(span => span.has(plot)) and (@shares(section) or it.sections.has(section))
+    )
 }
 
 // "417, Ann Clark" has a number, but if the cemetery has rows, it doesn't say which she's in.
 fn LooseLine.could_be_anywhere(self, plot: Place) -> Bool {
-  (@place is none or (@place?.row.label == "" and plot.row.label != "")) and @reaches(plot, @text)
+  spec is_loose = @place is none or (@place?.row.label == "" and plot.row.label != "")
+  claim result == (is_loose and may_be_in_section(plot, @section, @mentions))
+
+  section = plot.row.section
+  if @place is some(own) and (own.row.label != "" or plot.row.label == "") { return false }
+  @shares(section) or @mentions.any(it => it.sections.has(section))
 }
 
-fn LooseLine.reaches(self, plot: Place, text: Str) -> Bool {
-  section = plot.row.section
-  @section == section or @section == "" or section == "" or sections.is_named_in(text, section)
+fn LooseLine.shares(self, section: Str) -> Bool {
+  @section == section or @section == "" or section == ""
 }
 
 // `rows` are those on the form. Most burials name no other plot in them, and are left out, so that
@@ -110,6 +127,10 @@ pub fn loose_lines_in(register: [Entry], strays: [Stray], rows: Set<Row>) -> Lis
 
   labels = Set.of(rows.map(row => row.label))
   in_sections = Set.of(rows.filter(row => row.section != "").map(row => row.label))
+  prove every row in rows {
+    labels.has(row.label) and (row.section == "" or in_sections.has(row.label))
+  }
+
   burials = register
     .filter(entry => may_lie_elsewhere(entry, rows, labels, in_sections))
     .map(it => LooseLine {
@@ -128,6 +149,18 @@ pub fn loose_lines_in(register: [Entry], strays: [Stray], rows: Set<Row>) -> Lis
     mentions: it.mentions,
   })
 
+  prove every plot: Place {
+    unplaced.any(line => line.names(plot))
+      == strays.any(it => it.source == :register and is_among(plot, it.section, it.mentions))
+  }
+
+  prove every plot: Place {
+    if rows.has(plot.row) and not is_filed_under(register, plot) {
+      burials.any(line => line.names(plot))
+        == register.any(it => it.person is not none and burial_names(it, plot))
+    }
+  }
+
   unplaced + burials
 }
 
@@ -138,6 +171,20 @@ fn may_lie_elsewhere(
   labels: Set<Text>,
   in_sections: Set<Text>,
 ) -> Bool {
+  claim if result { entry.person is not none }
+  claim if entry.person is not none and entry.place.row.label == "" { result }
+  claim every plot: Place {
+    is_on_form = rows.has(plot.row)
+      and labels.has(plot.row.label)
+      and (plot.row.section == "" or in_sections.has(plot.row.label))
+    if is_on_form
+        and entry.person is not none
+        and entry.place != plot
+        and burial_names(entry, plot) {
+      result
+    }
+  }
+
   own = entry.place.row
   has_namesake = if own.section == "" {
     in_sections.has(own.label)
@@ -146,7 +193,9 @@ fn may_lie_elsewhere(
   }
 
   entry.is_person()
-    and (own.label == "" or has_namesake or entry.mentions.any(it => labels.has(it.span.row)))
+    and (own.label == ""
+      or has_namesake
+      or entry.mentions.any(it => it.spans.any(span => labels.has(span.row))))
 }
 
 // Where the register lists a plot as vacant, only a line that names it can put that in doubt. But

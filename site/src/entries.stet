@@ -45,8 +45,8 @@ pub fn Span.has(self, plot: Place) -> Bool {
 
 pub fn Place.span(self) -> Span { Span { row: @row.label, first: @number, last: @number } }
 
-// `context` is the text that speaks of these plots, which may name a section too.
-pub data Mention { span: Span, context: Text }
+// The plots and the sections that a line or a cell may speak of.
+pub data Mention { spans: List<Span>, sections: List<Text> }
 
 // What the notes add to a gap, as in "no stone, a low mound". A dated remark has a year.
 pub type Remark = undated | dated

@@ -46,7 +46,10 @@ view ColumnsHelp() {
 view SectionsHelp() {
   <ul>
     <li>
-      "In either list, a heading such as " <code>"Section Old"</code> " or " <code>"Section 2"</code>
+      "In either list, a heading such as "
+      <code>"Section Old"</code>
+      " or "
+      <code>"Section 2"</code>
       " ends the row, and holds until the next. A filled Section cell outranks it."
     </li>
     <li>
@@ -60,7 +63,9 @@ view SectionsHelp() {
     </li>
     <li>
       "A line of the register puts plots in doubt in its own section, and in any that it names, as "
-      "in " <code>"also Section 2 A4"</code> ". If it has no section, it does so in all, and its own "
+      "in "
+      <code>"also Section 2 A4"</code>
+      ". If it has no section, it does so in all, and its own "
       "plot is in doubt in each."
     </li>
   </ul>

@@ -3,6 +3,7 @@
 import unicode
 import ./entries { Mention, Place, Span }
 import ./phrases { is_full_date, is_plausible_year, row_label, to_number }
+import ./sections
 
 const plot_labels: List<Text> = ["GRAVE", "GRAVES", "NO", "NOS", "PLOT", "PLOTS"]
 const linking_words: List<Text> = ["ALSO", "AND", "OR"]
@@ -16,11 +17,18 @@ pub fn spans_in(line: Str, heading: Str, own_row: Str) -> List<Span> {
   spans_among(without_days(tokens_of(line), 1), heading, own_row)
 }
 
-// `own` is the place that the text gives for itself. That isn't a mention, or "A2, Ann, New Street"
-// would speak of A2 in section New. If it comes up again, it is.
-pub fn mentions_of(take spans: List<Span>, context: Str, own: Place? = none) -> List<Mention> {
-  if own is some(place) and spans.find(place.span()) is some(at) { _ = spans.remove(at) }
-  spans.map(span => Mention { span, context })
+// Giving its own place isn't a mention, or "A2, Ann, New Street" would speak of A2 in section New.
+// If that plot comes up again, it is.
+pub fn without_own(take spans: List<Span>, own: Place) -> List<Span> {
+  if spans.find(own.span()) is some(at) { _ = spans.remove(at) }
+  spans
+}
+
+// Adds the sections that the text names. Without any plots, those matter only to a line that has
+// no place or no row.
+pub fn mentions_of(take spans: List<Span>, text: Str, place: Place?) -> List<Mention> {
+  if spans.is_empty() and place is some(own) and own.row.label != "" { return [] }
+  [Mention { spans, sections: sections.named_in(text) }]
 }
 
 // Stands for the row of a number that doesn't give one.

@@ -136,6 +136,50 @@ pub proof fn no_drawing_calls_a_burial_empty(
   prove any plot in sheet.plots { grave.shows(plot) }
 }
 
+// No stone is matched or moved to another section, or to another row, whatever the shifts.
+pub proof fn a_plot_has_only_its_own_sections_entries(
+  register: [Entry],
+  strays: [Stray],
+  walk: [Entry],
+  in_force: [Shift],
+  plot: Plot,
+  pair: Pair,
+) {
+  require lay_out(register, strays, walk, in_force).has(plot) and plot.pairs.has(pair)
+  claim if pair.registered is some(burial) { burial.place == plot.place }
+  claim if pair.noted is some(stone) {
+    stone.place.row.section == plot.place.row.section
+      and stone.place.row.label == plot.place.row.label
+  }
+
+  prove if pair.registered is some(burial) { pairing.times_registered(plot.pairs, burial) > 0 }
+
+  spec standing_here = filed_at(walk, in_force, plot.place)
+  prove has_just(plot.pairs, :walk, standing_here)
+  prove if pair.noted is some(stone) { plot.pairs.count(it => it.entry_from(:walk) == stone) > 0 }
+  prove if pair.noted is some(stone) { standing_here.has(stone) }
+}
+
+// Leaving a section out, of either list, never frees a grave.
+pub proof fn no_missing_section_makes_a_burial_empty(
+  register: [Entry],
+  strays: [Stray],
+  walk: [Entry],
+  in_force: [Shift],
+  sheet: Sheet,
+  line: Line,
+  burial: Entry,
+) {
+  require sheets_of(lay_out(register, strays, walk, in_force)).has(sheet) and sheet.lines.has(line)
+  require register.has(burial) and burial.person is not none
+  require burial.place.row.label == line.place.row.label
+    and burial.place.number == line.place.number
+  require burial.place.row.section == "" or line.place.row.section == ""
+  claim line.outcome is not (:vacant | :no_record)
+
+  no_line_calls_a_burial_empty(register, strays, walk, in_force, sheet, line)
+}
+
 pub proof fn no_two_findings_cover_a_stone(
   register: [Entry],
   walk: [Entry],

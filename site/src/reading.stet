@@ -3,7 +3,7 @@ import unicode
 import ./cells { is_filled, text_of }
 import ./columns { Cell, Titles }
 import ./entries { Entry, Mention, Place, Remark, Row }
-import ./mentions { mentions_of, spans_in }
+import ./mentions { mentions_of, spans_in, without_own }
 import ./people { Person }
 import ./phrases
 import ./sections
@@ -286,7 +286,7 @@ fn Context.read_cells(edit self, line: Str, line_number: Int, found: [Cell]) -> 
     line_number,
     text: line,
     section: cells.section_of_stray(found, @section, found.size > titles.columns.size),
-    mentions: mentions_of(cells.spans_in_stray(found, heading), line),
+    mentions: mentions_of(cells.spans_in_stray(found, heading), line, none),
     reason: misfit else cells.why_unplaced(found),
   })
 }
@@ -315,8 +315,14 @@ fn Context.place_in(self, found: [Cell]) -> (Place, Str)? {
 fn Context.mentions(self, line: Str, source: Source, place: Place?) -> List<Mention> {
   if source == :walk { return [] }
   heading = @row else ""
-  own = if another_name(line) is none { place } else { none }
-  mentions_of(spans_in(line, heading, place?.row.label else heading), line, own: own)
+  spans = spans_in(line, heading, place?.row.label else heading)
+  others = if place is some(own) and another_name(line) is none {
+    without_own(spans, own)
+  } else {
+    spans
+  }
+
+  mentions_of(others, line, place)
 }
 
 // Returns a line's place, and what's said about it.
@@ -438,7 +444,7 @@ fn heading_section(line: Str) -> Text? {
   name = sections.name_of(rest)
   found = phrases.words_of(rest)
   is_dated = found.any(word => phrases.to_year(word) is not none)
-  if name != "" and found.size <= 3 and not is_dated { name } else { none }
+  if name != "" and found.size <= sections.most_words and not is_dated { name } else { none }
 }
 
 // "Section Old, A2, Ann Clark, 1873" is someone's entry.

@@ -2,6 +2,8 @@
 import unicode
 import ./phrases { capitalized, has_digit, row_label, words_of }
 
+pub const most_words = 3
+
 // Spells a name one way, whatever its case. It's "" if the text doesn't settle on a section.
 pub fn name_of(written: Str) -> Text {
   if written.has('?') { return "" }
@@ -13,31 +15,28 @@ fn spelled(word: Str) -> Text {
   if is_numeral { row_label(word) } else { capitalized(word) }
 }
 
-const section_words: List<Text> = ["section", "sections", "sec", "sect"]
+const section_words: List<Text> = ["Section", "Sections", "Sec", "Sect"]
 
-// Whether one cell or clause of the text has this section's name. A number or a letter could be a
-// plot or a row, so it needs a word such as "Section" beside it.
-pub fn is_named_in(text: Str, section: Str) -> Bool {
-  name = words_of(section)
-  is_short = name is [only] and (only.char_count() <= 2 or has_digit(only))
-  unicode.split_where(text, phrases.is_break).any(clause => {
-    found = unicode
-      .split_where(clause, c => c is '&' | '+' | '?')
-      .flat_map(part => words_of(part))
-      .map(word => unicode.lower(row_label(word)))
-    for at in 0..=found.size - name.size {
-      beside = [found.get(at - 1) else "", found.get(at + name.size) else ""]
-      is_marked = beside.any(word => section_words.has(word))
-      if found[at..at + name.size] == name and (is_marked or not is_short) { return true }
+// Every section that the text may name, which is any run of up to three words in one clause. A
+// number or a letter could be a plot or a row, so it needs a word such as "Section" beside it.
+pub fn named_in(text: Str) -> List<Text> {
+  var names = List<Text>()
+  for clause in unicode.split_where(text.replace("?", " "), phrases.is_break) {
+    found = words_of(clause).map(word => spelled(word))
+    for at, word in found {
+      is_short = word.char_count() <= 2 or has_digit(word)
+      is_marked = [at - 1, at + 1].any(beside => section_words.has(found.get(beside) else ""))
+      if is_marked or not is_short { names.push(word) }
+      for end in at + 2..=min(at + most_words, found.size) { names.push(found[at..end].join(" ")) }
     }
+  }
 
-    false
-  })
+  names
 }
 
-// Spells out a cell such as "Old & New" or "1/2", so that it names each. It's "" for any other.
-pub fn each_of(cell: Str) -> Text {
+// Each section of a cell such as "Old & New" or "1/2". There are none in any other.
+pub fn listed_in(cell: Str) -> List<Text> {
   joined = unicode.lower(cell).replace(" and ", "&").replace(" or ", "&")
   parts = unicode.split_where(joined, c => c is '&' | '+' | '/' | ',')
-  if parts.size > 1 { parts.map(part => "Section {part}").join(", ") } else { "" }
+  if parts.size > 1 { parts.map(part => name_of(part)) } else { [] }
 }

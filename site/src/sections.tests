@@ -141,6 +141,7 @@ fn doubted_by_cells(line: Str) -> Text { doubted_by("Section,Plot,Name,Abode,Not
 test doubted_by_cells {
   "Old,A1,Ann,New Street,also A2" => "Old:A2"
   "Old,A2,Ann,New Street"         => ""
+  "Old,A1,Ann,,A2 in the new?"    => "New:A2 Old:A2"
   "Old,A2,Ann,,moved to New A2"   => "New:A2"
   "North East,A2,Ann"             => ""
   "Old & New,A2,Ann"              => "New:A2 Old:A2"

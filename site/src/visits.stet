@@ -10,7 +10,9 @@ pub data Visit { key place: Place, lines: List<Line>, landmark: Line? }
 // A tick is kept under this, so that it goes if the plot comes to have a different problem.
 pub fn Visit.question(self) -> Text {
   @lines
-    .map(line => "{@place.label()}{@place.row.suffix()}|{line.ticked_as}|{line.inscription}|{problem(line)}")
+    .map(
+      line => "{@place.label()}{@place.row.suffix()}|{line.ticked_as}|{line.inscription}|{problem(line)}"
+    )
     .join("\n")
 }
 

@@ -45,7 +45,9 @@ pub fn section_warnings(register: [Entry], walk: [Entry], strays: [Stray]) -> Li
   registered = sections_in(register, strays, :register)
   var warnings = sections_in(walk, strays, :walk)
     .filter(section => not registered.has(section))
-    .map(section => "The register has no section {section}, so nothing that's noted there can match.")
+    .map(
+      section => "The register has no section {section}, so nothing that's noted there can match."
+    )
   loose = walk.filter(entry => entry.place.row.section == "")
   if loose.first() is some(first) and not registered.is_empty() {
     warnings.push(
