@@ -21,9 +21,18 @@ pub fn Unmatched.new(plots: [Plot]) -> Unmatched {
   Unmatched { by_year }
 }
 
+// A burial in the stone's own section is the likeliest.
 fn Unmatched.resembling(self, inscription: Entry) -> Entry? {
   same_year = try @by_year.get(try inscription.person?.year)
-  same_year.first_where(burial => pairing.verdict(burial, inscription).is_match)
+  section = inscription.place.row.section
+  same_year.first_where(it => it.place.row.section == section and is_match(it, inscription))
+    else try same_year.first_where(
+      it => it.place.row.section != section and is_match(it, inscription)
+    )
+}
+
+fn is_match(burial: Entry, inscription: Entry) -> Bool {
+  pairing.verdict(burial, inscription).is_match
 }
 
 pub fn remark(plot: Plot, pair: Pair, unmatched: Unmatched) -> Text {

@@ -172,6 +172,12 @@ test "a stone that fits a burial in another section isn't matched, and the secti
     .starts_with("Not registered here. The stone fits the burial at A1 (section Old).")
 }
 
+test "a burial in the stone's own section is named before one in another" {
+  register = "Section New\nA1 Ann Hale 1890\nSection Old\nA7 Ann Hale 1890"
+  expect report(register, "Section Old\nA1 Ann Hale 1890").results[1]
+    == "Not registered here. The stone fits the burial at A7."
+}
+
 // The same few people lie in both sections, so that they'd match across them if they could.
 type Few = Int where 0 <= it <= 5
 data Ground { buried: List<Few>, noted: List<Few> }
