@@ -1,6 +1,7 @@
 // Says what each line of the form comes to, and whether it calls for another visit.
 import ./doubts { may_hold_burial }
 import ./entries { Entry, Place, Remark }
+import ./grouping { filed_at }
 import ./pairing { Pair, Plot }
 import ./reading { Stray }
 import ./shifts { Shift, stands_on }
@@ -168,17 +169,31 @@ pub proof fn a_plot_is_empty_just_when_nobody_can_be_in_it(
     if pair.registered is some(entry) { pairing.times_registered(plot.pairs, entry) > 0 }
   }
 
-  prove every entry in walk {
-    not stands_on(entry.place, in_force, plot.place) or pairing.times_noted(plot.pairs, entry) > 0
-  }
-
-  prove every pair in plot.pairs {
-    if pair.noted is some(entry) { pairing.times_noted(plot.pairs, entry) > 0 }
-  }
-
+  a_plot_has_the_remarks_of_its_gaps(plot, walk, in_force)
   prove has_burial(plot) == doubts.is_filed_under(register, plot.place)
   prove (has_burial(plot) or plot.doubt is not none or has_remark(plot)) == has_room
   proof only_a_plot_with_no_sign_of_use_is_empty(plot)
+}
+
+proof fn a_plot_has_the_remarks_of_its_gaps(plot: Plot, walk: [Entry], in_force: [Shift]) {
+  spec standing_here = filed_at(walk, in_force, plot.place)
+
+  require pairing.has_just(plot.pairs, :walk, standing_here)
+
+  claim has_remark(plot) == any gap in walk {
+    gap.remark is not none and stands_on(gap.place, in_force, plot.place)
+  }
+
+  prove every pair in plot.pairs {
+    if pair.noted is some(entry) { plot.pairs.count(it => it.entry_from(:walk) == entry) > 0 }
+  }
+
+  prove every pair in plot.pairs {
+    if pair.noted is some(entry) { standing_here.has(entry) }
+  }
+
+  prove every entry in standing_here { plot.pairs.count(it => it.entry_from(:walk) == entry) > 0 }
+  prove has_remark(plot) == standing_here.any(gap => gap.remark is not none)
 }
 
 proof fn only_a_plot_with_no_sign_of_use_is_empty(plot: Plot) {
