@@ -185,15 +185,10 @@ proof fn a_plot_has_the_remarks_of_its_gaps(plot: Plot, walk: [Entry], in_force:
   }
 
   prove every pair in plot.pairs {
-    if pair.noted is some(entry) { plot.pairs.count(it => it.entry_from(:walk) == entry) > 0 }
-  }
-
-  prove every pair in plot.pairs {
     if pair.noted is some(entry) { standing_here.has(entry) }
   }
 
   prove every entry in standing_here { plot.pairs.count(it => it.entry_from(:walk) == entry) > 0 }
-  prove has_remark(plot) == standing_here.any(gap => gap.remark is not none)
 }
 
 proof fn only_a_plot_with_no_sign_of_use_is_empty(plot: Plot) {

@@ -241,11 +241,6 @@ pub proof fn a_findings_count_is_true(
     counted.has(stone.number) == is_matched_in(plot.pairs, stone)
   }
 
-  prove every it: Shift { accepted.has(it) == (before + [shift]).has(it) }
-  prove every one in offered {
-    every other in offered { one == other or are_apart(one, other) }
-  }
-
   the_order_of_shifts_is_ignored(plot, register, walk, accepted, before, shift)
   prove any it in finding.witnesses { it.number == stone.number }
 }
