@@ -39,7 +39,7 @@ spec fn is_grouped(groups: Groups, list: [Entry], in_force: [Shift]) -> Bool {
 
 pub fn entries_at(groups: Groups, place: Place) -> [Entry] { groups.get(place) else [] }
 
-// Each plot that either list has, in walking order.
+// Each plot that either list has.
 pub fn places_in(registered: Groups, noted: Groups) -> List<Place> {
   claim every place: Place {
     result.has(place) == (registered.has(place) or noted.has(place))
@@ -59,7 +59,6 @@ pub fn places_in(registered: Groups, noted: Groups) -> List<Place> {
     if not registered.has(place) { places.push(place) }
   }
 
-  places.sort_by(place => place.order())
   places
 }
 

@@ -8,9 +8,13 @@ import ./partners
 import ./people { Likeness, Verdict }
 import ./reading { Source, Stray }
 import ./shifts { Shift, plot_under }
+import ./skipped { with_skipped }
 
-// One line of the form, which has an entry from either list or from both.
+// One line of the form, which has an entry from either list or from both. A skipped number's has
+// neither.
 pub data Pair { registered: Entry?, noted: Entry? }
+
+pub const blank = Pair { registered: none, noted: none }
 
 pub spec fn Pair.entry_from(self, source: Source) -> Entry? {
   if source == :register { @registered } else { @noted }
@@ -77,7 +81,7 @@ pub fn lay_out(register: [Entry], strays: [Stray], walk: [Entry], in_force: [Shi
   registered = by_plot(register, [])
   noted = by_plot(walk, in_force)
   walked_rows = Set.of(walk.map(entry => entry.place.row))
-  places = places_in(registered, noted)
+  places = with_skipped(places_in(registered, noted), walked_rows)
   loose = loose_lines_in(register, strays, Set.of(places.map(place => place.row)))
   registered_rows = Set.of(register.map(entry => entry.place.row))
   has_burials = register.any(entry => entry.is_person())
@@ -147,8 +151,15 @@ pub fn pair_up(registered: [Entry], noted: [Entry]) -> List<Pair> {
   claim every entry: Entry { times_registered(result, entry) == times(registered, entry) }
   claim every entry: Entry { times_noted(result, entry) == times(noted, entry) }
   claim has_just(result, :register, registered) and has_just(result, :walk, noted)
-  claim result.is_empty() == (registered.is_empty() and noted.is_empty())
 
+  // A plot with no entries has one blank line, and no other plot has any.
+  claim if registered.is_empty() and noted.is_empty() {
+    result == [blank]
+  } else {
+    not result.is_empty() and not result.has(blank)
+  }
+
+  if registered.is_empty() and noted.is_empty() { return [blank] }
   var pairs = registered.map(entry => Pair { registered: entry, noted: none })
   var waiting: List<Entry> = noted
   for wanted in reverse Verdict.all {

@@ -9,8 +9,9 @@ fn form(register: Str, walk: Str, in_force: List<Shift> = []) -> List<Text> {
 }
 
 test "plots are in walking order, whatever order the lists are in" {
+  skipped = [4, 5, 6, 7, 8, 9].map(number => "9/{number}: - | -")
   expect form("10/1 Ann\n9/10 Bob\n9/2 Cis", "9/3 Dot\n9/2 Cis")
-    == ["9/2: Cis | Cis", "9/3: - | Dot", "9/10: Bob | -", "10/1: Ann | -"]
+    == ["9/2: Cis | Cis", "9/3: - | Dot"] + skipped + ["9/10: Bob | -", "10/1: Ann | -"]
   expect form("", "").is_empty()
 }
 

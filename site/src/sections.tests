@@ -163,8 +163,13 @@ test "a line whose section isn't known puts plots in doubt in all of them" {
 
 test "a plot with no section isn't empty if any section has a burial there" {
   register = "{two_grounds}\n,A,3,vacant,\n,A,7,vacant,"
-  expect results(register, "A4 gap\nA6 gap", "")
-    == ["A3 Possible burial", "A4 Possible burial", "A6 No stone, no record", "A7 Empty plot"]
+  expect results(register, "A4 gap\nA6 gap", "") == [
+    "A3 Possible burial",
+    "A4 Possible burial",
+    "A5 Possible burial",
+    "A6 No stone, no record",
+    "A7 Empty plot",
+  ]
 }
 
 test "a stone that fits a burial in another section isn't matched, and the section is named" {
