@@ -2,13 +2,13 @@
 import ./doubts {
   Doubt, doubt_about, is_filed_under, is_in_unknown_row, loose_lines_in, may_hold_burial,
 }
-import ./entries { Entry, Place }
+import ./entries { Entry, Place, Row }
 import ./grouping { by_plot, entries_at, filed_at, places_in, times }
 import ./partners
 import ./people { Likeness, Verdict }
 import ./reading { Source, Stray }
-import ./shifts { Shift, plot_under }
-import ./skipped { with_skipped }
+import ./shifts { Shift, plot_under, stands_on }
+import ./skipped { is_between, is_in_order, is_in_short_run, with_skipped }
 
 // One line of the form, which has an entry from either list or from both. A skipped number's has
 // neither.
@@ -67,6 +67,10 @@ pub fn lay_out(register: [Entry], strays: [Stray], walk: [Entry], in_force: [Shi
     are_pairs_at(plot.pairs, plot.place, register, walk, in_force)
   }
 
+  // Besides the entries' plots, there are just the numbers that a walked row skips.
+  claim are_the_forms_places(result.map(plot => plot.place), register, walk, in_force)
+  claim is_in_order(result.map(plot => plot.place))
+
   claim every plot in result { not plot.pairs.is_empty() }
   claim every plot in result {
     plot.is_walked == walk.any(entry => entry.place.row == plot.place.row)
@@ -81,7 +85,20 @@ pub fn lay_out(register: [Entry], strays: [Stray], walk: [Entry], in_force: [Shi
   registered = by_plot(register, [])
   noted = by_plot(walk, in_force)
   walked_rows = Set.of(walk.map(entry => entry.place.row))
-  places = with_skipped(places_in(registered, noted), walked_rows)
+  listed = places_in(registered, noted)
+  places = with_skipped(listed, walked_rows)
+  prove every place: Place {
+    listed.has(place) == is_listed(register, walk, in_force, place)
+  }
+
+  prove every row: Row {
+    walked_rows.has(row) == walk.any(entry => entry.place.row == row)
+  }
+
+  proof the_places_are_the_forms(places, listed, walked_rows, register, walk, in_force)
+  prove every entry in register { places.has(entry.place) }
+  prove every entry in walk { places.has(plot_under(entry.place, in_force)) }
+
   loose = loose_lines_in(register, strays, Set.of(places.map(place => place.row)))
   registered_rows = Set.of(register.map(entry => entry.place.row))
   has_burials = register.any(entry => entry.is_person())
@@ -114,6 +131,58 @@ pub fn lay_out(register: [Entry], strays: [Stray], walk: [Entry], in_force: [Shi
       has_burials and not registered_rows.has(place.row),
     ),
   })
+}
+
+// Whether either list has an entry for this plot, with these shifts in force.
+pub spec fn is_listed(register: [Entry], walk: [Entry], in_force: [Shift], place: Place) -> Bool {
+  opaque
+  register.any(entry => entry.place == place)
+    or walk.any(entry => stands_on(entry.place, in_force, place))
+}
+
+pub spec fn are_the_forms_places(
+  places: [Place],
+  register: [Entry],
+  walk: [Entry],
+  in_force: [Shift],
+) -> Bool {
+  opaque
+  every place: Place {
+    is_walked = walk.any(entry => entry.place.row == place.row)
+    is_skipped = any below: Place {
+      any above: Place {
+        is_listed(register, walk, in_force, below)
+          and is_listed(register, walk, in_force, above)
+          and is_in_short_run(place, below, above)
+      }
+    }
+
+    places.has(place) == (is_listed(register, walk, in_force, place) or (is_walked and is_skipped))
+  }
+}
+
+proof fn the_places_are_the_forms(
+  places: [Place],
+  listed: [Place],
+  walked_rows: Set<Row>,
+  register: [Entry],
+  walk: [Entry],
+  in_force: [Shift],
+) {
+  require every place: Place {
+    listed.has(place) == is_listed(register, walk, in_force, place)
+  }
+
+  require every row: Row {
+    walked_rows.has(row) == walk.any(entry => entry.place.row == row)
+  }
+
+  require every place: Place {
+    places.has(place)
+      == (listed.has(place) or (walked_rows.has(place.row) and is_between(listed, place)))
+  }
+
+  claim are_the_forms_places(places, register, walk, in_force)
 }
 
 // A plot's pairs depend only on the entries that belong to it.

@@ -1,15 +1,19 @@
 // Carries the rules from the two lists through to what the clerk reads. Nothing here runs.
 import ./desk { Desk, after }
-import ./entries { Entry, Place }
+import ./entries { Entry, Place, Row }
 import ./findings { Finding, find }
 import ./forecast { matched_stones }
 import ./form { Line, Quote, Sheet, sheets_of, times_paired, times_quoted }
 import ./grouping { filed_at }
 import ./outcomes { a_plot_is_empty_just_when_nobody_can_be_in_it, may_be_used, outcome }
-import ./pairing { Pair, Plot, are_pairs_at, has_just, is_matched_in, lay_out }
+import ./pairing {
+  Pair, Plot, are_pairs_at, are_the_forms_places, has_just, is_listed, is_matched_in, lay_out,
+}
 import ./reading { Source, Stray }
 import ./scene { Grave, Scene }
 import ./shifts { Shift, are_apart, plot_under, stands_on }
+import ./skipped { is_in_order, is_in_short_run }
+import ./doubts
 
 // Over the whole form, any words are beside a plot just as often as its entries have them. So no
 // entry is lost, repeated or moved, and nothing is made up.
@@ -178,6 +182,131 @@ pub proof fn no_missing_section_makes_a_burial_empty(
   claim line.outcome is not (:vacant | :no_record)
 
   no_line_calls_a_burial_empty(register, strays, walk, in_force, sheet, line)
+}
+
+// On a walked row's sheet, each plot has the next number, or else comes after a jump of more than
+// ten.
+pub proof fn a_walked_sheet_skips_no_short_run(
+  register: [Entry],
+  strays: [Stray],
+  walk: [Entry],
+  in_force: [Shift],
+  sheet: Sheet,
+  at: Int,
+) {
+  spec plots = lay_out(register, strays, walk, in_force)
+
+  require sheets_of(plots).has(sheet) and walk.any(entry => entry.place.row == sheet.row)
+  require 0 < at < sheet.plots.size
+
+  spec skips = sheet.plots[at].place.number - sheet.plots[at - 1].place.number - 1
+  claim skips == 0 or skips > 10
+
+  spec places = plots.map(plot => plot.place)
+  spec below = sheet.plots[at - 1].place
+  spec above = sheet.plots[at].place
+  neighbors_have_nothing_between(plots, sheet, at)
+  if 0 < skips <= 10 {
+    spec next = Place { row: sheet.row, number: below.number + 1 }
+    no_short_run_is_left(places, register, walk, in_force, below, next, above)
+  }
+}
+
+proof fn a_row_is_in_order(plots: [Plot], row: Row) {
+  require is_in_order(plots.map(plot => plot.place))
+
+  spec in_row = plots.filter(plot => plot.place.row == row)
+  claim every at in 0..in_row.size {
+    every earlier in 0..at { in_row[earlier].place.number < in_row[at].place.number }
+  }
+}
+
+proof fn neighbors_have_nothing_between(plots: [Plot], sheet: Sheet, at: Int) {
+  require is_in_order(plots.map(plot => plot.place))
+  require sheet.plots == plots.filter(plot => plot.place.row == sheet.row)
+    and 0 < at < sheet.plots.size
+
+  spec places = plots.map(plot => plot.place)
+  spec below = sheet.plots[at - 1].place
+  spec above = sheet.plots[at].place
+  claim places.has(below)
+    and places.has(above)
+    and below.row == sheet.row
+    and above.row == sheet.row
+  claim below.number < above.number
+  claim every it in places {
+    it.row != sheet.row or not (below.number < it.number < above.number)
+  }
+
+  a_row_is_in_order(plots, sheet.row)
+}
+
+// This holds even where the plots on either side were skipped themselves.
+proof fn no_short_run_is_left(
+  places: [Place],
+  register: [Entry],
+  walk: [Entry],
+  in_force: [Shift],
+  below: Place,
+  place: Place,
+  above: Place,
+) {
+  require are_the_forms_places(places, register, walk, in_force)
+  require places.has(below) and places.has(above) and is_in_short_run(place, below, above)
+  require walk.any(entry => entry.place.row == place.row)
+  claim places.has(place)
+}
+
+// A skipped number's line is blank, and is called empty just when nobody can be buried there.
+pub proof fn a_skipped_number_has_a_blank_line(
+  register: [Entry],
+  strays: [Stray],
+  walk: [Entry],
+  in_force: [Shift],
+  sheet: Sheet,
+  line: Line,
+) {
+  spec plots = lay_out(register, strays, walk, in_force)
+
+  require sheets_of(plots).has(sheet) and sheet.lines.has(line)
+  require not is_listed(register, walk, in_force, line.place)
+
+  claim line.register == "" and line.stone == "" and line.inscription == ""
+  claim line.outcome
+    == if doubts.may_hold_burial(register, strays, line.place) {
+      :possible_burial
+    } else {
+      :no_record
+    }
+
+  prove filed_at(register, [], line.place).is_empty()
+    and filed_at(walk, in_force, line.place).is_empty()
+  prove not doubts.is_filed_under(register, line.place)
+  prove every plot in plots {
+    if plot.place == line.place { plot.pairs == [pairing.blank] }
+  }
+
+  prove every plot in sheet.plots { plots.has(plot) }
+}
+
+// A plot's results are those that it would have alone on the form, so no new line changes them.
+pub proof fn no_other_line_changes_a_plots_results(
+  register: [Entry],
+  strays: [Stray],
+  walk: [Entry],
+  in_force: [Shift],
+  plot: Plot,
+  alone: Plot,
+  pair: Pair,
+) {
+  require lay_out(register, strays, walk, in_force).has(plot) and alone.place == plot.place
+  require are_pairs_at(alone.pairs, alone.place, register, walk, in_force)
+  require alone.is_walked == walk.any(entry => entry.place.row == alone.place.row)
+  require (alone.doubt is not none)
+    == (not doubts.is_filed_under(register, alone.place)
+      and doubts.may_hold_burial(register, strays, alone.place))
+
+  claim plot.pairs == alone.pairs and outcome(plot, pair) == outcome(alone, pair)
 }
 
 pub proof fn no_two_findings_cover_a_stone(
