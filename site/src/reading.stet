@@ -6,6 +6,7 @@ import ./entries { Entry, Mention, Place, Remark, Row }
 import ./mentions { mentions_of, spans_in, without_own }
 import ./people { Person }
 import ./phrases
+import ./rejoining { ink_of, is_joined_run, is_quoted_run, is_rejoined }
 import ./sections
 
 pub table Source | title: Str {
@@ -89,13 +90,32 @@ fn lines_of(text: Str, source: Source) -> List<Text> {
     every at in 0..result.size { result[at] == plain.lines()[at] }
   }
 
+  // Whatever the quotes, a line is at most joined to the one above, and no text is lost or
+  // repeated.
+  spec written = plain.lines().map(line => Text(line))
+  claim is_rejoined(result, written)
+  claim ink_of(result) == ink_of(written) by { rejoining.rejoining_keeps_the_text(result, written) }
+
   var lines = with_line_feeds(text).lines().map(line => Text(line)), context = Context {}
   if source == :walk or not lines.any(line => has_odd_quotes(line)) { return lines }
+  spec var done = 0
   for at in 0..lines.size {
+    invariant at <= done <= lines.size and lines.size == written.size
+    invariant is_rejoined(lines[..done], written[..done])
+    invariant every it in at..done { lines[it] == "" }
+    invariant every it in done..lines.size { lines[it] == written[it] }
+
+    spec before = lines
     if context.run_on_size(lines[at..]) is some(size) {
+      prove at == done and lines[at..at + size] == written[at..at + size]
       lines[at] = lines[at..at + size].join(" ")
       lines[at + 1..at + size].fill("")
+      spec done = at + size
+      prove lines[..done][..at] == before[..at]
+      prove is_joined_run(lines[..done][at..], written[..done][at..])
     }
+
+    spec done = max(done, at + 1)
 
     if context.new_titles(lines[at]) is some(titles) { context.titles = titles }
   }
@@ -107,6 +127,8 @@ fn has_odd_quotes(line: Str) -> Bool { line.bytes.count(c => c == '"') % 2 == 1 
 
 // How many of these lines make one row of the spreadsheet, if it's more than one.
 fn Context.run_on_size(self, lines: [Text]) -> Int? {
+  claim if result is some(size) { 0 < size <= lines.size and is_quoted_run(lines[..size]) }
+
   if not has_odd_quotes(lines[0]) or is_comment(lines[0]) { return none }
   run = lines[..(try lines[1..].find_where(line => has_odd_quotes(line))) + 2]
   titles: Titles = columns.titles_in(run.join(" ")) else try @titles
