@@ -212,15 +212,6 @@ pub proof fn a_walked_sheet_skips_no_short_run(
   }
 }
 
-proof fn a_row_is_in_order(plots: [Plot], row: Row) {
-  require is_in_order(plots.map(plot => plot.place))
-
-  spec in_row = plots.filter(plot => plot.place.row == row)
-  claim every at in 0..in_row.size {
-    every earlier in 0..at { in_row[earlier].place.number < in_row[at].place.number }
-  }
-}
-
 proof fn neighbors_have_nothing_between(plots: [Plot], sheet: Sheet, at: Int) {
   require is_in_order(plots.map(plot => plot.place))
   require sheet.plots == plots.filter(plot => plot.place.row == sheet.row)
@@ -237,8 +228,6 @@ proof fn neighbors_have_nothing_between(plots: [Plot], sheet: Sheet, at: Int) {
   claim every it in places {
     it.row != sheet.row or not (below.number < it.number < above.number)
   }
-
-  a_row_is_in_order(plots, sheet.row)
 }
 
 // This holds even where the plots on either side were skipped themselves.

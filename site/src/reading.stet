@@ -107,7 +107,6 @@ fn lines_of(text: Str, source: Source) -> List<Text> {
 
     spec before = lines
     if context.run_on_size(lines[at..]) is some(size) {
-      prove at == done and lines[at..at + size] == written[at..at + size]
       lines[at] = lines[at..at + size].join(" ")
       lines[at + 1..at + size].fill("")
       spec done = at + size

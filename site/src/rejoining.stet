@@ -40,8 +40,6 @@ pub proof fn rejoining_keeps_the_text(lines: [Text], written: [Text]) {
     spec last = lines.size - 1
     if lines[last] == written[last] and is_rejoined(lines[..last], written[..last]) {
       rejoining_keeps_the_text(lines[..last], written[..last])
-      ink_splits(lines, last)
-      ink_splits(written, last)
     } else {
       prove every from in 0..last {
         if is_joined_run(lines[from..], written[from..])
@@ -51,7 +49,6 @@ pub proof fn rejoining_keeps_the_text(lines: [Text], written: [Text]) {
       } by {
         rejoining_keeps_the_text(lines[..from], written[..from])
         a_joined_run_keeps_its_text(lines[from..], written[from..])
-        ink_splits(lines, from)
         ink_splits(written, from)
       }
     }
@@ -61,8 +58,6 @@ pub proof fn rejoining_keeps_the_text(lines: [Text], written: [Text]) {
 proof fn ink_splits(lines: [Text], at: Int) {
   require 0 <= at <= lines.size
   claim ink_of(lines) == ink_of(lines[..at]) + ink_of(lines[at..])
-
-  flat_map_join(lines[..at], lines[at..], line => ink_in(line))
 }
 
 proof fn a_joined_run_keeps_its_text(lines: [Text], run: [Text]) {
@@ -70,13 +65,7 @@ proof fn a_joined_run_keeps_its_text(lines: [Text], run: [Text]) {
   claim ink_of(lines) == ink_of(run)
 
   ink_splits(lines, 1)
-  blanks_have_no_ink(lines[1..])
   joining_adds_only_spaces(run)
-}
-
-proof fn blanks_have_no_ink(lines: [Text]) {
-  require every line in lines { line == "" }
-  claim ink_of(lines).is_empty()
 }
 
 proof fn joining_adds_only_spaces(run: [Text]) {

@@ -88,15 +88,8 @@ spec fn follows(place: Place, below: Place, listed: [Place]) -> Bool {
 }
 
 proof fn a_short_run_follows_a_plot(listed: [Place], place: Place) {
-  require listed.size <= Size.max_items()
   claim if not listed.has(place) {
     is_between(listed, place) == any below in listed { follows(place, below, listed) }
-  }
-
-  lower = listed.filter(it => it.row == place.row and it.number < place.number)
-  if lower.max_by(it => it.number) is some(nearest) {
-    prove listed.has(nearest)
-    prove if not listed.has(place) and is_between(listed, place) { follows(place, nearest, listed) }
   }
 }
 
