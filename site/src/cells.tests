@@ -1,4 +1,4 @@
-import ./helpers { register_of, report, strays_of }
+import ./helpers { register_of, report, report, strays_of }
 import ./reading { read_list }
 import ./sample
 
@@ -155,4 +155,22 @@ test "a stray quote never swallows a burial" (picks: List<u8>) {
 
 test "nor does a ditto mark, where the lines are short" {
   expect register_of("Plot,Name,Year,Notes\nA1,Ann,\"\nA2,Tom,\"").size == 2
+}
+
+test "nor does a quote that's left open in the titles or a comment" {
+  above = each("Plot,Name,Year,\"Notes", "Plot,Name,Year,Notes\n\"# The old ground")
+  register = "{above}\nA2,Ann Hale,1890,\"\nA1,Tom Dunn,1891,"
+  expect report(register, "A1 Tom Dunn 1891\nA3 no stone").results
+    == ["Match.", "Burial, no stone found.", "No stone, no record."]
+}
+
+test "a heading's open quote leaves the burial below it on the form" {
+  heading = each(`"Row A (east`, `"Section Old (east`)
+  expect register_of("Plot,Name,Year\n{heading}\nA1,Ann,(infant)\"").map(it => it.line_number)
+    == [3]
+}
+
+test "a quoted comment may still run on" {
+  expect read("Plot,Name,Year", "\"# Checked in\n1990\",,\nA1,Ann,1890")
+    == ["heading", "heading", "A1: Ann, 1890"]
 }

@@ -142,7 +142,17 @@ fn Context.run_on_size(self, lines: [Text]) -> Int? {
   last = run.size - 1
   has_ditto = titles.cells(run[0]).any(cell => cell.text == `"`)
   if has_ditto or are_whole[1..last].has(true) or (are_whole[0] and are_whole[last]) { return none }
+  ends_in_burial = are_whole[last] and cells.name_in(titles.cells(run[last])) != ""
+  if ends_in_burial and may_be_passed_over(run.join(" ")) { return none }
   run.size
+}
+
+// Titles, a quoted comment and a heading never reach the form, and nor would what's joined to them.
+fn may_be_passed_over(line: Str) -> Bool {
+  columns.titles_in(line) is not none
+    or line.starts_with(`"# `)
+    or heading_row(line) is not none
+    or heading_section(line) is not none
 }
 
 // The field shows a lone carriage return as the end of a line, and some spreadsheets write one.
