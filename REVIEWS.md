@@ -71,3 +71,97 @@ These may be deliberate, and README.md gives most of them as limits. I tried eac
 - **Should a second person on one line be flagged?** `A1, John Hale 1890; Mary Hale 1920` is an exact match for a stone that has only John, so nobody looks for Mary. Nor is she flagged when only the stone has her, as in `John Hale 1890, also Mary Hale 1920`.
 - **Should a burial with no place put `vacant` plots in doubt?** With the line `Ann Clark, 1873` in the register, `A2, vacant` is still an "Empty plot".
 - **Should damaged saved work be pointed out?** When it's cut short, the page opens on the sample with no word of it. Full storage does get a warning.
+
+## 2027-01-08, a second look, at a45ef4f
+
+Seven more bugs, each seen in the built page in Chromium. They're numbered on from the six above, since the code hasn't changed. Where a stone is matched wrongly, the page gave no warning, and its revisit list said "No plot that you've walked needs another look."
+
+**What I tried.** About 140 lists written by hand: lines added to a pasted spreadsheet, kin, worn and numeric dates, and rows walked backward, twice or from the middle. These found nothing wrong:
+
+- **Slips with a known answer.** In 300 generated rows with unmarked or unused plots, accepting every finding put 4,111 of 4,121 stones on their true plots. Nine misses were in rows that meet README.md's limits, with a slip of more than ten or of one last stone. The tenth was left beside a namesake, as "Uncertain".
+- **Saving and typing.** Two tabs kept each other's edits, decisions and ticks. Fast typing lost nothing, and files that aren't UTF-8 were refused with a message, unless they were UTF-16 with no mark, which gave a line with no place.
+- **Paper and size.** I looked at the first three pages of the form and of the list as PDFs, and at a phone's width. With 1,400 plots in one row, a decision took about a second, and with 3,000 about three.
+
+I didn't try another browser.
+
+### Bugs, worst first
+
+**7. A burial that's added to a spreadsheet with sections can leave its plot called empty.** The last line here is written just as the hint above the register says.
+
+    Section,Row,Plot,Name,Buried        Section Old
+    Old,A,1,Josiah Pennick,1868         A1 Josiah Pennick 1868
+    Old,A,2,vacant,
+    A2, Ann Clark, 1873
+
+- Right: Old's A2 is to be revisited. SPEC.md says that a plot with a registered burial is never shown as empty, and this line names A2 and no section.
+- Seen: A2 is an "Empty plot". No line is listed as having no place, and there's nothing to revisit. A nameless burial is at plot `ANN CLARK/1873` of "Section A2", a row that's still to walk.
+- Likewise, with Old's A3 in both lists and no line for A2, adding `A,2,Ann Clark,1873` leaves A2 as "No stone, no record". That line is listed as having no place, and the page says that "it could belong to any plot". README.md says that such a line puts skipped numbers in doubt.
+
+**8. The Tab key types two spaces, so a line can't be typed into a register that was pasted from a spreadsheet.** Paste the register's first two lines, where → is a tab, and type the third with the Tab key.
+
+    Plot→Surname→Forenames→Buried       A1 Josiah Pennick 1868
+    A1→Pennick→Josiah→1868              A2 Ann Clark 1873
+    A2→Clark→Ann→1873
+
+- Right: the list has what she typed, and A2 is a "Match". SPEC.md says that both lists stay exactly as entered.
+- Seen: it's saved as `A2  Clark  Ann  1873`. A2 is "(no name given)" and "Uncertain", and she's told to read the stone again.
+- Under `Section→Row→Plot→Name→Buried`, with A1 and A3 of section 2 in both lists, typing `2→A→2→Ann Clark→1873` leaves A2 as "No stone, no record", with nothing to revisit. The line is listed as having no place, because "Its plot is blank."
+
+**9. A child is matched to a parent, or a wife to her husband, even with `son of` or `wife of` in full.** This is near bugs 2 and 3, but here the person has a surname, and the relative has none.
+
+| Register | Stone | Seen |
+|-|-|-|
+| `Mary Hale, 1890` | `Thomas Hale, son of John and Mary, 1890` | Close match. One name is shortened. |
+| `John Hale, 1890` | `Mary Hale, wife of the late John, 1890` | The same |
+| `Hale, wife of John, 1890` or `Hale, son of John, 1890` | `John Hale 1890` | Close match. There's only one name to go by. |
+
+- Right: no match, as for `Mary Hale, wife of John` and `wife of John Hale`. README.md says that kin are read as themselves, and are uncertain with no name of their own.
+- Where Mary and Thomas are both registered in the grave, the first stone is matched to Mary, and Thomas is "Burial, not on the stone". Against `Thomas Henry Hale, 1890` it's "Uncertain", though a plain `Thomas Hale 1890` is a close match.
+
+**10. One worn letter between a stone's two years makes the page compare the year of birth.** The stone is any of these:
+
+    A1 John Hale 5 Jan 1820 - 3 M?rch 1890
+    A1 John Hale 5 Jan 1820 - ?? Mar 1890
+    A1 John Hale 1820 d?ed 1890
+
+- Right: it matches `A1, John Hale, 1890` and not `A1, John Hale, 1820`, as it does with `3 March` or `died`. Both years are legible, and SPEC.md has her write `?` for whatever is worn.
+- Seen: it's an exact "Match" for the man buried in 1820. Against its own burial it's "Uncertain. The years differ." `John Hale 1820 † 1890` does the same.
+
+**11. A month, a rank or `Jr` stands in for a first name that differs.** README.md's limits have a month agreeing with the same month, but not with a name or an initial.
+
+| Register | Stone |
+|-|-|
+| `J. Hale, 1890` | `Mary Hale June 1890` or `Tom Hale Jr 1890` |
+| `P. Hale, 1917` | `Pte Tom Hale 1917` |
+| `Mary Hale, 1890` | `John Hale Mar? 1890` |
+
+- Right: "Uncertain. Only part of the name agrees.", as `J. Hale` is against `Mary Hale 1890` or `Mary Hale 3 June 1890`. The first names can be read, and they differ.
+- Seen: each is a "Close match".
+
+**12. A counted stone that begins with its date is misnumbered, and no later stone in the row is counted.**
+
+    A1, Josiah Pennick, 1868        Row A
+    A2, Ann Clark, 1873             Josiah Pennick 1868
+    A3, Lydia Sowerby, 1876         9/3/1873
+                                    Lydia Sowerby 1876
+
+- Right: it's stone 2, and Lydia matches, as with `9 March 1873`. README.md says that a date with no name before it is the next stone in such a row, and that a stone is counted however little of it can be read.
+- Seen: it's stone 9, and A4 to A8 are added as "No stone, no record". Lydia's line is listed as having no place, and A2 and A3 are "Burial, no stone found". `9 M?rch 1873` does the same, and `1873, name worn away` is put at A1873.
+
+**13. A date in figures after a plot's bare number is taken for the plot.**
+
+    Row 2                               Row 2
+    1, 12/03/1868, Josiah Pennick       1 Josiah Pennick 1868
+    2, 09/06/1873, Ann Clark            2 Ann Clark 1873
+
+- Right: two matches, as with `9 June 1873`. The comma is where README.md says to put it.
+- Seen: Josiah matches, but Ann is a "Burial, no stone found" at 2/9, and her stone is "Not registered here". 2/3 to 2/8 are added as "No stone, no record". It happens to the plot that has its row's number. Without the headings it happens to both lines, which are filed at 1/12 and 2/9.
+
+### For the owner to decide
+
+- **Should a gap just before a slip get the warning that a worn stone gets?** The register has Josiah, Ann, `vacant`, Enoch and Harriet at A1 to A5. The counted notes have Josiah, `no stone, a low mound`, Enoch and Harriet. Once the finding is accepted, A2 is settled, A3 is an "Empty plot" and there's nothing to revisit, though the mound could be on either.
+- **Should a worn year of death hide a legible burial?** Under `Plot,Name,Died,Buried`, the line `A1,John Hale,18??,1850` is a close match for `John Hale 1890`. With `????` for the death, the years differ.
+- **Should whoever put up a stone be matched to it?** `Erected by John Hale in memory of his wife Mary 1890` is a close match for `John Hale, 1890`.
+- **Should `Miss` agree with `Mrs` or `Widow`?** `Miss Ann Hale, 1890` is an exact match for `Mrs Ann Hale 1890`, and a close one for `Widow Hale 1890`.
+- **Should a finding be offered if it gains no match?** Where two stones are read again under a second `Row A`, the page offers "The numbering probably slips at stone 4, and none of the next two then match."
+- **Is it all right that a crash loses a minute?** README.md gives this limit. A line typed 2 seconds before I killed the browser was gone, with no word of it. One typed 65 seconds before was kept.
