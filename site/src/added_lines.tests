@@ -2,6 +2,7 @@
 import ./entries { Place, Row }
 import ./helpers { plots_of, register_of, report, strays_of }
 import ./outcomes { standing }
+import ./reading { read_list }
 
 fn with_a_vacant_plot(is_plot_first: Bool) -> Str {
   if is_plot_first {
@@ -115,4 +116,31 @@ test "whatever the titles, a line that leaves off its last blank cells is filed 
     filed = register_of("{layout.register()}\n{line}")[2..].map(it => it.place)
     expect filed == [Place { row: Row { section, label: "A" }, number: 1 }]
   }
+}
+
+// Where the last line is filed, or else why it has no place.
+fn filed(titles: Str, lines: Str) -> Text {
+  match read_list("{titles}\n{lines}", :register).last() {
+    some(:entry(entry)) => "{entry.place.row.section}:{entry.place.label()}"
+    some(:stray(stray)) => "{stray.section}: {stray.reason}"
+    else => "neither"
+  }
+}
+
+const misread = ": Its place, name and year aren't under their titles."
+
+test filed {
+  "Section,Row,Plot,Name,Buried", "A2, Ann Clark, 1873,,"          => misread
+  "Section,Row,Plot,Name,Buried", "A2, Ann Clark, 1873, an infant" => misread
+  "Section,Row,Plot,Name,Buried", "Row A\n2, Ann Clark, 1873"      => misread
+  "Row,Plot,Section,Name,Buried", "A, 2, Ann Clark, 1873"          => misread
+  "Row,Name,Plot", "A2, Ann Clark, 1873"                           => misread
+  "Section,Plot,Name,Buried", "A2, Clark, Ann, 1873"               => ": “Clark” can't be read as a plot."
+  "Section,Plot,Name,Buried", "2,A2a,Ann Clark,1873"               => "2: “A2a” can't be read as a plot."
+  "Section,Plot,Name,Buried,Notes", "2,4,Ann Clark,1873"           => "2:4"
+  "Section,Row,Plot,Name,Buried", "2,A,1873"                       => "2:A1873"
+  "Section,Row,Plot,Name,Buried", "B2,North,1873,Ann Clark"        => "B2:NORTH/1873"
+  "Section,Name,Plot", "2,Ann Clark,1873"                          => "2:1873"
+  "Plot,Section,Buried,Name", "A1,Old,1868,Tom\nA2,Old,1873"       => "Old:A2"
+  "Plot,Name,Section", "A2,Ann Clark,Extension 1920"               => "Extension 1920:A2"
 }

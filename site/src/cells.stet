@@ -1,6 +1,6 @@
 // Reads one line of the register from its cells. Each is found by its title and never by its
 // position, so the order of the columns doesn't matter.
-import ./columns { Cell, Kind }
+import ./columns { Cell, Kind, Titles }
 import ./entries { Detail, Mention, Place, Row, Span }
 import ./mentions { mentions_of, no_row, spans_in, spans_in_cell, without_own }
 import ./names { Name }
@@ -22,10 +22,11 @@ pub fn section_in(cells: [Cell], heading: Str) -> Text {
 }
 
 // A line has no section if it isn't clear which of its cells would give it.
-pub fn section_of_stray(cells: [Cell], heading: Str, has_too_many: Bool) -> Text {
-  is_clear = match cells.count(cell => cell.kind == :section) {
+pub fn section_of_stray(cells: [Cell], titles: Titles, heading: Str, is_typed: Bool) -> Text {
+  is_clear = match titles.columns.count(column => column.kind == :section) {
     0 => true
-    1 => not has_too_many or cells[0].kind == :section
+    1 if is_typed or cells.size < titles.columns.size => false
+    1 => cells.size == titles.columns.size or cells[0].kind == :section
     else => false
   }
 

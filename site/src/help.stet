@@ -40,6 +40,10 @@ view ColumnsHelp() {
       "section, row, plot, death or burial twice. But under just a plot, a name and a date, in that "
       "order, a line without three cells is read as if there were no titles."
     </li>
+    <li>
+      "Under titles with a section, give a line that you add a cell for each. One with just a "
+      "place, a name and a year has no section, and nor has one with too few cells and no place."
+    </li>
   </ul>
 }
 

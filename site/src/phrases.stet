@@ -101,6 +101,10 @@ pub fn may_have_date_for_place(line: Str) -> Bool {
     and (follows_initial or found.all(word => is_part_of_dates(word)))
 }
 
+pub fn is_plot_alone(cell: Str) -> Bool {
+  has_digit(cell) and words_of(cell).all(it => has_digit(it) or it.size <= 2)
+}
+
 // Row 03 is row 3.
 pub fn row_label(written: Str) -> Text {
   if to_number(written) is some(number) { "{number}" } else { unicode.upper(written) }
@@ -175,6 +179,8 @@ pub fn read_person(written: Str) -> Person {
   (name, year) = read_name_and_year(written)
   Person { name: Name(name), year }
 }
+
+pub fn has_year(text: Str) -> Bool { read_person(text).year is not none }
 
 // The name runs up to the dates, and the year is that of the death or the burial.
 pub fn read_name_and_year(written: Str) -> (Text, Year?) {
@@ -370,7 +376,7 @@ fn without_dates(found: [Text], breaks: Set<Int>) -> List<Text> {
   name
 }
 
-fn is_part_of_dates(word: Str) -> Bool {
+pub fn is_part_of_dates(word: Str) -> Bool {
   has_digit(word)
     or word == "????"
     or months.has(word)

@@ -5,9 +5,10 @@ import ./columns { Cell, Titles }
 import ./entries { Entry, Mention, Place, Remark, Row }
 import ./mentions { mentions_of, spans_in, without_own }
 import ./people { Person }
-import ./phrases
+import ./phrases { has_year, is_plot_alone }
 import ./rejoining { ink_of, is_joined_run, is_quoted_run, is_rejoined }
 import ./sections
+import ./typed
 
 pub table Source | title: Str {
   register       | "Burial register"
@@ -49,6 +50,8 @@ pub fn titles_described(readings: [Reading]) -> List<Text> {
 type Context {
   titles: Titles? = none,
   section: Text = "",
+  // The sections that lines have been filed in under column titles.
+  known_sections: Set<Text> = Set(),
   // This is none after what may be a heading that couldn't be read, so that what's under it isn't
   // filed in the row before.
   row: Text? = "",
@@ -263,11 +266,6 @@ fn Context.new_titles(self, line: Str) -> Titles? {
   if is_burial { none } else { titles }
 }
 
-fn is_plot_alone(cell: Str) -> Bool {
-  phrases.has_digit(cell)
-    and phrases.words_of(cell).all(it => phrases.has_digit(it) or it.size <= 2)
-}
-
 // New titles would leave a word in the plot's column, or the plot's or a name's title in one that's
 // compared.
 fn has_titles_only_as_remarks(found: [Cell]) -> Bool {
@@ -290,7 +288,10 @@ fn Context.read_cells(edit self, line: Str, line_number: Int, found: [Cell]) -> 
   titles = @titles else panic("only titles split a line into cells")
   heading: Text = @row else ""
   misfit = titles.misfit(found)
-  located = if misfit is none { @place_in(found) } else { none }
+  by_titles = if misfit is none { @place_in(found) } else { none }
+  shape = typed.shape_under(titles, found)
+  is_misread = by_titles is not none and shape?.is_misread(found, @known_sections) == true
+  located = if is_misread { none } else { by_titles }
   @previous = located?.0
 
   // A cell that only happens to come first doesn't begin a heading.
@@ -298,6 +299,7 @@ fn Context.read_cells(edit self, line: Str, line_number: Int, found: [Cell]) -> 
   lead = if is_whole { text_of(found, :plot) } else { line }
   if located is some((place, after)) {
     if phrases.first_word(lead).0 == "ROW" { @leave_row_for(place) }
+    @known_sections.add(place.row.section)
     return :entry(Entry {
       line_number,
       text: line,
@@ -316,9 +318,9 @@ fn Context.read_cells(edit self, line: Str, line_number: Int, found: [Cell]) -> 
     source: :register,
     line_number,
     text: line,
-    section: cells.section_of_stray(found, @section, found.size > titles.columns.size),
+    section: cells.section_of_stray(found, titles, @section, shape is not none),
     mentions: mentions_of(cells.spans_in_stray(found, heading), line, none),
-    reason: misfit else cells.why_unplaced(found),
+    reason: if is_misread { typed.why_unplaced } else { misfit else cells.why_unplaced(found) },
   })
 }
 
@@ -493,8 +495,6 @@ fn without_continued(label: Str) -> Str {
   (before, last) = unicode.split_suffix_where(trimmed, c => not phrases.is_word_separator(c))
   if is_continued(last) { before } else { label }
 }
-
-fn has_year(text: Str) -> Bool { phrases.read_person(text).year is not none }
 
 // A plot is vacant only if the register says that and nothing more. Any other line, even one with
 // no name, is taken for a burial.

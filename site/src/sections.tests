@@ -146,14 +146,15 @@ test doubted_by_cells {
   "North East,A2,Ann"             => ""
   "Old & New,A2,Ann"              => "New:A2 Old:A2"
   "2/B,A2,Ann"                    => "B:A2 2:A2"
-  "Old,A2a,Ann"                   => "Old:A2 Old:A3"
-  "Old,A2a,Ann,New"               => "New:A2 New:A3 Old:A2 Old:A3"
+  "Old,A2a,Ann,,"                 => "Old:A2 Old:A3"
+  "Old,A2a,Ann,New,"              => "New:A2 New:A3 Old:A2 Old:A3"
   "Old,A2,Clark, Ann,,"           => "Old:A2 Old:A3"
 }
 
 test "a line whose section isn't known puts plots in doubt in all of them" {
   lines = each(
     "Section,Plot,Name\n?,A2a,Ann",
+    "Section,Plot,Name,Abode\nOld,A2a,Ann",
     "Name,Section,Plot\nClark, Ann,,A2",
     "Section,Section,Name,Plot\nOld,Old,Ann,A2",
     "Section by the north wall\nA2, Ann",
