@@ -21,7 +21,8 @@ pub fn strays_of(register: Str) -> List<Stray> {
 }
 
 pub fn plots_of(register: Str, walk: Str, in_force: List<Shift> = []) -> List<Plot> {
-  lay_out(register_of(register), strays_of(register), walk_of(walk), in_force)
+  strays = strays_of(register) + read_list(walk, :walk).filter_map(line => line.as_stray())
+  lay_out(register_of(register), strays, walk_of(walk), in_force)
 }
 
 // What the clerk is told about two lists, before she decides any finding.

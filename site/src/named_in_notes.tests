@@ -1,0 +1,76 @@
+// Follows the other plots that a note names through to what the clerk is told.
+import test_tabs { css }
+import ./helpers { column, open_with, report }
+
+const three_burials = "A1, Josiah Pennick, 1868\nA2, Ann Clark, 1873\nA5, Lydia Sowerby, 1876"
+
+fn around(notes: Str) -> Text {
+  "Row A\n1 Josiah Pennick 1868\n{notes}\n5 Lydia Sowerby 1876"
+}
+
+test "the second plot of a double grave is a possible burial" {
+  note = "{each("2 & 3", "A2 & A3", "A2-3")} Ann Clark 1873"
+  found = report("{three_burials}{each("", "\nA3, vacant")}", around(note))
+  expect found.results == [
+    "Match.",
+    "Match.",
+    "Possible burial. Line 3 of the notes may mean this plot: “{note}”.",
+    "No stone, no record.",
+    "Match.",
+  ]
+  expect found.revisits == ["A3"]
+}
+
+// What A3 and A4 come to, and the plots to revisit.
+fn between(notes: Str) -> Text {
+  found = report(three_burials, around(notes))
+  (found.results[2..4].map(result => Text(result.cut('.').0)) + found.revisits).join("; ")
+}
+
+test between {
+  "2 Ann Clark 1873\n3a Tom Dunn 1890"               => "Possible burial; No stone, no record; A3"
+  "2 Ann Clark 1873\n3 & 4 no stone, two low mounds" => "Not registered here; Possible burial; A3; A4"
+  "2 Ann Clark 3 May 1873, aged 4"                   => "No stone, no record; No stone, no record"
+  "2 Ann Clark 1873\ngate needs oil"                 => "No stone, no record; No stone, no record"
+}
+
+const slipped_register = """
+  A1, Josiah Pennick, 1868
+  A2, vacant
+  A3, Lydia Sowerby, 1876
+  A4, Enoch Thwaite, 1878
+  A5, Harriet Lomas, 1879
+  A6, vacant
+  A7, vacant
+  """
+
+const slipped_walk = """
+  Row A
+  1 Josiah Pennick 1868
+  2 Lydia Sowerby 1876
+  3 Enoch Thwaite 1878
+  4 & 5 Harriet Lomas 1879
+  """
+
+test "a second plot moves with its note's shift, and back again" with test_tabs {
+  set_time_limit(120s)
+  tab = open_with(slipped_register, slipped_walk)
+  before = column(tab, "A", "tr")
+  expect column(tab, "A", ".status")[5] == "Empty plot"
+  expect tab.texts(css(".finding h3"))
+    == ["Probably no stone at A2, and the next three then match."]
+
+  tab.click("Accept the shift from stone A2")
+  expect column(tab, "A", ".status")
+    == ["Match", "Empty plot", "Match", "Match", "Match", "Possible burial", "Empty plot"]
+  expect column(tab, "A", "small")
+    == ["Line 5 of the notes, once shifted, may mean this plot: “4 & 5 Harriet Lomas 1879”."]
+  expect tab.texts(css(".grave .caption")).join(" ").ends_with("1879 possible burial vacant")
+  expect tab.texts(css(".tally dd")) == ["4", "0", "2", "1"]
+  tab.click("The revisit list")
+  expect tab.texts(css(".revisits label")) == ["A6"]
+
+  tab.click("The ruled form")
+  tab.click("Withdraw the shift from stone A2")
+  expect column(tab, "A", "tr") == before
+}
