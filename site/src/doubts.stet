@@ -1,7 +1,8 @@
-// A burial is filed under one plot at most, and that reading may be wrong. This says which other
-// plots it could be in, so that they aren't called empty.
+// A burial or a stone is filed under one plot at most, and that reading may be wrong. This says
+// which other plots it could be in, so that they aren't called empty.
 import ./entries { Entry, Mention, Place, Row }
 import ./reading { Stray }
+import ./shifts { Shift, stands_on }
 
 // Whether the register leaves any room for a burial in this plot.
 pub spec fn may_hold_burial(register: [Entry], strays: [Stray], plot: Place) -> Bool {
@@ -17,18 +18,18 @@ pub spec fn is_filed_under(register: [Entry], plot: Place) -> Bool {
 }
 
 spec fn is_named(register: [Entry], strays: [Stray], plot: Place) -> Bool {
-  register.any(entry => entry.person is not none and burial_names(entry, plot))
+  register.any(entry => entry.person is not none and entry_names(entry, plot))
     or strays.any(
       stray => stray.source == :register and is_among(plot, stray.section, stray.mentions)
     )
 }
 
-spec fn burial_names(burial: Entry, plot: Place) -> Bool {
-  section = burial.place.row.section
-  may_be_same(burial.place, section, plot) or is_among(plot, section, burial.mentions)
+spec fn entry_names(entry: Entry, plot: Place) -> Bool {
+  section = entry.place.row.section
+  may_be_same(entry.place, section, plot) or is_among(plot, section, entry.mentions)
 }
 
-// Where one of them has no section, a burial's own plot may be this one.
+// Where one of them has no section, an entry's own plot may be this one.
 spec fn may_be_same(own: Place, own_section: Str, plot: Place) -> Bool {
   own.row.label == plot.row.label
     and own.number == plot.number
@@ -71,6 +72,31 @@ spec fn is_among(plot: Place, own_section: Str, mentions: [Mention]) -> Bool {
       and any span in mention.spans {
         span.row == plot.row.label and span.first <= plot.number <= span.last
       }
+  }
+}
+
+// Whether a note names this plot besides its own, with these shifts in force.
+pub spec fn is_named_in_notes(
+  walk: [Entry],
+  strays: [Stray],
+  in_force: [Shift],
+  plot: Place,
+) -> Bool {
+  opaque
+  walk.any(note => note_names(note, in_force, plot))
+    or strays.any(stray => stray.source == :walk and is_among(plot, stray.section, stray.mentions))
+}
+
+// A bare gap names nothing, just as a vacant plot's line doesn't. The plots in a note's own row move
+// as far as it does, and no others move.
+spec fn note_names(note: Entry, in_force: [Shift], plot: Place) -> Bool {
+  if note.person is none and note.remark is none { return false }
+  if plot.row != note.place.row { return entry_names(note, plot) }
+  distance = in_force.first_where(shift => shift.covers(note.place))?.by else 0
+  not stands_on(note.place, in_force, plot) and any mention in note.mentions {
+    any span in mention.spans {
+      span.row == plot.row.label and span.first + distance <= plot.number <= span.last + distance
+    }
   }
 }
 
@@ -157,7 +183,7 @@ pub fn loose_lines_in(register: [Entry], strays: [Stray], rows: Set<Row>) -> Lis
   prove every plot: Place {
     if rows.has(plot.row) and not is_filed_under(register, plot) {
       burials.any(line => line.names(plot))
-        == register.any(it => it.person is not none and burial_names(it, plot))
+        == register.any(it => it.person is not none and entry_names(it, plot))
     }
   }
 
@@ -180,7 +206,7 @@ fn may_lie_elsewhere(
     if is_on_form
         and entry.person is not none
         and entry.place != plot
-        and burial_names(entry, plot) {
+        and entry_names(entry, plot) {
       result
     }
   }

@@ -1,6 +1,8 @@
 // Follows the other plots that a note names through to what the clerk is told.
 import test_tabs { css }
-import ./helpers { column, open_with, report }
+import ./helpers { column, open_with, plots_of, report }
+import ./outcomes { Standing, standing }
+import ./shifts { Shift }
 
 const three_burials = "A1, Josiah Pennick, 1868\nA2, Ann Clark, 1873\nA5, Lydia Sowerby, 1876"
 
@@ -73,4 +75,46 @@ test "a second plot moves with its note's shift, and back again" with test_tabs 
   tab.click("The ruled form")
   tab.click("Withdraw the shift from stone A2")
   expect column(tab, "A", "tr") == before
+}
+
+// F and L stand for the note's first plot and another.
+table Way  | written: Str                   | has_place: Bool {
+  pair     | "F & L Ann Clark 1873"         | true
+  in_full  | "AF and AL Ann Cl?rk 187?"     | true
+  range    | "F-L Ann Clark, 3 May 1873"    | true
+  later    | "F Ann Clark 1873, also AL"    | true
+  mound    | "F no stone, a mound up to AL" | true
+  joined   | "F gap\n& Tom, see plot L"     | true
+  next_row | "F Ann Clark 1873, kerb at BL" | true
+  half     | "La Tom Dunn 1890"             | false
+  passing  | "a broken cross lies on AL"    | false
+}
+
+type Small = Int where 0 <= it <= 3
+data Note { way: Way, first: Small, further: Small }
+type Notes = List<Note> where it.size <= 4
+
+test "the empty plots are just those that no note stands on or names, whatever the shift" (
+  notes: Notes,
+  shifted_from: Small,
+  slip: Small,
+) {
+  shift = Shift { row: "A", first: 3 + shifted_from, last: 9, by: slip - 1 }
+  var walk = "Row A\n1 no stone", used = List<Text>()
+  for note in notes {
+    (first, last) = (3 + note.first, 4 + note.first + note.further)
+    walk.add("\n{note.way.written.replace("F", "{first}").replace("L", "{last}")}")
+    by = if note.way.has_place and first >= shift.first { shift.by } else { 0 }
+    if note.way.has_place { used.push("A{first + by}") }
+    used.push(if note.way == :next_row { "B{last}" } else { "A{last + by}" })
+    if note.way == :range {
+      for number in first..last { used.push("A{number + by}") }
+    }
+  }
+
+  all = ["A", "B"].flat_map(row => List.filled_by(12, at => "{row}{at + 1}"))
+  plots = plots_of(all.map(label => "{label}, vacant").join("\n"), walk, in_force: [shift])
+  expect plots.map(plot => plot.place.label()) == all
+  expect plots.map(standing)
+    == all.map(label => if used.has(label) { Standing.revisit } else { Standing.empty })
 }

@@ -1,5 +1,5 @@
 // Says what each line of the form comes to, and whether it calls for another visit.
-import ./doubts { may_hold_burial }
+import ./doubts { is_named_in_notes, may_hold_burial }
 import ./entries { Entry, Place, Remark }
 import ./grouping { filed_at }
 import ./pairing { Pair, Plot }
@@ -42,9 +42,9 @@ pub spec fn may_be_used(
   in_force: [Shift],
   plot: Place,
 ) -> Bool {
-  may_hold_burial(register, strays, plot) or any gap in walk {
-    gap.remark is not none and stands_on(gap.place, in_force, plot)
-  }
+  may_hold_burial(register, strays, plot)
+    or is_named_in_notes(walk, strays, in_force, plot)
+    or any gap in walk { gap.remark is not none and stands_on(gap.place, in_force, plot) }
 }
 
 // What one list has on a line: a person, word that nobody is there, or no entry at all.
@@ -144,8 +144,9 @@ pub proof fn a_burial_is_never_shown_as_empty(
   prove pairing.times_registered(plot.pairs, burial) > 0
 }
 
-// Nor is a plot called empty if a burial could be in it, though it wasn't filed there, or if its
-// gap has a remark. Any other plot that has no stone is, so this isn't met by doubting everything.
+// Nor is a plot called empty if a burial could be in it, though it wasn't filed there, if a note
+// names it, or if its gap has a remark. Any other plot that has no stone is, so this isn't met by
+// doubting everything.
 pub proof fn a_plot_is_empty_just_when_nobody_can_be_in_it(
   register: [Entry],
   strays: [Stray],
