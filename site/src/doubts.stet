@@ -1,8 +1,8 @@
 // A burial or a stone is filed under one plot at most, and that reading may be wrong. This says
 // which other plots it could be in, so that they aren't called empty.
-import ./entries { Entry, Mention, Place, Row }
+import ./entries { Entry, Mention, Place, Row, Span }
 import ./reading { Stray }
-import ./shifts { Shift, stands_on }
+import ./shifts { Shift, plot_under, stands_on }
 
 // Whether the register leaves any room for a burial in this plot.
 pub spec fn may_hold_burial(register: [Entry], strays: [Stray], plot: Place) -> Bool {
@@ -87,8 +87,8 @@ pub spec fn is_named_in_notes(
     or strays.any(stray => stray.source == :walk and is_among(plot, stray.section, stray.mentions))
 }
 
-// A bare gap names nothing, just as a vacant plot's line doesn't. The plots in a note's own row move
-// as far as it does, and no others move.
+// A bare gap names nothing, just as a vacant plot's line doesn't. The plots in a note's own row
+// move as far as it does, and no others move.
 spec fn note_names(note: Entry, in_force: [Shift], plot: Place) -> Bool {
   if note.person is none and note.remark is none { return false }
   if plot.row != note.place.row { return entry_names(note, plot) }
@@ -100,10 +100,22 @@ spec fn note_names(note: Entry, in_force: [Shift], plot: Place) -> Bool {
   }
 }
 
-// Why a plot that has no burial filed under it may still hold one.
-pub type Doubt = line(LooseLine) | unknown_row
+// Whether this plot may hold a burial or a note names it, though no burial is filed under it.
+pub spec fn is_in_doubt(
+  register: [Entry],
+  strays: [Stray],
+  walk: [Entry],
+  in_force: [Shift],
+  plot: Place,
+) -> Bool {
+  not is_filed_under(register, plot)
+    and (may_hold_burial(register, strays, plot) or is_named_in_notes(walk, strays, in_force, plot))
+}
 
-// A line of the register, and the place that it was filed in. A stray has none.
+// Why a plot that has no burial filed under it may still hold one.
+pub type Doubt = line(LooseLine) | note(LooseNote) | unknown_row
+
+// A line of either list, and the place that it was filed in. A stray has none.
 pub data LooseLine {
   line_number: Int,
   text: Text,
@@ -138,6 +150,52 @@ fn LooseLine.shares(self, section: Str) -> Bool {
   @section == section or @section == "" or section == ""
 }
 
+// A line of the notes, the plot that it stands on, and its spans once they've moved as far as it
+// has. A stray stands on no plot.
+pub data LooseNote { line: LooseLine, plot: Place? = none, moved_spans: List<Span> = [] }
+
+fn placed_note(note: Entry, in_force: [Shift]) -> LooseNote {
+  claim if note.person is not none or note.remark is not none {
+    every plot: Place { result.names(plot) == note_names(note, in_force, plot) }
+  }
+
+  plot = plot_under(note.place, in_force)
+  by = plot.number - note.place.number
+  moved_spans = note.mentions
+    .flat_map(mention => mention.spans)
+    .map(span => Span { row: span.row, first: span.first + by, last: span.last + by })
+  LooseNote { line: filed_line(note), plot, moved_spans }
+}
+
+fn LooseNote.names(self, plot: Place) -> Bool {
+  if @plot?.row != plot.row { return @line.names(plot) }
+  @plot != plot and @moved_spans.any(span => span.has(plot))
+}
+
+pub fn LooseNote.has_moved_to(self, plot: Place) -> Bool {
+  @plot != @line.place and @plot?.row == plot.row
+}
+
+fn filed_line(entry: Entry) -> LooseLine {
+  LooseLine {
+    line_number: entry.line_number,
+    text: entry.text,
+    section: entry.place.row.section,
+    place: entry.place,
+    mentions: entry.mentions,
+  }
+}
+
+fn unplaced_line(stray: Stray) -> LooseLine {
+  LooseLine {
+    line_number: stray.line_number,
+    text: stray.text,
+    section: stray.section,
+    place: none,
+    mentions: stray.mentions,
+  }
+}
+
 // `rows` are those on the form. Most burials name no other plot in them, and are left out, so that
 // there's little to search.
 pub fn loose_lines_in(register: [Entry], strays: [Stray], rows: Set<Row>) -> List<LooseLine> {
@@ -151,29 +209,11 @@ pub fn loose_lines_in(register: [Entry], strays: [Stray], rows: Set<Row>) -> Lis
     result.any(line => line.could_be_anywhere(plot)) == has_unplaced_line(register, strays, plot)
   }
 
-  labels = Set.of(rows.map(row => row.label))
-  in_sections = Set.of(rows.filter(row => row.section != "").map(row => row.label))
-  prove every row in rows {
-    labels.has(row.label) and (row.section == "" or in_sections.has(row.label))
-  }
-
+  labels = labels_of(rows)
   burials = register
-    .filter(entry => may_lie_elsewhere(entry, rows, labels, in_sections))
-    .map(it => LooseLine {
-      line_number: it.line_number,
-      text: it.text,
-      section: it.place.row.section,
-      place: it.place,
-      mentions: it.mentions,
-    })
-
-  unplaced = strays.filter(stray => stray.source == :register).map(it => LooseLine {
-    line_number: it.line_number,
-    text: it.text,
-    section: it.section,
-    place: none,
-    mentions: it.mentions,
-  })
+    .filter(it => it.is_person() and (it.place.row.label == "" or may_name_another(it, labels)))
+    .map(it => filed_line(it))
+  unplaced = strays.filter(stray => stray.source == :register).map(it => unplaced_line(it))
 
   prove every plot: Place {
     unplaced.any(line => line.names(plot))
@@ -190,54 +230,81 @@ pub fn loose_lines_in(register: [Entry], strays: [Stray], rows: Set<Row>) -> Lis
   unplaced + burials
 }
 
-// `labels` are those of all the rows, and `in_sections` of those that have a section.
-fn may_lie_elsewhere(
-  entry: Entry,
+// Likewise, most notes are left out.
+pub fn loose_notes_in(
+  walk: [Entry],
+  strays: [Stray],
+  in_force: [Shift],
   rows: Set<Row>,
-  labels: Set<Text>,
-  in_sections: Set<Text>,
-) -> Bool {
-  claim if result { entry.person is not none }
-  claim if entry.person is not none and entry.place.row.label == "" { result }
+) -> List<LooseNote> {
   claim every plot: Place {
-    is_on_form = rows.has(plot.row)
-      and labels.has(plot.row.label)
-      and (plot.row.section == "" or in_sections.has(plot.row.label))
-    if is_on_form
-        and entry.person is not none
-        and entry.place != plot
-        and entry_names(entry, plot) {
-      result
+    if rows.has(plot.row) {
+      result.any(note => note.names(plot)) == is_named_in_notes(walk, strays, in_force, plot)
     }
+  }
+
+  labels = labels_of(rows)
+  placed = walk
+    .filter(it => (it.is_person() or it.remark is not none) and may_name_another(it, labels))
+    .map(it => placed_note(it, in_force))
+  unplaced =
+    strays.filter(stray => stray.source == :walk).map(it => LooseNote { line: unplaced_line(it) })
+  unplaced + placed
+}
+
+// The labels of all the form's rows, of those that have a section, and of those that have none.
+data Labels { all: Set<Text>, in_sections: Set<Text>, in_none: Set<Text> }
+
+spec fn Labels.cover(self, row: Row) -> Bool {
+  @all.has(row.label)
+    and if row.section == "" { @in_none.has(row.label) } else { @in_sections.has(row.label) }
+}
+
+fn labels_of(rows: Set<Row>) -> Labels {
+  claim every row in rows { result.cover(row) }
+
+  Labels {
+    all: Set.of(rows.map(row => row.label)),
+    in_sections: Set.of(rows.filter(row => row.section != "").map(row => row.label)),
+    in_none: Set.of(rows.filter(row => row.section == "").map(row => row.label)),
+  }
+}
+
+fn may_name_another(entry: Entry, labels: Labels) -> Bool {
+  claim every plot: Place {
+    if labels.cover(plot.row) and entry.place != plot and entry_names(entry, plot) { result }
   }
 
   own = entry.place.row
   has_namesake = if own.section == "" {
-    in_sections.has(own.label)
+    labels.in_sections.has(own.label)
   } else {
-    rows.has(Row { label: own.label })
+    labels.in_none.has(own.label)
   }
 
-  entry.is_person()
-    and (own.label == ""
-      or has_namesake
-      or entry.mentions.any(it => it.spans.any(span => labels.has(span.row))))
+  has_namesake or entry.mentions.any(it => it.spans.any(span => labels.all.has(span.row)))
 }
 
-// Where the register lists a plot as vacant, only a line that names it can put that in doubt. But
-// nobody can say that a plot has no record until every line has been placed.
+// A note is the cause only where the register gives none.
 pub fn doubt_about(
   plot: Place,
   filed: [Entry],
   loose: [LooseLine],
+  notes: [LooseNote],
   is_row_unknown: Bool,
 ) -> Doubt? {
   if filed.any(entry => entry.is_person()) { return none }
   if loose.first_where(line => line.names(plot)) is some(named) { return Doubt.line(named) }
-  if not filed.is_empty() { return none }
-  if loose.first_where(line => line.could_be_anywhere(plot)) is some(unplaced) {
-    return Doubt.line(unplaced)
+
+  // Where the register lists a plot as vacant, only a line that names it can put that in doubt. But
+  // nobody can say that a plot has no record until every line has been placed.
+  if filed.is_empty() {
+    if loose.first_where(line => line.could_be_anywhere(plot)) is some(unplaced) {
+      return Doubt.line(unplaced)
+    }
+
+    if is_row_unknown { return Doubt.unknown_row }
   }
 
-  if is_row_unknown { Doubt.unknown_row } else { none }
+  Doubt.note(try notes.first_where(note => note.names(plot)))
 }

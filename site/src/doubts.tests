@@ -74,9 +74,9 @@ test "the form, the drawing, the tally and the revisit list all show the doubt" 
   tab.click("A2")
   tab.click("The two lists")
   tab.type("Burial register", "A1-2, Tom Dunn, 1880")
-  tab.type("Headstone notes", "A2 no stone\nA3 no stone\nraining at A3")
+  tab.type("Headstone notes", "A2 no stone\nA3 no stone\nA4 no stone\nraining at A3")
   tab.click("The revisit list")
-  expect tab.texts(css(".revisits label")) == ["A1", "A2"] and tab.count(css(".ticked")) == 0
+  expect tab.texts(css(".revisits label")) == ["A1", "A2", "A3"] and tab.count(css(".ticked")) == 0
 }
 
 test "a misread heading doesn't leave a burial's plot empty" {

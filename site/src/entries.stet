@@ -57,8 +57,8 @@ pub Detail is fields.Fields
 
 // One line of either list. `text` is the whole line, exactly as it was entered, and `said` is the
 // part after its place. There's no person if the register says that the plot is vacant, or if
-// the notes say that it has no stone. `mentions` has the other plots that a line of the register
-// may speak of, since "A3 & A4" is filed only under A3.
+// the notes say that it has no stone. `mentions` has the other plots that the line may speak of,
+// since "A3 & A4" is filed only under A3.
 //
 // Under column titles, `said` has just the name and the date that are compared, and the other cells
 // are its `details`. `ticked_as` is what it would have said with no titles, if it would have had

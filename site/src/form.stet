@@ -1,7 +1,7 @@
 // Writes out the ruled form, with a sheet for each row of the cemetery.
 import fields
 import ./entries { Detail, Entry, Place, Row }
-import ./outcomes { Outcome, outcome }
+import ./outcomes { Outcome, has_remark, outcome }
 import ./pairing { Pair, Plot }
 import ./reading { Source }
 import ./remarks { Unmatched, remark }
@@ -19,7 +19,7 @@ pub data Line {
   inscription: Text,
   outcome: Outcome,
   remark: Text,
-  // The line of the register that puts this plot in doubt, if there is one.
+  // The line of either list that puts this plot in doubt, if there is one.
   loose_line: Text,
 }
 
@@ -151,7 +151,16 @@ fn lines_of(plot: Plot, unmatched: Unmatched) -> List<Line> {
       inscription: pair.noted?.words() else "",
       outcome: outcome(plot, pair),
       remark: remark(plot, pair, unmatched),
-      loose_line: if plot.doubt is some(:line(loose)) { loose.text.trim() } else { "" },
+      loose_line: loose_line_of(plot),
     }
   })
+}
+
+// A gap's own remark is cause enough, so its tick stays when a note comes to name the plot too.
+fn loose_line_of(plot: Plot) -> Str {
+  match plot.doubt {
+    some(:line(line)) => line.text.trim()
+    some(:note(note)) if not has_remark(plot) => note.line.text.trim()
+    else => ""
+  }
 }

@@ -66,7 +66,7 @@ view SectionsHelp() {
       "notes with no section match nothing that has one."
     </li>
     <li>
-      "A line of the register puts plots in doubt in its own section, and in any that it names, as "
+      "A line of either list puts plots in doubt in its own section, and in any that it names, as "
       "in "
       <code>"also Section 2 A4"</code>
       ". If it has no section, it does so in all, and its own "

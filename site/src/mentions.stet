@@ -1,4 +1,4 @@
-// Finds every plot that a line of the register may be speaking of. Nobody is filed by this. It only
+// Finds every plot that a line of either list may be speaking of. Nobody is filed by this. It only
 // stops a plot from being called empty, so it's better to find too many than too few.
 import unicode
 import ./entries { Mention, Place, Span }
@@ -13,8 +13,14 @@ const range_words: List<Text> = ["THROUGH", "THRU", "TO", "UP"]
 const most_rows = 4
 
 // `heading` is the row that the line is under, and `own_row` is the one that it was filed in.
-pub fn spans_in(line: Str, heading: Str, own_row: Str) -> List<Span> {
-  spans_among(without_days(tokens_of(line), 1), heading, own_row)
+pub fn spans_in(
+  line: Str,
+  heading: Str,
+  own_row: Str,
+  may_begin_with_date: Bool = false,
+) -> List<Span> {
+  found = without_days(tokens_of(line), if may_begin_with_date { 0 } else { 1 })
+  spans_among(found, heading, own_row)
 }
 
 // Giving its own place isn't a mention, or "A2, Ann, New Street" would speak of A2 in section New.

@@ -1,8 +1,10 @@
 // Follows the other plots that a note names through to what the clerk is told.
 import test_tabs { css }
+import ./form
 import ./helpers { column, open_with, plots_of, report }
 import ./outcomes { Standing, standing }
 import ./shifts { Shift }
+import ./visits
 
 const three_burials = "A1, Josiah Pennick, 1868\nA2, Ann Clark, 1873\nA5, Lydia Sowerby, 1876"
 
@@ -34,6 +36,11 @@ test between {
   "2 Ann Clark 1873\n3 & 4 no stone, two low mounds" => "Not registered here; Possible burial; A3; A4"
   "2 Ann Clark 3 May 1873, aged 4"                   => "No stone, no record; No stone, no record"
   "2 Ann Clark 1873\ngate needs oil"                 => "No stone, no record; No stone, no record"
+}
+
+test "a range of bare numbers is filed as a row and a plot, and still names both plots" {
+  expect report(three_burials, around("2 Ann Clark 1873\n3-4 Tom Dunn 1890")).revisits
+    == ["3/4", "A3", "A4"]
 }
 
 const slipped_register = """
@@ -81,7 +88,7 @@ test "a second plot moves with its note's shift, and back again" with test_tabs 
 table Way  | written: Str                   | has_place: Bool {
   pair     | "F & L Ann Clark 1873"         | true
   in_full  | "AF and AL Ann Cl?rk 187?"     | true
-  range    | "F-L Ann Clark, 3 May 1873"    | true
+  range    | "AF-L Ann Clark, 3 May 1873"   | true
   later    | "F Ann Clark 1873, also AL"    | true
   mound    | "F no stone, a mound up to AL" | true
   joined   | "F gap\n& Tom, see plot L"     | true
@@ -117,4 +124,41 @@ test "the empty plots are just those that no note stands on or names, whatever t
   expect plots.map(plot => plot.place.label()) == all
   expect plots.map(standing)
     == all.map(label => if used.has(label) { Standing.revisit } else { Standing.empty })
+}
+
+// Which of the vacant plots A3 and A4, in each section, these notes put in doubt once Old's first
+// two stones have moved one place on.
+fn doubted_by(notes: Str) -> Text {
+  register = ["New", "Old"].map(name => "Section {name}\nA3 vacant\nA4 vacant").join("\n")
+  plots_of(register, notes, in_force: [
+    Shift { section: "Old", row: "A", first: 1, last: 2, by: 1 },
+  ])
+    .filter(plot => plot.doubt is not none)
+    .map(plot => "{plot.place.row.section}:{plot.place.label()}")
+    .join(" ")
+}
+
+test doubted_by {
+  "Section Old\nA2-3 Ann 1873"                    => "Old:A4"
+  "Section Old\nA1 Ann 1873, moved to New A3"     => "New:A3 Old:A4"
+  "Section Old\nA1 Ann 1873\nA3a Tom 1890"        => "Old:A3"
+  "Section Old\nRow A\nAnn 1873\n3a Tom 1890"     => "Old:A4"
+  "Section Old\nRow A\nAnn 1873\n3 May 1890, Tom" => ""
+  "Section Old\nA9 Ann 1873, also A20"            => ""
+  "A3a Tom 1890"                                  => "New:A3 Old:A3"
+  "A3 Tom 1890"                                   => "New:A3 Old:A3"
+  "A3 no stone"                                   => ""
+}
+
+fn questions(walk: Str) -> List<Text> {
+  form.sheets_of(plots_of("A1 Ann Clark 1873\nA2 vacant", walk))
+    .flat_map(visits.visits_in)
+    .map(visit => visit.question())
+}
+
+test "a tick is for the note that named its plot, unless the plot has a remark of its own" {
+  (double, mound) = ("A1-2 Ann Clark 1873", "\nA2 no stone, a mound")
+  expect questions(double) == questions("# Monday\n{double}")
+  expect questions(double) != questions("A1 Ann Clark 1873\nA2a Tom Dunn 1890")
+  expect questions("{double}{mound}") == questions("A1 Ann Clark 1873{mound}")
 }

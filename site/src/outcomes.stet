@@ -44,7 +44,9 @@ pub spec fn may_be_used(
 ) -> Bool {
   may_hold_burial(register, strays, plot)
     or is_named_in_notes(walk, strays, in_force, plot)
-    or any gap in walk { gap.remark is not none and stands_on(gap.place, in_force, plot) }
+    or any gap in walk {
+      gap.remark is not none and stands_on(gap.place, in_force, plot)
+    }
 }
 
 // What one list has on a line: a person, word that nobody is there, or no entry at all.

@@ -1,6 +1,7 @@
 // Lays the two lists side by side, plot by plot.
 import ./doubts {
-  Doubt, doubt_about, is_filed_under, is_in_unknown_row, loose_lines_in, may_hold_burial,
+  Doubt, doubt_about, is_filed_under, is_in_doubt, is_in_unknown_row, loose_lines_in,
+  loose_notes_in,
 }
 import ./entries { Entry, Place, Row }
 import ./grouping { by_plot, entries_at, filed_at, places_in, times }
@@ -76,10 +77,8 @@ pub fn lay_out(register: [Entry], strays: [Stray], walk: [Entry], in_force: [Shi
     plot.is_walked == walk.any(entry => entry.place.row == plot.place.row)
   }
 
-  // A plot is in doubt just when it may hold a burial, and none is filed under it.
   claim every plot in result {
-    is_filed = is_filed_under(register, plot.place)
-    (plot.doubt is not none) == (not is_filed and may_hold_burial(register, strays, plot.place))
+    (plot.doubt is not none) == is_in_doubt(register, strays, walk, in_force, plot.place)
   }
 
   registered = by_plot(register, [])
@@ -99,7 +98,9 @@ pub fn lay_out(register: [Entry], strays: [Stray], walk: [Entry], in_force: [Shi
   prove every entry in register { places.has(entry.place) }
   prove every entry in walk { places.has(plot_under(entry.place, in_force)) }
 
-  loose = loose_lines_in(register, strays, Set.of(places.map(place => place.row)))
+  rows = Set.of(places.map(place => place.row))
+  loose = loose_lines_in(register, strays, rows)
+  notes = loose_notes_in(walk, strays, in_force, rows)
   registered_rows = Set.of(register.map(entry => entry.place.row))
   has_burials = register.any(entry => entry.is_person())
   prove every place: Place {
@@ -116,8 +117,8 @@ pub fn lay_out(register: [Entry], strays: [Stray], walk: [Entry], in_force: [Shi
 
   prove every place in places {
     is_row_unknown = has_burials and not registered_rows.has(place.row)
-    (doubt_about(place, entries_at(registered, place), loose, is_row_unknown) is not none)
-      == (not is_filed_under(register, place) and may_hold_burial(register, strays, place))
+    (doubt_about(place, entries_at(registered, place), loose, notes, is_row_unknown) is not none)
+      == is_in_doubt(register, strays, walk, in_force, place)
   }
 
   places.map(place => Plot {
@@ -128,6 +129,7 @@ pub fn lay_out(register: [Entry], strays: [Stray], walk: [Entry], in_force: [Shi
       place,
       entries_at(registered, place),
       loose,
+      notes,
       has_burials and not registered_rows.has(place.row),
     ),
   })

@@ -262,11 +262,12 @@ pub proof fn a_skipped_number_has_a_blank_line(
 
   claim line.register == "" and line.stone == "" and line.inscription == ""
   claim line.outcome
-    == if doubts.may_hold_burial(register, strays, line.place) {
-      :possible_burial
-    } else {
-      :no_record
-    }
+    == if doubts.may_hold_burial(register, strays, line.place)
+        or doubts.is_named_in_notes(walk, strays, in_force, line.place) {
+          :possible_burial
+        } else {
+          :no_record
+        }
 
   prove filed_at(register, [], line.place).is_empty()
     and filed_at(walk, in_force, line.place).is_empty()
@@ -292,8 +293,7 @@ pub proof fn no_other_line_changes_a_plots_results(
   require are_pairs_at(alone.pairs, alone.place, register, walk, in_force)
   require alone.is_walked == walk.any(entry => entry.place.row == alone.place.row)
   require (alone.doubt is not none)
-    == (not doubts.is_filed_under(register, alone.place)
-      and doubts.may_hold_burial(register, strays, alone.place))
+    == doubts.is_in_doubt(register, strays, walk, in_force, alone.place)
 
   claim plot.pairs == alone.pairs and outcome(plot, pair) == outcome(alone, pair)
 }

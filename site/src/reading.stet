@@ -217,7 +217,7 @@ fn Context.read_line(
 
   if @locate(line, source, below) is some((place, said)) {
     @previous = place
-    (person, mentions) = (person_in(said, source), @mentions(line, source, place))
+    (person, mentions) = (person_in(said, source), @mentions(line, place, said))
     remark = if person is none { remark_in(said) } else { none }
     return :entry(Entry { line_number, text: line, place, said, person, remark, mentions })
   }
@@ -230,7 +230,7 @@ fn Context.read_line(
     line_number,
     text: line,
     section: @section,
-    mentions: @mentions(line, source, none),
+    mentions: @mentions(line, none, line),
   })
 }
 
@@ -345,11 +345,13 @@ fn Context.place_in(self, found: [Cell]) -> (Place, Str)? {
   (place.in_section(cells.section_in(found, @section)), after)
 }
 
-fn Context.mentions(self, line: Str, source: Source, place: Place?) -> List<Mention> {
-  if source == :walk { return [] }
+fn Context.mentions(self, line: Str, place: Place?, said: Str) -> List<Mention> {
   heading = @row else ""
-  spans = spans_in(line, heading, place?.row.label else heading)
-  others = if place is some(own) and another_name(line) is none {
+
+  // A counted stone's line doesn't give its place, so it may begin with a day.
+  is_counted = place is not none and said == phrases.tidy(line)
+  spans = spans_in(line, heading, place?.row.label else heading, may_begin_with_date: is_counted)
+  others = if place is some(own) and not is_counted and another_name(line) is none {
     without_own(spans, own)
   } else {
     spans

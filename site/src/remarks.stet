@@ -1,4 +1,5 @@
 // Explains a line of the form, so that the clerk can judge it for herself.
+import ./doubts { LooseLine }
 import ./entries { Entry, Place }
 import ./outcomes { has_burial, outcome }
 import ./pairing { Pair, Plot }
@@ -55,11 +56,22 @@ fn about_gap(plot: Plot) -> Text {
 }
 
 fn about_doubt(plot: Plot) -> Text {
-  doubt = plot.doubt else return ""
-  :line(line) = doubt else return "The register doesn't have this row, unless by another name."
-  reach = if line.names(plot.place) { "may mean this plot" } else { "could belong to any plot" }
-  section = section_of(line.section, plot.place)
-  "Line {line.line_number} of the register{section} {reach}: “{line.text.trim()}”."
+  here = plot.place
+  match plot.doubt {
+    none => ""
+    some(:unknown_row) => "The register doesn't have this row, unless by another name."
+    some(:line(line)) if line.names(here) => quoted(line, "register", here, " may mean this plot")
+    some(:line(line)) => quoted(line, "register", here, " could belong to any plot")
+    some(:note(note)) => {
+      shifted = if note.has_moved_to(here) { ", once shifted," } else { "" }
+      quoted(note.line, "notes", here, "{shifted} may mean this plot")
+    }
+  }
+}
+
+fn quoted(line: LooseLine, list: Str, here: Place, reach: Str) -> Text {
+  section = section_of(line.section, here)
+  "Line {line.line_number} of the {list}{section}{reach}: “{line.text.trim()}”."
 }
 
 // Names a section, unless it's this plot's own.

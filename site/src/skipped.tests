@@ -83,7 +83,8 @@ test "the form has just the lines that a plain model gives, and the others are a
   is_accepted: Bool,
 ) {
   register = written(buried, 0)
-  walk = written(buried.filter(it => it.is_old) + others, slip)
+  seen = buried.filter(it => it.is_old) + others
+  walk = written(seen, slip)
   offered = findings.find(register_of(register), walk_of(walk)).map(finding => finding.shift)
   in_force = offered.filter(_ => is_accepted)
   noted = walk_of(walk).map(entry => shifts.plot_under(entry.place, in_force))
@@ -107,10 +108,20 @@ test "the form has just the lines that a plain model gives, and the others are a
         and it.is_old == (line.place.row.section == "Old")
         and it.is_in_row_a == (line.place.row.label == "A")
     )
+
+    // A note's second plot moves as far as its stone has.
+    is_noted = List
+      .filled_by(seen.size, at => at)
+      .any(
+        at => seen[at].is_double
+          and noted[at].row == line.place.row
+          and noted[at].number - slip + 1 == line.place.number
+      )
     is_row_unknown =
       not buried.is_empty() and not register_of(register).any(it => it.place.row == line.place.row)
     expect line.begins_plot and line.register + line.stone + line.inscription == ""
-    expect line.outcome == if is_named or is_row_unknown { :possible_burial } else { :no_record }
+    expect line.outcome
+      == if is_named or is_noted or is_row_unknown { :possible_burial } else { :no_record }
   }
 
   without = form.sheets_of(plots.filter(plot => listed.has(plot.place)))

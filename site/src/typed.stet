@@ -1,5 +1,5 @@
-// Tells a line that's typed as the page's hint says, with a place, a name and a year, from a line of
-// the spreadsheet above it. Its cells fall under whichever titles happen to come first.
+// Tells a line that's typed as the page's hint says, with a place, a name and a year, from a line
+// of the spreadsheet above it. Its cells fall under whichever titles happen to come first.
 import ./cells { is_filled }
 import ./columns { Cell, Titles }
 import ./mentions { no_row, spans_in_cell }
@@ -11,8 +11,8 @@ pub type Typed { name_at: Int, year_at: Int }
 
 pub const why_unplaced = "Its place, name and year aren't under their titles."
 
-// Returns none if the line has any other shape, or if its plot will be named whatever its cells fall
-// under. Only a section's cell or a row's can hide that.
+// Returns none if the line has any other shape, or if its plot will be named whatever its cells
+// fall under. Only a section's cell or a row's can hide that.
 pub fn shape_under(titles: Titles, found: [Cell]) -> Typed? {
   first = found[0].text
   has_section = titles.columns.any(column => column.kind == :section)
@@ -42,8 +42,9 @@ pub fn Typed.is_misread(self, found: [Cell], known_sections: Set<Text>) -> Bool 
   if year.kind is :section | :row { return true }
   if year.kind == :plot { return gives_row(found[0].text) or not name.kind.is_name() }
 
-  is_nameless = not (found[..@year_at] + found[@year_at + 1..])
-    .any(cell => cell.kind.is_name() and is_filled(cell.text))
+  is_nameless = not (found[..@year_at] + found[@year_at + 1..]).any(
+    cell => cell.kind.is_name() and is_filled(cell.text)
+  )
   is_new_section = name.kind == :section and not known_sections.has(sections.name_of(name.text))
   is_nameless and (name.kind == :row or is_new_section)
 }
