@@ -2,6 +2,7 @@ import test_tabs { BrowserTab, css, open_tab }
 import ./entries { Entry }
 import ./findings
 import ./form
+import ./outcomes { Outcome, outcomes_of }
 import ./pairing { Plot, lay_out }
 import ./reading { Stray, read_list }
 import ./shifts { Shift }
@@ -48,6 +49,17 @@ pub fn report(register_text: Str, walk_text: Str) -> Report {
 
 pub fn report_on_one(buried: Str, inscribed: Str) -> Report {
   report("A1, {buried}", "A1 {inscribed}")
+}
+
+// What the form says of these two names, which is the same whichever list has which.
+pub fn judged(one: Str, other: Str, date: Str = "1890") -> Outcome {
+  [found, swapped] = [(one, other), (other, one)].map(
+    ((buried, inscribed)) => outcomes_of(
+      plots_of("A1, {buried}, {date}", "A1, {inscribed}, {date}")[0]
+    )[0]
+  ) else panic("there are two orders")
+  expect found == swapped
+  found
 }
 
 pub const matched = Report { stones: ["1"], results: ["Match."], findings: [], revisits: [] }

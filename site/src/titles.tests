@@ -1,6 +1,6 @@
 // Some words aren't compared as part of a name. Leaving one out mustn't make a match.
-import ./helpers { Report, matched, plots_of, report_on_one, revisited }
-import ./outcomes { Outcome, outcomes_of }
+import ./helpers { Report, judged, matched, report_on_one, revisited }
+import ./outcomes { Outcome }
 
 fn close(reason: Str) -> Report { Report { ..matched, results: ["Close match. {reason}"] } }
 
@@ -30,17 +30,6 @@ test "Child is a surname" {
   expect report_on_one("John Hale, 1890", "John Child 1890")
     == revisited("Uncertain. Only part of the name agrees.")
   expect report_on_one("Ann Child, 1890", "Ann Child 1890") == matched
-}
-
-// What the form says of these two names, which is the same whichever list has which.
-fn judged(one: Str, other: Str, date: Str = "1890") -> Outcome {
-  [found, swapped] = [(one, other), (other, one)].map(
-    ((buried, inscribed)) => outcomes_of(
-      plots_of("A1, {buried}, {date}", "A1, {inscribed}, {date}")[0]
-    )[0]
-  ) else panic("there are two orders")
-  expect found == swapped
-  found
 }
 
 const titles: List<Text> = ["Mrs", "Mrs.", "MISS", "Widow", "the widow", "In memory of Mrs"]
