@@ -68,6 +68,17 @@ pub fn revisited(result: Str) -> Report {
   Report { ..matched, results: [result], revisits: ["A1"] }
 }
 
+// Wears away each letter whose bit is set.
+pub fn worn(text: Str, wear: u32) -> Text {
+  var left = ""
+  for at, letter in text.bytes {
+    is_lost = letter is 'a'..='z' and (wear >> (at % 32)) & 1 == 1
+    left.push_char(if is_lost { '?' } else { Char(letter) })
+  }
+
+  left
+}
+
 const surnames: List<Text> = ["Ashby", "Brock", "Crane", "Dunn", "Ewart", "Frost", "Gale"]
 const forenames: List<Text> = ["Ada", "Basil", "Clara", "Dennis", "Edith", "Frank"]
 

@@ -1,5 +1,5 @@
 // A line may name a relative beside its own person. These follow it through to the result.
-import ./helpers { judged, report }
+import ./helpers { judged, report, worn }
 
 test judged {
   "Mary Hale", "Thomas Hale, son of John and Mary"         => :uncertain
@@ -16,4 +16,79 @@ test "in a shared grave, a son's stone is his own and not his mother's" {
   register = "A1, Mary Hale, 1890\nA1, Thomas Hale, 1890"
   expect report(register, "A1 Thomas Hale, son of John and Mary, 1890").results
     == ["Burial, not on the stone.", "Match."]
+}
+
+const relatives: List<Text> = ["John", "Mary", "Enoch"]
+const kinships: List<Text> = ["son of", "beloved wife of", "mother of", "child of", "w/o"]
+
+const before_relatives: List<Text> = [
+  "", "", "the late ", "late ", "the Rev. ", "the said ", "Capt. ",
+]
+
+const joints: List<Text> = [" and ", " & ", ", ", ", and of ", " and uncle of ", ", aunt of "]
+
+// The numbers pick from the lists above. The wear is to "and" and "the late".
+data Relative { joint: u8, before: u8, has_surname: Bool, wear: u32 }
+data Family { kinship: u8, members: [Relative; 3], size: u8 }
+
+fn Family.relatives(self) -> [Relative] { @members[..1 + @size % 3] }
+
+fn Family.written(self) -> Text {
+  var text = "{kinships[@kinship % kinships.size]} "
+  for at, it in @relatives() {
+    if at > 0 {
+      text.add(joints[it.joint % joints.size].replace("and", worn("and", it.wear)))
+    }
+
+    before = before_relatives[it.before % before_relatives.size]
+    text.add(before.replace("the late", worn("the late", it.wear)))
+    text.add("{relatives[at]}{if it.has_surname { " Hale" } else { "" }}")
+  }
+
+  text
+}
+
+// Whether the two match as a line with its year last or first, as a spreadsheet's and as a stone.
+fn matches(person: Str, plain: Str) -> List<Bool> {
+  registers: List<Text> = [
+    "A1, {person}, 1890",
+    "A1, d. 1890, {person}",
+    "Plot;Died;Name\nA1;1890;{person}",
+  ]
+  reports = registers.map(register => report(register, "A1 {plain} 1890"))
+  (reports + [report("A1, {plain}, 1890", "A1 {person} 1890")]).map(it => it.revisits.is_empty())
+}
+
+// After a comma or a title, a last word by itself could as well be a surname.
+fn Family.ends_plainly(self) -> Bool {
+  last = @relatives().last() else panic("a family has a member")
+  is_listed = @relatives().size > 1 and joints[last.joint % joints.size] == ", "
+  last.has_surname
+    or not (is_listed or before_relatives[last.before % before_relatives.size].has('.'))
+}
+
+test "however a family is named, a line is its own person's and none of the others'" (
+  family: Family,
+) {
+  for own in ["Lydia Hale", "Hale, Lydia", "???? Hale", "Hale"] {
+    if own == "Hale" and not family.ends_plainly() { continue }
+    person = "{own}, {family.written()}"
+    if own.contains("Lydia") or family.ends_plainly() {
+      expect not matches(person, "Lydia Hale").has(false)
+    }
+
+    for first_name in relatives[..family.relatives().size] {
+      for other in ["{first_name} Hale", "Hale {first_name}", "{first_name[..1]}. Hale"] {
+        expect not matches(person, other).has(true)
+      }
+    }
+  }
+}
+
+test "however a family is named, its surname is lent to someone who has none" (family: Family) {
+  if not family.ends_plainly() { return }
+  person = "Lydia, {family.written()}"
+  has_surname = family.relatives().any(it => it.has_surname)
+  expect judged(person, "Lydia Hale") == if has_surname { :agrees } else { :close }
+  expect judged(person, "Lydia Dunn") == if has_surname { :uncertain } else { :close }
 }

@@ -1,6 +1,6 @@
 // A match takes a stone off the revisit list. These follow names from the pasted lists to whether
 // the form makes one.
-import ./helpers { plots_of }
+import ./helpers { plots_of, worn }
 import ./outcomes { outcomes_of }
 
 fn is_match(buried: Str, inscribed: Str) -> Bool {
@@ -17,17 +17,6 @@ const kinships: List<Text> = [
   "mother of", "father of", "sister of", "brother of", "son of", "daughter of", "dau. of",
   "infant daughter of", "granddaughter of", "grandson of", "niece of", "nephew of", "child of",
 ]
-
-// Wears away each letter whose bit is set.
-fn worn(text: Str, wear: u32) -> Text {
-  var left = ""
-  for at, letter in text.bytes {
-    is_lost = letter is 'a'..='z' and (wear >> (at % 32)) & 1 == 1
-    left.push_char(if is_lost { '?' } else { Char(letter) })
-  }
-
-  left
-}
 
 test "a stone is its own person's and never the relative's, however worn the words between" (
   kinship: u8,
