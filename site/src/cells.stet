@@ -129,7 +129,7 @@ pub fn person_in(cells: [Cell]) -> Person? {
   date = compared_date(cells)
   year = phrases.read_person(text_of(cells, date)).year
   Person {
-    name: Name(parts.map(part => part.0).join(" ")),
+    name: Name(parts.map(part => part.0).join("\t")),
     year: if year is none { parts.filter_map(part => part.1).first() } else { year },
     is_year_of_death: date == :death and year is not none,
   }

@@ -1,15 +1,38 @@
 // A line may name a relative beside its own person. These follow it through to the result.
-import ./helpers { judged, report, worn }
+import ./helpers { judged, matched, report, worn }
 
 test judged {
-  "Mary Hale", "Thomas Hale, son of John and Mary"         => :uncertain
-  "John Hale", "Mary Hale, wife of the late John"          => :uncertain
-  "Hale, wife of John", "John Hale"                        => :uncertain
-  "Thomas Hale", "Thomas Hale, son of John and Mary"       => :agrees
-  "John Hale", "John Hale, son of John and Mary"           => :agrees
-  "Thomas Henry Hale", "Thomas Hale, son of John and Mary" => :close
-  "Thomas Hale", "Thomas, son of John and Mary Hale"       => :agrees
-  "Mary Hale", "Mary, wife of John"                        => :close
+  "Mary Hale", "Thomas Hale, son of John and Mary"               => :uncertain
+  "John Hale", "Mary Hale, wife of the late John"                => :uncertain
+  "Hale, wife of John", "John Hale"                              => :uncertain
+  "Thomas Hale", "Thomas Hale, son of John and Mary"             => :agrees
+  "John Hale", "John Hale, son of John and Mary"                 => :agrees
+  "Thomas Henry Hale", "Thomas Hale, son of John and Mary"       => :close
+  "Thomas Hale", "Thomas, son of John and Mary Hale"             => :agrees
+  "Mary Hale", "Thomas Hale, son of John by Mary"                => :uncertain
+  "Mary Hale", "Thomas Hale, son of John and his dear wife Mary" => :uncertain
+  "John Hale", "Mary Hale, wife of the ab?ve John"               => :uncertain
+  "Thomas Hale", "Thomas, son of John Hale and Mary his wife"    => :agrees
+  "Mary J. Hale", "Mary, wife of John"                           => :close
+  "John Hale, March", "Hale, wife of John, March"                => :uncertain
+  "The late John Hale", "The late wife of John Hale"             => :uncertain
+  "Mary Hale", "Mary, wife of Dr Hale"                           => :agrees
+  "Mary Hale", "Mary wife of John, Hale"                         => :agrees
+  "Mary Hale", "Mary, wife of ???? Hale"                         => :agrees
+  "Mary Ann Dunn", "Mary Ann, wife of Dr Hale"                   => :uncertain
+  "Mary Hale", "Mary, wife of John"                              => :close
+}
+
+test "the form says why one word isn't enough" {
+  expect report("A1, Hale, wife of John, 1890", "A1 John Hale 1890").results
+    == ["Uncertain. Only one name agrees, and this may be the relative who's mentioned."]
+}
+
+test "a surname's own cell is never a relative's first name" {
+  forenames =
+    each("Mary Ann, wife of John", "Mary Ann, wife of the above", "Mary Ann, wife of ????")
+  expect report("Plot;Surname;Forenames;Died\nA1;Hale;{forenames};1890", "A1 Mary Ann Hale 1890")
+    == matched
 }
 
 test "in a shared grave, a son's stone is his own and not his mother's" {

@@ -1,13 +1,14 @@
 // Compares whole names. Their words may come in any order, since a register often has the
 // surname first.
-import text_search
-import unicode
 import ./partners
 import ./phrases { months }
+import ./relatives
 import ./words { WordFit, legible_count }
 
-// The words that identify someone. Those that are wholly worn away are left out.
-pub data Name { words: List<Text>, title: Title? }
+// The words that identify someone. Those that are wholly worn away are left out. `relatives` are
+// the first names of any kin whom the line mentions. If `ends_in_doubt`, the last word was lent as
+// a surname, but may be one of those.
+pub data Name { words: List<Text>, title: Title?, relatives: List<Text>, ends_in_doubt: Bool }
 
 // These can put a woman under her husband's or her father's name.
 pub table Title | label: Str {
@@ -22,21 +23,14 @@ pub type NameFit =
   | shortened  // One has an initial or an abbreviation, or lacks a middle name.
   | respelled
   | one_word   // There's only one word to go by, and it agrees.
+  | relative   // One word agrees, but one of the two has the first name of the other's relative.
   | partly     // One word agrees and another doesn't, as with two members of a family.
   | illegible  // There's too little to go by.
   | different
 
 const fewest_telling_letters = 4
 
-const relations: List<Text> = ["wife", "husband", "widow", "son", "daughter", "relict"]
-
-// These come before a relative's name. Anywhere else only `relations` are dropped from a name,
-// since "Mother Hale" isn't just any Hale.
-const kinships: List<Text> = relations + [
-  "aunt", "brother", "child", "children", "consort", "dau", "daughters", "daur", "father",
-  "grandchild", "granddaughter", "grandfather", "grandmother", "grandson", "infant", "mother",
-  "nephew", "niece", "parents", "sister", "sons", "spouse", "uncle", "widower",
-]
+pub const relations: List<Text> = ["wife", "husband", "widow", "son", "daughter", "relict"]
 
 const fillers: List<Text> = [
   "above", "also", "and", "beloved", "dr", "her", "his", "illegible", "in", "loving", "memory",
@@ -50,11 +44,13 @@ const date_lead_ins: List<Text> = [
 ]
 
 pub fn Name.new(written: Str) -> Name {
-  plain = text_search.fold(written).replace("'", "").replace("’", "")
-  found: List<Text> =
-    unicode.split_where(plain, c => c != '?' and not unicode.is_letter(c)).map(word => Text(word))
-  own = without_relative(found)
-  Name { words: own.filter(word => is_telling(word)), title: title_in(own) }
+  household = relatives.household_in(written)
+  Name {
+    words: household.own.filter(word => is_telling(word)),
+    title: title_in(household.own),
+    relatives: household.relatives.filter(word => is_telling(word)),
+    ends_in_doubt: household.ends_in_doubt,
+  }
 }
 
 // A title comes before the name, though a surname may lead, as in "Hale, Mrs John". There's none
@@ -71,30 +67,11 @@ pub fn lone_title(a: Name, b: Name) -> Title? {
   if a.title is none { b.title } else if b.title is none { a.title } else { none }
 }
 
-fn is_telling(word: Str) -> Bool {
+pub fn is_telling(word: Str) -> Bool {
   legible_count(word) > 0 and not fillers.has(word) and not relations.has(word)
 }
 
-// "Mary, wife of John Hale" names Mary Hale, and mustn't be taken for John. With no name of her
-// own, she isn't lent his, since "Hale" alone would fit him too.
-fn without_relative(found: [Text]) -> List<Text> {
-  for at in 1..found.size - 1 {
-    if could_be(found[at], ["of", "to"]) and could_be(found[at - 1], kinships) {
-      if not found[..at - 1].any(word => is_telling(word)) { return [] }
-
-      // "Child", or a worn word that could be "son", could be her surname too.
-      may_be_name = found[at - 1] == "child" or not kinships.has(found[at - 1])
-      own = if may_be_name { found[..at] } else { found[..at - 1] }
-      last = found[found.size - 1]
-      lends_surname = at + 2 < found.size and not own.has(last)
-      return if lends_surname { own + [last] } else { own }
-    }
-  }
-
-  found
-}
-
-fn could_be(word: Str, choices: [Text]) -> Bool {
+pub fn could_be(word: Str, choices: [Text]) -> Bool {
   choices.has(word) or (word.has('?') and choices.any(choice => words.fit(word, choice) == :worn))
 }
 
@@ -111,11 +88,24 @@ pub fn compare(a: Name, b: Name) -> NameFit {
   if sure_links == 0 and not is_initial_and_month(a, b) { return :illegible }
 
   // A month doesn't make "Widow Hale, March 1890" a fuller name, though "Mrs Ann March" is one.
-  rests_on_month = sure_links == 1 and not is_whole and lone_title(a, b) is not none
-  if links.size == 1 or rests_on_month { return :one_word }
+  rests_on_month = sure_links == 1 and not is_whole
+  own_links = links.count(link => a.is_surely_own(link.in_a) and b.is_surely_own(link.in_b))
+  if (own_links <= 1 or rests_on_month) and (a.may_mention(b) or b.may_mention(a)) {
+    return :relative
+  }
+
+  if links.size == 1 or (rests_on_month and lone_title(a, b) is not none) { return :one_word }
   if links.any(link => link.fit == :respelled) { return :respelled }
   if links.any(link => link.fit == :worn) { return :worn }
   if is_whole and links.all(link => link.fit == :same) { :same } else { :shortened }
+}
+
+fn Name.is_surely_own(self, at: Int) -> Bool { not (@ends_in_doubt and at == @words.size - 1) }
+
+// Whether the other person has the first name of one of this one's relatives.
+fn Name.may_mention(self, other: Name) -> Bool {
+  names = other.words.filter(word => not is_middle_initial(word, other))
+  @relatives.any(relative => names.any(word => words.fit(relative, word) is not none))
 }
 
 // A name runs up to the figures of its date, so its last words may be that date's first. This
@@ -175,7 +165,9 @@ fn link_words(a: Name, b: Name) -> List<Link> {
 
 // Against "John Hale", the first name of "Mary J. Hale" is Mary, and her J mustn't stand in for it.
 fn is_spare_initial(word: Str, own: Name, other: Name) -> Bool {
-  word.char_count() == 1
-    and other.words.size == 2
-    and own.words.count(it => it.char_count() > 1) >= 2
+  other.words.size == 2 and is_middle_initial(word, own)
+}
+
+fn is_middle_initial(word: Str, own: Name) -> Bool {
+  word.char_count() == 1 and own.words.count(it => it.char_count() > 1) >= 2
 }

@@ -58,7 +58,7 @@ pub fn Likeness.verdict(self) -> Verdict {
   // A match takes someone off the list to revisit, so it's never made against the evidence, or
   // on a year alone.
   claim if result.is_match {
-    @year != :different and @name is not (:different | :partly | :illegible)
+    @year != :different and @name is not (:different | :partly | :relative | :illegible)
   }
 
   // "Widow Hale" isn't John Hale, and "Mrs John Hale" may not be.
@@ -81,7 +81,7 @@ table weigh(name: NameFit, year: YearFit) -> Verdict {
   :one_word             | :same                           => :close
   :same or :worn or :shortened or :respelled | _          => :doubtful
   _                     | :different                      => :different
-  :one_word             | _                               => :doubtful
+  :one_word or :relative | _                               => :doubtful
   :partly or :illegible | :same                           => :doubtful
   :illegible            | _                               => :possible
   _                     | _                               => :different

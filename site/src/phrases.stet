@@ -182,7 +182,8 @@ pub fn read_person(written: Str) -> Person {
 
 pub fn has_year(text: Str) -> Bool { read_person(text).year is not none }
 
-// The name runs up to the dates, and the year is that of the death or the burial.
+// The name runs up to the dates, and the year is that of the death or the burial. The name keeps a
+// comma for each break, since one may come between two relatives.
 pub fn read_name_and_year(written: Str) -> (Text, Year?) {
   said = shorthand.written_out(written)
   breaks = breaks_in(said)
@@ -202,15 +203,18 @@ pub fn read_name_and_year(written: Str) -> (Text, Year?) {
   }
 
   year = year_of_death(dates)
-  name: List<Text> = if is_date_first {
-    without_dates(found, breaks)
-  } else if year is none {
-    without_lost_year(found[..name_size], breaks)
-  } else {
-    copy found[..name_size]
+  if year is none {
+    name_size = size_before_lost_year(found[..name_size], breaks)
   }
 
-  (name.join(" "), year)
+  var parts: List<List<Text>> = [[]]
+  for at, word in found {
+    if breaks.has(at) { parts.push([]) }
+    is_name = if is_date_first { not is_in_date(found, at, breaks) } else { at < name_size }
+    if is_name { parts[parts.size - 1].push(word) }
+  }
+
+  (parts.filter(part => not part.is_empty()).map(part => part.join(" ")).join(", "), year)
 }
 
 // Reads "March 30, 1890" as "30 March 1890". But "Ann March, 30, 1890" is a name and an age.
@@ -306,16 +310,16 @@ fn is_worn_month(previous: Str, rest: [Text]) -> Bool {
 
 // A year that's worn away looks just like a worn name of four letters. Where a line has no other,
 // "????" is its year if that comes last, or stands between a whole name and a remark.
-fn without_lost_year(found: [Text], breaks: Set<Int>) -> List<Text> {
-  at = found.find_last_where(word => word == "????") else return found
+fn size_before_lost_year(found: [Text], breaks: Set<Int>) -> Size {
+  at = found.find_last_where(word => word == "????") else return found.size
   var end = at + 1
   is_year = end == found.size or (at >= 2 and breaks.has(end))
-  if not is_year { return found }
+  if not is_year { return found.size }
   loop {
     match found[..end] {
       [.., "b" | "c" | "d", "????"] => end -= 2
       [.., "????"] => end -= 1
-      else => return found[..end]
+      else => return end
     }
   }
 }
@@ -354,26 +358,20 @@ fn is_between_break_and_age(found: [Text], at: Int, breaks: Set<Int>) -> Bool {
   breaks.has(at) and not breaks.has(at + 1) and has_digit(age) and age.size <= 3 and not ends_date
 }
 
-// A month or an initial stays unless it's in a date, and so does the "of" in "wife of".
-fn without_dates(found: [Text], breaks: Set<Int>) -> List<Text> {
-  var name = List<Text>()
-  for at, word in found {
-    (previous, next) = (found.get(at - 1) else "", found.get(at + 1) else "")
-    is_date = match word {
-      "b" | "c" | "d" => leads_to_figures(found, at, breaks) or next == "????"
-      "of" | "to" => previous == "years"
-      "????" => false
-      _ if months.has(word) => leads_to_figures(found, at, breaks)
-        or (is_day(previous) and not breaks.has(at))
-        or is_full_date(previous, word, next)
-        or (at == 0 and begins_with_month(found, breaks))
-      else => is_part_of_dates(word)
-    }
-
-    if not is_date { name.push(word) }
+// A month or an initial is the name's unless it's in a date. So are the words of "son of John and
+// the late Mary".
+fn is_in_date(found: [Text], at: Int, breaks: Set<Int>) -> Bool {
+  (previous, word, next) = (found.get(at - 1) else "", found[at], found.get(at + 1) else "")
+  match word {
+    "b" | "c" | "d" => leads_to_figures(found, at, breaks) or next == "????"
+    "of" | "to" => previous == "years"
+    "????" | "and" | "the" => false
+    _ if months.has(word) => leads_to_figures(found, at, breaks)
+      or (is_day(previous) and not breaks.has(at))
+      or is_full_date(previous, word, next)
+      or (at == 0 and begins_with_month(found, breaks))
+    else => is_part_of_dates(word)
   }
-
-  name
 }
 
 pub fn is_part_of_dates(word: Str) -> Bool {

@@ -1,0 +1,133 @@
+// Tells a person's own names from those of the relatives whom the line mentions.
+import text_search
+import unicode
+import ./names { could_be, is_telling, relations }
+
+// These come before a relative's name. Anywhere else only `relations` are dropped from a name,
+// since "Mother Hale" isn't just any Hale.
+const kinships: List<Text> = relations + [
+  "aunt", "brother", "child", "children", "consort", "dau", "daughters", "daur", "father",
+  "grandchild", "granddaughter", "grandfather", "grandmother", "grandson", "infant", "mother",
+  "nephew", "niece", "parents", "sister", "sons", "spouse", "uncle", "widower",
+]
+
+// These may come before a relative's first name. So may `titles`, but a surname may follow those.
+const lead_ins: List<Text> = ["above", "aforesaid", "late", "named", "said", "sir"]
+
+const titles: List<Text> = [
+  "capt", "captain", "col", "colonel", "doctor", "dr", "lieut", "lieutenant", "lt", "major", "miss",
+  "mr", "mrs", "rev", "revd", "reverend", "sergeant", "sgt",
+]
+
+// `own` are the person's words, with any surname that's lent, and `relatives` are the others' first
+// names. If `ends_in_doubt`, the word that's lent is among those too.
+pub data Household { own: List<Text>, relatives: List<Text> = [], ends_in_doubt: Bool = false }
+
+// "Mary, wife of John Hale" names Mary Hale, and mustn't be taken for John. With no name of her
+// own, she isn't lent his, since "Hale" alone would fit him too.
+pub fn household_in(written: Str) -> Household {
+  found = words_in(written)
+  for at in 0..found.size - 2 {
+    if not is_kinship_at(found, at) { continue }
+    before = own_words(found[..at])
+    if not before.any(word => is_telling(word)) { return Household { own: [] } }
+
+    // "Child", or a worn word that could be "son", could be her surname too.
+    kinship = found[at].text
+    own = if kinship == "child" or not kinships.has(kinship) { before + [kinship] } else { before }
+    return with_surname(own, before.count(word => is_name(word)), relatives_in(found[at + 2..]))
+  }
+
+  Household { own: own_words(found) }
+}
+
+// A word in lower case and without accents, and the punctuation before it.
+data Word { gap: Text, text: Text }
+
+fn words_in(written: Str) -> List<Word> {
+  plain = text_search.fold(written).replace("'", "").replace("’", "")
+  var found = List<Word>(), rest = plain[..]
+  loop {
+    (gap, start) = unicode.split_prefix_where(rest, c => not is_in_word(c))
+    (text, after) = unicode.split_prefix_where(start, is_in_word)
+    if text.is_empty() { return found }
+    found.push(Word { gap, text })
+    rest = after
+  }
+}
+
+fn is_in_word(c: Char) -> Bool { c == '?' or unicode.is_letter(c) }
+
+// A word that's worn away still has its place in a name.
+fn is_name(word: Str) -> Bool { is_telling(word) or word.has('?') }
+
+fn own_words(found: [Word]) -> List<Text> {
+  var own = List<Text>()
+  for word in found {
+    if word.text != "late" or own.last() != "the" { own.push(word.text) }
+  }
+
+  own
+}
+
+fn is_kinship_at(found: [Word], at: Int) -> Bool {
+  found.get(at + 1) is some(next)
+    and could_be(next.text, ["of", "to"])
+    and could_be(found[at].text, kinships)
+}
+
+// One word is a first name. But after a title or a comma, as in "Mr Hale" and "John, Hale", it may
+// be a surname, and in a spreadsheet's next cell it is.
+type Relative { names: List<Text> = [], may_be_surname: Bool = false, has_surname: Bool = false }
+
+fn relatives_in(found: [Word]) -> List<Relative> {
+  var all = List<Relative>(), current = Relative {}, next_at = 0
+  for at, word in found {
+    if at < next_at { continue }
+    joint = joint_size(found, at, not current.names.is_empty())
+    has_and = word.gap.has('&') or word.gap.has('+')
+    if joint > 0 or has_and or word.gap.has(',') {
+      all.push(replace(edit current, Relative { may_be_surname: joint == 0 and not has_and }))
+    }
+
+    next_at = at + joint
+    if joint > 0 { continue }
+    is_first = current.names.is_empty()
+    if is_first and is_plainly(word.text, titles) {
+      current.may_be_surname = true
+    } else if is_name(word.text) and not (is_first and is_plainly(word.text, lead_ins)) {
+      current.has_surname = not is_first or word.gap.has('\t')
+      current.names.push(word.text)
+    }
+  }
+
+  (all + [current]).filter(relative => not relative.names.is_empty())
+}
+
+// With more than one letter worn, a first name would often fit as well.
+fn is_plainly(word: Str, choices: [Text]) -> Bool {
+  word.bytes.count(c => c == '?') <= 1 and could_be(word, choices)
+}
+
+// How many words begin another relative here, as "and", "the late", "wife" and "mother of" do.
+fn joint_size(found: [Word], at: Int, follows_name: Bool) -> Int {
+  (word, rest) = (found[at].text, found[at + 1..])
+  is_the_late = rest.size > 1 and could_be(word, ["the"]) and could_be(rest[0].text, ["late"])
+  if is_the_late or (rest.size > 1 and is_kinship_at(found, at)) { return 2 }
+  is_worn_and = follows_name and not rest.is_empty() and could_be(word, ["and"])
+  is_kin = kinships.has(word) and word != "child"
+  if word is "and" | "by" or is_worn_and or is_kin { 1 } else { 0 }
+}
+
+// A word that may be a surname is lent, so that "Mary Ann, wife of Dr Hale" isn't Mary Ann Dunn.
+// It's taken for one only where the person has just one name of her own.
+fn with_surname(own: [Text], own_names: Int, all: [Relative]) -> Household {
+  var relatives = all.map(relative => relative.names[0])
+  is_unsure = all.last() is some(last) and last.may_be_surname and not last.has_surname
+  lender = if is_unsure { all.last() } else { all.last_where(relative => relative.has_surname) }
+  surname = lender?.names.last() else return Household { own, relatives }
+  ends_in_doubt = is_unsure and own_names > 1 and is_telling(surname)
+  if lender?.names.size == 1 and not ends_in_doubt { relatives.retain(name => name != surname) }
+  if own.has(surname) { return Household { own, relatives } }
+  Household { own: own + [surname], relatives, ends_in_doubt }
+}
