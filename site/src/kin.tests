@@ -35,6 +35,18 @@ test "a surname's own cell is never a relative's first name" {
     == matched
 }
 
+test "a shortened kinship doesn't match the relative" {
+  expect judged("John Hale", "Mary, {each("w.", "wid.", "d.", "d")} of John Hale") == :uncertain
+  expect judged("John Hale", each("Thomas, s. of John Hale", "Baby of John Hale")) == :uncertain
+  expect judged("John Tasker's child", "John Tasker") == :uncertain
+}
+
+test "a shortened kinship leaves the person's own match" {
+  expect judged("Mary Hale", "Mary, w. of John Hale") == :agrees
+  expect judged("Thomas Hale", "Thomas, s. of John Hale") == :agrees
+  expect judged("Mary Hale", "Mary Hale d. of fever") is :agrees | :close
+}
+
 test "in a shared grave, a son's stone is his own and not his mother's" {
   register = "A1, Mary Hale, 1890\nA1, Thomas Hale, 1890"
   expect report(register, "A1 Thomas Hale, son of John and Mary, 1890").results
