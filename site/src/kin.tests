@@ -127,3 +127,27 @@ test "however a family is named, its surname is lent to someone who has none" (f
   expect judged(person, "Lydia Hale") == if has_surname { :agrees } else { :close }
   expect judged(person, "Lydia Dunn") == if has_surname { :uncertain } else { :close }
 }
+
+// A way to write a kinship, and the same in full. @ stands for the relative.
+const other_ways: List<(Text, Text)> = [
+  ("w. of @", "wife of @"), ("w of @", "wife of @"), ("W. OF @", "wife of @"),
+  ("wid. of @", "widow of @"), ("Wid of @", "widow of @"), ("w?d. of @", "widow of @"),
+  ("d. of @", "daughter of @"), ("d of @", "daughter of @"), ("d.of @", "daughter of @"),
+  ("s. of @", "son of @"), ("S of @", "son of @"), ("s. ?? @", "son of @"),
+  ("infant s. of @", "infant son of @"), ("Baby of @", "Child of @"), ("@'s child", "Child of @"),
+  ("@’s baby", "Child of @"), ("@'S WIFE", "wife of @"), ("@'s infant son", "infant son of @"),
+]
+
+const people_named: List<Text> = ["John Hale", "John", "the late John Hale", "John and Ann Hale"]
+
+test "however a kinship is written, it comes to what it does in full" (way: u8, named: u8) {
+  (short, full) = other_ways[way % other_ways.size]
+  relative = people_named[named % people_named.size]
+  for own in ["", "Mary, ", "Mary Hale, ", "Hale, ", "Hale, Mary, "] {
+    for other in ["John Hale", "Mary Hale", "Ann Hale", "Mary Dunn"] {
+      (person, in_full) = (own + short.replace("@", relative), own + full.replace("@", relative))
+      expect judged(person, other) == judged(in_full, other)
+      expect matches(person, other) == matches(in_full, other)
+    }
+  }
+}
