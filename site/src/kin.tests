@@ -47,6 +47,13 @@ test "a shortened kinship leaves the person's own match" {
   expect judged("Mary Hale", "Mary Hale d. of fever") is :agrees | :close
 }
 
+test "an initial, a worn date or an apostrophe by itself is no kinship" {
+  expect judged("Hale, John W., of Leeds", "John William Hale, of Leeds") == :close
+  expect judged("Ann March", "Ann d. ?? March") == :close
+  expect judged("Mary O'Neill", "Mary O’Neill, St John's parish") == :close
+  expect judged("John James", "John James' child") == :uncertain
+}
+
 test "in a shared grave, a son's stone is his own and not his mother's" {
   register = "A1, Mary Hale, 1890\nA1, Thomas Hale, 1890"
   expect report(register, "A1 Thomas Hale, son of John and Mary, 1890").results
@@ -131,7 +138,7 @@ test "however a family is named, its surname is lent to someone who has none" (f
 // A way to write a kinship, and the same in full. @ stands for the relative.
 const other_ways: List<(Text, Text)> = [
   ("w. of @", "wife of @"), ("w of @", "wife of @"), ("W. OF @", "wife of @"),
-  ("wid. of @", "widow of @"), ("Wid of @", "widow of @"), ("w?d. of @", "widow of @"),
+  ("wid. of @", "widow of @"), ("Wid of @", "widow of @"), ("w?d. of @", "w?dow of @"),
   ("d. of @", "daughter of @"), ("d of @", "daughter of @"), ("d.of @", "daughter of @"),
   ("s. of @", "son of @"), ("S of @", "son of @"), ("s. ?? @", "son of @"),
   ("infant s. of @", "infant son of @"), ("Baby of @", "Child of @"), ("@'s child", "Child of @"),

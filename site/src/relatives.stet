@@ -2,14 +2,18 @@
 import text_search
 import unicode
 import ./names { could_be, is_telling, relations }
+import ./phrases { months }
 
 // These come before a relative's name. Anywhere else only `relations` are dropped from a name,
 // since "Mother Hale" isn't just any Hale.
 const kinships: List<Text> = relations + [
-  "aunt", "brother", "child", "children", "consort", "dau", "daughters", "daur", "father",
+  "aunt", "baby", "brother", "child", "children", "consort", "dau", "daughters", "daur", "father",
   "grandchild", "granddaughter", "grandfather", "grandmother", "grandson", "infant", "mother",
   "nephew", "niece", "parents", "sister", "sons", "spouse", "uncle", "widower",
 ]
+
+// Anywhere but just before "of", most of these are initials.
+const short_kinships: List<Text> = ["d", "s", "w", "wid"]
 
 // These may come before a relative's first name. So may `titles`, but a surname may follow those.
 const lead_ins: List<Text> = ["above", "aforesaid", "late", "named", "said", "sir"]
@@ -26,7 +30,7 @@ pub data Household { own: List<Text>, relatives: List<Text> = [], ends_in_doubt:
 // "Mary, wife of John Hale" names Mary Hale, and mustn't be taken for John. With no name of her
 // own, she isn't lent his, since "Hale" alone would fit him too.
 pub fn household_in(written: Str) -> Household {
-  found = words_in(written)
+  found = with_kinship_first(words_in(written))
   for at in 0..found.size - 2 {
     if not is_kinship_at(found, at) { continue }
     before = own_words(found[..at])
@@ -34,29 +38,53 @@ pub fn household_in(written: Str) -> Household {
 
     // "Child", or a worn word that could be "son", could be her surname too.
     kinship = found[at].text
-    own = if kinship == "child" or not kinships.has(kinship) { before + [kinship] } else { before }
+    own = if kinship == "child" or kinship.has('?') { before + [kinship] } else { before }
     return with_surname(own, before.count(word => is_name(word)), relatives_in(found[at + 2..]))
   }
 
   Household { own: own_words(found) }
 }
 
-// A word in lower case and without accents, and the punctuation before it.
-data Word { gap: Text, text: Text }
+// A word in lower case and without accents, and the punctuation before it. The `owner` of "Hale's"
+// is "hale".
+data Word { gap: Text, text: Text, owner: Text? = none }
 
 fn words_in(written: Str) -> List<Word> {
-  plain = text_search.fold(written).replace("'", "").replace("’", "")
+  plain = text_search.fold(written).replace("’", "'")
   var found = List<Word>(), rest = plain[..]
   loop {
     (gap, start) = unicode.split_prefix_where(rest, c => not is_in_word(c))
-    (text, after) = unicode.split_prefix_where(start, is_in_word)
+    (text, after) = unicode.split_prefix_where(start, c => is_in_word(c) or c == '\'')
     if text.is_empty() { return found }
-    found.push(Word { gap, text })
+    found.push(Word { gap, text: text.replace("'", ""), owner: owner_in(text) })
     rest = after
   }
 }
 
 fn is_in_word(c: Char) -> Bool { c == '?' or unicode.is_letter(c) }
+
+fn owner_in(word: Str) -> Text? {
+  (owner, ending) = word.cut_last('\'')
+  is_possessive = ending is some("s" | "?") or (ending == "" and owner.ends_with("s"))
+  if is_possessive { owner.replace("'", "") } else { none }
+}
+
+// Reads "Ann, John Tasker's infant child" as "Ann, infant son of John Tasker". Which kin it is
+// doesn't matter. The relative's name goes back to the comma before it.
+fn with_kinship_first(take found: List<Word>) -> List<Word> {
+  at = found.find_where(word => word.owner is not none) else return found
+  end = at + 1 + (found[at + 1..].find_where(word => word.gap.has(',')) else found.size - at - 1)
+  after = found[at + 1..end]
+  var kin = after.find_where(word => could_be(word.text, kinships)) else return found
+  while after.get(kin + 1) is some(next) and kinships.has(next.text) { kin += 1 }
+
+  start = found[..at + 1].find_last_where(word => word.gap.has(',')) else 0
+  var relative: List<Word> = found[start..at + 1]
+  relative[0].gap = " "
+  relative[at - start].text = found[at].owner else panic("it was found by that")
+  kinship = [Word { gap: " ", text: "son" }, Word { gap: " ", text: "of" }]
+  found[..start] + after[..kin] + kinship + relative + found[at + kin + 2..]
+}
 
 // A word that's worn away still has its place in a name.
 fn is_name(word: Str) -> Bool { is_telling(word) or word.has('?') }
@@ -71,9 +99,13 @@ fn own_words(found: [Word]) -> List<Text> {
 }
 
 fn is_kinship_at(found: [Word], at: Int) -> Bool {
-  found.get(at + 1) is some(next)
-    and could_be(next.text, ["of", "to"])
-    and could_be(found[at].text, kinships)
+  [word, next, relative, ..] = found[at..] else return false
+  if not could_be(next.text, ["of", "to"]) { return false }
+  if could_be(word.text, kinships) { return true }
+
+  // There's none in "Hale, John W., of Leeds" or "d. ?? March".
+  is_day = next.text == "??" and could_be(relative.text, months)
+  could_be(word.text, short_kinships) and not next.gap.has(',') and not is_day
 }
 
 // One word is a first name. But after a title or a comma, as in "Mr Hale" and "John, Hale", it may
@@ -113,7 +145,7 @@ fn is_plainly(word: Str, choices: [Text]) -> Bool {
 fn joint_size(found: [Word], at: Int, follows_name: Bool) -> Int {
   (word, rest) = (found[at].text, found[at + 1..])
   is_the_late = rest.size > 1 and could_be(word, ["the"]) and could_be(rest[0].text, ["late"])
-  if is_the_late or (rest.size > 1 and is_kinship_at(found, at)) { return 2 }
+  if is_the_late or is_kinship_at(found, at) { return 2 }
   is_worn_and = follows_name and not rest.is_empty() and could_be(word, ["and"])
   is_kin = kinships.has(word) and word != "child"
   if word is "and" | "by" or is_worn_and or is_kin { 1 } else { 0 }
