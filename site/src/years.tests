@@ -105,3 +105,21 @@ test "a B is still an initial where no date plainly follows it" {
 test "a lost year ends a whole date, whichever of day and month comes first" {
   expect read_person("John Hale 1820 - {each("March 3,", "3 March")} ???? 70") == john_hale("????")
 }
+
+test "a worn word between two years doesn't make the birth the year compared" {
+  dates = each(
+    "5 Jan 1820 - 3 M?rch 1890",
+    "5 Jan 1820 - ?? Mar 1890",
+    "1820 - 3 ????? 1890",
+    "1820 d?ed 1890",
+    "1820 † 1890",
+  )
+  expect report_on_one("John Hale, 1890", "John Hale {dates}") == matched
+  expect report_on_one("John Hale, 1820", "John Hale {dates}")
+    == revisited("Uncertain. The years differ.")
+}
+
+test "any other worn word after a year still begins a remark" {
+  remark = each("er?cted 1920", "also M?ry 1920")
+  expect report_on_one("John Hale, 1890", "John Hale 1890, {remark}") == matched
+}
