@@ -1,8 +1,8 @@
 // A line may have several years. These follow the one that's compared through to the result.
-import ./helpers { Report, matched, report_on_one, revisited }
+import ./helpers { Report, matched, report_on_one, revisited, worn }
 import ./names { Name }
 import ./people { Person, Year }
-import ./phrases { read_person }
+import ./phrases { months, read_person }
 
 test "a stone is its own burial's, and not that of a namesake buried in its year of birth" {
   said = each(
@@ -122,4 +122,29 @@ test "a worn word between two years doesn't make the birth the year compared" {
 test "any other worn word after a year still begins a remark" {
   remark = each("er?cted 1920", "also M?ry 1920")
   expect report_on_one("John Hale, 1890", "John Hale 1890, {remark}") == matched
+}
+
+// M stands for a month, and B and D for the years of birth and of death.
+const legible_lives: List<Text> = [
+  "B - 3 M D", "5 Jan B - M 3rd, D", "B-30 M D", "B - M D", "B died D", "B, died on the 3rd of M D",
+  "B buried M D", "B d. 3 M D", "B † 3 M D", "B †M D", "B diedD", "B - 3MD", "B - ?? M D",
+  "B - ??th M D", "born B died 3 M D", "B died D aged 70", "B died D, reopened 2150",
+]
+
+test "however the words between two legible years are worn, the later is the death" (
+  month: u8,
+  wear: u32,
+) {
+  for life in legible_lives {
+    dates = life.replace("M", months[month % months.size])
+    (before, after) = (dates.cut('B'), dates.cut('D'))
+    between = dates[before.0.size + 1..after.0.size]
+    written = "{before.0}1820{worn(between, wear)}1890{after.1 else ""}"
+    expect read_person("John Hale {written}") == john_hale("1890")
+  }
+}
+
+test "a birth that comes second is never the year compared, however it's worn" (wear: u32) {
+  birth = worn(each("born", "b.", "born 5 march", "b. march", "born on the 5th of may"), wear)
+  expect read_person("John Hale died 1890, {birth} 1820").year == "1890"
 }
