@@ -71,9 +71,9 @@ pub fn revisited(result: Str) -> Report {
 // Wears away each letter whose bit is set.
 pub fn worn(text: Str, wear: u32) -> Text {
   var left = ""
-  for at, letter in text.bytes {
-    is_lost = letter is 'a'..='z' and (wear >> (at % 32)) & 1 == 1
-    left.push_char(if is_lost { '?' } else { Char(letter) })
+  for letter in text.chars {
+    is_lost = letter is 'a'..='z' and (wear >> (left.size % 32)) & 1 == 1
+    left.push_char(if is_lost { '?' } else { letter })
   }
 
   left

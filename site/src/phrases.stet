@@ -4,6 +4,7 @@ import ./entries { Place, Row }
 import ./names { Name }
 import ./people { Person, Year }
 import ./shorthand
+import ./worn_dates
 
 // A comma, or the end of a column.
 pub fn is_break(c: Char) -> Bool { c is ',' | '\t' | ';' | '|' | '"' }
@@ -92,8 +93,9 @@ fn begins_with_spaced_date(found: [Text], text: Str) -> Bool {
 // Whether the number that `read_place` would find may be the start of a date instead, as in
 // "d. 9 March 1873" or a bare "1873".
 pub fn may_have_date_for_place(line: Str) -> Bool {
-  found = words_of(line)
+  var found = words_of(line)
   at = found.find_where(word => has_digit(word)) else return false
+  worn_dates.mend(edit found[at..])
   if begins_with_spaced_date(found[at..], line) { return true }
   follows_initial = at == 1 and found[0].size == 1
   to_number(found[at]) is some(number)
@@ -163,13 +165,15 @@ pub const months: List<Text> = [
   "december",
 ]
 
-const date_words: List<Text> = ["age", "aged", "born", "bur", "buried", "died", "interred", "who"]
+pub const date_words: List<Text> = [
+  "age", "aged", "born", "bur", "buried", "died", "interred", "who",
+]
 
 const death_words: List<Text> = [
   "age", "aged", "bur", "buried", "d", "departed", "died", "interred",
 ]
 
-const linking_words: List<Text> = ["and", "b", "c", "d", "in", "of", "on", "the", "to", "years"]
+pub const linking_words: List<Text> = ["and", "b", "c", "d", "in", "of", "on", "the", "to", "years"]
 
 pub fn says_vacant(said: Str) -> Bool {
   words_of(said) is ["vacant" | "empty" | "unused" | "reserved"]
@@ -187,10 +191,11 @@ pub fn has_year(text: Str) -> Bool { read_person(text).year is not none }
 pub fn read_name_and_year(written: Str) -> (Text, Year?) {
   said = shorthand.written_out(written)
   breaks = breaks_in(said)
-  found =
+  var found =
     with_children_as_kin(with_kinship_in_full(words_with_days_first(said), said), said, breaks)
   var name_size = 0
   while name_size < found.size and not begins_dates(found, name_size, breaks) { name_size += 1 }
+  worn_dates.mend(edit found[name_size..])
 
   // Some registers have the date first, and a double grave has its second plot there.
   is_date_first = found[..name_size] is [] | ["&" | "+" | "and" | "to"]

@@ -3,6 +3,7 @@
 import unicode
 import ./people { Year }
 import ./phrases { has_digit, is_dash, is_day, is_figure, months, to_year }
+import ./worn_dates { may_be_day_or_month }
 
 // "b. 1820" becomes "born 1820", "1820-90" becomes "1820-1890" and "Jan-Mar 1890" becomes "Jan
 // 1890".
@@ -55,7 +56,10 @@ fn birth_in_full(word: Str, after: Str) -> Text? {
   // The B is an initial in "Hale, B., 1890", "Ann B. March 1890" and "John B. ???? 1890".
   date = phrases.words_with_days_first(after)
   if phrases.breaks_in(after).has(0) or (word == "B" and not has_digit(date[0])) { return none }
-  year = try date.first_where(it => not (date_openings.has(it) or months.has(it) or is_day(it)))
+  year = try date.first_where(
+    it => to_year(it) is not none
+      or not (date_openings.has(it) or is_day(it) or may_be_day_or_month(it))
+  )
   if to_year(year) is not none { "born" } else { none }
 }
 
@@ -69,7 +73,7 @@ fn second_year(previous: Str, gap: Str, word: Str, after: Str) -> Year? {
 
   // The 30 is a day in "5 Jan 1820-30 March 1890" and "5/1/1820-30/3/1890".
   is_date = phrases.words_of(after) is [month, year, ..]
-    and (months.has(month) or month == "????" or is_day(month))
+    and (may_be_day_or_month(month) or is_day(month))
     and to_year(year) is not none
   if is_day(digits) and is_date { return none }
   Year.of("{century_from(try to_year(previous.lower_ascii()), last_two)}{digits}")

@@ -1,5 +1,5 @@
 // A line may have several years. These follow the one that's compared through to the result.
-import ./helpers { Report, matched, report_on_one, revisited, worn }
+import ./helpers { Report, matched, report_on_one, revisited, walk_of, worn }
 import ./names { Name }
 import ./people { Person, Year }
 import ./phrases { months, read_person }
@@ -126,9 +126,24 @@ test "any other worn word after a year still begins a remark" {
 
 // M stands for a month, and B and D for the years of birth and of death.
 const legible_lives: List<Text> = [
-  "B - 3 M D", "5 Jan B - M 3rd, D", "B-30 M D", "B - M D", "B died D", "B, died on the 3rd of M D",
-  "B buried M D", "B d. 3 M D", "B † 3 M D", "B †M D", "B diedD", "B - 3MD", "B - ?? M D",
-  "B - ??th M D", "born B died 3 M D", "B died D aged 70", "B died D, reopened 2150",
+  "B - 3 M D",
+  "5 Jan B - M 3rd, D",
+  "B-30 M D",
+  "B-15 M D",
+  "B - M D",
+  "B died D",
+  "B, died on the 3rd of M D",
+  "B buried M D",
+  "B d. 3 M D",
+  "B † 3 M D",
+  "B †M D",
+  "B diedD",
+  "B - 3MD",
+  "B - ?? M D",
+  "B - ??th M D",
+  "born B died 3 M D",
+  "B died D aged 70",
+  "B died D, reopened 2150",
 ]
 
 test "however the words between two legible years are worn, the later is the death" (
@@ -147,4 +162,23 @@ test "however the words between two legible years are worn, the later is the dea
 test "a birth that comes second is never the year compared, however it's worn" (wear: u32) {
   birth = worn(each("born", "b.", "born 5 march", "b. march", "born on the 5th of may"), wear)
   expect read_person("John Hale died 1890, {birth} 1820").year == "1890"
+}
+
+fn year_of(dates: Str) -> Text { read_person("John Hale {dates}").year else "none" }
+
+test year_of {
+  "1820 - 3 M?rch ????"                  => "????"
+  "???? - 3 M?rch 1890"                  => "1890"
+  "1820 - ?? ???? 189?"                  => "189?"
+  "1890, ??? ????"                       => "1890"
+  "1890, M?y"                            => "1890"
+  "1890, b?rn 1920"                      => "1890"
+  "b. 5 M?rch 1820 at Leeds, died 1890"  => "1890"
+  "b. ?? March 1820 at Leeds, died 1890" => "1890"
+}
+
+test "a worn word between two years is no part of the name or the place" {
+  dates = each("1820 d?ed 1890", "1820 - 3 M?rch 1890", "1820 † 1890")
+  expect read_person("{dates}, John Hale") == john_hale("1890")
+  expect walk_of("Row A\nAnn 1870\n{dates}\nTom 1901").map(it => it.place.number) == [1, 2, 3]
 }
