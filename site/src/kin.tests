@@ -13,6 +13,8 @@ test judged {
   "Mary Hale", "Thomas Hale, son of John and his dear wife Mary" => :uncertain
   "John Hale", "Mary Hale, wife of the ab?ve John"               => :uncertain
   "Thomas Hale", "Thomas, son of John Hale and Mary his wife"    => :agrees
+  "John Hale", "Hale, wife of Dr John"                           => :uncertain
+  "John Hale", "Hale, mother of Tom, John"                       => :uncertain
   "Mary J. Hale", "Mary, wife of John"                           => :close
   "John Hale, March", "Hale, wife of John, March"                => :uncertain
   "The late John Hale", "The late wife of John Hale"             => :uncertain
@@ -113,7 +115,6 @@ test "however a family is named, a line is its own person's and none of the othe
   family: Family,
 ) {
   for own in ["Lydia Hale", "Hale, Lydia", "???? Hale", "Hale"] {
-    if own == "Hale" and not family.ends_plainly() { continue }
     person = "{own}, {family.written()}"
     if own.contains("Lydia") or family.ends_plainly() {
       expect not matches(person, "Lydia Hale").has(false)
@@ -121,6 +122,9 @@ test "however a family is named, a line is its own person's and none of the othe
 
     for first_name in relatives[..family.relatives().size] {
       for other in ["{first_name} Hale", "Hale {first_name}", "{first_name[..1]}. Hale"] {
+        // "Hale, wife of Dr John" is to "Hale John" just as "Mary, wife of Dr Hale" is to Mary
+        // Hale.
+        if own == "Hale" and other.starts_with("Hale") and not family.ends_plainly() { continue }
         expect not matches(person, other).has(true)
       }
     }

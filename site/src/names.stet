@@ -2,13 +2,12 @@
 // surname first.
 import ./partners
 import ./phrases { months }
-import ./relatives
+import ./relatives { LastWord }
 import ./words { WordFit, legible_count }
 
 // The words that identify someone. Those that are wholly worn away are left out. `relatives` are
-// the first names of any kin whom the line mentions. If `ends_in_doubt`, the last word was lent as
-// a surname, but may be one of those.
-pub data Name { words: List<Text>, title: Title?, relatives: List<Text>, ends_in_doubt: Bool }
+// the first names of any kin whom the line mentions.
+pub data Name { words: List<Text>, title: Title?, relatives: List<Text>, last_word: LastWord }
 
 // These can put a woman under her husband's or her father's name.
 pub table Title | label: Str {
@@ -49,7 +48,7 @@ pub fn Name.new(written: Str) -> Name {
     words: household.own.filter(word => is_telling(word)),
     title: title_in(household.own),
     relatives: household.relatives.filter(word => is_telling(word)),
-    ends_in_doubt: household.ends_in_doubt,
+    last_word: household.last_word,
   }
 }
 
@@ -89,7 +88,7 @@ pub fn compare(a: Name, b: Name) -> NameFit {
 
   // A month doesn't make "Widow Hale, March 1890" a fuller name, though "Mrs Ann March" is one.
   rests_on_month = sure_links == 1 and not is_whole
-  own_links = links.count(link => a.is_surely_own(link.in_a) and b.is_surely_own(link.in_b))
+  own_links = links.count(it => a.is_own(it.in_a, it.in_b) and b.is_own(it.in_b, it.in_a))
   if (own_links <= 1 or rests_on_month) and (a.may_mention(b) or b.may_mention(a)) {
     return :relative
   }
@@ -100,7 +99,11 @@ pub fn compare(a: Name, b: Name) -> NameFit {
   if is_whole and links.all(link => link.fit == :same) { :same } else { :shortened }
 }
 
-fn Name.is_surely_own(self, at: Int) -> Bool { not (@ends_in_doubt and at == @words.size - 1) }
+// "Mary, wife of Dr Hale" is Mary Hale, but "Hale, wife of Dr John" isn't John Hale. Only the
+// word's position in the other name tells them apart.
+fn Name.is_own(self, at: Int, in_other: Int) -> Bool {
+  at < @words.size - 1 or @last_word == :own or (@last_word == :only_surname and in_other > 0)
+}
 
 // Whether the other person has the first name of one of this one's relatives.
 fn Name.may_mention(self, other: Name) -> Bool {

@@ -23,9 +23,15 @@ const titles: List<Text> = [
   "mr", "mrs", "rev", "revd", "reverend", "sergeant", "sgt",
 ]
 
+// Whether a name's last word is surely the person's, or was lent and may be a relative's first name.
+pub type LastWord =
+  | own
+  | only_surname  // She has no other, as in "Mary, wife of Dr Hale".
+  | spare         // She has two names already, as in "Mary Hale, wife of Dr John".
+
 // `own` are the person's words, with any surname that's lent, and `relatives` are the others' first
-// names. If `ends_in_doubt`, the word that's lent is among those too.
-pub data Household { own: List<Text>, relatives: List<Text> = [], ends_in_doubt: Bool = false }
+// names.
+pub data Household { own: List<Text>, relatives: List<Text> = [], last_word: LastWord = :own }
 
 // "Mary, wife of John Hale" names Mary Hale, and mustn't be taken for John. With no name of her
 // own, she isn't lent his, since "Hale" alone would fit him too.
@@ -151,15 +157,14 @@ fn joint_size(found: [Word], at: Int, follows_name: Bool) -> Int {
   if word is "and" | "by" or is_worn_and or is_kin { 1 } else { 0 }
 }
 
-// A word that may be a surname is lent, so that "Mary Ann, wife of Dr Hale" isn't Mary Ann Dunn.
-// It's taken for one only where the person has just one name of her own.
+// Even a word that may be a first name is lent, so that "Mary Ann, wife of Dr Hale" isn't Mary Ann
+// Dunn.
 fn with_surname(own: [Text], own_names: Int, all: [Relative]) -> Household {
-  var relatives = all.map(relative => relative.names[0])
+  relatives = all.filter(it => it.names.size > 1 or not it.has_surname).map(it => it.names[0])
   is_unsure = all.last() is some(last) and last.may_be_surname and not last.has_surname
   lender = if is_unsure { all.last() } else { all.last_where(relative => relative.has_surname) }
   surname = lender?.names.last() else return Household { own, relatives }
-  ends_in_doubt = is_unsure and own_names > 1 and is_telling(surname)
-  if lender?.names.size == 1 and not ends_in_doubt { relatives.retain(name => name != surname) }
-  if own.has(surname) { return Household { own, relatives } }
-  Household { own: own + [surname], relatives, ends_in_doubt }
+  if own.has(surname) or not is_telling(surname) { return Household { own, relatives } }
+  last_word: LastWord = if not is_unsure { :own } else if own_names > 1 { :spare } else { :only_surname }
+  Household { own: own + [surname], relatives, last_word }
 }
