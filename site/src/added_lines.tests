@@ -84,7 +84,7 @@ const typed_lines: List<Text> = [
   "A2, Ann Clark, 1873", "A2 Ann Clark 1873", "A2\tAnn Clark\t1873", "A2, Ann Clark 1873",
   "A2 Ann Clark, 1873", "A-2, Ann, 187?", "Row A plot 2, Ann Clark, 1873", "A2a, Ann Clark, 1873",
   "A1 & A2, Ann Clark, 1873", "A2, Ann Clark, 12 May 1873", "A2, ???? Clark, d. 1873",
-  "A2, Mary wife of John Hale, 1820-1873",
+  "A2, Mary wife of John Hale, 1820-1873", "A2, Ann Clark, ????",
 ]
 
 test "whatever the titles, a place, a name and a year leave that plot empty in no section" (

@@ -184,8 +184,6 @@ pub fn read_person(written: Str) -> Person {
   Person { name: Name(name), year }
 }
 
-pub fn has_year(text: Str) -> Bool { read_person(text).year is not none }
-
 // The name runs up to the dates, and the year is that of the death or the burial. The name keeps a
 // comma for each break, since one may come between two relatives.
 pub fn read_name_and_year(written: Str) -> (Text, Year?) {

@@ -5,7 +5,7 @@ import ./columns { Cell, Titles }
 import ./entries { Entry, Mention, Place, Remark, Row }
 import ./mentions { mentions_of, spans_in, without_own }
 import ./people { Person }
-import ./phrases { has_year, is_plot_alone }
+import ./phrases { is_plot_alone }
 import ./rejoining { ink_of, is_joined_run, is_quoted_run, is_rejoined }
 import ./sections
 import ./typed
@@ -497,6 +497,8 @@ fn without_continued(label: Str) -> Str {
   (before, last) = unicode.split_suffix_where(trimmed, c => not phrases.is_word_separator(c))
   if is_continued(last) { before } else { label }
 }
+
+fn has_year(text: Str) -> Bool { phrases.read_person(text).year is not none }
 
 // A plot is vacant only if the register says that and nothing more. Any other line, even one with
 // no name, is taken for a burial.
