@@ -1,5 +1,7 @@
 # Reviews
 
+Bugs 1, 2, 7, 9 and 10 have since been fixed. The owner settled the other bugs and the questions as limits, which README.md gives.
+
 ## 2027-01-08, at e255ec0
 
 Six bugs, each seen in the built page in Chromium. Unless it's said otherwise, the page gave no warning, and its revisit list said "No plot that you've walked needs another look."
