@@ -122,8 +122,7 @@ test "however a family is named, a line is its own person's and none of the othe
 
     for first_name in relatives[..family.relatives().size] {
       for other in ["{first_name} Hale", "Hale {first_name}", "{first_name[..1]}. Hale"] {
-        // "Hale, wife of Dr John" is to "Hale John" just as "Mary, wife of Dr Hale" is to Mary
-        // Hale.
+        // Nothing tells this from "Mary, wife of Dr Hale" against Mary Hale.
         if own == "Hale" and other.starts_with("Hale") and not family.ends_plainly() { continue }
         expect not matches(person, other).has(true)
       }

@@ -74,17 +74,17 @@ pub fn Likeness.verdict(self) -> Verdict {
 }
 
 table weigh(name: NameFit, year: YearFit) -> Verdict {
-  :same                 | :same                           => :exact
-  :same                 | :worn or :next_year or :unknown => :close
-  :worn or :shortened   | :same or :worn or :next_year    => :close
-  :respelled            | :same or :worn                  => :close
-  :one_word             | :same                           => :close
-  :same or :worn or :shortened or :respelled | _          => :doubtful
-  _                     | :different                      => :different
+  :same                  | :same                           => :exact
+  :same                  | :worn or :next_year or :unknown => :close
+  :worn or :shortened    | :same or :worn or :next_year    => :close
+  :respelled             | :same or :worn                  => :close
+  :one_word              | :same                           => :close
+  :same or :worn or :shortened or :respelled | _           => :doubtful
+  _                      | :different                      => :different
   :one_word or :relative | _                               => :doubtful
-  :partly or :illegible | :same                           => :doubtful
-  :illegible            | _                               => :possible
-  _                     | _                               => :different
+  :partly or :illegible  | :same                           => :doubtful
+  :illegible             | _                               => :possible
+  _                      | _                               => :different
 }
 
 fn compare_years(burial: Year?, death: Year?) -> YearFit {

@@ -23,7 +23,8 @@ const titles: List<Text> = [
   "mr", "mrs", "rev", "revd", "reverend", "sergeant", "sgt",
 ]
 
-// Whether a name's last word is surely the person's, or was lent and may be a relative's first name.
+// Whether a name's last word is surely the person's, or was lent and may be a relative's first
+// name.
 pub type LastWord =
   | own
   | only_surname  // She has no other, as in "Mary, wife of Dr Hale".
@@ -39,13 +40,14 @@ pub fn household_in(written: Str) -> Household {
   found = with_kinship_first(words_in(written))
   for at in 0..found.size - 2 {
     if not is_kinship_at(found, at) { continue }
-    before = own_words(found[..at])
-    if not before.any(word => is_telling(word)) { return Household { own: [] } }
+    var own = own_words(found[..at])
+    if not own.any(word => is_telling(word)) { return Household { own: [] } }
+    own_names = own.count(word => is_name(word))
 
     // "Child", or a worn word that could be "son", could be her surname too.
     kinship = found[at].text
-    own = if kinship == "child" or kinship.has('?') { before + [kinship] } else { before }
-    return with_surname(own, before.count(word => is_name(word)), relatives_in(found[at + 2..]))
+    if kinship == "child" or kinship.has('?') { own.push(kinship) }
+    return with_surname(own, own_names, relatives_in(found[at + 2..]))
   }
 
   Household { own: own_words(found) }
@@ -162,9 +164,16 @@ fn joint_size(found: [Word], at: Int, follows_name: Bool) -> Int {
 fn with_surname(own: [Text], own_names: Int, all: [Relative]) -> Household {
   relatives = all.filter(it => it.names.size > 1 or not it.has_surname).map(it => it.names[0])
   is_unsure = all.last() is some(last) and last.may_be_surname and not last.has_surname
-  lender = if is_unsure { all.last() } else { all.last_where(relative => relative.has_surname) }
-  surname = lender?.names.last() else return Household { own, relatives }
+  surname = all.last_where(it => is_unsure or it.has_surname)?.names.last()
+    else return Household { own, relatives }
   if own.has(surname) or not is_telling(surname) { return Household { own, relatives } }
-  last_word: LastWord = if not is_unsure { :own } else if own_names > 1 { :spare } else { :only_surname }
+  last_word: LastWord = if not is_unsure {
+    :own
+  } else if own_names > 1 {
+    :spare
+  } else {
+    :only_surname
+  }
+
   Household { own: own + [surname], relatives, last_word }
 }

@@ -99,7 +99,7 @@ table about_name(fit: NameFit) -> Str {
   :shortened          => "One name is shortened."
   :respelled          => "The spelling differs."
   :one_word           => "There's only one name to go by."
-  :relative => "Only one name agrees, and this may be the relative who's mentioned."
+  :relative           => "Only one name agrees, and this may be the relative who's mentioned."
   :partly             => "Only part of the name agrees."
   :illegible          => "Too little of the name is known."
 }

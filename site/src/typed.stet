@@ -18,7 +18,8 @@ pub fn shape_under(titles: Titles, found: [Cell]) -> Typed? {
   has_section = titles.columns.any(column => column.kind == :section)
   if not (has_section or (found[0].kind == :row and gives_row(first))) { return none }
 
-  year_at = try found.find_last_where(cell => words_of(cell.text).any(it => to_year(it) is not none))
+  year_at =
+    try found.find_last_where(cell => words_of(cell.text).any(it => to_year(it) is not none))
   is_date_alone = words_of(found[year_at].text).all(word => is_part_of_dates(word))
   name_at = if is_date_alone { year_at - 1 } else { year_at }
   name = words_of((try found.get(name_at)).text).filter(it => it.size > 1 and not has_digit(it))
