@@ -1,4 +1,4 @@
-import test_tabs { css, open_tab, role }
+import test_tabs { css, open_blank_tab, open_tab, role }
 import ./helpers { column }
 
 with test_tabs
@@ -66,4 +66,27 @@ test "each close match gives its reason" {
     "The spelling differs.",
     "Buried the next year.",
   ]
+}
+
+// A clerk's browser may hold just this text, so a change that fails here would lose her work.
+const saved_desk = [
+  `{"register":"Section,Plot,Name,Buried\nOld,A1,Ann Hale,1890\nOld,A2,Tom Dunn,1891\n`,
+  `Old,A3,Eve Crane,1892\nOld,A4,Abe Gale,1893\nOld,A5,vacant,",`,
+  `"walk":"Section Old\nA1 Ann Hale 1850\nA2 Eve Crane 1892\nA3-4 Abe Gale 1893",`,
+  `"accepted":[{"section":"Old","row":"A","first":2,"last":3,"by":1}],"rejected":[],`,
+  `"ticked":["A1 in section Old|Ann Hale, 1890|Ann Hale 1850|uncertain",`,
+  `"A2 in section Old|Tom Dunn, 1891||unmarked","A5 in section Old|vacant||A3-4 Abe Gale 1893"]}`,
+].join("")
+
+test "saved work opens with its decisions and its ticks" {
+  set_time_limit(120s)
+  tab = open_blank_tab()
+  tab.store(:local, "desk", saved_desk)
+  tab.visit("/")
+  expect tab.count(css(".finding")) == 1 and tab.texts(css(".stamp")) == ["Accepted"]
+  expect tab.texts(css(".ruled .status"))
+    == ["Uncertain", "Burial, no stone found", "Match", "Match", "Possible burial"]
+  tab.click("The revisit list")
+  expect tab.texts(css(".revisits label")) == ["A1 Section Old", "A2 Section Old", "A5 Section Old"]
+  expect tab.texts(css(".revisits header p")) == ["3 of 3 ticked off"]
 }

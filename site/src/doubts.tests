@@ -1,7 +1,7 @@
 import test_tabs { css }
 import ./entries { Row }
 import ./form
-import ./helpers { column, open_with, plots_of, someone }
+import ./helpers { column, open_with, plots_of, report, someone }
 import ./outcomes { Outcome, outcomes_of }
 
 fn shown_at(label: Str, register: Str, walk: Str) -> List<Outcome> {
@@ -137,4 +137,13 @@ test "whatever the two lists call a row, none of its graves is empty" (has_stone
 test "a plot inside a range, or just before a month, isn't empty" {
   start = each("A1 through A3", "A1...A3", "Row A plot 1 to Row A plot 3", "A1 & 2, March 1873")
   expect shown_at("A2", "{start}, Ann Clark", "A2 no stone") == [:possible_burial]
+}
+
+test "where a line of each list names a plot, only the register's is quoted" {
+  found = report(
+    "A1, Ann Hale, 1890, also A2\nA3, Tom Dunn, 1891",
+    "A1 Ann Hale 1890\nA3 Tom Dunn 1891, kerb covers A2",
+  )
+  expect found.results[1]
+    == "Possible burial. Line 1 of the register may mean this plot: “A1, Ann Hale, 1890, also A2”."
 }

@@ -1,4 +1,5 @@
 import test_tabs { BrowserTab, css, open_blank_tab, open_tab, wait }
+import ./helpers { open_with }
 
 with test_tabs
 
@@ -50,4 +51,15 @@ test "a row that's too long for the screen opens at its slip" {
   tab.visit("/")
   wait(1s)
   expect 100.0 < tab.bounding_box(part("A", ".grave", "1876")).x < 250.0
+}
+
+test "a drawing of 22 plots is printed, but one of 23 is only on the screen" {
+  set_time_limit(120s)
+  (last, is_printed) = each((22, true), (23, false))
+  list = "A1, Ann Hale, 1890\nA12, Tom Dunn, 1891\nA{last}, Eve Crane, 1892"
+  tab = open_with(list, list)
+  expect tab.texts(css(".sheet > header p")) == ["{last} plots"]
+  expect tab.is_visible(part("A", "svg"))
+  tab.set_printing(true)
+  expect tab.is_visible(part("A", "svg")) == is_printed and tab.is_visible("Row A")
 }

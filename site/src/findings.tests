@@ -1,5 +1,5 @@
 import ./forecast { matched_stones }
-import ./helpers { register_of, row_of, someone, up_to, walk_of }
+import ./helpers { register_of, report, row_of, someone, up_to, walk_of }
 
 fn found_in(walk: Str) -> List<Finding> { find(register_of(row_of(up_to(14))), walk_of(walk)) }
 
@@ -76,4 +76,12 @@ test "slips are undone however far they add up, in either direction" (slips: [Sl
   for (number, plot) in plots {
     expect shifts.plot_under(Place { row: Row { label: "A" }, number }, in_force).number == plot
   }
+}
+
+test "a slip of ten places is found, but one of eleven isn't" {
+  walk = "A1 Ann Hale 1890\nA2 Tom Dunn 1891"
+  expect report("A11, Ann Hale, 1890\nA12, Tom Dunn, 1891", walk).findings
+    == ["Probably no stone at A1–A10, and the next two then match."]
+  too_far = report("A12, Ann Hale, 1890\nA13, Tom Dunn, 1891", walk)
+  expect too_far.findings == [] and too_far.revisits == ["A1", "A2", "A12", "A13"]
 }

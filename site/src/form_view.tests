@@ -48,3 +48,14 @@ test "the revisit list says what's wrong at each plot, and what to do there" {
     "Not registered here. Check where it stands, and whether it's only a memorial.",
   ]
 }
+
+test "a row with no name has the first sheet, and row Z comes before row AA" {
+  set_time_limit(120s)
+  list = "AA1, Tom Dunn, 1891\nZ1, Ann Hale, 1890\n7, Eve Crane, 1892"
+  tab = open_with(list, list)
+  sheets: List<Text> = ["Unnamed row", "Row Z", "Row AA"]
+  expect tab.texts(css(".sheet h2")) == sheets
+  for title in sheets {
+    expect tab.texts(css("[aria-label='{title}'] .status")) == ["Match"]
+  }
+}

@@ -1,5 +1,5 @@
 // A line may name a relative beside its own person. These follow it through to the result.
-import ./helpers { judged, matched, report, worn }
+import ./helpers { judged, matched, report, report_on_one, worn }
 
 test judged {
   "Mary Hale", "Thomas Hale, son of John and Mary"               => :uncertain
@@ -160,4 +160,18 @@ test "however a kinship is written, it comes to what it does in full" (way: u8, 
       expect matches(person, other) == matches(in_full, other)
     }
   }
+}
+
+fn told(buried: Str, inscribed: Str) -> Text {
+  report_on_one("{buried}, 1890", "{inscribed} 1890").results.join("\n")
+}
+
+test told {
+  "John Hale", "Mother Hale"                      => "Uncertain. Only part of the name agrees."
+  "John Hale", "Tom s/o John Hale"                => "Uncertain. Only part of the name agrees."
+  "Tom Hale", "Tom s/o John Hale"                 => "Match."
+  "Tom Hale", "Tom h/o Mary Hale"                 => "Match."
+  "Mary Hale", "Mary, spouse of Lieut. John Hale" => "Match."
+  "Mary Hale", "Mary Hale, farmer's wife"         => "Match."
+  "Mary Hale", "Mary Hale farmer's wife"          => "Uncertain. Too little of the name is known."
 }

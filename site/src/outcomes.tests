@@ -1,4 +1,4 @@
-import ./helpers { plots_of }
+import ./helpers { plots_of, report }
 
 fn judge(register: Str, walk: Str) -> (List<Outcome>, Standing) {
   plot = plots_of(register, "{walk}\nA9 a stone further on")[0]
@@ -23,4 +23,9 @@ test "a vacant plot is empty only if nothing says otherwise" {
   expect judge("A1 vacant", "A1 Ann Hale 1890") == ([:unregistered], :revisit)
   expect judge("A1 vacant\nA1 Ann Hale 1890", "") == ([:conflict, :unmarked], :revisit)
   expect judge("", "A1 no stone") == ([:no_record], :empty)
+}
+
+test "a gap that's noted beside a matched stone is a conflict, and is revisited" {
+  found = report("A1, Ann Hale, 1890", "A1 Ann Hale 1890\nA1 no stone")
+  expect found.results == ["Match.", "Entries conflict."] and found.revisits == ["A1"]
 }

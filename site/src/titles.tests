@@ -99,3 +99,9 @@ test "Child is still a name after an initial, or before a comma and a parish" {
   expect judged(said, "John Child") is :agrees | :close
   expect judged(said, "John A. Hale") == :uncertain
 }
+
+test "a rank is compared as part of a name, but Dr is left out" {
+  expect report_on_one("John Hale, 1890", "Capt. John Hale 1890") == close("One name is shortened.")
+  expect report_on_one("John Hale, 1890", "Dr Hale 1890")
+    == close("There's only one name to go by.")
+}

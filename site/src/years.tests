@@ -182,3 +182,21 @@ test "a worn word between two years is no part of the name or the place" {
   expect read_person("{dates}, John Hale") == john_hale("1890")
   expect walk_of("Row A\nAnn 1870\n{dates}\nTom 1901").map(it => it.place.number) == [1, 2, 3]
 }
+
+fn against_1890(dates: Str) -> Text {
+  report_on_one("John Hale, 1890", "John Hale {dates}").results.join("\n")
+}
+
+// Each of these turns on what one word does among the dates.
+test against_1890 {
+  "who died 1890"                 => "Match."
+  "bur. 1890"                     => "Match."
+  "1820 to 1890"                  => "Match."
+  "1889, interred 1890"           => "Match."
+  "b. abt 1820, fell asleep 1890" => "Match."
+  "1890, departed 1920"           => "Match."
+  "1890, about 1920"              => "Match."
+  "abt 1890"                      => "Close match. One name is shortened."
+  "1890, interred 1920"           => "Uncertain. The years differ."
+  "1890, ?? 1920"                 => "Uncertain. The years differ."
+}
