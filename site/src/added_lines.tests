@@ -1,6 +1,6 @@
 // Follows a burial that's typed by hand under a spreadsheet's titles through to the form.
 import ./entries { Place, Row }
-import ./helpers { plots_of, register_of, report, strays_of }
+import ./helpers { pick, plots_of, register_of, report, strays_of }
 import ./outcomes { standing }
 import ./reading { read_list }
 
@@ -67,7 +67,7 @@ fn Layout.columns(self) -> List<Column> {
 
 fn Layout.sections(self) -> List<Text> {
   names: List<List<Text>> = [["New", "Old"], ["1", "2"], ["A2", "North East"]]
-  names[@naming % names.size]
+  pick(names, @naming)
 }
 
 fn Layout.line(self, cells: [Text]) -> Text {

@@ -1,4 +1,4 @@
-import ./helpers { register_of, report, report, strays_of }
+import ./helpers { pick, register_of, report, strays_of }
 import ./reading { read_list }
 import ./sample
 
@@ -149,7 +149,7 @@ const odd_cells: List<Text> = ["Hale", `"`, `"Hale`, `Hale"`, `"Hale, Ann"`, `6'
 test "a stray quote never swallows a burial" (picks: List<u8>) {
   titles = each("", "Plot,Name,Year", "Plot,Name,Year,Notes")
   ending = if titles.ends_with("Notes") { "1890," } else { "1890" }
-  lines = List.filled_by(picks.size, at => "A{at},{odd_cells[picks[at] % odd_cells.size]},{ending}")
+  lines = List.filled_by(picks.size, at => "A{at},{pick(odd_cells, picks[at])},{ending}")
   expect register_of("{titles}\n{lines.join("\n")}").size == picks.size
 }
 

@@ -1,3 +1,5 @@
+import ./helpers { pick }
+
 fn kinds(line: Str) -> Text {
   titles_in(line).map(titles => titles.columns.map(column => column.kind.name).join(" ")) else ""
 }
@@ -49,7 +51,7 @@ const pieces: List<Text> = ["Ann", ",", ";", "\t", "\"", " ", "é", "3"]
 
 test "whatever a spreadsheet writes in a cell is read back" (cells: List<List<u8>>) {
   separator = each("\t", ";", ",")
-  wanted = cells.map(cell => Text(cell.map(at => pieces[at % pieces.size]).join("").trim()))
+  wanted = cells.map(cell => Text(cell.map(at => pick(pieces, at)).join("").trim()))
   quoted = wanted.map(cell => `"` + cell.replace(`"`, `""`) + `"`)
   expect texts("Plot{separator}Name", (quoted + ["A1"]).join(separator)) == wanted + ["A1"]
 }

@@ -1,8 +1,6 @@
 // Follows the ways of writing a date from the pasted lists through to what the clerk is told.
 import test_tabs { css }
-import ./helpers {
-  Report, column, matched, open_with, register_of, report, report_on_one, revisited, walk_of,
-}
+import ./helpers { Report, column, matched, open_with, pick, register_of, report, report_on_one, revisited, walk_of }
 
 const four_burials = """
   A1, Josiah Pennick, 1868
@@ -105,8 +103,6 @@ const months: List<Text> = [
 // Each field picks from one of the lists above.
 data Date { lead_in: u8, day: u8, month: u8, year: u8 }
 data Grave { person: u8, buried: Date, inscribed: Date? }
-
-fn pick(choices: [Text], number: u8) -> Str { choices[number % choices.size] }
 
 fn written(person: u8, date: Date, is_month_first: Bool) -> Text {
   (day, month) = (pick(days, date.day), pick(months, date.month))

@@ -1,7 +1,7 @@
 import test_tabs { css }
 import ./entries { Row }
 import ./form
-import ./helpers { column, open_with, plots_of, report, someone }
+import ./helpers { column, open_with, pick, plots_of, report, someone }
 import ./outcomes { Outcome, outcomes_of }
 
 fn shown_at(label: Str, register: Str, walk: Str) -> List<Outcome> {
@@ -46,7 +46,7 @@ const ways_to_write: List<Text> = [
 test "however its place is written, a burial's plot is never empty" (way: u8, number: u16) {
   first = Int(number) % 2500 + 1
   row = each("A", "3")
-  place = ways_to_write[way % ways_to_write.size]
+  place = pick(ways_to_write, way)
     .replace("R", row)
     .replace("F", "{first}")
     .replace("L", "{first + 1}")
@@ -103,7 +103,7 @@ const ways_to_begin_a_row: List<Text> = [
 
 test "however its row is begun, a burial's plot is never empty" (way: u8, number: u8) {
   row = each("b", "4")
-  heading = ways_to_begin_a_row[way % ways_to_begin_a_row.size].replace("@", row)
+  heading = pick(ways_to_begin_a_row, way).replace("@", row)
   plot = Place { row: Row { label: row.upper_ascii() }, number: Int(number) + 21 }.label()
   for above in ["", "Row A\n1, Ann Hale, 1890\n", "Row 3\n1, Ann Hale, 1890\n"] {
     register = "{row}/999 vacant\n{above}{heading}\n{Int(number) + 21}, Tom Dunn, 1891"

@@ -1,7 +1,7 @@
 // Follows a gap's remark from the pasted notes through to what the clerk is told.
 import test_tabs { css }
 import ./findings
-import ./helpers { column, open_with, plots_of, register_of, report_on_one, someone, walk_of }
+import ./helpers { column, open_with, pick, plots_of, register_of, report_on_one, someone, walk_of }
 import ./outcomes { Standing, standing }
 
 test "a vacant plot whose gap has a remark is a possible burial" {
@@ -109,13 +109,13 @@ test "a gap's remark decides its plot, changes no finding, and follows any shift
   var register = "", walk = "Row A", bare_walk = "Row A", places = List<Int>(), number = 0
   for it in row {
     if it.is_after_slip { number += 1 }
-    gap = gaps[it.gap % gaps.size]
+    gap = pick(gaps, it.gap)
     for step in 0..5 {
       number += 1
       if step != 2 or it.listed == :buried { register.add("A{number}, {someone(number)}\n") }
       if step == 2 and it.listed == :vacant { register.add("A{number}, vacant\n") }
       (note, remark) = if step == 2 {
-        (gap, "{joints[it.joint % joints.size]}{it.seen.words}")
+        (gap, "{pick(joints, it.joint)}{it.seen.words}")
       } else {
         (someone(number), "")
       }

@@ -9,6 +9,9 @@ import ./shifts { Shift }
 import ./visits
 import ./wording
 
+// Chooses by a number that was generated, whatever its size.
+pub fn pick<T>(choices: [T], number: Int) -> read T { choices[number % choices.size] }
+
 pub fn register_of(text: Str) -> List<Entry> {
   read_list(text, :register).filter_map(line => line.as_entry())
 }
@@ -84,7 +87,7 @@ const forenames: List<Text> = ["Ada", "Basil", "Clara", "Dennis", "Edith", "Fran
 
 // Nobody here matches anyone else, for numbers up to 400.
 pub fn someone(number: Int) -> Text {
-  "{forenames[number % forenames.size]} {surnames[number % surnames.size]} {1600 + number}"
+  "{pick(forenames, number)} {pick(surnames, number)} {1600 + number}"
 }
 
 // Writes out row A, with these people numbered from 1.

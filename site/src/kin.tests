@@ -1,5 +1,5 @@
 // A line may name a relative beside its own person. These follow it through to the result.
-import ./helpers { judged, matched, report, report_on_one, worn }
+import ./helpers { judged, matched, pick, report, report_on_one, worn }
 
 test judged {
   "Mary Hale", "Thomas Hale, son of John and Mary"               => :uncertain
@@ -78,13 +78,13 @@ data Family { kinship: u8, members: [Relative; 3], size: u8 }
 fn Family.relatives(self) -> [Relative] { @members[..1 + @size % 3] }
 
 fn Family.written(self) -> Text {
-  var text = "{kinships[@kinship % kinships.size]} "
+  var text = "{pick(kinships, @kinship)} "
   for at, it in @relatives() {
     if at > 0 {
-      text.add(joints[it.joint % joints.size].replace("and", worn("and", it.wear)))
+      text.add(pick(joints, it.joint).replace("and", worn("and", it.wear)))
     }
 
-    before = before_relatives[it.before % before_relatives.size]
+    before = pick(before_relatives, it.before)
     text.add(before.replace("the late", worn("the late", it.wear)))
     text.add("{relatives[at]}{if it.has_surname { " Hale" } else { "" }}")
   }
@@ -106,9 +106,8 @@ fn matches(person: Str, plain: Str) -> List<Bool> {
 // After a comma or a title, a last word by itself could as well be a surname.
 fn Family.ends_plainly(self) -> Bool {
   last = @relatives().last() else panic("a family has a member")
-  is_listed = @relatives().size > 1 and joints[last.joint % joints.size] == ", "
-  last.has_surname
-    or not (is_listed or before_relatives[last.before % before_relatives.size].has('.'))
+  is_listed = @relatives().size > 1 and pick(joints, last.joint) == ", "
+  last.has_surname or not (is_listed or pick(before_relatives, last.before).has('.'))
 }
 
 test "however a family is named, a line is its own person's and none of the others'" (
@@ -151,8 +150,8 @@ const other_ways: List<(Text, Text)> = [
 const people_named: List<Text> = ["John Hale", "John", "the late John Hale", "John and Ann Hale"]
 
 test "however a kinship is written, it comes to what it does in full" (way: u8, named: u8) {
-  (short, full) = other_ways[way % other_ways.size]
-  relative = people_named[named % people_named.size]
+  (short, full) = pick(other_ways, way)
+  relative = pick(people_named, named)
   for own in ["", "Mary, ", "Mary Hale, ", "Hale, ", "Hale, Mary, "] {
     for other in ["John Hale", "Mary Hale", "Ann Hale", "Mary Dunn"] {
       (person, in_full) = (own + short.replace("@", relative), own + full.replace("@", relative))

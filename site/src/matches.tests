@@ -1,6 +1,6 @@
 // A match takes a stone off the revisit list. These follow names from the pasted lists to whether
 // the form makes one.
-import ./helpers { plots_of, worn }
+import ./helpers { pick, plots_of, worn }
 import ./outcomes { outcomes_of }
 
 fn is_match(buried: Str, inscribed: Str) -> Bool {
@@ -22,7 +22,7 @@ test "a stone is its own person's and never the relative's, however worn the wor
   kinship: u8,
   wear: u32,
 ) {
-  between = each(worn(kinships[kinship % kinships.size], wear), "w/o", "D/O")
+  between = each(worn(pick(kinships, kinship), wear), "w/o", "D/O")
   for own in ["Mary", "Mary Hale", "????", ""] {
     said = "{own}, {between} John Hale, 1890"
     expect not is_match("John Hale, 1890", said) and not is_match(said, "John Hale 1890")
@@ -63,8 +63,8 @@ test "people of one family match just when their first names do, whatever their 
   other: u8,
   middle: u8,
 ) {
-  (buried, inscribed) = (first_names[one % 6], first_names[other % 6])
-  initial = first_names[middle % 6][..1]
+  (buried, inscribed) = (pick(first_names, one), pick(first_names, other))
+  initial = pick(first_names, middle)[..1]
   for name in [
     "{buried} {initial}. Hale",
     "Hale, {buried} {initial}.",
@@ -72,7 +72,7 @@ test "people of one family match just when their first names do, whatever their 
   ] {
     expect is_match("{name}, 1890", "{inscribed} Hale 1890") == (buried == inscribed)
     expect is_match("{inscribed} Hale, 1890", "{name}, 1890") == (buried == inscribed)
-    expect is_match("{name}, 1890", "{buried} {first_names[middle % 6]} Hale 1890")
+    expect is_match("{name}, 1890", "{buried} {pick(first_names, middle)} Hale 1890")
   }
 }
 
@@ -85,7 +85,7 @@ test "a register that has the surname first matches the same stones" {
 const alike_names: List<Text> = ["Hugh", "Hale", "Hope", "Hart", "Harriet"]
 
 test "a name matches its own stone in any order, however it's worn" (wear: u32, start: u8) {
-  (first, last) = (alike_names[start % 5], alike_names[(start % 5 + 1) % 5])
+  (first, last) = (pick(alike_names, start), pick(alike_names, Int(start) + 1))
   surname = each(worn(last, wear & 2), "{last}e".replace("ee", "e"))
   for forename in [worn(first, wear), "H."] {
     for buried in ["{first} {last}", "{last}, {first}"] {
@@ -139,12 +139,11 @@ test "no match rests on a date alone, however it's written and wherever it comes
   wear: u32,
   is_date_first: (Bool, Bool),
 ) {
-  written = some_months[month % some_months.size]
+  written = pick(some_months, month)
   same_way = each(true, false)
-  one = dates_with_no_day[ways.0 % dates_with_no_day.size].replace("@", written)
-  other = dates_with_no_day[
-    (if same_way { ways.0 } else { ways.1 }) % dates_with_no_day.size
-  ].replace("@", each(written, worn(written, wear)))
+  one = pick(dates_with_no_day, ways.0).replace("@", written)
+  other = pick(dates_with_no_day, if same_way { ways.0 } else { ways.1 })
+    .replace("@", each(written, worn(written, wear)))
   for buried in strangers {
     for inscribed in strangers.filter(it => it != buried) {
       expect not is_match(
@@ -160,7 +159,7 @@ test "people who are named like dates still match, with or without a month befor
 ) {
   name = each("Ann Hale", "Ann March", "May Hale", "April May", "J. March", "D. Hale")
   reversed = name.split(' ').list().reversed().join(", ")
-  date = "{some_months[month % some_months.size]}{each(" ", ", ")}1890"
+  date = "{pick(some_months, month)}{each(" ", ", ")}1890"
   for buried in ["{name}, 1890", "{reversed}, 1890", "{date}, {name}"] {
     expect is_match(buried, "{name} 1890")
   }

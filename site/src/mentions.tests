@@ -1,4 +1,5 @@
 import ./entries { Place, Row }
+import ./helpers { pick }
 
 // Which of the plots from 1 to 120 in this row the line may speak of.
 fn mentioned(line: Str, row: Str, heading: Str = "") -> List<Int> {
@@ -77,7 +78,7 @@ test "a range has all its plots, however its ends and its joint are written" (
   ends: List<Text> = ["{row}/", "Row {row}, plot "]
   for from in ends {
     for to in ends + ["", "plot "] {
-      range = "{from}{first}{range_joints[joint % range_joints.size]}{to}{last}"
+      range = "{from}{first}{pick(range_joints, joint)}{to}{last}"
       for after in ["Ann Clark, 1873", "March 1873, Ann Clark"] {
         found = mentioned("{range}, {after}", row)
         expect List.filled_by(last - first + 1, at => first + at).all(plot => found.has(plot))

@@ -1,3 +1,5 @@
+import ./helpers { pick }
+
 fn place_in(line: Str) -> Text? { read_place(line, "Z").map(found => found.0.label()) }
 
 test "a place can be written in the usual ways" {
@@ -66,9 +68,9 @@ test "the year after the birth is the death, whatever words come between" (
   has_remark: Bool,
 ) {
   death: Year = each("1890", "189?", "????")
-  epitaph = between.map(word => epitaph_words[word % epitaph_words.size]).join(" ")
+  epitaph = between.map(word => pick(epitaph_words, word)).join(" ")
   remark = if has_remark { ", reopened 1902" } else { "" }
-  expect read_person("John Hale born {births[birth % births.size]} {epitaph} {death}{remark}")
+  expect read_person("John Hale born {pick(births, birth)} {epitaph} {death}{remark}")
     == Person { name: Name("John Hale"), year: death }
 }
 
@@ -94,7 +96,7 @@ const after_years: List<Text> = ["", "”", "'", "*", "†", "!", "…", ">", "?
 
 test "a year is read whatever is written up against it" (before: u8, after: u8, year: u16) {
   death: Year = "{1500 + Int(year) % 700}"
-  dates = "{before_years[before % before_years.size]}{death}{after_years[after % after_years.size]}"
+  dates = "{pick(before_years, before)}{death}{pick(after_years, after)}"
   expect read_person("John Hale {dates}") == Person { name: Name("John Hale"), year: death }
 }
 
@@ -123,8 +125,8 @@ const dates_in_a_column: List<Text> = [
 ]
 
 test "a name is the same wherever the other columns are" (name: u8, date: u8) {
-  who = names_like_dates[name % names_like_dates.size]
-  when = dates_in_a_column[date % dates_in_a_column.size]
+  who = pick(names_like_dates, name)
+  when = pick(dates_in_a_column, date)
   joint = each(", ", "\t")
   orders: List<List<Text>> = [
     [who, when],

@@ -1,4 +1,4 @@
-import ./helpers { walk_of }
+import ./helpers { pick, walk_of }
 import ./names { Name }
 
 fn outline(text: Str, source: Source) -> List<Text> {
@@ -72,11 +72,11 @@ test "each stone takes the next number and keeps its name, however worn" (stones
   plain = Worn { name: 0, dates: 0, has_remark: false }
   var text = "Row A", wanted = List<(Int, Name?)>()
   for stone in each([plain] + stones, stones + [plain]) {
-    name = worn_names[stone.name % worn_names.size]
+    name = pick(worn_names, stone.name)
 
     // With no name before the dates, what follows them would be the name.
     remark = if stone.has_remark and name.has(' ') { ", leaning badly" } else { "" }
-    dates = worn_dates[stone.dates % worn_dates.size]
+    dates = pick(worn_dates, stone.dates)
     text.add("\n{name} {dates}{remark}")
 
     // A month and a year that come first are the date.
@@ -145,7 +145,7 @@ const missing_things: List<Text> = ["name", "date", "year", "inscription", "surn
 test "a note of what a grave lacks is always kept" (lacks: List<u8>, source: Source) {
   subject = each("stone", "Grave")
   joint = each(" ", ", ", " - ", "\t")
-  said = lacks.map(it => "no {missing_things[it % missing_things.size]}")
+  said = lacks.map(it => "no {pick(missing_things, it)}")
   expect outline(([Text(subject)] + said).join(joint), source) != ["heading"]
   if not said.is_empty() { expect outline(said.join(joint), source) != ["heading"] }
 }
@@ -163,10 +163,10 @@ test "a list reads the same whatever its lines end with" (picks: List<u8>, sourc
   choices: List<Text> = ["Row A", "1 Ann Hale 1890", "& Tom 1901", "Eve 1870", "# raining", " "]
   ends: List<Text> = ["\n", "\r\n", "\r"]
   var plain = "", mixed = ""
-  for pick in picks {
-    line = choices[pick % choices.size]
+  for number in picks {
+    line = pick(choices, number)
     plain.add("{line}\n")
-    mixed.add("{line}{ends[pick / choices.size % ends.size]}")
+    mixed.add("{line}{pick(ends, number / choices.size)}")
   }
 
   expect read_list(mixed, source) == read_list(plain, source)

@@ -1,5 +1,5 @@
 // A row may be written down in several goes, each under its own heading.
-import ./helpers { Report, register_of, report, someone, walk_of }
+import ./helpers { Report, pick, register_of, report, someone, walk_of }
 import ./entries { Place, Row }
 
 const five_burials = """
@@ -46,12 +46,10 @@ const heading_ends: List<Text> = [
 type Few = Int where 0 <= it <= 4
 data Go { row: u8, heading_end: u8, graves: Few, first_number: u8? }
 
-fn Go.heading(self) -> Text {
-  "Row {rows[@row % rows.size]}{heading_ends[@heading_end % heading_ends.size]}"
-}
+fn Go.heading(self) -> Text { "Row {pick(rows, @row)}{pick(heading_ends, @heading_end)}" }
 
 fn Go.place(self, number: Int) -> Place {
-  Place { row: Row { label: rows[@row % rows.size].upper_ascii() }, number }
+  Place { row: Row { label: pick(rows, @row).upper_ascii() }, number }
 }
 
 test "however the goes alternate, a counted stone comes after all its row has so far" (

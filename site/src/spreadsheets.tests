@@ -2,7 +2,7 @@
 import test_tabs { css }
 import ./form
 import ./visits
-import ./helpers { Report, column, open_with, plots_of, register_of, report, strays_of, walk_of }
+import ./helpers { Report, column, open_with, pick, plots_of, register_of, report, strays_of, walk_of }
 import ./findings
 import ./outcomes { outcomes_of }
 
@@ -171,7 +171,7 @@ type Lines = List<[u8; 10]> where it.size <= 8
 // A line with just one cell filled could be a heading, so each has an entry number too.
 fn written(lines: Lines, order: [Int], separator: Str) -> Text {
   rows = [order.map(at => choices[at].0) + ["No."]]
-    + lines.map(picks => order.map(at => choices[at].1[picks[at] % choices[at].1.size]) + ["n/a"])
+    + lines.map(picks => order.map(at => pick(choices[at].1, picks[at])) + ["n/a"])
   "Row A\n" + rows.map(cells => cells.map(cell => "\"{cell}\"").join(separator)).join("\n")
 }
 

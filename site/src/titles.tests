@@ -1,5 +1,5 @@
 // Some words aren't compared as part of a name. Leaving one out mustn't make a match.
-import ./helpers { Report, judged, matched, report_on_one, revisited }
+import ./helpers { Report, judged, matched, pick, report_on_one, revisited }
 import ./outcomes { Outcome }
 
 fn close(reason: Str) -> Report { Report { ..matched, results: ["Close match. {reason}"] } }
@@ -47,7 +47,7 @@ test "a title on one side rules out a match on one word, and an exact one on mor
   title: u8,
   way: u8,
 ) {
-  (before, name) = (titles[title % titles.size], ways_to_name_mary[way % ways_to_name_mary.size])
+  (before, name) = (pick(titles, title), pick(ways_to_name_mary, way))
   expect judged("{before} {name}", "Mary Hale") == :close
   expect judged("Hale, {before} Mary", name) == :close
   for one_word in ["Hale", "???? Hale", "Mary ????"] {
@@ -62,7 +62,7 @@ test "a title on one side rules out a match on one word, and an exact one on mor
 }
 
 test "a title on both sides, after the name or on a relative changes nothing" (title: u8, way: u8) {
-  (before, name) = (titles[title % titles.size], ways_to_name_mary[way % ways_to_name_mary.size])
+  (before, name) = (pick(titles, title), pick(ways_to_name_mary, way))
   for other in ["Mary Hale", "Hale", "Tom Dunn"] {
     expect judged("{before} {name}", "Mrs {other}") == judged(name, other)
     expect judged("Mary Hale, {each("widow", "Mrs", "daughter of Mrs Ann Hale")}", other)
@@ -77,7 +77,7 @@ const ways_to_name_ann: List<Text> = [
 ]
 
 test "someone called Child is judged just as someone called Chard is" (one: u8, other: u8) {
-  ways = [one, other].map(way => ways_to_name_ann[way % ways_to_name_ann.size])
+  ways = [one, other].map(way => pick(ways_to_name_ann, way))
   as_chard = ways[0].replace("@", "Chard")
   for (surname, like) in [("Child", "Chard"), ("Hale", "Hale")] {
     expect judged(ways[0].replace("@", "Child"), ways[1].replace("@", surname))

@@ -1,5 +1,5 @@
 import ./form
-import ./helpers { plots_of }
+import ./helpers { pick, plots_of }
 
 const register_lines: List<Text> = [
   "A1, Ann Hale, 1890",
@@ -23,7 +23,7 @@ fn questions(register: [Text], walk: [Text], above_each: Str) -> List<Text> {
 type Picks = List<u8> where it.size <= 20
 
 test "lines that say nothing change no tick" (buried: Picks, noted: Picks) {
-  register = buried.map(pick => register_lines[pick % register_lines.size])
-  walk = noted.map(pick => note_lines[pick % note_lines.size])
+  register: List<Text> = buried.map(it => pick(register_lines, it))
+  walk: List<Text> = noted.map(it => pick(note_lines, it))
   expect questions(register, walk, each("\n", "# checked\n")) == questions(register, walk, "")
 }

@@ -1,5 +1,5 @@
 // A line may have several years. These follow the one that's compared through to the result.
-import ./helpers { Report, matched, report_on_one, revisited, walk_of, worn }
+import ./helpers { Report, matched, pick, report_on_one, revisited, walk_of, worn }
 import ./names { Name }
 import ./people { Person, Year }
 import ./phrases { months, read_person }
@@ -65,8 +65,7 @@ test "however a life is written, and whatever follows, its year is the death" (
   death = birth + Int(age) % 100
   for life in lives {
     dates = life.replace("@B", "{birth}").replace("@D", "{death}")
-    expect read_person("John Hale {dates}{afterwords[afterword % afterwords.size]}")
-      == john_hale("{death}")
+    expect read_person("John Hale {dates}{pick(afterwords, afterword)}") == john_hale("{death}")
   }
 }
 
@@ -75,7 +74,7 @@ test "a year of death that's cut to two digits is the same year" (start: u8, age
   death = birth + Int(age) % 100
   short = (death % 100).zero_pad(2)
   ways: List<Text> = ["@", "(@)", "c@", "b. @", "@, aged 70", "@, reopened 2150"]
-  dates = ways[way % ways.size].replace("@", "{birth}{each("-", "–", "—", "\u{2011}")}{short}")
+  dates = pick(ways, way).replace("@", "{birth}{each("-", "–", "—", "\u{2011}")}{short}")
 
   // Up to 12, they may be a month.
   year = if death % 100 > 12 { death } else { birth }
@@ -151,7 +150,7 @@ test "however the words between two legible years are worn, the later is the dea
   wear: u32,
 ) {
   for life in legible_lives {
-    dates = life.replace("M", months[month % months.size])
+    dates = life.replace("M", pick(months, month))
     (before, after) = (dates.cut('B'), dates.cut('D'))
     between = dates[before.0.size + 1..after.0.size]
     written = "{before.0}1820{worn(between, wear)}1890{after.1 else ""}"
