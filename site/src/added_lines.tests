@@ -1,8 +1,7 @@
 // Follows a burial that's typed by hand under a spreadsheet's titles through to the form.
 import ./entries { Place, Row }
-import ./helpers { pick, plots_of, register_of, report, strays_of }
+import ./helpers { outline_under, pick, plots_of, register_of, report, strays_of }
 import ./outcomes { standing }
-import ./reading { read_list }
 
 fn with_a_vacant_plot(is_plot_first: Bool) -> Str {
   if is_plot_first {
@@ -118,29 +117,24 @@ test "whatever the titles, a line that leaves off its last blank cells is filed 
   }
 }
 
-// Where the last line is filed, or else why it has no place.
-fn filed(titles: Str, lines: Str) -> Text {
-  match read_list("{titles}\n{lines}", :register).last() {
-    some(:entry(entry)) => "{entry.place.row.section}:{entry.place.label()}"
-    some(:stray(stray)) => "{stray.section}: {stray.reason}"
-    else => "neither"
-  }
+fn last_line(titles: Str, lines: Str) -> Text {
+  outline_under(titles, lines).last() else panic("there's a line")
 }
 
-const misread = ": Its place, name and year aren't under their titles."
+const misread = "stray: Its place, name and year aren't under their titles."
 
-test filed {
+test last_line {
   "Section,Row,Plot,Name,Buried", "A2, Ann Clark, 1873,,"          => misread
   "Section,Row,Plot,Name,Buried", "A2, Ann Clark, 1873, an infant" => misread
   "Section,Row,Plot,Name,Buried", "Row A\n2, Ann Clark, 1873"      => misread
   "Row,Plot,Section,Name,Buried", "A, 2, Ann Clark, 1873"          => misread
   "Row,Name,Plot", "A2, Ann Clark, 1873"                           => misread
-  "Section,Plot,Name,Buried", "A2, Clark, Ann, 1873"               => ": “Clark” can't be read as a plot."
-  "Section,Plot,Name,Buried", "2,A2a,Ann Clark,1873"               => "2: “A2a” can't be read as a plot."
-  "Section,Plot,Name,Buried,Notes", "2,4,Ann Clark,1873"           => "2:4"
-  "Section,Row,Plot,Name,Buried", "2,A,1873"                       => "2:A1873"
-  "Section,Row,Plot,Name,Buried", "B2,North,1873,Ann Clark"        => "B2:NORTH/1873"
-  "Section,Name,Plot", "2,Ann Clark,1873"                          => "2:1873"
-  "Plot,Section,Buried,Name", "A1,Old,1868,Tom\nA2,Old,1873"       => "Old:A2"
-  "Plot,Name,Section", "A2,Ann Clark,Extension 1920"               => "Extension 1920:A2"
+  "Section,Plot,Name,Buried", "A2, Clark, Ann, 1873"               => "stray: “Clark” can't be read as a plot."
+  "Section,Plot,Name,Buried", "2,A2a,Ann Clark,1873"               => "stray in 2: “A2a” can't be read as a plot."
+  "Section,Plot,Name,Buried,Notes", "2,4,Ann Clark,1873"           => "2:4: Ann Clark, 1873"
+  "Section,Row,Plot,Name,Buried", "2,A,1873"                       => "2:A1873: "
+  "Section,Row,Plot,Name,Buried", "B2,North,1873,Ann Clark"        => "B2:NORTH/1873: Ann Clark"
+  "Section,Name,Plot", "2,Ann Clark,1873"                          => "2:1873: Ann Clark"
+  "Plot,Section,Buried,Name", "A1,Old,1868,Tom\nA2,Old,1873"       => "Old:A2: 1873"
+  "Plot,Name,Section", "A2,Ann Clark,Extension 1920"               => "Extension 1920:A2: Ann Clark"
 }

@@ -1,17 +1,5 @@
-import ./helpers { pick, register_of, report, strays_of }
-import ./reading { read_list }
+import ./helpers { outline_under, pick, register_of, report, strays_of }
 import ./sample
-
-// Each line after the titles, as its place and what's compared, or else as why it has no place.
-fn read(titles: Str, lines: Str) -> List<Text> {
-  read_list("{titles}\n{lines}", :register)[1..].map(reading => match reading {
-    :entry(entry) if entry.is_person() => "{entry.place.label()}: {entry.said}"
-    :entry(entry) => "{entry.place.label()}: nobody"
-    :stray(stray) => stray.reason
-    :titles(_) => "titles"
-    :heading => "heading"
-  })
-}
 
 fn john_hale_against(line: Str) -> Text {
   register = "Plot,Surname,Forenames,Abode,Owner name,Died,Buried\n{line}"
@@ -34,12 +22,17 @@ test john_hale_against {
 test "a plot's cell is never a year" {
   expect report("Name,Row,Plot,Buried\nAnn March,A,1850,1890", "A1850 Ann March 1890").results
     == ["Match."]
-  expect read("Name,Plot", "Row B\nAnn,{each("A1850", "A 1850", "A-1850", "Row A plot 1850")}")[1]
-    == "A1850: Ann"
-  expect read("Name,Plot", "Row B\nAnn,1850\nTom,3/1850")[1..] == ["B1850: Ann", "3/1850: Tom"]
+  expect outline_under(
+    "Name,Plot",
+    "Row B\nAnn,{each("A1850", "A 1850", "A-1850", "Row A plot 1850")}",
+  )[1] == "A1850: Ann"
+  expect outline_under("Name,Plot", "Row B\nAnn,1850\nTom,3/1850")[1..]
+    == ["B1850: Ann", "3/1850: Tom"]
 }
 
-fn filed_under(row: Str, plot: Str) -> Text { read("Row,Plot,Name", "Row H\n{row},{plot},Ann")[1] }
+fn filed_under(row: Str, plot: Str) -> Text {
+  outline_under("Row,Plot,Name", "Row H\n{row},{plot},Ann")[1]
+}
 
 test filed_under {
   "", "4"        => "H4: Ann"
@@ -51,22 +44,32 @@ test filed_under {
   "03", "3/4"    => "3/4: Ann"
   "3", "3-4"     => "3/3: Ann"
   "North 2", "4" => "NORTH 2/4: Ann"
-  "A", ""        => "Its plot is blank."
-  "", "A4b"      => "“A4b” can't be read as a plot."
-  "A", "B4"      => "“B4” in row “A” can't be read as a plot."
-  "?", "4"       => "“4” in row “?” can't be read as a plot."
+  "A", ""        => "stray: Its plot is blank."
+  "", "A4b"      => "stray: “A4b” can't be read as a plot."
+  "A", "B4"      => "stray: “B4” in row “A” can't be read as a plot."
+  "?", "4"       => "stray: “4” in row “?” can't be read as a plot."
 }
 
 test "missing cells are blank, but a line with too many or no plot has no place" {
-  expect read("Name,Abode,Buried,Plot", "Ann Clark,3, Mill Lane,1873,A2\nTom Dunn,,1890,\nEve")
-    == ["It has 5 cells, but there are only 4 titles.", "Its plot is blank.", "Its plot is blank."]
-  expect read("Plot,Name,Abode,Buried", "A1,Ann\nA2") == ["A1: Ann", "A2: "]
+  expect outline_under(
+    "Name,Abode,Buried,Plot",
+    "Ann Clark,3, Mill Lane,1873,A2\nTom Dunn,,1890,\nEve",
+  )
+    == [
+      "stray: It has 5 cells, but there are only 4 titles.",
+      "stray: Its plot is blank.",
+      "stray: Its plot is blank.",
+    ]
+  expect outline_under("Plot,Name,Abode,Buried", "A1,Ann\nA2") == ["A1: Ann", "A2: "]
 }
 
 test "titles hold until the next, and those that give the plot twice place nothing" {
-  expect read("Name,Plot,Grave", "Ann Clark,A2,7\nGrave;Deceased\nA3;Dunn, Tom\nNo;Name\nA4;Eve")
+  expect outline_under(
+    "Name,Plot,Grave",
+    "Ann Clark,A2,7\nGrave;Deceased\nA3;Dunn, Tom\nNo;Name\nA4;Eve",
+  )
     == [
-      "The titles give the plot twice, as “Plot” and “Grave”.",
+      "stray: The titles give the plot twice, as “Plot” and “Grave”.",
       "titles",
       "A3: Dunn, Tom",
       "heading",
@@ -98,21 +101,23 @@ test "headings and comments still work" {
     `"Row B, cont.",,`,
   )
   comment = each("# Ann,2,1890,", "# Plot, Name", `"# lost, it seems",,,`, ",,,", "")
-  expect read("Name,Plot,Buried,Age", "{heading}\n{comment}\nTom,4\nEve,&")
+  expect outline_under("Name,Plot,Buried,Age", "{heading}\n{comment}\nTom,4\nEve,&")
     == ["heading", "heading", "B4: Tom", "B4: Eve"]
 }
 
 test "a burial isn't taken for a heading, a comment or titles" {
-  expect read("Abode,Name,Plot", `Row Farm,Ann,A2`) == ["A2: Ann"]
-  expect read("Abode,Name,Plot", `Row Farm (north),Ann (twin),A2`) == ["A2: Ann (twin)"]
-  expect read("Abode,Name,Plot", `"# 3, Mill Lane","Ann","A2"`) == ["A2: Ann"]
-  expect read("Row,Name,Plot", "Row A,Ann,") == ["Its plot is blank."]
-  expect read("Name,Kind,Status,Plot", "Ann,Grave,Deceased,A2") == ["A2: Ann"]
-  expect read("Forename,Surname,Kind,Status,Plot", "Ann,{each("Hale", "Row")},Grave,Deceased,")
-    == ["Its plot is blank."]
-  expect read("Plot,Name,Kind,Status", each("No,Sex,Grave,Deceased", ",Name,Grave,Age"))
+  expect outline_under("Abode,Name,Plot", `Row Farm,Ann,A2`) == ["A2: Ann"]
+  expect outline_under("Abode,Name,Plot", `Row Farm (north),Ann (twin),A2`) == ["A2: Ann (twin)"]
+  expect outline_under("Abode,Name,Plot", `"# 3, Mill Lane","Ann","A2"`) == ["A2: Ann"]
+  expect outline_under("Row,Name,Plot", "Row A,Ann,") == ["stray: Its plot is blank."]
+  expect outline_under("Name,Kind,Status,Plot", "Ann,Grave,Deceased,A2") == ["A2: Ann"]
+  expect outline_under(
+    "Forename,Surname,Kind,Status,Plot",
+    "Ann,{each("Hale", "Row")},Grave,Deceased,",
+  ) == ["stray: Its plot is blank."]
+  expect outline_under("Plot,Name,Kind,Status", each("No,Sex,Grave,Deceased", ",Name,Grave,Age"))
     == ["titles"]
-  expect read("", "A2, Ann, grave, deceased") == ["A2: Ann, grave, deceased"]
+  expect outline_under("", "A2, Ann, grave, deceased") == ["A2: Ann, grave, deceased"]
 }
 
 test "a heading that can't be read doesn't leave its lines in the row before" {
@@ -122,7 +127,7 @@ test "a heading that can't be read doesn't leave its lines in the row before" {
 
 test "a plot is vacant only if its name says so, and it has no death, burial or remark" {
   titles = "Plot,Surname,Forenames,Died,Buried,Notes,Owner"
-  expect read(titles, each("A1,Vacant", "A1,,reserved,,,,Tom Dunn", "A1,unused,-,-,-,-"))
+  expect outline_under(titles, each("A1,Vacant", "A1,,reserved,,,,Tom Dunn", "A1,unused,-,-,-,-"))
     == ["A1: nobody"]
   line = each(
     "A1,vacant,,1890",
@@ -136,11 +141,14 @@ test "a plot is vacant only if its name says so, and it has no death, burial or 
 }
 
 test "a quoted cell or title may run on over several lines" {
-  expect read("Name,Plot,Abode,Age,Buried", "Ann,A1,\"3 Mill Lane,\nLeeds\",71,1890\nTom,A2")
-    == ["A1: Ann, 1890", "heading", "A2: Tom"]
-  expect read("Name\tPlot", "\"Ann\n\"\"Nan\"\"\nHale\"\tA1")
+  expect outline_under(
+    "Name,Plot,Abode,Age,Buried",
+    "Ann,A1,\"3 Mill Lane,\nLeeds\",71,1890\nTom,A2",
+  ) == ["A1: Ann, 1890", "heading", "A2: Tom"]
+  expect outline_under("Name\tPlot", "\"Ann\n\"\"Nan\"\"\nHale\"\tA1")
     == [`A1: Ann "Nan" Hale`, "heading", "heading"]
-  expect read("Plot,Name,\"Date of", "burial\"\nA1,Ann,1890") == ["heading", "A1: Ann, 1890"]
+  expect outline_under("Plot,Name,\"Date of", "burial\"\nA1,Ann,1890")
+    == ["heading", "A1: Ann, 1890"]
   expect strays_of("Name,Plot\n\"Ann\nHale\",A1\nTom,").map(stray => stray.line_number) == [4]
 }
 
@@ -171,6 +179,6 @@ test "a heading's open quote leaves the burial below it on the form" {
 }
 
 test "a quoted comment may still run on" {
-  expect read("Plot,Name,Year", "\"# Checked in\n1990\",,\nA1,Ann,1890")
+  expect outline_under("Plot,Name,Year", "\"# Checked in\n1990\",,\nA1,Ann,1890")
     == ["heading", "heading", "A1: Ann, 1890"]
 }

@@ -1,6 +1,8 @@
 // Follows the ways of writing a date from the pasted lists through to what the clerk is told.
 import test_tabs { css }
-import ./helpers { Report, column, matched, open_with, pick, register_of, report, report_on_one, revisited, walk_of }
+import ./helpers {
+  Report, column, matched, open_with, pick, register_of, report, report_on_one, revisited, walk_of,
+}
 
 const four_burials = """
   A1, Josiah Pennick, 1868

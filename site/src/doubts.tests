@@ -46,10 +46,8 @@ const ways_to_write: List<Text> = [
 test "however its place is written, a burial's plot is never empty" (way: u8, number: u16) {
   first = Int(number) % 2500 + 1
   row = each("A", "3")
-  place = pick(ways_to_write, way)
-    .replace("R", row)
-    .replace("F", "{first}")
-    .replace("L", "{first + 1}")
+  place =
+    pick(ways_to_write, way).replace("R", row).replace("F", "{first}").replace("L", "{first + 1}")
   label = Place { row: Row { label: row }, number: first + 1 }.label()
   for before in ["", "417, ", "North, ", "Row {row}\n", "Row {row}\n417\t"] {
     shown = shown_at(label, "{before}{place}, Ann Clark, 1873", "{label} no stone")

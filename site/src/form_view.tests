@@ -1,6 +1,6 @@
 // No claim says what a view draws, so these read back what the proofs leave off at.
 import test_tabs { BrowserTab, css }
-import ./helpers { column, open_with }
+import ./helpers { cells, column, open_with }
 
 with test_tabs
 
@@ -14,9 +14,7 @@ fn open_odd_row() -> BrowserTab {
 test "every cell of the form and the drawing is as the lists have it" {
   set_time_limit(120s)
   tab = open_odd_row()
-  columns =
-    [".plot", ".register", ".stone", ".inscription", ".status"].map(name => column(tab, "A", name))
-  expect List.filled_by(columns[0].size, at => columns.map(cells => cells[at]).join("|")) == [
+  expect cells(tab, "A") == [
     "A1|Ann Hale 1890|1|Ann H?le 1890|Close match",
     "A1|Ann Hale 1890|||Burial, not on the stone",
     "A2|(no name given)|2|no stone|Burial, unmarked",

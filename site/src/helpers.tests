@@ -1,10 +1,10 @@
 import test_tabs { BrowserTab, css, open_tab }
-import ./entries { Entry }
+import ./entries { Entry, Place }
 import ./findings
-import ./form
+import ./form { Line }
 import ./outcomes { Outcome, outcomes_of }
 import ./pairing { Plot, lay_out }
-import ./reading { Stray, read_list }
+import ./reading { Source, Stray, read_list }
 import ./shifts { Shift }
 import ./visits
 import ./wording
@@ -27,6 +27,56 @@ pub fn strays_of(register: Str) -> List<Stray> {
 pub fn plots_of(register: Str, walk: Str, in_force: List<Shift> = []) -> List<Plot> {
   strays = strays_of(register) + read_list(walk, :walk).filter_map(line => line.as_stray())
   lay_out(register_of(register), strays, walk_of(walk), in_force)
+}
+
+pub fn lines_of(register: Str, walk: Str, in_force: List<Shift> = []) -> List<Line> {
+  form.sheets_of(plots_of(register, walk, in_force)).flat_map(sheet => sheet.lines)
+}
+
+pub fn shifts_offered(register: Str, walk: Str) -> List<Shift> {
+  findings.find(register_of(register), walk_of(walk)).map(finding => finding.shift)
+}
+
+// What the whole form comes to, or one section's, once every finding is accepted.
+pub fn results(register: Str, walk: Str, section: Str? = none) -> List<Text> {
+  plots_of(register, walk, in_force: shifts_offered(register, walk))
+    .filter(plot => section is none or plot.place.row.section == section)
+    .flat_map(plot => outcomes_of(plot).map(found => "{plot.place.label()} {found.label}"))
+}
+
+// What each tick on the revisit list would be saved under.
+pub fn questions(register: Str, walk: Str) -> List<Text> {
+  form.sheets_of(plots_of(register, walk)).flat_map(visits.visits_in).map(it => it.question())
+}
+
+pub fn plots_in_doubt(register: Str, walk: Str, in_force: List<Shift> = []) -> Text {
+  plots_of(register, walk, in_force)
+    .filter(plot => plot.doubt is not none)
+    .map(plot => label_with_section(plot.place))
+    .join(" ")
+}
+
+fn label_with_section(place: Place) -> Text {
+  if place.row.section == "" { place.label() } else { "{place.row.section}:{place.label()}" }
+}
+
+// What each line of a list was read as.
+pub fn outline(text: Str, source: Source) -> List<Text> {
+  read_list(text, source).map(reading => match reading {
+    :entry(entry) if entry.is_person() => "{label_with_section(entry.place)}: {entry.said}"
+    :entry(entry) => "{label_with_section(entry.place)}: nobody"
+    :stray(stray) => {
+      section = if stray.section == "" { "" } else { " in {stray.section}" }
+      if stray.reason == "" { "stray{section}" } else { "stray{section}: {stray.reason}" }
+    }
+    :titles(_) => "titles"
+    :heading => "heading"
+  })
+}
+
+// The same for the lines of a register that come after its first.
+pub fn outline_under(titles: Str, lines: Str) -> List<Text> {
+  outline("{titles}\n{lines}", :register)[1..]
 }
 
 // What the clerk is told about two lists, before she decides any finding.
@@ -102,6 +152,13 @@ pub fn up_to(last: Size) -> List<Int> { List.filled_by(last, at => at + 1) }
 // Reads down one row's form.
 pub fn column(tab: BrowserTab, row: Str, selector: Str) -> List<Text> {
   tab.texts(css("[aria-label='Row {row}'] .ruled tbody {selector}"))
+}
+
+// Reads across each of its lines.
+pub fn cells(tab: BrowserTab, row: Str) -> List<Text> {
+  columns =
+    [".plot", ".register", ".stone", ".inscription", ".status"].map(name => column(tab, row, name))
+  List.filled_by(columns[0].size, at => columns.map(found => found[at]).join("|"))
 }
 
 // Opens the page, enters these lists and goes to the form.

@@ -1,10 +1,8 @@
 // Follows the other plots that a note names through to what the clerk is told.
 import test_tabs { css }
-import ./form
-import ./helpers { column, open_with, plots_of, report }
+import ./helpers { column, open_with, plots_in_doubt, plots_of, questions, report }
 import ./outcomes { Standing, standing }
 import ./shifts { Shift }
-import ./visits
 
 const three_burials = "A1, Josiah Pennick, 1868\nA2, Ann Clark, 1873\nA5, Lydia Sowerby, 1876"
 
@@ -128,17 +126,13 @@ test "the empty plots are just those that no note stands on or names, whatever t
 
 // Which of the vacant plots A3 and A4, in each section, these notes put in doubt once Old's first
 // two stones have moved one place on.
-fn doubted_by(notes: Str) -> Text {
+fn named_by_notes(notes: Str) -> Text {
   register = ["New", "Old"].map(name => "Section {name}\nA3 vacant\nA4 vacant").join("\n")
-  plots_of(register, notes, in_force: [
-    Shift { section: "Old", row: "A", first: 1, last: 2, by: 1 },
-  ])
-    .filter(plot => plot.doubt is not none)
-    .map(plot => "{plot.place.row.section}:{plot.place.label()}")
-    .join(" ")
+  shift = Shift { section: "Old", row: "A", first: 1, last: 2, by: 1 }
+  plots_in_doubt(register, notes, in_force: [shift])
 }
 
-test doubted_by {
+test named_by_notes {
   "Section Old\nA2-3 Ann 1873"                    => "Old:A4"
   "Section Old\nA1 Ann 1873, moved to New A3"     => "New:A3 Old:A4"
   "Section Old\nA1 Ann 1873\nA3a Tom 1890"        => "Old:A3"
@@ -150,15 +144,10 @@ test doubted_by {
   "A3 no stone"                                   => ""
 }
 
-fn questions(walk: Str) -> List<Text> {
-  form.sheets_of(plots_of("A1 Ann Clark 1873\nA2 vacant", walk))
-    .flat_map(visits.visits_in)
-    .map(visit => visit.question())
-}
-
 test "a tick is for the note that named its plot, unless the plot has a remark of its own" {
+  register = "A1 Ann Clark 1873\nA2 vacant"
   (double, mound) = ("A1-2 Ann Clark 1873", "\nA2 no stone, a mound")
-  expect questions(double) == questions("# Monday\n{double}")
-  expect questions(double) != questions("A1 Ann Clark 1873\nA2a Tom Dunn 1890")
-  expect questions("{double}{mound}") == questions("A1 Ann Clark 1873{mound}")
+  expect questions(register, double) == questions(register, "# Monday\n{double}")
+  expect questions(register, double) != questions(register, "A1 Ann Clark 1873\nA2a Tom Dunn 1890")
+  expect questions(register, "{double}{mound}") == questions(register, "A1 Ann Clark 1873{mound}")
 }

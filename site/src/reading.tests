@@ -1,19 +1,19 @@
-import ./helpers { pick, walk_of }
+import ./helpers { outline, pick, walk_of }
 import ./names { Name }
 
-fn outline(text: Str, source: Source) -> List<Text> {
-  read_list(text, source).map(reading => match reading {
-    :entry(entry) if entry.is_person() => "{entry.place.label()}: {entry.said}"
-    :entry(entry) => "{entry.place.label()}: nobody"
-    :stray(_) => "stray"
-    :titles(_) | :heading => "heading"
-  })
+fn is_passed_over(line: Str, source: Source) -> Bool {
+  outline(line, source) is ["heading" | "titles"]
 }
 
 test "a register is pasted from a spreadsheet" {
   text = "Row\tPlot\tName\tYear\r\nA\t1\tHale, Ann\t1890\r\n\r\nA\t2\tVacant\t\r\nHale, Tom\t1901"
-  expect outline(text, :register)
-    == ["heading", "A1: Hale, Ann, 1890", "heading", "A2: nobody", "stray"]
+  expect outline(text, :register) == [
+    "titles",
+    "A1: Hale, Ann, 1890",
+    "heading",
+    "A2: nobody",
+    "stray: “1901” in row “Hale, Tom” can't be read as a plot.",
+  ]
 }
 
 test "notes have a heading for each row, and several names to a stone" {
@@ -117,7 +117,7 @@ test "a day isn't taken for a plot where the date has a column of its own" {
 test "a burial is never passed over as a heading, a comment or column titles" {
   start = each("Row", "Row A", "Row A,", "#417", "Plot", "Name,", "No.", "&", "-", "")
   for said in ["Ann Clark, 1873", "Ann 1873", "1873"] {
-    expect outline("{start} {said}", :register) != ["heading"]
+    expect not is_passed_over("{start} {said}", :register)
   }
 
   expect outline("Row A 2a (Ann Clark, 1873)", :register) == ["stray"]
@@ -146,14 +146,14 @@ test "a note of what a grave lacks is always kept" (lacks: List<u8>, source: Sou
   subject = each("stone", "Grave")
   joint = each(" ", ", ", " - ", "\t")
   said = lacks.map(it => "no {pick(missing_things, it)}")
-  expect outline(([Text(subject)] + said).join(joint), source) != ["heading"]
-  if not said.is_empty() { expect outline(said.join(joint), source) != ["heading"] }
+  expect not is_passed_over(([Text(subject)] + said).join(joint), source)
+  if not said.is_empty() { expect not is_passed_over(said.join(joint), source) }
 }
 
 test "column titles are skipped, however they're set apart" (source: Source) {
   number = each("No.", "Plot", "Plot no", "Grave No.", "Stone")
   for joint in [" ", ", ", "\t", ";"] {
-    expect outline("{number}{joint}Name{joint}Date of death", source) == ["heading"]
+    expect is_passed_over("{number}{joint}Name{joint}Date of death", source)
   }
 
   expect outline("No\tName\tYear\nNo, Name\nName", source) == ["heading", "heading", "heading"]

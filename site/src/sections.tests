@@ -1,7 +1,7 @@
-import ./findings
-import ./helpers { plots_of, register_of, report, someone, two_grounds, two_walks, walk_of }
-import ./outcomes { outcomes_of }
-import ./reading { Source, read_list }
+import ./helpers {
+  outline, plots_in_doubt, report, results, shifts_offered, someone, two_grounds, two_walks,
+}
+import ./reading { Source }
 import ./shifts { Shift }
 
 test name_of {
@@ -13,20 +13,16 @@ test name_of {
   "?"                  => ""
 }
 
-fn places(text: Str, source: Source) -> Text {
-  read_list(text, source)
-    .filter_map(reading => match reading {
-      :entry(entry) => some("{entry.place.row.section}:{entry.place.label()}")
-      :stray(_) => some("stray")
-      else => none
-    })
-    .join(" ")
+fn without_headings(text: Str, source: Source) -> Text {
+  outline(text, source).filter(line => line is not ("heading" | "titles")).join("; ")
 }
 
 test "a section's heading ends the row, and holds until the next" (source: Source) {
   text = "A1 Ann\nRow A\nSECTION OLD\n2 Tom\nRow B\n3 Eve\nC4 Abe\nSection 2\n& Ivy\n5 Ivy"
-  expect places(text, source) == ":A1 Old:2 Old:B3 Old:C4 stray 2:5"
-  expect places("Row A\nAnn 1890\nSection Old\nTom 1891", :walk) == ":A1 stray"
+  expect without_headings(text, source)
+    == "A1: Ann; Old:2: Tom; Old:B3: Eve; Old:C4: Abe; stray in 2; 2:5: Ivy"
+  expect without_headings("Row A\nAnn 1890\nSection Old\nTom 1891", :walk)
+    == "A1: Ann 1890; stray in Old"
 }
 
 const heading_ends: List<Text> = [
@@ -43,17 +39,20 @@ test "a section can be continued, and its rows are counted apart from the others
   again = "section st mary old{heading_ends[each(0..heading_ends.size)]}"
   walk =
     "Section St Mary Old\nRow A\nAnn 1890\nSection 2\nRow A\nTom 1891\n{again}\nRow A\nEve 1892"
-  expect places(walk, :walk) == "St Mary Old:A1 2:A1 St Mary Old:A2"
+  expect without_headings(walk, :walk)
+    == "St Mary Old:A1: Ann 1890; 2:A1: Tom 1891; St Mary Old:A2: Eve 1892"
 }
 
 test "the stones of the next section don't say whether this one's have numbers" {
-  expect places("Row A\n3 May 1890\nSection New\nTom 1901", :walk) == ":A3 stray"
+  expect without_headings("Row A\n3 May 1890\nSection New\nTom 1901", :walk)
+    == "A3: May 1890; stray in New"
 }
 
 test "a stone or a burial isn't taken for a section's heading" {
-  expect places("Section Old\nRow A\nSection Officer Hale 1943\nAnn 1890", :walk) == "Old:A1 Old:A2"
+  expect without_headings("Section Old\nRow A\nSection Officer Hale 1943\nAnn 1890", :walk)
+    == "Old:A1: Section Officer Hale 1943; Old:A2: Ann 1890"
   line = each("Section 2, A2, Ann, 1873", "Section 2 (A2, Ann, 1873)", "Section 2 A2 1873")
-  expect places("Section Old\n{line}\nA3 Tom", :register) == "stray Old:A3"
+  expect without_headings("Section Old\n{line}\nA3 Tom", :register) == "stray in Old; Old:A3: Tom"
 }
 
 test "what's under a heading that can't be read isn't filed in the section before" (
@@ -61,13 +60,15 @@ test "what's under a heading that can't be read isn't filed in the section befor
 ) {
   heading =
     each("Section by the north wall", "Section 1920 extension", "Section 2, Row A", "Section")
-  expect places("Section Old\nA1 Ann\n{heading}\nA2 Tom", source) == "Old:A1 stray :A2"
-  expect places("Row A\n1 Ann\n{heading}\n2 Tom", source) == ":A1 stray :A2"
+  expect without_headings("Section Old\nA1 Ann\n{heading}\nA2 Tom", source)
+    == "Old:A1: Ann; stray; A2: Tom"
+  expect without_headings("Row A\n1 Ann\n{heading}\n2 Tom", source) == "A1: Ann; stray; A2: Tom"
 }
 
 test "a filled cell outranks the heading" {
   register = "Plot,Section no,Name\nSection Old,,\nA1,,Ann\nA1,new,Tom\n&,,Eve\nA2,-,Abe\nA3,?,Ivy"
-  expect places(register, :register) == "Old:A1 New:A1 New:A1 Old:A2 :A3"
+  expect without_headings(register, :register)
+    == "Old:A1: Ann; New:A1: Tom; New:A1: Eve; Old:A2: Abe; A3: Ivy"
 }
 
 const two_grounds_untitled = """
@@ -83,17 +84,9 @@ const two_grounds_untitled = """
   A3, George Maltby, 1952
   """
 
-// What one section's form comes to, once every finding is accepted.
-fn results(register: Str, walk: Str, section: Str) -> List<Text> {
-  in_force = findings.find(register_of(register), walk_of(walk)).map(finding => finding.shift)
-  plots_of(register, walk, in_force: in_force)
-    .filter(plot => plot.place.row.section == section)
-    .flat_map(plot => outcomes_of(plot).map(found => "{plot.place.label()} {found.label}"))
-}
-
 test "the old ground's row A is kept apart from the new's" {
   register = each(two_grounds, two_grounds_untitled)
-  expect findings.find(register_of(register), walk_of(two_walks)).map(finding => finding.shift)
+  expect shifts_offered(register, two_walks)
     == [Shift { section: "Old", row: "A", first: 2, last: 4, by: 1 }]
   expect results(register, two_walks, "New") == ["A1 Match", "A2 Empty plot", "A3 Match"]
   expect results(register, two_walks, "Old")
@@ -102,15 +95,16 @@ test "the old ground's row A is kept apart from the new's" {
 
 test "a burial with no section puts its plot in doubt in each, and any other keeps to its own" {
   (line, filed, in_new) = each(
-    (",A,2,Eve Crane,1960", ":A2", "A2 Possible burial"),
+    (",A,2,Eve Crane,1960", "A2", "A2 Possible burial"),
     ("Old,A,6 & 2,Eve Crane,1960", "Old:A6", "A2 Empty plot"),
     ("New,A,3 & 2,Eve Crane,1960", "New:A3", "A2 Possible burial"),
   )
   register = "{two_grounds}\n{line}"
-  expect places(register, :register) == "{places(two_grounds, :register)} {filed}"
+  expect outline(register, :register)
+    == outline(two_grounds, :register) + ["{filed}: Eve Crane, 1960"]
   expect results(register, two_walks, "New")[1] == in_new
   expect results(register, two_walks, "")
-    == if filed == ":A2" { ["A2 Burial, row not walked"] } else { [] }
+    == if filed == "A2" { ["A2 Burial, row not walked"] } else { [] }
 }
 
 const vacant_sections: List<Text> = ["Old", "New", "North", "North East", "2", "B"]
@@ -119,10 +113,7 @@ const vacant_sections: List<Text> = ["Old", "New", "North", "North East", "2", "
 fn doubted_by(lines: Str) -> Text {
   register = vacant_sections.map(name => "Section {name}\nA2 vacant\n").join("") + lines
   walk = vacant_sections.map(name => "Section {name}\nA3 gap\n").join("")
-  plots_of(register, walk)
-    .filter(plot => plot.doubt is not none)
-    .map(plot => "{plot.place.row.section}:{plot.place.label()}")
-    .join(" ")
+  plots_in_doubt(register, walk)
 }
 
 test doubted_by {

@@ -3,7 +3,7 @@ import ./helpers { open_with, two_grounds, two_walks }
 
 with test_tabs
 
-fn cells(tab: BrowserTab, section: Str, selector: Str) -> List<Text> {
+fn column_in(tab: BrowserTab, section: Str, selector: Str) -> List<Text> {
   tab.texts(css("[aria-label='{section} · Row A'] .ruled tbody {selector}"))
 }
 
@@ -11,17 +11,17 @@ test "each section has its own sheets, findings and plots to revisit" {
   set_time_limit(120s)
   tab = open_with(two_grounds, two_walks)
   before = tab.screen()
-  in_new = cells(tab, "Section New", "tr")
+  in_new = column_in(tab, "Section New", "tr")
   expect tab.texts(css(".sheet h2")) == ["Section New · Row A", "Section Old · Row A"]
-  expect cells(tab, "Section New", ".stone") == ["1", "2", "3"]
-  expect cells(tab, "Section New", ".status") == ["Match", "Empty plot", "Match"]
+  expect column_in(tab, "Section New", ".stone") == ["1", "2", "3"]
+  expect column_in(tab, "Section New", ".status") == ["Match", "Empty plot", "Match"]
   expect tab.texts(css(".finding h3"))
     == ["Probably no stone at A2, and the next three then match."]
   expect tab.count(css("[aria-label='Section Old · Row A'] .finding")) == 1
 
   tab.click("Accept the shift from stone A2 in section Old")
   tab.reload()
-  expect cells(tab, "Section New", "tr") == in_new
+  expect column_in(tab, "Section New", "tr") == in_new
   tab.click("The revisit list")
   expect tab.texts(css(".revisits label")) == ["A2 Section Old"]
   expect tab.texts(css(".landmark")) == ["Nearest sure stone: Josiah Pennick 1868, at A1."]
@@ -40,9 +40,9 @@ test "each section has its own sheets, findings and plots to revisit" {
 test "a burial with no section has a sheet that says so, and is quoted where it may lie" {
   set_time_limit(120s)
   tab = open_with("{two_grounds}\n,A,2,Eve Crane,1960", two_walks)
-  expect cells(tab, "No section", ".register") == ["Eve Crane, 1960"]
-  expect cells(tab, "No section", ".status") == ["Burial, row not walked"]
-  expect cells(tab, "Section New", "small")
+  expect column_in(tab, "No section", ".register") == ["Eve Crane, 1960"]
+  expect column_in(tab, "No section", ".status") == ["Burial, row not walked"]
+  expect column_in(tab, "Section New", "small")
     == ["Line 10 of the register (no section) may mean this plot: “,A,2,Eve Crane,1960”."]
   tab.click("The revisit list")
   expect tab.is_visible("Still to walk: No section · Row A.")
@@ -78,13 +78,13 @@ test "the page says when the notes give no section, and then nothing matches" {
     "The notes give no section for 7 lines, starting at line 2, though the register has sections. Put a heading such as “Section Old” above each section's rows.",
   ]
   expect tab.texts(css(".tally-matched dd")) == ["0"] and tab.count(css(".finding")) == 0
-  expect cells(tab, "No section", ".status")[5] == "Possible burial"
+  expect column_in(tab, "No section", ".status")[5] == "Possible burial"
 }
 
 test "the page says when the register lacks a section of the notes" {
   set_time_limit(120s)
   tab = open_with(two_grounds, two_walks)
-  in_old = cells(tab, "Section Old", "tr")
+  in_old = column_in(tab, "Section Old", "tr")
   expect tab.count(css(".notice.sections")) == 0
   tab.click("The two lists")
   tab.click(css("summary", text: "How sections are kept apart"))
@@ -93,9 +93,9 @@ test "the page says when the register lacks a section of the notes" {
   tab.click("Compare the lists")
   expect tab.texts(css(".notice.sections"))
     == ["The register has no section Nwe, so nothing that's noted there can match."]
-  expect cells(tab, "Section Old", "tr") == in_old and tab.count(css(".finding")) == 1
-  expect cells(tab, "Section New", ".status")
+  expect column_in(tab, "Section Old", "tr") == in_old and tab.count(css(".finding")) == 1
+  expect column_in(tab, "Section New", ".status")
     == ["Burial, row not walked", "Empty plot", "Burial, row not walked"]
-  expect cells(tab, "Section Nwe", ".status")
+  expect column_in(tab, "Section Nwe", ".status")
     == ["Not registered here", "Possible burial", "Not registered here"]
 }

@@ -1,13 +1,8 @@
 // Follows the numbers that a row skips from the pasted lists through to the form.
-import ./findings
 import ./form { Line }
-import ./helpers { plots_of, register_of, report, someone, walk_of }
-import ./shifts { Shift }
+import ./helpers { lines_of, plots_of, register_of, report, shifts_offered, someone, walk_of }
+import ./shifts
 import ./visits
-
-fn lines_of(register: Str, walk: Str, in_force: List<Shift> = []) -> List<Line> {
-  form.sheets_of(plots_of(register, walk, in_force)).flat_map(sheet => sheet.lines)
-}
 
 fn labels(register: Str, walk: Str) -> Text {
   lines_of(register, walk).map(line => line.place.label()).join(" ")
@@ -68,7 +63,7 @@ fn written(jottings: [Jotting], slip: Int) -> Text {
     .join("\n")
 }
 
-// The ticket's rule, tried on each number in turn.
+// A number has a line if it's listed, or is among ten or fewer that a walked row skips.
 fn is_wanted(listed: [Place], walked: [Row], place: Place) -> Bool {
   numbers = listed.filter(it => it.row == place.row).map(it => it.number)
   below = numbers.filter(it => it <= place.number).max() else return false
@@ -85,8 +80,7 @@ test "the form has just the lines that a plain model gives, and the others are a
   register = written(buried, 0)
   seen = buried.filter(it => it.is_old) + others
   walk = written(seen, slip)
-  offered = findings.find(register_of(register), walk_of(walk)).map(finding => finding.shift)
-  in_force = offered.filter(_ => is_accepted)
+  in_force = shifts_offered(register, walk).filter(_ => is_accepted)
   noted = walk_of(walk).map(entry => shifts.plot_under(entry.place, in_force))
   listed = register_of(register).map(entry => entry.place) + noted
 

@@ -1,16 +1,10 @@
 // Reads back what the page shows for the numbers that a row skips.
 import test_tabs { BrowserTab, css, open_tab }
-import ./helpers { column, open_with }
+import ./helpers { cells, column, open_with }
 
 with test_tabs
 
 const blank = "|||No stone, no record"
-
-fn cells(tab: BrowserTab, row: Str) -> List<Text> {
-  columns =
-    [".plot", ".register", ".stone", ".inscription", ".status"].map(name => column(tab, row, name))
-  List.filled_by(columns[0].size, at => columns.map(found => found[at]).join("|"))
-}
 
 fn listed(tab: BrowserTab, selector: Str) -> Text { tab.texts(css(selector)).join(" ") }
 

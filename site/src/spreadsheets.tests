@@ -1,10 +1,9 @@
 // What the clerk is told about a register that has column titles.
 import test_tabs { css }
-import ./form
-import ./visits
-import ./helpers { Report, column, open_with, pick, plots_of, register_of, report, strays_of, walk_of }
-import ./findings
-import ./outcomes { outcomes_of }
+import ./helpers {
+  Report, column, open_with, pick, plots_in_doubt, questions, register_of, report, results,
+  strays_of,
+}
 
 const office_register = """
   No.,Surname,Forenames,Abode,Date of burial,Age,Row,Plot,Deed
@@ -30,12 +29,6 @@ fn rewritten(register: Str, separator: Str, is_reversed: Bool) -> Text {
       (if is_reversed { cells.reversed() } else { cells }).join(separator).replace("~", ",")
     })
     .join("\n")
-}
-
-fn results(register: Str, walk: Str) -> List<Text> {
-  in_force = findings.find(register_of(register), walk_of(walk)).map(finding => finding.shift)
-  plots_of(register, walk, in_force: in_force)
-    .flat_map(plot => outcomes_of(plot).map(found => "{plot.place.label()} {found.label}"))
 }
 
 test "the office's register is read by its columns, in any order and with any separator" {
@@ -85,16 +78,13 @@ test "a burial whose name says vacant isn't drawn as vacant" with test_tabs {
   expect tab.texts(css(".grave .caption")).join("") == "?????"
 }
 
-fn questions(register: Str) -> List<Text> {
-  form.sheets_of(plots_of(register, "A9 gap")).flat_map(visits.visits_in).map(it => it.question())
-}
-
 test "a tick that was saved before titles were read still applies" {
   (titles, lines) = each(
     ("Plot,Name,Year", "A1,Ann Hale,1890\nA2,\"Dunn, Tom\",\n&,Eve,1901\nA3,,"),
     ("Row\tPlot\tSurname\tForename\tYear\tNotes", "A\t1\tHale\tAnn\t1890\tan infant"),
   )
-  expect questions("{titles}\n{lines}") == questions(lines) and not questions(lines).is_empty()
+  untitled = questions(lines, "A9 gap")
+  expect questions("{titles}\n{lines}", "A9 gap") == untitled and not untitled.is_empty()
 }
 
 test "a cell can put a plot in doubt, but a sex and an age can't" {
@@ -119,15 +109,12 @@ test "a line with too many cells still puts its plot in doubt" {
 }
 
 // Which of the vacant plots 2 to 4, in rows A and 3, this line puts in doubt.
-fn doubted_by(line: Str) -> Text {
+fn named_by_cells(line: Str) -> Text {
   vacant = ["A", "3"].flat_map(row => [2, 3, 4].map(plot => "{row},{plot},vacant")).join("\n")
-  plots_of("Row,Plot,Name,Buried,Sex,Notes\n{vacant}\n{line}", "")
-    .filter(plot => plot.doubt is not none)
-    .map(plot => plot.place.label())
-    .join(" ")
+  plots_in_doubt("Row,Plot,Name,Buried,Sex,Notes\n{vacant}\n{line}", "")
 }
 
-test doubted_by {
+test named_by_cells {
   "A,1,Ann,3/4/1890,A,2"         => ""
   "A,1,Ann,2 March 1890,,also 2" => ""
   "A,1,Ann,1890,,also plot 2"    => "A2"
