@@ -5,8 +5,9 @@ import ./entries { Detail, Mention, Place, Row, Span }
 import ./mentions { mentions_of, no_row, spans_in, spans_in_cell, without_own }
 import ./names { Name }
 import ./people { Person }
+import ./phrases { first_word, words_of }
+import ./places { read_number, read_place, row_label }
 import ./sections
-import ./phrases { first_word, row_label, words_of }
 
 // A cell that's missing is blank.
 pub fn text_of(cells: [Cell], kind: Kind) -> Str {
@@ -39,19 +40,17 @@ pub fn place_in(cells: [Cell], heading: Text?) -> (Place, Str)? {
   from cells
 
   (row_cell, plot) = (text_of(cells, :row), text_of(cells, :plot))
-  if not is_filled(row_cell) {
-    return phrases.read_place(plot, heading, may_have_year: false)
-  }
+  if not is_filled(row_cell) { return read_place(plot, heading, may_have_year: false) }
 
   row = try row_in(row_cell)
-  if phrases.read_number(plot) is some((number, rest)) {
+  if read_number(plot) is some((number, rest)) {
     // In row 3, "3/4" is plot 4, but "3-4" is a double grave.
     if not ("{number}" == row and rest.starts_with("/")) {
       return (Place { row: Row { label: row }, number }, rest)
     }
   }
 
-  (place, rest) = try phrases.read_place(plot, row, may_have_year: false)
+  (place, rest) = try read_place(plot, row, may_have_year: false)
   if place.row.label == row { (place, rest) } else { none }
 }
 

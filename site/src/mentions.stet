@@ -1,8 +1,10 @@
 // Finds every plot that a line of either list may be speaking of. Nobody is filed by this. It only
 // stops a plot from being called empty, so it's better to find too many than too few.
 import unicode
+import ./date_words { is_full_date, is_plausible_year }
 import ./entries { Mention, Place, Span }
-import ./phrases { is_full_date, is_plausible_year, row_label, to_number }
+import ./phrases { to_number }
+import ./places { row_label }
 import ./sections
 
 const plot_labels: List<Text> = ["GRAVE", "GRAVES", "NO", "NOS", "PLOT", "PLOTS"]

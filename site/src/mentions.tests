@@ -1,9 +1,10 @@
 import ./entries { Place, Row }
 import ./helpers { pick }
+import ./places { read_place }
 
 // Which of the plots from 1 to 120 in this row the line may speak of.
 fn mentioned(line: Str, row: Str, heading: Str = "") -> List<Int> {
-  spans = spans_in(line, heading, phrases.read_place(line, heading)?.0.row.label else heading)
+  spans = spans_in(line, heading, read_place(line, heading)?.0.row.label else heading)
   List
     .filled_by(120, at => Int(at) + 1)
     .filter(number => spans.any(span => span.has(Place { row: Row { label: row }, number })))

@@ -1,9 +1,9 @@
 // Compares whole names. Their words may come in any order, since a register often has the
 // surname first.
+import ./date_words { has_role, months }
 import ./partners
-import ./phrases { months }
 import ./relatives { LastWord }
-import ./words { WordFit, legible_count }
+import ./words { WordFit, could_be, legible_count }
 
 // The words that identify someone. Those that are wholly worn away are left out. `relatives` are
 // the first names of any kin whom the line mentions.
@@ -36,12 +36,6 @@ const fillers: List<Text> = [
   "miss", "mr", "mrs", "of", "rev", "sacred", "the", "their", "to", "unknown", "unreadable",
 ]
 
-// These may lead up to a date, as in "d. March 1890" or "on Monday 3 May 1890".
-const date_lead_ins: List<Text> = [
-  "about", "abt", "b", "c", "ca", "circa", "d", "departed", "early", "end", "late", "life", "mid",
-  "on", "this", "monday", "tuesday", "wednesday", "thursday", "friday", "saturday", "sunday",
-]
-
 pub fn Name.new(written: Str) -> Name {
   household = relatives.household_in(written)
   Name {
@@ -68,10 +62,6 @@ pub fn lone_title(a: Name, b: Name) -> Title? {
 
 pub fn is_telling(word: Str) -> Bool {
   legible_count(word) > 0 and not fillers.has(word) and not relations.has(word)
-}
-
-pub fn could_be(word: Str, choices: [Text]) -> Bool {
-  choices.has(word) or (word.has('?') and choices.any(choice => words.fit(word, choice) == :worn))
 }
 
 pub fn compare(a: Name, b: Name) -> NameFit {
@@ -116,7 +106,7 @@ fn Name.may_mention(self, other: Name) -> Bool {
 fn Name.size_before_date(self) -> Int {
   var size = @words.size
   if size > 0 and could_be(@words[size - 1], months) { size -= 1 }
-  while size > 0 and date_lead_ins.has(@words[size - 1]) { size -= 1 }
+  while size > 0 and has_role(@words[size - 1], :may_trail_name) { size -= 1 }
   size
 }
 

@@ -1,6 +1,6 @@
 // Reads the parts of one line: where it is, whom it names and in what year.
 import unicode
-import ./entries { Place, Row }
+import ./date_words { has_role, is_day, is_figure, is_full_date, is_part_of_dates, months, to_year }
 import ./names { Name }
 import ./people { Person, Year }
 import ./shorthand
@@ -27,101 +27,7 @@ pub fn first_word(text: Str) -> (Text, Str) {
   (unicode.upper(word), rest)
 }
 
-// Reads "A12", "A-12", "3/12" or "Row 3, plot 12", and returns the rest of the line too. A bare
-// "12" is in `current_row`. A plot's own cell has no year, so there "A 1850" is a place too.
-pub fn read_place(line: Str, current_row: Text?, may_have_year: Bool = true) -> (Place, Str)? {
-  from line
-
-  (first, after_first) = first_word(line)
-  is_spelled_out = first == "ROW"
-  (word, rest) = first_word(if is_spelled_out { after_first } else { line })
-
-  (letters, digits) = unicode.split_prefix_where(word, unicode.is_letter)
-  is_lettered = 1 <= letters.char_count() <= 2
-  if is_lettered and to_number(digits) is some(number) {
-    return (Place { row: Row { label: letters }, number }, rest)
-  }
-
-  // Under a heading, "5, 12 May 1890" is plot 5 and a date.
-  is_under_heading = current_row is some(row) and not row.is_empty() and row != row_label(word)
-  is_date = is_under_heading and begins_with_day(rest)
-  is_row = is_spelled_out
-    or (to_number(word) is not none and not is_date and not begins_date_column(rest))
-    or (is_lettered and digits.is_empty() and word != "NO")
-
-  // "Jo 1890" is a name and a year, and not a row and a plot.
-  if is_row and read_number(rest) is some((number, after)) {
-    is_plot = not (may_have_year and is_plausible_year(number))
-      or (not is_under_heading and is_written_as_plot(rest, is_spelled_out or letters.size == 1))
-    if is_plot {
-      return (Place { row: Row { label: row_label(word) }, number }, after)
-    }
-  }
-
-  (number, after) = try read_number(line)
-  (Place { row: Row { label: try current_row }, number }, after)
-}
-
-// Whether the number after a row is a plot, though it looks like a year: "A-1500", "3/1500" or
-// "3, plot 1500". A column of its own is enough only after what's plainly a row, as in
-// "A,1500,Ann", since "5, 1890, Ann" is a plot and a date.
-fn is_written_as_plot(after_row: Str, is_plainly_row: Bool) -> Bool {
-  (between, rest) = unicode.split_prefix_where(after_row, c => not c.is_digit())
-  if between == "/" or not words_of(between).is_empty() { return true }
-  is_column = between.chars.any(c => is_break(c)) and words_of(rest).size > 1
-  is_plainly_row and (between == "-" or is_column)
-}
-
-fn begins_with_day(text: Str) -> Bool {
-  words_of(text) is [_, month, ..] and (months.has(month) or has_digit(month))
-}
-
-// With or without a heading, a break and then "12 May 1890" can't be a plot and a name.
-fn begins_date_column(text: Str) -> Bool {
-  (before, rest) = unicode.split_prefix_where(text, c => not is_break(c))
-  before.is_blank() and begins_with_spaced_date(words_of(rest), rest)
-}
-
-// Whether these words of `text` begin like "3 May 1890", and not like "3. May 1890", which is May's
-// stone.
-fn begins_with_spaced_date(found: [Text], text: Str) -> Bool {
-  found is [day, month, year, ..]
-    and is_full_date(day, month, year)
-    and text.lower_ascii().contains("{day} {month}")
-}
-
-// Whether the number that `read_place` would find may be the start of a date instead, as in
-// "d. 9 March 1873" or a bare "1873".
-pub fn may_have_date_for_place(line: Str) -> Bool {
-  var found = words_of(line)
-  at = found.find_where(word => has_digit(word)) else return false
-  worn_dates.mend(edit found[at..])
-  if begins_with_spaced_date(found[at..], line) { return true }
-  follows_initial = at == 1 and found[0].size == 1
-  to_number(found[at]) is some(number)
-    and is_plausible_year(number)
-    and (follows_initial or found.all(word => is_part_of_dates(word)))
-}
-
-pub fn is_plot_alone(cell: Str) -> Bool {
-  has_digit(cell) and words_of(cell).all(it => has_digit(it) or it.size <= 2)
-}
-
-// Row 03 is row 3.
-pub fn row_label(written: Str) -> Text {
-  if to_number(written) is some(number) { "{number}" } else { unicode.upper(written) }
-}
-
-pub fn read_number(text: Str) -> (Int, Str)? {
-  (first, after_first) = first_word(text)
-  is_labeled = first is "PLOT" | "GRAVE" | "STONE" | "NO"
-  (word, rest) = first_word(if is_labeled { after_first } else { text })
-  (try to_number(word), rest)
-}
-
 pub fn to_number(word: Str) -> Int? { Int(try u32.of(try word.parse_digits(10))) }
-
-pub fn is_plausible_year(number: Int) -> Bool { 1500 <= number <= 2199 }
 
 // Drops the closing quote, commas and spaces between a place and a name.
 pub fn tidy(said: Str) -> Str {
@@ -158,22 +64,6 @@ pub fn breaks_in(text: Str) -> Set<Int> {
 pub fn has_columns(text: Str) -> Bool {
   unicode.split_where(text, is_break).count(part => not words_of(part).is_empty()) > 1
 }
-
-pub const months: List<Text> = [
-  "jan", "january", "feb", "february", "mar", "march", "apr", "april", "may", "jun", "june", "jul",
-  "july", "aug", "august", "sep", "sept", "september", "oct", "october", "nov", "november", "dec",
-  "december",
-]
-
-pub const date_words: List<Text> = [
-  "age", "aged", "born", "bur", "buried", "died", "interred", "who",
-]
-
-const death_words: List<Text> = [
-  "age", "aged", "bur", "buried", "d", "departed", "died", "interred",
-]
-
-pub const linking_words: List<Text> = ["and", "b", "c", "d", "in", "of", "on", "the", "to", "years"]
 
 pub fn says_vacant(said: Str) -> Bool {
   words_of(said) is ["vacant" | "empty" | "unused" | "reserved"]
@@ -288,7 +178,7 @@ fn year_after_birth(found: [Text]) -> Year? {
   var birth = try found.find("born")
   while to_year(try found.get(birth)) is none or is_worn_month(found[birth - 1], found[birth..]) {
     // "born at Leeds, died 1890" has no year of birth.
-    if death_words.has(found[birth]) { return none }
+    if has_role(found[birth], :marks_death) { return none }
     birth += 1
   }
 
@@ -299,7 +189,7 @@ fn year_after_birth(found: [Text]) -> Year? {
   // "born 1820 at ???? died 1890", so the dates are read on past it.
   if found[birth] == "????" and has_digit(later[0]) { return last_year(later) }
   if next != "????" { return next }
-  last_year(later[(later.find_where(word => death_words.has(word)) else 0)..])
+  last_year(later[(later.find_where(word => has_role(word, :marks_death)) else 0)..])
 }
 
 // Whether `rest` begins at the month of "5 ???? 1820" or "???? 5, 1820".
@@ -330,7 +220,7 @@ fn size_before_lost_year(found: [Text], breaks: Set<Int>) -> Size {
 fn begins_dates(found: [Text], at: Int, breaks: Set<Int>) -> Bool {
   word = found[at]
   if word is "b" | "c" | "d" { return leads_to_figures(found, at, breaks) }
-  has_digit(word) or date_words.has(word) or (at == 0 and begins_with_month(found, breaks))
+  has_digit(word) or has_role(word, :begins_dates) or (at == 0 and begins_with_month(found, breaks))
 }
 
 // "March 1890, Ann Hale" does, and so does "March ????, Ann Hale". But in "May ????, 1890" and
@@ -377,43 +267,4 @@ fn is_in_date(found: [Text], at: Int, breaks: Set<Int>) -> Bool {
   }
 }
 
-pub fn is_part_of_dates(word: Str) -> Bool {
-  has_digit(word)
-    or word == "????"
-    or months.has(word)
-    or date_words.has(word)
-    or linking_words.has(word)
-}
-
-pub fn is_full_date(day: Str, month: Str, year: Str) -> Bool {
-  months.has(month) and is_day(day) and to_year(year) is not none
-}
-
-// "2", "2nd" or the worn "2?". A 1 in place of a worn digit makes a day, if any digit does.
-pub fn is_day(word: Str) -> Bool {
-  (digits, ending) = unicode.split_prefix_where(word, is_figure)
-  day = digits.replace("?", "1").to_int() else return false
-  has_digit(digits) and 1 <= day <= 31 and ending is "" | "st" | "nd" | "rd" | "th"
-}
-
 pub fn has_digit(word: Str) -> Bool { word.bytes.any(c => c.is_digit()) }
-
-pub fn is_figure(c: Char) -> Bool { c.is_digit() or c == '?' }
-
-// "189?" is worn, and "1890?" is only queried.
-pub fn to_year(word: Str) -> Year? {
-  figures = if word.chars.all(c => is_figure(c)) { word } else { try year_within(word) }
-  legible = unicode.trim_where(figures, c => c == '?')
-  Year.of(if legible.size == 4 and not legible.has('?') { legible } else { figures })
-}
-
-// Finds the last year in "c1890", "†1890" or "1820~1890". There's none in "A1890" or "£1890".
-fn year_within(word: Str) -> Str? {
-  letters = unicode.split_where(word, c => not unicode.is_letter(c))
-  is_date = letters.all(part => part is "" | "ca" or is_part_of_dates(part))
-  if not is_date or word.chars.any(c => c is '#' | '£' | '$') { return none }
-
-  figures = try unicode.split_where(word, c => not is_figure(c)).last_where(run => run.size >= 4)
-  century = unicode.trim_where(figures, c => c == '?').first_bytes(2).to_int()
-  if is_plausible_year((try century) * 100) { figures } else { none }
-}

@@ -2,10 +2,12 @@
 import unicode
 import ./cells { is_filled, text_of }
 import ./columns { Cell, Titles }
+import ./date_words { to_year }
 import ./entries { Entry, Mention, Place, Remark, Row }
 import ./mentions { mentions_of, spans_in, without_own }
 import ./people { Person }
-import ./phrases { is_plot_alone }
+import ./phrases
+import ./places { is_plot_alone, may_have_date_for_place, read_place, row_label }
 import ./rejoining { ink_of, is_joined_run, is_quoted_run, is_rejoined }
 import ./sections
 import ./typed
@@ -328,7 +330,7 @@ fn said_untitled(line: Str, heading: Str, place: Place) -> Text? {
   (found, after) = if another_name(line) is some(name) {
     (place, name)
   } else {
-    try phrases.read_place(line, heading)
+    try read_place(line, heading)
   }
 
   if found == place.in_section("") { phrases.tidy(after) } else { none }
@@ -368,9 +370,9 @@ fn Context.locate(edit self, line: Str, source: Source, below: [Text]) -> (Place
   may_count = source == :walk and first != "ROW"
   is_unnumbered = may_count
     and @counted is some(count)
-    and phrases.may_have_date_for_place(line)
+    and may_have_date_for_place(line)
     and (count > 0 or @goes_on_unnumbered(below))
-  if not is_unnumbered and phrases.read_place(line, @row) is some((written, after)) {
+  if not is_unnumbered and read_place(line, @row) is some((written, after)) {
     said: Text = phrases.tidy(after)
 
     // "Row North 2" is a heading, and so is "Row North 2 continued".
@@ -418,8 +420,8 @@ fn Context.goes_on_unnumbered(self, below: [Text]) -> Bool {
   for line in below {
     if is_aside(line) or another_name(line) is not none { continue }
     if phrases.first_word(line).0 == "ROW" or heading_section(line) is not none { break }
-    has_place = phrases.read_place(line, @row) is not none
-    if has_place and not phrases.may_have_date_for_place(line) { return false }
+    has_place = read_place(line, @row) is not none
+    if has_place and not may_have_date_for_place(line) { return false }
     if not has_place and is_countable(line) { return true }
   }
 
@@ -468,7 +470,7 @@ fn heading_row(line: Str) -> Text? {
     return none
   }
 
-  phrases.row_label(label.join(" "))
+  row_label(label.join(" "))
 }
 
 // Reads "Section Old", "Section 2 continued" or "Section North East (by the wall)".
@@ -478,7 +480,7 @@ fn heading_section(line: Str) -> Text? {
   rest = without_continued(after_first)
   name = sections.name_of(rest)
   found = phrases.words_of(rest)
-  is_dated = found.any(word => phrases.to_year(word) is not none)
+  is_dated = found.any(word => to_year(word) is not none)
   if name != "" and found.size <= sections.most_words and not is_dated { name } else { none }
 }
 
@@ -487,7 +489,7 @@ fn has_plot_and_year(section_line: Str) -> Bool {
   found = phrases.words_of(section_line)
   has_year(section_line)
     and found.size > 2
-    and found[2..].any(word => phrases.read_place(word, none) is not none)
+    and found[2..].any(word => read_place(word, none) is not none)
 }
 
 fn is_continued(text: Str) -> Bool { phrases.words_of(text) is ["continued" | "cont"] }
@@ -517,5 +519,5 @@ fn person_in(said: Str, source: Source) -> Person? {
 fn remark_in(gap: Str) -> Remark? {
   found = phrases.words_of(gap)
   if found is not (["unmarked", _, ..] | ["no", _, _, ..]) { return none }
-  if found.any(word => phrases.to_year(word) is not none) { Remark.dated } else { Remark.undated }
+  if found.any(word => to_year(word) is not none) { Remark.dated } else { Remark.undated }
 }

@@ -1,8 +1,9 @@
 // Tells a person's own names from those of the relatives whom the line mentions.
 import text_search
 import unicode
-import ./names { could_be, is_telling, relations }
-import ./phrases { months }
+import ./date_words { months }
+import ./names { is_telling, relations }
+import ./words { could_be }
 
 // These come before a relative's name. Anywhere else only `relations` are dropped from a name,
 // since "Mother Hale" isn't just any Hale.

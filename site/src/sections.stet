@@ -1,6 +1,7 @@
 // The names of a cemetery's sections.
 import unicode
-import ./phrases { capitalized, has_digit, row_label, words_of }
+import ./phrases { capitalized, has_digit, words_of }
+import ./places { row_label }
 
 pub const most_words = 3
 

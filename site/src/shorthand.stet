@@ -1,9 +1,9 @@
 // Writes out the shorthand whose meaning depends on its capitals or its punctuation, before the
 // line is split into words and those are lost.
 import unicode
+import ./date_words { has_role, is_day, is_figure, may_be_day_or_month, months, to_year }
 import ./people { Year }
-import ./phrases { has_digit, is_dash, is_day, is_figure, months, to_year }
-import ./worn_dates { may_be_day_or_month }
+import ./phrases { has_digit, is_dash }
 
 // "b. 1820" becomes "born 1820", "1820-90" becomes "1820-1890" and "Jan-Mar 1890" becomes "Jan
 // 1890".
@@ -42,8 +42,6 @@ fn is_second_month(previous: Str, gap: Str, word: Str, after: Str) -> Bool {
     and is_month_and_year("{word}{after}")
 }
 
-const date_openings: List<Text> = ["about", "abt", "c", "ca", "circa", "in", "on"]
-
 // Returns "born" for a "b." that comes before a date, and "born 1820" for "b1820".
 fn birth_in_full(word: Str, after: Str) -> Text? {
   if not (word.starts_with("b") or word.starts_with("B")) { return none }
@@ -58,7 +56,7 @@ fn birth_in_full(word: Str, after: Str) -> Text? {
   if phrases.breaks_in(after).has(0) or (word == "B" and not has_digit(date[0])) { return none }
   year = try date.first_where(
     it => to_year(it) is not none
-      or not (date_openings.has(it) or is_day(it) or may_be_day_or_month(it))
+      or not (has_role(it, :may_follow_b) or is_day(it) or may_be_day_or_month(it))
   )
   if to_year(year) is not none { "born" } else { none }
 }

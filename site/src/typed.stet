@@ -2,8 +2,10 @@
 // of the spreadsheet above it. Its cells fall under whichever titles happen to come first.
 import ./cells { is_filled }
 import ./columns { Cell, Titles }
+import ./date_words { is_part_of_dates, to_year }
 import ./mentions { no_row, spans_in_cell }
-import ./phrases { has_digit, is_part_of_dates, is_plot_alone, read_place, to_year, words_of }
+import ./phrases { has_digit, words_of }
+import ./places { is_plot_alone, read_place }
 import ./sections
 
 // The positions of the cells that have the name and the year, which may be the same one.

@@ -84,3 +84,7 @@ fn distance(a: Str, b: Str) -> Int {
 
   costs[costs.size - 1]
 }
+
+pub fn could_be(word: Str, choices: [Text]) -> Bool {
+  choices.has(word) or (word.has('?') and choices.any(choice => fit(word, choice) == :worn))
+}

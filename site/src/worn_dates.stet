@@ -1,20 +1,7 @@
 // Reads the worn words between two years, so that they don't end the dates at the year of birth.
 import unicode
-import ./names { could_be }
+import ./date_words { is_part_of_dates, may_be_part_of_dates, to_year }
 import ./people { Year }
-import ./phrases { date_words, is_part_of_dates, linking_words, months, to_year }
-
-// A day that has a legible digit is already part of the dates.
-const days: List<Text> = ["1", "21", "1st", "21st", "2nd", "22nd", "3rd", "23rd", "4th", "24th"]
-
-const later_words: List<Text> = (date_words + linking_words).filter(word => word != "born")
-
-pub fn may_be_day_or_month(word: Str) -> Bool { could_be(word, days) or could_be(word, months) }
-
-fn may_be_part_of_dates(word: Str) -> Bool {
-  rest = word.strip_prefix("†") else word
-  rest == "" or is_part_of_dates(rest) or may_be_day_or_month(rest) or could_be(rest, later_words)
-}
 
 // Puts a legible word of the dates in place of "†", and of each worn word that could be one, where
 // they lead from one year to another. Which word it is doesn't matter.

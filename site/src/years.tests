@@ -1,8 +1,9 @@
 // A line may have several years. These follow the one that's compared through to the result.
+import ./date_words { months }
 import ./helpers { Report, matched, pick, report_on_one, revisited, walk_of, worn }
 import ./names { Name }
 import ./people { Person, Year }
-import ./phrases { months, read_person }
+import ./phrases { read_person }
 
 test "a stone is its own burial's, and not that of a namesake buried in its year of birth" {
   said = each(
