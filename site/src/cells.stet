@@ -1,12 +1,14 @@
 // Reads one line of the register from its cells. Each is found by its title and never by its
 // position, so the order of the columns doesn't matter.
 import ./columns { Cell, Kind, Titles }
+import ./dates
 import ./entries { Detail, Mention, Place, Row, Span }
 import ./mentions { mentions_of, no_row, spans_in, spans_in_cell, without_own }
 import ./names { Name }
 import ./people { Person }
 import ./phrases { first_word, words_of }
 import ./places { read_number, read_place, row_label }
+import ./relatives
 import ./sections
 
 // A cell that's missing is blank.
@@ -80,7 +82,7 @@ pub fn name_in(cells: [Cell]) -> Text { name_cells(cells).join(" ") }
 
 // The column whose date is compared. That's the death, if it has a year or is all that there is.
 fn compared_date(cells: [Cell]) -> Kind {
-  has_year = phrases.read_person(text_of(cells, :death)).year is not none
+  has_year = dates.year_in(text_of(cells, :death)) is not none
   if has_year or not is_filled(text_of(cells, :burial)) { :death } else { :burial }
 }
 
@@ -119,17 +121,13 @@ pub fn person_in(cells: [Cell]) -> Person? {
 
   // Each cell is read by itself, so that the age in "Ann, aged 3" doesn't cut off her surname.
   // Nobody is called Vacant, and the drawing mustn't say that of a burial.
-  parts = if says_vacant {
-    []
-  } else {
-    name_cells(cells).map(cell => phrases.read_name_and_year(cell))
-  }
+  parts = if says_vacant { [] } else { name_cells(cells).map(cell => dates.read(cell)) }
 
   date = compared_date(cells)
-  year = phrases.read_person(text_of(cells, date)).year
+  year = dates.year_in(text_of(cells, date))
   Person {
-    name: Name(parts.map(part => part.0).join("\t")),
-    year: if year is none { parts.filter_map(part => part.1).first() } else { year },
+    name: Name(parts.map(part => relatives.name_in(part)).join("\t")),
+    year: if year is none { parts.filter_map(part => part.year).first() } else { year },
     is_year_of_death: date == :death and year is not none,
   }
 }

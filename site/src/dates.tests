@@ -83,7 +83,7 @@ test "people are called March and May too" {
   expect report_on_one(buried, "Ann May 1890") == revisited("Names differ.")
 }
 
-const people: List<Text> = [
+const some_people: List<Text> = [
   "John Hale",
   "Ann March",
   "May Dunn",
@@ -96,7 +96,7 @@ const lead_ins: List<Text> = [" ", ", ", "\t", " d. ", " died ", " ("]
 const days: List<Text> = ["1", "02", "31", "1st", "2nd", "23rd", "30TH", "2?", "3?", "?9", "1?th"]
 const years: List<Text> = [" 1890", ", 1890", ",1891", "\t1850", ", 189?", ", ????"]
 
-const months: List<Text> = [
+const written_months: List<Text> = [
   "Jan", "January", "Feb.", "February", "Mar.", "MARCH", "Apr", "April", "May", "Jun", "June",
   "Jul", "July", "Aug.", "August", "Sep", "Sept.", "September", "Oct", "October", "nov", "November",
   "Dec.", "December",
@@ -107,9 +107,9 @@ data Date { lead_in: u8, day: u8, month: u8, year: u8 }
 data Grave { person: u8, buried: Date, inscribed: Date? }
 
 fn written(person: u8, date: Date, is_month_first: Bool) -> Text {
-  (day, month) = (pick(days, date.day), pick(months, date.month))
+  (day, month) = (pick(days, date.day), pick(written_months, date.month))
   both = if is_month_first { "{month} {day}" } else { "{day} {month}" }
-  "{pick(people, person)}{pick(lead_ins, date.lead_in)}{both}{pick(years, date.year)}"
+  "{pick(some_people, person)}{pick(lead_ins, date.lead_in)}{both}{pick(years, date.year)}"
 }
 
 // The stones have no numbers, so a grave without one makes the row slip.
@@ -181,7 +181,7 @@ test "querying the years in either list changes no result, finding or revisit" (
 }
 
 test "a date that comes before the name is placed the same in either order" (date: Date) {
-  (day, month) = (pick(days, date.day), pick(months, date.month))
+  (day, month) = (pick(days, date.day), pick(written_months, date.month))
   (heading, plot) = each(("", "1"), ("Row 1", "1/1"), ("Row A", "A1"))
   line = "{each("{day} {month}", "{month} {day}")}{pick(years, date.year)}, John Hale"
   expect register_of("{heading}\n1, {line}").map(entry => entry.place.label()) == [plot]
@@ -190,7 +190,7 @@ test "a date that comes before the name is placed the same in either order" (dat
 }
 
 test "a day puts no empty plot in doubt, in either order" (date: Date, is_month_first: Bool) {
-  (day, month) = (pick(days, date.day), pick(months, date.month))
+  (day, month) = (pick(days, date.day), pick(written_months, date.month))
   both = if is_month_first { "{month} {day}" } else { "{day} {month}" }
   burials = "A40, {both}{pick(years, date.year)}, Ann\nA41 {written(0, date, is_month_first)}"
   gaps = ["A", "D"].flat_map(row => [1, 2, 3, 9, 23, 30, 31].map(number => "{row}{number} gap"))

@@ -1,9 +1,10 @@
 // Compares whole names. Their words may come in any order, since a register often has the
 // surname first.
-import ./date_words { has_role, months }
+import ./date_words { months }
+import ./dates { size_before_date }
 import ./partners
 import ./relatives { LastWord }
-import ./words { WordFit, could_be, legible_count }
+import ./words { WordFit, legible_count }
 
 // The words that identify someone. Those that are wholly worn away are left out. `relatives` are
 // the first names of any kin whom the line mentions.
@@ -101,18 +102,9 @@ fn Name.may_mention(self, other: Name) -> Bool {
   @relatives.any(relative => names.any(word => words.fit(relative, word) is not none))
 }
 
-// A name runs up to the figures of its date, so its last words may be that date's first. This
-// counts the words before those: two in "Ann Hale d. March", and one in "Ann March".
-fn Name.size_before_date(self) -> Int {
-  var size = @words.size
-  if size > 0 and could_be(@words[size - 1], months) { size -= 1 }
-  while size > 0 and has_role(@words[size - 1], :may_trail_name) { size -= 1 }
-  size
-}
-
 // Each name is counted by itself, so that "April May" still agrees with "May, April".
 fn links_apart_from_date(links: [Link], a: Name, b: Name) -> Int {
-  (a_size, b_size) = (a.size_before_date(), b.size_before_date())
+  (a_size, b_size) = (size_before_date(a.words), size_before_date(b.words))
   min(links.count(link => link.in_a < a_size), links.count(link => link.in_b < b_size))
 }
 
@@ -120,7 +112,7 @@ fn links_apart_from_date(links: [Link], a: Name, b: Name) -> Int {
 fn is_initial_and_month(a: Name, b: Name) -> Bool {
   [a.words.size, b.words.size] == [2, 2]
     and a.words.any(word => months.has(word) and b.words.has(word))
-    and a.size_before_date() + b.size_before_date() > 0
+    and size_before_date(a.words) + size_before_date(b.words) > 0
 }
 
 // The positions of two words that fit, and how many legible letters say so.

@@ -1,5 +1,8 @@
-// Judges whether a burial and an inscription are of the same person, by name and year.
+// Reads whom a line names, and judges by name and year whether a burial and a stone are of one
+// person.
+import ./dates
 import ./names { Name, NameFit, Title }
+import ./relatives
 import ./words { legible_count }
 
 // Four characters, each a digit or a question mark.
@@ -7,6 +10,11 @@ pub type Year = Text where it.size == 4
 
 // The register's year is taken for the burial's, unless its column says that it's the death's.
 pub data Person { name: Name, year: Year?, is_year_of_death: Bool = false }
+
+pub fn read_person(written: Str) -> Person {
+  dated = dates.read(written)
+  Person { name: Name(relatives.name_in(dated)), year: dated.year }
+}
 
 pub type YearFit =
   | same

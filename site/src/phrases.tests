@@ -1,4 +1,6 @@
 import ./helpers { pick }
+import ./names { Name }
+import ./people { Person, Year, read_person }
 
 test "the year is that of the death, and a remark is no part of the name" {
   said = each(

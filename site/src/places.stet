@@ -1,9 +1,9 @@
 // Reads the place that a line or a cell begins with.
 import unicode
 import ./date_words { is_full_date, is_part_of_dates, is_plausible_year, months }
+import ./dates
 import ./entries { Place, Row }
-import ./phrases { first_word, has_digit, is_break, to_number, words_of }
-import ./worn_dates
+import ./phrases { Phrase, first_word, has_digit, is_break, to_number, words_of }
 
 // Reads "A12", "A-12", "3/12" or "Row 3, plot 12", and returns the rest of the line too. A bare
 // "12" is in `current_row`. A plot's own cell has no year, so there "A 1850" is a place too.
@@ -71,9 +71,10 @@ fn begins_with_spaced_date(found: [Text], text: Str) -> Bool {
 // Whether the number that `read_place` would find may be the start of a date instead, as in
 // "d. 9 March 1873" or a bare "1873".
 pub fn may_have_date_for_place(line: Str) -> Bool {
-  var found = words_of(line)
-  at = found.find_where(word => has_digit(word)) else return false
-  worn_dates.mend(edit found[at..])
+  var phrase = Phrase(line)
+  at = phrase.words.find_where(word => has_digit(word)) else return false
+  dates.stand_in_for_worn_words(edit phrase, at)
+  found = phrase.words
   if begins_with_spaced_date(found[at..], line) { return true }
   follows_initial = at == 1 and found[0].size == 1
   to_number(found[at]) is some(number)

@@ -3,9 +3,10 @@ import unicode
 import ./cells { is_filled, text_of }
 import ./columns { Cell, Titles }
 import ./date_words { to_year }
+import ./dates
 import ./entries { Entry, Mention, Place, Remark, Row }
 import ./mentions { mentions_of, spans_in, without_own }
-import ./people { Person }
+import ./people { Person, read_person }
 import ./phrases
 import ./places { is_plot_alone, may_have_date_for_place, read_place, row_label }
 import ./rejoining { ink_of, is_joined_run, is_quoted_run, is_rejoined }
@@ -500,7 +501,7 @@ fn without_continued(label: Str) -> Str {
   if is_continued(last) { before } else { label }
 }
 
-fn has_year(text: Str) -> Bool { phrases.read_person(text).year is not none }
+fn has_year(text: Str) -> Bool { dates.year_in(text) is not none }
 
 // A plot is vacant only if the register says that and nothing more. Any other line, even one with
 // no name, is taken for a burial.
@@ -513,7 +514,7 @@ fn person_in(said: Str, source: Source) -> Person? {
       | ["no", "stone" | "headstone" | "marker", ..]
   }
 
-  if is_nobody { none } else { phrases.read_person(said) }
+  if is_nobody { none } else { read_person(said) }
 }
 
 fn remark_in(gap: Str) -> Remark? {

@@ -2,6 +2,8 @@
 import text_search
 import unicode
 import ./date_words { months }
+import ./dates { Dated }
+import ./kin
 import ./names { is_telling, relations }
 import ./words { could_be }
 
@@ -34,6 +36,22 @@ pub type LastWord =
 // `own` are the person's words, with any surname that's lent, and `relatives` are the others' first
 // names.
 pub data Household { own: List<Text>, relatives: List<Text> = [], last_word: LastWord = :own }
+
+// The name keeps a comma for each break, since one may come between two relatives.
+pub fn name_in(dated: Dated) -> Text {
+  var name = ""
+  for index, at in dated.name_at {
+    if index > 0 {
+      name.add(
+        if dated.phrase.has_break_between(dated.name_at[index - 1], at) { ", " } else { " " }
+      )
+    }
+
+    name.add(if kin.is_child_as_kin(dated.phrase, at) { "son" } else { dated.phrase.word(at) })
+  }
+
+  name
+}
 
 // "Mary, wife of John Hale" names Mary Hale, and mustn't be taken for John. With no name of her
 // own, she isn't lent his, since "Hale" alone would fit him too.

@@ -2,8 +2,7 @@
 import ./date_words { months }
 import ./helpers { Report, matched, pick, report_on_one, revisited, walk_of, worn }
 import ./names { Name }
-import ./people { Person, Year }
-import ./phrases { read_person }
+import ./people { Person, Year, read_person }
 
 test "a stone is its own burial's, and not that of a namesake buried in its year of birth" {
   said = each(
