@@ -8,7 +8,7 @@ import ./names { Name }
 import ./people { Person }
 import ./phrases { first_word, words_of }
 import ./places { read_number, read_place, row_label }
-import ./relatives
+import ./relatives { Piece }
 import ./sections
 
 // A cell that's missing is blank.
@@ -126,7 +126,7 @@ pub fn person_in(cells: [Cell]) -> Person? {
   date = compared_date(cells)
   year = dates.year_in(text_of(cells, date))
   Person {
-    name: Name(parts.map(part => relatives.name_in(part)).join("\t")),
+    name: Name(parts.flat_map(part => relatives.pieces_of(part) + [Piece.next_cell])),
     year: if year is none { parts.filter_map(part => part.year).first() } else { year },
     is_year_of_death: date == :death and year is not none,
   }

@@ -2,6 +2,7 @@ import test_tabs { BrowserTab, css, open_tab }
 import ./entries { Entry, Place }
 import ./findings
 import ./form { Line }
+import ./names { Name }
 import ./outcomes { Outcome, outcomes_of }
 import ./pairing { Plot, lay_out }
 import ./reading { Source, Stray, read_list }
@@ -11,6 +12,9 @@ import ./wording
 
 // Chooses by a number that was generated, whatever its size.
 pub fn pick<T>(choices: [T], number: Int) -> read T { choices[number % choices.size] }
+
+// A name just as it's written, without reading any dates.
+pub fn named(written: Str) -> Name { Name([:text(written)]) }
 
 pub fn register_of(text: Str) -> List<Entry> {
   read_list(text, :register).filter_map(line => line.as_entry())

@@ -149,9 +149,9 @@ const other_ways: List<(Text, Text)> = [
 
 const people_named: List<Text> = ["John Hale", "John", "the late John Hale", "John and Ann Hale"]
 
-test "however a kinship is written, it comes to what it does in full" (way: u8, named: u8) {
+test "however a kinship is written, it comes to what it does in full" (way: u8, who: u8) {
   (short, full) = pick(other_ways, way)
-  relative = pick(people_named, named)
+  relative = pick(people_named, who)
   for own in ["", "Mary, ", "Mary Hale, ", "Hale, ", "Hale, Mary, "] {
     for other in ["John Hale", "Mary Hale", "Ann Hale", "Mary Dunn"] {
       (person, in_full) = (own + short.replace("@", relative), own + full.replace("@", relative))

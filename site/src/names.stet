@@ -2,8 +2,9 @@
 // surname first.
 import ./date_words { months }
 import ./dates { size_before_date }
+import ./kin
 import ./partners
-import ./relatives { LastWord }
+import ./relatives { LastWord, Piece }
 import ./words { WordFit, legible_count }
 
 // The words that identify someone. Those that are wholly worn away are left out. `relatives` are
@@ -30,15 +31,13 @@ pub type NameFit =
 
 const fewest_telling_letters = 4
 
-pub const relations: List<Text> = ["wife", "husband", "widow", "son", "daughter", "relict"]
-
 const fillers: List<Text> = [
   "above", "also", "and", "beloved", "dr", "her", "his", "illegible", "in", "loving", "memory",
   "miss", "mr", "mrs", "of", "rev", "sacred", "the", "their", "to", "unknown", "unreadable",
 ]
 
-pub fn Name.new(written: Str) -> Name {
-  household = relatives.household_in(written)
+pub fn Name.new(pieces: [Piece]) -> Name {
+  household = relatives.household_in(pieces)
   Name {
     words: household.own.filter(word => is_telling(word)),
     title: title_in(household.own),
@@ -62,7 +61,7 @@ pub fn lone_title(a: Name, b: Name) -> Title? {
 }
 
 pub fn is_telling(word: Str) -> Bool {
-  legible_count(word) > 0 and not fillers.has(word) and not relations.has(word)
+  legible_count(word) > 0 and not fillers.has(word) and not kin.is_never_name(word)
 }
 
 pub fn compare(a: Name, b: Name) -> NameFit {

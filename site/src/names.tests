@@ -1,4 +1,6 @@
-fn fit(a: Str, b: Str) -> NameFit { compare(Name(a), Name(b)) }
+import ./helpers { named }
+
+fn fit(a: Str, b: Str) -> NameFit { compare(named(a), named(b)) }
 
 test "case, accents, punctuation, titles and order make no difference" {
   expect fit("O’Neill, Zoë", "ZOE O'NEILL") == :same

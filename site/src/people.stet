@@ -13,7 +13,7 @@ pub data Person { name: Name, year: Year?, is_year_of_death: Bool = false }
 
 pub fn read_person(written: Str) -> Person {
   dated = dates.read(written)
-  Person { name: Name(relatives.name_in(dated)), year: dated.year }
+  Person { name: Name(relatives.pieces_of(dated)), year: dated.year }
 }
 
 pub type YearFit =

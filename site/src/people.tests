@@ -1,7 +1,9 @@
+import ./helpers { named }
+
 fn verdict(buried: Str, burial: Year?, inscribed: Str, death: Year?) -> Verdict {
   compare(
-    Person { name: Name(buried), year: burial },
-    Person { name: Name(inscribed), year: death },
+    Person { name: named(buried), year: burial },
+    Person { name: named(inscribed), year: death },
   ).verdict()
 }
 

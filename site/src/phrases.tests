@@ -1,5 +1,4 @@
-import ./helpers { pick }
-import ./names { Name }
+import ./helpers { named, pick }
 import ./people { Person, Year, read_person }
 
 test "the year is that of the death, and a remark is no part of the name" {
@@ -12,19 +11,19 @@ test "the year is that of the death, and a remark is no part of the name" {
     "Ann\tHale\t04/06/1890",
     "Ann Hale, 1890, reopened 1902",
   )
-  expect read_person(said) == Person { name: Name("Ann Hale"), year: "1890" }
+  expect read_person(said) == Person { name: named("Ann Hale"), year: "1890" }
 }
 
 test "a year may be worn or missing" {
-  expect read_person("???? Hale 18?0") == Person { name: Name("Hale"), year: "18?0" }
+  expect read_person("???? Hale 18?0") == Person { name: named("Hale"), year: "18?0" }
   expect read_person("Ann Hale 1820-????").year == "????"
-  expect read_person("May D. Hale") == Person { name: Name("May D Hale"), year: none }
+  expect read_person("May D. Hale") == Person { name: named("May D Hale"), year: none }
 }
 
 test "four question marks within a name, or before a year, are part of the name" {
-  expect read_person("John D. ???? 1890") == Person { name: Name("John D"), year: "1890" }
+  expect read_person("John D. ???? 1890") == Person { name: named("John D"), year: "1890" }
   said = each("Mary Ann ???? Clark", "D. ???? Clark", "????, May", "Mary ????, wife of John Hale")
-  expect read_person(said) == Person { name: Name(said), year: none }
+  expect read_person(said) == Person { name: named(said), year: none }
 }
 
 const births: List<Text> = [
@@ -46,7 +45,7 @@ test "the year after the birth is the death, whatever words come between" (
   epitaph = between.map(word => pick(epitaph_words, word)).join(" ")
   remark = if has_remark { ", reopened 1902" } else { "" }
   expect read_person("John Hale born {pick(births, birth)} {epitaph} {death}{remark}")
-    == Person { name: Name("John Hale"), year: death }
+    == Person { name: named("John Hale"), year: death }
 }
 
 test "neither a worn word nor a third year is taken for the death" {
@@ -72,7 +71,7 @@ const after_years: List<Text> = ["", "”", "'", "*", "†", "!", "…", ">", "?
 test "a year is read whatever is written up against it" (before: u8, after: u8, year: u16) {
   death: Year = "{1500 + Int(year) % 700}"
   dates = "{pick(before_years, before)}{death}{pick(after_years, after)}"
-  expect read_person("John Hale {dates}") == Person { name: Name("John Hale"), year: death }
+  expect read_person("John Hale {dates}") == Person { name: named("John Hale"), year: death }
 }
 
 test "a plot, a receipt or a fee isn't taken for the year" {
@@ -111,6 +110,6 @@ test "a name is the same wherever the other columns are" (name: u8, date: u8) {
     ["& A4", who, when],
   ]
   for columns in orders {
-    expect read_person(columns.join(joint)) == Person { name: Name(who), year: "1890" }
+    expect read_person(columns.join(joint)) == Person { name: named(who), year: "1890" }
   }
 }

@@ -1,4 +1,4 @@
-import ./helpers { outline, pick, walk_of }
+import ./helpers { named, outline, pick, walk_of }
 import ./names { Name }
 
 fn is_passed_over(line: Str, source: Source) -> Bool {
@@ -81,7 +81,7 @@ test "each stone takes the next number and keeps its name, however worn" (stones
 
     // A month and a year that come first are the date.
     is_month = name == "May" and dates is "1873" | "187?" | "??73" | "1820-1873" | "1820-????"
-    wanted.push((wanted.size + 1, Name(if is_month { "" } else { name })))
+    wanted.push((wanted.size + 1, named(if is_month { "" } else { name })))
   }
 
   expect walk_of(text).map(entry => (entry.place.number, entry.person?.name)) == wanted

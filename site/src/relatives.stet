@@ -4,19 +4,8 @@ import unicode
 import ./date_words { months }
 import ./dates { Dated }
 import ./kin
-import ./names { is_telling, relations }
+import ./names { is_telling }
 import ./words { could_be }
-
-// These come before a relative's name. Anywhere else only `relations` are dropped from a name,
-// since "Mother Hale" isn't just any Hale.
-const kinships: List<Text> = relations + [
-  "aunt", "baby", "brother", "child", "children", "consort", "dau", "daughters", "daur", "father",
-  "grandchild", "granddaughter", "grandfather", "grandmother", "grandson", "infant", "mother",
-  "nephew", "niece", "parents", "sister", "sons", "spouse", "uncle", "widower",
-]
-
-// Anywhere but just before "of", most of these are initials.
-const short_kinships: List<Text> = ["d", "s", "w", "wid"]
 
 // These may come before a relative's first name. So may `titles`, but a surname may follow those.
 const lead_ins: List<Text> = ["above", "aforesaid", "late", "named", "said", "sir"]
@@ -33,30 +22,33 @@ pub type LastWord =
   | only_surname  // She has no other, as in "Mary, wife of Dr Hale".
   | spare         // She has two names already, as in "Mary Hale, wife of Dr John".
 
+// A name as it's left once its dates have been read.
+pub type Piece =
+  | text(Text)
+  | kinship    // A word for kin that can't be a name here. Which one it was doesn't matter.
+  | next_cell  // A spreadsheet's next cell, where a lone word after a relative's is a surname.
+
+// The name keeps a comma for each break, since one may come between two relatives.
+pub fn pieces_of(dated: Dated) -> List<Piece> {
+  var pieces = List<Piece>()
+  for index, at in dated.name_at {
+    follows_break = index > 0 and dated.phrase.has_break_between(dated.name_at[index - 1], at)
+    if follows_break { pieces.push(:text(",")) }
+    is_kinship = kin.is_child_as_kin(dated.phrase, at)
+    pieces.push(if is_kinship { :kinship } else { :text(dated.phrase.words[at]) })
+  }
+
+  pieces
+}
+
 // `own` are the person's words, with any surname that's lent, and `relatives` are the others' first
 // names.
 pub data Household { own: List<Text>, relatives: List<Text> = [], last_word: LastWord = :own }
 
-// The name keeps a comma for each break, since one may come between two relatives.
-pub fn name_in(dated: Dated) -> Text {
-  var name = ""
-  for index, at in dated.name_at {
-    if index > 0 {
-      name.add(
-        if dated.phrase.has_break_between(dated.name_at[index - 1], at) { ", " } else { " " }
-      )
-    }
-
-    name.add(if kin.is_child_as_kin(dated.phrase, at) { "son" } else { dated.phrase.word(at) })
-  }
-
-  name
-}
-
 // "Mary, wife of John Hale" names Mary Hale, and mustn't be taken for John. With no name of her
 // own, she isn't lent his, since "Hale" alone would fit him too.
-pub fn household_in(written: Str) -> Household {
-  found = with_kinship_first(words_in(written))
+pub fn household_in(pieces: [Piece]) -> Household {
+  found = with_kinship_first(words_in(pieces))
   for at in 0..found.size - 2 {
     if not is_kinship_at(found, at) { continue }
     var own = own_words(found[..at])
@@ -65,25 +57,56 @@ pub fn household_in(written: Str) -> Household {
 
     // "Child", or a worn word that could be "son", could be her surname too.
     kinship = found[at].text
-    if kinship == "child" or kinship.has('?') { own.push(kinship) }
+    if kin.is_also_surname(kinship) or kinship.has('?') { own.push(kinship) }
     return with_surname(own, own_names, relatives_in(found[at + 2..]))
   }
 
   Household { own: own_words(found) }
 }
 
-// A word in lower case and without accents, and the punctuation before it. The `owner` of "Hale's"
-// is "hale".
-data Word { gap: Text, text: Text, owner: Text? = none }
+// What comes between a word and the one before it.
+data Gap { has_comma: Bool = false, has_and: Bool = false, begins_cell: Bool = false }
 
-fn words_in(written: Str) -> List<Word> {
+fn Gap.add(edit self, punctuation: Str) {
+  if punctuation.has(',') { @has_comma = true }
+  if punctuation.has('&') or punctuation.has('+') { @has_and = true }
+}
+
+// A word in lower case and without accents. The `owner` of "Hale's" is "hale". One that's surely a
+// kinship has no text, so that it can't be taken for a name.
+data Word { gap: Gap = Gap {}, text: Text = "", owner: Text? = none, is_kinship: Bool = false }
+
+fn Word.may_be_kin(self) -> Bool { @is_kinship or kin.may_be_word(@text) }
+fn Word.is_kin(self) -> Bool { @is_kinship or kin.is_word(@text) }
+
+fn words_in(pieces: [Piece]) -> List<Word> {
+  var found = List<Word>(), gap = Gap {}
+  for piece in pieces {
+    match piece {
+      :text(written) => add_words(edit found, edit gap, written)
+      :kinship => found.push(Word { gap: replace(edit gap, Gap {}), is_kinship: true })
+      :next_cell => gap.begins_cell = true
+    }
+  }
+
+  found
+}
+
+// Any punctuation at the end is left in `gap`, for the next piece's first word.
+fn add_words(edit found: List<Word>, edit gap: Gap, written: Str) {
   plain = text_search.fold(written).replace("’", "'")
-  var found = List<Word>(), rest = plain[..]
-  loop {
-    (gap, start) = unicode.split_prefix_where(rest, c => not is_in_word(c))
+  var rest = plain[..]
+  while not rest.is_empty() {
+    (punctuation, start) = unicode.split_prefix_where(rest, c => not is_in_word(c))
+    gap.add(punctuation)
     (text, after) = unicode.split_prefix_where(start, c => is_in_word(c) or c == '\'')
-    if text.is_empty() { return found }
-    found.push(Word { gap, text: text.replace("'", ""), owner: owner_in(text) })
+    if text.is_empty() { return }
+    found.push(Word {
+      gap: replace(edit gap, Gap {}),
+      text: text.replace("'", ""),
+      owner: owner_in(text),
+    })
+
     rest = after
   }
 }
@@ -96,21 +119,21 @@ fn owner_in(word: Str) -> Text? {
   if is_possessive { owner.replace("'", "") } else { none }
 }
 
-// Reads "Ann, John Tasker's infant child" as "Ann, infant son of John Tasker". Which kin it is
-// doesn't matter. The relative's name goes back to the comma before it.
+// Reads "Ann, John Tasker's child" as "Ann, child of John Tasker". The relative's name goes back to
+// the comma before it.
 fn with_kinship_first(take found: List<Word>) -> List<Word> {
   at = found.find_where(word => word.owner is not none) else return found
-  end = at + 1 + (found[at + 1..].find_where(word => word.gap.has(',')) else found.size - at - 1)
+  end = at + 1 + (found[at + 1..].find_where(word => word.gap.has_comma) else found.size - at - 1)
   after = found[at + 1..end]
-  var kin = after.find_where(word => could_be(word.text, kinships)) else return found
-  while after.get(kin + 1) is some(next) and kinships.has(next.text) { kin += 1 }
+  var last_kin = after.find_where(word => word.may_be_kin()) else return found
+  while after.get(last_kin + 1) is some(next) and next.is_kin() { last_kin += 1 }
 
-  start = found[..at + 1].find_last_where(word => word.gap.has(',')) else 0
+  start = found[..at + 1].find_last_where(word => word.gap.has_comma) else 0
   var relative: List<Word> = found[start..at + 1]
-  relative[0].gap = " "
+  relative[0].gap = Gap {}
   relative[at - start].text = found[at].owner else panic("it was found by that")
-  kinship = [Word { gap: " ", text: "son" }, Word { gap: " ", text: "of" }]
-  found[..start] + after[..kin] + kinship + relative + found[at + kin + 2..]
+  kinship = [Word { is_kinship: true }, Word { text: "of" }]
+  found[..start] + after[..last_kin] + kinship + relative + found[at + last_kin + 2..]
 }
 
 // A word that's worn away still has its place in a name.
@@ -128,11 +151,11 @@ fn own_words(found: [Word]) -> List<Text> {
 fn is_kinship_at(found: [Word], at: Int) -> Bool {
   [word, next, relative, ..] = found[at..] else return false
   if not could_be(next.text, ["of", "to"]) { return false }
-  if could_be(word.text, kinships) { return true }
+  if word.may_be_kin() { return true }
 
   // There's none in "Hale, John W., of Leeds" or "d. ?? March".
   is_day = next.text == "??" and could_be(relative.text, months)
-  could_be(word.text, short_kinships) and not next.gap.has(',') and not is_day
+  kin.may_be_short_word(word.text) and not next.gap.has_comma and not is_day
 }
 
 // One word is a first name. But after a title or a comma, as in "Mr Hale" and "John, Hale", it may
@@ -144,9 +167,10 @@ fn relatives_in(found: [Word]) -> List<Relative> {
   for at, word in found {
     if at < next_at { continue }
     joint = joint_size(found, at, not current.names.is_empty())
-    has_and = word.gap.has('&') or word.gap.has('+')
-    if joint > 0 or has_and or word.gap.has(',') {
-      all.push(replace(edit current, Relative { may_be_surname: joint == 0 and not has_and }))
+    if joint > 0 or word.gap.has_and or word.gap.has_comma {
+      all.push(replace(edit current, Relative {
+        may_be_surname: joint == 0 and not word.gap.has_and,
+      }))
     }
 
     next_at = at + joint
@@ -155,7 +179,7 @@ fn relatives_in(found: [Word]) -> List<Relative> {
     if is_first and is_plainly(word.text, titles) {
       current.may_be_surname = true
     } else if is_name(word.text) and not (is_first and is_plainly(word.text, lead_ins)) {
-      current.has_surname = not is_first or word.gap.has('\t')
+      current.has_surname = not is_first or word.gap.begins_cell
       current.names.push(word.text)
     }
   }
@@ -174,7 +198,7 @@ fn joint_size(found: [Word], at: Int, follows_name: Bool) -> Int {
   is_the_late = rest.size > 1 and could_be(word, ["the"]) and could_be(rest[0].text, ["late"])
   if is_the_late or is_kinship_at(found, at) { return 2 }
   is_worn_and = follows_name and not rest.is_empty() and could_be(word, ["and"])
-  is_kin = kinships.has(word) and word != "child"
+  is_kin = found[at].is_kin() and not kin.is_also_surname(word)
   if word is "and" | "by" or is_worn_and or is_kin { 1 } else { 0 }
 }
 

@@ -1,7 +1,6 @@
 // A line may have several years. These follow the one that's compared through to the result.
 import ./date_words { months }
-import ./helpers { Report, matched, pick, report_on_one, revisited, walk_of, worn }
-import ./names { Name }
+import ./helpers { Report, matched, named, pick, report_on_one, revisited, walk_of, worn }
 import ./people { Person, Year, read_person }
 
 test "a stone is its own burial's, and not that of a namesake buried in its year of birth" {
@@ -54,7 +53,7 @@ const afterwords: List<Text> = [
   ", son of Tom born 1490 died 1550", ", son of Tom b. 1490", ", ???? 70, son of Tom born 1490",
 ]
 
-fn john_hale(death: Year) -> Person { Person { name: Name("John Hale"), year: death } }
+fn john_hale(death: Year) -> Person { Person { name: named("John Hale"), year: death } }
 
 test "however a life is written, and whatever follows, its year is the death" (
   start: u8,
@@ -98,7 +97,7 @@ test "a worn year of birth never gives a wrong digit to the death" (start: u8, a
 
 test "a B is still an initial where no date plainly follows it" {
   name = each("Hale, John B.,", "Ann B. March", "John B. ????", "B. Hale", "ann b. hale")
-  expect read_person("{name} 1890, reopened 1902") == Person { name: Name(name), year: "1890" }
+  expect read_person("{name} 1890, reopened 1902") == Person { name: named(name), year: "1890" }
 }
 
 test "a lost year ends a whole date, whichever of day and month comes first" {
