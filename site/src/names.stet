@@ -2,6 +2,7 @@
 // surname first.
 import ./date_words { months }
 import ./dates { size_before_date }
+import ./honorifics { Honorific }
 import ./kin
 import ./partners
 import ./relatives { LastWord, Piece }
@@ -9,13 +10,11 @@ import ./words { WordFit, legible_count }
 
 // The words that identify someone. Those that are wholly worn away are left out. `relatives` are
 // the first names of any kin whom the line mentions.
-pub data Name { words: List<Text>, title: Title?, relatives: List<Text>, last_word: LastWord }
-
-// These can put a woman under her husband's or her father's name.
-pub table Title | label: Str {
-  mrs           | "Mrs"
-  miss          | "Miss"
-  widow         | "Widow"
+pub data Name {
+  words: List<Text>,
+  honorific: Honorific?,
+  relatives: List<Text>,
+  last_word: LastWord,
 }
 
 pub type NameFit =
@@ -31,37 +30,41 @@ pub type NameFit =
 
 const fewest_telling_letters = 4
 
+// These are left out of a name, as are some of the words in kin.stet and honorifics.stet.
 const fillers: List<Text> = [
-  "above", "also", "and", "beloved", "dr", "her", "his", "illegible", "in", "loving", "memory",
-  "miss", "mr", "mrs", "of", "rev", "sacred", "the", "their", "to", "unknown", "unreadable",
+  "above", "also", "and", "beloved", "her", "his", "illegible", "in", "loving", "memory", "of",
+  "sacred", "the", "their", "to", "unknown", "unreadable",
 ]
 
 pub fn Name.new(pieces: [Piece]) -> Name {
   household = relatives.household_in(pieces)
   Name {
     words: household.own.filter(word => is_telling(word)),
-    title: title_in(household.own),
+    honorific: honorific_in(household.own),
     relatives: household.relatives.filter(word => is_telling(word)),
     last_word: household.last_word,
   }
 }
 
-// A title comes before the name, though a surname may lead, as in "Hale, Mrs John". There's none
-// in "Dorcas, his widow" or "Mary Hale, widow, Leeds".
-fn title_in(found: [Text]) -> Title? {
-  at = try found.find_where(word => Title.from_name(word) is not none)
+// An honorific comes before the name, though a surname may lead, as in "Hale, Mrs John". There's
+// none in "Dorcas, his widow" or "Mary Hale, widow, Leeds".
+fn honorific_in(found: [Text]) -> Honorific? {
+  at = try found.find_where(word => honorifics.noted(word) is not none)
   is_before_name = found[..at].count(word => is_telling(word)) <= 1
     and found[at + 1..].any(word => is_telling(word) or word.has('?'))
-  if is_before_name { Title.from_name(found[at]) } else { none }
+  if is_before_name { honorifics.noted(found[at]) } else { none }
 }
 
-// Returns the title, if just one of the two names has one.
-pub fn lone_title(a: Name, b: Name) -> Title? {
-  if a.title is none { b.title } else if b.title is none { a.title } else { none }
+// Returns the honorific, if just one of the two names has one.
+pub fn lone_honorific(a: Name, b: Name) -> Honorific? {
+  if a.honorific is none { b.honorific } else if b.honorific is none { a.honorific } else { none }
 }
 
 pub fn is_telling(word: Str) -> Bool {
-  legible_count(word) > 0 and not fillers.has(word) and not kin.is_never_name(word)
+  legible_count(word) > 0
+    and not fillers.has(word)
+    and not kin.is_never_name(word)
+    and not honorifics.is_dropped(word)
 }
 
 pub fn compare(a: Name, b: Name) -> NameFit {
@@ -83,7 +86,7 @@ pub fn compare(a: Name, b: Name) -> NameFit {
     return :relative
   }
 
-  if links.size == 1 or (rests_on_month and lone_title(a, b) is not none) { return :one_word }
+  if links.size == 1 or (rests_on_month and lone_honorific(a, b) is not none) { return :one_word }
   if links.any(link => link.fit == :respelled) { return :respelled }
   if links.any(link => link.fit == :worn) { return :worn }
   if is_whole and links.all(link => link.fit == :same) { :same } else { :shortened }

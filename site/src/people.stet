@@ -1,7 +1,8 @@
 // Reads whom a line names, and judges by name and year whether a burial and a stone are of one
 // person.
 import ./dates
-import ./names { Name, NameFit, Title }
+import ./honorifics { Honorific }
+import ./names { Name, NameFit }
 import ./relatives
 import ./words { legible_count }
 
@@ -33,8 +34,8 @@ pub table Verdict | is_match: Bool {
   exact           | true
 }
 
-// `lone_title` is one that only one of the two has.
-pub data Likeness { name: NameFit, year: YearFit, lone_title: Title? }
+// `lone_honorific` is one that only one of the two has.
+pub data Likeness { name: NameFit, year: YearFit, lone_honorific: Honorific? }
 
 pub fn compare(buried: Person, inscribed: Person) -> Likeness {
   // Years differ just when a digit that's legible in both does, unless the burial is a year later.
@@ -43,14 +44,14 @@ pub fn compare(buried: Person, inscribed: Person) -> Likeness {
     == (buried.year is some(burial)
       and inscribed.year is some(death)
       and are_at_odds(burial, death, buried.is_year_of_death))
-  claim (result.lone_title is none)
-    == ((buried.name.title is none) == (inscribed.name.title is none))
+  claim (result.lone_honorific is none)
+    == ((buried.name.honorific is none) == (inscribed.name.honorific is none))
 
   year = compare_years(buried.year, inscribed.year)
   Likeness {
     name: names.compare(buried.name, inscribed.name),
     year: if year == :next_year and buried.is_year_of_death { :different } else { year },
-    lone_title: names.lone_title(buried.name, inscribed.name),
+    lone_honorific: names.lone_honorific(buried.name, inscribed.name),
   }
 }
 
@@ -70,13 +71,13 @@ pub fn Likeness.verdict(self) -> Verdict {
   }
 
   // "Widow Hale" isn't John Hale, and "Mrs John Hale" may not be.
-  claim if @lone_title is not none {
+  claim if @lone_honorific is not none {
     result != :exact and not (result.is_match and @name == :one_word)
   }
 
   match weigh(@name, @year) {
-    :exact if @lone_title is not none => :close
-    :close if @lone_title is not none and @name == :one_word => :doubtful
+    :exact if @lone_honorific is not none => :close
+    :close if @lone_honorific is not none and @name == :one_word => :doubtful
     verdict => verdict
   }
 }

@@ -3,17 +3,14 @@ import text_search
 import unicode
 import ./date_words { months }
 import ./dates { Dated }
+import ./honorifics
 import ./kin
 import ./names { is_telling }
 import ./words { could_be }
 
-// These may come before a relative's first name. So may `titles`, but a surname may follow those.
+// These may come before a relative's first name. So may an honorific, but a surname may follow
+// that.
 const lead_ins: List<Text> = ["above", "aforesaid", "late", "named", "said", "sir"]
-
-const titles: List<Text> = [
-  "capt", "captain", "col", "colonel", "doctor", "dr", "lieut", "lieutenant", "lt", "major", "miss",
-  "mr", "mrs", "rev", "revd", "reverend", "sergeant", "sgt",
-]
 
 // Whether a name's last word is surely the person's, or was lent and may be a relative's first
 // name.
@@ -65,44 +62,49 @@ pub fn household_in(pieces: [Piece]) -> Household {
 }
 
 // What comes between a word and the one before it.
-data Gap { has_comma: Bool = false, has_and: Bool = false, begins_cell: Bool = false }
+data Spacing { has_comma: Bool = false, has_and: Bool = false, begins_cell: Bool = false }
 
-fn Gap.add(edit self, punctuation: Str) {
+fn Spacing.add(edit self, punctuation: Str) {
   if punctuation.has(',') { @has_comma = true }
   if punctuation.has('&') or punctuation.has('+') { @has_and = true }
 }
 
 // A word in lower case and without accents. The `owner` of "Hale's" is "hale". One that's surely a
 // kinship has no text, so that it can't be taken for a name.
-data Word { gap: Gap = Gap {}, text: Text = "", owner: Text? = none, is_kinship: Bool = false }
+data Word {
+  spacing: Spacing = Spacing {},
+  text: Text = "",
+  owner: Text? = none,
+  is_kinship: Bool = false,
+}
 
 fn Word.may_be_kin(self) -> Bool { @is_kinship or kin.may_be_word(@text) }
 fn Word.is_kin(self) -> Bool { @is_kinship or kin.is_word(@text) }
 
 fn words_in(pieces: [Piece]) -> List<Word> {
-  var found = List<Word>(), gap = Gap {}
+  var found = List<Word>(), spacing = Spacing {}
   for piece in pieces {
     match piece {
-      :text(written) => add_words(edit found, edit gap, written)
-      :kinship => found.push(Word { gap: replace(edit gap, Gap {}), is_kinship: true })
-      :next_cell => gap.begins_cell = true
+      :text(written) => add_words(edit found, edit spacing, written)
+      :kinship => found.push(Word { spacing: replace(edit spacing, Spacing {}), is_kinship: true })
+      :next_cell => spacing.begins_cell = true
     }
   }
 
   found
 }
 
-// Any punctuation at the end is left in `gap`, for the next piece's first word.
-fn add_words(edit found: List<Word>, edit gap: Gap, written: Str) {
+// Any punctuation at the end is left in `spacing`, for the next piece's first word.
+fn add_words(edit found: List<Word>, edit spacing: Spacing, written: Str) {
   plain = text_search.fold(written).replace("’", "'")
   var rest = plain[..]
   while not rest.is_empty() {
     (punctuation, start) = unicode.split_prefix_where(rest, c => not is_in_word(c))
-    gap.add(punctuation)
+    spacing.add(punctuation)
     (text, after) = unicode.split_prefix_where(start, c => is_in_word(c) or c == '\'')
     if text.is_empty() { return }
     found.push(Word {
-      gap: replace(edit gap, Gap {}),
+      spacing: replace(edit spacing, Spacing {}),
       text: text.replace("'", ""),
       owner: owner_in(text),
     })
@@ -123,14 +125,16 @@ fn owner_in(word: Str) -> Text? {
 // the comma before it.
 fn with_kinship_first(take found: List<Word>) -> List<Word> {
   at = found.find_where(word => word.owner is not none) else return found
-  end = at + 1 + (found[at + 1..].find_where(word => word.gap.has_comma) else found.size - at - 1)
+  end = at
+    + 1
+    + (found[at + 1..].find_where(word => word.spacing.has_comma) else found.size - at - 1)
   after = found[at + 1..end]
   var last_kin = after.find_where(word => word.may_be_kin()) else return found
   while after.get(last_kin + 1) is some(next) and next.is_kin() { last_kin += 1 }
 
-  start = found[..at + 1].find_last_where(word => word.gap.has_comma) else 0
+  start = found[..at + 1].find_last_where(word => word.spacing.has_comma) else 0
   var relative: List<Word> = found[start..at + 1]
-  relative[0].gap = Gap {}
+  relative[0].spacing = Spacing {}
   relative[at - start].text = found[at].owner else panic("it was found by that")
   kinship = [Word { is_kinship: true }, Word { text: "of" }]
   found[..start] + after[..last_kin] + kinship + relative + found[at + last_kin + 2..]
@@ -155,11 +159,11 @@ fn is_kinship_at(found: [Word], at: Int) -> Bool {
 
   // There's none in "Hale, John W., of Leeds" or "d. ?? March".
   is_day = next.text == "??" and could_be(relative.text, months)
-  kin.may_be_short_word(word.text) and not next.gap.has_comma and not is_day
+  kin.may_be_short_word(word.text) and not next.spacing.has_comma and not is_day
 }
 
-// One word is a first name. But after a title or a comma, as in "Mr Hale" and "John, Hale", it may
-// be a surname, and in a spreadsheet's next cell it is.
+// One word is a first name. But after an honorific or a comma, as in "Mr Hale" and "John, Hale", it
+// may be a surname, and in a spreadsheet's next cell it is.
 type Relative { names: List<Text> = [], may_be_surname: Bool = false, has_surname: Bool = false }
 
 fn relatives_in(found: [Word]) -> List<Relative> {
@@ -167,19 +171,19 @@ fn relatives_in(found: [Word]) -> List<Relative> {
   for at, word in found {
     if at < next_at { continue }
     joint = joint_size(found, at, not current.names.is_empty())
-    if joint > 0 or word.gap.has_and or word.gap.has_comma {
+    if joint > 0 or word.spacing.has_and or word.spacing.has_comma {
       all.push(replace(edit current, Relative {
-        may_be_surname: joint == 0 and not word.gap.has_and,
+        may_be_surname: joint == 0 and not word.spacing.has_and,
       }))
     }
 
     next_at = at + joint
     if joint > 0 { continue }
     is_first = current.names.is_empty()
-    if is_first and is_plainly(word.text, titles) {
+    if is_first and is_plainly(word.text, honorifics.before_relatives) {
       current.may_be_surname = true
     } else if is_name(word.text) and not (is_first and is_plainly(word.text, lead_ins)) {
-      current.has_surname = not is_first or word.gap.begins_cell
+      current.has_surname = not is_first or word.spacing.begins_cell
       current.names.push(word.text)
     }
   }

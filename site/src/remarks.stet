@@ -1,9 +1,9 @@
 // Explains a line of the form, so that the clerk can judge it for herself.
 import ./doubts { LooseLine }
 import ./entries { Entry, Place }
+import ./names { NameFit }
 import ./outcomes { has_burial, outcome }
 import ./pairing { Pair, Plot }
-import ./names { NameFit }
 import ./people { YearFit }
 
 // The burials that no stone has been matched to, by year.
@@ -89,8 +89,9 @@ fn about_stone(plot: Plot, pair: Pair, unmatched: Unmatched) -> Text {
   registered = pair.registered else return ""
   likeness = pairing.likeness(registered, noted) else return ""
   if likeness.verdict() == :different { return "" }
-  about_title = likeness.lone_title.map(title => "Only one has the title “{title.label}”.") else ""
-  joined([about_name(likeness.name), about_title, about_year(likeness.year)])
+  about_honorific =
+    likeness.lone_honorific.map(it => "Only one has the title “{it.label()}”.") else ""
+  joined([about_name(likeness.name), about_honorific, about_year(likeness.year)])
 }
 
 table about_name(fit: NameFit) -> Str {
