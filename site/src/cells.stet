@@ -3,6 +3,7 @@
 import ./columns { Cell, Kind, Titles }
 import ./dates
 import ./entries { Detail, Mention, Place, Row, Span }
+import ./gaps
 import ./mentions { mentions_of, no_row, spans_in, spans_in_cell, without_own }
 import ./names { Name }
 import ./people { Person }
@@ -82,7 +83,7 @@ pub fn name_in(cells: [Cell]) -> Text { name_cells(cells).join(" ") }
 
 // The column whose date is compared. That's the death, if it has a year or is all that there is.
 fn compared_date(cells: [Cell]) -> Kind {
-  has_year = dates.year_in(text_of(cells, :death)) is not none
+  has_year = dates.has_year(text_of(cells, :death))
   if has_year or not is_filled(text_of(cells, :burial)) { :death } else { :burial }
 }
 
@@ -115,7 +116,7 @@ pub fn person_in(cells: [Cell]) -> Person? {
   claim (result is none)
     == (words_of(name_in(cells)) is ["vacant" | "empty" | "unused" | "reserved"] and has_only_name)
 
-  says_vacant = phrases.says_vacant(name_in(cells))
+  says_vacant = gaps.says_vacant(name_in(cells))
   is_used = cells.any(cell => cell.kind is :death | :burial | :remark and is_filled(cell.text))
   if says_vacant and not is_used { return none }
 

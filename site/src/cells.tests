@@ -1,4 +1,4 @@
-import ./helpers { outline_under, pick, register_of, report, strays_of }
+import ./helpers { outline_under, register_of, report, strays_of }
 import ./sample
 
 fn john_hale_against(line: Str) -> Text {
@@ -63,20 +63,6 @@ test "missing cells are blank, but a line with too many or no plot has no place"
   expect outline_under("Plot,Name,Abode,Buried", "A1,Ann\nA2") == ["A1: Ann", "A2: "]
 }
 
-test "titles hold until the next, and those that give the plot twice place nothing" {
-  expect outline_under(
-    "Name,Plot,Grave",
-    "Ann Clark,A2,7\nGrave;Deceased\nA3;Dunn, Tom\nNo;Name\nA4;Eve",
-  )
-    == [
-      "stray: The titles give the plot twice, as “Plot” and “Grave”.",
-      "titles",
-      "A3: Dunn, Tom",
-      "heading",
-      "A4: Eve",
-    ]
-}
-
 test "under a plot, a name and a date, a line without three cells is read as if there were no titles" {
   lines =
     "A5, Lydia Sowerby, 1876, an infant\n& Tom 1901\nA6 Ann Hale 1890\nA7, vacant\nA, 8, Eve, 1870"
@@ -89,40 +75,6 @@ test "the sample is read as it would be without its titles" {
   untitled = sample.register.replace("Plot, Name, Year", "")
   expect report(sample.register, sample.walk) == report(untitled, sample.walk)
   expect register_of(sample.register).map(it => it.said) == register_of(untitled).map(it => it.said)
-}
-
-test "headings and comments still work" {
-  heading = each(
-    "Row B",
-    "Row B,,,",
-    ",,Row B",
-    "Row B, continued",
-    "Row B (by the wall, east)",
-    `"Row B, cont.",,`,
-  )
-  comment = each("# Ann,2,1890,", "# Plot, Name", `"# lost, it seems",,,`, ",,,", "")
-  expect outline_under("Name,Plot,Buried,Age", "{heading}\n{comment}\nTom,4\nEve,&")
-    == ["heading", "heading", "B4: Tom", "B4: Eve"]
-}
-
-test "a burial isn't taken for a heading, a comment or titles" {
-  expect outline_under("Abode,Name,Plot", `Row Farm,Ann,A2`) == ["A2: Ann"]
-  expect outline_under("Abode,Name,Plot", `Row Farm (north),Ann (twin),A2`) == ["A2: Ann (twin)"]
-  expect outline_under("Abode,Name,Plot", `"# 3, Mill Lane","Ann","A2"`) == ["A2: Ann"]
-  expect outline_under("Row,Name,Plot", "Row A,Ann,") == ["stray: Its plot is blank."]
-  expect outline_under("Name,Kind,Status,Plot", "Ann,Grave,Deceased,A2") == ["A2: Ann"]
-  expect outline_under(
-    "Forename,Surname,Kind,Status,Plot",
-    "Ann,{each("Hale", "Row")},Grave,Deceased,",
-  ) == ["stray: Its plot is blank."]
-  expect outline_under("Plot,Name,Kind,Status", each("No,Sex,Grave,Deceased", ",Name,Grave,Age"))
-    == ["titles"]
-  expect outline_under("", "A2, Ann, grave, deceased") == ["A2: Ann, grave, deceased"]
-}
-
-test "a heading that can't be read doesn't leave its lines in the row before" {
-  heading = each("Row B,12 plots", "Row B,12 plots,,", `"Row B, 12 plots",,,`)
-  expect register_of("Plot,Name,Age,Year\nRow A\n{heading}\n2,Tom").all(it => it.said != "Tom")
 }
 
 test "a plot is vacant only if its name says so, and it has no death, burial or remark" {
@@ -138,47 +90,4 @@ test "a plot is vacant only if its name says so, and it has no death, burial or 
     "A1,vacant,Ann",
   )
   expect register_of("{titles}\n{line}").map(entry => entry.is_person()) == [true]
-}
-
-test "a quoted cell or title may run on over several lines" {
-  expect outline_under(
-    "Name,Plot,Abode,Age,Buried",
-    "Ann,A1,\"3 Mill Lane,\nLeeds\",71,1890\nTom,A2",
-  ) == ["A1: Ann, 1890", "heading", "A2: Tom"]
-  expect outline_under("Name\tPlot", "\"Ann\n\"\"Nan\"\"\nHale\"\tA1")
-    == [`A1: Ann "Nan" Hale`, "heading", "heading"]
-  expect outline_under("Plot,Name,\"Date of", "burial\"\nA1,Ann,1890")
-    == ["heading", "A1: Ann, 1890"]
-  expect strays_of("Name,Plot\n\"Ann\nHale\",A1\nTom,").map(stray => stray.line_number) == [4]
-}
-
-const odd_cells: List<Text> = ["Hale", `"`, `"Hale`, `Hale"`, `"Hale, Ann"`, `6' 2"`]
-
-test "a stray quote never swallows a burial" (picks: List<u8>) {
-  titles = each("", "Plot,Name,Year", "Plot,Name,Year,Notes")
-  ending = if titles.ends_with("Notes") { "1890," } else { "1890" }
-  lines = List.filled_by(picks.size, at => "A{at},{pick(odd_cells, picks[at])},{ending}")
-  expect register_of("{titles}\n{lines.join("\n")}").size == picks.size
-}
-
-test "nor does a ditto mark, where the lines are short" {
-  expect register_of("Plot,Name,Year,Notes\nA1,Ann,\"\nA2,Tom,\"").size == 2
-}
-
-test "nor does a quote that's left open in the titles or a comment" {
-  above = each("Plot,Name,Year,\"Notes", "Plot,Name,Year,Notes\n\"# The old ground")
-  register = "{above}\nA2,Ann Hale,1890,\"\nA1,Tom Dunn,1891,"
-  expect report(register, "A1 Tom Dunn 1891\nA3 no stone").results
-    == ["Match.", "Burial, no stone found.", "No stone, no record."]
-}
-
-test "a heading's open quote leaves the burial below it on the form" {
-  heading = each(`"Row A (east`, `"Section Old (east`)
-  expect register_of("Plot,Name,Year\n{heading}\nA1,Ann,(infant)\"").map(it => it.line_number)
-    == [3]
-}
-
-test "a quoted comment may still run on" {
-  expect outline_under("Plot,Name,Year", "\"# Checked in\n1990\",,\nA1,Ann,1890")
-    == ["heading", "heading", "A1: Ann, 1890"]
 }

@@ -18,6 +18,7 @@ pub table Kind | is_single: Bool {
 
 pub fn Kind.is_name(self) -> Bool { self is :forenames | :name | :surname }
 
+// A line that has no titles for a plot and a name may still be skipped, by `headings.title_words`.
 table kind_of(key: Str) -> Kind {
   "section" or "sectionno" or "sectionnumber" => :section
   "row" or "rowno" or "rownumber"             => :row
@@ -103,7 +104,7 @@ fn Titles.listed(self, is_wanted: fn(Kind) -> Bool, ending: Str) -> Text? {
 }
 
 // Whether there's just a plot, a name and a date, in that order, as in a list that's typed by hand.
-pub fn Titles.are_plain(self) -> Bool {
+fn Titles.are_plain(self) -> Bool {
   @columns is [plot, name, date]
     and plot.kind == :plot
     and name.kind.is_name()
@@ -117,6 +118,12 @@ pub fn Titles.cells(self, line: Str) -> List<Cell> {
     column = @columns.get(at) else Column { title: "", kind: :other }
     Cell { title: column.title, kind: column.kind, text: texts[at] }
   })
+}
+
+// Returns none if the line is to be read without regard to the titles.
+pub fn Titles.cells_to_read(self, line: Str) -> List<Cell>? {
+  found = @cells(line)
+  if @are_plain() and found.size != 3 { none } else { found }
 }
 
 // Says why these cells can't be trusted to be under the right titles, if they can't.

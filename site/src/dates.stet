@@ -48,6 +48,7 @@ pub fn read(written: Str) -> Dated {
 }
 
 pub fn year_in(written: Str) -> Year? { read(written).year }
+pub fn has_year(written: Str) -> Bool { year_in(written) is not none }
 
 // Step 1: shorthand.
 

@@ -49,10 +49,6 @@ pub fn has_columns(text: Str) -> Bool {
   unicode.split_where(text, is_break).count(part => not words_of(part).is_empty()) > 1
 }
 
-pub fn says_vacant(said: Str) -> Bool {
-  words_of(said) is ["vacant" | "empty" | "unused" | "reserved"]
-}
-
 pub fn has_digit(word: Str) -> Bool { word.bytes.any(c => c.is_digit()) }
 
 // The words of some text, in lower case, and how many breaks come before each. Other files can only

@@ -1,16 +1,17 @@
 // Reads a pasted list. Each line becomes an entry, or is kept to one side with the reason why.
-import unicode
 import ./cells { is_filled, text_of }
 import ./columns { Cell, Titles }
-import ./date_words { to_year }
-import ./dates
-import ./entries { Entry, Mention, Place, Remark, Row }
+import ./dates { has_year }
+import ./entries { Entry, Mention, Place, Row }
+import ./gaps
+import ./headings {
+  has_plot_and_year, heading_row, heading_section, is_aside, is_continued, stands_alone,
+}
 import ./mentions { mentions_of, spans_in, without_own }
 import ./people { Person, read_person }
 import ./phrases
-import ./places { is_plot_alone, may_have_date_for_place, read_place, row_label }
-import ./rejoining { ink_of, is_joined_run, is_quoted_run, is_rejoined }
-import ./sections
+import ./places { may_have_date_for_place, read_place }
+import ./quoted_lines { lines_of }
 import ./typed
 
 pub table Source | title: Str {
@@ -88,82 +89,6 @@ pub fn read_list(text: Str, source: Source) -> List<Reading> {
   readings
 }
 
-// A quoted cell may run on over several lines. They're read as the first, and the rest as blanks.
-fn lines_of(text: Str, source: Source) -> List<Text> {
-  spec plain = with_line_feeds(text)
-  claim result.size == plain.lines().size
-  claim if source == :walk or not plain.lines().any(line => has_odd_quotes(line)) {
-    every at in 0..result.size { result[at] == plain.lines()[at] }
-  }
-
-  // Whatever the quotes, a line is at most joined to the one above, and no text is lost or
-  // repeated.
-  spec written = plain.lines().map(line => Text(line))
-  claim is_rejoined(result, written)
-  claim ink_of(result) == ink_of(written) by { rejoining.rejoining_keeps_the_text(result, written) }
-
-  var lines = with_line_feeds(text).lines().map(line => Text(line)), context = Context {}
-  if source == :walk or not lines.any(line => has_odd_quotes(line)) { return lines }
-  spec var done = 0
-  for at in 0..lines.size {
-    invariant at <= done <= lines.size and lines.size == written.size
-    invariant is_rejoined(lines[..done], written[..done])
-    invariant every it in at..done { lines[it] == "" }
-    invariant every it in done..lines.size { lines[it] == written[it] }
-
-    spec before = lines
-    if context.run_on_size(lines[at..]) is some(size) {
-      lines[at] = lines[at..at + size].join(" ")
-      lines[at + 1..at + size].fill("")
-      spec done = at + size
-      prove lines[..done][..at] == before[..at]
-      prove is_joined_run(lines[..done][at..], written[..done][at..])
-    }
-
-    spec done = max(done, at + 1)
-
-    if context.new_titles(lines[at]) is some(titles) { context.titles = titles }
-  }
-
-  lines
-}
-
-fn has_odd_quotes(line: Str) -> Bool { line.bytes.count(c => c == '"') % 2 == 1 }
-
-// How many of these lines make one row of the spreadsheet, if it's more than one.
-fn Context.run_on_size(self, lines: [Text]) -> Int? {
-  claim if result is some(size) { 0 < size <= lines.size and is_quoted_run(lines[..size]) }
-
-  if not has_odd_quotes(lines[0]) or is_comment(lines[0]) { return none }
-  run = lines[..(try lines[1..].find_where(line => has_odd_quotes(line))) + 2]
-  titles: Titles = columns.titles_in(run.join(" ")) else try @titles
-  if not titles.is_one_row(run) { return none }
-
-  // A ditto mark or a slip of the pen mustn't swallow the burials below it.
-  are_whole = run.map(line => {
-    found = titles.cells(line)
-    found.size >= titles.columns.size and is_plot_alone(text_of(found, :plot))
-  })
-
-  last = run.size - 1
-  has_ditto = titles.cells(run[0]).any(cell => cell.text == `"`)
-  if has_ditto or are_whole[1..last].has(true) or (are_whole[0] and are_whole[last]) { return none }
-  ends_in_burial = are_whole[last] and cells.name_in(titles.cells(run[last])) != ""
-  if ends_in_burial and may_be_passed_over(run.join(" ")) { return none }
-  run.size
-}
-
-// Titles, a quoted comment and a heading never reach the form, and nor would what's joined to them.
-fn may_be_passed_over(line: Str) -> Bool {
-  columns.titles_in(line) is not none
-    or line.starts_with(`"# `)
-    or heading_row(line) is not none
-    or heading_section(line) is not none
-}
-
-// The field shows a lone carriage return as the end of a line, and some spreadsheets write one.
-fn with_line_feeds(text: Str) -> Text { text.replace("\r\n", "\n").replace("\r", "\n") }
-
 spec fn is_faithful(reading: Reading, line: Str, line_number: Int) -> Bool {
   match reading {
     :entry(entry) => entry.text == line and entry.line_number == line_number
@@ -200,7 +125,7 @@ fn Context.read_line(
   claim if source == :register { is_burial_unless_vacant(result) }
   claim if source == :walk { has_remark_unless_bare(result) }
 
-  if source == :register and @new_titles(line) is some(titles) {
+  if source == :register and headings.new_titles(line, @titles) is some(titles) {
     @titles = titles
     return :titles(titles)
   }
@@ -211,7 +136,7 @@ fn Context.read_line(
     return :heading
   }
 
-  if source == :register and @cells_of(line) is some(found) {
+  if source == :register and @titles?.cells_to_read(line) is some(found) {
     // A spreadsheet puts quotes around a comment that has a comma.
     if line.starts_with(`"# `) and found.count(cell => cell.text != "") == 1 { return :heading }
     if stands_alone(line) and @follow_heading(line) { return :heading }
@@ -221,7 +146,7 @@ fn Context.read_line(
   if @locate(line, source, below) is some((place, said)) {
     @previous = place
     (person, mentions) = (person_in(said, source), @mentions(line, place, said))
-    remark = if person is none { remark_in(said) } else { none }
+    remark = if person is none { gaps.remark_in(said) } else { none }
     return :entry(Entry { line_number, text: line, place, said, person, remark, mentions })
   }
 
@@ -254,35 +179,6 @@ fn Context.follow_heading(edit self, line: Str) -> Bool {
   row = heading_row(line) else return false
   (@row, @counted, @previous) = (row, 0, none)
   true
-}
-
-// "A2, Ann Hale, Grave, Deceased" has two cells that could be titles, but it's a burial.
-fn Context.new_titles(self, line: Str) -> Titles? {
-  if is_comment(line) { return none }
-  titles = try columns.titles_in(line)
-  is_burial = match @cells_of(line) {
-    some(found) => is_plot_alone(text_of(found, :plot))
-      or (@titles?.columns.size == found.size and has_titles_only_as_remarks(found))
-    none => is_plot_alone(titles.columns[0].title)
-  }
-
-  if is_burial { none } else { titles }
-}
-
-// New titles would leave a word in the plot's column, or the plot's or a name's title in one that's
-// compared.
-fn has_titles_only_as_remarks(found: [Cell]) -> Bool {
-  not text_of(found, :plot).chars.any(unicode.is_letter) and found.all(cell => {
-    titled = columns.kind_titled(cell.text)
-    cell.kind is :remark | :other or not (titled == :plot or titled.is_name())
-  })
-}
-
-// Returns none if the line is to be read without regard to any titles.
-fn Context.cells_of(self, line: Str) -> List<Cell>? {
-  titles = try @titles
-  found = titles.cells(line)
-  if titles.are_plain() and found.size != 3 { none } else { found }
 }
 
 fn Context.read_cells(edit self, line: Str, line_number: Int, found: [Cell]) -> Reading {
@@ -412,7 +308,7 @@ fn another_name(line: Str) -> Str? {
 
 // A stone or a gap, and not a passing remark.
 fn is_countable(line: Str) -> Bool {
-  has_year(line) or phrases.words_of(line).has("????") or person_in(line, :walk) is none
+  has_year(line) or phrases.words_of(line).has("????") or gaps.is_gap(line)
 }
 
 // Just under a heading, "3 May 1890" could be stone 3 or a date. The stones below can tell, or
@@ -429,96 +325,7 @@ fn Context.goes_on_unnumbered(self, below: [Text]) -> Bool {
   @row is some(label) and @furthest.get(Row { section: @section, label })?.was_counted == true
 }
 
-const column_titles: List<Text> = [
-  "age", "burial", "buried", "date", "death", "deceased", "died", "first", "forename", "forenames",
-  "grave", "inscription", "last", "name", "no", "notes", "number", "of", "plot", "position",
-  "remarks", "row", "stone", "surname", "year",
-]
-
-// A blank line, a comment and a spreadsheet's column titles say nothing about any grave.
-fn is_aside(line: Str) -> Bool {
-  is_titles = phrases.words_of(line).all(word => column_titles.has(word))
-  (is_titles and not describes_a_grave(line)) or is_comment(line)
-}
-
-fn is_comment(line: Str) -> Bool { line.trim().starts_with("# ") }
-
-// Whether a heading has the line to itself, but for "continued" or something in brackets.
-fn stands_alone(line: Str) -> Bool {
-  (before, bracketed) = line.cut('(')
-  (inside, after) = (bracketed else "").cut(')')
-  not phrases.has_columns(without_continued("{before}{after else inside}"))
-}
-
-// "Stone, no name" has only the words of column titles, but its "no" doesn't mean a number.
-fn describes_a_grave(line: Str) -> Bool {
-  plain = line.lower_ascii()
-  phrases.words_of(line) is ["stone" | "grave"] | [.., "no", "stone"]
-    or column_titles.any(title => plain.replace("plot no", "").contains("no {title}"))
-}
-
-// Reads "Row A", "Row A continued" or "Row A (by the wall)". A line that has a year may be
-// someone's entry, so it's never passed over as a heading.
-fn heading_row(line: Str) -> Text? {
-  (first, after_first) = phrases.first_word(line.cut('(').0)
-  if first != "ROW" { return none }
-  rest = without_continued(after_first)
-  label = phrases.words_of(rest)
-  if label.size is not (1 | 2) or has_year(rest) { return none }
-
-  // "Row A 2a (Ann Clark, 1873)" has a row and a plot, and so do the columns of "Row A,4,,".
-  if label is [_, plot] and plot[0].is_digit() and (has_year(line) or phrases.has_columns(rest)) {
-    return none
-  }
-
-  row_label(label.join(" "))
-}
-
-// Reads "Section Old", "Section 2 continued" or "Section North East (by the wall)".
-fn heading_section(line: Str) -> Text? {
-  (first, after_first) = phrases.first_word(line.cut('(').0)
-  if first != "SECTION" or not stands_alone(line) or has_plot_and_year(line) { return none }
-  rest = without_continued(after_first)
-  name = sections.name_of(rest)
-  found = phrases.words_of(rest)
-  is_dated = found.any(word => to_year(word) is not none)
-  if name != "" and found.size <= sections.most_words and not is_dated { name } else { none }
-}
-
-// "Section Old, A2, Ann Clark, 1873" is someone's entry.
-fn has_plot_and_year(section_line: Str) -> Bool {
-  found = phrases.words_of(section_line)
-  has_year(section_line)
-    and found.size > 2
-    and found[2..].any(word => read_place(word, none) is not none)
-}
-
-fn is_continued(text: Str) -> Bool { phrases.words_of(text) is ["continued" | "cont"] }
-
-fn without_continued(label: Str) -> Str {
-  (trimmed, _) = unicode.split_suffix_where(label, phrases.is_word_separator)
-  (before, last) = unicode.split_suffix_where(trimmed, c => not phrases.is_word_separator(c))
-  if is_continued(last) { before } else { label }
-}
-
-fn has_year(text: Str) -> Bool { dates.year_in(text) is not none }
-
-// A plot is vacant only if the register says that and nothing more. Any other line, even one with
-// no name, is taken for a burial.
 fn person_in(said: Str, source: Source) -> Person? {
-  found = phrases.words_of(said)
-  is_nobody = match source {
-    :register => phrases.says_vacant(said)
-    :walk => found is ["gap" | "empty" | "nothing" | "none" | "vacant"]
-      | ["unmarked", ..]
-      | ["no", "stone" | "headstone" | "marker", ..]
-  }
-
+  is_nobody = if source == :register { gaps.says_vacant(said) } else { gaps.is_gap(said) }
   if is_nobody { none } else { read_person(said) }
-}
-
-fn remark_in(gap: Str) -> Remark? {
-  found = phrases.words_of(gap)
-  if found is not (["unmarked", _, ..] | ["no", _, _, ..]) { return none }
-  if found.any(word => to_year(word) is not none) { Remark.dated } else { Remark.undated }
 }

@@ -1,10 +1,6 @@
 import ./helpers { named, outline, pick, walk_of }
 import ./names { Name }
 
-fn is_passed_over(line: Str, source: Source) -> Bool {
-  outline(line, source) is ["heading" | "titles"]
-}
-
 test "a register is pasted from a spreadsheet" {
   text = "Row\tPlot\tName\tYear\r\nA\t1\tHale, Ann\t1890\r\n\r\nA\t2\tVacant\t\r\nHale, Tom\t1901"
   expect outline(text, :register) == [
@@ -114,15 +110,6 @@ test "a day isn't taken for a plot where the date has a column of its own" {
   expect outline("{each("5/12", "5 12", "5, 12,")} May 1890", :register) == ["5/12: May 1890"]
 }
 
-test "a burial is never passed over as a heading, a comment or column titles" {
-  start = each("Row", "Row A", "Row A,", "#417", "Plot", "Name,", "No.", "&", "-", "")
-  for said in ["Ann Clark, 1873", "Ann 1873", "1873"] {
-    expect not is_passed_over("{start} {said}", :register)
-  }
-
-  expect outline("Row A 2a (Ann Clark, 1873)", :register) == ["stray"]
-}
-
 test "a plot that was once vacant has a burial if the line goes on" {
   word = each("vacant", "Empty", "UNUSED", "reserved")
   expect outline("A1, {word}.\nA2, {word} until 1873", :register)
@@ -133,41 +120,4 @@ test "an initial and a year are a row and a plot only where the stones have numb
   expect outline("Row A\nA, 1820-1873\nTom 1901\nA, 1890, leaning", :walk)[1..]
     == ["A1: A, 1820-1873", "A2: Tom 1901", "A3: A, 1890, leaning"]
   expect outline("Row A\nA,1820,Ann\nA,1821,Tom", :walk)[1..] == ["A1820: Ann", "A1821: Tom"]
-}
-
-test "a stone with no name isn't passed over as column titles" {
-  line = each("no name", "stone, no inscription", "grave, no stone")
-  expect outline("Row A\nAnn Hale 1890\n{line}", :walk) == ["heading", "A1: Ann Hale 1890", "stray"]
-}
-
-const missing_things: List<Text> = ["name", "date", "year", "inscription", "surname", "stone"]
-
-test "a note of what a grave lacks is always kept" (lacks: List<u8>, source: Source) {
-  subject = each("stone", "Grave")
-  joint = each(" ", ", ", " - ", "\t")
-  said = lacks.map(it => "no {pick(missing_things, it)}")
-  expect not is_passed_over(([Text(subject)] + said).join(joint), source)
-  if not said.is_empty() { expect not is_passed_over(said.join(joint), source) }
-}
-
-test "column titles are skipped, however they're set apart" (source: Source) {
-  number = each("No.", "Plot", "Plot no", "Grave No.", "Stone")
-  for joint in [" ", ", ", "\t", ";"] {
-    expect is_passed_over("{number}{joint}Name{joint}Date of death", source)
-  }
-
-  expect outline("No\tName\tYear\nNo, Name\nName", source) == ["heading", "heading", "heading"]
-}
-
-test "a list reads the same whatever its lines end with" (picks: List<u8>, source: Source) {
-  choices: List<Text> = ["Row A", "1 Ann Hale 1890", "& Tom 1901", "Eve 1870", "# raining", " "]
-  ends: List<Text> = ["\n", "\r\n", "\r"]
-  var plain = "", mixed = ""
-  for number in picks {
-    line = pick(choices, number)
-    plain.add("{line}\n")
-    mixed.add("{line}{pick(ends, number / choices.size)}")
-  }
-
-  expect read_list(mixed, source) == read_list(plain, source)
 }
