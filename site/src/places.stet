@@ -97,3 +97,9 @@ pub fn read_number(text: Str) -> (Int, Str)? {
   (word, rest) = first_word(if is_labeled { after_first } else { text })
   (try to_number(word), rest)
 }
+
+// A line that begins with "&" or "also" has the place of the one above. This returns the rest.
+pub fn another_name(line: Str) -> Str? {
+  (first, rest) = first_word(line)
+  if first is "ALSO" | "AND" { rest } else { line.trim().strip_prefix("&") }
+}
