@@ -90,7 +90,7 @@ pub spec fn is_named_in_notes(
 // A bare gap names nothing, just as a vacant plot's line doesn't. The plots in a note's own row
 // move as far as it does, and no others move.
 spec fn note_names(note: Entry, in_force: [Shift], plot: Place) -> Bool {
-  if note.person is none and note.remark is none { return false }
+  if note.person is none and note.gap_remark is none { return false }
   if plot.row != note.place.row { return entry_names(note, plot) }
   distance = in_force.first_where(shift => shift.covers(note.place))?.by else 0
   not stands_on(note.place, in_force, plot) and any mention in note.mentions {
@@ -155,7 +155,7 @@ fn LooseLine.shares(self, section: Str) -> Bool {
 pub data LooseNote { line: LooseLine, plot: Place? = none, moved_spans: List<Span> = [] }
 
 fn placed_note(note: Entry, in_force: [Shift]) -> LooseNote {
-  claim if note.person is not none or note.remark is not none {
+  claim if note.person is not none or note.gap_remark is not none {
     every plot: Place { result.names(plot) == note_names(note, in_force, plot) }
   }
 
@@ -245,7 +245,7 @@ pub fn loose_notes_in(
 
   labels = labels_of(rows)
   placed = walk
-    .filter(it => (it.is_person() or it.remark is not none) and may_name_another(it, labels))
+    .filter(it => (it.is_person() or it.gap_remark is not none) and may_name_another(it, labels))
     .map(it => placed_note(it, in_force))
   unplaced =
     strays.filter(stray => stray.source == :walk).map(it => LooseNote { line: unplaced_line(it) })

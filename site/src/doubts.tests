@@ -112,7 +112,7 @@ test "however its row is begun, a burial's plot is never empty" (way: u8, number
 test "a gap isn't called empty when the notes have left out their heading" {
   register = "A1, Ann Hale, 1890\nA2, Tom Dunn, 1891"
   expect shown_at("2", register, "1 Ann Hale 1890\n2 no stone") == [:possible_burial]
-  expect form.sheets_of(plots_of(register, "2 no stone"))[0].lines[0].remark
+  expect form.sheets_of(plots_of(register, "2 no stone"))[0].lines[0].explanation
     == "The register doesn't have this row, unless by another name."
 }
 

@@ -49,7 +49,7 @@ pub fn Place.span(self) -> Span { Span { row: @row.label, first: @number, last: 
 pub data Mention { spans: List<Span>, sections: List<Text> }
 
 // What the notes add to a gap, as in "no stone, a low mound". A dated remark has a year.
-pub type Remark = undated | dated
+pub type GapRemark = undated | dated
 
 // A cell of the register that's shown, but isn't compared.
 pub data Detail { title: Text, text: Text }
@@ -69,7 +69,7 @@ pub data Entry {
   place: Place,
   said: Text,
   person: Person?,
-  remark: Remark?,
+  gap_remark: GapRemark?,
   mentions: List<Mention>,
   details: List<Detail> = [],
   ticked_as: Text? = none,

@@ -1,10 +1,10 @@
 // Writes out the ruled form, with a sheet for each row of the cemetery.
 import fields
 import ./entries { Detail, Entry, Place, Row }
-import ./outcomes { Outcome, has_remark, outcome }
+import ./explanations { Unmatched, explanation }
+import ./outcomes { Outcome, has_gap_remark, outcome }
 import ./pairing { Pair, Plot }
 import ./reading { Source }
-import ./remarks { Unmatched, remark }
 
 pub data Line {
   id: Text,
@@ -18,7 +18,7 @@ pub data Line {
   is_shifted: Bool,
   inscription: Text,
   outcome: Outcome,
-  remark: Text,
+  explanation: Text,
   // The line of either list that puts this plot in doubt, if there is one.
   loose_line: Text,
 }
@@ -150,7 +150,7 @@ fn lines_of(plot: Plot, unmatched: Unmatched) -> List<Line> {
       is_shifted: pair.noted is some(entry) and entry.place != plot.place,
       inscription: pair.noted?.words() else "",
       outcome: outcome(plot, pair),
-      remark: remark(plot, pair, unmatched),
+      explanation: explanation(plot, pair, unmatched),
       loose_line: loose_line_of(plot),
     }
   })
@@ -160,7 +160,7 @@ fn lines_of(plot: Plot, unmatched: Unmatched) -> List<Line> {
 fn loose_line_of(plot: Plot) -> Str {
   match plot.doubt {
     some(:line(line)) => line.text.trim()
-    some(:note(note)) if not has_remark(plot) => note.line.text.trim()
+    some(:note(note)) if not has_gap_remark(plot) => note.line.text.trim()
     else => ""
   }
 }

@@ -97,7 +97,7 @@ pub fn report(register_text: Str, walk_text: Str) -> Report {
   lines = sheets.flat_map(sheet => sheet.lines)
   Report {
     stones: lines.map(line => line.stone),
-    results: lines.map(line => Text("{line.outcome.label}. {line.remark}".trim())),
+    results: lines.map(line => Text("{line.outcome.label}. {line.explanation}".trim())),
     findings: findings.find(register, walk)
       .map(found => wording.headline(found, register, walk, [])),
     revisits: sheets.flat_map(visits.visits_in).map(visit => visit.place.label()),

@@ -1,12 +1,13 @@
 // Says what each line of the form comes to, and whether it calls for another visit.
 import ./doubts { is_named_in_notes, may_hold_burial }
-import ./entries { Entry, Place, Remark }
+import ./entries { Entry, Place, GapRemark }
 import ./grouping { filed_at }
 import ./pairing { Pair, Plot }
 import ./reading { Stray }
 import ./shifts { Shift, stands_on }
 
-// An outcome that has an errand puts its plot on the list to revisit.
+// An outcome that has an errand puts its plot on the list to revisit. A tick is saved under its
+// outcome's name, so renaming one would lose those ticks.
 pub table Outcome | label: Str                 | errand: Str? {
   agrees          | "Match"                    | none
   close           | "Close match"              | none
@@ -32,7 +33,9 @@ pub fn Outcome.looks_empty(self) -> Bool { self is :vacant | :no_record }
 pub fn has_burial(plot: Plot) -> Bool { plot.pairs.any(pair => side(pair.registered) == :person) }
 pub fn has_stone(plot: Plot) -> Bool { plot.pairs.any(pair => side(pair.noted) == :person) }
 
-pub fn has_remark(plot: Plot) -> Bool { plot.pairs.any(pair => pair.noted?.remark is not none) }
+pub fn has_gap_remark(plot: Plot) -> Bool {
+  plot.pairs.any(pair => pair.noted?.gap_remark is not none)
+}
 
 // Whether either list leaves any room for a burial in this plot, with these shifts in force.
 pub spec fn may_be_used(
@@ -45,7 +48,7 @@ pub spec fn may_be_used(
   may_hold_burial(register, strays, plot)
     or is_named_in_notes(walk, strays, in_force, plot)
     or any gap in walk {
-      gap.remark is not none and stands_on(gap.place, in_force, plot)
+      gap.gap_remark is not none and stands_on(gap.place, in_force, plot)
     }
 }
 
@@ -69,8 +72,9 @@ pub fn outcome(plot: Plot, pair: Pair) -> Outcome {
   // and give no year, or in a row that's still to walk.
   claim if pair.noted?.person is not none { is_settled(result) == pair.is_match() }
   spec has_note = plot.pairs.any(other => other.noted is not none)
-  spec is_bare =
-    plot.pairs.all(other => other.noted?.person is none and other.noted?.remark != Remark.dated)
+  spec is_bare = plot.pairs.all(
+    other => other.noted?.person is none and other.noted?.gap_remark != GapRemark.dated
+  )
   claim if plot.pairs.has(pair) and pair.registered?.person is not none {
     is_settled(result) == (pair.is_match() or (is_bare and (has_note or not plot.is_walked)))
   }
@@ -94,7 +98,7 @@ pub fn outcome(plot: Plot, pair: Pair) -> Outcome {
     (_, :person) => :unregistered
     (_, _) if has_stone(plot) => :conflict
     (_, _) if has_burial(plot) => unmarked_outcome(plot)
-    (_, _) if plot.doubt is not none or has_remark(plot) => :possible_burial
+    (_, _) if plot.doubt is not none or has_gap_remark(plot) => :possible_burial
     (:nobody, _) => :vacant
     else => :no_record
   }
@@ -102,7 +106,7 @@ pub fn outcome(plot: Plot, pair: Pair) -> Outcome {
 
 // A year where there's no stone was read from something, and may be someone else's.
 fn unmarked_outcome(plot: Plot) -> Outcome {
-  is_dated = plot.pairs.any(pair => pair.noted?.remark == Remark.dated)
+  is_dated = plot.pairs.any(pair => pair.noted?.gap_remark == GapRemark.dated)
   if is_dated { :remark_to_check } else { :seen_unmarked }
 }
 
@@ -160,7 +164,7 @@ pub proof fn a_plot_is_empty_just_when_nobody_can_be_in_it(
 
   spec has_room = may_be_used(register, strays, walk, in_force, plot.place)
   spec is_empty = not has_room and not has_stone(plot)
-  claim (has_burial(plot) or plot.doubt is not none or has_remark(plot)) == has_room
+  claim (has_burial(plot) or plot.doubt is not none or has_gap_remark(plot)) == has_room
   claim every pair in plot.pairs { (outcome(plot, pair) is :vacant | :no_record) == is_empty }
   claim (standing(plot) == :empty) == is_empty
 
@@ -174,7 +178,7 @@ pub proof fn a_plot_is_empty_just_when_nobody_can_be_in_it(
 
   a_plot_has_the_remarks_of_its_gaps(plot, walk, in_force)
   prove has_burial(plot) == doubts.is_filed_under(register, plot.place)
-  prove (has_burial(plot) or plot.doubt is not none or has_remark(plot)) == has_room
+  prove (has_burial(plot) or plot.doubt is not none or has_gap_remark(plot)) == has_room
   proof only_a_plot_with_no_sign_of_use_is_empty(plot)
 }
 
@@ -183,8 +187,8 @@ proof fn a_plot_has_the_remarks_of_its_gaps(plot: Plot, walk: [Entry], in_force:
 
   require pairing.has_just(plot.pairs, :walk, standing_here)
 
-  claim has_remark(plot) == any gap in walk {
-    gap.remark is not none and stands_on(gap.place, in_force, plot.place)
+  claim has_gap_remark(plot) == any gap in walk {
+    gap.gap_remark is not none and stands_on(gap.place, in_force, plot.place)
   }
 
   prove every pair in plot.pairs {
@@ -198,7 +202,7 @@ proof fn only_a_plot_with_no_sign_of_use_is_empty(plot: Plot) {
   require not plot.pairs.is_empty()
 
   spec is_empty =
-    not (has_burial(plot) or plot.doubt is not none or has_remark(plot) or has_stone(plot))
+    not (has_burial(plot) or plot.doubt is not none or has_gap_remark(plot) or has_stone(plot))
   claim every pair in plot.pairs { (outcome(plot, pair) is :vacant | :no_record) == is_empty }
   claim (standing(plot) == :empty) == is_empty
 }

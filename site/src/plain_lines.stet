@@ -25,7 +25,7 @@ pub fn read(
       place,
       said,
       person,
-      remark: if person is none { gaps.remark_in(said) } else { none },
+      gap_remark: if person is none { gaps.remark_in(said) } else { none },
       mentions: mentions_in(above, line, place, said),
     })
   }

@@ -1,6 +1,7 @@
 // Carries the rules from the two lists through to what the clerk reads. Nothing here runs.
 import ./desk { Desk, after }
-import ./entries { Entry, Place, Row }
+import ./doubts
+import ./entries { Entry, Place }
 import ./findings { Finding, find }
 import ./forecast { matched_stones }
 import ./form { Line, Quote, Sheet, sheets_of, times_paired, times_quoted }
@@ -9,11 +10,10 @@ import ./outcomes { a_plot_is_empty_just_when_nobody_can_be_in_it, may_be_used, 
 import ./pairing {
   Pair, Plot, are_pairs_at, are_the_forms_places, has_just, is_listed, is_matched_in, lay_out,
 }
-import ./reading { Source, Stray }
+import ./reading { Stray }
 import ./scene { Grave, Scene }
 import ./shifts { Shift, are_apart, plot_under, stands_on }
 import ./skipped { is_in_order, is_in_short_run }
-import ./doubts
 
 // Over the whole form, any words are beside a plot just as often as its entries have them. So no
 // entry is lost, repeated or moved, and nothing is made up.
@@ -130,7 +130,7 @@ pub proof fn no_drawing_calls_a_burial_empty(
   claim grave.looks_empty() == not may_be_used(register, strays, walk, in_force, grave.place)
 
   prove every plot in plots {
-    (outcomes.has_burial(plot) or plot.doubt is not none or outcomes.has_remark(plot))
+    (outcomes.has_burial(plot) or plot.doubt is not none or outcomes.has_gap_remark(plot))
       == may_be_used(register, strays, walk, in_force, plot.place)
   } by {
     a_plot_is_empty_just_when_nobody_can_be_in_it(register, strays, walk, in_force, plot)

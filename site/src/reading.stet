@@ -87,7 +87,7 @@ pub spec fn is_burial_unless_vacant(reading: Reading) -> Bool {
 spec fn has_remark_unless_bare(reading: Reading) -> Bool {
   :entry(entry) = reading else return true
   is_bare = phrases.words_of(entry.said) is [_] | ["no", _]
-  (entry.remark is not none) == (entry.person is none and not is_bare)
+  (entry.gap_remark is not none) == (entry.person is none and not is_bare)
 }
 
 fn read_line(

@@ -53,7 +53,7 @@ view Cell(line: Line, field: Text) {
     "inscription" => "{line.inscription}"
     "outcome" => {
       <span class="status {tone(line.outcome)}">{line.outcome.label}</span>
-      if not line.remark.is_empty() { <small>{line.remark}</small> }
+      if not line.explanation.is_empty() { <small>{line.explanation}</small> }
     }
     else => {}
   }

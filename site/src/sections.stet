@@ -1,7 +1,9 @@
-// The names of a cemetery's sections.
+// The names of a cemetery's sections, and whether the two lists agree on them.
 import unicode
+import ./entries { Entry }
 import ./phrases { capitalized, has_digit, words_of }
 import ./places { row_label }
+import ./reading { Source, Stray }
 
 pub const most_words = 3
 
@@ -40,4 +42,28 @@ pub fn listed_in(cell: Str) -> List<Text> {
   joined = unicode.lower(cell).replace(" and ", "&").replace(" or ", "&")
   parts = unicode.split_where(joined, c => c is '&' | '+' | '/' | ',')
   if parts.size > 1 { parts.map(part => name_of(part)) } else { [] }
+}
+
+// Nothing matches across sections, so these say where the notes' aren't the register's.
+pub fn warnings(register: [Entry], walk: [Entry], strays: [Stray]) -> List<Text> {
+  registered = sections_in(register, strays, :register)
+  var found = sections_in(walk, strays, :walk)
+    .filter(section => not registered.has(section))
+    .map(
+      section => "The register has no section {section}, so nothing that's noted there can match."
+    )
+  loose = walk.filter(entry => entry.place.row.section == "")
+  if loose.first() is some(first) and not registered.is_empty() {
+    found.push(
+      "The notes give no section for {loose.size.with_noun("line", "lines")}, starting at line {first.line_number}, "
+        + "though the register has sections. Put a heading such as “Section Old” above each section's rows."
+    )
+  }
+
+  found
+}
+
+fn sections_in(list: [Entry], strays: [Stray], source: Source) -> Set<Text> {
+  unplaced = strays.filter(stray => stray.source == source).map(stray => stray.section)
+  Set.of(list.map(entry => entry.place.row.section) + unplaced).filter(section => section != "")
 }

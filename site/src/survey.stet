@@ -7,9 +7,9 @@ import ./form
 import ./pairing
 import ./reading { Source, read_list }
 import ./sample
+import ./sections
 import ./shifts { Shift }
 import ./visits
-import ./wording
 
 live saved = storage.slot("desk", Desk(sample.register, sample.walk))
 pub live current = @saved.value
@@ -24,7 +24,7 @@ pub live register = @register_lines.filter_map(line => line.as_entry())
 pub live walk = @walk_lines.filter_map(line => line.as_entry())
 pub live strays = (@register_lines + @walk_lines).filter_map(line => line.as_stray())
 pub live titles = reading.titles_described(@register_lines)
-pub live section_warnings = wording.section_warnings(@register, @walk, @strays)
+pub live section_warnings = sections.warnings(@register, @walk, @strays)
 pub live is_sample = @register_text == sample.register and @walk_text == sample.walk
 
 pub live found = findings.find(@register, @walk)

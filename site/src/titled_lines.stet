@@ -30,7 +30,7 @@ pub fn read_cells(edit above: Context, line: Str, line_number: Int, found: [Cell
         place,
         said: cells.said_in(found),
         person: cells.person_in(found),
-        remark: none,
+        gap_remark: none,
         mentions: cells.mentions_in(found, heading, place),
         details: cells.details_in(found, after),
         ticked_as: words_for_old_ticks(line, heading, place),

@@ -58,7 +58,9 @@ view VisitItem(visit: Visit) {
 
 view Question(line: Line) {
   <div class="question">
-    <p><strong>"{line.outcome.label}."</strong>" {line.remark} {line.outcome.errand else ""}"</p>
+    <p>
+      <strong>"{line.outcome.label}."</strong>" {line.explanation} {line.outcome.errand else ""}"
+    </p>
     if not line.register.is_empty() {
       <p class="quote"><small>"Register"</small>" {line.register}"</p>
     }

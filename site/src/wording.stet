@@ -1,8 +1,7 @@
-// Puts a finding into words, and likewise what keeps the two lists apart.
+// Puts a finding into words.
 import ./entries { Entry, Place, Row }
 import ./findings { Finding }
 import ./forecast { matched_stones }
-import ./reading { Source, Stray }
 import ./shifts { Shift }
 
 pub fn headline(finding: Finding, register: [Entry], walk: [Entry], in_force: [Shift]) -> Text {
@@ -38,30 +37,6 @@ pub fn movement(shift: Shift) -> Text {
 
 pub fn caveat(finding: Finding) -> Text? {
   "Stone {try finding.unsure_stone} has no sure match, so the gap may come before it."
-}
-
-// Nothing matches across sections, so these say where the notes' aren't the register's.
-pub fn section_warnings(register: [Entry], walk: [Entry], strays: [Stray]) -> List<Text> {
-  registered = sections_in(register, strays, :register)
-  var warnings = sections_in(walk, strays, :walk)
-    .filter(section => not registered.has(section))
-    .map(
-      section => "The register has no section {section}, so nothing that's noted there can match."
-    )
-  loose = walk.filter(entry => entry.place.row.section == "")
-  if loose.first() is some(first) and not registered.is_empty() {
-    warnings.push(
-      "The notes give no section for {loose.size.with_noun("line", "lines")}, starting at line {first.line_number}, "
-        + "though the register has sections. Put a heading such as “Section Old” above each section's rows."
-    )
-  }
-
-  warnings
-}
-
-fn sections_in(list: [Entry], strays: [Stray], source: Source) -> Set<Text> {
-  unplaced = strays.filter(stray => stray.source == source).map(stray => stray.section)
-  Set.of(list.map(entry => entry.place.row.section) + unplaced).filter(section => section != "")
 }
 
 fn span(from: Int, to: Int) -> Text {

@@ -36,7 +36,7 @@ fn is_match(burial: Entry, inscription: Entry) -> Bool {
   pairing.verdict(burial, inscription).is_match
 }
 
-pub fn remark(plot: Plot, pair: Pair, unmatched: Unmatched) -> Text {
+pub fn explanation(plot: Plot, pair: Pair, unmatched: Unmatched) -> Text {
   joined([about_stone(plot, pair, unmatched), about_gap(plot), about_doubt(plot)])
 }
 
@@ -46,7 +46,7 @@ fn joined(sentences: [Text]) -> Text { sentences.filter(it => not it.is_empty())
 fn about_gap(plot: Plot) -> Text {
   for pair in plot.pairs {
     gap = pair.noted else continue
-    kind = gap.remark else continue
+    kind = gap.gap_remark else continue
     if kind == :dated or not has_burial(plot) {
       return "The notes have a remark on this gap: “{gap.said}”."
     }
