@@ -1,7 +1,8 @@
-// A burial or a stone is filed under one plot at most, and that reading may be wrong. This says
-// which other plots it could be in, so that they aren't called empty.
+// A plot that has no burial filed under it may still hold one. A line is filed under one plot at
+// most, and that reading may be wrong, or the notes may have seen something at a gap. This finds
+// each such cause, so that the plot isn't called empty.
 import ./entries { Entry, Mention, Place, Row, Span }
-import ./reading { Stray }
+import ./reading { Source, Stray }
 import ./shifts { Shift, plot_under, stands_on }
 
 // Whether the register leaves any room for a burial in this plot.
@@ -49,7 +50,7 @@ spec fn has_unplaced_line(register: [Entry], strays: [Stray], plot: Place) -> Bo
 }
 
 // The register may have this row under another name.
-pub spec fn is_in_unknown_row(register: [Entry], plot: Place) -> Bool {
+spec fn is_in_unknown_row(register: [Entry], plot: Place) -> Bool {
   register.any(entry => entry.person is not none)
     and not register.any(entry => entry.place.row == plot.row)
 }
@@ -100,7 +101,26 @@ spec fn note_names(note: Entry, in_force: [Shift], plot: Place) -> Bool {
   }
 }
 
-// Whether this plot may hold a burial or a note names it, though no burial is filed under it.
+pub spec fn has_gap_with_remark(walk: [Entry], in_force: [Shift], plot: Place) -> Bool {
+  any gap in walk {
+    gap.gap_remark is not none and stands_on(gap.place, in_force, plot)
+  }
+}
+
+// Whether either list leaves any room for a burial in this plot, with these shifts in force.
+pub spec fn may_be_used(
+  register: [Entry],
+  strays: [Stray],
+  walk: [Entry],
+  in_force: [Shift],
+  plot: Place,
+) -> Bool {
+  may_hold_burial(register, strays, plot)
+    or is_named_in_notes(walk, strays, in_force, plot)
+    or has_gap_with_remark(walk, in_force, plot)
+}
+
+// Whether it may be used, though no burial is filed under it.
 pub spec fn is_in_doubt(
   register: [Entry],
   strays: [Stray],
@@ -108,15 +128,140 @@ pub spec fn is_in_doubt(
   in_force: [Shift],
   plot: Place,
 ) -> Bool {
-  not is_filed_under(register, plot)
-    and (may_hold_burial(register, strays, plot) or is_named_in_notes(walk, strays, in_force, plot))
+  not is_filed_under(register, plot) and may_be_used(register, strays, walk, in_force, plot)
+}
+
+// A gap's remark neither hides another cause nor stands in for one.
+pub spec fn are_the_doubts(
+  found: [Doubt],
+  register: [Entry],
+  strays: [Stray],
+  walk: [Entry],
+  in_force: [Shift],
+  plot: Place,
+) -> Bool {
+  opaque
+  has_no_burial = not is_filed_under(register, plot)
+  has_other_cause =
+    may_hold_burial(register, strays, plot) or is_named_in_notes(walk, strays, in_force, plot)
+  found.any(it => it is :gap_remark(_))
+      == (has_no_burial and has_gap_with_remark(walk, in_force, plot))
+    and found.any(it => it is not :gap_remark(_)) == (has_no_burial and has_other_cause)
 }
 
 // Why a plot that has no burial filed under it may still hold one.
-pub type Doubt = line(LooseLine) | note(LooseNote) | unknown_row
+pub type Doubt =
+  | gap_remark(said: Text)
+  | named(line: LooseLine, is_shifted: Bool)  // A note may name it only once it's been shifted.
+  | anywhere(line: LooseLine)                 // The line could belong to any plot.
+  | unknown_row
+
+fn Doubt.line(self) -> read LooseLine? {
+  match self {
+    :named(line, _) | :anywhere(line) => line
+    :gap_remark(_) | :unknown_row => none
+  }
+}
+
+// A tick is saved under the line of one cause, if that has a line. It's the register's, or else the
+// first, so a gap's tick stays when a note comes to name its plot too.
+pub fn line_for_tick(found: [Doubt]) -> Str {
+  at = found.find_where(it => it.line()?.source == Source.register) else 0
+  cause = found.get(at) else return ""
+  cause.line()?.text.trim() else ""
+}
+
+// All that could put any plot in doubt, gathered once for the whole form.
+pub type Leads { register_lines: List<LooseLine>, notes: List<LooseNote>, unknown_rows: Set<Row> }
+
+// `rows` are those on the form.
+pub fn Leads.new(
+  register: [Entry],
+  strays: [Stray],
+  walk: [Entry],
+  in_force: [Shift],
+  rows: Set<Row>,
+) -> Leads {
+  claim every plot: Place {
+    if rows.has(plot.row) and not is_filed_under(register, plot) {
+      is_listed = any entry in register { entry.place == plot }
+      result.lead_to(plot, is_listed)
+        == (may_hold_burial(register, strays, plot)
+          or is_named_in_notes(walk, strays, in_force, plot))
+    }
+  }
+
+  Leads {
+    register_lines: loose_lines_in(register, strays, rows),
+    notes: loose_notes_in(walk, strays, in_force, rows),
+    unknown_rows: unknown_rows_in(register, rows),
+  }
+}
+
+pub spec fn Leads.lead_to(self, plot: Place, is_listed: Bool) -> Bool {
+  opaque
+  is_unaccounted_for =
+    @register_lines.any(line => line.could_be_anywhere(plot)) or @unknown_rows.has(plot.row)
+  @register_lines.any(line => line.names(plot))
+    or (not is_listed and is_unaccounted_for)
+    or @notes.any(note => note.names(plot))
+}
+
+// Returns the first remark on a gap there, and then the best of any other causes. `filed` and
+// `noted` are the plot's own entries.
+pub fn Leads.doubts_about(self, plot: Place, filed: [Entry], noted: [Entry]) -> List<Doubt> {
+  spec has_no_burial = not filed.any(entry => entry.is_person())
+  claim result.any(it => it is :gap_remark(_))
+    == (has_no_burial and noted.any(entry => entry.gap_remark is not none))
+  claim result.any(it => it is not :gap_remark(_))
+    == (has_no_burial and @lead_to(plot, not filed.is_empty()))
+
+  var found = List<Doubt>()
+  if filed.any(entry => entry.is_person()) { return found }
+  if noted.first_where(entry => entry.gap_remark is not none) is some(gap) {
+    found.push(:gap_remark(gap.said))
+  }
+
+  if @best_lead(plot, not filed.is_empty()) is some(doubt) { found.push(doubt) }
+  found
+}
+
+// A note is the cause only where the register gives none.
+fn Leads.best_lead(self, plot: Place, is_listed: Bool) -> Doubt? {
+  claim (result is not none) == @lead_to(plot, is_listed)
+  claim result is not some(:gap_remark(_))
+
+  if @register_lines.first_where(it => it.names(plot)) is some(line) {
+    return Doubt.named(line, false)
+  }
+
+  // Where the register lists a plot as vacant, only a line that names it can put that in doubt. But
+  // nobody can say that a plot has no record until every line has been placed.
+  if not is_listed {
+    if @register_lines.first_where(it => it.could_be_anywhere(plot)) is some(line) {
+      return Doubt.anywhere(line)
+    }
+
+    if @unknown_rows.has(plot.row) { return Doubt.unknown_row }
+  }
+
+  note = try @notes.first_where(it => it.names(plot))
+  Doubt.named(note.line, note.has_moved_to(plot))
+}
+
+fn unknown_rows_in(register: [Entry], rows: Set<Row>) -> Set<Row> {
+  claim every plot: Place {
+    if rows.has(plot.row) { result.has(plot.row) == is_in_unknown_row(register, plot) }
+  }
+
+  if not register.any(entry => entry.is_person()) { return Set() }
+  known = Set.of(register.map(entry => entry.place.row))
+  rows.filter(row => not known.has(row))
+}
 
 // A line of either list, and the place that it was filed in. A stray has none.
 pub data LooseLine {
+  source: Source,
   line_number: Int,
   text: Text,
   section: Text,
@@ -124,7 +269,7 @@ pub data LooseLine {
   mentions: List<Mention>,
 }
 
-pub fn LooseLine.names(self, plot: Place) -> Bool {
+fn LooseLine.names(self, plot: Place) -> Bool {
   claim result
     == ((@place is some(own) and may_be_same(own, @section, plot))
       or is_among(plot, @section, @mentions))
@@ -152,7 +297,7 @@ fn LooseLine.shares(self, section: Str) -> Bool {
 
 // A line of the notes, the plot that it stands on, and its spans once they've moved as far as it
 // has. A stray stands on no plot.
-pub data LooseNote { line: LooseLine, plot: Place? = none, moved_spans: List<Span> = [] }
+data LooseNote { line: LooseLine, plot: Place? = none, moved_spans: List<Span> = [] }
 
 fn placed_note(note: Entry, in_force: [Shift]) -> LooseNote {
   claim if note.person is not none or note.gap_remark is not none {
@@ -164,7 +309,7 @@ fn placed_note(note: Entry, in_force: [Shift]) -> LooseNote {
   moved_spans = note.mentions
     .flat_map(mention => mention.spans)
     .map(span => Span { row: span.row, first: span.first + by, last: span.last + by })
-  LooseNote { line: filed_line(note), plot, moved_spans }
+  LooseNote { line: filed_line(note, :walk), plot, moved_spans }
 }
 
 fn LooseNote.names(self, plot: Place) -> Bool {
@@ -172,12 +317,13 @@ fn LooseNote.names(self, plot: Place) -> Bool {
   @plot != plot and @moved_spans.any(span => span.has(plot))
 }
 
-pub fn LooseNote.has_moved_to(self, plot: Place) -> Bool {
+fn LooseNote.has_moved_to(self, plot: Place) -> Bool {
   @plot != @line.place and @plot?.row == plot.row
 }
 
-fn filed_line(entry: Entry) -> LooseLine {
+fn filed_line(entry: Entry, source: Source) -> LooseLine {
   LooseLine {
+    source,
     line_number: entry.line_number,
     text: entry.text,
     section: entry.place.row.section,
@@ -188,6 +334,7 @@ fn filed_line(entry: Entry) -> LooseLine {
 
 fn unplaced_line(stray: Stray) -> LooseLine {
   LooseLine {
+    source: stray.source,
     line_number: stray.line_number,
     text: stray.text,
     section: stray.section,
@@ -196,9 +343,9 @@ fn unplaced_line(stray: Stray) -> LooseLine {
   }
 }
 
-// `rows` are those on the form. Most burials name no other plot in them, and are left out, so that
-// there's little to search.
-pub fn loose_lines_in(register: [Entry], strays: [Stray], rows: Set<Row>) -> List<LooseLine> {
+// Most burials name no other plot in the form's rows, and are left out, so that there's little to
+// search.
+fn loose_lines_in(register: [Entry], strays: [Stray], rows: Set<Row>) -> List<LooseLine> {
   claim every plot: Place {
     if rows.has(plot.row) and not is_filed_under(register, plot) {
       result.any(line => line.names(plot)) == is_named(register, strays, plot)
@@ -212,7 +359,7 @@ pub fn loose_lines_in(register: [Entry], strays: [Stray], rows: Set<Row>) -> Lis
   labels = labels_of(rows)
   burials = register
     .filter(it => it.is_person() and (it.place.row.label == "" or may_name_another(it, labels)))
-    .map(it => filed_line(it))
+    .map(it => filed_line(it, :register))
   unplaced = strays.filter(stray => stray.source == :register).map(it => unplaced_line(it))
 
   prove every plot: Place {
@@ -231,7 +378,7 @@ pub fn loose_lines_in(register: [Entry], strays: [Stray], rows: Set<Row>) -> Lis
 }
 
 // Likewise, most notes are left out.
-pub fn loose_notes_in(
+fn loose_notes_in(
   walk: [Entry],
   strays: [Stray],
   in_force: [Shift],
@@ -283,28 +430,4 @@ fn may_name_another(entry: Entry, labels: Labels) -> Bool {
   }
 
   has_namesake or entry.mentions.any(it => it.spans.any(span => labels.all.has(span.row)))
-}
-
-// A note is the cause only where the register gives none.
-pub fn doubt_about(
-  plot: Place,
-  filed: [Entry],
-  loose: [LooseLine],
-  notes: [LooseNote],
-  is_row_unknown: Bool,
-) -> Doubt? {
-  if filed.any(entry => entry.is_person()) { return none }
-  if loose.first_where(line => line.names(plot)) is some(named) { return Doubt.line(named) }
-
-  // Where the register lists a plot as vacant, only a line that names it can put that in doubt. But
-  // nobody can say that a plot has no record until every line has been placed.
-  if filed.is_empty() {
-    if loose.first_where(line => line.could_be_anywhere(plot)) is some(unplaced) {
-      return Doubt.line(unplaced)
-    }
-
-    if is_row_unknown { return Doubt.unknown_row }
-  }
-
-  Doubt.note(try notes.first_where(note => note.names(plot)))
 }

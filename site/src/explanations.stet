@@ -1,6 +1,6 @@
 // Explains a line of the form, so that the clerk can judge it for herself.
-import ./doubts { LooseLine }
-import ./entries { Entry, Place }
+import ./doubts { Doubt, LooseLine }
+import ./entries { Entry, GapRemark, Place }
 import ./names { NameFit }
 import ./outcomes { has_burial, outcome }
 import ./pairing { Pair, Plot }
@@ -37,39 +37,36 @@ fn is_match(burial: Entry, inscription: Entry) -> Bool {
 }
 
 pub fn explanation(plot: Plot, pair: Pair, unmatched: Unmatched) -> Text {
-  joined([about_stone(plot, pair, unmatched), about_gap(plot), about_doubt(plot)])
+  causes = plot.doubts.map(doubt => about_doubt(doubt, plot.place))
+  joined([about_stone(plot, pair, unmatched), about_gap_over_burial(plot)] + causes)
 }
 
 fn joined(sentences: [Text]) -> Text { sentences.filter(it => not it.is_empty()).join(" ") }
 
-// Over a burial, only a remark that has a year is cause for doubt.
-fn about_gap(plot: Plot) -> Text {
+// Only a remark that has a year is worth checking there.
+fn about_gap_over_burial(plot: Plot) -> Text {
+  if not has_burial(plot) { return "" }
   for pair in plot.pairs {
-    gap = pair.noted else continue
-    kind = gap.gap_remark else continue
-    if kind == :dated or not has_burial(plot) {
-      return "The notes have a remark on this gap: “{gap.said}”."
-    }
+    if pair.noted is some(gap) and gap.gap_remark == GapRemark.dated { return about_gap(gap.said) }
   }
 
   ""
 }
 
-fn about_doubt(plot: Plot) -> Text {
-  here = plot.place
-  match plot.doubt {
-    none => ""
-    some(:unknown_row) => "The register doesn't have this row, unless by another name."
-    some(:line(line)) if line.names(here) => quoted(line, "register", here, " may mean this plot")
-    some(:line(line)) => quoted(line, "register", here, " could belong to any plot")
-    some(:note(note)) => {
-      shifted = if note.has_moved_to(here) { ", once shifted," } else { "" }
-      quoted(note.line, "notes", here, "{shifted} may mean this plot")
-    }
+fn about_gap(said: Str) -> Text { "The notes have a remark on this gap: “{said}”." }
+
+fn about_doubt(doubt: Doubt, here: Place) -> Text {
+  match doubt {
+    :gap_remark(said) => about_gap(said)
+    :named(line, false) => quoted(line, here, " may mean this plot")
+    :named(line, true) => quoted(line, here, ", once shifted, may mean this plot")
+    :anywhere(line) => quoted(line, here, " could belong to any plot")
+    :unknown_row => "The register doesn't have this row, unless by another name."
   }
 }
 
-fn quoted(line: LooseLine, list: Str, here: Place, reach: Str) -> Text {
+fn quoted(line: LooseLine, here: Place, reach: Str) -> Text {
+  list = if line.source == :register { "register" } else { "notes" }
   section = section_of(line.section, here)
   "Line {line.line_number} of the {list}{section}{reach}: “{line.text.trim()}”."
 }

@@ -1,8 +1,9 @@
 // Writes out the ruled form, with a sheet for each row of the cemetery.
 import fields
+import ./doubts
 import ./entries { Detail, Entry, Place, Row }
 import ./explanations { Unmatched, explanation }
-import ./outcomes { Outcome, has_gap_remark, outcome }
+import ./outcomes { Outcome, outcome }
 import ./pairing { Pair, Plot }
 import ./reading { Source }
 
@@ -19,8 +20,8 @@ pub data Line {
   inscription: Text,
   outcome: Outcome,
   explanation: Text,
-  // The line of either list that puts this plot in doubt, if there is one.
-  loose_line: Text,
+  // The line of either list that puts this plot in doubt, as a tick knows it.
+  cause_ticked_as: Text,
 }
 
 pub Line is fields.Fields
@@ -151,16 +152,7 @@ fn lines_of(plot: Plot, unmatched: Unmatched) -> List<Line> {
       inscription: pair.noted?.words() else "",
       outcome: outcome(plot, pair),
       explanation: explanation(plot, pair, unmatched),
-      loose_line: loose_line_of(plot),
+      cause_ticked_as: doubts.line_for_tick(plot.doubts),
     }
   })
-}
-
-// A gap's own remark is cause enough, so its tick stays when a note comes to name the plot too.
-fn loose_line_of(plot: Plot) -> Str {
-  match plot.doubt {
-    some(:line(line)) => line.text.trim()
-    some(:note(note)) if not has_gap_remark(plot) => note.line.text.trim()
-    else => ""
-  }
 }

@@ -55,7 +55,7 @@ pub fn questions(register: Str, walk: Str) -> List<Text> {
 
 pub fn plots_in_doubt(register: Str, walk: Str, in_force: List<Shift> = []) -> Text {
   plots_of(register, walk, in_force)
-    .filter(plot => plot.doubt is not none)
+    .filter(plot => plot.is_in_doubt())
     .map(plot => label_with_section(plot.place))
     .join(" ")
 }

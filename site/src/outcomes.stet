@@ -1,10 +1,9 @@
 // Says what each line of the form comes to, and whether it calls for another visit.
-import ./doubts { is_named_in_notes, may_hold_burial }
-import ./entries { Entry, Place, GapRemark }
-import ./grouping { filed_at }
+import ./doubts { may_be_used }
+import ./entries { Entry, GapRemark }
 import ./pairing { Pair, Plot }
 import ./reading { Stray }
-import ./shifts { Shift, stands_on }
+import ./shifts { Shift }
 
 // An outcome that has an errand puts its plot on the list to revisit. A tick is saved under its
 // outcome's name, so renaming one would lose those ticks.
@@ -32,25 +31,6 @@ pub fn Outcome.looks_empty(self) -> Bool { self is :vacant | :no_record }
 
 pub fn has_burial(plot: Plot) -> Bool { plot.pairs.any(pair => side(pair.registered) == :person) }
 pub fn has_stone(plot: Plot) -> Bool { plot.pairs.any(pair => side(pair.noted) == :person) }
-
-pub fn has_gap_remark(plot: Plot) -> Bool {
-  plot.pairs.any(pair => pair.noted?.gap_remark is not none)
-}
-
-// Whether either list leaves any room for a burial in this plot, with these shifts in force.
-pub spec fn may_be_used(
-  register: [Entry],
-  strays: [Stray],
-  walk: [Entry],
-  in_force: [Shift],
-  plot: Place,
-) -> Bool {
-  may_hold_burial(register, strays, plot)
-    or is_named_in_notes(walk, strays, in_force, plot)
-    or any gap in walk {
-      gap.gap_remark is not none and stands_on(gap.place, in_force, plot)
-    }
-}
 
 // What one list has on a line: a person, word that nobody is there, or no entry at all.
 type Side = person | nobody | blank
@@ -98,7 +78,7 @@ pub fn outcome(plot: Plot, pair: Pair) -> Outcome {
     (_, :person) => :unregistered
     (_, _) if has_stone(plot) => :conflict
     (_, _) if has_burial(plot) => unmarked_outcome(plot)
-    (_, _) if plot.doubt is not none or has_gap_remark(plot) => :possible_burial
+    (_, _) if plot.is_in_doubt() => :possible_burial
     (:nobody, _) => :vacant
     else => :no_record
   }
@@ -164,7 +144,7 @@ pub proof fn a_plot_is_empty_just_when_nobody_can_be_in_it(
 
   spec has_room = may_be_used(register, strays, walk, in_force, plot.place)
   spec is_empty = not has_room and not has_stone(plot)
-  claim (has_burial(plot) or plot.doubt is not none or has_gap_remark(plot)) == has_room
+  claim (has_burial(plot) or plot.is_in_doubt()) == has_room
   claim every pair in plot.pairs { (outcome(plot, pair) is :vacant | :no_record) == is_empty }
   claim (standing(plot) == :empty) == is_empty
 
@@ -176,33 +156,15 @@ pub proof fn a_plot_is_empty_just_when_nobody_can_be_in_it(
     if pair.registered is some(entry) { pairing.times_registered(plot.pairs, entry) > 0 }
   }
 
-  a_plot_has_the_remarks_of_its_gaps(plot, walk, in_force)
   prove has_burial(plot) == doubts.is_filed_under(register, plot.place)
-  prove (has_burial(plot) or plot.doubt is not none or has_gap_remark(plot)) == has_room
+  prove (has_burial(plot) or plot.is_in_doubt()) == has_room
   proof only_a_plot_with_no_sign_of_use_is_empty(plot)
-}
-
-proof fn a_plot_has_the_remarks_of_its_gaps(plot: Plot, walk: [Entry], in_force: [Shift]) {
-  spec standing_here = filed_at(walk, in_force, plot.place)
-
-  require pairing.has_just(plot.pairs, :walk, standing_here)
-
-  claim has_gap_remark(plot) == any gap in walk {
-    gap.gap_remark is not none and stands_on(gap.place, in_force, plot.place)
-  }
-
-  prove every pair in plot.pairs {
-    if pair.noted is some(entry) { standing_here.has(entry) }
-  }
-
-  prove every entry in standing_here { plot.pairs.count(it => it.entry_from(:walk) == entry) > 0 }
 }
 
 proof fn only_a_plot_with_no_sign_of_use_is_empty(plot: Plot) {
   require not plot.pairs.is_empty()
 
-  spec is_empty =
-    not (has_burial(plot) or plot.doubt is not none or has_gap_remark(plot) or has_stone(plot))
+  spec is_empty = not (has_burial(plot) or plot.is_in_doubt() or has_stone(plot))
   claim every pair in plot.pairs { (outcome(plot, pair) is :vacant | :no_record) == is_empty }
   claim (standing(plot) == :empty) == is_empty
 }

@@ -1,8 +1,5 @@
 // Lays the two lists side by side, plot by plot.
-import ./doubts {
-  Doubt, doubt_about, is_filed_under, is_in_doubt, is_in_unknown_row, loose_lines_in,
-  loose_notes_in,
-}
+import ./doubts { Doubt, Leads, are_the_doubts, has_gap_with_remark, is_filed_under, is_in_doubt }
 import ./entries { Entry, Place, Row }
 import ./grouping { by_plot, entries_at, filed_at, places_in, times }
 import ./partners
@@ -22,8 +19,10 @@ pub spec fn Pair.entry_from(self, source: Source) -> Entry? {
 }
 
 // A plot has several pairs if several people share the grave. It has been walked if the notes have
-// anything for its row. If no burial is filed here, `doubt` says why there may still be one.
-pub data Plot { place: Place, pairs: List<Pair>, is_walked: Bool, doubt: Doubt? }
+// anything for its row. If no burial is filed here, `doubts` say why there may still be one.
+pub data Plot { place: Place, pairs: List<Pair>, is_walked: Bool, doubts: List<Doubt> }
+
+pub fn Plot.is_in_doubt(self) -> Bool { not @doubts.is_empty() }
 
 pub fn likeness(registered: Entry, noted: Entry) -> Likeness? {
   people.compare(try registered.person, try noted.person)
@@ -78,7 +77,11 @@ pub fn lay_out(register: [Entry], strays: [Stray], walk: [Entry], in_force: [Shi
   }
 
   claim every plot in result {
-    (plot.doubt is not none) == is_in_doubt(register, strays, walk, in_force, plot.place)
+    plot.is_in_doubt() == is_in_doubt(register, strays, walk, in_force, plot.place)
+  }
+
+  claim every plot in result {
+    are_the_doubts(plot.doubts, register, strays, walk, in_force, plot.place)
   }
 
   registered = by_plot(register, [])
@@ -98,11 +101,7 @@ pub fn lay_out(register: [Entry], strays: [Stray], walk: [Entry], in_force: [Shi
   prove every entry in register { places.has(entry.place) }
   prove every entry in walk { places.has(plot_under(entry.place, in_force)) }
 
-  rows = Set.of(places.map(place => place.row))
-  loose = loose_lines_in(register, strays, rows)
-  notes = loose_notes_in(walk, strays, in_force, rows)
-  registered_rows = Set.of(register.map(entry => entry.place.row))
-  has_burials = register.any(entry => entry.is_person())
+  leads = Leads(register, strays, walk, in_force, Set.of(places.map(place => place.row)))
   prove every place: Place {
     entries_at(registered, place).is_empty() == not any entry in register { entry.place == place }
   }
@@ -112,26 +111,21 @@ pub fn lay_out(register: [Entry], strays: [Stray], walk: [Entry], in_force: [Shi
   }
 
   prove every place: Place {
-    (has_burials and not registered_rows.has(place.row)) == is_in_unknown_row(register, place)
+    entries_at(noted, place).any(entry => entry.gap_remark is not none)
+      == has_gap_with_remark(walk, in_force, place)
   }
 
   prove every place in places {
-    is_row_unknown = has_burials and not registered_rows.has(place.row)
-    (doubt_about(place, entries_at(registered, place), loose, notes, is_row_unknown) is not none)
-      == is_in_doubt(register, strays, walk, in_force, place)
+    found = leads.doubts_about(place, entries_at(registered, place), entries_at(noted, place))
+    are_the_doubts(found, register, strays, walk, in_force, place)
+      and (not found.is_empty()) == is_in_doubt(register, strays, walk, in_force, place)
   }
 
   places.map(place => Plot {
     place,
     pairs: pair_up(entries_at(registered, place), entries_at(noted, place)),
     is_walked: walked_rows.has(place.row),
-    doubt: doubt_about(
-      place,
-      entries_at(registered, place),
-      loose,
-      notes,
-      has_burials and not registered_rows.has(place.row),
-    ),
+    doubts: leads.doubts_about(place, entries_at(registered, place), entries_at(noted, place)),
   })
 }
 

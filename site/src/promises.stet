@@ -1,12 +1,12 @@
 // Carries the rules from the two lists through to what the clerk reads. Nothing here runs.
 import ./desk { Desk, after }
-import ./doubts
+import ./doubts { may_be_used }
 import ./entries { Entry, Place }
 import ./findings { Finding, find }
 import ./forecast { matched_stones }
 import ./form { Line, Quote, Sheet, sheets_of, times_paired, times_quoted }
 import ./grouping { filed_at }
-import ./outcomes { a_plot_is_empty_just_when_nobody_can_be_in_it, may_be_used, outcome }
+import ./outcomes { a_plot_is_empty_just_when_nobody_can_be_in_it, outcome }
 import ./pairing {
   Pair, Plot, are_pairs_at, are_the_forms_places, has_just, is_listed, is_matched_in, lay_out,
 }
@@ -130,7 +130,7 @@ pub proof fn no_drawing_calls_a_burial_empty(
   claim grave.looks_empty() == not may_be_used(register, strays, walk, in_force, grave.place)
 
   prove every plot in plots {
-    (outcomes.has_burial(plot) or plot.doubt is not none or outcomes.has_gap_remark(plot))
+    (outcomes.has_burial(plot) or plot.is_in_doubt())
       == may_be_used(register, strays, walk, in_force, plot.place)
   } by {
     a_plot_is_empty_just_when_nobody_can_be_in_it(register, strays, walk, in_force, plot)
@@ -292,8 +292,7 @@ pub proof fn no_other_line_changes_a_plots_results(
   require lay_out(register, strays, walk, in_force).has(plot) and alone.place == plot.place
   require are_pairs_at(alone.pairs, alone.place, register, walk, in_force)
   require alone.is_walked == walk.any(entry => entry.place.row == alone.place.row)
-  require (alone.doubt is not none)
-    == doubts.is_in_doubt(register, strays, walk, in_force, alone.place)
+  require alone.is_in_doubt() == doubts.is_in_doubt(register, strays, walk, in_force, alone.place)
 
   claim plot.pairs == alone.pairs and outcome(plot, pair) == outcome(alone, pair)
 }

@@ -1,7 +1,7 @@
 // Arranges one row for its drawing, with the stones above and the register's plots below. Places
 // are counted in columns, and a plot is widened if more than one stone stands on it.
 import ./entries { Entry, Place }
-import ./outcomes { has_burial, has_gap_remark, has_stone, outcome }
+import ./outcomes { has_burial, has_stone, outcome }
 import ./pairing { Plot }
 import ./phrases { capitalized }
 import ./shifts { Shift, plot_under }
@@ -24,7 +24,7 @@ pub spec fn Grave.looks_empty(self) -> Bool { @caption is [] | ["vacant"] | ["no
 
 pub spec fn Grave.shows(self, plot: Plot) -> Bool {
   @place == plot.place
-    and @looks_empty() == (not has_burial(plot) and plot.doubt is none and not has_gap_remark(plot))
+    and @looks_empty() == (not has_burial(plot) and not plot.is_in_doubt())
     and (not has_burial(plot)
       or is_caption_for(@caption, plot.pairs.filter_map(pair => pair.registered)))
     and @is_unmarked_burial == (has_burial(plot) and not has_stone(plot))
@@ -115,7 +115,7 @@ fn stones_on(plot: Plot, first_column: Int) -> List<Stone> {
 fn grave_caption(plot: Plot) -> List<Text> {
   registered = plot.pairs.filter_map(pair => pair.registered)
   if has_burial(plot) { return caption(registered) }
-  if plot.doubt is not none or has_gap_remark(plot) { return ["possible", "burial"] }
+  if plot.is_in_doubt() { return ["possible", "burial"] }
   if registered.is_empty() { ["no record"] } else { ["vacant"] }
 }
 

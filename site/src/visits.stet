@@ -18,7 +18,7 @@ pub fn Visit.question(self) -> Text {
 
 // A possible burial is known by the words of its cause, and not by that line's number, which moves.
 fn problem(line: Line) -> Str {
-  if line.outcome == :possible_burial { line.loose_line } else { line.outcome.name }
+  if line.outcome == :possible_burial { line.cause_ticked_as } else { line.outcome.name }
 }
 
 spec fn Visit.is_about_its_plot(self) -> Bool {
