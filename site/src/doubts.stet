@@ -152,11 +152,14 @@ pub spec fn are_the_doubts(
 // Why a plot that has no burial filed under it may still hold one.
 pub type Doubt =
   | gap_remark(said: Text)
-  | named(line: LooseLine, is_shifted: Bool)  // A note may name it only once it's been shifted.
-  | anywhere(line: LooseLine)                 // The line could belong to any plot.
+  | named(line: Citation, is_shifted: Bool)  // A note may name it only once it's been shifted.
+  | anywhere(line: Citation)                 // The line could belong to any plot.
   | unknown_row
 
-fn Doubt.line(self) -> read LooseLine? {
+// A line of either list, as the form quotes it.
+pub data Citation { source: Source, line_number: Int, section: Text, text: Text }
+
+fn Doubt.line(self) -> read Citation? {
   match self {
     :named(line, _) | :anywhere(line) => line
     :gap_remark(_) | :unknown_row => none
@@ -168,7 +171,7 @@ fn Doubt.line(self) -> read LooseLine? {
 pub fn line_for_tick(found: [Doubt]) -> Str {
   at = found.find_where(it => it.line()?.source == Source.register) else 0
   cause = found.get(at) else return ""
-  cause.line()?.text.trim() else ""
+  cause.line()?.text else ""
 }
 
 // All that could put any plot in doubt, gathered once for the whole form.
@@ -232,21 +235,21 @@ fn Leads.best_lead(self, plot: Place, is_listed: Bool) -> Doubt? {
   claim result is not some(:gap_remark(_))
 
   if @register_lines.first_where(it => it.names(plot)) is some(line) {
-    return Doubt.named(line, false)
+    return Doubt.named(line.cited(), false)
   }
 
   // Where the register lists a plot as vacant, only a line that names it can put that in doubt. But
   // nobody can say that a plot has no record until every line has been placed.
   if not is_listed {
     if @register_lines.first_where(it => it.could_be_anywhere(plot)) is some(line) {
-      return Doubt.anywhere(line)
+      return Doubt.anywhere(line.cited())
     }
 
     if @unknown_rows.has(plot.row) { return Doubt.unknown_row }
   }
 
   note = try @notes.first_where(it => it.names(plot))
-  Doubt.named(note.line, note.has_moved_to(plot))
+  Doubt.named(note.line.cited(), note.has_moved_to(plot))
 }
 
 fn unknown_rows_in(register: [Entry], rows: Set<Row>) -> Set<Row> {
@@ -260,13 +263,17 @@ fn unknown_rows_in(register: [Entry], rows: Set<Row>) -> Set<Row> {
 }
 
 // A line of either list, and the place that it was filed in. A stray has none.
-pub data LooseLine {
+data LooseLine {
   source: Source,
   line_number: Int,
   text: Text,
   section: Text,
   place: Place?,
   mentions: List<Mention>,
+}
+
+fn LooseLine.cited(self) -> Citation {
+  Citation { source: @source, line_number: @line_number, section: @section, text: @text.trim() }
 }
 
 fn LooseLine.names(self, plot: Place) -> Bool {

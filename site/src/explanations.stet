@@ -1,5 +1,5 @@
 // Explains a line of the form, so that the clerk can judge it for herself.
-import ./doubts { Doubt, LooseLine }
+import ./doubts { Citation, Doubt }
 import ./entries { Entry, GapRemark, Place }
 import ./names { NameFit }
 import ./outcomes { has_burial, outcome }
@@ -37,8 +37,9 @@ fn is_match(burial: Entry, inscription: Entry) -> Bool {
 }
 
 pub fn explanation(plot: Plot, pair: Pair, unmatched: Unmatched) -> Text {
-  causes = plot.doubts.map(doubt => about_doubt(doubt, plot.place))
-  joined([about_stone(plot, pair, unmatched), about_gap_over_burial(plot)] + causes)
+  var sentences: List<Text> = [about_stone(plot, pair, unmatched), about_gap_over_burial(plot)]
+  for doubt in plot.doubts { sentences.push(about_doubt(doubt, plot.place)) }
+  joined(sentences)
 }
 
 fn joined(sentences: [Text]) -> Text { sentences.filter(it => not it.is_empty()).join(" ") }
@@ -65,10 +66,10 @@ fn about_doubt(doubt: Doubt, here: Place) -> Text {
   }
 }
 
-fn quoted(line: LooseLine, here: Place, reach: Str) -> Text {
+fn quoted(line: Citation, here: Place, reach: Str) -> Text {
   list = if line.source == :register { "register" } else { "notes" }
   section = section_of(line.section, here)
-  "Line {line.line_number} of the {list}{section}{reach}: “{line.text.trim()}”."
+  "Line {line.line_number} of the {list}{section}{reach}: “{line.text}”."
 }
 
 // Names a section, unless it's this plot's own.

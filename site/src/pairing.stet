@@ -121,11 +121,14 @@ pub fn lay_out(register: [Entry], strays: [Stray], walk: [Entry], in_force: [Shi
       and (not found.is_empty()) == is_in_doubt(register, strays, walk, in_force, place)
   }
 
-  places.map(place => Plot {
-    place,
-    pairs: pair_up(entries_at(registered, place), entries_at(noted, place)),
-    is_walked: walked_rows.has(place.row),
-    doubts: leads.doubts_about(place, entries_at(registered, place), entries_at(noted, place)),
+  places.map(place => {
+    (filed, standing) = (entries_at(registered, place), entries_at(noted, place))
+    Plot {
+      place,
+      pairs: pair_up(filed, standing),
+      is_walked: walked_rows.has(place.row),
+      doubts: leads.doubts_about(place, filed, standing),
+    }
   })
 }
 
