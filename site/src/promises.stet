@@ -272,6 +272,7 @@ pub proof fn a_skipped_number_has_a_blank_line(
   prove filed_at(register, [], line.place).is_empty()
     and filed_at(walk, in_force, line.place).is_empty()
   prove not doubts.is_filed_under(register, line.place)
+  prove not doubts.has_gap_with_remark(walk, in_force, line.place)
   prove every plot in plots {
     if plot.place == line.place { plot.pairs == [pairing.blank] }
   }
