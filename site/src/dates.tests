@@ -1,139 +1,174 @@
-// Follows the ways of writing a date from the pasted lists through to what the clerk is told.
-import test_tabs { css }
-import ./helpers {
-  Report, column, matched, open_with, pick, register_of, report, report_on_one, revisited, walk_of,
-}
+// Which of a line's years is the one that's compared. Single words are tested in date_words.tests,
+// and where the name ends in name_and_date.tests.
+import ./date_words { months }
+import ./helpers { Report, matched, named, pick, report_on_one, revisited, worn }
+import ./people { Person, Year, read_person }
 
-const four_burials = """
-  A1, Josiah Pennick, 1868
-  A2, Ann Clark, 1873
-  A3, Lydia Sowerby, 1876
-  A4, Enoch Thwaite, 1878
-  """
-
-fn four_stones(second: Str) -> Text {
-  "Row A\nJosiah Pennick 1868\n{second}\nLydia Sowerby 1876\nEnoch Thwaite 1878"
-}
-
-test "a stone whose year is worn away is counted, and matched by its name" {
-  expect report(four_burials, four_stones(each("Ann Clark ????", "Ann Clark d. ????"))) == Report {
-    stones: ["1", "2", "3", "4"],
-    results: ["Match.", "Close match. The year can't be checked.", "Match.", "Match."],
-    findings: [],
-    revisits: [],
-  }
-}
-
-test "a stone that can't be read at all is counted, and is the only one to revisit" {
-  unsure = "Uncertain. Too little of the name is known. The year can't be checked."
-  expect report(four_burials, four_stones(each("????", "???? ???? ????"))) == Report {
-    stones: ["1", "2", "3", "4"],
-    results: ["Match.", unsure, "Match.", "Match."],
-    findings: [],
-    revisits: ["A2"],
-  }
-}
-
-test "a worn name of four letters isn't taken for the year" {
-  expect report(four_burials, four_stones("???? Clark 1873")).results[1]
-    == "Close match. There's only one name to go by."
-}
-
-test "the page numbers a stone whose year is worn away, and offers no finding" with test_tabs {
-  set_time_limit(120s)
-  tab = open_with(four_burials, four_stones("Ann Clark ????"))
-  expect tab.texts(css(".headstone .place")) == ["1", "2", "3", "4"]
-  expect column(tab, "A", ".status") == ["Match", "Close match", "Match", "Match"]
-  expect column(tab, "A", "small") == ["The year can't be checked."]
-  expect tab.count(css(".finding")) == 0 and tab.count(css(".strays")) == 0
-  tab.click("The revisit list")
-  expect tab.is_visible("No plot that you've walked needs another look.")
-}
-
-test "a date with the month first doesn't spoil a match" {
-  date = each("March 30, 1890", "Mar. 30th 1890", "March 3?, 1890", "Jan 5, 1820 - March 30, 1890")
-  expect report_on_one("John Hale, April 2, 1890", "John Hale {date}") == matched
-}
-
-test "a month doesn't match a stone that has no name" with test_tabs {
-  set_time_limit(120s)
-  tab = open_with("A1, John Hale, March 12, 1890", "A1 ???? ???? March 9, 1890")
-  expect column(tab, "A", ".status") == ["Uncertain"]
-  expect column(tab, "A", "small") == ["Too little of the name is known."]
-  expect tab.texts(css(".grave .caption")) == ["John", "Hale", "1890"]
-  tab.click("The revisit list")
-  expect tab.texts(css(".revisits label")) == ["A1"]
-}
-
-test "people are called March and May too" {
-  buried = each(
-    "Ann March, 1890",
-    "Ann March, 70, 1890",
-    "Ann March 3 May 1890",
-    "Ann March May 3, 1890",
-    "Ann March 70 1890",
-    "Ann March 7? 1890",
-    "Ann March, 12, 1890",
-    "Ann\tMarch\t12\t1890",
-    "Ann March;12;1890",
-    "Ann March | 12 | 1890",
-    `"Ann March" 12 1890`,
+test "a stone is its own burial's, and not that of a namesake buried in its year of birth" {
+  said = each(
+    "John Hale died 1890, born 1820",
+    "John Hale b. 1820, departed this life 1890",
+    "John Hale 1820-90",
+    "John Hale 1820–90",
+    "John Hale 1890, son of Tom born 1790 died 1850",
+    "John Hale born 1820 at Leeds died 1890",
   )
-  expect report_on_one(buried, "Ann March 1890") == matched
-  expect report_on_one(buried, "Ann May 1890") == revisited("Names differ.")
+  differing = revisited("Uncertain. The years differ.")
+  expect report_on_one("John Hale, 1820", said) == differing
+  expect report_on_one(said, "John Hale 1820") == differing
+  expect report_on_one("John Hale, 1890", said) == matched
+  expect report_on_one(said, "John Hale 1890") == matched
 }
 
-const some_people: List<Text> = [
-  "John Hale",
-  "Ann March",
-  "May Dunn",
-  "Crane, June",
-  "Mary, wife of John Hale",
-  "???? ????",
+test "two digits may be in the next century" {
+  expect report_on_one("John Hale, 1945", "John Hale 1880-45") == matched
+}
+
+test "a month in figures isn't a year" {
+  expect report_on_one("John Hale, {each("1901-05-12", "1901-12-25")}", "John Hale 1901") == matched
+}
+
+test "a worn word before an age doesn't hide the year" {
+  expect report_on_one("John Hale, 1890", "John Hale 1850, ???? 70")
+    == revisited("Uncertain. The years differ.")
+}
+
+test "a lost year of death is still lost" {
+  dates = each("1820-????", "1820-???? 70", "1820, ????, 70", "1820, ???? aged 70")
+  expect report_on_one("John Hale, 1890", "John Hale {dates}")
+    == Report { ..matched, results: ["Close match. The year can't be checked."] }
+}
+
+// @B and @D stand for the years of birth and of death.
+const lives: List<Text> = [
+  "@B-@D", "born @B died @D", "b. @B d. @D", "b. @B, departed this life @D", "b.@B fell asleep @D",
+  "b@B at Leeds, died @D", "B. @B, DEPARTED THIS LIFE @D", "b. 5 Jan @B at Leeds, died @D",
+  "b. Jan 5, @B at Leeds, died @D", "b. March @B at Leeds, died @D", "b. 4/6/@B at Leeds, died @D",
+  "b. c. @B, departed this life @D", "b. ????, departed this life @D", "died @D, born @B",
+  "d. @D b. @B", "@D (born 5 Jan @B)", "died 30 March @D at Leeds, b. @B",
+  "born 5 Jan @B-30 March @D", "born 5/1/@B-30/3/@D",
 ]
 
-const lead_ins: List<Text> = [" ", ", ", "\t", " d. ", " died ", " ("]
-const days: List<Text> = ["1", "02", "31", "1st", "2nd", "23rd", "30TH", "2?", "3?", "?9", "1?th"]
-const years: List<Text> = [" 1890", ", 1890", ",1891", "\t1850", ", 189?", ", ????"]
-
-const written_months: List<Text> = [
-  "Jan", "January", "Feb.", "February", "Mar.", "MARCH", "Apr", "April", "May", "Jun", "June",
-  "Jul", "July", "Aug.", "August", "Sep", "Sept.", "September", "Oct", "October", "nov", "November",
-  "Dec.", "December",
+const afterwords: List<Text> = [
+  "", " aged 70", ", ???? 70", ", ???? 7? years", "; ???? 3 months", ", reopened 2150",
+  ", son of Tom born 1490 died 1550", ", son of Tom b. 1490", ", ???? 70, son of Tom born 1490",
 ]
 
-// Each field picks from one of the lists above.
-data Date { lead_in: u8, day: u8, month: u8, year: u8 }
-data Grave { person: u8, buried: Date, inscribed: Date? }
+fn john_hale(death: Year) -> Person { Person { name: named("John Hale"), year: death } }
 
-fn written(person: u8, date: Date, is_month_first: Bool) -> Text {
-  (day, month) = (pick(days, date.day), pick(written_months, date.month))
-  both = if is_month_first { "{month} {day}" } else { "{day} {month}" }
-  "{pick(some_people, person)}{pick(lead_ins, date.lead_in)}{both}{pick(years, date.year)}"
+test "however a life is written, and whatever follows, its year is the death" (
+  start: u8,
+  age: u8,
+  afterword: u8,
+) {
+  birth = 1700 + Int(start)
+  death = birth + Int(age) % 100
+  for life in lives {
+    dates = life.replace("@B", "{birth}").replace("@D", "{death}")
+    expect read_person("John Hale {dates}{pick(afterwords, afterword)}") == john_hale("{death}")
+  }
 }
 
-// The stones have no numbers, so a grave without one makes the row slip.
-fn lists_of(graves: [Grave], is_month_first: (Bool, Bool)) -> (Text, Text) {
-  var register = "", walk = "Row A\n"
-  for at, grave in graves {
-    register.add("A{at + 1}, {written(grave.person, grave.buried, is_month_first.0)}\n")
-    date = grave.inscribed else continue
-    walk.add("{written(grave.person, date, is_month_first.1)}\n")
-  }
+test "a year of death that's cut to two digits is the same year" (start: u8, age: u8, way: u8) {
+  birth = 1700 + Int(start)
+  death = birth + Int(age) % 100
+  short = (death % 100).zero_pad(2)
+  ways: List<Text> = ["@", "(@)", "c@", "b. @", "@, aged 70", "@, reopened 2150"]
+  dates = pick(ways, way).replace("@", "{birth}{each("-", "–", "—", "\u{2011}")}{short}")
 
-  (register, walk)
+  // Up to 12, they may be a month.
+  year = if death % 100 > 12 { death } else { birth }
+  expect read_person("John Hale {dates}") == john_hale("{year}")
+  expect read_person("John Hale {birth}{each(" - ", "- ", ", ", " ")}{short}")
+    == john_hale("{birth}")
 }
 
-type ShortRow = List<Grave> where it.size <= 8
-
-test "the order of day and month changes no result, finding or revisit" (graves: ShortRow) {
-  set_time_limit(120s)
-  (register, walk) = lists_of(graves, (false, false))
-  day_first = report(register, walk)
-  for is_month_first in [(true, false), (false, true), (true, true)] {
-    (other_register, other_walk) = lists_of(graves, is_month_first)
-    expect report(other_register, other_walk) == day_first
+test "a worn year of birth never gives a wrong digit to the death" (start: u8, age: u8, wear: u8) {
+  birth = 1700 + Int(start)
+  death = birth + Int(age) % 100
+  digits = "{birth}"
+  worn = List.filled_by(4, at => if (wear >> at) & 1 == 1 { "?" } else { digits[at..at + 1] })
+  if death % 100 > 12 {
+    year = read_person("John Hale {worn.join("")}-{death % 100}").year else panic("it has a year")
+    wanted = "{death}"
+    expect year[2..] == wanted[2..]
+    expect [0, 1].all(at => year[at] == '?' or year[at] == wanted[at])
   }
+}
+
+test "a lost year ends a whole date, whichever of day and month comes first" {
+  expect read_person("John Hale 1820 - {each("March 3,", "3 March")} ???? 70") == john_hale("????")
+}
+
+test "a worn word between two years doesn't make the birth the year compared" {
+  dates = each(
+    "5 Jan 1820 - 3 M?rch 1890",
+    "5 Jan 1820 - ?? Mar 1890",
+    "1820 - 3 ????? 1890",
+    "1820 d?ed 1890",
+    "1820 † 1890",
+  )
+  expect report_on_one("John Hale, 1890", "John Hale {dates}") == matched
+  expect report_on_one("John Hale, 1820", "John Hale {dates}")
+    == revisited("Uncertain. The years differ.")
+}
+
+test "any other worn word after a year still begins a remark" {
+  remark = each("er?cted 1920", "also M?ry 1920")
+  expect report_on_one("John Hale, 1890", "John Hale 1890, {remark}") == matched
+}
+
+// M stands for a month, and B and D for the years of birth and of death.
+const legible_lives: List<Text> = [
+  "B - 3 M D",
+  "5 Jan B - M 3rd, D",
+  "B-30 M D",
+  "B-15 M D",
+  "B - M D",
+  "B died D",
+  "B, died on the 3rd of M D",
+  "B buried M D",
+  "B d. 3 M D",
+  "B † 3 M D",
+  "B †M D",
+  "B diedD",
+  "B - 3MD",
+  "B - ?? M D",
+  "B - ??th M D",
+  "born B died 3 M D",
+  "B died D aged 70",
+  "B died D, reopened 2150",
+]
+
+test "however the words between two legible years are worn, the later is the death" (
+  month: u8,
+  wear: u32,
+) {
+  for life in legible_lives {
+    dates = life.replace("M", pick(months, month))
+    (before, after) = (dates.cut('B'), dates.cut('D'))
+    between = dates[before.0.size + 1..after.0.size]
+    written = "{before.0}1820{worn(between, wear)}1890{after.1 else ""}"
+    expect read_person("John Hale {written}") == john_hale("1890")
+  }
+}
+
+test "a birth that comes second is never the year compared, however it's worn" (wear: u32) {
+  birth = worn(each("born", "b.", "born 5 march", "b. march", "born on the 5th of may"), wear)
+  expect read_person("John Hale died 1890, {birth} 1820").year == "1890"
+}
+
+fn year_of(dates: Str) -> Text { read_person("John Hale {dates}").year else "none" }
+
+test year_of {
+  "1820 - 3 M?rch ????"                  => "????"
+  "???? - 3 M?rch 1890"                  => "1890"
+  "1820 - ?? ???? 189?"                  => "189?"
+  "1890, ??? ????"                       => "1890"
+  "1890, M?y"                            => "1890"
+  "1890, b?rn 1920"                      => "1890"
+  "b. 5 M?rch 1820 at Leeds, died 1890"  => "1890"
+  "b. ?? March 1820 at Leeds, died 1890" => "1890"
 }
 
 test "the burial is compared with the death, and not with the birth" {
@@ -157,71 +192,56 @@ test "a year of birth is still used where there's no later one" {
   expect report_on_one("John Hale, 1820", "John Hale born 1820, lived two days") == matched
 }
 
-test "a queried year is that year, and a worn one is still worn" {
-  buried = "John Hale, 1890"
-  expect report_on_one(buried, "John Hale 1850?") == revisited("Uncertain. The years differ.")
-  expect report_on_one(buried, "John Hale 1890?") == matched
-  expect report_on_one(buried, "John Hale 189?")
-    == Report { ..matched, results: ["Close match. The worn year fits."] }
-}
-
-fn queried(list: Str) -> Text {
-  list.replace("1850", "1850?").replace("1890", "1890?").replace("1891", "1891?")
-}
-
-test "querying the years in either list changes no result, finding or revisit" (
-  graves: ShortRow,
-  is_month_first: (Bool, Bool),
-) {
-  set_time_limit(120s)
-  (register, walk) = lists_of(graves, is_month_first)
-  plain = report(register, walk)
-  expect report(register, queried(walk)) == plain
-  expect report(queried(register), walk) == plain
-}
-
-test "a date that comes before the name is placed the same in either order" (date: Date) {
-  (day, month) = (pick(days, date.day), pick(written_months, date.month))
-  (heading, plot) = each(("", "1"), ("Row 1", "1/1"), ("Row A", "A1"))
-  line = "{each("{day} {month}", "{month} {day}")}{pick(years, date.year)}, John Hale"
-  expect register_of("{heading}\n1, {line}").map(entry => entry.place.label()) == [plot]
-  expect walk_of("Row A\n{line}\nEve Dunn 1870\n{line}").map(entry => entry.place.label())
-    == ["A1", "A2", "A3"]
-}
-
-test "a day puts no empty plot in doubt, in either order" (date: Date, is_month_first: Bool) {
-  (day, month) = (pick(days, date.day), pick(written_months, date.month))
-  both = if is_month_first { "{month} {day}" } else { "{day} {month}" }
-  burials = "A40, {both}{pick(years, date.year)}, Ann\nA41 {written(0, date, is_month_first)}"
-  gaps = ["A", "D"].flat_map(row => [1, 2, 3, 9, 23, 30, 31].map(number => "{row}{number} gap"))
-  expect report("{burials}\nD40 vacant", gaps.join("\n")).revisits == ["A40", "A41"]
-}
-
-test "a year that's written against a mark or a letter is still compared" {
-  stone = each("John Hale c1850", "John Hale †1850", "“John Hale 1850”", "John Hale ?1850")
-  expect report_on_one("John Hale, 1890", stone) == revisited("Uncertain. The years differ.")
-}
-
-test "a month and a year that come first are the date, and the name follows" {
-  buried = "March 1890, Ann Hale"
-  expect report_on_one(buried, "March 1890, Tom Dunn") == revisited("Names differ.")
-  expect report_on_one(buried, "Ann Hale 1890") == matched
-}
-
-test "a month that comes first may have a lost year, but May may have a lost surname" {
-  expect report_on_one("Ann Hale, 1890", "March ????, Ann Hale").results
-    == ["Close match. The year can't be checked."]
-  expect report_on_one("May Hale, 1890", "May ????, wife of John Hale 1890") == matched
-}
-
-test "a month with no day doesn't match a stone that has no name" {
-  (buried, inscribed) = each(
-    ("Ann Hale, March 1890", "???? ???? March 1890"),
-    ("Ann Hale, d. March 1890", "???? ???? d. March 1890"),
-    ("D. March 1890, Ann Hale", "D. March 1890, Tom Dunn"),
+test "the year is that of the death, and a remark is no part of the name" {
+  said = each(
+    "Ann Hale 1890",
+    "1890, Ann Hale",
+    "Ann Hale (1820–1890)",
+    "Ann Hale b. 1820 d. 1890",
+    "Ann Hale, born 3 May 1820, died 4th June 1890 aged 70",
+    "Ann\tHale\t04/06/1890",
+    "Ann Hale, 1890, reopened 1902",
   )
-  expect report_on_one(buried, inscribed)
-    == revisited("Uncertain. Too little of the name is known.")
-  expect report_on_one("d. March 1890, Ann Hale", "d. March 1890, Tom Dunn")
-    == revisited("Names differ.")
+  expect read_person(said) == Person { name: named("Ann Hale"), year: "1890" }
+}
+
+test "a year may be worn or missing" {
+  expect read_person("???? Hale 18?0") == Person { name: named("Hale"), year: "18?0" }
+  expect read_person("Ann Hale 1820-????").year == "????"
+  expect read_person("May D. Hale") == Person { name: named("May D Hale"), year: none }
+}
+
+const births: List<Text> = [
+  "1820", "18?0", "????", "in 1820", "c. 1820", "5 Jan 1820", "Jan 5, 1820", "5 ???? 1820",
+  "???? 5, 1820", "at Leeds 1820",
+]
+
+const epitaph_words: List<Text> = [
+  "departed", "this", "life", "fell asleep", "at", "Leeds,", "died", "d.", "and", "-", "aged 70",
+  "son of Tom Hale", "d?p?rted", "30 March", "March 30,", "\t",
+]
+
+test "the year after the birth is the death, whatever words come between" (
+  birth: u8,
+  between: List<u8>,
+  has_remark: Bool,
+) {
+  death: Year = each("1890", "189?", "????")
+  epitaph = between.map(word => pick(epitaph_words, word)).join(" ")
+  remark = if has_remark { ", reopened 1902" } else { "" }
+  expect read_person("John Hale born {pick(births, birth)} {epitaph} {death}{remark}")
+    == Person { name: named("John Hale"), year: death }
+}
+
+test "neither a worn word nor a third year is taken for the death" {
+  dates = each(
+    "born at ???? 1820 died 1890",
+    "born 1820 at ???? died 1890",
+    "born 1820, son of ???? Hale, departed this life 1890",
+    "born 1820 ???? 1890",
+    "born 1820 died 3 ???? 1890",
+    "born 1820 died ???? 3, 1890",
+    "born 1820 died 1890 buried 1891",
+  )
+  expect read_person("John Hale {dates}").year == "1890"
 }

@@ -119,7 +119,15 @@ pub fn judged(one: Str, other: Str, date: Str = "1890") -> Outcome {
   found
 }
 
+pub fn is_match(buried: Str, inscribed: Str) -> Bool {
+  outcomes_of(plots_of("A1, {buried}", "A1, {inscribed}")[0])[0].is_match()
+}
+
 pub const matched = Report { stones: ["1"], results: ["Match."], findings: [], revisits: [] }
+
+pub fn close_match(reason: Str) -> Report {
+  Report { ..matched, results: ["Close match. {reason}"] }
+}
 
 pub fn revisited(result: Str) -> Report {
   Report { ..matched, results: [result], revisits: ["A1"] }

@@ -1,8 +1,6 @@
 // Some words aren't compared as part of a name. Leaving one out mustn't make a match.
-import ./helpers { Report, judged, matched, pick, report_on_one, revisited }
+import ./helpers { close_match, judged, matched, pick, report_on_one, revisited }
 import ./outcomes { Outcome }
-
-fn close(reason: Str) -> Report { Report { ..matched, results: ["Close match. {reason}"] } }
 
 test "a title and a surname don't match a man of that surname" {
   title = each("Widow", "Mrs", "Miss")
@@ -12,11 +10,11 @@ test "a title and a surname don't match a man of that surname" {
 
 test "a title before a fuller name makes a close match, and is its reason" {
   expect report_on_one("John Hale, 1890", "Mrs John Hale 1890")
-    == close("Only one has the title “Mrs”.")
+    == close_match("Only one has the title “Mrs”.")
 }
 
 test "one word and a year still match where there's no title" {
-  wanted = close("There's only one name to go by.")
+  wanted = close_match("There's only one name to go by.")
   expect report_on_one("John Hale, 1890", "???? Hale 1890") == wanted
   expect report_on_one("Dorcas Wray, 1902", "Dorcas, their child 1902") == wanted
 }
@@ -101,7 +99,8 @@ test "Child is still a name after an initial, or before a comma and a parish" {
 }
 
 test "a rank is compared as part of a name, but Dr is left out" {
-  expect report_on_one("John Hale, 1890", "Capt. John Hale 1890") == close("One name is shortened.")
+  expect report_on_one("John Hale, 1890", "Capt. John Hale 1890")
+    == close_match("One name is shortened.")
   expect report_on_one("John Hale, 1890", "Dr Hale 1890")
-    == close("There's only one name to go by.")
+    == close_match("There's only one name to go by.")
 }

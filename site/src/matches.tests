@@ -1,11 +1,7 @@
 // A match takes a stone off the revisit list. These follow names from the pasted lists to whether
 // the form makes one.
-import ./helpers { pick, plots_of, worn }
+import ./helpers { is_match, pick, plots_of, worn }
 import ./outcomes { outcomes_of }
-
-fn is_match(buried: Str, inscribed: Str) -> Bool {
-  outcomes_of(plots_of("A1, {buried}", "A1, {inscribed}")[0])[0].is_match()
-}
 
 test "a stone isn't matched to the relative whom it mentions" {
   who = each("Mary, w?fe of", "Mary, mother of", "Mary dau. of", "????, wife of")
@@ -33,22 +29,6 @@ test "a stone is its own person's and never the relative's, however worn the wor
 test "the words before a name don't make it a relative's" {
   before = each("In loving memory of", "Here lies the body of", "Also his wife", "Our dear mother")
   expect is_match("Mary Hale, 1890", "{before} Mary Hale 1890")
-}
-
-test "a name isn't cut down to another person's by the date beside it" {
-  buried = each(
-    "1890, John March",
-    "12 May 1890, May Hale",
-    "1890, D. Hale",
-    "Hale, C., 1890",
-    "1890, Mary, wife of John Hale",
-  )
-  expect not is_match(buried, "John Hale 1890")
-}
-
-test "a double grave's name is read" {
-  plots = plots_of("A3 {each("&", "and", "to")} A4, Ann Clark, 1873", "A3 Ann Clark 1873")
-  expect outcomes_of(plots[0]) == [:agrees]
 }
 
 test "a middle initial isn't taken for someone else's first name" {
@@ -102,73 +82,5 @@ test "everyone in a shared grave is matched, however worn and in any order" (wea
   for ordered in [notes, notes.reversed()] {
     plot = plots_of(register.join("\n"), ordered.join("\n"))[0]
     expect outcomes_of(plot).all(shown => shown.is_match())
-  }
-}
-
-// @ stands for the month.
-const dates_with_no_day: List<Text> = [
-  "@ 1890",
-  "@, 1890",
-  "d. @ 1890",
-  "D. @ 1890",
-  "c. @ 1890",
-  "died @ 1890",
-  "in @ 1890",
-  "?? @ 1890",
-  "on ?? @ 1890",
-  "about @ 1890",
-  "departed this life @ 1890",
-  "circa 1890",
-  "Monday 3 @ 1890",
-  "on the 3rd @ 1890",
-  "@ 1820 - June 1890",
-  "early @ 1890",
-  "end of @ 1890",
-  "March-April 1890",
-  "Jan/Feb 1890",
-]
-
-const some_months: List<Text> = ["January", "MARCH", "April", "May", "June", "Sept.", "December"]
-
-// No two of these are the same person, though an initial or a surname may be like a date's word.
-const strangers: List<Text> = ["Ann Hale", "David Dunn", "Clara Marsh", "???? ????", ""]
-
-test "no match rests on a date alone, however it's written and wherever it comes" (
-  ways: (u8, u8),
-  month: u8,
-  wear: u32,
-  is_date_first: (Bool, Bool),
-) {
-  written = pick(some_months, month)
-  same_way = each(true, false)
-  one = pick(dates_with_no_day, ways.0).replace("@", written)
-  other = pick(dates_with_no_day, if same_way { ways.0 } else { ways.1 })
-    .replace("@", each(written, worn(written, wear)))
-  for buried in strangers {
-    for inscribed in strangers.filter(it => it != buried) {
-      expect not is_match(
-        if is_date_first.0 { "{one}, {buried}" } else { "{buried}, {one}" },
-        if is_date_first.1 { "{other}, {inscribed}" } else { "{inscribed} {other}" },
-      )
-    }
-  }
-}
-
-test "people who are named like dates still match, with or without a month before them" (
-  month: u8,
-) {
-  name = each("Ann Hale", "Ann March", "May Hale", "April May", "J. March", "D. Hale")
-  reversed = name.split(' ').list().reversed().join(", ")
-  date = "{pick(some_months, month)}{each(" ", ", ")}1890"
-  for buried in ["{name}, 1890", "{reversed}, 1890", "{date}, {name}"] {
-    expect is_match(buried, "{name} 1890")
-  }
-}
-
-test "a capital C before a surname that's a month is an initial, but a small one is the date's" {
-  for (first_name, initial) in [("Caleb", "C"), ("David", "D"), ("Basil", "B")] {
-    expect is_match("{first_name} March, 1890", "{initial}. March 1890")
-    expect not is_match("{first_name} March, 1890", "???? {initial.lower_ascii()}. March 1890")
-    expect not is_match("{first_name} Hale, March 1890", "???? {initial}. March 1890")
   }
 }
