@@ -1,3 +1,5 @@
+// Which plots the register leaves room for a burial in. The notes' causes are in gaps.tests and
+// named_in_notes.tests.
 import test_tabs { css }
 import ./entries { Row }
 import ./form

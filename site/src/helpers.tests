@@ -123,6 +123,17 @@ pub fn is_match(buried: Str, inscribed: Str) -> Bool {
   outcomes_of(plots_of("A1, {buried}", "A1, {inscribed}")[0])[0].is_match()
 }
 
+// Whether the two match as a line with its year last or first, as a spreadsheet's and as a stone.
+pub fn matches_as_each_line(person: Str, plain: Str) -> List<Bool> {
+  registers: List<Text> = [
+    "A1, {person}, 1890",
+    "A1, d. 1890, {person}",
+    "Plot;Died;Name\nA1;1890;{person}",
+  ]
+  reports = registers.map(register => report(register, "A1 {plain} 1890"))
+  (reports + [report("A1, {plain}, 1890", "A1 {person} 1890")]).map(it => it.revisits.is_empty())
+}
+
 pub const matched = Report { stones: ["1"], results: ["Match."], findings: [], revisits: [] }
 
 pub fn close_match(reason: Str) -> Report {
