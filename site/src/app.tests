@@ -1,5 +1,5 @@
 import test_tabs { css, open_blank_tab, open_tab, role }
-import ./helpers { column }
+import ./helpers { column, open_with }
 
 with test_tabs
 
@@ -89,4 +89,31 @@ test "saved work opens with its decisions and its ticks" {
   tab.click("The revisit list")
   expect tab.texts(css(".revisits label")) == ["A1 Section Old", "A2 Section Old", "A5 Section Old"]
   expect tab.texts(css(".revisits header p")) == ["3 of 3 ticked off"]
+}
+
+test "the example in README.md runs as it's shown" {
+  set_time_limit(120s)
+  register = """
+    A1, Josiah Pennick, 1868
+    A2, Ann Clark, 1873
+    A3, Lydia Sowerby, 1876
+    A4, Enoch Thwaite, 1878
+    A5, Harriet Lomas, 1879
+    """
+  walk = """
+    Row A
+    1 Josiah Pennick 1868
+    2 Lydia Sow?rby 1876
+    3 Enoch Thwaite 1878
+    4 Harriet Lomas 1879
+    """
+  tab = open_with(register, walk)
+  expect tab.texts(css(".finding h3"))
+    == ["Probably no stone at A2, and the next three then match."]
+  tab.click("Accept the shift from stone A2")
+  tab.click("The revisit list")
+  expect tab.texts(css(".revisits label")) == ["A2"]
+  expect tab.texts(css(".question p"))
+    == ["Burial, no stone found. Look for a fallen or sunken stone.", "Register Ann Clark, 1873"]
+  expect tab.texts(css(".landmark")) == ["Nearest sure stone: Josiah Pennick 1868, at A1."]
 }
