@@ -18,8 +18,8 @@ pub fn read(written: Str) -> Dated {
   // 1. Shorthand turns on capitals and dashes, which are lost once the line is split into words.
   var phrase = Phrase(with_shorthand_in_full(written))
 
-  // 2. The name is about to end at its first figure, so it mustn't take the month of "March 30"
-  // with it. Nor may the d of "d/o" be left to pass for "died".
+  // 2. The name will end at the first figure, so the day of "March 30" has to come before its
+  // month by then. And the d of "d/o" mustn't be left to pass for "died".
   put_days_first(edit phrase)
   kin.write_out_slashes(edit phrase)
 
@@ -29,8 +29,8 @@ pub fn read(written: Str) -> Dated {
   while start < phrase.words.size and not begins_dates(phrase, start) { start += 1 }
   is_date_first = phrase.words[..start] is [] | ["&" | "+" | "and" | "to"]
 
-  // 4. A worn word would end the dates too soon. This has to follow step 3, since "M?ry" in a name
-  // could be a month as well.
+  // 4. A worn word would end the dates too soon. This has to follow step 3, or the name in
+  // "???? M?rch 1890" would be taken for a lost year and a month.
   stand_in_for_worn_words(edit phrase, start)
 
   // 5. The dates can now be read, and one of their years is chosen.

@@ -30,7 +30,7 @@ pub fn read(
     })
   }
 
-  // This comes second, since "Row A 4, Ann Hale" begins just as a heading does.
+  // This comes second, since "Row A4 Ann" could pass for a heading.
   if above.follow_heading(line) { return :heading }
   above.previous = none
   above.leave_unread_heading(line)
