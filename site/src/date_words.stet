@@ -1,6 +1,6 @@
 // Says what a single word may be in a date. dates.stet reads a whole line with these.
 import unicode
-import ./people
+import ./people { Year }
 import ./phrases { has_digit }
 import ./words { could_be }
 
@@ -65,7 +65,7 @@ const sample_days: List<Text> = [
 ]
 
 pub fn may_be_day_or_month(word: Str) -> Bool {
-  words.could_be(word, sample_days) or words.could_be(word, months)
+  could_be(word, sample_days) or could_be(word, months)
 }
 
 pub fn is_full_date(day: Str, month: Str, year: Str) -> Bool {
@@ -76,7 +76,7 @@ pub fn is_full_date(day: Str, month: Str, year: Str) -> Bool {
 pub fn is_day(word: Str) -> Bool {
   (digits, ending) = unicode.split_prefix_where(word, is_figure)
   day = digits.replace("?", "1").to_int() else return false
-  phrases.has_digit(digits) and 1 <= day <= 31 and ending is "" | "st" | "nd" | "rd" | "th"
+  has_digit(digits) and 1 <= day <= 31 and ending is "" | "st" | "nd" | "rd" | "th"
 }
 
 pub fn is_figure(c: Char) -> Bool { c.is_digit() or c == '?' }
@@ -84,10 +84,10 @@ pub fn is_figure(c: Char) -> Bool { c.is_digit() or c == '?' }
 pub fn is_plausible_year(number: Int) -> Bool { 1500 <= number <= 2199 }
 
 // "189?" is worn, and "1890?" is only queried.
-pub fn to_year(word: Str) -> people.Year? {
+pub fn to_year(word: Str) -> Year? {
   figures = if word.chars.all(c => is_figure(c)) { word } else { try year_within(word) }
   legible = unicode.trim_where(figures, c => c == '?')
-  people.Year.of(if legible.size == 4 and not legible.has('?') { legible } else { figures })
+  Year.of(if legible.size == 4 and not legible.has('?') { legible } else { figures })
 }
 
 // Finds the last year in "c1890", "†1890" or "1820~1890". There's none in "A1890" or "£1890".

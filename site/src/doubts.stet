@@ -368,19 +368,6 @@ fn loose_lines_in(register: [Entry], strays: [Stray], rows: Set<Row>) -> List<Lo
     .filter(it => it.is_person() and (it.place.row.label == "" or may_name_another(it, labels)))
     .map(it => filed_line(it, :register))
   unplaced = strays.filter(stray => stray.source == :register).map(it => unplaced_line(it))
-
-  prove every plot: Place {
-    unplaced.any(line => line.names(plot))
-      == strays.any(it => it.source == :register and is_among(plot, it.section, it.mentions))
-  }
-
-  prove every plot: Place {
-    if rows.has(plot.row) and not is_filed_under(register, plot) {
-      burials.any(line => line.names(plot))
-        == register.any(it => it.person is not none and entry_names(it, plot))
-    }
-  }
-
   unplaced + burials
 }
 

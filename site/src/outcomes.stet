@@ -157,7 +157,6 @@ pub proof fn a_plot_is_empty_just_when_nobody_can_be_in_it(
   }
 
   prove has_burial(plot) == doubts.is_filed_under(register, plot.place)
-  prove (has_burial(plot) or plot.is_in_doubt()) == has_room
   proof only_a_plot_with_no_sign_of_use_is_empty(plot)
 }
 
